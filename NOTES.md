@@ -1,0 +1,40 @@
+# Notes
+
+## Open questions
+The brief leaves these open. Each says what the app does for now.
+
+- **Which currency and units?** Prices are in pounds. An ingredient is measured in grams or millilitres, or is counted.
+- **Should a question be asked if it could change the packs, but not the price?** It isn't. Every question could save money.
+- **How long can a cupboard answer be trusted?** For a week. After that it no longer counts as confirmed, and is asked again.
+- **Who may join?** Anyone, as a shopper. An admin makes editors.
+
+## Rules that must always hold
+
+| Who | May | May not |
+|-|-|-|
+| A visitor | Sign in or join | See anything else |
+| A shopper | Read the recipes. Fill her own basket, answer its questions, save it as final, and tick off or delete her saved lists | Change a recipe or an ingredient, or see anyone else's basket |
+| An editor | Shop, and add, change and remove recipes and ingredients | See or change anyone else's basket, or see people's addresses |
+| An admin | Edit, and invite people, give roles and disable accounts | See or change anyone else's basket |
+
+1. **Nobody runs short.** The stock that she has confirmed, plus the packs on her list, covers every dinner that she has chosen. Stock that she hasn't confirmed counts as nothing.
+2. **Nobody overpays.** For each ingredient, no other combination of whole packs covers what's missing for less.
+3. **No question is pointless.** The cupboard is only asked about when a yes would change what she buys, and never about something that her answers have settled.
+4. **The question that could save the most comes first.**
+5. **A basket is private.** Only its shopper can see or change it, or tell what's in it.
+6. **A final basket never changes.** Its dinners, recipes, packs and prices stay as she saw them when she saved it, whatever an editor does. She can still delete it.
+7. **Only editors change recipes and ingredients.**
+8. **An ingredient has one unit, for good,** and at least one pack.
+9. **A recipe's ingredients all exist,** so one that a recipe uses can't be removed.
+
+## Other rules that a user would notice
+- A shopper has one basket at a time. Saving it as final empties it, along with her cupboard answers, since those dinners will use that stock.
+- Until it's saved, a basket follows the editors' changes. If one changes the list just as she saves it, nothing is saved, and she's asked to look again.
+- If an editor removes a recipe that's in her basket, she's told, and can't save until she has taken it out.
+- She can save with questions unanswered. The list then buys what she hasn't confirmed.
+- An ingredient's amounts are scaled to her servings and added up exactly. Only the total is rounded up, to a whole gram, millilitre or item.
+- Of two combinations that cost the same, the one that leaves less over is bought.
+- A leftover is what she has confirmed, plus what she buys, less what the dinners need.
+- If two answers about an ingredient contradict each other, the later one stands.
+- A basket holds up to 14 different dinners, each for 1 to 12 people. A recipe has up to 30 ingredients, and an ingredient up to 6 pack sizes.
+- No two ingredients have the same name, ignoring capitals.
