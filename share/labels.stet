@@ -1,10 +1,10 @@
 // How an ingredient and its amounts are written for people.
 import unicode
 
-pub table Unit | title: Str {
-  grams        | "Grams"
-  millilitres  | "Millilitres"
-  items        | "Counted one by one"
+pub table Unit | title: Str           | symbol: Str {
+  grams        | "Grams"              | "g"
+  millilitres  | "Millilitres"        | "ml"
+  items        | "Counted one by one" | ""
 }
 
 pub type Name = Text
@@ -20,8 +20,8 @@ pub fn Label.title(self) -> Text { capitalized(@name) }
 // Such as "400 g", "1.25 kg" or "3".
 pub fn Unit.amount(self, amount: Int) -> Text {
   match self {
-    :grams => metric(amount, "g", "kg")
-    :millilitres => metric(amount, "ml", "l")
+    :grams => metric(amount, @symbol, "kg")
+    :millilitres => metric(amount, @symbol, "l")
     :items => amount.with_commas()
   }
 }

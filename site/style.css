@@ -15,6 +15,12 @@ h1 { font-size: 2rem }
 .chips { display: flex; flex-wrap: wrap; gap: .35rem }
 .short-form { max-width: 28rem }
 
+/* The editors' forms */
+.editor { max-width: 44rem }
+.editor .columns { --column-width: 13rem; --gap: 1rem }
+.form-row { display: flex; align-items: start; gap: .6rem }
+.form-row > div { flex: 1; min-width: 0 }
+
 /* Signing in */
 .welcome { display: grid; grid-template-columns: repeat(auto-fit, minmax(min(20rem, 100%), 1fr)); gap: 2rem 4rem; align-items: center; align-content: center; min-height: 100dvh; padding: 1.5rem max(1.5rem, 50vw - 28rem); background: var(--tint) }
 .welcome h1 { font-size: clamp(2rem, 5vw, 2.9rem); line-height: 1.1 }

@@ -1,5 +1,5 @@
 // The ingredients and their packs, as editors see and change them.
-import calls
+import calls { Edit, Seen }
 import extra/text_order
 import server/backend { Staff, Tx }
 import ./catalog { Ingredient }
@@ -14,12 +14,43 @@ export query list(_: Staff, db: State) -> List<ListedIngredient> {
   listed
 }
 
+export query one(_: Staff, db: State, id: Text) -> ListedIngredient {
+  ListedIngredient { id, ingredient: find(db, id) }
+}
+
 // allow(mass-assignment): an editor sets every field of an ingredient.
 export mutation add(_: Staff, edit db: State, edit tx: Tx, ingredient: Ingredient) -> Text {
   id = tx.new_id()
   check_name_is_free(db, id, ingredient)
   db.ingredients.insert(id, ingredient)
   id
+}
+
+// allow(mass-assignment): an editor sets every field but the unit, which is checked.
+export mutation update(_: Staff, edit db: State, id: Text, change: Edit<Ingredient>) -> Ingredient {
+  saved = find(db, id)
+  ingredient = change.over(saved)
+  if ingredient.label.unit != saved.label.unit {
+    fail calls.invalid(
+      "An ingredient's unit can't change, since recipes and cupboards count in it."
+    )
+  }
+
+  check_name_is_free(db, id, ingredient)
+  db.ingredients.put(id, ingredient)
+  ingredient
+}
+
+// allow(mass-assignment): what was seen is only compared.
+export mutation remove(_: Staff, edit db: State, seen: Seen<ListedIngredient>) {
+  id = seen.value.id
+  ingredient = db.ingredients.get(id) else return
+  seen.check_unchanged(ListedIngredient { id, ingredient })
+  db.ingredients.remove(id)
+}
+
+fn find(db: State, id: Str) -> Ingredient {
+  db.ingredients.get(id) else fail calls.not_found("That ingredient has been removed.")
 }
 
 fn check_name_is_free(db: State, id: Str, ingredient: Ingredient) {

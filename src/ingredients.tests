@@ -3,6 +3,7 @@ import server/scenarios { anonymous }
 import ./account { joined, signed_in }
 import ./kitchen { eggs, rice }
 import ./main { play }
+import ./people { invited }
 
 with scenarios
 
@@ -35,5 +36,79 @@ test "only an editor can add an ingredient" {
   play(() => {
     expect joined("ann").send(Server.ingredients.add(eggs())) fails e and e.kind is :forbidden
     expect anonymous().send(Server.ingredients.add(eggs())) fails e and e.kind is :signed_out
+  })
+}
+
+test "an editor adds an ingredient, changes its packs, and removes it" with test_tabs {
+  play(() => {
+    tab = signed_in("admin").open_tab("/ingredients")
+    tab.click("New ingredient")
+    tab.type("Name", "milk")
+    tab.type("Unit", "millilitres")
+    tab.type("Size of pack 1", "568")
+    tab.type("Price of pack 1", "0.85")
+    tab.click("Add a pack size")
+    tab.type("Size of pack 2", "2272")
+    tab.type("Price of pack 2", "1.65")
+    tab.click("Save")
+    expect tab.texts(css("tbody .badge")) == ["568 ml for £0.85", "2.272 l for £1.65"]
+
+    tab.click("Milk")
+    expect tab.is_disabled("Unit")
+    tab.click("Remove pack 1")
+    tab.type("Price of pack 1", "1.7")
+    tab.click("Save")
+    expect tab.texts(css("tbody .badge")) == ["2.272 l for £1.70"]
+
+    tab.click("Milk")
+    tab.click("Remove ingredient")
+    tab.click("Remove")
+    expect tab.has_text(css("main"), "There are no ingredients yet.")
+  })
+}
+
+test "a pack that's empty or free is refused, and what was typed stays" with test_tabs {
+  play(() => {
+    tab = signed_in("admin").open_tab("/ingredients/new")
+    tab.type("Name", "salt")
+    tab.type("Size of pack 1", "0")
+    tab.type("Price of pack 1", "0")
+    tab.click("Save")
+    expect tab.texts(css(".field-error"))
+      == ["Enter a whole number from 1 to 25,000.", "Enter a price from 0.01 to 999.99."]
+    expect tab.value("Name") == "salt" and tab.is_disabled("Remove pack 1")
+  })
+}
+
+test "an ingredient can't change its unit, or take another's name" {
+  play(() => {
+    editor = signed_in("admin")
+    (id, _) =
+      (editor.send(Server.ingredients.add(eggs())), editor.send(Server.ingredients.add(rice())))
+    var weighed = eggs(), renamed = eggs()
+    weighed.label.unit = :grams
+    renamed.label.name = "Rice"
+    expect editor.send(Server.ingredients.update(id, Edit.of(eggs(), weighed))) fails e
+      and e.message.starts_with("An ingredient's unit can't change")
+    expect editor.send(Server.ingredients.update(id, Edit.of(eggs(), renamed))) fails e
+      and e.message == "There's already an ingredient called rice."
+  })
+}
+
+test "an editor whose screen is behind can't overwrite or remove another's change" {
+  play(() => {
+    (ann, (bo, _)) = (signed_in("admin"), invited("bo", :editor))
+    id = ann.send(Server.ingredients.add(eggs()))
+    seen = bo.send(Server.ingredients.one(id))
+    var dearer = eggs()
+    dearer.packs[0].price = 1.75
+    _ = ann.send(Server.ingredients.update(id, Edit.of(eggs(), dearer)))
+
+    late_change = Edit.of(eggs(), Ingredient { ..eggs(), aisle: :other })
+    expect bo.send(Server.ingredients.update(id, late_change)) fails e
+      and e.code == "changed_elsewhere"
+    expect bo.send(Server.ingredients.remove(Seen.of(seen))) fails e
+      and e.code == "changed_elsewhere"
+    expect bo.send(Server.ingredients.one(id)).ingredient == dearer
   })
 }

@@ -59,5 +59,12 @@ pub State is saved_state.Stored {
       is_same_catalog or tx.role >= Role.editor.rank(),
     )
     proved require kept_editors_only
+
+    same_units = ingredients.all_changes(before.ingredients, (_, was, now) => {
+      was is none or now is none or was?.label.unit == now?.label.unit
+    })
+
+    kept_units = tx.keeps_rule("an ingredient keeps its unit", same_units)
+    proved require kept_units
   }
 }

@@ -29,3 +29,11 @@ test "only editors change ingredients" {
   expect is_allowed("bo", role, db => db.ingredients.put("rice", rice())) == is_editor
   expect is_allowed("bo", role, db => db.ingredients.remove("eggs")) == is_editor
 }
+
+test "an ingredient keeps its unit" {
+  var changed = eggs()
+  changed.packs[0].price = 9.99
+  expect is_allowed("bo", :editor, db => db.ingredients.put("eggs", changed))
+  changed.label.unit = :grams
+  expect not is_allowed("bo", :editor, db => db.ingredients.put("eggs", changed))
+}

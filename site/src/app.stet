@@ -4,6 +4,7 @@ import site
 import ./layout { Layout }
 import ./account_screen
 import ./dinners_screen
+import ./ingredient_form
 import ./ingredients_screen
 import ./people_screen
 import ./reset_screens

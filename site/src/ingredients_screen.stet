@@ -1,5 +1,6 @@
 // The editors' table of ingredients.
 import fields
+import icons { Icon }
 import extra/data_table { DataTable }
 import ../../src/ingredients { ListedIngredient }
 import ./layout { Shell }
@@ -37,11 +38,12 @@ view IngredientsScreen() at "/ingredients" in Shell {
       <h1>"Ingredients"</h1>
       <p>"A new price shows in open baskets at once. Saved lists keep the old one."</p>
     </hgroup>
+    <a class="button primary" href="/ingredients/new"><Icon name={icons.plus}/>"New ingredient"</a>
   </header>
   <DataTable table={@table} label="Ingredients" empty="There are no ingredients yet.">
     view cell(row, field) {
       match field {
-        "name" => <span class="name">{row.name}</span>
+        "name" => <a class="name row-link" href="/ingredients/{row.id}">{row.name}</a>
         "packs" => <span class="chips">
           for i, pack in row.packs key i { <span class="badge">{pack}</span> }
         </span>

@@ -1,0 +1,166 @@
+// The screens where an editor adds an ingredient or changes one.
+import calls
+import editing { Draft }
+import icons { Icon }
+import router
+import widgets/dialog
+import widgets/toasts
+import ../../share/labels { Unit }
+import ../../share/limits { max_packs }
+import ../../src/catalog { Aisle, Ingredient, Packs }
+import ../../src/ingredients { ListedIngredient }
+import ./layout { Field, Shell }
+
+view NewIngredient() at "/ingredients/new" in Shell {
+  var draft = Draft<Ingredient>.blank().preset((edit new) => { _ = new.packs.add() })
+
+  <title>"New ingredient"</title>
+  <h1>"New ingredient"</h1>
+  <form
+    class="editor"
+    edits={edit @draft}
+    key={1}
+    on.submit={
+      _ = await Server.ingredients.add(form)
+      form.reset()
+      finish("Ingredient added")
+    }
+  >
+    <IngredientFields draft={edit @draft} is_new={true}/>
+    <footer><SaveAndCancel/></footer>
+  </form>
+}
+
+view EditIngredient(id: Text) at "/ingredients/{id}" in Shell {
+  live listed = await Server.ingredients.one(id)
+  var draft = Draft.of(@listed.ingredient)
+
+  <title>{@listed.ingredient.label.title()}</title>
+  <h1>{@listed.ingredient.label.title()}</h1>
+  <form
+    class="editor"
+    edits={edit @draft}
+    key={id}
+    on.submit={
+      await Server.ingredients.update(id, form)
+      finish("Ingredient saved")
+    }
+  >
+    <IngredientFields draft={edit @draft} is_new={false}/>
+    <footer><SaveAndCancel/><RemoveButton listed={@listed}/></footer>
+  </form>
+}
+
+fn finish(message: Str) {
+  toasts.show(message, kind: :success)
+  router.push("/ingredients")
+}
+
+view SaveAndCancel() {
+  <button class="primary">"Save"</button>
+  <button type="button" on.click={router.push("/ingredients")}>"Cancel"</button>
+}
+
+view RemoveButton(listed: ListedIngredient) {
+  live decision = calls.deciding_on(listed)
+
+  <button
+    type="button"
+    class="ghost danger end"
+    on.click={
+      question = "Remove {listed.ingredient.label.name}?"
+      if await dialog.confirm(question, accept: "Remove", is_destructive: true) {
+        await Server.ingredients.remove(@decision.seen)
+        finish("Ingredient removed")
+      }
+    }
+  >
+    "Remove ingredient"
+  </button>
+}
+
+view IngredientFields(edit draft: Draft<Ingredient>, is_new: Bool) {
+  live unit = @draft.label.unit.value() else Unit.grams
+
+  <div class="columns">
+    <Field
+      label="Name"
+      hint="As it goes in a sentence, such as eggs or Parmesan."
+      value={edit @draft.label.name}
+      required
+    />
+    <div>
+      <label>
+        "Aisle"
+        <select value={edit @draft.aisle}>
+          for aisle in Aisle.all { <option value={aisle.name}>{aisle.title}</option> }
+        </select>
+      </label>
+    </div>
+  </div>
+  <div class="columns">
+    <div>
+      <label>
+        "Unit"
+        <select value={edit @draft.label.unit} disabled={not is_new}>
+          for choice in Unit.all { <option value={choice.name}>{choice.title}</option> }
+        </select>
+      </label>
+      <small class="hint">"Every recipe and pack uses it, so it can't be changed later."</small>
+    </div>
+    if @unit is :items {
+      <Field label="Name for one" hint="Such as egg." value={edit @draft.label.singular}/>
+    } else {
+      <div></div>
+    }
+  </div>
+  <PackFields packs={edit @draft.packs} unit={@unit}/>
+}
+
+view PackFields(edit packs: Draft<Packs>, unit: Unit) {
+  <fieldset class="stack">
+    <legend>"Packs on the shelf"</legend>
+    for i, _ in @packs key i {
+      <div class="form-row">
+        <div>
+          <span class="input">
+            <input
+              aria-label="Size of pack {i + 1}"
+              placeholder="Size"
+              inputmode="numeric"
+              value={edit @packs[i].size}
+              required
+            />
+            {unit.symbol}
+          </span>
+        </div>
+        <div>
+          <span class="input">
+            "£"
+            <input
+              aria-label="Price of pack {i + 1}"
+              placeholder="Price"
+              inputmode="decimal"
+              value={edit @packs[i].price}
+              required
+            />
+          </span>
+        </div>
+        <button
+          type="button"
+          class="ghost icon"
+          aria-label="Remove pack {i + 1}"
+          disabled={@packs.size == 1}
+          on.click={_ = @packs.remove(i)}
+        >
+          <Icon name={icons.x}/>
+        </button>
+      </div>
+    }
+    <div>
+      <button type="button" disabled={@packs.size >= max_packs} on.click={_ = @packs.add()}>
+        <Icon name={icons.plus}/>"Add a pack size"
+      </button>
+    </div>
+  </fieldset>
+}
