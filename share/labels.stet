@@ -17,6 +17,10 @@ pub data Label { name: Name, singular: Name? = none, unit: Unit = :grams }
 // Such as "Eggs".
 pub fn Label.title(self) -> Text { capitalized(@name) }
 
+pub fn Label.name_for(self, is_one: Bool) -> Text {
+  if is_one and @singular is some(singular) { singular } else { @name }
+}
+
 // Such as "400 g", "1.25 kg" or "3".
 pub fn Unit.amount(self, amount: Int) -> Text {
   match self {
@@ -32,7 +36,7 @@ fn metric(amount: Int, small_unit: Str, large_unit: Str) -> Text {
 }
 
 // `number` has a decimal point.
-fn without_trailing_zeros(number: Str) -> Text {
+pub fn without_trailing_zeros(number: Str) -> Text {
   var rest = number
   while rest.strip_suffix("0") is some(shorter) { rest = shorter }
   rest.strip_suffix(".") else rest

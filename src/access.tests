@@ -40,7 +40,7 @@ fn set_up_users(name: Str) -> Customer {
   Customer {
     people: [user],
     staff: [copy admin, copy editor],
-    staff_only: ["/_calls/people/*", "/_calls/ingredients/*"],
+    staff_only: ["/_calls/people/*", "/_calls/ingredients/*", "/_calls/recipes/*"],
     refused: [(signed_out, "/_calls/account/me"), (editor, "/_calls/people/*")],
     leavers: [(leaver, admin.new_call(Server.people.set_disabled(leaver_id, true)))],
   }

@@ -2,7 +2,10 @@
 import json { Json }
 import unicode
 import ../share/labels { Label }
-import ../share/limits { max_packs }
+import ../share/limits { max_packs, max_servings, max_uses }
+import ../share/measures { Measure }
+
+// ## Ingredients
 
 pub type Pounds = Decimal(2)
 pub type Price = Pounds where 0.01 <= it <= 999.99, "Enter a price from 0.01 to 999.99."
@@ -32,3 +35,49 @@ pub Ingredient is Json
 
 // Two names that people would take for the same have the same key.
 pub fn Ingredient.name_key(self) -> Text { unicode.name_key(@label.name) }
+
+// ## Recipes
+
+pub type Title = Text
+  where not it.is_blank() and it.char_count() <= 80, "Enter a title of up to 80 characters."
+
+pub type Summary = Text where it.char_count() <= 200, "Keep this to 200 characters."
+pub type Method = Text where it.char_count() <= 5_000, "Keep the method to 5,000 characters."
+pub type Minutes = Int where 1 <= it <= 1_440, "Enter from 1 to 1,440 minutes."
+pub type Servings = Int where 1 <= it <= max_servings, "Choose from 1 to 12 servings."
+
+// This chooses a recipe's picture.
+pub type Dish =
+  | pasta
+  | curry
+  | rice
+  | soup
+  | stew
+  | salad
+  | eggs
+  | fish
+  | chicken
+  | pie
+  | wraps
+  | pizza
+
+// `amount` is in the ingredient's unit, and is for as many people as the recipe serves.
+pub data Use { key ingredient_id: Text, amount: Measure }
+
+pub type Uses = List<Use>
+  where 1 <= it.size <= max_uses and Set.of(it.map(use => use.ingredient_id)).size == it.size,
+    "Add from 1 to 30 different ingredients."
+
+// `method` has a step on each line.
+pub data Recipe {
+  title: Title,
+  summary: Summary = "",
+  dish: Dish = :pasta,
+  is_vegetarian: Bool = false,
+  minutes: Minutes = 30,
+  serves: Servings = 4,
+  uses: Uses,
+  method: Method = "",
+}
+
+pub Recipe is Json

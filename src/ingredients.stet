@@ -46,6 +46,7 @@ export mutation remove(_: Staff, edit db: State, seen: Seen<ListedIngredient>) {
   id = seen.value.id
   ingredient = db.ingredients.get(id) else return
   seen.check_unchanged(ListedIngredient { id, ingredient })
+  check_is_unused(db, id)
   db.ingredients.remove(id)
 }
 
@@ -61,4 +62,12 @@ fn check_name_is_free(db: State, id: Str, ingredient: Ingredient) {
       field: "label.name",
     )
   }
+}
+
+fn check_is_unused(db: State, id: Str) {
+  count = db.recipes.count_by(it => it.ingredient, id)
+  if count == 0 { return }
+  first = db.recipes.all_with_key(it => it.ingredient, id).limit(1).values()[0]
+  others = if count > 1 { " and {count - 1} more" } else { "" }
+  fail calls.invalid("It's used in {first.title}{others}. Take it out of every recipe first.")
 }

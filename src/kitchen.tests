@@ -1,6 +1,11 @@
 // A small catalog for the tests, with prices that are easy to add up by hand.
+import server/scenarios { TestClient }
 import ../share/labels { Label }
-import ./catalog { Ingredient, Pack }
+import ../share/measures { Measure }
+import ./account { signed_in }
+import ./catalog { Ingredient, Pack, Recipe, Use }
+import ./ingredients
+import ./recipes
 
 pub fn eggs() -> Ingredient {
   Ingredient {
@@ -15,5 +20,63 @@ pub fn rice() -> Ingredient {
     label: Label { name: "rice" },
     aisle: :dry_goods,
     packs: [Pack { size: 500, price: 1.20 }, Pack { size: 1000, price: 2.00 }],
+  }
+}
+
+pub fn cheese() -> Ingredient {
+  Ingredient {
+    label: Label { name: "cheese" },
+    aisle: :dairy,
+    packs: [Pack { size: 200, price: 3.00 }],
+  }
+}
+
+pub fn use(ingredient_id: Str, amount: Str) -> Use {
+  Use { ingredient_id, amount: Measure.read(amount) else panic("that isn't a measure") }
+}
+
+pub fn omelette(eggs_id: Str = "eggs", cheese_id: Str = "cheese") -> Recipe {
+  Recipe {
+    title: "Omelette",
+    dish: :eggs,
+    is_vegetarian: true,
+    minutes: 10,
+    serves: 2,
+    uses: [use(eggs_id, "5"), use(cheese_id, "60")],
+    method: "Beat the eggs.\n\nFry them, and add the cheese.",
+  }
+}
+
+pub fn fried_rice(eggs_id: Str = "eggs", rice_id: Str = "rice") -> Recipe {
+  Recipe {
+    title: "Egg fried rice",
+    dish: :rice,
+    serves: 4,
+    uses: [use(rice_id, "600"), use(eggs_id, "3")],
+  }
+}
+
+// An editor, and the ids of what they've entered.
+pub data Kitchen {
+  editor: TestClient,
+  eggs: Text,
+  rice: Text,
+  cheese: Text,
+  fried_rice: Text,
+  omelette: Text,
+}
+
+pub fn stocked() -> Kitchen {
+  editor = signed_in("admin")
+  eggs_id = editor.send(Server.ingredients.add(eggs()))
+  rice_id = editor.send(Server.ingredients.add(rice()))
+  cheese_id = editor.send(Server.ingredients.add(cheese()))
+  Kitchen {
+    editor,
+    eggs: eggs_id,
+    rice: rice_id,
+    cheese: cheese_id,
+    fried_rice: editor.send(Server.recipes.add(fried_rice(eggs_id, rice_id))),
+    omelette: editor.send(Server.recipes.add(omelette(eggs_id, cheese_id))),
   }
 }

@@ -3,7 +3,7 @@
 import server/members
 import server/saved_state
 import server/store
-import ./catalog { Ingredient }
+import ./catalog { Ingredient, Recipe }
 import ./roles { Role }
 
 // A form shows the message that follows each `where`.
@@ -18,9 +18,18 @@ pub IngredientIndexes is store.Indexes<Text, Ingredient> {
   }
 }
 
+pub data RecipeIndexes { ingredient: store.Index<Text> }
+
+pub RecipeIndexes is store.Indexes<Text, Recipe> {
+  fn add_keys(edit self, _id: Text, recipe: Recipe) {
+    for use in recipe.uses { @ingredient.add(use.ingredient_id) }
+  }
+}
+
 pub type State {
   pub names: store.Table<Text, UserName> = store.Table(),  // by user id
   pub ingredients: store.Table<Text, Ingredient, store.InMemory, IngredientIndexes> = store.Table(),
+  pub recipes: store.Table<Text, Recipe, store.InMemory, RecipeIndexes> = store.Table(),
 }
 
 pub State is store.Tables
@@ -45,7 +54,7 @@ pub State is saved_state.Stored {
   // This runs after every change, whichever mutation made it. If a rule is broken, nothing is
   // saved. Each `proved require` has `stet prove` show that no mutation can break that rule.
   fn rules(before: State, after: State, edit tx: saved_state.Tx) {
-    State { names, ingredients } = after
+    State { names, ingredients, recipes } = after
 
     only_own_name = names.all_changes(before.names, (member_id, _, _) => member_id == tx.user_id)
     tx.guard_rule(
@@ -54,6 +63,7 @@ pub State is saved_state.Stored {
     )
 
     is_same_catalog = ingredients.all_changes(before.ingredients, (_, _, _) => false)
+      and recipes.all_changes(before.recipes, (_, _, _) => false)
     kept_editors_only = tx.keeps_rule(
       "only editors change recipes and ingredients",
       is_same_catalog or tx.role >= Role.editor.rank(),
@@ -66,5 +76,23 @@ pub State is saved_state.Stored {
 
     kept_units = tx.keeps_rule("an ingredient keeps its unit", same_units)
     proved require kept_units
+  }
+
+  // These run after every change too, and a new release tests them on the rows that it starts with.
+  fn invariants(before: State, after: State, edit checks: saved_state.Checks) {
+    State { ingredients, recipes, .. } = after
+
+    all_exist = recipes.all_new_values(
+      before.recipes,
+      recipe => recipe.uses,
+      uses => uses.all(it => ingredients.has(it.ingredient_id)),
+    )
+    checks.guard_rule("a recipe's ingredients exist", all_exist)
+
+    none_in_use = ingredients.all_changes(before.ingredients, (id, _, _) => {
+      ingredients.has(id) or recipes.count_by(it => it.ingredient, id) == 0
+    })
+
+    checks.guard_rule("an ingredient that a recipe uses isn't removed", none_in_use)
   }
 }

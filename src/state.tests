@@ -1,10 +1,13 @@
 // These tests break each rule on purpose. The mutations never do, so nothing else would notice if a
 // rule were weakened or removed.
-import ./kitchen { eggs, rice }
+import ./kitchen { cheese, eggs, fried_rice, omelette, rice }
 
 fn sample_state() -> State {
   var sample = State {}
   sample.ingredients.insert("eggs", eggs())
+  sample.ingredients.insert("cheese", cheese())
+  sample.ingredients.insert("rice", rice())
+  sample.recipes.insert("omelette", omelette())
   sample
 }
 
@@ -23,11 +26,17 @@ test "only an admin can set someone else's name" {
   expect is_allowed("bo", :admin, db => db.names.put("ann", "Ann"))
 }
 
-test "only editors change ingredients" {
+test "only editors change recipes and ingredients" {
   role = each(Role.all)
   is_editor = role is not :shopper
-  expect is_allowed("bo", role, db => db.ingredients.put("rice", rice())) == is_editor
-  expect is_allowed("bo", role, db => db.ingredients.remove("eggs")) == is_editor
+  expect is_allowed("bo", role, db => db.ingredients.put("rice", Ingredient {
+    ..rice(),
+    aisle: :other,
+  })) == is_editor
+
+  expect is_allowed("bo", role, db => db.ingredients.remove("rice")) == is_editor
+  expect is_allowed("bo", role, db => db.recipes.put("fried rice", fried_rice())) == is_editor
+  expect is_allowed("bo", role, db => db.recipes.remove("omelette")) == is_editor
 }
 
 test "an ingredient keeps its unit" {
@@ -36,4 +45,9 @@ test "an ingredient keeps its unit" {
   expect is_allowed("bo", :editor, db => db.ingredients.put("eggs", changed))
   changed.label.unit = :grams
   expect not is_allowed("bo", :editor, db => db.ingredients.put("eggs", changed))
+}
+
+test "a recipe's ingredients exist" {
+  expect not is_allowed("bo", :editor, db => db.recipes.put("omelette", omelette("duck eggs")))
+  expect not is_allowed("bo", :editor, db => db.ingredients.remove("eggs"))
 }
