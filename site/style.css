@@ -15,6 +15,30 @@ h1 { font-size: 2rem }
 .chips { display: flex; flex-wrap: wrap; gap: .35rem }
 .short-form { max-width: 28rem }
 
+/* The menu */
+.filters { display: flex; flex-wrap: wrap; align-items: center; gap: .75rem 1.25rem }
+.filters > input { flex: 1 1 14rem; max-width: 26rem }
+.menu { display: grid; grid-template-columns: repeat(auto-fill, minmax(14.5rem, 1fr)); gap: 1rem; padding: 0; list-style: none }
+.recipe-card { position: relative; display: flex; flex-direction: column; margin: 0; overflow: hidden; border: 1px solid var(--border); border-radius: calc(var(--radius) * 1.4); background: var(--card) }
+.recipe-card .about { display: flex; flex: 1; flex-direction: column; gap: .45rem; padding: .85rem 1rem 1rem }
+.recipe-card h2 { font-size: 1.2rem; line-height: 1.2; overflow-wrap: anywhere }
+.recipe-card h2 a { color: inherit; text-decoration: none }
+.recipe-card h2 a::after { content: ""; position: absolute; inset: 0 }
+.recipe-card:hover h2 a { text-decoration: underline }
+.recipe-card .muted { flex: 1; font-size: .9rem }
+
+/* A recipe */
+.recipe-heading { display: flex; flex-wrap: wrap; align-items: center; gap: 1.5rem; --size: 10rem }
+.recipe-heading > .dish { border-radius: calc(var(--radius) * 1.4) }
+.recipe-heading > .stack { flex: 1 1 16rem; --gap: .6rem }
+.recipe-text { display: grid; grid-template-columns: minmax(14rem, 19rem) minmax(0, 40rem); gap: 1.5rem 3rem; align-items: start }
+.recipe-text h3 { font-size: 1.2rem }
+.amounts { padding: 0; list-style: none }
+.amounts li { margin: 0; padding: .45rem 0; border-bottom: 1px solid var(--border) }
+.method { display: grid; gap: .8rem; font-size: 1.05rem }
+.method li::marker { color: var(--primary-text); font-weight: 700 }
+@media (width < 48rem) { .recipe-text { grid-template-columns: 1fr } }
+
 /* The editors' forms */
 .editor { max-width: 44rem }
 .editor .columns { --column-width: 13rem; --gap: 1rem }

@@ -3,7 +3,7 @@
 import server/members
 import server/saved_state
 import server/store
-import ./catalog { Ingredient, Recipe }
+import ./catalog { Ingredient, Recipe, Use }
 import ./roles { Role }
 
 // A form shows the message that follows each `where`.
@@ -33,6 +33,10 @@ pub type State {
 }
 
 pub State is store.Tables
+
+pub fn State.ingredient_for(self, use: Use) -> Ingredient {
+  @ingredients.get(use.ingredient_id) else panic("an invariant keeps a recipe's ingredients")
+}
 
 pub const database = saved_state.Database<State>.new()
 

@@ -7,6 +7,7 @@ import ./dinners_screen
 import ./ingredient_form
 import ./ingredients_screen
 import ./people_screen
+import ./recipe_screen
 import ./reset_screens
 import ./sign_in { Welcome }
 

@@ -1,8 +1,55 @@
 // The first screen, where a shopper picks her dinners.
+import text_search
+import ../../src/menu { Card }
+import ./dish_picture { DishPicture }
 import ./layout { Shell }
+import ./recipe_text { Facts }
 
-view DinnersScreen() at "/" in Shell {
+view DinnersScreen(edit search: Text = "", edit vegetarian: Bool = false) at "/" in Shell {
+  live cards = await Server.menu.cards()
+  live shown =
+    @cards.filter(card => matches(card, @search) and (card.is_vegetarian or not @vegetarian))
+
   <title>"Dinners"</title>
-  <h1>"What's for dinner?"</h1>
-  <p class="empty">"There are no recipes yet."</p>
+  <header>
+    <hgroup>
+      <h1>"What's for dinner?"</h1>
+      <p>"Pick a few, and we'll work out the cheapest packs that cover them all."</p>
+    </hgroup>
+  </header>
+  <div class="filters">
+    <input
+      type="search"
+      aria-label="Search"
+      placeholder="Search by dish or ingredient"
+      value={edit @search}
+    />
+    <label>
+      <input type="checkbox" role="switch" checked={edit @vegetarian}/>"Vegetarian only"
+    </label>
+  </div>
+  if @cards.is_empty() {
+    <p class="empty">"There are no recipes yet."</p>
+  } else if @shown.is_empty() {
+    <p class="empty">"No dinner matches that."</p>
+  }
+  <ul class="menu">
+    for card in @shown { <RecipeCard card={card}/> }
+  </ul>
+}
+
+fn matches(card: Card, search: Str) -> Bool {
+  text = "{card.title} {card.ingredients.join(" ")}"
+  search.split(' ').all(word => text_search.contains(text, word))
+}
+
+view RecipeCard(card: Card) {
+  <li class="recipe-card">
+    <DishPicture dish={card.dish}/>
+    <div class="about">
+      <h2><a href="/dinners/{card.id}">{card.title}</a></h2>
+      <p class="muted">{card.summary}</p>
+      <Facts minutes={card.minutes} is_vegetarian={card.is_vegetarian}/>
+    </div>
+  </li>
 }

@@ -36,6 +36,7 @@ pub view Shell(children: view()) in Layout {
     <header>
       <a class="brand" href="/"><Icon name={icons.shopping_basket}/>"Whole Packs"</a>
       <nav aria-label="Main">
+        <NavLink href="/" sections={["", "dinners"]} icon={icons.utensils}>"Dinners"</NavLink>
         if @me.is_editor {
           <NavLink href="/ingredients" sections={["ingredients"]} icon={icons.carrot}>
             "Ingredients"
