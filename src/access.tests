@@ -41,7 +41,9 @@ fn set_up_users(name: Str) -> Customer {
   Customer {
     people: [user],
     staff: [copy admin, copy editor],
-    staff_only: ["/_calls/people/*", "/_calls/ingredients/*", "/_calls/recipes/*"],
+    staff_only: [
+      "/_calls/people/*", "/_calls/ingredients/*", "/_calls/recipes/*", "/_calls/sample/*",
+    ],
     refused: [(signed_out, "/_calls/account/me"), (editor, "/_calls/people/*")],
     leavers: [(leaver, admin.new_call(Server.people.set_disabled(leaver_id, true)))],
   }

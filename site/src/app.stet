@@ -8,6 +8,7 @@ import ./ingredient_form
 import ./ingredients_screen
 import ./people_screen
 import ./recipe_screen
+import ./recipes_screen
 import ./reset_screens
 import ./sign_in { Welcome }
 

@@ -38,6 +38,7 @@ pub view Shell(children: view()) in Layout {
       <nav aria-label="Main">
         <NavLink href="/" sections={["", "dinners"]} icon={icons.utensils}>"Dinners"</NavLink>
         if @me.is_editor {
+          <NavLink href="/recipes" sections={["recipes"]} icon={icons.chef_hat}>"Recipes"</NavLink>
           <NavLink href="/ingredients" sections={["ingredients"]} icon={icons.carrot}>
             "Ingredients"
           </NavLink>
