@@ -9,7 +9,7 @@ pub data Measure { hundredths: Hundredths }
 type Typed = Decimal(2)
 
 pub Measure is Shown, FromText {
-  misfit = "Enter an amount from 0.01 to 5,000."
+  misfit = "must be an amount from 0.01 to 5,000"
 
   fn text(self) -> Text { decimal(@hundredths) }
 

@@ -21,14 +21,15 @@ h1 { font-size: 2rem }
 .menu { display: grid; grid-template-columns: repeat(auto-fill, minmax(14.5rem, 1fr)); gap: 1rem; padding: 0; list-style: none }
 .recipe-card { position: relative; display: flex; flex-direction: column; margin: 0; overflow: hidden; border: 1px solid var(--border); border-radius: calc(var(--radius) * 1.4); background: var(--card) }
 .recipe-card .about { display: flex; flex: 1; flex-direction: column; gap: .45rem; padding: .85rem 1rem 1rem }
-.recipe-card h2 { font-size: 1.2rem; line-height: 1.2; overflow-wrap: anywhere }
+.recipe-card h2 { margin: 0; font-family: var(--font-heading); font-size: 1.25rem; line-height: 1.2; overflow-wrap: anywhere }
 .recipe-card h2 a { color: inherit; text-decoration: none }
 .recipe-card h2 a::after { content: ""; position: absolute; inset: 0 }
 .recipe-card:hover h2 a { text-decoration: underline }
+.recipe-card p { margin: 0 }
 .recipe-card .muted { flex: 1; font-size: .9rem }
 
 /* A recipe */
-.recipe-heading { display: flex; flex-wrap: wrap; align-items: center; gap: 1.5rem; --size: 10rem }
+.recipe-heading { display: flex; flex-wrap: wrap; align-items: center; gap: 1.5rem; margin-bottom: 1rem; --size: 10rem }
 .recipe-heading > .dish { border-radius: calc(var(--radius) * 1.4) }
 .recipe-heading > .stack { flex: 1 1 16rem; --gap: .6rem }
 .recipe-text { display: grid; grid-template-columns: minmax(14rem, 19rem) minmax(0, 40rem); gap: 1.5rem 3rem; align-items: start }
@@ -44,6 +45,12 @@ h1 { font-size: 2rem }
 .editor .columns { --column-width: 13rem; --gap: 1rem }
 .form-row { display: flex; align-items: start; gap: .6rem }
 .form-row > div { flex: 1; min-width: 0 }
+.form-row .row-name { flex: 1; padding-top: .35rem; overflow-wrap: anywhere }
+.rows { display: grid; gap: .6rem }
+.recipe-facts { display: grid; grid-template-columns: auto 2fr 1fr 1fr; gap: .75rem; --size: 4rem }
+.recipe-facts > .dish { border-radius: var(--radius) }
+.editor textarea { min-height: 8rem }
+dialog.roomy { width: 40rem }
 
 /* Signing in */
 .welcome { display: grid; grid-template-columns: repeat(auto-fit, minmax(min(20rem, 100%), 1fr)); gap: 2rem 4rem; align-items: center; align-content: center; min-height: 100dvh; padding: 1.5rem max(1.5rem, 50vw - 28rem); background: var(--tint) }

@@ -1,3 +1,4 @@
+import test_tabs { BrowserTab, css }
 import server/scenarios
 import ./account { joined, signed_in }
 import ./ingredients
@@ -6,6 +7,66 @@ import ./main { play }
 import ./people { invited }
 
 with scenarios
+
+fn add_ingredient(tab: BrowserTab, name: Str, amount: Str) {
+  tab.type("Add an ingredient", name)
+  tab.press_in("Add an ingredient", "enter")
+  tab.type("Amount of {name}", amount)
+}
+
+test "an editor writes a recipe, adding a new ingredient on the way" with test_tabs {
+  play(() => {
+    tab = stocked().editor.open_tab("/recipes")
+    tab.click("New recipe")
+    tab.type("Title", "Lemon rice")
+    tab.type("Serves", "2")
+    add_ingredient(tab, "rice", "150")
+    tab.click("New ingredient")
+    tab.type("Name", "lemons")
+    tab.type("Unit", "items")
+    tab.type("Name for one", "lemon")
+    tab.type("Size of pack 1", "1")
+    tab.type("Price of pack 1", "0.35")
+    tab.click(css("dialog button", text: "Save"))
+    tab.type("Amount of lemons", "0.5")
+    tab.click("Save")
+    expect tab.texts(css("tbody .name")) == ["Egg fried rice", "Lemon rice", "Omelette"]
+
+    tab.click("Dinners")
+    tab.click("Lemon rice")
+    expect tab.is_visible("Ingredients for 2")
+    expect tab.texts(css(".amounts li")) == ["150 g rice", "½ lemon"]
+  })
+}
+
+test "an editor changes a recipe, and then removes it" with test_tabs {
+  play(() => {
+    tab = stocked().editor.open_tab("/recipes")
+    tab.click("Omelette")
+    expect tab.value("Amount of cheese") == "60"
+    tab.click("Take out cheese")
+    add_ingredient(tab, "rice", "100")
+    tab.click("Save")
+    expect tab.has_text(css("tbody"), "eggs, rice")
+
+    tab.click("Omelette")
+    tab.click("Remove recipe")
+    tab.click("Remove")
+    expect tab.texts(css("tbody .name")) == ["Egg fried rice"]
+  })
+}
+
+test "a recipe needs ingredients, and an amount of each" with test_tabs {
+  play(() => {
+    tab = stocked().editor.open_tab("/recipes/new")
+    tab.type("Title", "Thin air")
+    tab.click("Save")
+    expect tab.has_text(css("form"), "Add from 1 to 30 different ingredients.")
+    add_ingredient(tab, "eggs", "a few")
+    tab.click("Save")
+    expect tab.texts(css(".field-error")) == ["This must be an amount from 0.01 to 5,000."]
+  })
+}
 
 test "an ingredient can't be removed until no recipe uses it" {
   play(() => {

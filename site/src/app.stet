@@ -7,6 +7,7 @@ import ./dinners_screen
 import ./ingredient_form
 import ./ingredients_screen
 import ./people_screen
+import ./recipe_form
 import ./recipe_screen
 import ./recipes_screen
 import ./reset_screens

@@ -9,25 +9,30 @@ import ../../share/labels { Unit }
 import ../../share/limits { max_packs }
 import ../../src/catalog { Aisle, Ingredient, Packs }
 import ../../src/ingredients { ListedIngredient }
-import ./layout { Field, Shell }
+import ./layout { Field, SaveAndCancel, Shell }
 
 view NewIngredient() at "/ingredients/new" in Shell {
-  var draft = Draft<Ingredient>.blank().preset((edit new) => { _ = new.packs.add() })
-
   <title>"New ingredient"</title>
   <h1>"New ingredient"</h1>
+  <NewIngredientForm on.add={finish("Ingredient added")} on.cancel={router.push("/ingredients")}/>
+}
+
+// `on.add` is given the new ingredient's id.
+pub view NewIngredientForm(on.add: Text, on.cancel) {
+  var draft = Draft<Ingredient>.blank().preset((edit new) => { _ = new.packs.add() })
+
   <form
     class="editor"
     edits={edit @draft}
     key={1}
     on.submit={
-      _ = await Server.ingredients.add(form)
+      id = await Server.ingredients.add(form)
       form.reset()
-      finish("Ingredient added")
+      await on.add(id)
     }
   >
     <IngredientFields draft={edit @draft} is_new={true}/>
-    <footer><SaveAndCancel/></footer>
+    <footer><SaveAndCancel on.cancel={on.cancel()}/></footer>
   </form>
 }
 
@@ -47,18 +52,15 @@ view EditIngredient(id: Text) at "/ingredients/{id}" in Shell {
     }
   >
     <IngredientFields draft={edit @draft} is_new={false}/>
-    <footer><SaveAndCancel/><RemoveButton listed={@listed}/></footer>
+    <footer>
+      <SaveAndCancel on.cancel={router.push("/ingredients")}/><RemoveButton listed={@listed}/>
+    </footer>
   </form>
 }
 
 fn finish(message: Str) {
   toasts.show(message, kind: :success)
   router.push("/ingredients")
-}
-
-view SaveAndCancel() {
-  <button class="primary">"Save"</button>
-  <button type="button" on.click={router.push("/ingredients")}>"Cancel"</button>
 }
 
 view RemoveButton(listed: ListedIngredient) {
@@ -118,7 +120,7 @@ view IngredientFields(edit draft: Draft<Ingredient>, is_new: Bool) {
 }
 
 view PackFields(edit packs: Draft<Packs>, unit: Unit) {
-  <fieldset class="stack">
+  <fieldset class="rows">
     <legend>"Packs on the shelf"</legend>
     for i, _ in @packs key i {
       <div class="form-row">
@@ -131,12 +133,12 @@ view PackFields(edit packs: Draft<Packs>, unit: Unit) {
               value={edit @packs[i].size}
               required
             />
-            {unit.symbol}
+            <span>{unit.symbol}</span>
           </span>
         </div>
         <div>
           <span class="input">
-            "£"
+            <span>"£"</span>
             <input
               aria-label="Price of pack {i + 1}"
               placeholder="Price"

@@ -82,3 +82,8 @@ pub view Field(label: Str, hint: Str = "", ...input) {
     if not hint.is_empty() { <small class="hint">{hint}</small> }
   </div>
 }
+
+pub view SaveAndCancel(on.cancel) {
+  <button class="primary">"Save"</button>
+  <button type="button" on.click={on.cancel()}>"Cancel"</button>
+}

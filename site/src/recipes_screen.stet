@@ -26,6 +26,7 @@ view RecipesScreen() at "/recipes" in Shell {
       <h1>"Recipes"</h1>
       <p>"Shoppers see each one as soon as it's saved."</p>
     </hgroup>
+    <a class="button primary" href="/recipes/new"><Icon name={icons.plus}/>"New recipe"</a>
   </header>
   if @pantry.is_empty() {
     <div class="empty">

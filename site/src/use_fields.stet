@@ -1,0 +1,77 @@
+// The part of a recipe's form that lists its ingredients.
+import editing { Draft }
+import icons { Icon }
+import text_search
+import widgets/combobox { Combobox }
+import ../../share/labels { Label }
+import ../../src/catalog { Uses }
+import ../../src/ingredients { ListedIngredient }
+
+const max_suggestions = 50
+
+pub fn add_use(edit uses: Draft<Uses>, ingredient_id: Text) {
+  uses.add().ingredient_id.set(ingredient_id)
+}
+
+// `on.invent` asks for an ingredient that isn't `known` yet.
+pub view UseFields(edit uses: Draft<Uses>, known: [ListedIngredient], on.invent) {
+  var search = ""
+  live unused = known.filter(it => not @uses.any(use => use.ingredient_id.value() == it.id))
+  live matching = @unused.filter(it => text_search.contains(it.ingredient.label.name, @search))
+
+  <fieldset class="rows" form-part={edit @uses}>
+    <legend>"Ingredients"</legend>
+    for i, use in @uses {
+      label = label_of(known, use.ingredient_id.text())
+      <div class="form-row">
+        <span class="row-name">{label.title()}</span>
+        <div>
+          <span class="input">
+            <input
+              aria-label="Amount of {label.name}"
+              inputmode="decimal"
+              value={edit @uses[i].amount}
+              required
+            />
+            <span>{label.unit.symbol}</span>
+          </span>
+        </div>
+        <button
+          type="button"
+          class="ghost icon"
+          aria-label="Take out {label.name}"
+          on.click={_ = @uses.remove(i)}
+        >
+          <Icon name={icons.x}/>
+        </button>
+      </div>
+    }
+    <div class="form-row">
+      <div>
+        <Combobox
+          aria-label="Add an ingredient"
+          placeholder="Add an ingredient…"
+          mode={:auto_highlight}
+          text={@search}
+          options={@matching[..min(@matching.size, max_suggestions)]}
+          on.input={@search = value}
+          on.pick={
+            add_use(edit @uses, value.id)
+            @search = ""
+          }
+        >
+          view row(listed) { {listed.ingredient.label.title()} }
+        </Combobox>
+      </div>
+      <button type="button" on.click={on.invent()}>
+        <Icon name={icons.plus}/>"New ingredient"
+      </button>
+    </div>
+  </fieldset>
+}
+
+// Another editor may remove an ingredient while it's only in this form.
+fn label_of(known: [ListedIngredient], id: Str) -> Label {
+  known.first_where(it => it.id == id)?.ingredient.label
+    else Label { name: "a removed ingredient", unit: :items }
+}
