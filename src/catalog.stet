@@ -65,7 +65,8 @@ pub type Dish =
 pub data Use { key ingredient_id: Text, amount: Measure }
 
 pub type Uses = List<Use>
-  where 1 <= it.size <= max_uses and Set.of(it.map(use => use.ingredient_id)).size == it.size,
+  where 1 <= it.size <= max_uses
+      and it.all(use => it.count(other => other.ingredient_id == use.ingredient_id) == 1),
     "Add from 1 to 30 different ingredients."
 
 // `method` has a step on each line.

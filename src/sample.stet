@@ -1,7 +1,8 @@
 // A dozen dinners and their ingredients, for an editor to start from.
 import calls
+import unicode
 import server/backend { Staff, Tx }
-import ./catalog { Use, Uses }
+import ./catalog { Recipe, Use, Uses }
 import ./sample_ingredients
 import ./sample_recipes
 import ./state { State }
@@ -11,20 +12,17 @@ export mutation load(_: Staff, edit db: State, edit tx: Tx) {
     fail calls.invalid("The sample can only be loaded while there are no ingredients.")
   }
 
-  var ids = Map<Text, Text>()  // by name
-  for ingredient in sample_ingredients.all {
-    id = tx.new_id()
-    ids[ingredient.label.name] = id
-    db.ingredients.insert(id, ingredient)
-  }
+  for ingredient in sample_ingredients.all { db.ingredients.insert(tx.new_id(), ingredient) }
+  for recipe in sample_recipes.all { db.recipes.insert(tx.new_id(), with_ids(db, recipe)) }
+}
 
-  for sample in sample_recipes.all {
-    var recipe = copy sample
-    recipe.uses = Uses(sample.uses.map(use => Use {
-      ..use,
-      ingredient_id: ids.get(use.ingredient_id) else panic("the sample has every ingredient"),
-    }))
+fn with_ids(db: State, recipe: Recipe) -> Recipe {
+  uses = recipe.uses.map(use => Use { ..use, ingredient_id: id_of(db, use.ingredient_id) })
+  Recipe { ..recipe, uses: Uses(uses) }
+}
 
-    db.recipes.insert(tx.new_id(), recipe)
-  }
+fn id_of(db: State, name: Str) -> Text {
+  (id, _) = db.ingredients.find(it => it.name, unicode.name_key(name))
+    else panic("the sample has every ingredient")
+  id
 }
