@@ -1,0 +1,155 @@
+// Turns a shopper's choices into a shopping list, at today's prices.
+import ../share/labels { Label }
+import ./catalog { Aisle, Ingredient, Pounds }
+import ./choices { Choices }
+import ./cupboard { Amount, Question, Stock }
+import ./needs { Meal, parts_needed, parts_per_unit }
+import ./packs { PackTable, Purchase, amount_in, nothing_is_cheaper, pence_for }
+import ./state { State }
+
+// What to do about one ingredient. `purchases` is empty if the cupboard has enough.
+pub data Line {
+  key ingredient_id: Text,
+  label: Label,
+  aisle: Aisle,
+  need: Amount,
+  stock: Stock,
+  purchases: List<Purchase>,
+  cost: Pounds,
+  leftover: Int,
+  question: Question?,
+}
+
+// Leaves out any dinner whose recipe has been removed.
+pub fn meals(db: State, choices: Choices) -> List<Meal> {
+  claim every dinner in choices.dinners {
+    if db.recipes.row(dinner.recipe_id) is some(recipe) {
+      any meal in result {
+        meal.servings == dinner.servings and identical(meal.recipe, recipe)
+      }
+    }
+  }
+
+  claim result.size <= choices.dinners.size
+
+  choices.dinners.filter_map(dinner => Meal {
+    recipe_id: dinner.recipe_id,
+    recipe: try db.recipes.get(dinner.recipe_id),
+    servings: dinner.servings,
+  })
+}
+
+pub fn lines(db: State, meals: [Meal], choices: Choices, now: Moment) -> List<Line> {
+  // Every ingredient of every meal is on the list, once.
+  claim every meal in meals {
+    every use in meal.recipe.uses {
+      any line in result { line.ingredient_id == use.ingredient_id }
+    }
+  }
+
+  claim every i, line in result {
+    every j in 0..i { result[j].ingredient_id != line.ingredient_id }
+  }
+
+  // Nobody runs short, counting only the stock that she has confirmed.
+  claim every line in result {
+    (choices.stock(line.ingredient_id, now).at_least + amount_in(line.purchases)) * parts_per_unit
+      >= parts_needed(meals, line.ingredient_id)
+  }
+
+  // Nobody overpays, or is sent for a pack that isn't on the shelf.
+  claim every line in result {
+    line.need == needs.total(meals, line.ingredient_id)
+      and line.stock == choices.stock(line.ingredient_id, now)
+      and db.ingredients.row(line.ingredient_id) is some(ingredient)
+      and is_cheapest(line, ingredient)
+  }
+
+  ingredient_ids(meals).map(id => {
+    ingredient = db.ingredients.get(id) else panic("an invariant keeps a recipe's ingredients")
+    line_for(id, ingredient, needs.total(meals, id), choices.stock(id, now))
+  })
+}
+
+fn ingredient_ids(meals: [Meal]) -> List<Text> {
+  claim every meal in meals {
+    every use in meal.recipe.uses { result.has(use.ingredient_id) }
+  }
+
+  claim every i, id in result {
+    every j in 0..i { result[j] != id }
+  }
+
+  var ids = List<Text>()
+  for use in meals.flat_map(meal => meal.recipe.uses) {
+    if not ids.has(use.ingredient_id) { ids.push(use.ingredient_id) }
+  }
+
+  ids
+}
+
+spec fn is_cheapest(line: Line, ingredient: Ingredient) -> Bool {
+  line.purchases.all(it => ingredient.packs.has(it.pack) and it.count >= 1)
+    and line.cost.units == pence_for(line.purchases)
+    and nothing_is_cheaper(
+      ingredient.packs,
+      max(0, line.need - line.stock.at_least),
+      line.cost.units,
+    )
+}
+
+fn line_for(ingredient_id: Str, ingredient: Ingredient, need: Amount, stock: Stock) -> Line {
+  claim result.ingredient_id == ingredient_id and result.need == need and result.stock == stock
+  claim result.leftover == stock.at_least + amount_in(result.purchases) - need
+  claim result.leftover >= 0
+  claim is_cheapest(result, ingredient)
+
+  table = PackTable(ingredient.packs, need)
+  missing = max(0, need - stock.at_least)
+  purchases = table.cheapest(missing)
+  Line {
+    ingredient_id,
+    label: ingredient.label,
+    aisle: ingredient.aisle,
+    need,
+    stock,
+    purchases,
+    cost: Pounds.units(table.pence(missing)),
+    leftover: stock.at_least + purchases.sum(it => it.count * it.pack.size) - need,
+    question: cupboard.best_question(table, need, stock),
+  }
+}
+
+// No question is pointless: a yes takes just what was promised off the list's own price.
+pub proof fn a_yes_saves_money(id: Str, ingredient: Ingredient, need: Amount, stock: Stock) {
+  spec before = line_for(id, ingredient, need, stock)
+  claim if before.question is some(question) {
+    question.pence_saved > 0
+      and line_for(id, ingredient, need, stock.after(:at_least(question.amount))).cost.units
+        == before.cost.units - question.pence_saved
+  }
+}
+
+// Once the questions run out, counting the cupboard exactly wouldn't have saved a penny.
+pub proof fn no_saving_is_missed(
+  id: Str,
+  ingredient: Ingredient,
+  need: Amount,
+  stock: Stock,
+  counted: Amount,
+) {
+  spec before = line_for(id, ingredient, need, stock)
+  claim if before.question is none and stock.allows(counted) {
+    line_for(id, ingredient, need, Stock { at_least: counted }).cost >= before.cost
+  }
+}
+
+fn Line.pence_to_save(self) -> Int { @question?.pence_saved else 0 }
+
+// The lines that have a question, starting with the one that could save the most.
+pub fn to_ask_about(all: [Line]) -> List<Line> {
+  claim is_permutation(result, all.filter(line => line.question is not none))
+  claim every i in 1..result.size { result[i - 1].pence_to_save() >= result[i].pence_to_save() }
+
+  all.filter(line => line.question is not none).sorted_by(line => -line.pence_to_save())
+}
