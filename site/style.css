@@ -27,6 +27,26 @@ h1 { font-size: 2rem }
 .recipe-card:hover h2 a { text-decoration: underline }
 .recipe-card p { margin: 0 }
 .recipe-card .muted { flex: 1; font-size: .9rem }
+.recipe-card.is-chosen { border-color: var(--primary); box-shadow: 0 0 0 1px var(--primary) }
+.dinner-controls { position: relative; display: flex; align-items: center; gap: .4rem; max-width: 18rem; margin-top: .35rem; outline: none }
+.dinner-controls .add { flex: 1 }
+.stepper { display: flex; flex: 1; align-items: center; justify-content: space-between; border-radius: var(--radius); background: var(--tint); font-weight: 600; white-space: nowrap }
+.stepper button { background: none; color: var(--primary-text) }
+
+/* The basket's summary */
+.with-panel { display: grid; grid-template-columns: minmax(0, 1fr) 19rem; gap: 1.75rem; align-items: start }
+.panel { position: sticky; top: 4.5rem; display: grid; gap: .9rem; padding: 1.15rem; border: 1px solid var(--border); border-radius: calc(var(--radius) * 1.4); background: var(--card) }
+.panel > * { margin: 0 }
+.panel h2 { font-family: var(--font-heading); font-size: 1.25rem }
+.chosen { display: grid; gap: .5rem; max-height: 40vh; overflow: auto; padding: 0; list-style: none; --size: 2.4rem }
+.chosen li { display: flex; align-items: center; gap: .6rem; margin: 0; line-height: 1.2; overflow-wrap: anywhere }
+.chosen .dish { border-radius: .5rem }
+.chosen small { margin-inline-start: auto; color: var(--muted-foreground); white-space: nowrap }
+.total { display: flex; align-items: baseline; justify-content: space-between; gap: 0 .5rem; padding-top: .8rem; border-top: 1px dashed var(--input) }
+.total strong { font-size: 1.8rem; font-variant-numeric: tabular-nums }
+.total small { color: var(--muted-foreground) }
+.notice { display: flex; flex-wrap: wrap; align-items: center; justify-content: space-between; gap: .5rem 1rem }
+.notice p { flex: 1 1 14rem; margin: 0 }
 
 /* A recipe */
 .recipe-heading { display: flex; flex-wrap: wrap; align-items: center; gap: 1.5rem; margin-bottom: 1rem; --size: 10rem }

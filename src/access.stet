@@ -2,11 +2,32 @@
 // server makes itself: an export that takes `Staff` is only for editors and admins.
 import calls
 import server/backend { Staff, User }
+import server/private_rows { Private }
+import ./choices { Choices }
 import ./roles { Role }
+import ./state { State }
 
 pub fn is_editor(user: User) -> Bool { user.role >= Role.editor.rank() }
 pub fn is_admin(user: User) -> Bool { user.role >= Role.admin.rank() }
 
 pub fn check_admin(staff: Staff) {
   if staff.role < Role.admin.rank() { fail calls.forbidden("Only an admin can manage people.") }
+}
+
+// Returns none if the row is someone else's, whatever the user's role. main.stet claims that
+// there's no other way to look inside one.
+pub fn own<T>(user: User, stored: Private<T>) -> read T? {
+  from stored
+  claim (result is not none) == (stored.owner == user.id)
+
+  stored.read(private_rows.read_as(user.id))
+}
+
+pub fn choices(db: State, user: User) -> Choices {
+  stored = db.baskets.get(user.id) else return Choices {}
+  own(user, stored) else panic("a basket is saved under its owner's id")
+}
+
+pub fn save_choices(edit db: State, user: User, take choices: Choices) {
+  db.baskets.put(user.id, Private(user.id, choices))
 }

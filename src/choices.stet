@@ -14,6 +14,23 @@ pub data Answered { stock: Stock, since: Moment }
 pub data Choices { dinners: List<Dinner> = [], cupboard: Map<Text, Answered> = Map() }
   where dinners.size <= max_dinners
 
+// Returns false if there's no room for it.
+pub fn Choices.choose(edit self, dinner: Dinner) -> Bool {
+  if @dinners.find_where(it => it.recipe_id == dinner.recipe_id) is some(at) {
+    @dinners[at] = dinner
+  } else if @dinners.size < max_dinners {
+    @dinners.push(dinner)
+  } else {
+    return false
+  }
+
+  true
+}
+
+pub fn Choices.take_out(edit self, recipe_id: Str) {
+  @dinners.retain(it => it.recipe_id != recipe_id)
+}
+
 // Food gets eaten, so a yes from last month mustn't leave her short.
 const answers_last = 7 * 24h
 

@@ -1,4 +1,5 @@
 // A small catalog for the tests, with prices that are easy to add up by hand.
+import calls { Edit, Seen }
 import server/scenarios { TestClient }
 import ../share/labels { Label }
 import ../share/measures { Measure }
@@ -79,4 +80,15 @@ pub fn stocked() -> Kitchen {
     fried_rice: editor.send(Server.recipes.add(fried_rice(eggs_id, rice_id))),
     omelette: editor.send(Server.recipes.add(omelette(eggs_id, cheese_id))),
   }
+}
+
+// A box of 6 drops to £1.00, so 13 eggs are cheapest as three of those.
+pub fn Kitchen.put_eggs_on_offer(self) {
+  var cheaper = eggs()
+  cheaper.packs[0].price = 1.00
+  _ = @editor.send(Server.ingredients.update(@eggs, Edit.of(eggs(), cheaper)))
+}
+
+pub fn Kitchen.remove_recipe(self, id: Text) {
+  @editor.send(Server.recipes.remove(Seen.of(@editor.send(Server.recipes.one(id)))))
 }

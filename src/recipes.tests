@@ -76,10 +76,8 @@ test "an ingredient can't be removed until no recipe uses it" {
     expect editor.send(removing) fails e
       and e.message == "It's used in Egg fried rice and 1 more. Take it out of every recipe first."
 
-    for id in [copy kitchen.omelette, copy kitchen.fried_rice] {
-      editor.send(Server.recipes.remove(Seen.of(editor.send(Server.recipes.one(id)))))
-    }
-
+    kitchen.remove_recipe(kitchen.omelette)
+    kitchen.remove_recipe(kitchen.fried_rice)
     editor.send(removing)
     expect editor.send(Server.recipes.add(omelette(kitchen.eggs, kitchen.cheese))) fails e
       and e.message.starts_with("One of these ingredients has just been removed.")

@@ -1,9 +1,11 @@
 // What the server saves, and the rules that it follows. Rows are held in memory, and each change is
 // synced to a log on disk before the reply is sent.
 import server/members
+import server/private_rows { Private }
 import server/saved_state
 import server/store
 import ./catalog { Ingredient, Recipe, Use }
+import ./choices { Choices }
 import ./roles { Role }
 
 // A form shows the message that follows each `where`.
@@ -30,6 +32,7 @@ pub type State {
   pub names: store.Table<Text, UserName> = store.Table(),  // by user id
   pub ingredients: store.Table<Text, Ingredient, store.InMemory, IngredientIndexes> = store.Table(),
   pub recipes: store.Table<Text, Recipe, store.InMemory, RecipeIndexes> = store.Table(),
+  pub baskets: store.Table<Text, Private<Choices>> = store.Table(),  // by user id
 }
 
 pub State is store.Tables
@@ -58,7 +61,7 @@ pub State is saved_state.Stored {
   // This runs after every change, whichever mutation made it. If a rule is broken, nothing is
   // saved. Each `proved require` has `stet prove` show that no mutation can break that rule.
   fn rules(before: State, after: State, edit tx: saved_state.Tx) {
-    State { names, ingredients, recipes } = after
+    State { names, ingredients, recipes, baskets } = after
 
     only_own_name = names.all_changes(before.names, (member_id, _, _) => member_id == tx.user_id)
     tx.guard_rule(
@@ -80,6 +83,13 @@ pub State is saved_state.Stored {
 
     kept_units = tx.keeps_rule("an ingredient keeps its unit", same_units)
     proved require kept_units
+
+    only_own_basket = baskets.all_changes(before.baskets, (user_id, _, basket) => {
+      user_id == tx.user_id and (basket?.owner else user_id) == user_id
+    })
+
+    kept_own_basket = tx.keeps_rule("only its shopper changes a basket", only_own_basket)
+    proved require kept_own_basket
   }
 
   // These run after every change too, and a new release tests them on the rows that it starts with.

@@ -8,6 +8,7 @@ fn sample_state() -> State {
   sample.ingredients.insert("cheese", cheese())
   sample.ingredients.insert("rice", rice())
   sample.recipes.insert("omelette", omelette())
+  sample.baskets.insert("ann", Private("ann", Choices {}))
   sample
 }
 
@@ -50,4 +51,16 @@ test "an ingredient keeps its unit" {
 test "a recipe's ingredients exist" {
   expect not is_allowed("bo", :editor, db => db.recipes.put("omelette", omelette("duck eggs")))
   expect not is_allowed("bo", :editor, db => db.ingredients.remove("eggs"))
+}
+
+test "only its shopper changes a basket" {
+  expect is_allowed("ann", :shopper, db => db.baskets.remove("ann"))
+  expect is_allowed("bo", :shopper, db => db.baskets.put("bo", Private("bo", Choices {})))
+  expect not is_allowed("bo", :admin, db => db.baskets.remove("ann"))
+  expect not is_allowed("bo", :admin, db => db.baskets.put("ann", Private("bo", Choices {})))
+  expect not is_allowed(
+    "bo",
+    :admin,
+    db => db.baskets.put(each("bo", "cy"), Private("cy", Choices {})),
+  )
 }

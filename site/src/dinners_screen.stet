@@ -1,12 +1,16 @@
 // The first screen, where a shopper picks her dinners.
 import text_search
+import ../../src/basket { Basket }
 import ../../src/menu { Card }
+import ./basket_panel { BasketPanel, RemovedDinners }
+import ./dinner_controls { DinnerControls, chosen_servings }
 import ./dish_picture { DishPicture }
 import ./layout { Shell }
 import ./recipe_text { Facts }
 
 view DinnersScreen(edit search: Text = "", edit vegetarian: Bool = false) at "/" in Shell {
   live cards = await Server.menu.cards()
+  live basket = await Server.basket.current()
   live shown =
     @cards.filter(card => matches(card, @search) and (card.is_vegetarian or not @vegetarian))
 
@@ -17,25 +21,31 @@ view DinnersScreen(edit search: Text = "", edit vegetarian: Bool = false) at "/"
       <p>"Pick a few, and we'll work out the cheapest packs that cover them all."</p>
     </hgroup>
   </header>
-  <div class="filters">
-    <input
-      type="search"
-      aria-label="Search"
-      placeholder="Search by dish or ingredient"
-      value={edit @search}
-    />
-    <label>
-      <input type="checkbox" role="switch" checked={edit @vegetarian}/>"Vegetarian only"
-    </label>
+  <RemovedDinners basket={@basket}/>
+  <div class="with-panel">
+    <div class="stack">
+      <div class="filters">
+        <input
+          type="search"
+          aria-label="Search"
+          placeholder="Search by dish or ingredient"
+          value={edit @search}
+        />
+        <label>
+          <input type="checkbox" role="switch" checked={edit @vegetarian}/>"Vegetarian only"
+        </label>
+      </div>
+      if @cards.is_empty() {
+        <p class="empty">"There are no recipes yet."</p>
+      } else if @shown.is_empty() {
+        <p class="empty">"No dinner matches that."</p>
+      }
+      <ul class="menu">
+        for card in @shown { <RecipeCard card={card} basket={@basket}/> }
+      </ul>
+    </div>
+    <BasketPanel list={@basket.list} class="docked"></BasketPanel>
   </div>
-  if @cards.is_empty() {
-    <p class="empty">"There are no recipes yet."</p>
-  } else if @shown.is_empty() {
-    <p class="empty">"No dinner matches that."</p>
-  }
-  <ul class="menu">
-    for card in @shown { <RecipeCard card={card}/> }
-  </ul>
 }
 
 fn matches(card: Card, search: Str) -> Bool {
@@ -43,13 +53,14 @@ fn matches(card: Card, search: Str) -> Bool {
   search.split(' ').all(word => text_search.contains(text, word))
 }
 
-view RecipeCard(card: Card) {
-  <li class="recipe-card">
+view RecipeCard(card: Card, basket: Basket) {
+  <li class="recipe-card" class.is-chosen={chosen_servings(basket, card.id) is not none}>
     <DishPicture dish={card.dish}/>
     <div class="about">
       <h2><a href="/dinners/{card.id}">{card.title}</a></h2>
       <p class="muted">{card.summary}</p>
       <Facts minutes={card.minutes} is_vegetarian={card.is_vegetarian}/>
+      <DinnerControls basket={basket} recipe_id={card.id} title={card.title} serves={card.serves}/>
     </div>
   </li>
 }

@@ -1,0 +1,96 @@
+import tasks
+import test_tabs { BrowserTab, css }
+import server/scenarios { TestClient, becomes_true, wait }
+import ./account { joined }
+import ./kitchen { Kitchen, eggs, omelette, stocked }
+import ./main { play }
+
+with scenarios
+
+// She needs 13 eggs (£4.10), 120 g of cheese (£3.00) and 600 g of rice (£2.00).
+pub fn with_two_dinners(kitchen: Kitchen, name: Str = "ann") -> TestClient {
+  shopper = joined(name)
+  shopper.send(Server.basket.choose(kitchen.fried_rice, 4))
+  shopper.send(Server.basket.choose(kitchen.omelette, 4))
+  shopper
+}
+
+pub fn shown_total(tab: BrowserTab) -> Text { tab.texts(css(".total strong")).join("") }
+
+test "the basket's cost follows the dinners and their servings" with test_tabs {
+  play(() => {
+    _ = stocked()
+    tab = joined("ann").open_tab("/")
+    expect tab.is_visible("Add a dinner, and its cost will show here.")
+    tab.click("Add Omelette")
+    expect shown_total(tab) == "£4.50"  // 5 eggs and 60 g of cheese
+    tab.click("More servings of Omelette")
+    expect shown_total(tab) == "£5.60"  // 7½ eggs, which takes a box of 12
+
+    tab.click("Add Egg fried rice")
+    expect tab.texts(css(".chosen span:not([class])")) == ["Omelette", "Egg fried rice"]
+    expect tab.texts(css(".chosen small")) == ["for 3", "for 3"]
+    expect shown_total(tab) == "£6.80" and tab.is_visible("£1.13 a serving")  // and 450 g of rice
+    tab.click("Take out Omelette")
+    expect shown_total(tab) == "£2.70"
+  })
+}
+
+test "a recipe's screen has the amounts for her own servings" with test_tabs {
+  play(() => {
+    kitchen = stocked()
+    tab = joined("ann").open_tab("/dinners/{kitchen.omelette}")
+    tab.click("Add Omelette")
+    tab.click("Fewer servings of Omelette")
+    expect tab.texts(css(".amounts li")) == ["2½ eggs", "30 g cheese"]
+    expect tab.is_disabled("Fewer servings of Omelette")
+  })
+}
+
+test "quick presses on a slow line all count" with test_tabs {
+  play(() => {
+    ann = with_two_dinners(stocked())
+    tab = ann.open_tab("/")
+    tab.set_network(:late_request(2s))
+    for _ in 0..3 { tab.click("More servings of Omelette") }
+    expect tab.is_visible("7 servings")
+    wait(30s)
+    expect ann.send(Server.basket.current()).list.dinners.map(it => Int(it.servings)) == [4, 7]
+  })
+}
+
+test "an open basket follows a new price, and says if a recipe is removed" with test_tabs {
+  play(() => {
+    kitchen = stocked()
+    tab = with_two_dinners(kitchen).open_tab("/")
+    expect shown_total(tab) == "£9.10"
+    kitchen.put_eggs_on_offer()
+    expect becomes_true(15s, () => shown_total(tab) == "£8.00")
+
+    kitchen.remove_recipe(kitchen.omelette)
+    expect becomes_true(15s, () => tab.has_text(css(".alert"), "Omelette is no longer on the menu"))
+    expect shown_total(tab) == "£3.00"
+    tab.click("Take out Omelette")
+    expect tab.count(css(".alert")) == 0
+  })
+}
+
+test "dinners that are added at once from many devices all count, up to the limit" {
+  play(() => {
+    (kitchen, ann) = (stocked(), joined("ann"))
+    recipe = omelette(kitchen.eggs, kitchen.cheese)
+    ids = List.filled_by(max_dinners + 2, _ => kitchen.editor.send(Server.recipes.add(recipe)))
+    replies = tasks.map_index(ids.size, i => ann.post_call(Server.basket.choose(ids[i], 2)))
+    expect replies.count(reply => reply.contains("A basket holds 14 dinners.")) == 2
+    dinners = ann.send(Server.basket.current()).list.dinners
+    expect dinners.size == 14
+    ann.send(Server.basket.choose(dinners[0].recipe_id, 5))
+  })
+}
+
+test "a recipe that has gone can't be chosen" {
+  play(() => {
+    expect joined("ann").send(Server.basket.choose("gone", 2)) fails e
+      and e.message == "That recipe has been removed."
+  })
+}
