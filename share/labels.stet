@@ -21,6 +21,12 @@ pub fn Label.name_for(self, is_one: Bool) -> Text {
   if is_one and @singular is some(singular) { singular } else { @name }
 }
 
+// Such as "3 eggs" or "400 g of rice".
+pub fn Label.phrase(self, amount: Int) -> Text {
+  thing = if @unit is :items { @name_for(is_one: amount == 1) } else { "of {@name}" }
+  "{@unit.amount(amount)} {thing}"
+}
+
 // Such as "400 g", "1.25 kg" or "3".
 pub fn Unit.amount(self, amount: Int) -> Text {
   match self {

@@ -28,7 +28,7 @@ h1 { font-size: 2rem }
 .recipe-card p { margin: 0 }
 .recipe-card .muted { flex: 1; font-size: .9rem }
 .recipe-card.is-chosen { border-color: var(--primary); box-shadow: 0 0 0 1px var(--primary) }
-.dinner-controls { position: relative; display: flex; align-items: center; gap: .4rem; max-width: 18rem; margin-top: .35rem; outline: none }
+.dinner-controls { position: relative; display: flex; align-items: center; gap: .4rem; max-width: 18rem; margin-top: .35rem }
 .dinner-controls .add { flex: 1 }
 .stepper { display: flex; flex: 1; align-items: center; justify-content: space-between; border-radius: var(--radius); background: var(--tint); font-weight: 600; white-space: nowrap }
 .stepper button { background: none; color: var(--primary-text) }
@@ -47,6 +47,20 @@ h1 { font-size: 2rem }
 .total small { color: var(--muted-foreground) }
 .notice { display: flex; flex-wrap: wrap; align-items: center; justify-content: space-between; gap: .5rem 1rem }
 .notice p { flex: 1 1 14rem; margin: 0 }
+
+/* The cupboard */
+.question { display: grid; gap: 1.4rem; padding: clamp(1.25rem, 4vw, 2.25rem); border-radius: calc(var(--radius) * 2); background: var(--tint) }
+.question p { margin: 0 }
+.question h2 { margin: .7rem 0 .5rem; font-family: var(--font-heading); font-size: clamp(1.6rem, 4vw, 2.3rem); line-height: 1.15; overflow-wrap: anywhere }
+.saving { display: flex; align-items: center; gap: .45rem; color: var(--primary-text); font-weight: 700 }
+.replies { display: grid; grid-template-columns: 1fr 1fr 1fr; gap: .6rem; max-width: 32rem }
+.replies button { min-height: 3.2rem; padding-inline: .5rem; font-size: 1.1rem }
+.question button:not(.primary) { border: 1px solid var(--input); background: var(--card) }
+.exactly { display: flex; flex-flow: row wrap; align-items: baseline; gap: .5rem }
+.exactly > div { width: 7rem }
+.remaining { color: var(--muted-foreground) }
+.list-heading { margin: .75rem 0 0; font-family: var(--font-heading); font-size: 1.3rem }
+main [tabindex="-1"] { outline: none }
 
 /* A recipe */
 .recipe-heading { display: flex; flex-wrap: wrap; align-items: center; gap: 1.5rem; margin-bottom: 1rem; --size: 10rem }

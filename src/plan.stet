@@ -65,10 +65,12 @@ pub fn lines(db: State, meals: [Meal], choices: Choices, now: Moment) -> List<Li
       and is_cheapest(line, ingredient)
   }
 
-  ingredient_ids(meals).map(id => {
-    ingredient = db.ingredients.get(id) else panic("an invariant keeps a recipe's ingredients")
-    line_for(id, ingredient, needs.total(meals, id), choices.stock(id, now))
-  })
+  ingredient_ids(meals).map(id => one_line(db, meals, choices, now, id))
+}
+
+pub fn one_line(db: State, meals: [Meal], choices: Choices, now: Moment, id: Str) -> Line {
+  ingredient = db.ingredients.get(id) else panic("an invariant keeps a recipe's ingredients")
+  line_for(id, ingredient, needs.total(meals, id), choices.stock(id, now))
 }
 
 fn ingredient_ids(meals: [Meal]) -> List<Text> {

@@ -3,6 +3,7 @@ import calls { CallError }
 import site
 import ./layout { Layout }
 import ./account_screen
+import ./cupboard_screen
 import ./dinners_screen
 import ./ingredient_form
 import ./ingredients_screen

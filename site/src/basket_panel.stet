@@ -1,4 +1,5 @@
 // The summary of a basket that stands beside each step of filling it.
+import icons { Icon }
 import ../../src/basket { Basket }
 import ../../src/shopping_list { ListedDinner, ShoppingList }
 import ./dish_picture { DishPicture }
@@ -45,4 +46,12 @@ pub view RemovedDinners(basket: Basket) {
       </button>
     </div>
   }
+}
+
+pub view NoDinners() {
+  <div class="empty">
+    <Icon name={icons.shopping_basket}/>
+    <p>"Your basket is empty."</p>
+    <a class="button primary" href="/">"Pick some dinners"</a>
+  </div>
 }

@@ -44,7 +44,9 @@ view DinnersScreen(edit search: Text = "", edit vegetarian: Bool = false) at "/"
         for card in @shown { <RecipeCard card={card} basket={@basket}/> }
       </ul>
     </div>
-    <BasketPanel list={@basket.list} class="docked"></BasketPanel>
+    <BasketPanel list={@basket.list} class="docked">
+      <a class="button primary" href="/cupboard">"Check the cupboard"</a>
+    </BasketPanel>
   </div>
 }
 

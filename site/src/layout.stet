@@ -37,6 +37,9 @@ pub view Shell(children: view()) in Layout {
       <a class="brand" href="/"><Icon name={icons.shopping_basket}/>"Whole Packs"</a>
       <nav aria-label="Main">
         <NavLink href="/" sections={["", "dinners"]} icon={icons.utensils}>"Dinners"</NavLink>
+        <NavLink href="/cupboard" sections={["cupboard"]} icon={icons.refrigerator}>
+          "Cupboard"
+        </NavLink>
         if @me.is_editor {
           <NavLink href="/recipes" sections={["recipes"]} icon={icons.chef_hat}>"Recipes"</NavLink>
           <NavLink href="/ingredients" sections={["ingredients"]} icon={icons.carrot}>

@@ -2,3 +2,5 @@ import locale
 import ../../src/catalog { Pounds }
 
 pub fn money(amount: Pounds) -> Text { locale.money(amount, "GBP") }
+
+pub fn pence(count: Int) -> Text { locale.money_minor(count, "GBP") }
