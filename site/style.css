@@ -54,13 +54,29 @@ h1 { font-size: 2rem }
 .question h2 { margin: .7rem 0 .5rem; font-family: var(--font-heading); font-size: clamp(1.6rem, 4vw, 2.3rem); line-height: 1.15; overflow-wrap: anywhere }
 .saving { display: flex; align-items: center; gap: .45rem; color: var(--primary-text); font-weight: 700 }
 .replies { display: grid; grid-template-columns: 1fr 1fr 1fr; gap: .6rem; max-width: 32rem }
-.replies button { min-height: 3.2rem; padding-inline: .5rem; font-size: 1.1rem }
+.replies > * { min-height: 3.2rem; padding-inline: .5rem; font-size: 1.1rem }
 .question button:not(.primary) { border: 1px solid var(--input); background: var(--card) }
 .exactly { display: flex; flex-flow: row wrap; align-items: baseline; gap: .5rem }
 .exactly > div { width: 7rem }
 .remaining { color: var(--muted-foreground) }
 .list-heading { margin: .75rem 0 0; font-family: var(--font-heading); font-size: 1.3rem }
 main [tabindex="-1"] { outline: none }
+
+/* A shopping list */
+.tinted { padding: .75rem 1rem; border-radius: var(--radius); background: var(--tint) }
+.aisle h2 { margin: 0 0 .4rem; color: var(--primary-text); font-size: .8rem; letter-spacing: .06em; text-transform: uppercase }
+.aisle ul { margin: 0; padding: 0; border: 1px solid var(--border); border-radius: var(--radius); background: var(--card); list-style: none }
+.aisle li { margin: 0; break-inside: avoid }
+.aisle li + li { border-top: 1px solid var(--border) }
+.line { display: flex; align-items: center; gap: .85rem; padding: .55rem 1rem; font-weight: 400 }
+.line .item { display: grid; flex: 1 1 9rem; line-height: 1.3; overflow-wrap: anywhere }
+.line .name { font-weight: 600 }
+.line .why { color: var(--muted-foreground) }
+.line .packs { flex: 0 2 auto; text-align: end }
+.line .price { flex: none; min-width: 3.6rem; font-variant-numeric: tabular-nums; font-weight: 600; text-align: end }
+.tags { display: flex; flex-wrap: wrap; gap: .45rem; margin: 0; padding: 0; list-style: none }
+.tags li { margin: 0; padding: .25rem .75rem; border: 1px solid var(--border); border-radius: 1rem; background: var(--card) }
+.tags.owned li { border-color: transparent; background: var(--tint) }
 
 /* A recipe */
 .recipe-heading { display: flex; flex-wrap: wrap; align-items: center; gap: 1.5rem; margin-bottom: 1rem; --size: 10rem }

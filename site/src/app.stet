@@ -7,6 +7,7 @@ import ./cupboard_screen
 import ./dinners_screen
 import ./ingredient_form
 import ./ingredients_screen
+import ./list_screen
 import ./people_screen
 import ./recipe_form
 import ./recipe_screen

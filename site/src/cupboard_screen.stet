@@ -1,12 +1,12 @@
 // The second step, where a shopper answers questions about her cupboard, one at a time.
 import icons { Icon }
-import locale
 import ../../src/answers
 import ../../src/basket
 import ../../src/cupboard { Stock }
 import ../../src/plan { Line }
 import ./basket_panel { BasketPanel, NoDinners, RemovedDinners }
 import ./layout { Shell }
+import ./list_parts { by_name }
 import ./money { pence }
 import ./question_card { QuestionCard }
 
@@ -35,7 +35,11 @@ view CupboardScreen() at "/cupboard" in Shell {
         }
         if not @answered.is_empty() { <Answers lines={@answered}/> }
       </div>
-      <BasketPanel list={@basket.list} class="docked"></BasketPanel>
+      <BasketPanel list={@basket.list} class="docked">
+        <a class="button" href="/list">
+          if @basket.to_ask.is_empty() { "See the list" } else { "Skip to the list" }
+        </a>
+      </BasketPanel>
     </div>
   }
 }
@@ -48,9 +52,12 @@ pub fn remaining(to_ask: [Line]) -> Text {
 
 view AllAnswered() {
   <div class="question" role="status">
-    <p class="saving"><Icon name={icons.circle_check}/>"All checked"</p>
-    <h2>"That's everything worth asking."</h2>
-    <p class="muted">"Nothing else in your cupboard could make this basket cheaper."</p>
+    <div>
+      <p class="saving"><Icon name={icons.circle_check}/>"All checked"</p>
+      <h2>"That's everything worth asking."</h2>
+      <p class="muted">"Nothing else in your cupboard could make this basket cheaper."</p>
+    </div>
+    <div class="replies"><a class="button primary" href="/list">"See your list"</a></div>
   </div>
 }
 
@@ -71,12 +78,6 @@ view Answers(lines: [Line]) {
       </li>
     }
   </ul>
-}
-
-fn by_name(lines: [Line]) -> List<Line> {
-  var sorted: List<Line> = lines
-  locale.sort_by(edit sorted, line => line.label.name)
-  sorted
 }
 
 fn describe(line: Line) -> Text {

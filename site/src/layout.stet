@@ -40,6 +40,7 @@ pub view Shell(children: view()) in Layout {
         <NavLink href="/cupboard" sections={["cupboard"]} icon={icons.refrigerator}>
           "Cupboard"
         </NavLink>
+        <NavLink href="/list" sections={["list"]} icon={icons.list_checks}>"List"</NavLink>
         if @me.is_editor {
           <NavLink href="/recipes" sections={["recipes"]} icon={icons.chef_hat}>"Recipes"</NavLink>
           <NavLink href="/ingredients" sections={["ingredients"]} icon={icons.carrot}>

@@ -1,0 +1,83 @@
+// The parts of a shopping list, which look the same before and after it's saved.
+import locale
+import ../../share/labels { Label }
+import ../../src/catalog { Aisle }
+import ../../src/packs { Purchase }
+import ../../src/plan { Line }
+import ./money { money }
+
+pub fn by_name(lines: [Line]) -> List<Line> {
+  var sorted: List<Line> = lines
+  locale.sort_by(edit sorted, line => line.label.name)
+  sorted
+}
+
+pub fn to_buy(lines: [Line]) -> List<Line> {
+  by_name(lines.filter(line => not line.purchases.is_empty()))
+}
+
+// What to buy, aisle by aisle. `row` draws each line's `<li>`.
+pub view Aisles(lines: [Line], row: view(Line)) {
+  live buying = to_buy(lines)
+
+  if @buying.is_empty() {
+    <p class="empty">"There's nothing to buy. Your cupboard has it all."</p>
+  }
+  for aisle in Aisle.all if @buying.any(line => line.aisle == aisle) {
+    <div class="aisle">
+      <h2>{aisle.title}</h2>
+      <ul>
+        for line in @buying if line.aisle == aisle { row(line) }
+      </ul>
+    </div>
+  }
+}
+
+pub view LineText(line: Line) {
+  <span class="item">
+    <span class="name">{line.label.title()}</span>
+    <small class="why">{why(line)}</small>
+  </span>
+  <span class="packs">{line.purchases.map(it => describe(it, line.label)).join(" + ")}</span>
+  <span class="price">{money(line.cost)}</span>
+}
+
+fn why(line: Line) -> Text {
+  (unit, has) = (line.label.unit, line.stock.at_least)
+  "Need {unit.amount(line.need)}" + (if has > 0 { ", have {unit.amount(has)}" } else { "" })
+}
+
+// Such as "2 × 500 g" or "1 × pack of 6".
+fn describe(purchase: Purchase, label: Label) -> Text {
+  pack = match (label.unit, purchase.pack.size) {
+    (:items, 1) => "single"
+    (:items, size) => "pack of {size}"
+    (unit, size) => unit.amount(size)
+  }
+
+  "{purchase.count} × {pack}"
+}
+
+// What she has already, and what there will be to spare.
+pub view Remainders(lines: [Line]) {
+  live sorted = by_name(lines)
+  live owned =
+    @sorted.filter(line => line.purchases.is_empty()).map(line => line.label.phrase(line.need))
+  live spare =
+    @sorted.filter(line => line.leftover > 0).map(line => line.label.phrase(line.leftover))
+
+  if not @owned.is_empty() {
+    <h2 class="list-heading">"From your cupboard"</h2>
+    <ul class="tags owned">
+      for text in @owned { <li>{text}</li> }
+    </ul>
+  }
+  <h2 class="list-heading">"Expected leftovers"</h2>
+  if @spare.is_empty() {
+    <p class="muted">"None. These dinners use up everything."</p>
+  } else {
+    <ul class="tags leftovers">
+      for text in @spare { <li>{text}</li> }
+    </ul>
+  }
+}

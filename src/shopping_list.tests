@@ -1,0 +1,86 @@
+import calls { Seen }
+import test_tabs { BrowserTab, css }
+import server/scenarios { TestClient }
+import ./account { joined, signed_in }
+import ./answers { Asked, Reply }
+import ./basket { shown_total, with_two_dinners }
+import ./kitchen { stocked }
+import ./main { play }
+import ./sample
+
+with scenarios
+
+// Answers whichever question comes first.
+pub fn reply(shopper: TestClient, given: Reply) {
+  line = copy shopper.send(Server.basket.current()).to_ask[0]
+  amount = line.question?.amount else panic("every line to ask about has a question")
+  shopper.send(
+    Server.answers.give(Seen.of(Asked { ingredient_id: line.ingredient_id, amount }), given)
+  )
+}
+
+pub fn shown_lines(tab: BrowserTab) -> List<Text> {
+  tab.texts(css(".line :is(.name, .why, .packs, .price)")).chunks(4).map(cells => cells.join(" | "))
+}
+
+test "the list has the packs by aisle, their cost and the leftovers" with test_tabs {
+  play(() => {
+    tab = with_two_dinners(stocked()).open_tab("/list")
+    expect tab.texts(css(".aisle h2")) == ["Dairy and eggs", "Pasta, rice and pulses"]
+    expect shown_lines(tab) == [
+      "Cheese | Need 120 g | 1 × 200 g | £3.00",
+      "Eggs | Need 13 | 1 × pack of 6 + 1 × pack of 12 | £4.10",
+      "Rice | Need 600 g | 1 × 1 kg | £2.00",
+    ]
+    expect shown_total(tab) == "£9.10"
+    expect tab.texts(css(".leftovers li")) == ["80 g of cheese", "5 eggs", "400 g of rice"]
+    expect tab.is_visible("3 ingredients left to check, which could save up to £9.10.")
+  })
+}
+
+test "what's in the cupboard comes off the list, and counts toward the leftovers" with test_tabs {
+  play(() => {
+    ann = with_two_dinners(stocked())
+    reply(ann, :exactly(2))    // eggs
+    reply(ann, :exactly(150))  // cheese
+    reply(ann, :exactly(100))  // rice
+    tab = ann.open_tab("/list")
+    expect shown_lines(tab) == [
+      "Eggs | Need 13, have 2 | 1 × pack of 12 | £2.60",
+      "Rice | Need 600 g, have 100 g | 1 × 500 g | £1.20",
+    ]
+    expect tab.texts(css(".owned li")) == ["120 g of cheese"]
+    expect tab.texts(css(".leftovers li")) == ["30 g of cheese", "1 egg"]
+    expect shown_total(tab) == "£3.80" and tab.count(css(".notice")) == 0
+  })
+}
+
+test "an empty basket and a full cupboard each say so" with test_tabs {
+  play(() => {
+    expect joined("bo").open_tab(each("/list", "/cupboard")).is_visible("Your basket is empty.")
+    ann = with_two_dinners(stocked())
+    for _ in 0..3 { reply(ann, :yes) }
+    tab = ann.open_tab("/list")
+    expect tab.is_visible("There's nothing to buy. Your cupboard has it all.")
+    expect tab.is_visible("None. These dinners use up everything.")
+  })
+}
+
+test "the sample's salad for three costs what it does by hand" with test_tabs {
+  play(() => {
+    signed_in("admin").send(Server.sample.load())
+    tab = joined("ann").open_tab("/")
+    tab.click("Add Greek salad with chickpeas")
+    tab.click("More servings of Greek salad with chickpeas")
+    tab.visit("/list")
+    expect shown_lines(tab) == [
+      "Cherry tomatoes | Need 300 g | 1 × 500 g | £1.70",
+      "Cucumbers | Need 1 | 1 × single | £0.89",
+      "Lemons | Need 1 | 1 × single | £0.35",
+      "Feta | Need 150 g | 1 × 200 g | £1.80",
+      "Tins of chickpeas | Need 2 | 2 × single | £1.10",
+      "Olive oil | Need 45 ml | 1 × 250 ml | £3.20",
+    ]
+    expect shown_total(tab) == "£9.04"
+  })
+}
