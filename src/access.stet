@@ -5,7 +5,7 @@ import server/backend { Staff, User }
 import server/private_rows { Private }
 import ./choices { Choices }
 import ./roles { Role }
-import ./state { State }
+import ./state { SavedList, State }
 
 pub fn is_editor(user: User) -> Bool { user.role >= Role.editor.rank() }
 pub fn is_admin(user: User) -> Bool { user.role >= Role.admin.rank() }
@@ -30,4 +30,10 @@ pub fn choices(db: State, user: User) -> Choices {
 
 pub fn save_choices(edit db: State, user: User, take choices: Choices) {
   db.baskets.put(user.id, Private(user.id, choices))
+}
+
+// Someone else's list gets the same answer as one that doesn't exist.
+pub fn saved_list(db: State, user: User, id: Str) -> SavedList {
+  stored = db.saved_lists.get((user.id, id)) else fail calls.not_found("You have no such list.")
+  own(user, stored) else panic("a list is saved under its owner's id")
 }

@@ -6,11 +6,25 @@ import server/saved_state
 import server/store
 import ./catalog { Ingredient, Recipe, Use }
 import ./choices { Choices }
+import ./needs { Meal }
+import ./plan { Line }
 import ./roles { Role }
 
 // A form shows the message that follows each `where`.
 pub type UserName = Text
   where not it.is_blank() and it.char_count() <= 100, "Enter a name of up to 100 characters."
+
+// A final basket. It has its own copy of every recipe, name and price, and refers to nothing that
+// an editor can change.
+pub data SavedList { saved_at: Moment, meals: List<Meal>, lines: List<Line> }
+  where meals.all(meal => meal.recipe.uses.all(use => is_covered(meals, lines, use.ingredient_id)))
+
+// plan.stet's lists are proved to pass this. It's here so that no other list can be saved.
+fn is_covered(meals: [Meal], lines: [Line], ingredient_id: Str) -> Bool {
+  line = lines.first_where(it => it.ingredient_id == ingredient_id) else return false
+  bought = line.purchases.sum(it => it.count * it.pack.size)
+  line.stock.at_least + bought >= needs.total(meals, ingredient_id)
+}
 
 pub data IngredientIndexes { name: store.Index<Text> }
 
@@ -32,7 +46,8 @@ pub type State {
   pub names: store.Table<Text, UserName> = store.Table(),  // by user id
   pub ingredients: store.Table<Text, Ingredient, store.InMemory, IngredientIndexes> = store.Table(),
   pub recipes: store.Table<Text, Recipe, store.InMemory, RecipeIndexes> = store.Table(),
-  pub baskets: store.Table<Text, Private<Choices>> = store.Table(),  // by user id
+  pub baskets: store.Table<Text, Private<Choices>> = store.Table(),                // by user id
+  pub saved_lists: store.Table<(Text, Text), Private<SavedList>> = store.Table(),  // by user and id
 }
 
 pub State is store.Tables
@@ -61,7 +76,7 @@ pub State is saved_state.Stored {
   // This runs after every change, whichever mutation made it. If a rule is broken, nothing is
   // saved. Each `proved require` has `stet prove` show that no mutation can break that rule.
   fn rules(before: State, after: State, edit tx: saved_state.Tx) {
-    State { names, ingredients, recipes, baskets } = after
+    State { names, ingredients, recipes, baskets, saved_lists } = after
 
     only_own_name = names.all_changes(before.names, (member_id, _, _) => member_id == tx.user_id)
     tx.guard_rule(
@@ -90,6 +105,18 @@ pub State is saved_state.Stored {
 
     kept_own_basket = tx.keeps_rule("only its shopper changes a basket", only_own_basket)
     proved require kept_own_basket
+
+    only_own_lists = saved_lists.all_changes(before.saved_lists, (key, _, list) => {
+      key.0 == tx.user_id and (list?.owner else key.0) == key.0
+    })
+
+    kept_own_lists = tx.keeps_rule("only its shopper saves or deletes a list", only_own_lists)
+    proved require kept_own_lists
+
+    none_edited =
+      saved_lists.all_changes(before.saved_lists, (_, was, now) => was is none or now is none)
+    kept_lists_final = tx.keeps_rule("a saved list never changes", none_edited)
+    proved require kept_lists_final
   }
 
   // These run after every change too, and a new release tests them on the rows that it starts with.

@@ -2,6 +2,10 @@
 // rule were weakened or removed.
 import ./kitchen { cheese, eggs, fried_rice, omelette, rice }
 
+fn list_of(owner: Str, saved_at: Moment = Moment.epoch()) -> Private<SavedList> {
+  Private(owner, SavedList { saved_at, meals: [], lines: [] })
+}
+
 fn sample_state() -> State {
   var sample = State {}
   sample.ingredients.insert("eggs", eggs())
@@ -9,6 +13,7 @@ fn sample_state() -> State {
   sample.ingredients.insert("rice", rice())
   sample.recipes.insert("omelette", omelette())
   sample.baskets.insert("ann", Private("ann", Choices {}))
+  sample.saved_lists.insert(("ann", "1"), list_of("ann"))
   sample
 }
 
@@ -63,4 +68,28 @@ test "only its shopper changes a basket" {
     :admin,
     db => db.baskets.put(each("bo", "cy"), Private("cy", Choices {})),
   )
+}
+
+test "only its shopper saves or deletes a list" {
+  expect is_allowed("ann", :shopper, db => db.saved_lists.put(("ann", "2"), list_of("ann")))
+  expect is_allowed("ann", :shopper, db => db.saved_lists.remove(("ann", "1")))
+  expect not is_allowed("bo", :admin, db => db.saved_lists.remove(("ann", "1")))
+  expect not is_allowed(
+    "bo",
+    :admin,
+    db => db.saved_lists.put((each("ann", "bo"), "2"), list_of("ann")),
+  )
+}
+
+test "a saved list never changes, even for its shopper" {
+  later = list_of("ann", saved_at: Moment.epoch() + 1s)
+  expect not is_allowed("ann", :admin, db => db.saved_lists.put(("ann", "1"), later))
+}
+
+test "a list that's short of an ingredient isn't covered" {
+  meals = [Meal { recipe_id: "omelette", recipe: omelette(), servings: 2 }]
+  var lines = plan.lines(sample_state(), meals, Choices {}, Moment.epoch())
+  expect is_covered(meals, lines, "eggs") and not is_covered(meals, lines[1..], "eggs")
+  lines[0].purchases[0].pack.size = 4
+  expect not is_covered(meals, lines, "eggs")
 }

@@ -1,0 +1,146 @@
+import calls { Edit, ExportCall }
+import tasks
+import server/scenarios { TestClient, kill, start }
+import ./account { joined }
+import ./basket { with_two_dinners }
+import ./catalog { Recipe }
+import ./ingredients
+import ./kitchen { stocked }
+import ./main { play }
+import ./recipes
+import ./shopping_list { reply }
+
+with scenarios
+
+// The call that saves her list as she sees it now.
+pub fn saving(shopper: TestClient) -> ExportCall<Text> {
+  Server.saved_lists.save(Seen.of(shopper.send(Server.basket.current()).list))
+}
+
+test "saving keeps the list that she saw, and empties the basket and its answers" {
+  play(() => {
+    kitchen = stocked()
+    ann = with_two_dinners(kitchen)
+    reply(ann, :yes)
+    seen = ann.send(Server.basket.current()).list
+    id = ann.send(saving(ann))
+    expect ann.send(Server.saved_lists.one(id)).list == seen and seen.total == 5.00
+    expect ann.send(Server.basket.current()).list.dinners.is_empty()
+    ann.send(Server.basket.choose(kitchen.omelette, 2))
+    expect ann.send(Server.basket.current()).list.total == 4.50
+  })
+}
+
+test "nothing that an editor does alters a saved list, even after a restart" {
+  play(() => {
+    kitchen = stocked()
+    (editor, ann) = (copy kitchen.editor, with_two_dinners(kitchen))
+    id = ann.send(saving(ann))
+    (was, summaries) = (ann.send(Server.saved_lists.one(id)), ann.send(Server.saved_lists.all()))
+
+    kitchen.put_eggs_on_offer()
+    recipe = editor.send(Server.recipes.one(kitchen.fried_rice)).recipe
+    changed = Recipe { ..recipe, title: "Special rice", serves: 1 }
+    _ = editor.send(Server.recipes.update(kitchen.fried_rice, Edit.of(recipe, changed)))
+    kitchen.remove_recipe(kitchen.omelette)
+    editor.send(
+      Server.ingredients.remove(Seen.of(editor.send(Server.ingredients.one(kitchen.cheese))))
+    )
+    kill()
+    start([])
+    expect ann.send(Server.saved_lists.one(id)) == was and was.list.total == 9.10
+    expect ann.send(Server.saved_lists.all()) == summaries
+  })
+}
+
+test "a list isn't saved at a price that she hasn't seen, or one that she made up" {
+  play(() => {
+    kitchen = stocked()
+    ann = with_two_dinners(kitchen)
+    at_old_prices = saving(ann)
+    kitchen.put_eggs_on_offer()
+    expect ann.send(at_old_prices) fails e and e.message == has_changed
+    forged = ShoppingList { ..ann.send(Server.basket.current()).list, lines: [] }
+    expect ann.send(Server.saved_lists.save(Seen.of(forged))) fails e and e.message == has_changed
+    expect ann.send(Server.saved_lists.all()).is_empty()
+  })
+}
+
+test "a list isn't saved if it leaves out a dinner, or counts on an answer that has lapsed" {
+  play(() => {
+    kitchen = stocked()
+    ann = with_two_dinners(kitchen)
+    reply(ann, :yes)
+    last_week = saving(ann)
+    scenarios.wait(169h)
+    expect ann.send(last_week) fails e and e.message == has_changed
+    kitchen.remove_recipe(kitchen.omelette)
+    expect ann.send(saving(ann)) fails e
+      and e.message == "Omelette is no longer on the menu. Take it out first."
+  })
+}
+
+test "if two devices save as an editor changes a price, at most one list is saved, as it was seen" {
+  play(() => {
+    simulate(only: [], () => {
+      kitchen = stocked()
+      ann = with_two_dinners(kitchen)
+      save = saving(ann)
+      were_saved = tasks.map_index(3, i => {
+        if i == 1 { kitchen.put_eggs_on_offer() }
+        i != 1 and ann.post_call(save).status() == 200
+      })
+
+      lists = ann.send(Server.saved_lists.all())
+      expect lists.size <= 1 and lists.size == were_saved.count(it => it)
+      expect lists.all(it => it.total == 9.10)
+      expect ann.send(Server.basket.current()).list.total
+        == if lists.is_empty() { 8.00 } else { 0.00 }
+    })
+  })
+}
+
+test "a list is saved once, even if the server crashes or its disk fails" {
+  play(() => {
+    ann = with_two_dinners(stocked())
+    (save, same_call) = (saving(ann), ann.with_header("idempotency-key", "first-list"))
+    _ = simulate(() => same_call.post_call(save))
+    id = same_call.send(save)
+    expect ann.send(Server.saved_lists.all()).map(it => it.id) == [id]
+    expect ann.send(save) fails e and e.message.starts_with("Your basket is empty.")
+  })
+}
+
+test "only its shopper can open or delete a list, whatever another's role" {
+  play(() => {
+    kitchen = stocked()
+    ann = with_two_dinners(kitchen)
+    id = ann.send(saving(ann))
+    for other in [joined("bo"), copy kitchen.editor] {
+      expect other.send(Server.saved_lists.all()).is_empty()
+      expect other.send(Server.saved_lists.one(id)) fails e and e.kind is :not_found
+      expect other.send(Server.saved_lists.delete(id)) fails e and e.kind is :not_found
+    }
+
+    ann.send(Server.saved_lists.delete(id))
+    expect ann.send(Server.saved_lists.all()).is_empty()
+  })
+}
+
+test "a shopper who has too many lists has to delete one" {
+  set_time_limit(2m)
+  play(() => {
+    (kitchen, ann) = (stocked(), joined("ann"))
+    choosing = Server.basket.choose(kitchen.omelette, 2)
+    ann.send(choosing)
+    save = saving(ann)
+    for _ in 0..max_saved_lists {
+      _ = ann.send(save)
+      ann.send(choosing)
+    }
+
+    expect ann.send(save) fails e and e.message.contains("Delete an old one first.")
+    ann.send(Server.saved_lists.delete(ann.send(Server.saved_lists.all())[0].id))
+    _ = ann.send(save)
+  })
+}
