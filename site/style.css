@@ -78,6 +78,21 @@ main [tabindex="-1"] { outline: none }
 .tags li { margin: 0; padding: .25rem .75rem; border: 1px solid var(--border); border-radius: 1rem; background: var(--card) }
 .tags.owned li { border-color: transparent; background: var(--tint) }
 
+/* Saved lists */
+.saved-lists { display: grid; gap: .75rem; padding: 0; list-style: none }
+.saved-lists li { position: relative; display: flex; align-items: center; gap: 1rem; margin: 0; padding: .85rem 1.15rem; border: 1px solid var(--border); border-radius: calc(var(--radius) * 1.4); background: var(--card) }
+.saved-lists li:hover { border-color: var(--primary) }
+.saved-lists div { display: grid; flex: 1 }
+.saved-lists a { color: inherit; font-family: var(--font-heading); font-size: 1.2rem; font-weight: 700; text-decoration: none }
+.saved-lists a::after { content: ""; position: absolute; inset: 0 }
+.saved-lists small { color: var(--muted-foreground) }
+.saved-lists strong { font-size: 1.2rem }
+.plates { display: flex; flex: none; gap: .25rem; width: 9.5rem; --size: 3rem }
+.plates .dish { border-radius: .5rem }
+.saved-recipe { padding: 1.25rem; border: 1px solid var(--border); border-radius: var(--radius); background: var(--card) }
+.saved-recipe h2 { margin: 0 0 1rem; font-family: var(--font-heading); font-size: 1.5rem }
+@media print { .screen-only { display: none } }
+
 /* A recipe */
 .recipe-heading { display: flex; flex-wrap: wrap; align-items: center; gap: 1.5rem; margin-bottom: 1rem; --size: 10rem }
 .recipe-heading > .dish { border-radius: calc(var(--radius) * 1.4) }
@@ -90,7 +105,10 @@ main [tabindex="-1"] { outline: none }
 .method li::marker { color: var(--primary-text); font-weight: 700 }
 @media (width < 48rem) { .recipe-text { grid-template-columns: 1fr } }
 
-/* The editors' forms */
+/* The editors' screens */
+.kitchen-nav { display: flex; gap: 1.5rem; border-bottom: 1px solid var(--border) }
+.kitchen-nav a { display: flex; align-items: center; gap: .4rem; margin-bottom: -1px; padding-bottom: .6rem; border-bottom: 2px solid transparent; color: var(--muted-foreground); text-decoration: none }
+.kitchen-nav a[aria-current] { border-color: var(--primary); color: var(--foreground); font-weight: 600 }
 .editor { max-width: 44rem }
 .editor .columns { --column-width: 13rem; --gap: 1rem }
 .form-row { display: flex; align-items: start; gap: .6rem }

@@ -22,7 +22,8 @@ fn id_of(admin: TestClient, name: Str) -> Text {
 
 test "an admin invites an editor, demotes them, and disables them" with scenarios, test_tabs {
   play(() => {
-    (office, since) = (signed_in("admin").open_tab("/account"), checkpoint())
+    (office, since) = (signed_in("admin").open_tab("/"), checkpoint())
+    office.click("Account menu")
     office.click("People")
     office.type("Their name", "ann")
     office.type("Their email", "ann@example.com")

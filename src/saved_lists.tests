@@ -1,14 +1,15 @@
 import calls { Edit, ExportCall }
 import tasks
-import server/scenarios { TestClient, kill, start }
+import test_tabs { css }
+import server/scenarios { TestClient, becomes_true, kill, start, wait }
 import ./account { joined }
-import ./basket { with_two_dinners }
+import ./basket { shown_total, with_two_dinners }
 import ./catalog { Recipe }
 import ./ingredients
 import ./kitchen { stocked }
 import ./main { play }
 import ./recipes
-import ./shopping_list { reply }
+import ./shopping_list { reply, shown_lines }
 
 with scenarios
 
@@ -72,7 +73,7 @@ test "a list isn't saved if it leaves out a dinner, or counts on an answer that 
     ann = with_two_dinners(kitchen)
     reply(ann, :yes)
     last_week = saving(ann)
-    scenarios.wait(169h)
+    wait(169h)
     expect ann.send(last_week) fails e and e.message == has_changed
     kitchen.remove_recipe(kitchen.omelette)
     expect ann.send(saving(ann)) fails e
@@ -142,5 +143,65 @@ test "a shopper who has too many lists has to delete one" {
     expect ann.send(save) fails e and e.message.contains("Delete an old one first.")
     ann.send(Server.saved_lists.delete(ann.send(Server.saved_lists.all())[0].id))
     _ = ann.send(save)
+  })
+}
+
+// ## Through the page
+
+test "she saves a list, cooks from it after its recipe has gone, and deletes it" with test_tabs {
+  play(() => {
+    kitchen = stocked()
+    tab = with_two_dinners(kitchen).open_tab("/list")
+    lines = shown_lines(tab)
+    tab.click("Save as final")
+    expect tab.is_visible("Save this list, at £9.10?")
+    tab.set_network(each(:ok, :lost_reply(1)))
+    tab.click("Save")
+    expect becomes_true(30s, () => tab.address().starts_with("/saved/"))
+
+    kitchen.put_eggs_on_offer()
+    kitchen.remove_recipe(kitchen.omelette)
+    tab.reload()
+    expect shown_lines(tab) == lines and shown_total(tab) == "£9.10"
+    expect tab.texts(css(".leftovers li")) == ["80 g of cheese", "5 eggs", "400 g of rice"]
+    tab.click("Cooking")
+    expect tab.texts(css(".amounts li")) == ["600 g rice", "3 eggs", "10 eggs", "120 g cheese"]
+
+    tab.click("Delete list")
+    tab.click("Delete")
+    expect tab.address() == "/saved" and tab.count(css(".saved-lists li")) == 0
+  })
+}
+
+test "her lists are shown newest first, with their dinners and totals" with test_tabs {
+  play(() => {
+    kitchen = stocked()
+    ann = with_two_dinners(kitchen)
+    _ = ann.send(saving(ann))
+    wait(24h)
+    ann.send(Server.basket.choose(kitchen.omelette, 2))
+    _ = ann.send(saving(ann))
+    tab = ann.open_tab("/saved")
+    expect tab.texts(css(".saved-lists :is(small, strong)"))
+      == ["Omelette", "£4.50", "Egg fried rice, Omelette", "£9.10"]
+    dates = tab.texts(css(".saved-lists a"))
+    expect dates[0].starts_with("Tuesday") and dates[1].starts_with("Monday")
+  })
+}
+
+test "if a price changes while she's deciding, she's asked to look again" with test_tabs {
+  play(() => {
+    kitchen = stocked()
+    ann = with_two_dinners(kitchen)
+    tab = ann.open_tab("/list")
+    tab.click("Save as final")
+    kitchen.put_eggs_on_offer()
+    wait(15s)
+    tab.click("Save")
+    expect tab.has_text(css("body"), "has changed since") and shown_total(tab) == "£8.00"
+    expect ann.send(Server.saved_lists.all()).is_empty()
+    tab.click("Save as final")
+    tab.click("Save")
+    expect ann.send(Server.saved_lists.all())[0].total == 8.00
   })
 }

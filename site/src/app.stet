@@ -13,6 +13,8 @@ import ./recipe_form
 import ./recipe_screen
 import ./recipes_screen
 import ./reset_screens
+import ./saved_list_screen
+import ./saved_lists_screen
 import ./sign_in { Welcome }
 
 const config = site.Config {}

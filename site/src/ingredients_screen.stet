@@ -3,7 +3,7 @@ import fields
 import icons { Icon }
 import extra/data_table { DataTable }
 import ../../src/ingredients { ListedIngredient }
-import ./layout { Shell }
+import ./layout { KitchenLayout }
 import ./money { money }
 
 data IngredientRow { id: Text, name: Text, aisle: Text, packs: List<Text> }
@@ -22,7 +22,7 @@ fn IngredientRow.new(listed: ListedIngredient) -> IngredientRow {
   }
 }
 
-view IngredientsScreen() at "/ingredients" in Shell {
+view IngredientsScreen() at "/ingredients" in KitchenLayout {
   live listed = await Server.ingredients.list()
   live rows = @listed.map(it => IngredientRow(it))
   live columns = [

@@ -41,20 +41,28 @@ pub view Shell(children: view()) in Layout {
           "Cupboard"
         </NavLink>
         <NavLink href="/list" sections={["list"]} icon={icons.list_checks}>"List"</NavLink>
+        <NavLink href="/saved" sections={["saved"]} icon={icons.receipt_text}>"Saved"</NavLink>
         if @me.is_editor {
-          <NavLink href="/recipes" sections={["recipes"]} icon={icons.chef_hat}>"Recipes"</NavLink>
-          <NavLink href="/ingredients" sections={["ingredients"]} icon={icons.carrot}>
-            "Ingredients"
+          <NavLink href="/recipes" sections={["recipes", "ingredients"]} icon={icons.chef_hat}>
+            "Kitchen"
           </NavLink>
-        }
-        if @me.is_admin {
-          <NavLink href="/people" sections={["people"]} icon={icons.users}>"People"</NavLink>
         }
       </nav>
       <AccountMenu me={@me}/>
     </header>
     <main class="flow">children()</main>
   </div>
+}
+
+// Goes around the editors' two tables.
+pub view KitchenLayout(children: view()) in Shell {
+  <nav class="kitchen-nav" aria-label="Kitchen">
+    <NavLink href="/recipes" sections={["recipes"]} icon={icons.book_open}>"Recipes"</NavLink>
+    <NavLink href="/ingredients" sections={["ingredients"]} icon={icons.carrot}>
+      "Ingredients"
+    </NavLink>
+  </nav>
+  children()
 }
 
 // It's marked as current on any screen whose path begins with one of `sections`.
@@ -73,6 +81,7 @@ view AccountMenu(me: Me) {
         <Avatar name={me.name}/><span class="wide-only">{me.name}</span>
       }
       <menus.MenuLink href="/account">"Your account"</menus.MenuLink>
+      if me.is_admin { <menus.MenuLink href="/people">"People"</menus.MenuLink> }
       <menus.MenuItem on.click={Server.sign_out("/")}>"Sign out"</menus.MenuItem>
     </menus.Menu>
   </div>

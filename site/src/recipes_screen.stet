@@ -5,7 +5,7 @@ import extra/data_table { DataTable }
 import ../../src/ingredients
 import ../../src/menu { Card }
 import ../../src/sample
-import ./layout { Shell }
+import ./layout { KitchenLayout }
 
 data RecipeRow { id: Text, title: Text, serves: Int, minutes: Int, ingredients: Text }
 
@@ -16,7 +16,7 @@ fn RecipeRow.new(card: Card) -> RecipeRow {
   RecipeRow { id, title, serves, minutes, ingredients: ingredients.join(", ") }
 }
 
-view RecipesScreen() at "/recipes" in Shell {
+view RecipesScreen() at "/recipes" in KitchenLayout {
   live cards = await Server.menu.cards()
   live pantry = await Server.ingredients.list()
 
