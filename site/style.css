@@ -89,6 +89,13 @@ main [tabindex="-1"] { outline: none }
 .saved-lists strong { font-size: 1.2rem }
 .plates { display: flex; flex: none; gap: .25rem; width: 9.5rem; --size: 3rem }
 .plates .dish { border-radius: .5rem }
+.trolley { display: flex; flex-wrap: wrap; align-items: center; gap: .25rem 1rem }
+.trolley progress { flex: 1 1 12rem; width: auto }
+.trolley p { margin: 0; color: var(--muted-foreground) }
+label.line { cursor: pointer }
+.line input { width: 1.3rem; height: 1.3rem; margin: 0 }
+.line.is-ticked { color: var(--muted-foreground) }
+.line.is-ticked .name { text-decoration: line-through }
 .saved-recipe { padding: 1.25rem; border: 1px solid var(--border); border-radius: var(--radius); background: var(--card) }
 .saved-recipe h2 { margin: 0 0 1rem; font-family: var(--font-heading); font-size: 1.5rem }
 @media print { .screen-only { display: none } }

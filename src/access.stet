@@ -37,3 +37,8 @@ pub fn saved_list(db: State, user: User, id: Str) -> SavedList {
   stored = db.saved_lists.get((user.id, id)) else fail calls.not_found("You have no such list.")
   own(user, stored) else panic("a list is saved under its owner's id")
 }
+
+pub fn ticks(db: State, user: User, list_id: Str) -> List<Text> {
+  stored = db.ticks.get((user.id, list_id)) else return []
+  own(user, stored) else panic("ticks are saved under their owner's id")
+}

@@ -4,7 +4,7 @@ import server/backend { Now, User }
 import ../share/limits { max_dinners }
 import ./access
 import ./catalog { Servings }
-import ./choices { Choices, Dinner }
+import ./choices { Dinner }
 import ./plan { Line }
 import ./recipes
 import ./shopping_list { ShoppingList }
@@ -28,9 +28,17 @@ export query current(user: User, db: State, now: Now) -> Basket {
 // Adds the dinner, or changes its servings if it's there already.
 export mutation choose(user: User, edit db: State, recipe_id: Text, servings: Servings) {
   dinner = Dinner { recipe_id, title: recipes.find(db, recipe_id).title, servings }
+  add_dinners(edit db, user, [dinner])
+}
+
+pub fn add_dinners(edit db: State, user: User, dinners: [Dinner]) {
   var choices = access.choices(db, user)
-  if not choices.choose(dinner) {
-    fail calls.invalid("A basket holds {max_dinners} dinners. Save this one, or take a dinner out.")
+  for dinner in dinners {
+    if not choices.choose(dinner) {
+      fail calls.invalid(
+        "A basket holds {max_dinners} dinners. Save this one, or take a dinner out."
+      )
+    }
   }
 
   access.save_choices(edit db, user, choices)

@@ -112,7 +112,7 @@ test "a list is saved once, even if the server crashes or its disk fails" {
   })
 }
 
-test "only its shopper can open or delete a list, whatever another's role" {
+test "only its shopper can open, use or delete a list, whatever another's role" {
   play(() => {
     kitchen = stocked()
     ann = with_two_dinners(kitchen)
@@ -120,6 +120,9 @@ test "only its shopper can open or delete a list, whatever another's role" {
     for other in [joined("bo"), copy kitchen.editor] {
       expect other.send(Server.saved_lists.all()).is_empty()
       expect other.send(Server.saved_lists.one(id)) fails e and e.kind is :not_found
+      expect other.send(Server.saved_lists.cook_again(id)) fails e and e.kind is :not_found
+      expect other.send(Server.saved_lists.set_ticked(kitchen.eggs, id, true)) fails e
+        and e.kind is :not_found
       expect other.send(Server.saved_lists.delete(id)) fails e and e.kind is :not_found
     }
 
@@ -203,5 +206,46 @@ test "if a price changes while she's deciding, she's asked to look again" with t
     tab.click("Save as final")
     tab.click("Save")
     expect ann.send(Server.saved_lists.all())[0].total == 8.00
+  })
+}
+
+test "ticks show on her other device, and one that can't be saved goes back" with test_tabs {
+  play(() => {
+    kitchen = stocked()
+    ann = with_two_dinners(kitchen)
+    id = ann.send(saving(ann))
+    (phone, laptop) = (ann.open_tab("/saved/{id}", browser: "phone"), ann.open_tab("/saved/{id}"))
+    expect laptop.is_visible("3 of 3 left to find, for £9.10")
+    phone.click(css(".line .name", text: "Eggs"))
+    laptop.click(css(".line .name", text: "Rice"))
+    expect becomes_true(15s, () => phone.is_visible("1 of 3 left to find, for £3.00"))
+    expect laptop.texts(css(".is-ticked .name")) == ["Eggs", "Rice"]
+    expect laptop.attribute(css("progress"), "value") == "2"
+
+    phone.set_network(:offline)
+    phone.click(css(".line .name", text: "Eggs"))
+    expect phone.texts(css(".is-ticked .name")) == ["Rice"]
+    wait(1m)
+    expect phone.texts(css(".is-ticked .name")) == ["Eggs", "Rice"]
+    laptop.click(css(".line .name", text: "Eggs"))
+    expect laptop.is_visible("2 of 3 left to find, for £7.10")
+    expect ann.send(Server.saved_lists.set_ticked("caviar", id, true)) fails e
+      and e.message == "That isn't on this list."
+  })
+}
+
+test "cooking a list again uses today's prices, and asks about the cupboard afresh" with test_tabs {
+  play(() => {
+    kitchen = stocked()
+    ann = with_two_dinners(kitchen)
+    reply(ann, :yes)
+    tab = ann.open_tab("/saved/{ann.send(saving(ann))}")
+    kitchen.put_eggs_on_offer()
+    kitchen.remove_recipe(kitchen.fried_rice)
+    tab.click("Cook these again")
+    expect shown_total(tab) == "£5.00"  // 10 eggs, and cheese
+    expect tab.has_text(css(".alert"), "Egg fried rice is no longer on the menu")
+    tab.click("List")
+    expect tab.is_disabled("Save as final")
   })
 }

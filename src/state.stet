@@ -46,8 +46,12 @@ pub type State {
   pub names: store.Table<Text, UserName> = store.Table(),  // by user id
   pub ingredients: store.Table<Text, Ingredient, store.InMemory, IngredientIndexes> = store.Table(),
   pub recipes: store.Table<Text, Recipe, store.InMemory, RecipeIndexes> = store.Table(),
-  pub baskets: store.Table<Text, Private<Choices>> = store.Table(),                // by user id
-  pub saved_lists: store.Table<(Text, Text), Private<SavedList>> = store.Table(),  // by user and id
+  pub baskets: store.Table<Text, Private<Choices>> = store.Table(),  // by user id
+
+  // These are by user id and list id. The ticks are ingredients' ids, which are kept apart so that
+  // the list itself never has to change.
+  pub saved_lists: store.Table<(Text, Text), Private<SavedList>> = store.Table(),
+  pub ticks: store.Table<(Text, Text), Private<List<Text>>> = store.Table(),
 }
 
 pub State is store.Tables
@@ -76,7 +80,7 @@ pub State is saved_state.Stored {
   // This runs after every change, whichever mutation made it. If a rule is broken, nothing is
   // saved. Each `proved require` has `stet prove` show that no mutation can break that rule.
   fn rules(before: State, after: State, edit tx: saved_state.Tx) {
-    State { names, ingredients, recipes, baskets, saved_lists } = after
+    State { names, ingredients, recipes, baskets, saved_lists, ticks } = after
 
     only_own_name = names.all_changes(before.names, (member_id, _, _) => member_id == tx.user_id)
     tx.guard_rule(
@@ -112,6 +116,13 @@ pub State is saved_state.Stored {
 
     kept_own_lists = tx.keeps_rule("only its shopper saves or deletes a list", only_own_lists)
     proved require kept_own_lists
+
+    only_own_ticks = ticks.all_changes(before.ticks, (key, _, ticked) => {
+      key.0 == tx.user_id and (ticked?.owner else key.0) == key.0
+    })
+
+    kept_own_ticks = tx.keeps_rule("only its shopper ticks a list off", only_own_ticks)
+    proved require kept_own_ticks
 
     none_edited =
       saved_lists.all_changes(before.saved_lists, (_, was, now) => was is none or now is none)

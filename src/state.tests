@@ -93,3 +93,9 @@ test "a list that's short of an ingredient isn't covered" {
   lines[0].purchases[0].pack.size = 4
   expect not is_covered(meals, lines, "eggs")
 }
+
+test "only its shopper ticks a list off" {
+  ticked = Private("ann", List.filled(1, Text("eggs")))
+  expect is_allowed("ann", :shopper, db => db.ticks.put(("ann", "1"), ticked))
+  expect not is_allowed("bo", :admin, db => db.ticks.put((each("ann", "bo"), "1"), ticked))
+}

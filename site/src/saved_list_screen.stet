@@ -4,10 +4,12 @@ import locale
 import router
 import widgets/dialog
 import widgets/tabs
+import ../../src/plan { Line }
 import ../../src/saved_lists { Final }
 import ./basket_panel { BasketPanel }
 import ./layout { Shell }
-import ./list_parts { Aisles, LineText, Remainders }
+import ./list_parts { Aisles, LineText, Remainders, to_buy }
+import ./money { money }
 import ./recipe_text { RecipeText }
 
 table Part | title: Str {
@@ -46,12 +48,22 @@ view SavedListScreen(id: Text, edit part: Part = :shopping) at "/saved/{id}" in 
       </tabs.Tabs>
       <tabs.Panel id="parts" class="stack">
         match @part {
-          :shopping => <Shopping saved={@saved}/>
+          :shopping => <Shopping id={id} saved={@saved}/>
           :cooking => <Cooking saved={@saved}/>
         }
       </tabs.Panel>
     </div>
-    <BasketPanel list={@saved.list} title="Dinners"></BasketPanel>
+    <BasketPanel list={@saved.list} title="Dinners">
+      <button
+        class="screen-only"
+        on.click={
+          await Server.saved_lists.cook_again(id)
+          router.push("/")
+        }
+      >
+        "Cook these again"
+      </button>
+    </BasketPanel>
   </div>
 }
 
@@ -62,11 +74,49 @@ fn delete(id: Text) {
   }
 }
 
-view Shopping(saved: Final) {
+view Shopping(id: Text, saved: Final) {
+  live buying = to_buy(saved.list.lines)
+  live left = @buying.filter(line => not saved.ticks.has(line.ingredient_id))
+
+  if not @buying.is_empty() {
+    <div class="trolley screen-only">
+      <progress
+        aria-label="Ticked off"
+        value={@buying.size - @left.size}
+        max={@buying.size}
+      ></progress>
+      <p role="status">
+        if @left.is_empty() {
+          "That's everything."
+        } else {
+          "{@left.size} of {@buying.size} left to find, for {money(@left.sum(line => line.cost))}"
+        }
+      </p>
+    </div>
+  }
   <Aisles lines={saved.list.lines}>
-    view row(line) { <li class="line"><LineText line={line}/></li> }
+    view row(line) {
+      <TickableLine id={id} line={line} saved_tick={saved.ticks.has(line.ingredient_id)}/>
+    }
   </Aisles>
   <Remainders lines={saved.list.lines}/>
+}
+
+// A tick shows at once, since a shop's signal may be poor. It goes back if it can't be saved.
+view TickableLine(id: Text, line: Line, saved_tick: Bool) {
+  live is_ticked =
+    Server.saved_lists.set_ticked.pending_for(line.ingredient_id)?.is_ticked else saved_tick
+
+  <li>
+    <label class="line" class.is-ticked={@is_ticked}>
+      <input
+        type="checkbox"
+        checked={@is_ticked}
+        on.change={Server.saved_lists.set_ticked(line.ingredient_id, id, checked)}
+      />
+      <LineText line={line}/>
+    </label>
+  </li>
 }
 
 view Cooking(saved: Final) {
