@@ -27,6 +27,8 @@ h1 { font-size: 2rem }
 .recipe-card:hover h2 a { text-decoration: underline }
 .recipe-card p { margin: 0 }
 .recipe-card .muted { flex: 1; font-size: .9rem }
+.spare { display: flex; gap: .35rem; color: var(--primary-text); font-size: .85rem; line-height: 1.3 }
+.spare svg { flex: none; margin-top: .1rem }
 .recipe-card.is-chosen { border-color: var(--primary); box-shadow: 0 0 0 1px var(--primary) }
 .dinner-controls { position: relative; display: flex; align-items: center; gap: .4rem; max-width: 18rem; margin-top: .35rem }
 .dinner-controls .add { flex: 1 }
@@ -98,7 +100,6 @@ label.line { cursor: pointer }
 .line.is-ticked .name { text-decoration: line-through }
 .saved-recipe { padding: 1.25rem; border: 1px solid var(--border); border-radius: var(--radius); background: var(--card) }
 .saved-recipe h2 { margin: 0 0 1rem; font-family: var(--font-heading); font-size: 1.5rem }
-@media print { .screen-only { display: none } }
 
 /* A recipe */
 .recipe-heading { display: flex; flex-wrap: wrap; align-items: center; gap: 1.5rem; margin-bottom: 1rem; --size: 10rem }
@@ -110,7 +111,6 @@ label.line { cursor: pointer }
 .amounts li { margin: 0; padding: .45rem 0; border-bottom: 1px solid var(--border) }
 .method { display: grid; gap: .8rem; font-size: 1.05rem }
 .method li::marker { color: var(--primary-text); font-weight: 700 }
-@media (width < 48rem) { .recipe-text { grid-template-columns: 1fr } }
 
 /* The editors' screens */
 .kitchen-nav { display: flex; gap: 1.5rem; border-bottom: 1px solid var(--border) }
@@ -140,3 +140,34 @@ dialog.roomy { width: 40rem }
 .sign-in-again > .row { order: -1 }
 .sign-in-again::backdrop { background: var(--background) }
 fieldset[name=code] { display: contents }
+
+/* With no room at the side, a docked summary becomes a bar that stays at the foot of the window. */
+@media screen and (width < 56rem) {
+  .with-panel { display: flex; flex-direction: column; align-items: stretch; gap: 1rem }
+  .panel { position: static }
+  .panel.docked { position: sticky; top: auto; bottom: .75rem; display: flex; align-items: center; justify-content: space-between; padding: .6rem .9rem; box-shadow: 0 4px 20px #0003 }
+  .docked > :is(h2, .chosen), .panel.docked:not(:has(.total)) { display: none }
+  .docked .total { display: grid; padding: 0; border: 0; line-height: 1.2 }
+  .docked .total strong { font-size: 1.35rem }
+}
+
+@media screen and (width < 48rem) {
+  h1 { font-size: 1.65rem }
+  .panel.docked { bottom: 4.5rem }
+  .recipe-text { grid-template-columns: 1fr }
+  .recipe-heading { gap: 1rem; --size: 6rem }
+  .recipe-card { flex-direction: row; --size: 5.5rem }
+  .recipe-card > .dish { height: auto }
+  .recipe-card .about { min-width: 0 }
+  .menu { grid-template-columns: repeat(auto-fill, minmax(min(19rem, 100%), 1fr)) }
+  .plates { display: none }
+  .line { gap: .6rem; padding-inline: .75rem }
+  .recipe-facts { grid-template-columns: 1fr 1fr }
+}
+
+@media print {
+  .screen-only { display: none }
+  .with-panel { display: block }
+  .panel { position: static; margin-top: 1.5rem; break-inside: avoid }
+  .chosen { max-height: none }
+}

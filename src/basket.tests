@@ -36,6 +36,18 @@ test "the basket's cost follows the dinners and their servings" with test_tabs {
   })
 }
 
+test "a dinner says when it would use something that's left over" with test_tabs {
+  play(() => {
+    _ = stocked()
+    tab = joined("ann").open_tab("/")
+    tab.click("Add Omelette")
+    expect tab.texts(css(".spare")) == ["Uses your leftover eggs"]  // 5 of a box of 6
+    tab.click("Fewer servings of Omelette")
+    for _ in 0..6 { tab.click("More servings of Omelette") }
+    expect tab.is_visible("7 servings") and tab.count(css(".spare")) == 0  // all of 18
+  })
+}
+
 test "a recipe's screen has the amounts for her own servings" with test_tabs {
   play(() => {
     kitchen = stocked()

@@ -1,4 +1,5 @@
 // The first screen, where a shopper picks her dinners.
+import icons { Icon }
 import text_search
 import ../../src/basket { Basket }
 import ../../src/menu { Card }
@@ -56,13 +57,32 @@ fn matches(card: Card, search: Str) -> Bool {
 }
 
 view RecipeCard(card: Card, basket: Basket) {
-  <li class="recipe-card" class.is-chosen={chosen_servings(basket, card.id) is not none}>
+  live is_chosen = chosen_servings(basket, card.id) is not none
+  live spare = card.ingredients.filter(name => {
+    basket.list.lines.any(line => line.label.name == name and line.leftover > 0)
+  })
+
+  <li class="recipe-card" class.is-chosen={@is_chosen}>
     <DishPicture dish={card.dish}/>
     <div class="about">
       <h2><a href="/dinners/{card.id}">{card.title}</a></h2>
       <p class="muted">{card.summary}</p>
+      if not @is_chosen and not @spare.is_empty() {
+        <p class="spare"><Icon name={icons.recycle}/>"Uses your leftover {in_brief(@spare)}"</p>
+      }
       <Facts minutes={card.minutes} is_vegetarian={card.is_vegetarian}/>
       <DinnerControls basket={basket} recipe_id={card.id} title={card.title} serves={card.serves}/>
     </div>
   </li>
 }
+
+// Such as "rice, eggs and 2 more".
+fn in_brief(names: [Text]) -> Text {
+  if names.size <= 2 {
+    names.join(" and ")
+  } else {
+    "{names[..2].join(", ")} and {names.size - 2} more"
+  }
+}
+
+expect in_brief(["rice", "eggs", "peas", "feta"]) == "rice, eggs and 2 more"
