@@ -44,7 +44,7 @@ h1 { font-size: 2rem }
 .chosen li { display: flex; align-items: center; gap: .6rem; margin: 0; line-height: 1.2; overflow-wrap: anywhere }
 .chosen .dish { border-radius: .5rem }
 .chosen small { margin-inline-start: auto; color: var(--muted-foreground); white-space: nowrap }
-.total { display: flex; align-items: baseline; justify-content: space-between; gap: 0 .5rem; padding-top: .8rem; border-top: 1px dashed var(--input) }
+.total { display: flex; max-width: none; align-items: baseline; justify-content: space-between; gap: 0 .5rem; padding-top: .8rem; border-top: 1px dashed var(--input) }
 .total strong { font-size: 1.8rem; font-variant-numeric: tabular-nums }
 .total small { color: var(--muted-foreground) }
 .notice { display: flex; flex-wrap: wrap; align-items: center; justify-content: space-between; gap: .5rem 1rem }
@@ -57,7 +57,7 @@ h1 { font-size: 2rem }
 .saving { display: flex; align-items: center; gap: .45rem; color: var(--primary-text); font-weight: 700 }
 .replies { display: grid; grid-template-columns: 1fr 1fr 1fr; gap: .6rem; max-width: 32rem }
 .replies > * { min-height: 3.2rem; padding-inline: .5rem; font-size: 1.1rem }
-.question button:not(.primary) { border: 1px solid var(--input); background: var(--card) }
+.question button:not(.primary), .tinted .button { border: 1px solid var(--input); background: var(--card) }
 .exactly { display: flex; flex-flow: row wrap; align-items: baseline; gap: .5rem }
 .exactly > div { width: 7rem }
 .remaining { color: var(--muted-foreground) }
@@ -74,7 +74,7 @@ main [tabindex="-1"] { outline: none }
 .line .item { display: grid; flex: 1 1 9rem; line-height: 1.3; overflow-wrap: anywhere }
 .line .name { font-weight: 600 }
 .line .why { color: var(--muted-foreground) }
-.line .packs { flex: 0 2 auto; text-align: end }
+.line .packs { display: grid; flex: none; line-height: 1.3; text-align: end }
 .line .price { flex: none; min-width: 3.6rem; font-variant-numeric: tabular-nums; font-weight: 600; text-align: end }
 .tags { display: flex; flex-wrap: wrap; gap: .45rem; margin: 0; padding: 0; list-style: none }
 .tags li { margin: 0; padding: .25rem .75rem; border: 1px solid var(--border); border-radius: 1rem; background: var(--card) }
@@ -106,7 +106,8 @@ label.line { cursor: pointer }
 .recipe-heading > .dish { border-radius: calc(var(--radius) * 1.4) }
 .recipe-heading > .stack { flex: 1 1 16rem; --gap: .6rem }
 .recipe-text { display: grid; grid-template-columns: minmax(14rem, 19rem) minmax(0, 40rem); gap: 1.5rem 3rem; align-items: start }
-.recipe-text h3 { font-size: 1.2rem }
+.recipe-text h3 { color: var(--primary-text); font-size: .85rem; letter-spacing: .06em; text-transform: uppercase }
+.recipe-text > .stack { --gap: .6rem }
 .amounts { padding: 0; list-style: none }
 .amounts li { margin: 0; padding: .45rem 0; border-bottom: 1px solid var(--border) }
 .method { display: grid; gap: .8rem; font-size: 1.05rem }
@@ -122,6 +123,8 @@ label.line { cursor: pointer }
 .form-row > div { flex: 1; min-width: 0 }
 .form-row .row-name { flex: 1; padding-top: .35rem; overflow-wrap: anywhere }
 .rows { display: grid; gap: .6rem }
+.rows legend { font-family: var(--font-heading); font-size: 1.25rem; font-weight: 700 }
+.rows [role=combobox] { width: 100% }
 .recipe-facts { display: grid; grid-template-columns: auto 2fr 1fr 1fr; gap: .75rem; --size: 4rem }
 .recipe-facts > .dish { border-radius: var(--radius) }
 .editor textarea { min-height: 8rem }
@@ -129,9 +132,12 @@ dialog.roomy { width: 40rem }
 
 /* Signing in */
 .welcome { display: grid; grid-template-columns: repeat(auto-fit, minmax(min(20rem, 100%), 1fr)); gap: 2rem 4rem; align-items: center; align-content: center; min-height: 100dvh; padding: 1.5rem max(1.5rem, 50vw - 28rem); background: var(--tint) }
-.welcome h1 { font-size: clamp(2rem, 5vw, 2.9rem); line-height: 1.1 }
+.welcome h1 { font-size: clamp(1.8rem, 5vw, 2.5rem); line-height: 1.1 }
 .welcome ol { display: grid; gap: .6rem; font-size: 1.05rem }
 .welcome li::marker { color: var(--primary-text); font-weight: 700 }
+.welcome h1 span { display: block }
+.table-top { display: flex; gap: .5rem; --size: 4.75rem }
+.table-top .dish { border-radius: var(--radius) }
 .wordmark { display: flex; align-items: center; gap: .5rem; color: var(--primary-text); font-size: 1.2rem; font-weight: 700 }
 .sign-in { width: 100%; max-width: 24rem; margin-inline: auto }
 .signed-out { visibility: hidden }
@@ -161,6 +167,7 @@ fieldset[name=code] { display: contents }
   .recipe-card .about { min-width: 0 }
   .menu { grid-template-columns: repeat(auto-fill, minmax(min(19rem, 100%), 1fr)) }
   .plates { display: none }
+  .exactly label { flex-basis: 100% }
   .line { gap: .6rem; padding-inline: .75rem }
   .recipe-facts { grid-template-columns: 1fr 1fr }
 }

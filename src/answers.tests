@@ -43,7 +43,7 @@ test "having none ends an ingredient's questions, and a slip can be taken back" 
     expect tab.texts(css(".answers small")) == ["Less than 120 g", "None"]
     tab.click("Ask again about eggs")
     expect asked(tab).ends_with("13 eggs?") and tab.texts(css(".answers small")).size == 1
-    tab.type("Or say how much you have", "-2")
+    tab.type("Or say how many you have", "-2")
     tab.click("Use this")
     expect tab.is_visible("Enter a whole number from 0 to 1,000,000.")
   })

@@ -57,7 +57,7 @@ pub type Dish =
   | eggs
   | fish
   | chicken
-  | pie
+  | beef
   | wraps
   | pizza
 

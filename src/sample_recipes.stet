@@ -137,7 +137,7 @@ pub const all: List<Recipe> = [
   Recipe {
     title: "Cottage pie",
     summary: "Rich mince under a golden, cheesy mash.",
-    dish: :pie,
+    dish: :beef,
     minutes: 70,
     serves: 6,
     uses: uses_in(

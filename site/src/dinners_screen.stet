@@ -1,6 +1,7 @@
 // The first screen, where a shopper picks her dinners.
 import icons { Icon }
 import text_search
+import ../../src/account
 import ../../src/basket { Basket }
 import ../../src/menu { Card }
 import ./basket_panel { BasketPanel, RemovedDinners }
@@ -10,6 +11,7 @@ import ./layout { Shell }
 import ./recipe_text { Facts }
 
 view DinnersScreen(edit search: Text = "", edit vegetarian: Bool = false) at "/" in Shell {
+  live me = await Server.account.me()
   live cards = await Server.menu.cards()
   live basket = await Server.basket.current()
   live shown =
@@ -37,7 +39,12 @@ view DinnersScreen(edit search: Text = "", edit vegetarian: Bool = false) at "/"
         </label>
       </div>
       if @cards.is_empty() {
-        <p class="empty">"There are no recipes yet."</p>
+        <div class="empty">
+          <p>"There are no recipes yet."</p>
+          if @me.is_editor {
+            <a class="button primary" href="/recipes">"Add some in the kitchen"</a>
+          }
+        </div>
       } else if @shown.is_empty() {
         <p class="empty">"No dinner matches that."</p>
       }

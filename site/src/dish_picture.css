@@ -1,4 +1,5 @@
 .dish {
+  --check: calc(var(--size, 7.5rem) / 9);
   --stripe: color-mix(in oklab, currentColor 17%, transparent);
   display: grid;
   place-items: center;
@@ -6,8 +7,8 @@
   height: var(--size, 7.5rem);
   min-width: var(--size, 7.5rem);
   background:
-    repeating-linear-gradient(0deg, var(--stripe) 0 .75rem, transparent 0 1.5rem),
-    repeating-linear-gradient(90deg, var(--stripe) 0 .75rem, transparent 0 1.5rem),
+    repeating-linear-gradient(0deg, var(--stripe) 0 var(--check), transparent 0 calc(2 * var(--check))),
+    repeating-linear-gradient(90deg, var(--stripe) 0 var(--check), transparent 0 calc(2 * var(--check))),
     var(--card);
 }
 
@@ -17,8 +18,8 @@
   height: calc(var(--size, 7.5rem) * .74);
   aspect-ratio: 1;
   border-radius: 50%;
-  background: radial-gradient(circle, #fff 0 53%, #e9e4da 55%, #fbf9f4 58%);
+  background: radial-gradient(circle, #fff 0 55%, #e9e4da 57%, #fbf9f4 60%);
   box-shadow: 0 2px 6px #0003;
 }
 
-.plate :global(svg) { width: 46%; height: 46%; stroke-width: 1.6 }
+.plate :global(svg) { width: 52%; height: 52%; stroke-width: 1.7 }

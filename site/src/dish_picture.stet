@@ -20,7 +20,7 @@ table look_of(dish: Dish) -> (icons.Drawing, Literal) {
   :eggs    => (icons.egg_fried, "#b98a0a")
   :fish    => (icons.fish, "#2f7fa8")
   :chicken => (icons.drumstick, "#b5652a")
-  :pie     => (icons.beef, "#96495f")
+  :beef    => (icons.beef, "#96495f")
   :wraps   => (icons.sandwich, "#23897c")
   :pizza   => (icons.pizza, "#c23b45")
 }

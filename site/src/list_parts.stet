@@ -38,7 +38,13 @@ pub view LineText(line: Line) {
     <span class="name">{line.label.title()}</span>
     <small class="why">{why(line)}</small>
   </span>
-  <span class="packs">{line.purchases.map(it => describe(it, line.label)).join(" + ")}</span>
+  <span class="packs">
+    for i, purchase in line.purchases key i {
+      <span>
+        if i > 0 { " + " } {describe(purchase, line.label)}
+      </span>
+    }
+  </span>
   <span class="price">{money(line.cost)}</span>
 }
 

@@ -37,7 +37,9 @@ pub view QuestionCard(line: Line, question: Question) {
         form.reset()
       }
     >
-      <label for="amount">"Or say how much you have"</label>
+      <label for="amount">
+        "Or say how {if line.label.unit is :items { "many" } else { "much" }} you have"
+      </label>
       <div>
         <span class="input">
           <input id="amount" name="amount" inputmode="numeric" autocomplete="off" required/>

@@ -3,6 +3,8 @@ import calls
 import icons { Icon }
 import ../../share/joining { anyone_may_join }
 import ../../src/account
+import ../../src/catalog { Dish }
+import ./dish_picture { DishPicture }
 import ./layout { Field }
 
 // What a visitor sees in place of any screen.
@@ -10,12 +12,15 @@ pub view Welcome() {
   <main class="welcome">
     <div class="stack">
       <p class="wordmark"><Icon name={icons.shopping_basket}/>"Whole Packs"</p>
-      <h1>"Pick your dinners. Buy just what they need."</h1>
+      <h1><span>"Pick your dinners. "</span>"Buy just what they need."</h1>
       <ol>
         <li>"Choose what to cook, and for how many."</li>
         <li>"Answer only the cupboard questions that could save you money."</li>
         <li>"Shop from a list of the cheapest packs, and know what will be left over."</li>
       </ol>
+      <div class="table-top wide-only">
+        for dish in [Dish.soup, Dish.salad, Dish.eggs, Dish.fish] { <DishPicture dish={dish}/> }
+      </div>
     </div>
     <SignInForm/>
   </main>
