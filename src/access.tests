@@ -1,24 +1,65 @@
+import calls { Seen }
 import server/access_test { Customer }
-import server/scenarios { anonymous }
+import server/request_search
+import server/scenarios { TestClient, anonymous }
 import server/two_worlds
+import ../share/labels { Name }
 import ./account { joined, signed_in }
+import ./basket { with_two_dinners }
+import ./catalog { Recipe, Title }
+import ./kitchen { eggs, fried_rice, rice, stocked }
 import ./main { play }
 import ./people { invited }
+import ./saved_lists { saving }
+import ./shopping_list { reply }
+import ./ingredients
+import ./recipes
+
+with scenarios
 
 // This fails if a user can see or change what's another's, or use what's only for editors or
 // admins. It finds each export by itself. What the app is meant to share is listed here.
-test "each route keeps users apart" with scenarios {
+test "each route keeps users apart" {
   set_time_limit(5m)
   access_test.run(play, set_up_users, [
     :shared("/_calls/account/join"),
     :shared("/_calls/menu/*"),
     :shared("/_calls/reset/*"),
+    :shared_input("/_calls/basket/*", "recipe_id"),
   ])
 }
 
-// The test above lets a `:shared` route send anything. This one plays a scene twice, changing only
-// a secret, and fails if any route then sends an outsider something different.
-test "only an admin can tell what a member's email address is" with scenarios {
+// This sends made-up requests, moves the clock and restarts the server.
+test "no request breaks a rule or panics" (seed: request_search.Seed) {
+  set_time_limit(10m)
+  request_search.run(play, seed, set_up_users)
+}
+
+// These play a scene twice, changing only a secret, and fail if any route then sends an outsider
+// something different.
+
+test "not even an admin can tell what's in a shopper's basket, cupboard or saved lists" {
+  set_time_limit(5m)
+  two_worlds.run(play, worlds => {
+    kitchen = stocked()
+    (ann, bo) = (joined("ann"), with_two_dinners(kitchen, "bo"))
+    _ = worlds.secretly(owner: ann, outsiders: [bo, kitchen.editor, anonymous()], () => {
+      ann.send(Server.basket.choose(kitchen.fried_rice, 3))
+      id = ann.send(saving(ann))
+      ann.send(Server.saved_lists.set_ticked(kitchen.eggs, id, true))
+      ann.send(Server.basket.choose(kitchen.omelette, 5))
+      reply(ann, :exactly(2))
+      ann.post_call(Server.basket.current())
+    })
+
+    reply(bo, :yes)
+    _ = bo.send(saving(bo))
+    kitchen.put_eggs_on_offer()
+    kitchen.remove_recipe(kitchen.omelette)
+  })
+}
+
+test "only an admin can tell what a member's email address is" {
   set_time_limit(5m)
   two_worlds.run(play, worlds => {
     (admin, (bo, _)) = (signed_in("admin"), invited("bo", :editor))
@@ -31,13 +72,14 @@ test "only an admin can tell what a member's email address is" with scenarios {
   })
 }
 
-// This is called for each of two users, on one server. If the test can't make an export work, it
-// prints a line to add here, and a release waits for that.
+// This is called for each of two users, on one server.
 fn set_up_users(name: Str) -> Customer {
   (user, signed_out, admin) = (joined(name), joined("old-{name}"), signed_in("admin"))
   expect signed_out.post("/_calls/sign_out", "").status() == 204
   ((editor, _), (leaver, leaver_id)) =
     (invited("editor-{name}", :editor), invited("left-{name}", :editor))
+  (recipe_id, eggs_id) = add_recipe(editor, name)
+  for shopper in [copy user, copy leaver] { shop(shopper, recipe_id, eggs_id) }
   Customer {
     people: [user],
     staff: [copy admin, copy editor],
@@ -47,4 +89,23 @@ fn set_up_users(name: Str) -> Customer {
     refused: [(signed_out, "/_calls/account/me"), (editor, "/_calls/people/*")],
     leavers: [(leaver, admin.new_call(Server.people.set_disabled(leaver_id, true)))],
   }
+}
+
+// Returns the ids of the recipe and of its eggs.
+fn add_recipe(editor: TestClient, name: Str) -> (Text, Text) {
+  var their_eggs = eggs(), their_rice = rice()
+  their_eggs.label.name = Name("{name} eggs")
+  their_rice.label.name = Name("{name} rice")
+  eggs_id = editor.send(Server.ingredients.add(their_eggs))
+  recipe = fried_rice(eggs_id, editor.send(Server.ingredients.add(their_rice)))
+  (editor.send(Server.recipes.add(Recipe { ..recipe, title: Title("{name} supper") })), eggs_id)
+}
+
+// Leaves her with a saved list that has a tick, and a basket that has an answer.
+fn shop(shopper: TestClient, recipe_id: Text, eggs_id: Text) {
+  shopper.send(Server.basket.choose(recipe_id, 2))
+  id = shopper.send(saving(shopper))
+  shopper.send(Server.saved_lists.set_ticked(eggs_id, id, true))
+  shopper.send(Server.saved_lists.cook_again(id))
+  reply(shopper, :yes)
 }
