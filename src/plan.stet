@@ -25,12 +25,14 @@ pub fn meals(db: State, choices: Choices) -> List<Meal> {
   claim every dinner in choices.dinners {
     if db.recipes.row(dinner.recipe_id) is some(recipe) {
       any meal in result {
-        meal.servings == dinner.servings and identical(meal.recipe, recipe)
+        meal.recipe_id == dinner.recipe_id
+          and meal.servings == dinner.servings
+          and identical(meal.recipe, recipe)
       }
     }
   }
 
-  claim result.size <= choices.dinners.size
+  claim result.size == choices.dinners.count(dinner => db.recipes.row(dinner.recipe_id) is not none)
 
   choices.dinners.filter_map(dinner => Meal {
     recipe_id: dinner.recipe_id,
@@ -63,6 +65,12 @@ pub fn lines(db: State, meals: [Meal], choices: Choices, now: Moment) -> List<Li
       and line.stock == choices.stock(line.ingredient_id, now)
       and db.ingredients.row(line.ingredient_id) is some(ingredient)
       and is_cheapest(line, ingredient)
+  }
+
+  // So the proofs about line_for's questions, below, are about these lines.
+  claim every line in result {
+    db.ingredients.row(line.ingredient_id) is some(ingredient)
+      and identical(line, line_for(line.ingredient_id, ingredient, line.need, line.stock))
   }
 
   ingredient_ids(meals).map(id => one_line(db, meals, choices, now, id))
@@ -122,17 +130,21 @@ fn line_for(ingredient_id: Str, ingredient: Ingredient, need: Amount, stock: Sto
   }
 }
 
-// No question is pointless: a yes takes just what was promised off the list's own price.
+// No question is pointless: the answer isn't known yet, and a yes takes just what was promised off
+// the list's own price.
 pub proof fn a_yes_saves_money(id: Str, ingredient: Ingredient, need: Amount, stock: Stock) {
   spec before = line_for(id, ingredient, need, stock)
   claim if before.question is some(question) {
     question.pence_saved > 0
+      and question.amount > stock.at_least
+      and stock.allows(question.amount)
       and line_for(id, ingredient, need, stock.after(:at_least(question.amount))).cost.units
         == before.cost.units - question.pence_saved
   }
 }
 
-// Once the questions run out, counting the cupboard exactly wouldn't have saved a penny.
+// Counting the cupboard exactly couldn't save more than the question offers. So once the questions
+// run out, it couldn't save a penny.
 pub proof fn no_saving_is_missed(
   id: Str,
   ingredient: Ingredient,
@@ -141,12 +153,17 @@ pub proof fn no_saving_is_missed(
   counted: Amount,
 ) {
   spec before = line_for(id, ingredient, need, stock)
-  claim if before.question is none and stock.allows(counted) {
-    line_for(id, ingredient, need, Stock { at_least: counted }).cost >= before.cost
+  claim if stock.allows(counted) {
+    line_for(id, ingredient, need, Stock { at_least: counted }).cost.units
+      >= before.cost.units - before.pence_to_save()
   }
 }
 
-fn Line.pence_to_save(self) -> Int { @question?.pence_saved else 0 }
+fn Line.pence_to_save(self) -> Int {
+  claim if @question is some(question) { result == question.pence_saved } else { result == 0 }
+
+  @question?.pence_saved else 0
+}
 
 // The lines that have a question, starting with the one that could save the most.
 pub fn to_ask_about(all: [Line]) -> List<Line> {

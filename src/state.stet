@@ -139,7 +139,8 @@ pub State is saved_state.Stored {
       recipe => recipe.uses,
       uses => uses.all(it => ingredients.has(it.ingredient_id)),
     )
-    checks.guard_rule("a recipe's ingredients exist", all_exist)
+    kept_all_exist = checks.keeps_rule("a recipe's ingredients exist", all_exist)
+    proved require kept_all_exist
 
     none_in_use = ingredients.all_changes(before.ingredients, (id, _, _) => {
       ingredients.has(id) or recipes.count_by(it => it.ingredient, id) == 0
