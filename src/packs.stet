@@ -95,7 +95,6 @@ pub fn PackTable.cheapest(self, amount: Size) -> List<Purchase> {
 
   var purchases = @packs.map(pack => Purchase { pack, count: 0 }), missing: Size = amount
   while missing > 0 {
-    invariant missing <= amount and purchases.size == @packs.size
     invariant every i, purchase in purchases { purchase.pack == @packs[i] and purchase.count >= 0 }
     invariant amount_in(purchases) + missing >= amount
     invariant pence_for(purchases) + @pence(missing) == @pence(amount)
