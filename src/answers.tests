@@ -16,8 +16,10 @@ test "the questions come in order of what they could save, until none could" wit
     expect tab.is_visible("3 ingredients left to check, which could save up to £9.10.")
     tab.click("No")
     expect asked(tab) == "A yes saves £3.00: Do you have at least 120 g of cheese?"
+    expect tab.is_visible("That's all that your dinners need, so you wouldn't buy any.")
     tab.click("Yes")
     expect asked(tab) == "A yes saves £2.60: Do you have at least 7 eggs?"
+    expect tab.is_visible("Your dinners need 13, but that would let you buy less.")
     expect shown_total(tab) == "£6.10"
     tab.click("No")
     expect asked(tab) == "A yes saves £2.00: Do you have at least 600 g of rice?"

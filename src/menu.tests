@@ -43,3 +43,14 @@ test "a visitor can't read the recipes" {
     expect anonymous().send(Server.menu.cards()) fails e and e.kind is :signed_out
   })
 }
+
+test "only an editor is offered the kitchen, and a shopper who goes there is refused"
+    with test_tabs {
+  play(() => {
+    expect stocked().editor.open_tab("/").is_visible("Kitchen")
+    tab = joined("ann").open_tab("/", browser: "ann's")
+    expect not tab.is_visible("Kitchen")
+    tab.visit(each("/recipes", "/recipes/new", "/ingredients", "/people"))
+    expect tab.is_visible("Back to the dinners")
+  })
+}

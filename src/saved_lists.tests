@@ -234,6 +234,21 @@ test "ticks show on her other device, and one that can't be saved goes back" wit
   })
 }
 
+test "what's in the cupboard isn't left to find, and a list with ticks can be deleted"
+    with test_tabs {
+  play(() => {
+    ann = with_two_dinners(stocked())
+    reply(ann, :yes)  // eggs
+    tab = ann.open_tab("/saved/{ann.send(saving(ann))}")
+    expect tab.is_visible("2 of 2 left to find, for £5.00")
+    for name in ["Cheese", "Rice"] { tab.click(css(".line .name", text: name)) }
+    expect tab.is_visible("That's everything.")
+    tab.click("Delete list")
+    tab.click("Delete")
+    expect tab.address() == "/saved"
+  })
+}
+
 test "cooking a list again uses today's prices, and asks about the cupboard afresh" with test_tabs {
   play(() => {
     kitchen = stocked()

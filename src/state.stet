@@ -132,7 +132,7 @@ pub State is saved_state.Stored {
 
   // These run after every change too, and a new release tests them on the rows that it starts with.
   fn invariants(before: State, after: State, edit checks: saved_state.Checks) {
-    State { ingredients, recipes, .. } = after
+    State { ingredients, recipes, saved_lists, ticks, .. } = after
 
     all_exist = recipes.all_new_values(
       before.recipes,
@@ -147,5 +147,11 @@ pub State is saved_state.Stored {
     })
 
     checks.guard_rule("an ingredient that a recipe uses isn't removed", none_in_use)
+
+    no_stray_ticks = saved_lists.all_changes(
+      before.saved_lists,
+      (key, _, _) => saved_lists.has(key) or not ticks.has(key),
+    )
+    checks.guard_rule("a deleted list leaves no ticks behind", no_stray_ticks)
   }
 }

@@ -99,3 +99,10 @@ test "only its shopper ticks a list off" {
   expect is_allowed("ann", :shopper, db => db.ticks.put(("ann", "1"), ticked))
   expect not is_allowed("bo", :admin, db => db.ticks.put((each("ann", "bo"), "1"), ticked))
 }
+
+test "a deleted list leaves no ticks behind" {
+  expect not is_allowed("ann", :shopper, db => {
+    db.ticks.put(("ann", "1"), Private("ann", List<Text>()))
+    db.saved_lists.remove(("ann", "1"))
+  })
+}
