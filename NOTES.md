@@ -5,7 +5,7 @@ The brief leaves these open. Each says what the app does for now.
 
 - **Which currency and units?** Prices are in pounds. An ingredient is measured in grams or millilitres, or is counted.
 - **Should a question be asked if it could change the packs, but not the price?** It isn't. Every question could save money.
-- **How long can a cupboard answer be trusted?** For a week. After that it no longer counts as confirmed, and is asked again.
+- **How long can a cupboard answer be trusted?** For a week from her first answer about that ingredient. After that it no longer counts as confirmed, and she's asked again.
 - **Who may join?** Anyone, as a shopper. An admin makes editors.
 
 ## Rules that must always hold
@@ -22,7 +22,7 @@ The brief leaves these open. Each says what the app does for now.
 3. **No question is pointless.** The cupboard is only asked about when a yes would change what she buys, and never about something that her answers have settled.
 4. **The question that could save the most comes first.**
 5. **A basket is private.** Only its shopper can see or change it, or tell what's in it.
-6. **A final basket never changes.** Its dinners, recipes, packs and prices stay as she saw them when she saved it, whatever an editor does. She can still delete it.
+6. **A final basket never changes.** Its dinners, recipes, packs and prices stay as they were when she saved it, whatever an editor does. She can still delete it.
 7. **Only editors change recipes and ingredients.**
 8. **An ingredient has one unit, for good,** and at least one pack.
 9. **A recipe's ingredients all exist,** so one that a recipe uses can't be removed.
@@ -35,6 +35,9 @@ The brief leaves these open. Each says what the app does for now.
 - An ingredient's amounts are scaled to her servings and added up exactly. Only the total is rounded up, to a whole gram, millilitre or item.
 - Of two combinations that cost the same, the one that leaves less over is bought.
 - A leftover is what she has confirmed, plus what she buys, less what the dinners need.
-- If two answers about an ingredient contradict each other, the later one stands.
-- A basket holds up to 14 different dinners, each for 1 to 12 people. A recipe has up to 30 ingredients, and an ingredient up to 6 pack sizes.
+- She can answer yes, no or none, or give an exact amount, which replaces her earlier answers about that ingredient. She can also take those back, and be asked again.
+- An answer to a question that her basket is no longer asking is refused.
+- "Cook these again" adds a saved list's dinners to her basket, with today's recipes and prices.
+- A basket holds up to 14 different dinners, each for 1 to 12 people. A recipe has up to 30 ingredients, each from 0.01 to 5,000 of its unit, and an ingredient has up to 6 pack sizes. A shopper keeps up to 500 saved lists.
 - No two ingredients have the same name, ignoring capitals.
+- The sample dinners can only be loaded while there are no ingredients.
