@@ -83,10 +83,10 @@ test "a list isn't saved if it leaves out a dinner, or counts on an answer that 
 
 test "if two devices save as an editor changes a price, at most one list is saved, as it was seen" {
   play(() => {
+    kitchen = stocked()
+    ann = with_two_dinners(kitchen)
+    save = saving(ann)
     simulate(only: [], () => {
-      kitchen = stocked()
-      ann = with_two_dinners(kitchen)
-      save = saving(ann)
       were_saved = tasks.map_index(3, i => {
         if i == 1 { kitchen.put_eggs_on_offer() }
         i != 1 and ann.post_call(save).status() == 200
