@@ -22,6 +22,15 @@ pub spec fn nothing_is_cheaper(packs: [Pack], amount: Int, pence: Int) -> Bool {
   }
 }
 
+// No bag of these packs covers `amount` for the same `pence`, and holds less than `holds`.
+pub spec fn nothing_leaves_less(packs: [Pack], amount: Int, pence: Int, holds: Int) -> Bool {
+  every bag: List<Pack> {
+    if bag.all(pack => packs.has(pack)) and bag.sum(pack => pack.price.units) == pence {
+      bag.sum(pack => pack.size) < amount or bag.sum(pack => pack.size) >= holds
+    }
+  }
+}
+
 // The best combination for one amount: what it costs, how much it holds, and which pack to buy
 // first. The rest of it is the best combination for what that pack leaves.
 data Best { pence: Int, holds: Int, first_pack: Size }
@@ -31,15 +40,26 @@ pub type PackTable { pub readonly packs: Packs, best: List<Best> }
   claim is_right(@packs, @best)
 
 spec fn is_right(packs: [Pack], best: [Best]) -> Bool {
-  best.size >= 1 and best[0].pence == 0 and every amount in 1..best.size {
+  best.size >= 1 and best[0].pence == 0 and best[0].holds == 0 and every amount in 1..best.size {
     best[amount].first_pack < packs.size
       and best[amount].pence == pence_with(packs[best[amount].first_pack], best, amount)
-      and every pack in packs { best[amount].pence <= pence_with(pack, best, amount) }
+      and best[amount].holds == holds_with(packs[best[amount].first_pack], best, amount)
+      and every pack in packs {
+        is_no_worse(best[amount], pence_with(pack, best, amount), holds_with(pack, best, amount))
+      }
   }
+}
+
+spec fn is_no_worse(best: Best, pence: Int, holds: Int) -> Bool {
+  best.pence < pence or (best.pence == pence and best.holds <= holds)
 }
 
 spec fn pence_with(pack: Pack, best: [Best], amount: Int) -> Int {
   pack.price.units + best[max(0, amount - pack.size)].pence
+}
+
+spec fn holds_with(pack: Pack, best: [Best], amount: Int) -> Int {
+  pack.size + best[max(0, amount - pack.size)].holds
 }
 
 pub fn PackTable.new(packs: Packs, largest_amount: Size) -> PackTable {
@@ -60,7 +80,14 @@ fn next_best(packs: Packs, smaller: [Best]) -> Best {
   require smaller.size >= 1
   claim result.first_pack < packs.size
   claim result.pence == pence_with(packs[result.first_pack], smaller, smaller.size)
-  claim every pack in packs { result.pence <= pence_with(pack, smaller, smaller.size) }
+  claim result.holds == holds_with(packs[result.first_pack], smaller, smaller.size)
+  claim every pack in packs {
+    is_no_worse(
+      result,
+      pence_with(pack, smaller, smaller.size),
+      holds_with(pack, smaller, smaller.size),
+    )
+  }
 
   var best = starting_with(packs, 0, smaller)
   for index in 1..packs.size {
@@ -92,11 +119,13 @@ pub fn PackTable.cheapest(self, amount: Size) -> List<Purchase> {
   claim amount_in(result) >= amount
   claim pence_for(result) == @pence(amount)
   claim nothing_is_cheaper(@packs, amount, @pence(amount))
+  claim nothing_leaves_less(@packs, amount, @pence(amount), amount_in(result))
 
   var purchases = @packs.map(pack => Purchase { pack, count: 0 }), missing: Size = amount
   while missing > 0 {
     invariant every i, purchase in purchases { purchase.pack == @packs[i] and purchase.count >= 0 }
     invariant amount_in(purchases) + missing >= amount
+    invariant amount_in(purchases) + @best[missing].holds == @best[amount].holds
     invariant pence_for(purchases) + @pence(missing) == @pence(amount)
 
     index = @best[missing].first_pack
@@ -104,26 +133,26 @@ pub fn PackTable.cheapest(self, amount: Size) -> List<Purchase> {
     missing = max(0, missing - @packs[index].size)
   }
 
-  prove every bag: List<Pack> { costs_enough(self, amount, bag) } by {
-    no_bag_is_cheaper(self, amount, bag)
+  prove every bag: List<Pack> { is_no_better(self, amount, bag) } by {
+    no_bag_is_better(self, amount, bag)
   }
 
   purchases.filter(it => it.count > 0)
 }
 
-spec fn costs_enough(table: PackTable, amount: Size, bag: [Pack]) -> Bool {
+spec fn is_no_better(table: PackTable, amount: Size, bag: [Pack]) -> Bool {
   if bag.all(pack => table.packs.has(pack)) and bag.sum(pack => pack.size) >= amount {
-    bag.sum(pack => pack.price.units) >= table.pence(amount)
+    is_no_worse(table.best[amount], bag.sum(pack => pack.price.units), bag.sum(pack => pack.size))
   }
 }
 
-// Take one pack out of the bag. By induction the rest costs no less than the table says, and the
+// Take one pack out of the bag. By induction the rest is no better than the table says, and the
 // table has already tried adding that pack to it.
-proof fn no_bag_is_cheaper(table: PackTable, amount: Size, bag: [Pack]) {
+proof fn no_bag_is_better(table: PackTable, amount: Size, bag: [Pack]) {
   require amount <= table.largest_amount()
-  claim costs_enough(table, amount, bag)
+  claim is_no_better(table, amount, bag)
 
   if bag.size > 0 {
-    no_bag_is_cheaper(table, max(0, amount - bag[0].size), bag[1..])
+    no_bag_is_better(table, max(0, amount - bag[0].size), bag[1..])
   }
 }

@@ -4,7 +4,9 @@ import ./catalog { Aisle, Ingredient, Pounds }
 import ./choices { Choices }
 import ./cupboard { Amount, Question, Stock }
 import ./needs { Meal, parts_needed, parts_per_unit }
-import ./packs { PackTable, Purchase, amount_in, nothing_is_cheaper, pence_for }
+import ./packs {
+  PackTable, Purchase, amount_in, nothing_is_cheaper, nothing_leaves_less, pence_for,
+}
 import ./state { State }
 
 // What to do about one ingredient. `purchases` is empty if the cupboard has enough.
@@ -59,7 +61,8 @@ pub fn lines(db: State, meals: [Meal], choices: Choices, now: Moment) -> List<Li
       >= parts_needed(meals, line.ingredient_id)
   }
 
-  // Nobody overpays, or is sent for a pack that isn't on the shelf.
+  // Nobody overpays, has more left over than the price requires, or is sent for a pack that isn't
+  // on the shelf.
   claim every line in result {
     line.need == needs.total(meals, line.ingredient_id)
       and line.stock == choices.stock(line.ingredient_id, now)
@@ -99,13 +102,11 @@ fn ingredient_ids(meals: [Meal]) -> List<Text> {
 }
 
 spec fn is_cheapest(line: Line, ingredient: Ingredient) -> Bool {
+  missing = max(0, line.need - line.stock.at_least)
   line.purchases.all(it => ingredient.packs.has(it.pack) and it.count >= 1)
     and line.cost.units == pence_for(line.purchases)
-    and nothing_is_cheaper(
-      ingredient.packs,
-      max(0, line.need - line.stock.at_least),
-      line.cost.units,
-    )
+    and nothing_is_cheaper(ingredient.packs, missing, line.cost.units)
+    and nothing_leaves_less(ingredient.packs, missing, line.cost.units, amount_in(line.purchases))
 }
 
 fn line_for(ingredient_id: Str, ingredient: Ingredient, need: Amount, stock: Stock) -> Line {
