@@ -24,7 +24,7 @@ pub fn own<T>(user: User, stored: Private<T>) -> read T? {
 }
 
 pub fn choices(db: State, user: User) -> Choices {
-  stored = db.baskets.get(user.id) else return Choices {}
+  stored = db.baskets.get(user.id) else return Choices()
   own(user, stored) else panic("a basket is saved under its owner's id")
 }
 

@@ -35,6 +35,6 @@ table answer_from(reply: Reply, asked: AskedAmount) -> Answer {
 // Takes back all that she has said about an ingredient, so that she's asked again.
 export mutation forget(user: User, edit db: State, ingredient_id: Text) {
   var choices = access.choices(db, user)
-  choices.cupboard.retain((id, _) => id != ingredient_id)
+  choices.forget(ingredient_id)
   access.save_choices(edit db, user, choices)
 }

@@ -1,9 +1,11 @@
 import tasks
 import test_tabs { BrowserTab, css }
-import server/scenarios { TestClient, becomes_true, wait }
+import server/scenarios { TestClient, becomes_true, kill, start, wait }
 import ./account { joined }
 import ./kitchen { Kitchen, eggs, omelette, stocked }
 import ./main { play }
+import ./saved_lists { saving }
+import ./shopping_list { reply }
 
 with scenarios
 
@@ -93,10 +95,28 @@ test "dinners that are added at once from many devices all count, up to the limi
     recipe = omelette(kitchen.eggs, kitchen.cheese)
     ids = List.filled_by(max_dinners + 2, _ => kitchen.editor.send(Server.recipes.add(recipe)))
     replies = tasks.map_index(ids.size, i => ann.post_call(Server.basket.choose(ids[i], 2)))
-    expect replies.count(reply => reply.contains("A basket holds 14 dinners.")) == 2
+    expect replies.count(it => it.contains("A basket holds 14 dinners.")) == 2
     dinners = ann.send(Server.basket.current()).list.dinners
     expect dinners.size == 14
     ann.send(Server.basket.choose(dinners[0].recipe_id, 5))
+  })
+}
+
+test "a dinner that's chosen or cooked again is bought for once, even after a restart" {
+  play(() => {
+    kitchen = stocked()
+    ann = with_two_dinners(kitchen)
+    id = ann.send(saving(ann))
+    ann.send(Server.basket.choose(kitchen.omelette, 1))
+    for _ in 0..2 { ann.send(Server.saved_lists.cook_again(id)) }
+    reply(ann, :yes)  // 13 eggs
+    kill()
+    start([])
+    ann.send(Server.basket.choose(kitchen.fried_rice, 4))
+    list = ann.send(Server.basket.current()).list
+    expect list.dinners.map(it => "{it.title} for {it.servings}")
+      == ["Omelette for 4", "Egg fried rice for 4"]
+    expect list.total == 5.00
   })
 }
 

@@ -1,5 +1,6 @@
 // All that's saved of a basket until it's final. The packs and prices are worked out afresh from
 // this each time, by plan.stet, so they're never out of date.
+import server/store
 import ../share/limits { max_dinners }
 import ./catalog { Servings }
 import ./cupboard { Answer, Stock }
@@ -10,12 +11,37 @@ pub data Dinner { key recipe_id: Text, title: Text, servings: Servings }
 // Her answers about one ingredient, and when she gave the first of them.
 pub data Answered { stock: Stock, since: Moment }
 
-// `cupboard` is by ingredient id.
-pub data Choices { dinners: List<Dinner> = [], cupboard: Map<Text, Answered> = Map() }
-  where dinners.size <= max_dinners
+// `cupboard` is by ingredient id. Only this file's methods can change either field.
+pub type Choices {
+  pub readonly dinners: List<Dinner> = [],
+  pub readonly cupboard: Map<Text, Answered> = Map(),
+} where dinners.size <= max_dinners
+  // A recipe that was here twice would be bought for twice.
+  claim every i, dinner in @dinners {
+    every j in 0..i { @dinners[j].recipe_id != dinner.recipe_id }
+  }
+
+pub Choices is store.Row
+
+pub fn Choices.new() -> Choices {
+  claim result.dinners.is_empty() and result.cupboard.is_empty()
+
+  Choices {}
+}
 
 // Returns false if there's no room for it.
 pub fn Choices.choose(edit self, dinner: Dinner) -> Bool {
+  spec was_there = any other in old @dinners { other.recipe_id == dinner.recipe_id }
+  claim result == (was_there or old @dinners.size < max_dinners)
+  claim if result { @dinners.has(dinner) } else { @dinners == old @dinners }
+
+  // Nothing else is added, lost or changed.
+  claim every other: Dinner {
+    if other.recipe_id != dinner.recipe_id { @dinners.has(other) == (old @dinners).has(other) }
+  }
+
+  claim identical(@cupboard, old @cupboard)
+
   if @dinners.find_where(it => it.recipe_id == dinner.recipe_id) is some(at) {
     @dinners[at] = dinner
   } else if @dinners.size < max_dinners {
@@ -28,6 +54,9 @@ pub fn Choices.choose(edit self, dinner: Dinner) -> Bool {
 }
 
 pub fn Choices.take_out(edit self, recipe_id: Str) {
+  claim @dinners == (old @dinners).filter(it => it.recipe_id != recipe_id)
+  claim identical(@cupboard, old @cupboard)
+
   @dinners.retain(it => it.recipe_id != recipe_id)
 }
 
@@ -51,6 +80,10 @@ pub fn Choices.record(edit self, ingredient_id: Str, answer: Answer, now: Moment
   @cupboard.retain((_, answered) => answered.is_fresh(now))
   edit answered = @cupboard.get_or_insert(ingredient_id, Answered { stock: Stock {}, since: now })
   answered.stock = answered.stock.after(answer)
+}
+
+pub fn Choices.forget(edit self, ingredient_id: Str) {
+  @cupboard.retain((id, _) => id != ingredient_id)
 }
 
 test "the answers about an ingredient lapse a week after the first" {

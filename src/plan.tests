@@ -15,12 +15,10 @@ fn catalog() -> State {
 
 // These need 13 eggs, 120 g of cheese and 600 g of rice.
 fn two_dinners() -> Choices {
-  Choices {
-    dinners: [
-      Dinner { recipe_id: "fried rice", title: "", servings: 4 },
-      Dinner { recipe_id: "omelette", title: "", servings: 4 },
-    ],
-  }
+  var choices = Choices()
+  expect choices.choose(Dinner { recipe_id: "fried rice", title: "", servings: 4 })
+  expect choices.choose(Dinner { recipe_id: "omelette", title: "", servings: 4 })
+  choices
 }
 
 fn lines_for(choices: Choices) -> List<Line> {
@@ -31,7 +29,7 @@ fn summary(line: Line) -> Text {
   "{line.need} {line.label.name} for {line.cost}, leaving {line.leftover}"
 }
 
-test "with no dinners there's nothing to buy" { expect lines_for(Choices {}).is_empty() }
+test "with no dinners there's nothing to buy" { expect lines_for(Choices()).is_empty() }
 
 test "dinners share their packs, and only confirmed stock is counted" {
   var choices = two_dinners()

@@ -12,7 +12,7 @@ fn sample_state() -> State {
   sample.ingredients.insert("cheese", cheese())
   sample.ingredients.insert("rice", rice())
   sample.recipes.insert("omelette", omelette())
-  sample.baskets.insert("ann", Private("ann", Choices {}))
+  sample.baskets.insert("ann", Private("ann", Choices()))
   sample.saved_lists.insert(("ann", "1"), list_of("ann"))
   sample
 }
@@ -60,13 +60,13 @@ test "a recipe's ingredients exist" {
 
 test "only its shopper changes a basket" {
   expect is_allowed("ann", :shopper, db => db.baskets.remove("ann"))
-  expect is_allowed("bo", :shopper, db => db.baskets.put("bo", Private("bo", Choices {})))
+  expect is_allowed("bo", :shopper, db => db.baskets.put("bo", Private("bo", Choices())))
   expect not is_allowed("bo", :admin, db => db.baskets.remove("ann"))
-  expect not is_allowed("bo", :admin, db => db.baskets.put("ann", Private("bo", Choices {})))
+  expect not is_allowed("bo", :admin, db => db.baskets.put("ann", Private("bo", Choices())))
   expect not is_allowed(
     "bo",
     :admin,
-    db => db.baskets.put(each("bo", "cy"), Private("cy", Choices {})),
+    db => db.baskets.put(each("bo", "cy"), Private("cy", Choices())),
   )
 }
 
@@ -88,7 +88,7 @@ test "a saved list never changes, even for its shopper" {
 
 test "a list that's short of an ingredient isn't covered" {
   meals = [Meal { recipe_id: "omelette", recipe: omelette(), servings: 2 }]
-  var lines = plan.lines(sample_state(), meals, Choices {}, Moment.epoch())
+  var lines = plan.lines(sample_state(), meals, Choices(), Moment.epoch())
   expect is_covered(meals, lines, "eggs") and not is_covered(meals, lines[1..], "eggs")
   lines[0].purchases[0].pack.size = 4
   expect not is_covered(meals, lines, "eggs")
