@@ -24,12 +24,25 @@ pub fn own<T>(user: User, stored: Private<T>) -> read T? {
 }
 
 pub fn choices(db: State, user: User) -> Choices {
+  claim if db.baskets.row(user.id) is some(stored) {
+    own(user, stored) is some(hers) and identical(result, hers)
+  } else {
+    result.dinners.is_empty() and result.cupboard.is_empty()
+  }
+
   stored = db.baskets.get(user.id) else return Choices()
   own(user, stored) else panic("a basket is saved under its owner's id")
 }
 
-pub fn save_choices(edit db: State, user: User, take choices: Choices) {
-  db.baskets.put(user.id, Private(user.id, choices))
+pub fn save_choices(edit db: State, user: User, take changed: Choices) {
+  claim identical(choices(db, user), changed) and only_basket_differs(old db, db, user)
+
+  db.baskets.put(user.id, Private(user.id, changed))
+}
+
+pub spec fn only_basket_differs(was: State, db: State, user: User) -> Bool {
+  identical(db, State { ..was, baskets: db.baskets })
+    and db.baskets.differs_only_at(was.baskets, user.id)
 }
 
 // Someone else's list gets the same answer as one that doesn't exist.

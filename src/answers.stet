@@ -2,7 +2,8 @@
 import calls { Seen }
 import server/backend { Now, User }
 import ./access
-import ./cupboard { Amount, Answer, AskedAmount }
+import ./choices { keeps_all_but_stock_of }
+import ./cupboard { Amount, Answer, AskedAmount, Stock }
 import ./plan
 import ./state { State }
 
@@ -13,6 +14,39 @@ pub type Reply = yes | no | exactly(Amount)
 
 // It takes the question that she saw, so that a yes is never counted for one that she didn't.
 export mutation give(user: User, edit db: State, now: Now, seen: Seen<Asked>, reply: Reply) {
+  spec asked = seen.value
+  spec before = access.choices(old db, user)
+  spec had = before.stock(asked.ingredient_id, now)
+
+  // What's recorded is what she said.
+  claim if succeeds {
+    has = access.choices(db, user).stock(asked.ingredient_id, now)
+    match reply {
+      :yes => has == Stock { at_least: asked.amount, at_most: had.at_most }
+      :no => has.at_least == had.at_least and has.at_most == some(asked.amount - 1)
+      :exactly(amount) => has == Stock { at_least: amount, at_most: amount }
+    }
+  }
+
+  // A no never adds stock, or makes it last longer.
+  claim if succeeds and reply is :no {
+    after = access.choices(db, user)
+    every later: Moment {
+      if later >= now {
+        after.stock(asked.ingredient_id, later).at_least
+          <= before.stock(asked.ingredient_id, later).at_least
+      }
+    }
+  }
+
+  // A reply touches only its own ingredient, in her own basket.
+  claim if succeeds {
+    keeps_all_but_stock_of(asked.ingredient_id, before, access.choices(db, user), now)
+      and access.only_basket_differs(old db, db, user)
+  } else {
+    identical(db, old db)
+  }
+
   ingredient_id = seen.value.ingredient_id
   var choices = access.choices(db, user)
   if not db.ingredients.has(ingredient_id) { fail calls.invalid(out_of_date) }
@@ -34,6 +68,14 @@ table answer_from(reply: Reply, asked: AskedAmount) -> Answer {
 
 // Takes back all that she has said about an ingredient, so that she's asked again.
 export mutation forget(user: User, edit db: State, ingredient_id: Text) {
+  claim every now: Moment {
+    after = access.choices(db, user)
+    after.stock(ingredient_id, now) == Stock {}
+      and keeps_all_but_stock_of(ingredient_id, access.choices(old db, user), after, now)
+  }
+
+  claim access.only_basket_differs(old db, db, user)
+
   var choices = access.choices(db, user)
   choices.forget(ingredient_id)
   access.save_choices(edit db, user, choices)

@@ -76,13 +76,43 @@ pub fn Choices.stock(self, ingredient_id: Str, now: Moment) -> Stock {
   if answered.is_fresh(now) { answered.stock } else { Stock {} }
 }
 
+// The dinners are the same, and from `now` on, so is the stock of every other ingredient.
+pub spec fn keeps_all_but_stock_of(
+  ingredient_id: Str,
+  was: Choices,
+  choices: Choices,
+  now: Moment,
+) -> Bool {
+  choices.dinners == was.dinners and every id: Text {
+    every later: Moment {
+      if id != ingredient_id and later >= now { choices.stock(id, later) == was.stock(id, later) }
+    }
+  }
+}
+
 pub fn Choices.record(edit self, ingredient_id: Str, answer: Answer, now: Moment) {
+  claim @stock(ingredient_id, now) == (old self).stock(ingredient_id, now).after(answer)
+
+  // A further answer doesn't give the earlier ones another week.
+  claim @cupboard.get(ingredient_id)?.since == some(
+    if (old @cupboard).get(ingredient_id) is some(earlier) and now - earlier.since < 168h {
+      earlier.since
+    } else {
+      now
+    }
+  )
+
+  claim keeps_all_but_stock_of(ingredient_id, old self, self, now)
+
   @cupboard.retain((_, answered) => answered.is_fresh(now))
   edit answered = @cupboard.get_or_insert(ingredient_id, Answered { stock: Stock {}, since: now })
   answered.stock = answered.stock.after(answer)
 }
 
 pub fn Choices.forget(edit self, ingredient_id: Str) {
+  claim not @cupboard.has(ingredient_id)
+  claim every now: Moment { keeps_all_but_stock_of(ingredient_id, old self, self, now) }
+
   @cupboard.retain((id, _) => id != ingredient_id)
 }
 
