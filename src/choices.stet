@@ -29,10 +29,13 @@ pub fn Choices.new() -> Choices {
   Choices {}
 }
 
+pub spec fn Choices.has_room_for(self, recipe_id: Str) -> Bool {
+  @dinners.size < max_dinners or any dinner in @dinners { dinner.recipe_id == recipe_id }
+}
+
 // Returns false if there's no room for it.
 pub fn Choices.choose(edit self, dinner: Dinner) -> Bool {
-  spec was_there = any other in old @dinners { other.recipe_id == dinner.recipe_id }
-  claim result == (was_there or old @dinners.size < max_dinners)
+  claim result == (old self).has_room_for(dinner.recipe_id)
   claim if result { @dinners.has(dinner) } else { @dinners == old @dinners }
 
   // Nothing else is added, lost or changed.

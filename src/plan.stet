@@ -36,6 +36,15 @@ pub fn meals(db: State, choices: Choices) -> List<Meal> {
 
   claim result.size == choices.dinners.count(dinner => db.recipes.row(dinner.recipe_id) is not none)
 
+  // Each meal is one of her dinners, and none is planned twice.
+  claim every i, meal in result {
+    (any dinner in choices.dinners {
+      dinner.recipe_id == meal.recipe_id and dinner.servings == meal.servings
+    })
+      and identical(db.recipes.row(meal.recipe_id), some(meal.recipe))
+      and every j in 0..i { result[j].recipe_id != meal.recipe_id }
+  }
+
   choices.dinners.filter_map(dinner => Meal {
     recipe_id: dinner.recipe_id,
     recipe: try db.recipes.get(dinner.recipe_id),
@@ -54,6 +63,9 @@ pub fn lines(db: State, meals: [Meal], choices: Choices, now: Moment) -> List<Li
   claim every i, line in result {
     every j in 0..i { result[j].ingredient_id != line.ingredient_id }
   }
+
+  // Nothing else is on it.
+  claim every line in result { is_used(meals, line.ingredient_id) }
 
   // Nobody runs short, counting only the stock that she has confirmed.
   claim every line in result {
@@ -79,6 +91,12 @@ pub fn lines(db: State, meals: [Meal], choices: Choices, now: Moment) -> List<Li
   ingredient_ids(meals).map(id => one_line(db, meals, choices, now, id))
 }
 
+pub spec fn is_used(meals: [Meal], ingredient_id: Str) -> Bool {
+  any meal in meals {
+    any use in meal.recipe.uses { use.ingredient_id == ingredient_id }
+  }
+}
+
 pub fn one_line(db: State, meals: [Meal], choices: Choices, now: Moment, id: Str) -> Line {
   ingredient = db.ingredients.get(id) else panic("an invariant keeps a recipe's ingredients")
   line_for(id, ingredient, needs.total(meals, id), choices.stock(id, now))
@@ -90,7 +108,7 @@ fn ingredient_ids(meals: [Meal]) -> List<Text> {
   }
 
   claim every i, id in result {
-    every j in 0..i { result[j] != id }
+    is_used(meals, id) and every j in 0..i { result[j] != id }
   }
 
   var ids = List<Text>()
@@ -111,6 +129,7 @@ spec fn is_cheapest(line: Line, ingredient: Ingredient) -> Bool {
 
 fn line_for(ingredient_id: Str, ingredient: Ingredient, need: Amount, stock: Stock) -> Line {
   claim result.ingredient_id == ingredient_id and result.need == need and result.stock == stock
+  claim result.label == ingredient.label and result.aisle == ingredient.aisle
   claim result.leftover == stock.at_least + amount_in(result.purchases) - need
   claim result.leftover >= 0
   claim is_cheapest(result, ingredient)

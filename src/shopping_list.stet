@@ -8,6 +8,13 @@ pub data ListedDinner { key recipe_id: Text, title: Text, dish: Dish, servings: 
 pub data ShoppingList { dinners: List<ListedDinner>, lines: List<Line>, total: Pounds }
 
 pub fn ShoppingList.new(meals: [Meal], lines: [Line]) -> ShoppingList {
+  claim result.lines == lines and result.total.units == lines.sum(line => line.cost.units)
+  claim result.dinners.size == meals.size and every i, dinner in result.dinners {
+    dinner.recipe_id == meals[i].recipe_id
+      and dinner.title == meals[i].recipe.title
+      and dinner.servings == meals[i].servings
+  }
+
   dinners = meals.map(meal => ListedDinner {
     recipe_id: meal.recipe_id,
     title: meal.recipe.title,
