@@ -2,6 +2,7 @@
 import calls { Seen }
 import server/backend { Now, User }
 import ./access
+import ./basket
 import ./choices { keeps_all_but_stock_of }
 import ./cupboard { Amount, Answer, AskedAmount, Stock }
 import ./plan
@@ -17,6 +18,13 @@ export mutation give(user: User, edit db: State, now: Now, seen: Seen<Asked>, re
   spec asked = seen.value
   spec before = access.choices(old db, user)
   spec had = before.stock(asked.ingredient_id, now)
+
+  // A reply is taken if her basket is asking that question, and only then.
+  claim if basket.current(user, old db, now) returns shown {
+    succeeds == any line in shown.to_ask {
+      line.ingredient_id == asked.ingredient_id and line.question?.amount == some(asked.amount)
+    }
+  }
 
   // What's recorded is what she said.
   claim if succeeds {
@@ -49,9 +57,8 @@ export mutation give(user: User, edit db: State, now: Now, seen: Seen<Asked>, re
 
   ingredient_id = seen.value.ingredient_id
   var choices = access.choices(db, user)
-  if not db.ingredients.has(ingredient_id) { fail calls.invalid(out_of_date) }
-  line = plan.one_line(db, plan.meals(db, choices), choices, now, ingredient_id)
-  amount = line.question?.amount else fail calls.invalid(out_of_date)
+  question = plan.question_about(db, plan.meals(db, choices), choices, now, ingredient_id)
+  amount = question?.amount else fail calls.invalid(out_of_date)
   seen.check_unchanged(Asked { ingredient_id, amount }, message: out_of_date)
 
   choices.record(ingredient_id, answer_from(reply, amount), now)

@@ -91,13 +91,30 @@ pub fn lines(db: State, meals: [Meal], choices: Choices, now: Moment) -> List<Li
   ingredient_ids(meals).map(id => one_line(db, meals, choices, now, id))
 }
 
-pub spec fn is_used(meals: [Meal], ingredient_id: Str) -> Bool {
+spec fn is_used(meals: [Meal], ingredient_id: Str) -> Bool {
   any meal in meals {
     any use in meal.recipe.uses { use.ingredient_id == ingredient_id }
   }
 }
 
-pub fn one_line(db: State, meals: [Meal], choices: Choices, now: Moment, id: Str) -> Line {
+// The question on one ingredient's line, without working out the others.
+pub fn question_about(
+  db: State,
+  meals: [Meal],
+  choices: Choices,
+  now: Moment,
+  id: Str,
+) -> Question? {
+  claim if lines(db, meals, choices, now) returns all {
+    (every line in all { line.ingredient_id != id or line.question == result })
+      and (result is none or any line in all { line.ingredient_id == id })
+  }
+
+  if not db.ingredients.has(id) { return none }
+  one_line(db, meals, choices, now, id).question
+}
+
+fn one_line(db: State, meals: [Meal], choices: Choices, now: Moment, id: Str) -> Line {
   ingredient = db.ingredients.get(id) else panic("an invariant keeps a recipe's ingredients")
   line_for(id, ingredient, needs.total(meals, id), choices.stock(id, now))
 }
