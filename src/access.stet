@@ -45,8 +45,26 @@ pub spec fn only_basket_differs(was: State, db: State, user: User) -> Bool {
     and db.baskets.differs_only_at(was.baskets, user.id)
 }
 
+// The newest comes first.
+pub fn saved_list_ids(db: State, user: User) -> List<Text> {
+  claim every id: Text {
+    result.has(id) == (db.saved_lists.row((user.id, id)) is not none)
+  }
+
+  claim every i in 1..result.size { result[i - 1] > result[i] }
+
+  db.saved_lists.all().under(user.id).reversed().keys().map(((_, id)) => id)
+}
+
 // Someone else's list gets the same answer as one that doesn't exist.
 pub fn saved_list(db: State, user: User, id: Str) -> SavedList {
+  claim succeeds == (db.saved_lists.row((user.id, id)) is not none)
+  claim if succeeds {
+    db.saved_lists.row((user.id, id)) is some(stored)
+      and own(user, stored) is some(hers)
+      and identical(result, hers)
+  }
+
   stored = db.saved_lists.get((user.id, id)) else fail calls.not_found("You have no such list.")
   own(user, stored) else panic("a list is saved under its owner's id")
 }

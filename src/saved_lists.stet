@@ -19,6 +19,35 @@ pub data Final { saved_at: Moment, list: ShoppingList, meals: List<Meal>, ticks:
 
 // The list is worked out again here, and only saved if it's the one that she saw. Returns its id.
 export mutation save(user: User, edit db: State, edit tx: Tx, seen: Seen<ShoppingList>) -> Text {
+  spec was = old db
+
+  // It's saved if it's the whole of her basket as it stands, and she has room for it.
+  claim if basket.current(user, was, tx.now) returns shown {
+    succeeds
+      == (seen.value == shown.list
+        and not shown.list.dinners.is_empty()
+        and shown.removed.is_empty()
+        and was.saved_lists.count_in(:under(user.id)) < max_saved_lists)
+  }
+
+  // What's saved is the list that she saw, with the recipes that it was worked out from.
+  claim if succeeds {
+    saved = access.saved_list(db, user, result)
+    ShoppingList(saved.meals, saved.lines) == seen.value
+      and saved.meals == plan.meals(was, access.choices(was, user))
+      and saved.saved_at == tx.now
+  }
+
+  // It takes no other list's place, and her answers go with the basket, so they aren't used twice.
+  claim if succeeds {
+    was.saved_lists.row((user.id, result)) is none
+      and db.saved_lists.differs_only_at(was.saved_lists, (user.id, result))
+      and db.baskets.row(user.id) is none
+      and access.only_basket_differs(State { ..was, saved_lists: db.saved_lists }, db, user)
+  } else {
+    identical(db, was)
+  }
+
   choices = access.choices(db, user)
   if choices.dinners.is_empty() {
     fail calls.invalid("Your basket is empty. If you've just saved it, it's under Saved.")
@@ -51,7 +80,17 @@ const has_changed = "Your list has changed since you saw it. Look it over, and t
 
 // The newest comes first.
 export query all(user: User, db: State) -> List<Summary> {
-  db.saved_lists.all().under(user.id).reversed().keys().map(((_, id)) => {
+  claim succeeds and every summary in result {
+    saved = access.saved_list(db, user, summary.id)
+    list = ShoppingList(saved.meals, saved.lines)
+    summary.total == list.total and summary.dinners == list.dinners
+  }
+
+  claim succeeds and every id: Text {
+    (db.saved_lists.row((user.id, id)) is not none) == any summary in result { summary.id == id }
+  }
+
+  access.saved_list_ids(db, user).map(id => {
     saved = access.saved_list(db, user, id)
     ShoppingList { dinners, total, .. } = ShoppingList(saved.meals, saved.lines)
     Summary { id, saved_at: saved.saved_at, dinners, total }
@@ -60,6 +99,14 @@ export query all(user: User, db: State) -> List<Summary> {
 
 // This reads nothing that an editor can change.
 export query one(user: User, db: State, id: Text) -> Final {
+  claim succeeds == (db.saved_lists.row((user.id, id)) is not none)
+  claim if succeeds {
+    saved = access.saved_list(db, user, id)
+    result.list == ShoppingList(saved.meals, saved.lines)
+      and result.meals == saved.meals
+      and result.saved_at == saved.saved_at
+  }
+
   SavedList { saved_at, meals, lines } = access.saved_list(db, user, id)
   Final { saved_at, list: ShoppingList(meals, lines), meals, ticks: access.ticks(db, user, id) }
 }
@@ -71,6 +118,20 @@ export mutation set_ticked(
   id: Text,
   is_ticked: Bool,
 ) {
+  claim if succeeds {
+    every other: Text {
+      access.ticks(db, user, id).has(other)
+        == if other == ingredient_id {
+          is_ticked
+        } else {
+          access.ticks(old db, user, id).has(other)
+        }
+    }
+  }
+
+  claim identical(db, State { ..old db, ticks: db.ticks })
+  claim if succeeds { db.ticks.differs_only_at(old db.ticks, (user.id, id)) }
+
   lines = access.saved_list(db, user, id).lines
   if not lines.any(line => line.ingredient_id == ingredient_id and not line.purchases.is_empty()) {
     fail calls.invalid("That isn't on this list.")
@@ -83,6 +144,18 @@ export mutation set_ticked(
 
 // Adds a list's dinners to her basket. Any whose recipe has gone is added too, so that she's told.
 export mutation cook_again(user: User, edit db: State, id: Text) {
+  claim if succeeds {
+    every meal in access.saved_list(old db, user, id).meals {
+      any dinner in access.choices(db, user).dinners { dinner.recipe_id == meal.recipe_id }
+    }
+  }
+
+  // Last time's cupboard isn't counted on again.
+  claim if succeeds {
+    identical(access.choices(db, user).cupboard, access.choices(old db, user).cupboard)
+      and access.only_basket_differs(old db, db, user)
+  }
+
   dinners = access.saved_list(db, user, id).meals.map(meal => Dinner {
     recipe_id: meal.recipe_id,
     title: meal.recipe.title,
@@ -94,6 +167,14 @@ export mutation cook_again(user: User, edit db: State, id: Text) {
 
 // An id is enough here, since what she saw can't have changed.
 export mutation delete(user: User, edit db: State, id: Text) {
+  claim succeeds == ((old db).saved_lists.row((user.id, id)) is not none)
+  claim db.saved_lists.row((user.id, id)) is none
+  claim if succeeds {
+    identical(db, State { ..old db, saved_lists: db.saved_lists, ticks: db.ticks })
+      and db.saved_lists.differs_only_at(old db.saved_lists, (user.id, id))
+      and db.ticks.differs_only_at(old db.ticks, (user.id, id))
+  }
+
   _ = access.saved_list(db, user, id)
   db.saved_lists.remove((user.id, id))
   db.ticks.remove((user.id, id))
