@@ -45,7 +45,16 @@ pub spec fn only_basket_differs(was: State, db: State, user: User) -> Bool {
     and db.baskets.differs_only_at(was.baskets, user.id)
 }
 
-// The newest comes first.
+// All of her lists with their ids, newest first.
+pub fn saved_lists(db: State, user: User) -> List<(Text, SavedList)> {
+  spec ids = saved_list_ids(db, user)
+  claim result.size == ids.size
+    and every i, id in ids { result[i].0 == id and has_list(db, user, id, result[i].1) }
+
+  saved_list_ids(db, user)
+    .map(id => (id, saved_list(db, user, id) catch _ { panic("its key was just found") }))
+}
+
 pub fn saved_list_ids(db: State, user: User) -> List<Text> {
   claim every id: Text {
     result.has(id) == (db.saved_lists.row((user.id, id)) is not none)
@@ -56,14 +65,16 @@ pub fn saved_list_ids(db: State, user: User) -> List<Text> {
   db.saved_lists.all().under(user.id).reversed().keys().map(((_, id)) => id)
 }
 
+pub spec fn has_list(db: State, user: User, id: Str, list: SavedList) -> Bool {
+  db.saved_lists.row((user.id, id)) is some(stored)
+    and own(user, stored) is some(hers)
+    and identical(list, hers)
+}
+
 // Someone else's list gets the same answer as one that doesn't exist.
 pub fn saved_list(db: State, user: User, id: Str) -> SavedList {
   claim succeeds == (db.saved_lists.row((user.id, id)) is not none)
-  claim if succeeds {
-    db.saved_lists.row((user.id, id)) is some(stored)
-      and own(user, stored) is some(hers)
-      and identical(result, hers)
-  }
+  claim if succeeds { has_list(db, user, id, result) }
 
   stored = db.saved_lists.get((user.id, id)) else fail calls.not_found("You have no such list.")
   own(user, stored) else panic("a list is saved under its owner's id")

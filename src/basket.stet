@@ -4,7 +4,7 @@ import server/backend { Now, User }
 import ../share/limits { max_dinners }
 import ./access
 import ./catalog { Servings }
-import ./choices { Choices, Dinner }
+import ./choices { Dinner, has_added }
 import ./packs { pence_for }
 import ./plan { Line }
 import ./recipes
@@ -42,7 +42,7 @@ export query current(user: User, db: State, now: Now) -> Basket {
   lines = plan.lines(db, meals, choices, now)
   Basket {
     list: ShoppingList(meals, lines),
-    removed: choices.dinners.filter(dinner => not db.recipes.has(dinner.recipe_id)),
+    removed: plan.removed(db, choices),
     to_ask: plan.to_ask_about(lines),
   }
 }
@@ -77,30 +77,11 @@ pub fn add_dinners(edit db: State, user: User, dinners: [Dinner]) {
   }
 
   var choices = access.choices(db, user)
-  for done, dinner in dinners {
-    invariant has_added(before, choices, dinners[..done])
-
-    if not choices.choose(dinner) {
-      fail calls.invalid(
-        "A basket holds {max_dinners} dinners. Save this one, or take a dinner out."
-      )
-    }
+  if not choices.choose_all(dinners) {
+    fail calls.invalid("A basket holds {max_dinners} dinners. Save this one, or take a dinner out.")
   }
 
   access.save_choices(edit db, user, choices)
-}
-
-// Each of these recipes is now in the basket, as one of `dinners` has it, and the rest is as it
-// was.
-pub spec fn has_added(before: Choices, after: Choices, dinners: [Dinner]) -> Bool {
-  identical(after.cupboard, before.cupboard)
-    and (every dinner in dinners {
-      any kept in after.dinners { kept.recipe_id == dinner.recipe_id and dinners.has(kept) }
-    })
-    and every other: Dinner {
-      dinners.any(it => it.recipe_id == other.recipe_id)
-        or after.dinners.has(other) == before.dinners.has(other)
-    }
 }
 
 export mutation take_out(user: User, edit db: State, recipe_id: Text) {

@@ -56,6 +56,33 @@ pub fn Choices.choose(edit self, dinner: Dinner) -> Bool {
   true
 }
 
+// Returns false if there's no room for them all, though it may have added some.
+pub fn Choices.choose_all(edit self, dinners: [Dinner]) -> Bool {
+  claim if result { has_added(old self, self, dinners) }
+  claim if dinners.size == 1 { result == (old self).has_room_for(dinners[0].recipe_id) }
+
+  for done, dinner in dinners {
+    invariant has_added(old self, self, dinners[..done])
+
+    if not @choose(dinner) { return false }
+  }
+
+  true
+}
+
+// Each of these recipes is now in the basket, as one of `dinners` has it, and the rest is as it
+// was.
+pub spec fn has_added(before: Choices, after: Choices, dinners: [Dinner]) -> Bool {
+  identical(after.cupboard, before.cupboard)
+    and (every dinner in dinners {
+      any kept in after.dinners { kept.recipe_id == dinner.recipe_id and dinners.has(kept) }
+    })
+    and every other: Dinner {
+      dinners.any(it => it.recipe_id == other.recipe_id)
+        or after.dinners.has(other) == before.dinners.has(other)
+    }
+}
+
 pub fn Choices.take_out(edit self, recipe_id: Str) {
   claim @dinners == (old @dinners).filter(it => it.recipe_id != recipe_id)
   claim identical(@cupboard, old @cupboard)

@@ -1,7 +1,7 @@
 // Turns a shopper's choices into a shopping list, at today's prices.
 import ../share/labels { Label }
 import ./catalog { Aisle, Ingredient, Pounds }
-import ./choices { Choices }
+import ./choices { Choices, Dinner }
 import ./cupboard { Amount, Question, Stock }
 import ./needs { Meal, parts_needed, parts_per_unit }
 import ./packs {
@@ -50,6 +50,11 @@ pub fn meals(db: State, choices: Choices) -> List<Meal> {
     recipe: try db.recipes.get(dinner.recipe_id),
     servings: dinner.servings,
   })
+}
+
+// The dinners that `meals` leaves out.
+pub fn removed(db: State, choices: Choices) -> List<Dinner> {
+  choices.dinners.filter(dinner => not db.recipes.has(dinner.recipe_id))
 }
 
 pub fn lines(db: State, meals: [Meal], choices: Choices, now: Moment) -> List<Line> {

@@ -53,7 +53,7 @@ export mutation save(user: User, edit db: State, edit tx: Tx, seen: Seen<Shoppin
     fail calls.invalid("Your basket is empty. If you've just saved it, it's under Saved.")
   }
 
-  if choices.dinners.first_where(it => not db.recipes.has(it.recipe_id)) is some(removed) {
+  if plan.removed(db, choices).first() is some(removed) {
     fail calls.invalid("{removed.title} is no longer on the menu. Take it out first.")
   }
 
@@ -80,18 +80,22 @@ const has_changed = "Your list has changed since you saw it. Look it over, and t
 
 // The newest comes first.
 export query all(user: User, db: State) -> List<Summary> {
-  claim succeeds and every summary in result {
-    saved = access.saved_list(db, user, summary.id)
+  claim succeeds and identical(result, summaries(access.saved_lists(db, user)))
+
+  summaries(access.saved_lists(db, user))
+}
+
+fn summaries(lists: [(Text, SavedList)]) -> List<Summary> {
+  claim result.size == lists.size and every i, summary in result {
+    (id, saved) = lists[i]
     list = ShoppingList(saved.meals, saved.lines)
-    summary.total == list.total and summary.dinners == list.dinners
+    summary.id == id
+      and summary.saved_at == saved.saved_at
+      and summary.dinners == list.dinners
+      and summary.total == list.total
   }
 
-  claim succeeds and every id: Text {
-    (db.saved_lists.row((user.id, id)) is not none) == any summary in result { summary.id == id }
-  }
-
-  access.saved_list_ids(db, user).map(id => {
-    saved = access.saved_list(db, user, id)
+  lists.map(((id, saved)) => {
     ShoppingList { dinners, total, .. } = ShoppingList(saved.meals, saved.lines)
     Summary { id, saved_at: saved.saved_at, dinners, total }
   })

@@ -1,0 +1,180 @@
+// Proves that nobody can tell what's in another's basket, cupboard, saved lists or ticks, even from
+// a count, an order or a refusal. Nothing calls this code.
+//
+// Each `pub fn` makes one export's call on two stores, and compares what happens. Add one for each
+// new export. What holds for each call then holds for any run of them, by any number of people.
+import calls { Seen }
+import server/backend { Now, Tx, User }
+import ./access
+import ./answers { Asked, Reply }
+import ./basket
+import ./catalog { Servings }
+import ./plan
+import ./plan
+import ./saved_lists
+import ./shopping_list { ShoppingList }
+import ./state { State }
+
+// Any two stores.
+pub type Worlds { a: State, b: State }
+
+type Proof = ProofOnly<Bool>
+type Outcome<T, E> = replied(T) | refused(E)
+
+fn Worlds.play<T, E>(
+  edit self,
+  call: fn(edit State) -> T fails E,
+) -> (Outcome<T, E>, Outcome<T, E>) {
+  (outcome(edit @a, call), outcome(edit @b, call))
+}
+
+fn outcome<T, E>(edit db: State, call: fn(edit State) -> T fails E) -> Outcome<T, E> {
+  :replied(call(edit db) catch failure { return :refused(failure) })
+}
+
+// The two stores differ only in other people's baskets, lists and ticks.
+spec fn look_alike(a: State, b: State, user_id: Str) -> Bool {
+  has_same_shared_rows(a, b)
+    and identical(a.baskets.row(user_id), b.baskets.row(user_id))
+    and a.saved_lists.count_in(:under(user_id)) == b.saved_lists.count_in(:under(user_id))
+    and every id: Text {
+      identical(a.saved_lists.row((user_id, id)), b.saved_lists.row((user_id, id)))
+        and identical(a.ticks.row((user_id, id)), b.ticks.row((user_id, id)))
+    }
+}
+
+// A table that's added later counts as shared, until it's listed here as private.
+spec fn has_same_shared_rows(a: State, b: State) -> Bool {
+  identical(a, State { ..b, baskets: a.baskets, saved_lists: a.saved_lists, ticks: a.ticks })
+}
+
+// ## Shopping
+
+// If the stores looked alike to the caller, she gets the same reply from each, and they still do.
+// And her call doesn't change how a store looks to anyone else.
+spec fn keeps_secrets<R>(was: Worlds, now: Worlds, caller_id: Str, replies: (R, R)) -> Bool {
+  learns_nothing = if look_alike(was.a, was.b, caller_id) {
+    identical(replies.0, replies.1) and look_alike(now.a, now.b, caller_id)
+  }
+
+  learns_nothing and every id: Text { id == caller_id or look_alike(was.a, now.a, id) }
+}
+
+pub fn current(edit worlds: Worlds, user: User, now: Now) -> Proof fails nothing {
+  claim result
+
+  replies = worlds.play(db => basket.current(user, db, now))
+  proof_only(keeps_secrets(old worlds, worlds, user.id, replies))
+}
+
+pub fn choose(edit worlds: Worlds, user: User, id: Text, servings: Servings) -> Proof
+    fails nothing {
+  claim result
+
+  replies = worlds.play(db => basket.choose(user, edit db, id, servings))
+  proof_only(keeps_secrets(old worlds, worlds, user.id, replies))
+}
+
+pub fn take_out(edit worlds: Worlds, user: User, id: Text) -> Proof fails nothing {
+  claim result
+
+  replies = worlds.play(db => basket.take_out(user, edit db, id))
+  proof_only(keeps_secrets(old worlds, worlds, user.id, replies))
+}
+
+pub fn give(edit worlds: Worlds, user: User, now: Now, seen: Seen<Asked>, reply: Reply) -> Proof
+    fails nothing {
+  claim result
+
+  replies = worlds.play(db => answers.give(user, edit db, now, seen, reply))
+  proof_only(keeps_secrets(old worlds, worlds, user.id, replies))
+}
+
+pub fn forget(edit worlds: Worlds, user: User, id: Text) -> Proof fails nothing {
+  claim result
+
+  replies = worlds.play(db => answers.forget(user, edit db, id))
+  proof_only(keeps_secrets(old worlds, worlds, user.id, replies))
+}
+
+pub fn save(
+  edit worlds: Worlds,
+  user: User,
+  edit tx: Tx,
+  edit same_tx: Tx,
+  seen: Seen<ShoppingList>,
+) -> Proof fails nothing {
+  proved require identical(tx, same_tx)
+  claim result
+
+  replies = (
+    outcome(edit worlds.a, db => saved_lists.save(user, edit db, edit tx, seen)),
+    outcome(edit worlds.b, db => saved_lists.save(user, edit db, edit same_tx, seen)),
+  )
+
+  spec a = old worlds.a
+  spec b = old worlds.b
+  spec hers = access.choices(a, user)
+  prove if look_alike(a, b, user.id) { identical(replies.0, replies.1) } by {
+    prove identical(hers, access.choices(b, user))
+    prove identical(plan.removed(a, hers), plan.removed(b, hers))
+    prove identical(plan.meals(a, hers), plan.meals(b, hers))
+    prove (replies.0 is :replied(_)) == (replies.1 is :replied(_))
+    prove if replies.0 is :replied(_) { identical(replies.0, replies.1) }
+  }
+
+  proof_only(keeps_secrets(old worlds, worlds, user.id, replies))
+}
+
+pub fn all_lists(edit worlds: Worlds, user: User) -> Proof fails nothing {
+  claim result
+
+  proof her_lists_agree(worlds.a, worlds.b, user)
+  replies = worlds.play(db => saved_lists.all(user, db))
+  proof_only(keeps_secrets(old worlds, worlds, user.id, replies))
+}
+
+pub fn one_list(edit worlds: Worlds, user: User, id: Text) -> Proof fails nothing {
+  claim result
+
+  replies = worlds.play(db => saved_lists.one(user, db, id))
+  proof_only(keeps_secrets(old worlds, worlds, user.id, replies))
+}
+
+pub fn set_ticked(edit worlds: Worlds, user: User, item: Text, id: Text, is_ticked: Bool) -> Proof
+    fails nothing {
+  claim result
+
+  replies = worlds.play(db => saved_lists.set_ticked(user, edit db, item, id, is_ticked))
+  proof_only(keeps_secrets(old worlds, worlds, user.id, replies))
+}
+
+pub fn cook_again(edit worlds: Worlds, user: User, id: Text) -> Proof fails nothing {
+  claim result
+
+  replies = worlds.play(db => saved_lists.cook_again(user, edit db, id))
+  proof_only(keeps_secrets(old worlds, worlds, user.id, replies))
+}
+
+pub fn delete(edit worlds: Worlds, user: User, id: Text) -> Proof fails nothing {
+  claim result
+
+  replies = worlds.play(db => saved_lists.delete(user, edit db, id))
+  proof_only(keeps_secrets(old worlds, worlds, user.id, replies))
+}
+
+proof fn her_lists_agree(a: State, b: State, user: User) {
+  claim if look_alike(a, b, user.id)
+      and access.saved_lists(a, user) returns in_a
+      and access.saved_lists(b, user) returns in_b {
+    identical(in_a, in_b)
+  }
+
+  if look_alike(a, b, user.id) {
+    same_members_sorted(
+      access.saved_list_ids(a, user),
+      access.saved_list_ids(b, user),
+      (x, y) => x > y,
+    )
+  }
+}
