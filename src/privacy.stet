@@ -3,14 +3,19 @@
 //
 // Each `pub fn` makes one export's call on two stores, and compares what happens. Add one for each
 // new export. What holds for each call then holds for any run of them, by any number of people.
-import calls { Seen }
-import server/backend { Now, Tx, User }
+import calls { Edit, Seen }
+import server/backend { Now, Staff, Tx, User }
 import ./access
+import ./account
 import ./answers { Asked, Reply }
 import ./basket
-import ./catalog { Servings }
+import ./catalog { Ingredient, Recipe, Servings }
+import ./ingredients { ListedIngredient }
+import ./menu
 import ./plan
 import ./plan
+import ./recipes { ListedRecipe }
+import ./sample
 import ./saved_lists
 import ./shopping_list { ShoppingList }
 import ./state { State }
@@ -177,4 +182,144 @@ proof fn her_lists_agree(a: State, b: State, user: User) {
       (x, y) => x > y,
     )
   }
+}
+
+// ## The catalog
+
+// Neither the reply nor what's saved depends on anyone's basket, even the caller's. So an editor
+// can't copy one into a recipe. And no basket, list or tick is touched.
+spec fn ignores_baskets<R>(was: Worlds, now: Worlds, replies: (R, R)) -> Bool {
+  learns_nothing = if has_same_shared_rows(was.a, was.b) {
+    identical(replies.0, replies.1) and has_same_shared_rows(now.a, now.b)
+  }
+
+  learns_nothing
+    and identical(now.a, State { ..was.a, ingredients: now.a.ingredients, recipes: now.a.recipes })
+}
+
+pub fn me(edit worlds: Worlds, user: User) -> Proof fails nothing {
+  claim result
+
+  replies = worlds.play(db => account.me(user, db))
+  proof_only(ignores_baskets(old worlds, worlds, replies))
+}
+
+pub fn cards(edit worlds: Worlds, user: User) -> Proof fails nothing {
+  claim result
+
+  replies = worlds.play(db => menu.cards(user, db))
+  proof_only(ignores_baskets(old worlds, worlds, replies))
+}
+
+pub fn menu_recipe(edit worlds: Worlds, user: User, id: Text) -> Proof fails nothing {
+  claim result
+
+  replies = worlds.play(db => menu.recipe(user, db, id))
+  proof_only(ignores_baskets(old worlds, worlds, replies))
+}
+
+pub fn all_ingredients(edit worlds: Worlds, staff: Staff) -> Proof fails nothing {
+  claim result
+
+  replies = worlds.play(db => ingredients.list(staff, db))
+  proof_only(ignores_baskets(old worlds, worlds, replies))
+}
+
+pub fn one_ingredient(edit worlds: Worlds, staff: Staff, id: Text) -> Proof fails nothing {
+  claim result
+
+  replies = worlds.play(db => ingredients.one(staff, db, id))
+  proof_only(ignores_baskets(old worlds, worlds, replies))
+}
+
+pub fn add_ingredient(
+  edit worlds: Worlds,
+  staff: Staff,
+  edit tx: Tx,
+  edit same_tx: Tx,
+  new: Ingredient,
+) -> Proof fails nothing {
+  proved require identical(tx, same_tx)
+  claim result
+
+  replies = (
+    outcome(edit worlds.a, db => ingredients.add(staff, edit db, edit tx, new)),
+    outcome(edit worlds.b, db => ingredients.add(staff, edit db, edit same_tx, new)),
+  )
+
+  proof_only(ignores_baskets(old worlds, worlds, replies))
+}
+
+pub fn update_ingredient(
+  edit worlds: Worlds,
+  staff: Staff,
+  id: Text,
+  change: Edit<Ingredient>,
+) -> Proof fails nothing {
+  claim result
+
+  replies = worlds.play(db => ingredients.update(staff, edit db, id, change))
+  proof_only(ignores_baskets(old worlds, worlds, replies))
+}
+
+pub fn remove_ingredient(edit worlds: Worlds, staff: Staff, seen: Seen<ListedIngredient>) -> Proof
+    fails nothing {
+  claim result
+
+  replies = worlds.play(db => ingredients.remove(staff, edit db, seen))
+  proof_only(ignores_baskets(old worlds, worlds, replies))
+}
+
+pub fn one_recipe(edit worlds: Worlds, staff: Staff, id: Text) -> Proof fails nothing {
+  claim result
+
+  replies = worlds.play(db => recipes.one(staff, db, id))
+  proof_only(ignores_baskets(old worlds, worlds, replies))
+}
+
+pub fn add_recipe(
+  edit worlds: Worlds,
+  staff: Staff,
+  edit tx: Tx,
+  edit same_tx: Tx,
+  new: Recipe,
+) -> Proof fails nothing {
+  proved require identical(tx, same_tx)
+  claim result
+
+  replies = (
+    outcome(edit worlds.a, db => recipes.add(staff, edit db, edit tx, new)),
+    outcome(edit worlds.b, db => recipes.add(staff, edit db, edit same_tx, new)),
+  )
+
+  proof_only(ignores_baskets(old worlds, worlds, replies))
+}
+
+pub fn update_recipe(edit worlds: Worlds, staff: Staff, id: Text, change: Edit<Recipe>) -> Proof
+    fails nothing {
+  claim result
+
+  replies = worlds.play(db => recipes.update(staff, edit db, id, change))
+  proof_only(ignores_baskets(old worlds, worlds, replies))
+}
+
+pub fn remove_recipe(edit worlds: Worlds, staff: Staff, seen: Seen<ListedRecipe>) -> Proof
+    fails nothing {
+  claim result
+
+  replies = worlds.play(db => recipes.remove(staff, edit db, seen))
+  proof_only(ignores_baskets(old worlds, worlds, replies))
+}
+
+pub fn load_sample(edit worlds: Worlds, staff: Staff, edit tx: Tx, edit same_tx: Tx) -> Proof
+    fails nothing {
+  proved require identical(tx, same_tx)
+  claim result
+
+  replies = (
+    outcome(edit worlds.a, db => sample.load(staff, edit db, edit tx)),
+    outcome(edit worlds.b, db => sample.load(staff, edit db, edit same_tx)),
+  )
+
+  proof_only(ignores_baskets(old worlds, worlds, replies))
 }

@@ -42,10 +42,13 @@ pub RecipeIndexes is store.Indexes<Text, Recipe> {
   }
 }
 
+pub type IngredientTable = store.Table<Text, Ingredient, store.InMemory, IngredientIndexes>
+pub type RecipeTable = store.Table<Text, Recipe, store.InMemory, RecipeIndexes>
+
 pub type State {
   pub names: store.Table<Text, UserName> = store.Table(),  // by user id
-  pub ingredients: store.Table<Text, Ingredient, store.InMemory, IngredientIndexes> = store.Table(),
-  pub recipes: store.Table<Text, Recipe, store.InMemory, RecipeIndexes> = store.Table(),
+  pub ingredients: IngredientTable = store.Table(),
+  pub recipes: RecipeTable = store.Table(),
   pub baskets: store.Table<Text, Private<Choices>> = store.Table(),  // by user id
 
   // These are by user id and list id. The ticks are ingredients' ids, which are kept apart so that
