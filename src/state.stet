@@ -38,6 +38,11 @@ pub data RecipeIndexes { ingredient: store.Index<Text> }
 
 pub RecipeIndexes is store.Indexes<Text, Recipe> {
   fn add_keys(edit self, _id: Text, recipe: Recipe) {
+    claim every id: Text {
+      @ingredient.has(id)
+        == ((old @ingredient).has(id) or any use in recipe.uses { use.ingredient_id == id })
+    }
+
     for use in recipe.uses { @ingredient.add(use.ingredient_id) }
   }
 }
@@ -62,6 +67,18 @@ pub State is store.Tables
 pub fn State.ingredient_for(self, use: Use) -> Ingredient {
   @ingredients.get(use.ingredient_id) else panic("an invariant keeps a recipe's ingredients")
 }
+
+// The invariants below look only at the rows that change, and use an index. This is what they add
+// up to: every ingredient of every recipe exists.
+spec fn State.is_valid(self) -> Bool {
+  every id: Text {
+    if @recipes.row(id) is some(recipe) {
+      every use in recipe.uses { @ingredients.row(use.ingredient_id) is not none }
+    }
+  }
+}
+
+pub proof fn new_state_is_valid() { claim State {}.is_valid() }
 
 pub const database = saved_state.Database<State>.new()
 
@@ -149,12 +166,17 @@ pub State is saved_state.Stored {
       ingredients.has(id) or recipes.count_by(it => it.ingredient, id) == 0
     })
 
-    checks.guard_rule("an ingredient that a recipe uses isn't removed", none_in_use)
+    kept_none_in_use =
+      checks.keeps_rule("an ingredient that a recipe uses isn't removed", none_in_use)
+    proved require kept_none_in_use
 
     no_stray_ticks = saved_lists.all_changes(
       before.saved_lists,
       (key, _, _) => saved_lists.has(key) or not ticks.has(key),
     )
-    checks.guard_rule("a deleted list leaves no ticks behind", no_stray_ticks)
+    kept_no_stray_ticks = checks.keeps_rule("a deleted list leaves no ticks behind", no_stray_ticks)
+    proved require kept_no_stray_ticks
+
+    proved require if before.is_valid() and checks.have_passed() { after.is_valid() }
   }
 }
