@@ -1,6 +1,7 @@
+import tasks
 import test_tabs { open_tab }
 import server/scenarios { TestClient, anonymous, checkpoint }
-import ./account { mailed_code, signed_in }
+import ./account { joined, mailed_code, signed_in }
 import ./ingredients
 import ./main { play }
 import ./people
@@ -10,9 +11,15 @@ import ./roles { Role }
 // Returns someone whom the admin has invited, and their account's id.
 pub fn invited(name: Str, role: Role = :shopper) -> (TestClient, Text) {
   (admin, since) = (signed_in("admin"), checkpoint())
-  admin.send(Server.people.invite(name, "{name}@example.com", role))
+  id = invitation(admin, name, role)
   anonymous().send(Server.reset.set_password(mailed_code(name, since), "a-password"))
-  (signed_in(name), id_of(admin, name))
+  (signed_in(name), id)
+}
+
+// Returns the id of someone whom the admin has invited, and who hasn't accepted.
+pub fn invitation(admin: TestClient, name: Str, role: Role = :shopper) -> Text {
+  admin.send(Server.people.invite(name, "{name}@example.com", role))
+  id_of(admin, name)
 }
 
 fn id_of(admin: TestClient, name: Str) -> Text {
@@ -59,5 +66,68 @@ test "an admin can disable another, even the first, but not themselves" with sce
     ann.send(Server.people.set_disabled(id_of(ann, "admin"), true))
     expect first.send(Server.people.list()) fails e and e.kind is :signed_out
     expect ann.send(Server.people.set_disabled(ann_id, true)) fails e and e.kind is :forbidden
+  })
+}
+
+fn emails(admin: TestClient) -> List<Text> {
+  admin.send(Server.people.list()).map(it => it.email).sorted()
+}
+
+test "a withdrawn invitation's link is dead, and its role doesn't go with the address"
+    with scenarios, test_tabs {
+  play(() => {
+    (admin, since) = (signed_in("admin"), checkpoint())
+    (id, _) = (invitation(admin, "ann", :editor), invitation(admin, "bo"))
+    code = mailed_code("ann", since)
+    office = admin.open_tab("/people")
+    office.click("Delete ann@example.com")
+    expect not office.is_visible("Delete ann@example.com")
+      and office.is_visible("Delete bo@example.com")
+    expect emails(admin) == ["admin@example.com", "bo@example.com"]
+    expect anonymous().send(Server.reset.set_password(code, "a-password")) fails e
+      and e.kind is :invalid
+    expect admin.send(Server.people.withdraw(id)) fails e and e.kind is :not_found
+
+    expect not joined("ann").send(Server.account.me()).is_editor
+  })
+}
+
+test "only an admin withdraws an invitation, and not once it's accepted" with scenarios {
+  play(() => {
+    (admin, (ann, ann_id)) = (signed_in("admin"), invited("ann", :editor))
+    bo_id = invitation(admin, "bo")
+    for other in [copy ann, joined("cy")] {
+      expect other.send(Server.people.withdraw(bo_id)) fails e and e.kind is :forbidden
+    }
+
+    expect admin.send(Server.people.withdraw(ann_id)) fails e and e.code == "in_use"
+    expect ann.send(Server.account.me()).name == "ann" and emails(admin).size == 4
+  })
+}
+
+test "if an invitation is accepted as it's withdrawn, just one of those happens" with scenarios {
+  play(() => {
+    (admin, since) = (signed_in("admin"), checkpoint())
+    withdrawing = Server.people.withdraw(invitation(admin, "ann"))
+    accepting = Server.reset.set_password(mailed_code("ann", since), "a-password")
+    [is_withdrawn, is_accepted] = simulate(only: [], () => tasks.map_index(2, i => {
+      reply = if i == 0 { admin.post_call(withdrawing) } else { anonymous().post_call(accepting) }
+      reply.status() == 200
+    })) else panic("there were two calls")
+
+    expect is_withdrawn != is_accepted
+    expect emails(admin).has("ann@example.com") == is_accepted
+    if is_accepted {
+      expect signed_in("ann").send(Server.account.me()).name == "ann"
+    }
+  })
+}
+
+test "an admin can't get into a shopper's account by inviting her again" with scenarios {
+  play(() => {
+    (ann, admin) = (joined("ann"), signed_in("admin"))
+    expect admin.send(Server.people.invite("Mallory", "ANN@example.com", :editor)) fails _
+    me = ann.send(Server.account.me())
+    expect me.name == "ann" and not me.is_editor
   })
 }
