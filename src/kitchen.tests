@@ -83,10 +83,14 @@ pub fn stocked() -> Kitchen {
 }
 
 // A box of 6 drops to £1.00, so 13 eggs are cheapest as three of those.
-pub fn Kitchen.put_eggs_on_offer(self) {
+pub fn eggs_on_offer() -> Ingredient {
   var cheaper = eggs()
   cheaper.packs[0].price = 1.00
-  _ = @editor.send(Server.ingredients.update(@eggs, Edit.of(eggs(), cheaper)))
+  cheaper
+}
+
+pub fn Kitchen.put_eggs_on_offer(self) {
+  _ = @editor.send(Server.ingredients.update(@eggs, Edit.of(eggs(), eggs_on_offer())))
 }
 
 pub fn Kitchen.remove_recipe(self, id: Text) {
