@@ -7,13 +7,14 @@ import ../share/labels { Name }
 import ./account { joined, signed_in }
 import ./basket { with_two_dinners }
 import ./catalog { Recipe, Title }
-import ./kitchen { eggs, fried_rice, rice, stocked }
+import ./kitchen { Kitchen, eggs, fried_rice, rice, stocked }
 import ./main { play }
 import ./people { invited }
 import ./saved_lists { saving }
 import ./shopping_list { reply }
 import ./ingredients
 import ./recipes
+import ./answers
 
 with scenarios
 
@@ -56,7 +57,50 @@ test "not even an admin can tell what's in a shopper's basket, cupboard or saved
     _ = bo.send(saving(bo))
     kitchen.put_eggs_on_offer()
     kitchen.remove_recipe(kitchen.omelette)
+    _ = invited("cy")  // so that reset.set_password is tried with a code that works
   })
+}
+
+test "nor that she has cooked a list again, taken an answer back or deleted a list" {
+  set_time_limit(5m)
+  two_worlds.run(play, worlds => {
+    kitchen = stocked()
+    (ann, bo) = (with_two_dinners(kitchen), with_two_dinners(kitchen, "bo"))
+    (deleted, kept) = (ann.send(saving(ann)), save_again(ann, kitchen.omelette))
+    _ = worlds.secretly(owner: ann, outsiders: [bo, kitchen.editor, anonymous()], () => {
+      ann.send(Server.saved_lists.set_ticked(kitchen.eggs, deleted, true))
+      ann.send(Server.saved_lists.cook_again(deleted))
+      reply(ann, :yes)
+      reply(ann, :no)
+      ann.send(Server.answers.forget(kitchen.eggs))
+      ann.send(Server.basket.take_out(kitchen.fried_rice))
+      ann.post_call(Server.saved_lists.delete(deleted))
+    })
+
+    // Someone who has come by a list's id can't tell whether it's still there.
+    for outsider in [copy bo, copy kitchen.editor] {
+      for id in [copy deleted, copy kept] {
+        _ = outsider.post_call(Server.saved_lists.one(id))
+        _ = outsider.post_call(Server.saved_lists.set_ticked(kitchen.eggs, id, true))
+        _ = outsider.post_call(Server.saved_lists.cook_again(id))
+        _ = outsider.post_call(Server.saved_lists.delete(id))
+      }
+    }
+
+    reply(bo, :yes)
+    _ = bo.send(saving(bo))
+
+    // Only her basket still has the omelette, and only her cupboard has an answer about cheese.
+    kitchen.remove_recipe(kitchen.omelette)
+    cheese = kitchen.editor.send(Server.ingredients.one(kitchen.cheese))
+    kitchen.editor.send(Server.ingredients.remove(Seen.of(cheese)))
+    _ = invited("cy")  // so that reset.set_password is tried with a code that works
+  })
+}
+
+fn save_again(shopper: TestClient, recipe_id: Text) -> Text {
+  shopper.send(Server.basket.choose(recipe_id, 2))
+  shopper.send(saving(shopper))
 }
 
 test "only an admin can tell what a member's email address is" {
