@@ -1,4 +1,4 @@
-import calls { Seen }
+import calls { Edit, Seen }
 import server/access_test { Customer }
 import server/request_search
 import server/scenarios { TestClient, anonymous }
@@ -6,10 +6,10 @@ import server/two_worlds
 import ../share/labels { Name }
 import ./account { joined, signed_in }
 import ./basket { with_two_dinners }
-import ./catalog { Recipe, Title }
-import ./kitchen { Kitchen, eggs, fried_rice, rice, stocked }
+import ./catalog { Ingredient, Recipe, Title }
+import ./kitchen { eggs, eggs_on_offer, fried_rice, rice, stocked }
 import ./main { play }
-import ./people { invited }
+import ./people { invitation, invited }
 import ./saved_lists { saving }
 import ./shopping_list { reply }
 import ./ingredients
@@ -124,6 +124,8 @@ fn set_up_users(name: Str) -> Customer {
     (invited("editor-{name}", :editor), invited("left-{name}", :editor))
   (recipe_id, eggs_id) = add_recipe(editor, name)
   for shopper in [copy user, copy leaver] { shop(shopper, recipe_id, eggs_id) }
+  revise(editor, recipe_id, eggs_id)
+  manage_invitations(admin, name)
   Customer {
     people: [user],
     staff: [copy admin, copy editor],
@@ -143,6 +145,26 @@ fn add_recipe(editor: TestClient, name: Str) -> (Text, Text) {
   eggs_id = editor.send(Server.ingredients.add(their_eggs))
   recipe = fried_rice(eggs_id, editor.send(Server.ingredients.add(their_rice)))
   (editor.send(Server.recipes.add(Recipe { ..recipe, title: Title("{name} supper") })), eggs_id)
+}
+
+// The search seldom makes up an Edit that a saved row fits, so it starts from these. They leave
+// each row as it was, so that they and the shoppers' saves still work when they're replayed.
+fn revise(editor: TestClient, recipe_id: Text, eggs_id: Text) {
+  recipe = editor.send(Server.recipes.one(recipe_id)).recipe
+  for_one = Recipe { ..recipe, serves: 1 }
+  _ = editor.send(Server.recipes.update(recipe_id, Edit.of(recipe, for_one)))
+  _ = editor.send(Server.recipes.update(recipe_id, Edit.of(for_one, recipe)))
+
+  their_eggs = editor.send(Server.ingredients.one(eggs_id)).ingredient
+  on_offer = Ingredient { ..their_eggs, packs: eggs_on_offer().packs }
+  _ = editor.send(Server.ingredients.update(eggs_id, Edit.of(their_eggs, on_offer)))
+  _ = editor.send(Server.ingredients.update(eggs_id, Edit.of(on_offer, their_eggs)))
+}
+
+// Leaves an invitation open, for the search to withdraw.
+fn manage_invitations(admin: TestClient, name: Str) {
+  admin.send(Server.people.withdraw(invitation(admin, "withdrawn-{name}")))
+  admin.send(Server.people.set_role(invitation(admin, "invited-{name}"), :editor))
 }
 
 // Leaves her with a saved list that has a tick, and a basket that has an answer.
