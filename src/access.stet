@@ -81,6 +81,12 @@ pub fn saved_list(db: State, user: User, id: Str) -> SavedList {
 }
 
 pub fn ticks(db: State, user: User, list_id: Str) -> List<Text> {
+  claim if db.ticks.row((user.id, list_id)) is some(stored) {
+    own(user, stored) is some(hers) and result == hers
+  } else {
+    result.is_empty()
+  }
+
   stored = db.ticks.get((user.id, list_id)) else return []
   own(user, stored) else panic("ticks are saved under their owner's id")
 }

@@ -120,6 +120,23 @@ test "a dinner that's chosen or cooked again is bought for once, even after a re
   })
 }
 
+test "cooking a list again adds all of its dinners, or none if they don't all fit" {
+  play(() => {
+    kitchen = stocked()
+    ann = with_two_dinners(kitchen)
+    cooking_again = Server.saved_lists.cook_again(ann.send(saving(ann)))
+    recipe = omelette(kitchen.eggs, kitchen.cheese)
+    others = List.filled_by(13, _ => kitchen.editor.send(Server.recipes.add(recipe)))
+    for id in others { ann.send(Server.basket.choose(id, 1)) }
+    expect ann.send(cooking_again) fails e and e.message.starts_with("A basket holds 14 dinners.")
+    expect ann.send(Server.basket.current()).list.dinners.size == 13
+
+    ann.send(Server.basket.take_out(others[0]))
+    ann.send(cooking_again)
+    expect ann.send(Server.basket.current()).list.dinners.size == 14
+  })
+}
+
 test "a recipe that has gone can't be chosen" {
   play(() => {
     expect joined("ann").send(Server.basket.choose("gone", 2)) fails e

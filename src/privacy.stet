@@ -13,7 +13,6 @@ import ./catalog { Ingredient, Recipe, Servings }
 import ./ingredients { ListedIngredient }
 import ./menu
 import ./plan
-import ./plan
 import ./recipes { ListedRecipe }
 import ./sample
 import ./saved_lists

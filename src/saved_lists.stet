@@ -148,9 +148,14 @@ export mutation set_ticked(
 
 // Adds a list's dinners to her basket. Any whose recipe has gone is added too, so that she's told.
 export mutation cook_again(user: User, edit db: State, id: Text) {
+  // Each of its recipes is in her basket, for as many people as it was.
   claim if succeeds {
-    every meal in access.saved_list(old db, user, id).meals {
-      any dinner in access.choices(db, user).dinners { dinner.recipe_id == meal.recipe_id }
+    meals = access.saved_list(old db, user, id).meals
+    every meal in meals {
+      any dinner in access.choices(db, user).dinners {
+        dinner.recipe_id == meal.recipe_id
+          and any cooked in meals { cooked.recipe_id == dinner.recipe_id and cooked.servings == dinner.servings }
+      }
     }
   }
 
