@@ -29,6 +29,7 @@ The brief leaves these open. Each says what the app does for now.
 
 ## Other rules that a user would notice
 - A shopper has one basket at a time. Saving it as final empties it, along with her cupboard answers, since those dinners will use that stock.
+- A basket has each recipe once. Choosing or cooking it again replaces its servings.
 - Until it's saved, a basket follows the editors' changes. If one changes the list just as she saves it, nothing is saved, and she's asked to look again.
 - If an editor removes a recipe that's in her basket, she's told, and can't save until she has taken it out.
 - She can save with questions unanswered. The list then buys what she hasn't confirmed.
@@ -37,7 +38,8 @@ The brief leaves these open. Each says what the app does for now.
 - A leftover is what she has confirmed, plus what she buys, less what the dinners need.
 - She can answer yes, no or none, or give an exact amount, which replaces her earlier answers about that ingredient. She can also take those back, and be asked again.
 - An answer to a question that her basket is no longer asking is refused.
-- "Cook these again" adds a saved list's dinners to her basket, with today's recipes and prices.
+- "Cook these again" adds a saved list's dinners to her basket, with today's recipes and prices. If they don't all fit, none is added.
 - A basket holds up to 14 different dinners, each for 1 to 12 people. A recipe has up to 30 ingredients, each from 0.01 to 5,000 of its unit, and an ingredient has up to 6 pack sizes. A shopper keeps up to 500 saved lists.
 - No two ingredients have the same name, ignoring capitals.
+- An admin can withdraw an invitation until it's accepted. Its link then stops working, and its address is free to join with, as a shopper.
 - The sample dinners can only be loaded while there are no ingredients.
