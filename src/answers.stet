@@ -47,6 +47,16 @@ export mutation give(user: User, edit db: State, now: Now, seen: Seen<Asked>, re
     }
   }
 
+  // The week runs from her first answer about it that still counts, so no reply prolongs another.
+  claim if succeeds {
+    since = access.choices(db, user).cupboard.get(asked.ingredient_id)?.since
+    if before.cupboard.get(asked.ingredient_id) is some(earlier) and now - earlier.since < 168h {
+      since == some(earlier.since)
+    } else {
+      since == some(now)
+    }
+  }
+
   // A reply touches only its own ingredient, in her own basket.
   claim if succeeds {
     keeps_all_but_stock_of(asked.ingredient_id, before, access.choices(db, user), now)

@@ -27,7 +27,7 @@ export mutation save(user: User, edit db: State, edit tx: Tx, seen: Seen<Shoppin
       == (seen.value == shown.list
         and not shown.list.dinners.is_empty()
         and shown.removed.is_empty()
-        and was.saved_lists.count_in(:under(user.id)) < max_saved_lists)
+        and was.saved_lists.count_in(:under(user.id)) < 500)
   }
 
   // What's saved is the list that she saw, with the recipes that it was worked out from.
@@ -153,8 +153,9 @@ export mutation cook_again(user: User, edit db: State, id: Text) {
     meals = access.saved_list(old db, user, id).meals
     every meal in meals {
       any dinner in access.choices(db, user).dinners {
-        dinner.recipe_id == meal.recipe_id
-          and any cooked in meals { cooked.recipe_id == dinner.recipe_id and cooked.servings == dinner.servings }
+        dinner.recipe_id == meal.recipe_id and any cooked in meals {
+          cooked.recipe_id == dinner.recipe_id and cooked.servings == dinner.servings
+        }
       }
     }
   }
