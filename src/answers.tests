@@ -1,8 +1,10 @@
+import calls { Edit }
 import test_tabs { BrowserTab, css }
 import server/scenarios { becomes_true, wait }
 import ./account { joined }
 import ./basket { shown_total, with_two_dinners }
-import ./kitchen { stocked }
+import ./ingredients
+import ./kitchen { Kitchen, eggs, stocked }
 import ./main { play }
 
 with scenarios
@@ -88,6 +90,40 @@ test "a yes isn't counted for a question that came while she was at the cupboard
     expect tab.has_text(css("body"), "has changed since") and shown_total(tab) == "£3.50"
     tab.click("Yes")
     expect shown_total(tab) == "£1.50"
+  })
+}
+
+fn switch_to_duck_eggs(kitchen: Kitchen) {
+  var renamed = eggs()
+  renamed.label.name = "duck eggs"
+  _ = kitchen.editor.send(Server.ingredients.update(kitchen.eggs, Edit.of(eggs(), renamed)))
+}
+
+test "a yes about eggs isn't counted once an editor has made them duck eggs" with test_tabs {
+  play(() => {
+    kitchen = stocked()
+    tab = with_two_dinners(kitchen).open_tab("/cupboard")
+    tab.click("Yes")
+    expect shown_total(tab) == "£5.00"
+    switch_to_duck_eggs(kitchen)
+    tab.reload()
+    expect shown_total(tab) == "£9.10" and asked(tab).ends_with("13 duck eggs?")
+    tab.click("No")
+    expect tab.texts(css(".answers small")) == ["Less than 13"]
+  })
+}
+
+test "nor is one that she gives as they're renamed, whether or not her screen has caught up"
+    with test_tabs {
+  play(() => {
+    kitchen = stocked()
+    tab = with_two_dinners(kitchen).open_tab("/cupboard")
+    tab.set_network(each(:ok, :hold_streams))
+    switch_to_duck_eggs(kitchen)
+    wait(5s)
+    tab.click("Yes")
+    expect tab.has_text(css("body"), "has changed since") and shown_total(tab) == "£9.10"
+    expect asked(tab).ends_with("13 duck eggs?")
   })
 }
 
