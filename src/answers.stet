@@ -3,7 +3,7 @@ import calls { Seen }
 import server/backend { Now, User }
 import ./access
 import ./basket
-import ./choices { keeps_all_but_stock_of }
+import ./choices { Choices, keeps_all_but_stock_of }
 import ./cupboard { Amount, Answer, AskedAmount, Stock }
 import ./plan
 import ./state { State }
@@ -34,6 +34,11 @@ export mutation give(user: User, edit db: State, now: Now, seen: Seen<Asked>, re
       :no => has.at_least == had.at_least and has.at_most == some(asked.amount - 1)
       :exactly(amount) => has == Stock { at_least: amount, at_most: amount }
     }
+  }
+
+  // Whatever editors do next, it's never counted for a food that she wasn't asked about.
+  claim if succeeds and (old db).ingredients.row(asked.ingredient_id) is some(ingredient) {
+    only_counts_for(asked.ingredient_id, ingredient.label.name, access.choices(db, user))
   }
 
   // A no never adds stock, or makes it last longer.
@@ -73,6 +78,19 @@ export mutation give(user: User, edit db: State, now: Now, seen: Seen<Asked>, re
 
   choices.record(ingredient_id, answer_from(reply, amount), now)
   access.save_choices(edit db, user, choices)
+}
+
+// No list, from any catalog, counts on her stock of this ingredient under another name.
+spec fn only_counts_for(ingredient_id: Str, name: Str, choices: Choices) -> Bool {
+  every db: State {
+    every later: Moment {
+      if plan.lines(db, plan.meals(db, choices), choices, later) returns lines {
+        every line in lines {
+          line.ingredient_id != ingredient_id or line.label.name == name or line.stock == Stock {}
+        }
+      }
+    }
+  }
 }
 
 const out_of_date = "Your basket has changed since that question was asked. Please look again."
