@@ -6,6 +6,7 @@ The brief leaves these open. Each says what the app does for now.
 - **Which currency and units?** Prices are in pounds. An ingredient is measured in grams or millilitres, or is counted.
 - **Should a question be asked if it could change the packs, but not the price?** It isn't. Every question could save money.
 - **How long can a cupboard answer be trusted?** For a week from her first answer about that ingredient. After that it no longer counts as confirmed, and she's asked again.
+- **Is a renamed ingredient still the same food?** The app can't tell a mended typo from milk becoming oat milk, so it takes the safer side. Answers that were given under the old name no longer count, and she's asked again.
 - **Who may join?** Anyone, as a shopper. An admin makes editors.
 
 ## Rules that must always hold

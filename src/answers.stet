@@ -8,8 +8,8 @@ import ./cupboard { Amount, Answer, AskedAmount, Stock }
 import ./plan
 import ./state { State }
 
-// "Do you have at least `amount` of this?"
-pub data Asked { ingredient_id: Text, amount: AskedAmount }
+// "Do you have at least `amount` of `name`?"
+pub data Asked { ingredient_id: Text, name: Text, amount: AskedAmount }
 
 pub type Reply = yes | no | exactly(Amount)
 
@@ -17,18 +17,20 @@ pub type Reply = yes | no | exactly(Amount)
 export mutation give(user: User, edit db: State, now: Now, seen: Seen<Asked>, reply: Reply) {
   spec asked = seen.value
   spec before = access.choices(old db, user)
-  spec had = before.stock(asked.ingredient_id, now)
+  spec had = before.stock(asked.ingredient_id, asked.name, now)
 
   // A reply is taken if her basket is asking that question, and only then.
   claim if basket.current(user, old db, now) returns shown {
     succeeds == any line in shown.to_ask {
-      line.ingredient_id == asked.ingredient_id and line.question?.amount == some(asked.amount)
+      line.ingredient_id == asked.ingredient_id
+        and line.label.name == asked.name
+        and line.question?.amount == some(asked.amount)
     }
   }
 
   // What's recorded is what she said.
   claim if succeeds {
-    has = access.choices(db, user).stock(asked.ingredient_id, now)
+    has = access.choices(db, user).stock(asked.ingredient_id, asked.name, now)
     match reply {
       :yes => has == Stock { at_least: asked.amount, at_most: had.at_most }
       :no => has.at_least == had.at_least and has.at_most == some(asked.amount - 1)
@@ -37,8 +39,8 @@ export mutation give(user: User, edit db: State, now: Now, seen: Seen<Asked>, re
   }
 
   // Whatever editors do next, it's never counted for a food that she wasn't asked about.
-  claim if succeeds and (old db).ingredients.row(asked.ingredient_id) is some(ingredient) {
-    only_counts_for(asked.ingredient_id, ingredient.label.name, access.choices(db, user))
+  claim if succeeds {
+    only_counts_for(asked.ingredient_id, asked.name, access.choices(db, user))
   }
 
   // A no never adds stock, or makes it last longer.
@@ -46,8 +48,8 @@ export mutation give(user: User, edit db: State, now: Now, seen: Seen<Asked>, re
     after = access.choices(db, user)
     every later: Moment {
       if later >= now {
-        after.stock(asked.ingredient_id, later).at_least
-          <= before.stock(asked.ingredient_id, later).at_least
+        after.stock(asked.ingredient_id, asked.name, later).at_least
+          <= before.stock(asked.ingredient_id, asked.name, later).at_least
       }
     }
   }
@@ -55,7 +57,7 @@ export mutation give(user: User, edit db: State, now: Now, seen: Seen<Asked>, re
   // The week runs from her first answer about it that still counts, so no reply prolongs another.
   claim if succeeds {
     since = access.choices(db, user).cupboard.get(asked.ingredient_id)?.since
-    if before.cupboard.get(asked.ingredient_id) is some(earlier) and now - earlier.since < 168h {
+    if before.answers(asked.ingredient_id, asked.name, now) is some(earlier) {
       since == some(earlier.since)
     } else {
       since == some(now)
@@ -74,9 +76,10 @@ export mutation give(user: User, edit db: State, now: Now, seen: Seen<Asked>, re
   var choices = access.choices(db, user)
   question = plan.question_about(db, plan.meals(db, choices), choices, now, ingredient_id)
   amount = question?.amount else fail calls.invalid(out_of_date)
-  seen.check_unchanged(Asked { ingredient_id, amount }, message: out_of_date)
+  name = db.ingredients.get(ingredient_id)?.label.name else panic("it has a question")
+  seen.check_unchanged(Asked { ingredient_id, name, amount }, message: out_of_date)
 
-  choices.record(ingredient_id, answer_from(reply, amount), now)
+  choices.record(ingredient_id, name, answer_from(reply, amount), now)
   access.save_choices(edit db, user, choices)
 }
 
@@ -105,7 +108,7 @@ table answer_from(reply: Reply, asked: AskedAmount) -> Answer {
 export mutation forget(user: User, edit db: State, ingredient_id: Text) {
   claim every now: Moment {
     after = access.choices(db, user)
-    after.stock(ingredient_id, now) == Stock {}
+    (every name: Text { after.stock(ingredient_id, name, now) == Stock {} })
       and keeps_all_but_stock_of(ingredient_id, access.choices(old db, user), after, now)
   }
 

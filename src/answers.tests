@@ -72,7 +72,8 @@ test "a yes from over a week ago is no longer counted on" {
   play(() => {
     kitchen = stocked()
     ann = with_two_dinners(kitchen)
-    ann.send(Server.answers.give(Seen.of(Asked { ingredient_id: kitchen.eggs, amount: 13 }), :yes))
+    about_eggs = Asked { ingredient_id: kitchen.eggs, name: "eggs", amount: 13 }
+    ann.send(Server.answers.give(Seen.of(about_eggs), :yes))
     wait(167h)
     expect ann.send(Server.basket.current()).list.total == 5.00
     wait(2h)
@@ -118,10 +119,12 @@ test "nor is one that she gives as they're renamed, whether or not her screen ha
   play(() => {
     kitchen = stocked()
     tab = with_two_dinners(kitchen).open_tab("/cupboard")
-    tab.set_network(each(:ok, :hold_streams))
+    tab.set_network(each(:ok, :offline))
     switch_to_duck_eggs(kitchen)
     wait(5s)
     tab.click("Yes")
+    tab.set_network(:ok)
+    wait(15s)
     expect tab.has_text(css("body"), "has changed since") and shown_total(tab) == "£9.10"
     expect asked(tab).ends_with("13 duck eggs?")
   })
@@ -142,9 +145,10 @@ test "an answer to a question that her basket isn't asking is refused" {
     kitchen = stocked()
     ann = with_two_dinners(kitchen)
     ann.send(Server.basket.take_out(kitchen.omelette))
-    for ingredient_id in [copy kitchen.eggs, copy kitchen.cheese, "gone"] {
+    ids: List<Text> = [kitchen.eggs, kitchen.cheese, "gone"]
+    for i, name in ["eggs", "cheese", "caviar"] {
       expect ann.send(
-        Server.answers.give(Seen.of(Asked { ingredient_id, amount: 13 }), :yes)
+        Server.answers.give(Seen.of(Asked { ingredient_id: ids[i], name, amount: 13 }), :yes)
       ) fails e and e.message.starts_with("Your basket has changed")
     }
   })

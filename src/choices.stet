@@ -8,8 +8,9 @@ import ./cupboard { Answer, Stock }
 // `title` is what it was called when she picked it, for telling her if the recipe is removed.
 pub data Dinner { key recipe_id: Text, title: Text, servings: Servings }
 
-// Her answers about one ingredient, and when she gave the first of them.
-pub data Answered { stock: Stock, since: Moment }
+// Her answers about one ingredient, when she gave the first of them, and what it was called then.
+// No ingredient's name is empty, so answers that were saved without one don't count.
+pub data Answered { stock: Stock, since: Moment, name: Text = "" }
 
 // `cupboard` is by ingredient id. Only this file's methods can change either field.
 pub type Choices {
@@ -95,15 +96,23 @@ const answers_last = 7 * 24h
 
 fn Answered.is_fresh(self, now: Moment) -> Bool { now - @since < answers_last }
 
-pub fn Choices.stock(self, ingredient_id: Str, now: Moment) -> Stock {
-  claim if @cupboard.get(ingredient_id) is some(answered) and now - answered.since < 168h {
-    result == answered.stock
+// Her answers about an ingredient, if they still count. `name` is what it's called now, which an
+// editor may have changed to another food.
+pub fn Choices.answers(self, ingredient_id: Str, name: Str, now: Moment) -> Answered? {
+  claim if @cupboard.get(ingredient_id) is some(answered)
+      and answered.name == name
+      and now - answered.since < 168h {
+    result == some(answered)
   } else {
-    result == Stock {}
+    result is none
   }
 
-  answered = @cupboard.get(ingredient_id) else return Stock {}
-  if answered.is_fresh(now) { answered.stock } else { Stock {} }
+  answered = try @cupboard.get(ingredient_id)
+  if answered.name == name and answered.is_fresh(now) { answered } else { none }
+}
+
+pub fn Choices.stock(self, ingredient_id: Str, name: Str, now: Moment) -> Stock {
+  @answers(ingredient_id, name, now)?.stock else Stock {}
 }
 
 // The dinners are the same, and from `now` on, so is the stock of every other ingredient.
@@ -114,29 +123,29 @@ pub spec fn keeps_all_but_stock_of(
   now: Moment,
 ) -> Bool {
   choices.dinners == was.dinners and every id: Text {
-    every later: Moment {
-      if id != ingredient_id and later >= now { choices.stock(id, later) == was.stock(id, later) }
+    every name: Text {
+      every later: Moment {
+        if id != ingredient_id and later >= now {
+          choices.stock(id, name, later) == was.stock(id, name, later)
+        }
+      }
     }
   }
 }
 
-pub fn Choices.record(edit self, ingredient_id: Str, answer: Answer, now: Moment) {
-  claim @stock(ingredient_id, now) == (old self).stock(ingredient_id, now).after(answer)
+pub fn Choices.record(edit self, ingredient_id: Str, name: Str, answer: Answer, now: Moment) {
+  claim @stock(ingredient_id, name, now) == (old self).stock(ingredient_id, name, now).after(answer)
+  claim @cupboard.get(ingredient_id) is some(answered) and answered.name == name
 
   // A further answer doesn't give the earlier ones another week.
-  claim @cupboard.get(ingredient_id)?.since == some(
-    if (old @cupboard).get(ingredient_id) is some(earlier) and now - earlier.since < 168h {
-      earlier.since
-    } else {
-      now
-    }
-  )
+  claim @cupboard.get(ingredient_id)?.since
+    == some((old self).answers(ingredient_id, name, now)?.since else now)
 
   claim keeps_all_but_stock_of(ingredient_id, old self, self, now)
 
+  earlier = @answers(ingredient_id, name, now) else Answered { stock: Stock {}, since: now, name }
   @cupboard.retain((_, answered) => answered.is_fresh(now))
-  edit answered = @cupboard.get_or_insert(ingredient_id, Answered { stock: Stock {}, since: now })
-  answered.stock = answered.stock.after(answer)
+  @cupboard[ingredient_id] = Answered { ..earlier, stock: earlier.stock.after(answer) }
 }
 
 pub fn Choices.forget(edit self, ingredient_id: Str) {
@@ -149,11 +158,20 @@ pub fn Choices.forget(edit self, ingredient_id: Str) {
 test "the answers about an ingredient lapse a week after the first" {
   monday = Moment.epoch()
   var choices = Choices {}
-  choices.record("eggs", :at_least(3), monday)
-  choices.record("eggs", :less_than(9), monday + 167h)
-  expect choices.stock("eggs", monday + 167h) == Stock { at_least: 3, at_most: 8 }
-  expect choices.stock("eggs", monday + 168h) == Stock {}
+  choices.record("1", "eggs", :at_least(3), monday)
+  choices.record("1", "eggs", :less_than(9), monday + 167h)
+  expect choices.stock("1", "eggs", monday + 167h) == Stock { at_least: 3, at_most: 8 }
+  expect choices.stock("1", "eggs", monday + 168h) == Stock {}
 
-  choices.record("eggs", :less_than(9), monday + 168h)
-  expect choices.stock("eggs", monday + 169h) == Stock { at_most: 8 }
+  choices.record("1", "eggs", :less_than(9), monday + 168h)
+  expect choices.stock("1", "eggs", monday + 169h) == Stock { at_most: 8 }
+}
+
+test "an answer under a new name doesn't build on those under the old one" {
+  monday = Moment.epoch()
+  var choices = Choices {}
+  choices.record("1", "eggs", :at_least(3), monday)
+  choices.record("1", "duck eggs", :less_than(9), monday + 24h)
+  expect choices.stock("1", "duck eggs", monday + 191h) == Stock { at_most: 8 }
+  expect choices.stock("1", "eggs", monday + 24h) == Stock {}
 }

@@ -74,7 +74,8 @@ pub fn lines(db: State, meals: [Meal], choices: Choices, now: Moment) -> List<Li
 
   // Nobody runs short, counting only the stock that she has confirmed.
   claim every line in result {
-    (choices.stock(line.ingredient_id, now).at_least + amount_in(line.purchases)) * parts_per_unit
+    (choices.stock(line.ingredient_id, line.label.name, now).at_least + amount_in(line.purchases))
+        * parts_per_unit
       >= parts_needed(meals, line.ingredient_id)
   }
 
@@ -82,7 +83,7 @@ pub fn lines(db: State, meals: [Meal], choices: Choices, now: Moment) -> List<Li
   // on the shelf.
   claim every line in result {
     line.need == needs.total(meals, line.ingredient_id)
-      and line.stock == choices.stock(line.ingredient_id, now)
+      and line.stock == choices.stock(line.ingredient_id, line.label.name, now)
       and db.ingredients.row(line.ingredient_id) is some(ingredient)
       and is_cheapest(line, ingredient)
   }
@@ -121,7 +122,7 @@ pub fn question_about(
 
 fn one_line(db: State, meals: [Meal], choices: Choices, now: Moment, id: Str) -> Line {
   ingredient = db.ingredients.get(id) else panic("an invariant keeps a recipe's ingredients")
-  line_for(id, ingredient, needs.total(meals, id), choices.stock(id, now))
+  line_for(id, ingredient, needs.total(meals, id), choices.stock(id, ingredient.label.name, now))
 }
 
 fn ingredient_ids(meals: [Meal]) -> List<Text> {

@@ -33,9 +33,9 @@ test "with no dinners there's nothing to buy" { expect lines_for(Choices()).is_e
 
 test "dinners share their packs, and only confirmed stock is counted" {
   var choices = two_dinners()
-  choices.record("eggs", :at_least(3), now)
-  choices.record("rice", :less_than(600), now)
-  choices.record("cheese", :exactly(150), now)
+  choices.record("eggs", "eggs", :at_least(3), now)
+  choices.record("rice", "rice", :less_than(600), now)
+  choices.record("cheese", "cheese", :exactly(150), now)
   expect lines_for(choices).map(summary) == [
     "600 rice for 2.00, leaving 400",
     "13 eggs for 2.60, leaving 2",
@@ -46,8 +46,8 @@ test "dinners share their packs, and only confirmed stock is counted" {
 test "an ingredient drops down the questions as its larger savings are ruled out" {
   var choices = two_dinners()
   expect to_ask_about(lines_for(choices)).map(it => it.ingredient_id) == ["eggs", "cheese", "rice"]
-  choices.record("eggs", :less_than(13), now)
+  choices.record("eggs", "eggs", :less_than(13), now)
   expect to_ask_about(lines_for(choices)).map(it => it.ingredient_id) == ["cheese", "eggs", "rice"]
-  choices.record("cheese", :less_than(120), now)
+  choices.record("cheese", "cheese", :less_than(120), now)
   expect to_ask_about(lines_for(choices)).map(it => it.ingredient_id) == ["eggs", "rice"]
 }

@@ -85,7 +85,10 @@ fn Scene.try_to_send(self, step: Step) -> Told {
       return :total(saved.total)
     }
     :say_yes_to_eggs => @ann.send(
-      Server.answers.give(Seen.of(Asked { ingredient_id: @kitchen.eggs, amount: 13 }), :yes)
+      Server.answers.give(
+        Seen.of(Asked { ingredient_id: @kitchen.eggs, name: "eggs", amount: 13 }),
+        :yes,
+      )
     )
     :set_offer(is_on) => {
       change = if is_on {

@@ -14,9 +14,8 @@ with scenarios
 pub fn reply(shopper: TestClient, given: Reply) {
   line = copy shopper.send(Server.basket.current()).to_ask[0]
   amount = line.question?.amount else panic("every line to ask about has a question")
-  shopper.send(
-    Server.answers.give(Seen.of(Asked { ingredient_id: line.ingredient_id, amount }), given)
-  )
+  asked = Asked { ingredient_id: line.ingredient_id, name: line.label.name, amount }
+  shopper.send(Server.answers.give(Seen.of(asked), given))
 }
 
 pub fn shown_lines(tab: BrowserTab) -> List<Text> {

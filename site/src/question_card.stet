@@ -9,8 +9,11 @@ import ./money { pence }
 pub view QuestionCard(line: Line, question: Question) {
   // She may be at the cupboard when an editor's change brings a different question. Her next press
   // is then stopped, since it was meant for the old one.
-  live decision =
-    calls.deciding_on(Asked { ingredient_id: line.ingredient_id, amount: question.amount })
+  live decision = calls.deciding_on(Asked {
+    ingredient_id: line.ingredient_id,
+    name: line.label.name,
+    amount: question.amount,
+  })
 
   fn answer(reply: Reply) { await Server.answers.give(@decision.seen, reply) }
 
@@ -31,7 +34,7 @@ pub view QuestionCard(line: Line, question: Question) {
     </div>
     <form
       class="exactly"
-      key={line.ingredient_id}
+      key={line.label.name}
       on.submit={
         await answer_exactly(form)
         form.reset()
