@@ -68,6 +68,20 @@ test "a recipe needs ingredients, and an amount of each" with test_tabs {
   })
 }
 
+test "Enter on an ingredient that the kitchen doesn't have doesn't save the recipe without it"
+    with test_tabs {
+  play(() => {
+    kitchen = stocked()
+    tab = kitchen.editor.open_tab("/recipes/{kitchen.omelette}")
+    tab.type("Method", "Beat the eggs with the saffron.")
+    tab.type("Add an ingredient", "saffron")
+    tab.press_in("Add an ingredient", "enter")
+    expect tab.address() == "/recipes/{kitchen.omelette}"
+    expect kitchen.editor.send(Server.recipes.one(kitchen.omelette)).recipe
+      == omelette(kitchen.eggs, kitchen.cheese)
+  })
+}
+
 test "an ingredient can't be removed until no recipe uses it" {
   play(() => {
     kitchen = stocked()
