@@ -4,6 +4,7 @@ import ./account { joined, signed_in }
 import ./ingredients
 import ./kitchen { omelette, stocked }
 import ./main { play }
+import ./menu
 import ./people { invited }
 
 with scenarios
@@ -79,6 +80,38 @@ test "Enter on an ingredient that the kitchen doesn't have doesn't save the reci
     expect tab.address() == "/recipes/{kitchen.omelette}"
     expect kitchen.editor.send(Server.recipes.one(kitchen.omelette)).recipe
       == omelette(kitchen.eggs, kitchen.cheese)
+  })
+}
+
+test "however a recipe is sent, it's only saved with every ingredient that its form shows"
+    with test_tabs {
+  play(() => {
+    kitchen = stocked()
+    before = kitchen.editor.send(Server.menu.cards())
+    is_new = each(true, false)
+    tab = kitchen.editor.open_tab("/recipes/{if is_new { "new" } else { kitchen.omelette }}")
+    tab.type("Title", "Supper")
+    if is_new { add_ingredient(tab, "eggs", "5") }
+
+    // These are in the kitchen, not in it, and in the recipe already.
+    tab.type("Add an ingredient", each("rice", "saffron", "eggs"))
+    match each("search", "title", "button") {
+      "search" => tab.press_in("Add an ingredient", "enter")
+      "title" => tab.press_in("Title", "enter")
+      else => {
+        tab.press_in("Add an ingredient", "escape")
+        tab.click("Save")
+      }
+    }
+
+    expect kitchen.editor.send(Server.menu.cards()) == before
+
+    tab.type("Add an ingredient", "")
+    if not tab.is_visible("Amount of rice") { add_ingredient(tab, "rice", "") }
+    tab.type("Amount of rice", "100")
+    tab.click("Save")
+    expect kitchen.editor.send(Server.menu.cards())
+      .any(card => card.title == "Supper" and card.ingredients.has("rice"))
   })
 }
 
