@@ -22,6 +22,7 @@ test "an editor writes a recipe, adding a new ingredient on the way" with test_t
     tab.type("Title", "Lemon rice")
     tab.type("Serves", "2")
     add_ingredient(tab, "rice", "150")
+    tab.type("Add an ingredient", "lemons")
     tab.click("New ingredient")
     tab.type("Name", "lemons")
     tab.type("Unit", "items")
@@ -78,6 +79,7 @@ test "Enter on an ingredient that the kitchen doesn't have doesn't save the reci
     tab.type("Add an ingredient", "saffron")
     tab.press_in("Add an ingredient", "enter")
     expect tab.address() == "/recipes/{kitchen.omelette}"
+    expect tab.has_text(css(".field-error"), "This isn't added yet.")
     expect kitchen.editor.send(Server.recipes.one(kitchen.omelette)).recipe
       == omelette(kitchen.eggs, kitchen.cheese)
   })

@@ -11,11 +11,12 @@ import ../../src/recipes { ListedRecipe }
 import ./dish_picture { DishPicture }
 import ./ingredient_form { NewIngredientForm }
 import ./layout { Field, SaveAndCancel, Shell }
-import ./use_fields { UseFields, add_use }
+import ./use_fields { UseFields, add_use, check_all_added }
 
 view NewRecipe() at "/recipes/new" in Shell {
   live known = await Server.ingredients.list()
   var draft = Draft<Recipe>.blank()
+  var search = ""
   var is_inventing = false
 
   <title>"New recipe"</title>
@@ -25,12 +26,18 @@ view NewRecipe() at "/recipes/new" in Shell {
     edits={edit @draft}
     key={1}
     on.submit={
+      check_all_added(@search)
       _ = await Server.recipes.add(form)
       form.reset()
       finish("Recipe added")
     }
   >
-    <RecipeFields draft={edit @draft} known={@known} on.invent={@is_inventing = true}/>
+    <RecipeFields
+      draft={edit @draft}
+      search={edit @search}
+      known={@known}
+      on.invent={@is_inventing = true}
+    />
     <footer><SaveAndCancel on.cancel={router.push("/recipes")}/></footer>
   </form>
   if @is_inventing {
@@ -42,6 +49,7 @@ view EditRecipe(id: Text) at "/recipes/{id}" in Shell {
   live listed = await Server.recipes.one(id)
   live known = await Server.ingredients.list()
   var draft = Draft.of(@listed.recipe)
+  var search = ""
   var is_inventing = false
 
   <title>{@listed.recipe.title}</title>
@@ -51,11 +59,17 @@ view EditRecipe(id: Text) at "/recipes/{id}" in Shell {
     edits={edit @draft}
     key={id}
     on.submit={
+      check_all_added(@search)
       await Server.recipes.update(id, form)
       finish("Recipe saved")
     }
   >
-    <RecipeFields draft={edit @draft} known={@known} on.invent={@is_inventing = true}/>
+    <RecipeFields
+      draft={edit @draft}
+      search={edit @search}
+      known={@known}
+      on.invent={@is_inventing = true}
+    />
     <footer>
       <SaveAndCancel on.cancel={router.push("/recipes")}/>
       <RemoveButton listed={@listed}/>
@@ -71,7 +85,12 @@ fn finish(message: Str) {
   router.push("/recipes")
 }
 
-view RecipeFields(edit draft: Draft<Recipe>, known: [ListedIngredient], on.invent) {
+view RecipeFields(
+  edit draft: Draft<Recipe>,
+  edit search: Text,
+  known: [ListedIngredient],
+  on.invent,
+) {
   <Field label="Title" value={edit @draft.title} required/>
   <Field label="Summary" hint="A sentence for the menu." value={edit @draft.summary}/>
   <div class="recipe-facts">
@@ -90,7 +109,7 @@ view RecipeFields(edit draft: Draft<Recipe>, known: [ListedIngredient], on.inven
     <Field label="Minutes" inputmode="numeric" value={edit @draft.minutes} required/>
   </div>
   <label><input type="checkbox" checked={edit @draft.is_vegetarian}/>"Vegetarian"</label>
-  <UseFields uses={edit @draft.uses} known={known} on.invent={on.invent()}/>
+  <UseFields uses={edit @draft.uses} search={edit @search} known={known} on.invent={on.invent()}/>
   <div>
     <label>"Method" <textarea rows="5" value={edit @draft.method}></textarea></label>
     <small class="hint">"Put each step on a line of its own."</small>

@@ -1,4 +1,5 @@
 // The part of a recipe's form that lists its ingredients.
+import calls
 import editing { Draft }
 import icons { Icon }
 import text_search
@@ -9,13 +10,28 @@ import ../../src/ingredients { ListedIngredient }
 
 const max_suggestions = 50
 
+// A name that has only been typed isn't in the recipe, so no shopper would buy it. A form that has
+// UseFields calls this before it saves.
+pub fn check_all_added(search: Str) {
+  if not search.is_blank() {
+    fail calls.invalid(
+      "This isn't added yet. Pick it from the list, press New ingredient, or clear it.",
+      field: "search",
+    )
+  }
+}
+
 pub fn add_use(edit uses: Draft<Uses>, ingredient_id: Text) {
   uses.add().ingredient_id.set(ingredient_id)
 }
 
 // `on.invent` asks for an ingredient that isn't `known` yet.
-pub view UseFields(edit uses: Draft<Uses>, known: [ListedIngredient], on.invent) {
-  var search = ""
+pub view UseFields(
+  edit uses: Draft<Uses>,
+  edit search: Text,
+  known: [ListedIngredient],
+  on.invent,
+) {
   live unused = known.filter(it => not @uses.any(use => use.ingredient_id.value() == it.id))
   live matching = @unused.filter(it => text_search.contains(it.ingredient.label.name, @search))
 
@@ -51,6 +67,7 @@ pub view UseFields(edit uses: Draft<Uses>, known: [ListedIngredient], on.invent)
         <Combobox
           aria-label="Add an ingredient"
           placeholder="Add an ingredient…"
+          name="search"
           mode={:auto_highlight}
           text={@search}
           options={@matching[..min(@matching.size, max_suggestions)]}
@@ -63,7 +80,13 @@ pub view UseFields(edit uses: Draft<Uses>, known: [ListedIngredient], on.invent)
           view row(listed) { {listed.ingredient.label.title()} }
         </Combobox>
       </div>
-      <button type="button" on.click={on.invent()}>
+      <button
+        type="button"
+        on.click={
+          @search = ""
+          on.invent()
+        }
+      >
         <Icon name={icons.plus}/>"New ingredient"
       </button>
     </div>
