@@ -1,6 +1,7 @@
 import test_tabs { css }
 import server/scenarios { anonymous }
 import ./account { joined, signed_in }
+import ./catalog { Pack }
 import ./kitchen { eggs, rice }
 import ./main { play }
 import ./people { invited }
@@ -64,6 +65,18 @@ test "an editor adds an ingredient, changes its packs, and removes it" with test
     tab.click("Remove ingredient")
     tab.click("Remove")
     expect tab.has_text(css("main"), "There are no ingredients yet.")
+  })
+}
+
+test "a double click on a pack's Remove takes only that pack" with test_tabs {
+  play(() => {
+    editor = signed_in("admin")
+    var three_sizes = eggs()
+    three_sizes.packs.push(Pack { size: 15, price: 3.00 })
+    tab = editor.open_tab("/ingredients/{editor.send(Server.ingredients.add(three_sizes))}")
+    tab.double_click("Remove pack 1")
+    tab.click("Save")
+    expect tab.texts(css("tbody .badge")) == ["12 for £2.60", "15 for £3.00"]
   })
 }
 
