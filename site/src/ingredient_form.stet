@@ -148,12 +148,13 @@ view PackFields(edit packs: Draft<Packs>, unit: Unit) {
             />
           </span>
         </div>
+        // Rows go by position, so a double click's second half would remove the next pack.
         <button
           type="button"
           class="ghost icon"
           aria-label="Remove pack {i + 1}"
           disabled={@packs.size == 1}
-          on.click={_ = @packs.remove(i)}
+          on.click={if event.click_count <= 1 { _ = @packs.remove(i) }}
         >
           <Icon name={icons.x}/>
         </button>
