@@ -1,9 +1,9 @@
 #!/usr/bin/env python3
-"""Fills one account to every limit on size, on the built server, and reads it back.
+"""Fills one account to every limit on size, on the built server, and runs every query.
 
 That's 500 saved lists of 14 dinners, with 420 different ingredients and the longest texts.
 """
-from served import call, signed_in_server
+from served import call, exports, signed_in_server
 
 LISTS = 500
 WIDE = "🍝"  # Limits count characters, and this one takes four bytes.
@@ -23,13 +23,27 @@ def add_recipe(number):
 
 
 def fill_account():
+    """Returns the arguments for each query that takes some."""
     for number in range(14):
-        call("basket/choose", recipe_id=add_recipe(number), servings=12)
+        recipe_id = add_recipe(number)
+        call("basket/choose", recipe_id=recipe_id, servings=12)
     shown = call("basket/current")["list"]
     for _ in range(LISTS):
-        call("saved_lists/cook_again", id=call("saved_lists/save", seen=shown))
+        list_id = call("saved_lists/save", seen=shown)
+        call("saved_lists/cook_again", id=list_id)
+    return {
+        "ingredients/one": {"id": shown["lines"][0]["ingredient_id"]},
+        "menu/recipe": {"id": recipe_id},
+        "recipes/one": {"id": recipe_id},
+        "saved_lists/one": {"id": list_id},
+    }
 
 
 with signed_in_server():
-    fill_account()
-    assert len(call("saved_lists/all")) == LISTS
+    arguments = fill_account()
+    replies = {query: call(query, **arguments.get(query, {})) for query in sorted(exports("query"))}
+    assert len(replies["saved_lists/all"]) == LISTS
+
+    # She can make room for another.
+    call("saved_lists/delete", id=replies["saved_lists/all"][-1]["id"])
+    call("saved_lists/save", seen=replies["basket/current"]["list"])

@@ -3,6 +3,8 @@ import contextlib
 import http.cookiejar
 import json
 import os
+import pathlib
+import re
 import subprocess
 import time
 import urllib.error
@@ -11,10 +13,20 @@ import uuid
 
 URL = os.environ["URL"]
 ADMIN = {"email": "admin@example.com", "password": "a-long-test-password"}
+SOURCE = pathlib.Path(__file__).resolve().parent.parent / "src"
 
 browser = urllib.request.build_opener(
     urllib.request.ProxyHandler({}), urllib.request.HTTPCookieProcessor(http.cookiejar.CookieJar())
 )
+
+
+def exports(kind):
+    """Names each "query" or "mutation" in the source, as `call` takes it."""
+    return {
+        f"{file.stem}/{name}"
+        for file in SOURCE.glob("*.stet")
+        for name in re.findall(rf"^export {kind} (\w+)", file.read_text(), re.MULTILINE)
+    }
 
 
 def call(export, **arguments):
