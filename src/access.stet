@@ -45,16 +45,7 @@ pub spec fn only_basket_differs(was: State, db: State, user: User) -> Bool {
     and db.baskets.differs_only_at(was.baskets, user.id)
 }
 
-// All of her lists with their ids, newest first.
-pub fn saved_lists(db: State, user: User) -> List<(Text, SavedList)> {
-  spec ids = saved_list_ids(db, user)
-  claim result.size == ids.size
-    and every i, id in ids { result[i].0 == id and has_list(db, user, id, result[i].1) }
-
-  saved_list_ids(db, user)
-    .map(id => (id, saved_list(db, user, id) catch _ { panic("its key was just found") }))
-}
-
+// The newest comes first. Open one list at a time, since all of them may not fit in memory.
 pub fn saved_list_ids(db: State, user: User) -> List<Text> {
   claim every id: Text {
     result.has(id) == (db.saved_lists.row((user.id, id)) is not none)

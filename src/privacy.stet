@@ -168,10 +168,8 @@ pub fn delete(edit worlds: Worlds, user: User, id: Text) -> Proof fails nothing 
 }
 
 proof fn her_lists_agree(a: State, b: State, user: User) {
-  claim if look_alike(a, b, user.id)
-      and access.saved_lists(a, user) returns in_a
-      and access.saved_lists(b, user) returns in_b {
-    identical(in_a, in_b)
+  claim if look_alike(a, b, user.id) {
+    access.saved_list_ids(a, user) == access.saved_list_ids(b, user)
   }
 
   if look_alike(a, b, user.id) {

@@ -80,25 +80,23 @@ const has_changed = "Your list has changed since you saw it. Look it over, and t
 
 // The newest comes first.
 export query all(user: User, db: State) -> List<Summary> {
-  claim succeeds and identical(result, summaries(access.saved_lists(db, user)))
-
-  summaries(access.saved_lists(db, user))
-}
-
-fn summaries(lists: [(Text, SavedList)]) -> List<Summary> {
-  claim result.size == lists.size and every i, summary in result {
-    (id, saved) = lists[i]
-    list = ShoppingList(saved.meals, saved.lines)
-    summary.id == id
-      and summary.saved_at == saved.saved_at
-      and summary.dinners == list.dinners
-      and summary.total == list.total
+  spec ids = access.saved_list_ids(db, user)
+  claim succeeds and result.size == ids.size and every i, id in ids {
+    access.saved_list(db, user, id) returns saved and identical(result[i], summary(id, saved))
   }
 
-  lists.map(((id, saved)) => {
-    ShoppingList { dinners, total, .. } = ShoppingList(saved.meals, saved.lines)
-    Summary { id, saved_at: saved.saved_at, dinners, total }
+  access.saved_list_ids(db, user).map(id => {
+    summary(id, access.saved_list(db, user, id) catch _ { panic("its key was just found") })
   })
+}
+
+fn summary(id: Str, saved: SavedList) -> Summary {
+  spec list = ShoppingList(saved.meals, saved.lines)
+  claim result.id == id and result.saved_at == saved.saved_at
+  claim result.dinners == list.dinners and result.total == list.total
+
+  ShoppingList { dinners, total, .. } = ShoppingList(saved.meals, saved.lines)
+  Summary { id, saved_at: saved.saved_at, dinners, total }
 }
 
 // This reads nothing that an editor can change.
