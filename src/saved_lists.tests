@@ -234,6 +234,17 @@ test "ticks show on her other device, and one that can't be saved goes back" wit
   })
 }
 
+test "what's left to find follows her ticks while the shop has no signal" with test_tabs {
+  play(() => {
+    ann = with_two_dinners(stocked())
+    tab = ann.open_tab("/saved/{ann.send(saving(ann))}")
+    for name in ["Cheese", "Eggs", "Rice"] { tab.click(css(".line .name", text: name)) }
+    tab.set_network(:offline)
+    tab.click(css(".line .name", text: "Eggs"))
+    expect tab.texts(css(".trolley p")) == ["1 of 3 left to find, for £4.10"]
+  })
+}
+
 test "what's in the cupboard isn't left to find, and a list with ticks can be deleted"
     with test_tabs {
   play(() => {
