@@ -245,6 +245,28 @@ test "what's left to find follows her ticks while the shop has no signal" with t
   })
 }
 
+test "the boxes, the count and the bar all show what she has ticked, on any network"
+    with test_tabs {
+  play(() => {
+    prices: List<(Text, Pounds)> = [("Cheese", 3.00), ("Eggs", 4.10), ("Rice", 2.00)]
+    ann = with_two_dinners(stocked())
+    tab = ann.open_tab("/saved/{ann.send(saving(ann))}")
+    tab.click(css(".line .name", text: "Rice"))
+    var ticked: Set<Text> = Set.of(["Rice"])
+    tab.set_network(each(:ok, :offline))
+    for (name, _) in [prices[each(0..3)], prices[each(0..3)]] {
+      tab.click(css(".line .name", text: name))
+      if ticked.has(name) { _ = ticked.swap_remove(name) } else { _ = ticked.add(name) }
+      left = prices.filter(it => not ticked.has(it.0))
+      summary = "{left.size} of 3 left to find, for £{left.sum(it => it.1)}"
+      expect tab.is_visible(if left.is_empty() { "That's everything." } else { summary })
+      expect tab.attribute(css("progress"), "value") == "{ticked.size}"
+      expect tab.texts(css(".is-ticked .name"))
+        == prices.map(it => it.0).filter(it => ticked.has(it))
+    }
+  })
+}
+
 test "what's in the cupboard isn't left to find, and a list with ticks can be deleted"
     with test_tabs {
   play(() => {
