@@ -76,7 +76,13 @@ fn delete(id: Text) {
 
 view Shopping(id: Text, saved: Final) {
   live buying = to_buy(saved.list.lines)
-  live left = @buying.filter(line => not saved.ticks.has(line.ingredient_id))
+
+  // A tick shows at once, since a shop's signal may be poor. It goes back if it can't be saved.
+  live ticks = @buying.map(line => line.ingredient_id).filter(it => {
+    Server.saved_lists.set_ticked.pending_for(it)?.is_ticked else saved.ticks.has(it)
+  })
+
+  live left = @buying.filter(line => not @ticks.has(line.ingredient_id))
 
   if not @buying.is_empty() {
     <div class="trolley screen-only">
@@ -96,22 +102,18 @@ view Shopping(id: Text, saved: Final) {
   }
   <Aisles lines={saved.list.lines}>
     view row(line) {
-      <TickableLine id={id} line={line} saved_tick={saved.ticks.has(line.ingredient_id)}/>
+      <TickableLine id={id} line={line} is_ticked={@ticks.has(line.ingredient_id)}/>
     }
   </Aisles>
   <Remainders lines={saved.list.lines}/>
 }
 
-// A tick shows at once, since a shop's signal may be poor. It goes back if it can't be saved.
-view TickableLine(id: Text, line: Line, saved_tick: Bool) {
-  live is_ticked =
-    Server.saved_lists.set_ticked.pending_for(line.ingredient_id)?.is_ticked else saved_tick
-
+view TickableLine(id: Text, line: Line, is_ticked: Bool) {
   <li>
-    <label class="line" class.is-ticked={@is_ticked}>
+    <label class="line" class.is-ticked={is_ticked}>
       <input
         type="checkbox"
-        checked={@is_ticked}
+        checked={is_ticked}
         on.change={Server.saved_lists.set_ticked(line.ingredient_id, id, checked)}
       />
       <LineText line={line}/>
