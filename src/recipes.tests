@@ -58,6 +58,16 @@ test "an editor changes a recipe, and then removes it" with test_tabs {
   })
 }
 
+test "a half-written recipe is still there after a reload" with test_tabs {
+  play(() => {
+    tab = stocked().editor.open_tab("/recipes/new")
+    tab.type("Title", "Lemon rice")
+    add_ingredient(tab, "rice", "150")
+    tab.reload()
+    expect tab.value("Title") == "Lemon rice" and tab.value("Amount of rice") == "150"
+  })
+}
+
 test "a recipe needs ingredients, and an amount of each" with test_tabs {
   play(() => {
     tab = stocked().editor.open_tab("/recipes/new")
