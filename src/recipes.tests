@@ -9,7 +9,7 @@ import ./people { invited }
 
 with scenarios
 
-fn add_ingredient(tab: BrowserTab, name: Str, amount: Str) {
+pub fn add_ingredient(tab: BrowserTab, name: Str, amount: Str) {
   tab.type("Add an ingredient", name)
   tab.press_in("Add an ingredient", "enter")
   tab.type("Amount of {name}", amount)

@@ -1,0 +1,86 @@
+// What an editor has entered stays in its form until it's saved or canceled.
+import test_tabs { BrowserTab, css }
+import server/scenarios { wait }
+import ./kitchen { Kitchen, stocked }
+import ./main { play }
+import ./recipes { add_ingredient }
+
+with scenarios
+
+type Form = new_recipe | old_recipe | new_ingredient | old_ingredient | ingredient_for_recipe
+type Detour = reload | link_and_back | close_and_reopen
+
+fn Form.address(self, kitchen: Kitchen) -> Text {
+  match self {
+    :new_recipe | :ingredient_for_recipe => "/recipes/new"
+    :old_recipe => "/recipes/{kitchen.omelette}"
+    :new_ingredient => "/ingredients/new"
+    :old_ingredient => "/ingredients/{kitchen.eggs}"
+  }
+}
+
+fn Form.show(self, tab: BrowserTab) {
+  if self is :ingredient_for_recipe { tab.click("New ingredient") }
+}
+
+// Makes a choice, adds a row and types. Returns the fields that it filled in.
+fn Form.fill_in(self, tab: BrowserTab) -> List<Text> {
+  if self is :new_recipe | :old_recipe {
+    tab.type("Title", "Lemon rice")
+    tab.type("Picture", "curry")
+    add_ingredient(tab, "rice", "150")
+    return ["Title", "Picture", "Amount of rice"]
+  }
+
+  row = if self is :old_ingredient { 3 } else { 2 }
+  tab.type("Name", "duck eggs")
+  tab.type("Aisle", "other")
+  tab.type("Size of pack 1", "4")
+  tab.type("Price of pack 1", "2.00")
+  tab.click("Add a pack size")
+  tab.type("Size of pack {row}", "24")
+  tab.type("Price of pack {row}", "9.00")
+  ["Name", "Aisle", "Size of pack 1", "Size of pack {row}", "Price of pack {row}"]
+}
+
+test "every editor's form has what was entered, after any way of leaving it" with test_tabs {
+  play(() => {
+    (kitchen, form) = (stocked(), each(Form.all))
+    var tab = kitchen.editor.open_tab(form.address(kitchen))
+    form.show(tab)
+    fields = form.fill_in(tab)
+    entered = fields.map(field => tab.value(field))
+    wait(2s)
+    match each(Detour.all) {
+      :reload => tab.reload()
+      :link_and_back => {
+        tab.visit("/ingredients")
+        tab.back()
+      }
+      :close_and_reopen => {
+        tab.close()
+        tab = kitchen.editor.open_tab(form.address(kitchen))
+      }
+    }
+
+    form.show(tab)
+    expect fields.map(field => tab.value(field)) == entered
+  })
+}
+
+test "a form that's canceled opens afresh" with test_tabs {
+  play(() => {
+    (kitchen, form) = (stocked(), each(Form.all))
+    tab = kitchen.editor.open_tab(form.address(kitchen))
+    form.show(tab)
+    fresh = tab.screen()
+    _ = form.fill_in(tab)
+    wait(2s)
+    tab.click(
+      if form is :ingredient_for_recipe { css("dialog button", text: "Cancel") } else { "Cancel" }
+    )
+    tab.visit(form.address(kitchen))
+    form.show(tab)
+    expect tab.screen() == fresh
+  })
+}
