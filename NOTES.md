@@ -41,6 +41,8 @@ The brief leaves these open. Each says what the app does for now.
 - An answer to a question that her basket is no longer asking is refused.
 - "Cook these again" adds a saved list's dinners to her basket, with today's recipes and prices. If they don't all fit, none is added.
 - A basket holds up to 14 different dinners, each for 1 to 12 people. A recipe has up to 30 ingredients, each from 0.01 to 5,000 of its unit, and an ingredient has up to 6 pack sizes. A shopper keeps up to 500 saved lists.
+- An editor's unsaved recipe or ingredient stays on their device, even through a sign-out, until they save, cancel or discard it.
+- A recipe isn't saved while an ingredient's name is typed in its form but hasn't been added.
 - No two ingredients have the same name, ignoring capitals.
 - An admin can withdraw an invitation until it's accepted. Its link then stops working, and its address is free to join with, as a shopper.
 - The sample dinners can only be loaded while there are no ingredients.

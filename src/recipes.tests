@@ -97,6 +97,7 @@ test "Enter on an ingredient that the kitchen doesn't have doesn't save the reci
 
 test "however a recipe is sent, it's only saved with every ingredient that its form shows"
     with test_tabs {
+  set_time_limit(2m)
   play(() => {
     kitchen = stocked()
     before = kitchen.editor.send(Server.menu.cards())

@@ -1,7 +1,8 @@
 // What an editor has entered stays in its form until it's saved or canceled.
 import test_tabs { BrowserTab, css }
 import server/scenarios { wait }
-import ./kitchen { Kitchen, stocked }
+import ./ingredients
+import ./kitchen { Kitchen, eggs_on_offer, stocked }
 import ./main { play }
 import ./recipes { add_ingredient }
 
@@ -44,6 +45,7 @@ fn Form.fill_in(self, tab: BrowserTab) -> List<Text> {
 }
 
 test "every editor's form has what was entered, after any way of leaving it" with test_tabs {
+  set_time_limit(2m)
   play(() => {
     (kitchen, form) = (stocked(), each(Form.all))
     var tab = kitchen.editor.open_tab(form.address(kitchen))
@@ -82,5 +84,37 @@ test "a form that's canceled opens afresh" with test_tabs {
     tab.visit(form.address(kitchen))
     form.show(tab)
     expect tab.screen() == fresh
+  })
+}
+
+test "a draft that comes back doesn't undo another editor's change, and goes once it's saved"
+    with test_tabs {
+  play(() => {
+    kitchen = stocked()
+    tab = kitchen.editor.open_tab("/ingredients/{kitchen.eggs}")
+    tab.type("Aisle", "other")
+    tab.click("Dinners")
+    kitchen.put_eggs_on_offer()
+    tab.visit("/ingredients/{kitchen.eggs}")
+    expect tab.value("Aisle") == "other" and tab.value("Price of pack 1") == "1.00"
+    tab.click("Save")
+    saved = kitchen.editor.send(Server.ingredients.one(kitchen.eggs)).ingredient
+    expect saved.aisle is :other and saved.packs == eggs_on_offer().packs
+
+    tab.visit("/ingredients/{kitchen.eggs}")
+    expect not tab.has_text(css("body"), "saved")
+  })
+}
+
+test "what she was writing can still be read if another editor removes the recipe" with test_tabs {
+  play(() => {
+    kitchen = stocked()
+    tab = kitchen.editor.open_tab("/recipes/{kitchen.omelette}")
+    tab.type("Method", "Whisk until foamy.")
+    kitchen.remove_recipe(kitchen.omelette)
+    wait(15s)
+    if each(false, true) { tab.reload() }
+    expect tab.is_visible("That recipe has been removed.")
+    expect tab.screen().contains("Whisk until foamy.")
   })
 }

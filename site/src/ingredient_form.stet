@@ -1,5 +1,6 @@
 // The screens where an editor adds an ingredient or changes one.
 import calls
+import drafts
 import editing { Draft }
 import icons { Icon }
 import router
@@ -31,8 +32,16 @@ pub view NewIngredientForm(on.add: Text, on.cancel) {
       await on.add(id)
     }
   >
+    <drafts.Autosave name="ingredient"/>
     <IngredientFields draft={edit @draft} is_new={true}/>
-    <footer><SaveAndCancel on.cancel={on.cancel()}/></footer>
+    <footer>
+      <SaveAndCancel
+        on.click={
+          form.reset()
+          on.cancel()
+        }
+      />
+    </footer>
   </form>
 }
 
@@ -51,9 +60,16 @@ view EditIngredient(id: Text) at "/ingredients/{id}" in Shell {
       finish("Ingredient saved")
     }
   >
+    <drafts.Autosave name="ingredient"/>
     <IngredientFields draft={edit @draft} is_new={false}/>
     <footer>
-      <SaveAndCancel on.cancel={router.push("/ingredients")}/><RemoveButton listed={@listed}/>
+      <SaveAndCancel
+        on.click={
+          form.reset()
+          router.push("/ingredients")
+        }
+      />
+      <RemoveButton listed={@listed}/>
     </footer>
   </form>
 }

@@ -1,5 +1,6 @@
 // What the screens share.
 import avatar { Avatar }
+import drafts
 import icons { Icon }
 import router
 import widgets/dialog
@@ -50,7 +51,7 @@ pub view Shell(children: view()) in Layout {
       </nav>
       <AccountMenu me={@me}/>
     </header>
-    <main class="flow">children()</main>
+    <main class="flow">children() <drafts.UnsavedDrafts/></main>
   </div>
 }
 
@@ -96,7 +97,8 @@ pub view Field(label: Str, hint: Str = "", ...input) {
   </div>
 }
 
-pub view SaveAndCancel(on.cancel) {
+// `on.click` is for Cancel. It should reset the form, or its draft is back the next time.
+pub view SaveAndCancel(...button) {
   <button class="primary">"Save"</button>
-  <button type="button" on.click={on.cancel()}>"Cancel"</button>
+  <button type="button" ...>"Cancel"</button>
 }

@@ -1,5 +1,6 @@
 // The screens where an editor writes a recipe or changes one.
 import calls
+import drafts
 import editing { Draft }
 import router
 import widgets/dialog
@@ -32,13 +33,21 @@ view NewRecipe() at "/recipes/new" in Shell {
       finish("Recipe added")
     }
   >
+    <drafts.Autosave name="recipe"/>
     <RecipeFields
       draft={edit @draft}
       search={edit @search}
       known={@known}
       on.invent={@is_inventing = true}
     />
-    <footer><SaveAndCancel on.cancel={router.push("/recipes")}/></footer>
+    <footer>
+      <SaveAndCancel
+        on.click={
+          form.reset()
+          router.push("/recipes")
+        }
+      />
+    </footer>
   </form>
   if @is_inventing {
     <IngredientDialog on.add={add_use(edit @draft.uses, value)} on.close={@is_inventing = false}/>
@@ -64,6 +73,7 @@ view EditRecipe(id: Text) at "/recipes/{id}" in Shell {
       finish("Recipe saved")
     }
   >
+    <drafts.Autosave name="recipe"/>
     <RecipeFields
       draft={edit @draft}
       search={edit @search}
@@ -71,7 +81,12 @@ view EditRecipe(id: Text) at "/recipes/{id}" in Shell {
       on.invent={@is_inventing = true}
     />
     <footer>
-      <SaveAndCancel on.cancel={router.push("/recipes")}/>
+      <SaveAndCancel
+        on.click={
+          form.reset()
+          router.push("/recipes")
+        }
+      />
       <RemoveButton listed={@listed}/>
     </footer>
   </form>
