@@ -35,6 +35,17 @@ pub fn total(meals: [Meal], ingredient_id: Str) -> Amount {
   Amount(meals.sum(meal => parts_in(meal, ingredient_id)).ceil_div(parts_per_unit))
 }
 
+// The claims above count in parts, as the code does. This says what that comes to in the recipe's
+// own terms: one dinner needs its amount times servings ÷ serves, rounded up.
+pub proof fn scales_to_servings(meal: Meal, ingredient_id: Str) {
+  spec hundredths =
+    meal.recipe.uses.filter(it => it.ingredient_id == ingredient_id).sum(it => it.amount.hundredths)
+  claim if total([meal], ingredient_id) returns need {
+    need * 100 * meal.recipe.serves >= hundredths * meal.servings
+      and (need - 1) * 100 * meal.recipe.serves < hundredths * meal.servings
+  }
+}
+
 fn parts_in(meal: Meal, ingredient_id: Str) -> Int {
   hundredths: Int = meal.recipe.uses
     .filter(use => use.ingredient_id == ingredient_id)

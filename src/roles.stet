@@ -10,6 +10,9 @@ pub table Role.rank(self) -> Int {
   :admin   => 5
 }
 
+// The rules about editors and admins compare ranks, and whoever joins has rank 0.
+claim 0 == Role.shopper.rank() < Role.editor.rank() < Role.admin.rank()
+
 pub fn with_rank(rank: Int) -> Role {
   Role.all.filter(role => role.rank() <= rank).max_by(role => role.rank()) else :shopper
 }

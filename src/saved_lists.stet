@@ -107,6 +107,7 @@ export query one(user: User, db: State, id: Text) -> Final {
     result.list == ShoppingList(saved.meals, saved.lines)
       and result.meals == saved.meals
       and result.saved_at == saved.saved_at
+      and result.ticks == access.ticks(db, user, id)
   }
 
   SavedList { saved_at, meals, lines } = access.saved_list(db, user, id)
@@ -155,6 +156,16 @@ export mutation cook_again(user: User, edit db: State, id: Text) {
           cooked.recipe_id == dinner.recipe_id and cooked.servings == dinner.servings
         }
       }
+    }
+  }
+
+  // Her other dinners stay as they were, and nothing else is added.
+  claim if succeeds {
+    meals = access.saved_list(old db, user, id).meals
+    every other: Dinner {
+      meals.any(meal => meal.recipe_id == other.recipe_id)
+        or access.choices(db, user).dinners.has(other)
+          == access.choices(old db, user).dinners.has(other)
     }
   }
 
