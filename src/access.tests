@@ -1,7 +1,8 @@
 import calls { Edit, Seen }
+import test_tabs { BrowserTab }
 import server/access_test { Customer }
 import server/request_search
-import server/scenarios { TestClient, anonymous }
+import server/scenarios { TestClient, anonymous, wait }
 import server/two_worlds
 import ../share/labels { Name }
 import ./account { joined, signed_in }
@@ -96,6 +97,26 @@ test "nor that she has cooked a list again, taken an answer back or deleted a li
     kitchen.editor.send(Server.ingredients.remove(Seen.of(cheese)))
     _ = invited("cy")  // so that reset.set_password is tried with a code that works
   })
+}
+
+// The editors' and admins' screens poll instead, so their replies are among those above.
+test "a shopper's open page is sent the same bytes whether or not another is busy" with test_tabs {
+  play(() => {
+    kitchen = stocked()
+    (ann, bo) = (joined("ann"), with_two_dinners(kitchen, "bo"))
+    tab = bo.open_tab(each("/", "/cupboard", "/list", "/saved"))
+    wait(5s)
+    while_idle = received_in_a_minute(tab, () => {})
+    expect while_idle == received_in_a_minute(tab, () => shop(ann, kitchen.omelette, kitchen.eggs))
+    expect while_idle != received_in_a_minute(tab, () => shop(bo, kitchen.omelette, kitchen.eggs))
+  })
+}
+
+fn received_in_a_minute(tab: BrowserTab, meanwhile: fn()) -> Text {
+  (start, began) = (tab.received_text().size, Clock.now())
+  meanwhile()
+  wait(began + 1m - Clock.now())
+  tab.received_text()[start..]
 }
 
 fn save_again(shopper: TestClient, recipe_id: Text) -> Text {
