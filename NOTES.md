@@ -7,7 +7,10 @@ The brief leaves these open. Each says what the app does for now.
 - **Should a question be asked if it could change the packs, but not the price?** It isn't. Every question could save money.
 - **How long can a cupboard answer be trusted?** For a week from her first answer about that ingredient. After that it no longer counts as confirmed, and she's asked again.
 - **Is a renamed ingredient still the same food?** The app can't tell a mended typo from milk becoming oat milk, so it takes the safer side. Answers that were given under the old name no longer count, and she's asked again.
+- **Can two saved lists count on the same stock?** They can. If she fills a second basket before cooking the first, she's asked again, and a true "yes, I have 13 eggs" counts the same eggs twice. The question could instead ask what she has beyond her saved lists.
+- **Should ticks outlast a dead spot in the shop?** They don't. After 30 seconds with no signal a tick goes back, and she's told. Keeping them would need a queue on the device.
 - **Who may join?** Anyone, as a shopper. An admin makes editors.
+- **How much of the server may one shopper use?** Only the limits below hold her. Her 500 lists take about 13 MB of memory with the sample's recipes, and 330 MB with the largest. Planning a basket takes about a millisecond with the sample. With 14 recipes of 5 kg a head for every ingredient it takes up to 0.8 seconds, again every 2 seconds for each open page, and a save, even a refused one, holds up everyone's changes for that long. Others could notice the delay, and infer that someone has such a basket. Smaller limits on recipes, or joining by invitation, would narrow all of that.
 
 ## Rules that must always hold
 
@@ -18,7 +21,7 @@ The brief leaves these open. Each says what the app does for now.
 | An editor | Shop, and add, change and remove recipes and ingredients | See or change anyone else's basket, or see people's addresses |
 | An admin | Edit, and invite people, give roles and disable accounts | See or change anyone else's basket |
 
-1. **Nobody runs short.** The stock that she has confirmed, plus the packs on her list, covers every dinner that she has chosen. Stock that she hasn't confirmed counts as nothing.
+1. **Nobody runs short.** The stock that she has confirmed, plus the packs on her list, covers every dinner that she has chosen. Stock that she hasn't confirmed, under the ingredient's present name, counts as nothing.
 2. **Nobody overpays.** For each ingredient, no other combination of whole packs covers what's missing for less.
 3. **No question is pointless.** The cupboard is only asked about when a yes would change what she buys, and never about something that her answers have settled.
 4. **The question that could save the most comes first.**
