@@ -1,10 +1,16 @@
 // Stock that a recent list counts on mustn't be counted again for her next basket.
+import calls { Edit }
 import test_tabs { BrowserTab, css }
-import server/scenarios
+import server/scenarios { move_clock, wait }
+import ../share/labels { Name, Unit }
 import ./account { joined, signed_in }
+import ./basket
+import ./ingredients
+import ./kitchen { Kitchen, stocked }
 import ./main { play }
 import ./sample { choose_dinners, save_dinners }
-import ./shopping_list { shown_lines }
+import ./saved_lists { saving }
+import ./shopping_list { reply, shown_lines }
 
 with scenarios
 
@@ -36,5 +42,114 @@ test "she's asked for the eggs that she has to spare, beyond a saved frittata's"
     tab.visit("/list")
     expect shown_lines(tab).has("Eggs | Need 6, have 4 | 1 × pack of 6 | £1.65")
     expect tab.texts(css(".leftovers li")).has("4 eggs")
+  })
+}
+
+// ## Any history of lists, against a model
+
+// In the order that she's asked about them.
+table Food | in_omelette: Int | in_fried_rice: Int {
+  eggs     | 5                | 3
+  cheese   | 60               | 0
+  rice     | 0                | 600
+}
+
+table Pause | length: Duration {
+  short     | 25h
+  week      | 170h
+  almost    | 335h
+}
+
+type Step =
+  | save(has_omelette: Bool, owns_first_item: Bool)
+  | another_saves
+  | delete(is_oldest: Bool)
+  | pause(Pause)
+  | rename_eggs
+
+type Steps = List<Step> where it.size <= 6
+
+data Kept { id: Text, has_omelette: Bool, age: Duration = 0s }
+
+fn recent_need_of(food: Food, lists: [Kept]) -> Int {
+  lists
+    .filter(list => list.age < 336h)
+    .sum(list => if list.has_omelette { food.in_omelette } else { food.in_fried_rice })
+}
+
+fn rename(kitchen: Kitchen, name: Str) {
+  was = kitchen.editor.send(Server.ingredients.one(kitchen.eggs)).ingredient
+  var renamed = copy was
+  renamed.label.name = Name(name)
+  _ = kitchen.editor.send(Server.ingredients.update(kitchen.eggs, Edit.of(was, renamed)))
+}
+
+test "every question says what her recent lists need of it, and only if they need some" (
+  steps: Steps,
+) with test_tabs {
+  set_time_limit(3m)
+  play(() => {
+    var kitchen = stocked(), ann = joined("ann"), bo = joined("bo")
+    var lists = List<Kept>(), eggs_name = "eggs"
+    for step in steps {
+      match step {
+        :save(has_omelette, owns_first_item) => {
+          if has_omelette {
+            ann.send(Server.basket.choose(kitchen.omelette, 2))
+          } else {
+            ann.send(Server.basket.choose(kitchen.fried_rice, 4))
+          }
+
+          if owns_first_item { reply(ann, :yes) }
+          lists.push(Kept { id: ann.send(saving(ann)), has_omelette })
+        }
+        :another_saves => {
+          bo.send(Server.basket.choose(kitchen.omelette, 2))
+          _ = bo.send(saving(bo))
+        }
+        :delete(_) if lists.is_empty() => {}
+        :delete(is_oldest) => {
+          ann.send(
+            Server.saved_lists.delete(lists.remove(if is_oldest { 0 } else { lists.size - 1 }).id)
+          )
+        }
+        :pause(pause) => {
+          move_clock(pause.length)
+          for edit list in lists { list.age += pause.length }
+
+          // A session only lasts 30 days.
+          kitchen.editor = signed_in("admin")
+          ann = signed_in("ann")
+          bo = signed_in("bo")
+        }
+        :rename_eggs => {
+          eggs_name = "large {eggs_name}"
+          rename(kitchen, eggs_name)
+        }
+      }
+    }
+
+    for id in [copy kitchen.omelette, copy kitchen.fried_rice] {
+      ann.send(Server.basket.choose(id, 4))
+    }
+
+    tab = ann.open_tab("/cupboard")
+    for food in Food.all {
+      need = recent_need_of(food, lists)
+      (amount, set_aside, how) = match food {
+        :eggs => ("13 {eggs_name}", "{need} {eggs_name}", "many")
+        :cheese => ("120 g of cheese", "{need} g of cheese", "much")
+        :rice => ("600 g of rice", "{Unit.grams.amount(need)} of rice", "much")
+      }
+
+      spare = if need > 0 { " to spare" } else { "" }
+      expect asked(tab)[0] == "Do you have at least {amount}{spare}?"
+      expect asked(tab)[1..] == if need > 0 { [told_of(set_aside)] } else { [] }
+      expect tab.texts(css(".exactly label")) == ["Or say how {how} you have{spare}"]
+      tab.click("I have none{spare}")
+      wait(1s)
+    }
+
+    expect tab.is_visible("That's everything worth asking.")
   })
 }
