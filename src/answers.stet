@@ -1,15 +1,31 @@
-// A shopper's answers to her basket's cupboard questions.
+// The cupboard questions that a shopper is asked about her basket, and her answers.
 import calls { Seen }
 import server/backend { Now, User }
 import ./access
-import ./basket
+import ./basket { Basket }
 import ./choices { Choices, keeps_all_but_stock_of }
 import ./cupboard { Amount, Answer, AskedAmount, Stock }
 import ./plan
+import ./recent_lists
 import ./state { State }
 
-// "Do you have at least `amount` of `name`?"
-pub data Asked { ingredient_id: Text, name: Text, amount: AskedAmount }
+// "Do you have at least `amount` of `name`?" If her recent lists need some, it's "to spare".
+pub data Asked { ingredient_id: Text, name: Text, amount: AskedAmount, recent_need: Int = 0 }
+
+// `recent_need` is for the first of the basket's `to_ask`, which is the one that she's asked now.
+pub data Asking { basket: Basket, recent_need: Int }
+
+// This isn't part of `basket.current`, so that other screens don't go through her saved lists.
+export query asking(user: User, db: State, now: Now) -> Asking {
+  claim succeeds and basket.current(user, db, now) returns hers and result.basket == hers
+  claim if succeeds and result.basket.to_ask.first() is some(line) {
+    result.recent_need == recent_lists.need(db, user, now, line.ingredient_id)
+  }
+
+  current = basket.current(user, db, now)
+  line = current.to_ask.first() else return Asking { basket: current, recent_need: 0 }
+  Asking { basket: current, recent_need: recent_lists.need(db, user, now, line.ingredient_id) }
+}
 
 pub type Reply = yes | no | exactly(Amount)
 
@@ -19,12 +35,14 @@ export mutation give(user: User, edit db: State, now: Now, seen: Seen<Asked>, re
   spec before = access.choices(old db, user)
   spec had = before.stock(asked.ingredient_id, asked.name, now)
 
-  // A reply is taken if her basket is asking that question, and only then.
+  // A reply is taken if her basket is asking that question, and she has been told what her recent
+  // lists need, and only then.
   claim if basket.current(user, old db, now) returns shown {
     succeeds == any line in shown.to_ask {
       line.ingredient_id == asked.ingredient_id
         and line.label.name == asked.name
         and line.question?.amount == some(asked.amount)
+        and recent_lists.need(old db, user, now, line.ingredient_id) == asked.recent_need
     }
   }
 
@@ -77,7 +95,8 @@ export mutation give(user: User, edit db: State, now: Now, seen: Seen<Asked>, re
   question = plan.question_about(db, plan.meals(db, choices), choices, now, ingredient_id)
   amount = question?.amount else fail calls.invalid(out_of_date)
   name = db.ingredients.get(ingredient_id)?.label.name else panic("it has a question")
-  seen.check_unchanged(Asked { ingredient_id, name, amount }, message: out_of_date)
+  recent_need = recent_lists.need(db, user, now, ingredient_id)
+  seen.check_unchanged(Asked { ingredient_id, name, amount, recent_need }, message: out_of_date)
 
   choices.record(ingredient_id, name, answer_from(reply, amount), now)
   access.save_choices(edit db, user, choices)

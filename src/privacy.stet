@@ -13,6 +13,7 @@ import ./catalog { Ingredient, Recipe, Servings }
 import ./ingredients { ListedIngredient }
 import ./menu
 import ./plan
+import ./recent_lists { need_if_recent, total_need }
 import ./recipes { ListedRecipe }
 import ./sample
 import ./saved_lists
@@ -86,10 +87,19 @@ pub fn take_out(edit worlds: Worlds, user: User, id: Text) -> Proof fails nothin
   proof_only(keeps_secrets(old worlds, worlds, user.id, replies))
 }
 
+pub fn asking(edit worlds: Worlds, user: User, now: Now) -> Proof fails nothing {
+  claim result
+
+  proof her_recent_needs_agree(worlds.a, worlds.b, user, now)
+  replies = worlds.play(db => answers.asking(user, db, now))
+  proof_only(keeps_secrets(old worlds, worlds, user.id, replies))
+}
+
 pub fn give(edit worlds: Worlds, user: User, now: Now, seen: Seen<Asked>, reply: Reply) -> Proof
     fails nothing {
   claim result
 
+  proof her_recent_needs_agree(worlds.a, worlds.b, user, now)
   replies = worlds.play(db => answers.give(user, edit db, now, seen, reply))
   proof_only(keeps_secrets(old worlds, worlds, user.id, replies))
 }
@@ -178,6 +188,23 @@ proof fn her_lists_agree(a: State, b: State, user: User) {
       access.saved_list_ids(b, user),
       (x, y) => x > y,
     )
+  }
+}
+
+proof fn her_recent_needs_agree(a: State, b: State, user: User, now: Moment) {
+  claim if look_alike(a, b, user.id) {
+    every id: Text { total_need(a, user, now, id) == total_need(b, user, now, id) }
+  }
+
+  if look_alike(a, b, user.id) {
+    her_lists_agree(a, b, user)
+    prove every id: Text { total_need(a, user, now, id) == total_need(b, user, now, id) } by {
+      sum_same(
+        access.saved_list_ids(a, user),
+        list_id => need_if_recent(a, user, list_id, now, id),
+        list_id => need_if_recent(b, user, list_id, now, id),
+      )
+    }
   }
 }
 

@@ -24,12 +24,18 @@ table Bill    | total: Pounds {
   owning_eggs | 5.00
 }
 
-type Step = save(Bill) | say_yes_to_eggs | cook_again | set_offer(Bool) | look
+// A yes is to the question that she's asked with that many saved lists, which each need 13 eggs.
+type Step = save(Bill) | say_yes_to_eggs(lists: Int) | cook_again | set_offer(Bool) | look
 
 // `total` is of the list that was saved or shown.
 type Told = done | refused | total(Pounds)
 
-data Model { has_dinners: Bool = true, has_eggs: Bool = false, is_on_offer: Bool = false }
+data Model {
+  has_dinners: Bool = true,
+  has_eggs: Bool = false,
+  is_on_offer: Bool = false,
+  lists: Int = 1,
+}
 
 fn Model.bill(self) -> Bill? {
   if not @has_dinners { return none }
@@ -39,10 +45,11 @@ fn Model.bill(self) -> Bill? {
 fn Model.apply(edit self, step: Step) -> Told {
   match step {
     :save(seen) if @bill() == seen => {
-      self = Model { has_dinners: false, is_on_offer: @is_on_offer }
+      self = Model { has_dinners: false, is_on_offer: @is_on_offer, lists: @lists + 1 }
       return :total(seen.total)
     }
-    :say_yes_to_eggs if @has_dinners and not @has_eggs => @has_eggs = true
+    :say_yes_to_eggs(lists) if lists == @lists and @has_dinners and not @has_eggs =>
+      @has_eggs = true
     :set_offer(is_on) if is_on != @is_on_offer => @is_on_offer = is_on
     :cook_again => @has_dinners = true
     :look => return :total(@bill()?.total else 0.00)
@@ -59,7 +66,7 @@ fn Scene.new() -> Scene {
   kitchen = stocked()
   ann = with_two_dinners(kitchen)
   var scene = Scene { kitchen, ann, old_list: ann.send(saving(ann)), lists: [] }
-  for step in [Step.cook_again, :set_offer(true), :say_yes_to_eggs] {
+  for step in [Step.cook_again, :set_offer(true), :say_yes_to_eggs(1)] {
     expect scene.send(step) is :done
     scene.lists.push(ann.send(Server.basket.current()).list)
   }
@@ -67,6 +74,12 @@ fn Scene.new() -> Scene {
   ann.send(Server.answers.forget(kitchen.eggs))
   expect scene.send(:set_offer(false)) is :done
   scene
+}
+
+// A device reads its question just before it answers, though another may still save in between.
+fn Scene.as_asked_now(self, step: Step) -> Step {
+  if step is not :say_yes_to_eggs(_) { return step }
+  :say_yes_to_eggs(@ann.send(Server.saved_lists.all()).size)
 }
 
 fn Scene.send(self, step: Step) -> Told {
@@ -84,9 +97,14 @@ fn Scene.try_to_send(self, step: Step) -> Told {
       expect saved == @lists[Int(seen)]
       return :total(saved.total)
     }
-    :say_yes_to_eggs => @ann.send(
+    :say_yes_to_eggs(lists) => @ann.send(
       Server.answers.give(
-        Seen.of(Asked { ingredient_id: @kitchen.eggs, name: "eggs", amount: 13 }),
+        Seen.of(Asked {
+          ingredient_id: @kitchen.eggs,
+          name: "eggs",
+          amount: 13,
+          recent_need: 13 * lists,
+        }),
         :yes,
       )
     )
@@ -107,7 +125,8 @@ fn Scene.try_to_send(self, step: Step) -> Told {
 }
 
 const device_steps: List<Step> = [
-  :save(:full_price), :save(:on_offer), :save(:owning_eggs), :say_yes_to_eggs, :cook_again, :look,
+  :save(:full_price), :save(:on_offer), :save(:owning_eggs), :say_yes_to_eggs(1), :cook_again,
+  :look,
 ]
 
 const pace = Timing { gaps: [0s, 0s, 1ms, 3ms] }
@@ -129,7 +148,9 @@ test "saves, answers and price changes that race act as if they took turns" (see
   play(() => {
     scene = Scene()
     var made = concurrency_check.merge(tasks.map(callers, steps => {
-      steps.map(step => concurrency_check.call(step, pace, it => scene.send(it)))
+      steps.map(
+        step => concurrency_check.call(scene.as_asked_now(step), pace, it => scene.send(it))
+      )
     }))
 
     made.push(concurrency_check.call(Step.look, pace, it => scene.send(it)))

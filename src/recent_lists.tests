@@ -1,12 +1,12 @@
 // Stock that a recent list counts on mustn't be counted again for her next basket.
 import calls { Edit }
 import test_tabs { BrowserTab, css }
-import server/scenarios { move_clock, wait }
+import server/scenarios { TestClient, becomes_true, checkpoint, move_clock, wait }
 import ../share/labels { Name, Unit }
 import ./account { joined, signed_in }
-import ./basket
+import ./basket { shown_total, with_two_dinners }
 import ./ingredients
-import ./kitchen { Kitchen, stocked }
+import ./kitchen { stocked }
 import ./main { play }
 import ./sample { choose_dinners, save_dinners }
 import ./saved_lists { saving }
@@ -23,6 +23,13 @@ fn asked(tab: BrowserTab) -> List<Text> { tab.texts(css(".question :is(h2, .set-
 fn told_of(amount: Str) -> Text {
   "Your recent lists need {amount}. "
     + "Leave out what you still need for dinners that you haven't cooked yet."
+}
+
+fn rename(editor: TestClient, ingredient_id: Text, name: Str) {
+  was = editor.send(Server.ingredients.one(ingredient_id)).ingredient
+  var renamed = copy was
+  renamed.label.name = Name(name)
+  _ = editor.send(Server.ingredients.update(ingredient_id, Edit.of(was, renamed)))
 }
 
 test "she's asked for the eggs that she has to spare, beyond a saved frittata's" with test_tabs {
@@ -42,6 +49,55 @@ test "she's asked for the eggs that she has to spare, beyond a saved frittata's"
     tab.visit("/list")
     expect shown_lines(tab).has("Eggs | Need 6, have 4 | 1 × pack of 6 | £1.65")
     expect tab.texts(css(".leftovers li")).has("4 eggs")
+  })
+}
+
+test "her recent lists' needs add up, without a deleted list's or anyone else's" with test_tabs {
+  play(() => {
+    signed_in("admin").send(Server.sample.load())
+    (ann, bo) = (joined("ann"), joined("bo"))
+    first = save_dinners(ann, [frittata])
+    _ = save_dinners(ann, ["Spaghetti carbonara"])
+    choose_dinners(ann, [fried_rice])
+    tab = ann.open_tab("/cupboard")
+    expect asked(tab) == ["Do you have at least 6 eggs to spare?", told_of("12 eggs")]
+    ann.send(Server.saved_lists.delete(first))
+    expect becomes_true(15s, () => asked(tab)[1] == told_of("4 eggs"))
+
+    choose_dinners(bo, [fried_rice])
+    expect asked(bo.open_tab("/cupboard")) == ["Do you have at least 6 eggs?"]
+  })
+}
+
+test "a list is recent for 336 hours, whatever its eggs are called by then" with test_tabs {
+  play(() => {
+    (editor, ann) = (signed_in("admin"), joined("ann"))
+    editor.send(Server.sample.load())
+    saved = ann.send(Server.saved_lists.one(save_dinners(ann, [frittata])))
+    choose_dinners(ann, [fried_rice])
+    rename(editor, ann.send(Server.basket.current()).to_ask[0].ingredient_id, "large eggs")
+
+    move_clock(335h)
+    tab = ann.open_tab("/cupboard")
+    expect asked(tab) == ["Do you have at least 6 large eggs to spare?", told_of("8 large eggs")]
+    move_clock(saved.saved_at + 336h - (Moment.epoch() + Duration.from_ms(checkpoint().at)))
+    tab.reload()
+    expect asked(tab) == ["Do you have at least 6 large eggs?"]
+  })
+}
+
+test "a yes isn't counted if she has saved a list since the question was shown" with test_tabs {
+  play(() => {
+    ann = with_two_dinners(stocked())
+    laptop = ann.open_tab("/cupboard")
+    laptop.set_network(each(:ok, :offline))
+    ann.send(Server.saved_lists.cook_again(ann.send(saving(ann))))
+    wait(5s)
+    laptop.click("Yes")
+    laptop.set_network(:ok)
+    wait(15s)
+    expect laptop.has_text(css("body"), "has changed since") and shown_total(laptop) == "£9.10"
+    expect asked(laptop) == ["Do you have at least 13 eggs to spare?", told_of("13 eggs")]
   })
 }
 
@@ -75,13 +131,6 @@ fn recent_need_of(food: Food, lists: [Kept]) -> Int {
   lists
     .filter(list => list.age < 336h)
     .sum(list => if list.has_omelette { food.in_omelette } else { food.in_fried_rice })
-}
-
-fn rename(kitchen: Kitchen, name: Str) {
-  was = kitchen.editor.send(Server.ingredients.one(kitchen.eggs)).ingredient
-  var renamed = copy was
-  renamed.label.name = Name(name)
-  _ = kitchen.editor.send(Server.ingredients.update(kitchen.eggs, Edit.of(was, renamed)))
 }
 
 test "every question says what her recent lists need of it, and only if they need some" (
@@ -124,7 +173,7 @@ test "every question says what her recent lists need of it, and only if they nee
         }
         :rename_eggs => {
           eggs_name = "large {eggs_name}"
-          rename(kitchen, eggs_name)
+          rename(kitchen.editor, kitchen.eggs, eggs_name)
         }
       }
     }

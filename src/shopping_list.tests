@@ -2,7 +2,7 @@ import calls { Seen }
 import test_tabs { BrowserTab, css }
 import server/scenarios { TestClient }
 import ./account { joined, signed_in }
-import ./answers { Asked, Reply }
+import ./answers { Asked, Asking, Reply }
 import ./basket { shown_total, with_two_dinners }
 import ./kitchen { stocked }
 import ./main { play }
@@ -12,9 +12,10 @@ with scenarios
 
 // Answers whichever question comes first.
 pub fn reply(shopper: TestClient, given: Reply) {
-  line = copy shopper.send(Server.basket.current()).to_ask[0]
+  Asking { basket, recent_need } = shopper.send(Server.answers.asking())
+  line = basket.to_ask[0]
   amount = line.question?.amount else panic("every line to ask about has a question")
-  asked = Asked { ingredient_id: line.ingredient_id, name: line.label.name, amount }
+  asked = Asked { ingredient_id: line.ingredient_id, name: line.label.name, amount, recent_need }
   shopper.send(Server.answers.give(Seen.of(asked), given))
 }
 

@@ -1,7 +1,6 @@
 // The second step, where a shopper answers questions about her cupboard, one at a time.
 import icons { Icon }
 import ../../src/answers
-import ../../src/basket
 import ../../src/cupboard { Stock }
 import ../../src/plan { Line }
 import ./basket_panel { BasketPanel, NoDinners, RemovedDinners }
@@ -11,7 +10,8 @@ import ./money { pence }
 import ./question_card { QuestionCard }
 
 view CupboardScreen() at "/cupboard" in Shell {
-  live basket = await Server.basket.current()
+  live asking = await Server.answers.asking()
+  live basket = @asking.basket
   live answered = @basket.list.lines.filter(line => line.stock != Stock {})
 
   <title>"Cupboard"</title>
@@ -28,7 +28,7 @@ view CupboardScreen() at "/cupboard" in Shell {
     <div class="with-panel">
       <div class="stack" tabindex="-1">
         if @basket.to_ask.first() is some(line) and line.question is some(question) {
-          <QuestionCard line={line} question={question}/>
+          <QuestionCard line={line} question={question} recent_need={@asking.recent_need}/>
           <p class="remaining">{remaining(@basket.to_ask)}</p>
         } else {
           <AllAnswered/>

@@ -6,13 +6,17 @@ import ../../src/cupboard { Amount, Question }
 import ../../src/plan { Line }
 import ./money { pence }
 
-pub view QuestionCard(line: Line, question: Question) {
+// `recent_need` is how much of the ingredient her recent lists need.
+pub view QuestionCard(line: Line, question: Question, recent_need: Int) {
+  live to_spare = if recent_need > 0 { " to spare" } else { "" }
+
   // She may be at the cupboard when an editor's change brings a different question. Her next press
   // is then stopped, since it was meant for the old one.
   live decision = calls.deciding_on(Asked {
     ingredient_id: line.ingredient_id,
     name: line.label.name,
     amount: question.amount,
+    recent_need,
   })
 
   fn answer(reply: Reply) { await Server.answers.give(@decision.seen, reply) }
@@ -24,13 +28,19 @@ pub view QuestionCard(line: Line, question: Question) {
       <p class="saving">
         <Icon name={icons.piggy_bank}/>"A yes saves {pence(question.pence_saved)}"
       </p>
-      <h2>"Do you have at least {line.label.phrase(question.amount)}?"</h2>
+      <h2>"Do you have at least {line.label.phrase(question.amount)}{@to_spare}?"</h2>
       <p class="muted">{reason(line, question)}</p>
+      if recent_need > 0 {
+        <p class="set-aside">
+          "Your recent lists need {line.label.phrase(recent_need)}. "
+          "Leave out what you still need for dinners that you haven't cooked yet."
+        </p>
+      }
     </div>
     <div class="replies">
       <button class="primary" on.click={await answer(:yes)}>"Yes"</button>
       <button on.click={await answer(:no)}>"No"</button>
-      <button on.click={await answer(:exactly(0))}>"I have none"</button>
+      <button on.click={await answer(:exactly(0))}>"I have none{@to_spare}"</button>
     </div>
     <form
       class="exactly"
@@ -41,7 +51,7 @@ pub view QuestionCard(line: Line, question: Question) {
       }
     >
       <label for="amount">
-        "Or say how {if line.label.unit is :items { "many" } else { "much" }} you have"
+        "Or say how {if line.label.unit is :items { "many" } else { "much" }} you have{@to_spare}"
       </label>
       <div>
         <span class="input">

@@ -1,0 +1,54 @@
+// What a shopper's recent lists need. The app can't know what she has cooked, so she's told the
+// amount, and asked to leave out what she still needs.
+import server/backend { User }
+import ./access
+import ./state { SavedList, State }
+
+const recent_for = 14 * 24h
+
+// How much of an ingredient her recent lists need in all, whatever it was called when she saved
+// them.
+pub fn need(db: State, user: User, now: Moment, ingredient_id: Str) -> Int {
+  claim result == total_need(db, user, now, ingredient_id)
+
+  // If any list of the past 336 hours counts on some, she's told of at least that much.
+  claim every id: Text {
+    if access.saved_list(db, user, id) returns list and now - list.saved_at < 336h {
+      every line in list.lines { line.ingredient_id != ingredient_id or result >= line.need }
+    }
+  }
+
+  access.saved_list_ids(db, user).sum(id => {
+    // This looks at each list where it is, since a copy of the largest is most of a megabyte.
+    found = db.saved_lists.read((user.id, id), stored => {
+      list = access.own(user, stored) else panic("a list is saved under its owner's id")
+      if now - list.saved_at < recent_for { need_of(list, ingredient_id) } else { 0 }
+    })
+
+    found else panic("its key was just found")
+  })
+}
+
+fn need_of(list: SavedList, ingredient_id: Str) -> Int {
+  list.lines.sum(line => if line.ingredient_id == ingredient_id { Int(line.need) } else { 0 })
+}
+
+pub spec fn total_need(db: State, user: User, now: Moment, ingredient_id: Str) -> Int {
+  access.saved_list_ids(db, user).sum(id => need_if_recent(db, user, id, now, ingredient_id))
+}
+
+pub spec fn need_if_recent(
+  db: State,
+  user: User,
+  list_id: Str,
+  now: Moment,
+  ingredient_id: Str,
+) -> Int {
+  if db.saved_lists.row((user.id, list_id)) is some(stored)
+      and access.own(user, stored) is some(list)
+      and now - list.saved_at < 336h {
+    list.lines.filter(line => line.ingredient_id == ingredient_id).sum(line => line.need)
+  } else {
+    0
+  }
+}
