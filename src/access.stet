@@ -81,3 +81,14 @@ pub fn ticks(db: State, user: User, list_id: Str) -> List<Text> {
   stored = db.ticks.get((user.id, list_id)) else return []
   own(user, stored) else panic("ticks are saved under their owner's id")
 }
+
+pub fn press_count(db: State, user: User, list_id: Str) -> Int {
+  claim if db.press_counts.row((user.id, list_id)) is some(stored) {
+    own(user, stored) is some(hers) and result == hers
+  } else {
+    result == 0
+  }
+
+  stored = db.press_counts.get((user.id, list_id)) else return 0
+  own(user, stored) else panic("a count is saved under its owner's id")
+}

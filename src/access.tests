@@ -48,7 +48,7 @@ test "not even an admin can tell what's in a shopper's basket, cupboard or saved
     _ = worlds.secretly(owner: ann, outsiders: [bo, kitchen.editor, anonymous()], () => {
       ann.send(Server.basket.choose(kitchen.fried_rice, 3))
       id = ann.send(saving(ann))
-      ann.send(Server.saved_lists.set_ticked(kitchen.eggs, id, true))
+      _ = ann.send(Server.saved_lists.set_ticked(kitchen.eggs, id, true))
       ann.send(Server.basket.choose(kitchen.omelette, 5))
       reply(ann, :exactly(2))
       ann.post_call(Server.basket.current())
@@ -69,7 +69,7 @@ test "nor that she has cooked a list again, taken an answer back or deleted a li
     (ann, bo) = (with_two_dinners(kitchen), with_two_dinners(kitchen, "bo"))
     (deleted, kept) = (ann.send(saving(ann)), save_again(ann, kitchen.omelette))
     _ = worlds.secretly(owner: ann, outsiders: [bo, kitchen.editor, anonymous()], () => {
-      ann.send(Server.saved_lists.set_ticked(kitchen.eggs, deleted, true))
+      _ = ann.send(Server.saved_lists.set_ticked(kitchen.eggs, deleted, true))
       ann.send(Server.saved_lists.cook_again(deleted))
       reply(ann, :yes)
       reply(ann, :no)
@@ -192,7 +192,7 @@ fn manage_invitations(admin: TestClient, name: Str) {
 fn shop(shopper: TestClient, recipe_id: Text, eggs_id: Text) {
   shopper.send(Server.basket.choose(recipe_id, 2))
   id = shopper.send(saving(shopper))
-  shopper.send(Server.saved_lists.set_ticked(eggs_id, id, true))
+  _ = shopper.send(Server.saved_lists.set_ticked(eggs_id, id, true))
   shopper.send(Server.saved_lists.cook_again(id))
   reply(shopper, :yes)
 }

@@ -45,12 +45,19 @@ spec fn look_alike(a: State, b: State, user_id: Str) -> Bool {
     and every id: Text {
       identical(a.saved_lists.row((user_id, id)), b.saved_lists.row((user_id, id)))
         and identical(a.ticks.row((user_id, id)), b.ticks.row((user_id, id)))
+        and identical(a.press_counts.row((user_id, id)), b.press_counts.row((user_id, id)))
     }
 }
 
 // A table that's added later counts as shared, until it's listed here as private.
 spec fn has_same_shared_rows(a: State, b: State) -> Bool {
-  identical(a, State { ..b, baskets: a.baskets, saved_lists: a.saved_lists, ticks: a.ticks })
+  identical(a, State {
+    ..b,
+    baskets: a.baskets,
+    saved_lists: a.saved_lists,
+    ticks: a.ticks,
+    press_counts: a.press_counts,
+  })
 }
 
 // ## Shopping

@@ -14,8 +14,15 @@ import ./state { SavedList, State }
 
 pub data Summary { key id: Text, saved_at: Moment, dinners: List<ListedDinner>, total: Pounds }
 
-// `meals` has the recipes as they were, so that she can cook what she bought for.
-pub data Final { saved_at: Moment, list: ShoppingList, meals: List<Meal>, ticks: List<Text> }
+// `meals` has the recipes as they were, so that she can cook what she bought for. `ticks` is what
+// her first `press_count` presses have left ticked.
+pub data Final {
+  saved_at: Moment,
+  list: ShoppingList,
+  meals: List<Meal>,
+  ticks: List<Text>,
+  press_count: Int,
+}
 
 // The list is worked out again here, and only saved if it's the one that she saw. Returns its id.
 export mutation save(user: User, edit db: State, edit tx: Tx, seen: Seen<ShoppingList>) -> Text {
@@ -108,19 +115,27 @@ export query one(user: User, db: State, id: Text) -> Final {
       and result.meals == saved.meals
       and result.saved_at == saved.saved_at
       and result.ticks == access.ticks(db, user, id)
+      and result.press_count == access.press_count(db, user, id)
   }
 
   SavedList { saved_at, meals, lines } = access.saved_list(db, user, id)
-  Final { saved_at, list: ShoppingList(meals, lines), meals, ticks: access.ticks(db, user, id) }
+  Final {
+    saved_at,
+    list: ShoppingList(meals, lines),
+    meals,
+    ticks: access.ticks(db, user, id),
+    press_count: access.press_count(db, user, id),
+  }
 }
 
+// Returns the `press_count` from which `one` has this press.
 export mutation set_ticked(
   user: User,
   edit db: State,
   ingredient_id: Text,
   id: Text,
   is_ticked: Bool,
-) {
+) -> Int {
   claim if succeeds {
     every other: Text {
       access.ticks(db, user, id).has(other)
@@ -132,8 +147,16 @@ export mutation set_ticked(
     }
   }
 
-  claim identical(db, State { ..old db, ticks: db.ticks })
-  claim if succeeds { db.ticks.differs_only_at(old db.ticks, (user.id, id)) }
+  claim if succeeds {
+    result == access.press_count(db, user, id)
+      and result == access.press_count(old db, user, id) + 1
+  }
+
+  claim identical(db, State { ..old db, ticks: db.ticks, press_counts: db.press_counts })
+  claim if succeeds {
+    db.ticks.differs_only_at(old db.ticks, (user.id, id))
+      and db.press_counts.differs_only_at(old db.press_counts, (user.id, id))
+  }
 
   lines = access.saved_list(db, user, id).lines
   if not lines.any(line => line.ingredient_id == ingredient_id and not line.purchases.is_empty()) {
@@ -143,6 +166,10 @@ export mutation set_ticked(
   var ticks = access.ticks(db, user, id).filter(it => it != ingredient_id)
   if is_ticked { ticks.push(ingredient_id) }
   db.ticks.put((user.id, id), Private(user.id, ticks))
+
+  count = access.press_count(db, user, id) + 1
+  db.press_counts.put((user.id, id), Private(user.id, count))
+  count
 }
 
 // Adds a list's dinners to her basket. Any whose recipe has gone is added too, so that she's told.
@@ -189,12 +216,19 @@ export mutation delete(user: User, edit db: State, id: Text) {
   claim succeeds == ((old db).saved_lists.row((user.id, id)) is not none)
   claim db.saved_lists.row((user.id, id)) is none
   claim if succeeds {
-    identical(db, State { ..old db, saved_lists: db.saved_lists, ticks: db.ticks })
+    identical(db, State {
+      ..old db,
+      saved_lists: db.saved_lists,
+      ticks: db.ticks,
+      press_counts: db.press_counts,
+    })
       and db.saved_lists.differs_only_at(old db.saved_lists, (user.id, id))
       and db.ticks.differs_only_at(old db.ticks, (user.id, id))
+      and db.press_counts.differs_only_at(old db.press_counts, (user.id, id))
   }
 
   _ = access.saved_list(db, user, id)
   db.saved_lists.remove((user.id, id))
   db.ticks.remove((user.id, id))
+  db.press_counts.remove((user.id, id))
 }

@@ -149,6 +149,26 @@ test "a shopper who has too many lists has to delete one" {
   })
 }
 
+test "each press on a list is counted once, however often it's sent, even after a restart" {
+  play(() => {
+    kitchen = stocked()
+    ann = with_two_dinners(kitchen)
+    id = ann.send(saving(ann))
+    (ticking, first) = (
+      Server.saved_lists.set_ticked(kitchen.eggs, id, true),
+      ann.with_header("idempotency-key", "first-press"),
+    )
+    expect first.send(ticking) == 1
+    expect ann.send(Server.saved_lists.set_ticked(kitchen.eggs, id, false)) == 2
+    kill()
+    start([])
+    wait(23h)
+    expect first.send(ticking) == 1
+    saved = ann.send(Server.saved_lists.one(id))
+    expect saved.press_count == 2 and saved.ticks.is_empty()
+  })
+}
+
 // ## Through the page
 
 test "she saves a list, cooks from it after its recipe has gone, and deletes it" with test_tabs {

@@ -60,6 +60,9 @@ pub type State {
   // the list itself never has to change.
   pub saved_lists: store.Table<(Text, Text), Private<SavedList>> = store.Table(),
   pub ticks: store.Table<(Text, Text), Private<List<Text>>> = store.Table(),
+
+  // How many ticks and unticks each list has had, by which a page tells if it's showing one yet.
+  pub press_counts: store.Table<(Text, Text), Private<Int>> = store.Table(),
 }
 
 pub State is store.Tables
@@ -100,7 +103,7 @@ pub State is saved_state.Stored {
   // This runs after every change, whichever mutation made it. If a rule is broken, nothing is
   // saved. Each `proved require` has `stet prove` show that no mutation can break that rule.
   fn rules(before: State, after: State, edit tx: saved_state.Tx) {
-    State { names, ingredients, recipes, baskets, saved_lists, ticks } = after
+    State { names, ingredients, recipes, baskets, saved_lists, ticks, press_counts } = after
 
     only_own_name = names.all_changes(before.names, (member_id, _, _) => member_id == tx.user_id)
     tx.guard_rule(
@@ -141,7 +144,12 @@ pub State is saved_state.Stored {
       key.0 == tx.user_id and (ticked?.owner else key.0) == key.0
     })
 
-    kept_own_ticks = tx.keeps_rule("only its shopper ticks a list off", only_own_ticks)
+    only_own_counts = press_counts.all_changes(before.press_counts, (key, _, count) => {
+      key.0 == tx.user_id and (count?.owner else key.0) == key.0
+    })
+
+    kept_own_ticks =
+      tx.keeps_rule("only its shopper ticks a list off", only_own_ticks and only_own_counts)
     proved require kept_own_ticks
 
     none_edited =
@@ -152,7 +160,7 @@ pub State is saved_state.Stored {
 
   // These run after every change too, and a new release tests them on the rows that it starts with.
   fn invariants(before: State, after: State, edit checks: saved_state.Checks) {
-    State { ingredients, recipes, saved_lists, ticks, .. } = after
+    State { ingredients, recipes, saved_lists, ticks, press_counts, .. } = after
 
     all_exist = recipes.all_new_values(
       before.recipes,
@@ -172,7 +180,7 @@ pub State is saved_state.Stored {
 
     no_stray_ticks = saved_lists.all_changes(
       before.saved_lists,
-      (key, _, _) => saved_lists.has(key) or not ticks.has(key),
+      (key, _, _) => saved_lists.has(key) or not (ticks.has(key) or press_counts.has(key)),
     )
     kept_no_stray_ticks = checks.keeps_rule("a deleted list leaves no ticks behind", no_stray_ticks)
     proved require kept_no_stray_ticks

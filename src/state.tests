@@ -98,11 +98,20 @@ test "only its shopper ticks a list off" {
   ticked = Private("ann", List.filled(1, Text("eggs")))
   expect is_allowed("ann", :shopper, db => db.ticks.put(("ann", "1"), ticked))
   expect not is_allowed("bo", :admin, db => db.ticks.put((each("ann", "bo"), "1"), ticked))
+
+  count = Private("ann", Int(1))
+  expect is_allowed("ann", :shopper, db => db.press_counts.put(("ann", "1"), count))
+  expect not is_allowed("bo", :admin, db => db.press_counts.put((each("ann", "bo"), "1"), count))
 }
 
 test "a deleted list leaves no ticks behind" {
   expect not is_allowed("ann", :shopper, db => {
     db.ticks.put(("ann", "1"), Private("ann", List<Text>()))
+    db.saved_lists.remove(("ann", "1"))
+  })
+
+  expect not is_allowed("ann", :shopper, db => {
+    db.press_counts.put(("ann", "1"), Private("ann", Int(1)))
     db.saved_lists.remove(("ann", "1"))
   })
 }
