@@ -7,7 +7,6 @@ The brief leaves these open. Each says what the app does for now.
 - **Should a question be asked if it could change the packs, but not the price?** It isn't. Every question could save money.
 - **How long can a cupboard answer be trusted?** For a week from her first answer about that ingredient. After that it no longer counts as confirmed, and she's asked again.
 - **Is a renamed ingredient still the same food?** The app can't tell a mended typo from milk becoming oat milk, so it takes the safer side. Answers that were given under the old name no longer count, and she's asked again.
-- **Should ticks outlast a dead spot in the shop?** They don't. After 30 seconds with no signal a tick goes back, and she's told. Keeping them would need a queue on the device.
 - **Who may join?** Anyone, as a shopper. An admin makes editors.
 - **How much of the server may one shopper use?** Only the limits below hold her. Her 500 lists take about 13 MB of memory with the sample's recipes, and 330 MB with the largest. Planning a basket takes about a millisecond with the sample. With 14 recipes of 5 kg a head for every ingredient it takes up to 0.8 seconds, again every 2 seconds for each open page, and a save, even a refused one, holds up everyone's changes for that long. Others could notice the delay, and infer that someone has such a basket. Smaller limits on recipes, or joining by invitation, would narrow all of that.
 
@@ -24,12 +23,13 @@ The brief leaves these open. Each says what the app does for now.
 2. **Nobody overpays.** For each ingredient, no other combination of whole packs covers what's missing for less.
 3. **No question is pointless.** The cupboard is only asked about when a yes would change what she buys, and never about something that her answers have settled.
 4. **The question that could save the most comes first.**
-5. **A basket is private.** Only its shopper can see or change it, or tell what's in it.
+5. **A basket is private.** Only its shopper can see or change it, or tell what's in it. Nobody else learns anything of her lists or ticks, even on a device that they share.
 6. **A final basket never changes.** Its dinners, recipes, packs and prices stay as they were when she saved it, whatever an editor does. She can still delete it.
 7. **Only editors change recipes and ingredients.**
 8. **An ingredient has one unit, for good,** and at least one pack.
 9. **A recipe's ingredients all exist,** so one that a recipe uses can't be removed.
 10. **She's never asked about something that one of her recent lists needs without being told to leave that out.** Her recent lists are those that she saved less than 336 hours ago and hasn't deleted.
+11. **While she stays signed in, a poor signal never loses a tick.**
 
 ## Other rules that a user would notice
 - A shopper has one basket at a time. Saving it as final empties it, along with her cupboard answers, since those dinners will use that stock.
@@ -43,6 +43,9 @@ The brief leaves these open. Each says what the app does for now.
 - She can answer yes, no or none, or give an exact amount, which replaces her earlier answers about that ingredient. She can also take those back, and be asked again.
 - If her recent lists need an ingredient, under any name, the question, "I have none" and the box for an exact amount all say "to spare". She's told the sum of those lists' needs, including what they took from her cupboard.
 - An answer to a question that her basket is no longer asking is refused. So is one that was shown before her recent lists' need for it changed.
+- A tick or an untick shows at once, and stays on her device until it has been sent, from whichever screen is open. Meanwhile one line on its list says that there are ticks still to be sent. Those for a deleted list are dropped.
+- Only the items that she pressed are sent. If two devices press the same item, the last to reach the server stands. A press whose reply was lost doesn't count again when it's resent, unless that's over a day later.
+- If she leaves a list with no signal, Back still shows it, as long as she hasn't reloaded the page.
 - "Cook these again" adds a saved list's dinners to her basket, with today's recipes and prices. If they don't all fit, none is added.
 - A basket holds up to 14 different dinners, each for 1 to 12 people. A recipe has up to 30 ingredients, each from 0.01 to 5,000 of its unit, and an ingredient has up to 6 pack sizes. A shopper keeps up to 500 saved lists.
 - An editor's unsaved recipe or ingredient stays on their device, even through a sign-out, until they save, cancel or discard it.

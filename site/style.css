@@ -95,6 +95,10 @@ main [tabindex="-1"] { outline: none }
 .trolley { display: flex; flex-wrap: wrap; align-items: center; gap: .25rem 1rem }
 .trolley progress { flex: 1 1 12rem; width: auto }
 .trolley p { margin: 0; color: var(--muted-foreground) }
+/* This line always has its room, so no row moves under her finger, and a good signal never shows it. */
+.unsent { flex-basis: 100%; min-height: 1lh; color: var(--muted-foreground) }
+.unsent span { animation: appear .2s 1s backwards }
+@keyframes appear { from { opacity: 0 } }
 label.line { cursor: pointer }
 .line input { width: 1.3rem; height: 1.3rem; margin: 0 }
 .line.is-ticked { color: var(--muted-foreground) }

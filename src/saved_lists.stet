@@ -128,7 +128,8 @@ export query one(user: User, db: State, id: Text) -> Final {
   }
 }
 
-// Returns the `press_count` from which `one` has this press.
+// Returns the `press_count` from which `one` has this press. The page calls it by its address, in
+// site/src/unsent_ticks.stet.
 export mutation set_ticked(
   user: User,
   edit db: State,

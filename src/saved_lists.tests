@@ -229,7 +229,7 @@ test "if a price changes while she's deciding, she's asked to look again" with t
   })
 }
 
-test "ticks show on her other device, and one that can't be saved goes back" with test_tabs {
+test "ticks show on her other device, and one that can't be sent yet stays" with test_tabs {
   play(() => {
     kitchen = stocked()
     ann = with_two_dinners(kitchen)
@@ -246,7 +246,7 @@ test "ticks show on her other device, and one that can't be saved goes back" wit
     phone.click(css(".line .name", text: "Eggs"))
     expect phone.texts(css(".is-ticked .name")) == ["Rice"]
     wait(1m)
-    expect phone.texts(css(".is-ticked .name")) == ["Eggs", "Rice"]
+    expect phone.texts(css(".is-ticked .name")) == ["Rice"]
     laptop.click(css(".line .name", text: "Eggs"))
     expect laptop.is_visible("2 of 3 left to find, for £7.10")
     expect ann.send(Server.saved_lists.set_ticked("caviar", id, true)) fails e

@@ -1,12 +1,15 @@
 // Her ticks outlast a poor signal in the shop.
 import test_server
 import test_tabs { BrowserTab, css, in_row, role }
-import server/scenarios { TestClient, becomes_true, wait }
-import ./account { joined, signed_in }
+import server/scenarios {
+  Checkpoint, TestClient, becomes_true, checkpoint, kill, move_clock, set_disk_fault, start, wait,
+}
+import ./account { joined, sign_in_by_form, signed_in }
 import ./basket { with_two_dinners }
 import ./catalog { Pounds }
 import ./kitchen { stocked }
 import ./main { play }
+import ./people
 import ./sample { save_dinners }
 import ./saved_lists { saving }
 
@@ -46,6 +49,231 @@ test "ticks outlast 20 minutes with no signal, and then reach her laptop" with t
     expect becomes_true(15s, () => not phone.is_visible(still_to_send))
     expect becomes_true(15s, () => ticked(laptop) == ["Onions", "Peppers"])
     expect ticked(phone) == ["Onions", "Peppers"]
+  })
+}
+
+test "only what she pressed is sent, even after a reload" with test_tabs {
+  play(() => {
+    Trip { phone, laptop, .. } = Trip()
+    phone.set_network(:offline)
+    for name in ["Onions", "Peppers", "Onions"] { press(phone, name) }
+    press(laptop, "Spinach")
+    phone.reload()
+    phone.set_network(:ok)
+    for tab in [phone, laptop] {
+      expect becomes_true(15s, () => tab.is_visible("13 of 15 left to find, for £21.81"))
+      expect ticked(tab) == ["Peppers", "Spinach"]
+      expect_no_notice(tab)
+    }
+  })
+}
+
+test "ticks are sent from whichever screen she opens next" with test_tabs {
+  play(() => {
+    Trip { ann, phone, laptop, .. } = Trip()
+    phone.set_network(:offline)
+    press(phone, "Onions")
+    wait(10s)
+    phone.close()
+    again = ann.open_tab("/", browser: "phone")
+    again.set_network(:ok)
+    expect becomes_true(15s, () => ticked(laptop) == ["Onions"])
+  })
+}
+
+// How many ticks and unticks have reached the server, whether or not it took them.
+fn arrivals(since: Checkpoint) -> Int {
+  wait(1m)
+  since.log_lines().count(line => line.contains("attempt") and line.contains("/set_ticked"))
+}
+
+test "ticks for a deleted list are dropped, and hold up no others" with test_tabs {
+  play(() => {
+    Trip { ann, phone, laptop, .. } = Trip()
+    other = "/saved/{save_dinners(ann, ["Egg fried rice"])}"
+    phone.set_network(:offline)
+    press(phone, "Onions")
+    press(phone, "Peppers")
+    laptop.click("Delete list")
+    laptop.click("Delete")
+    laptop.visit(other)
+
+    since = checkpoint()
+    phone.set_network(:ok)
+    phone.visit(other)
+    press(phone, "Eggs")
+    expect becomes_true(15s, () => ticked(laptop) == ["Eggs"])
+    expect arrivals(since) == 3 and not phone.is_visible(still_to_send)
+    expect_no_notice(phone)
+
+    later = checkpoint()
+    phone.reload()
+    expect arrivals(later) == 0
+  })
+}
+
+test "the next person to sign in on her phone sees and sends none of her ticks" with test_tabs {
+  play(() => {
+    (Trip { ann, id, phone, .. }, _) = (Trip(), joined("bo"))
+    set_signal(phone, each(:gone, :one_way))
+    press(phone, "Onions")
+    since = checkpoint()
+    phone.click("Account menu")
+    phone.click("Sign out")
+    wait(5s)
+    phone.set_network(:ok)
+    expect becomes_true(15s, () => phone.is_visible("Welcome back"))
+    expect_no_notice(phone)
+
+    sign_in_by_form(phone, "bo", "a-password")
+    expect_no_notice(phone)
+    phone.visit("/saved/{id}")
+    expect phone.is_visible("You have no such list.") and not phone.screen().contains("tick")
+    expect arrivals(since) == 0 and ann.send(Server.saved_lists.one(id)).ticks.is_empty()
+  })
+}
+
+test "if her session ends, her ticks wait for her, and for nobody else" with test_tabs {
+  play(() => {
+    (Trip { id, phone, .. }, _) = (Trip(), joined("bo"))
+    phone.set_network(:offline)
+    press(phone, "Onions")
+    move_clock(31 * 24h)
+    phone.set_network(:ok)
+    expect becomes_true(15s, () => phone.is_visible("Your session has ended."))
+
+    (name, since) = (each("ann", "bo"), checkpoint())
+    sign_in_by_form(phone, name, "a-password")
+    hers = if name == "ann" { 1 } else { 0 }
+    expect arrivals(since) == hers and ticked(phone).size == hers
+    expect signed_in("ann").send(Server.saved_lists.one(id)).ticks.size == hers
+  })
+}
+
+test "a tick whose reply was lost doesn't undo a later untick when it's sent again" with test_tabs {
+  play(() => {
+    Trip { phone, laptop, .. } = Trip()
+    phone.set_network(:lost_reply(test_server.every_time))
+    press(phone, "Onions")
+    expect becomes_true(15s, () => ticked(laptop) == ["Onions"])
+    wait(1s)
+    press(laptop, "Onions")
+    wait(1m)
+    if each(false, true) { phone.reload() }
+    phone.set_network(:ok)
+    expect becomes_true(30s, () => not phone.is_visible(still_to_send))
+    expect ticked(phone).is_empty() and ticked(laptop).is_empty()
+    expect_no_notice(phone)
+  })
+}
+
+test "a press that's slow or repeated on its way doesn't undo her next one" with test_tabs {
+  play(() => {
+    Trip { phone, laptop, .. } = Trip()
+    phone.set_network(each(:late_request(40s), :late_reply(40s), :repeat(40s)))
+    press(phone, "Onions")
+    if each(false, true) { phone.reload() }
+    press(phone, "Onions")
+    press(phone, "Peppers")
+    wait(1m)
+    expect ticked(phone) == ["Peppers"] and ticked(laptop) == ["Peppers"]
+    expect_no_notice(phone)
+  })
+}
+
+test "a tick stays if it's sent, but the screen then hears nothing more" with test_tabs {
+  play(() => {
+    Trip { phone, laptop, .. } = Trip()
+    phone.set_network(:offline)
+    press(phone, "Onions")
+    wait(10s)
+    phone.set_network(:lost_request(test_server.every_time), only: "saved_lists/one")
+    wait(1m)
+    expect ticked(laptop) == ["Onions"] and phone.has_text(css("body"), "brought up to date")
+    expect ticked(phone) == ["Onions"] and not phone.is_visible(still_to_send)
+
+    press(laptop, "Onions")
+    phone.set_network(:ok)
+    expect becomes_true(30s, () => ticked(phone).is_empty())
+  })
+}
+
+test "two tabs on her phone share their unsent ticks, and each press counts once" with test_tabs {
+  play(() => {
+    Trip { ann, id, phone, laptop } = Trip()
+    second = ann.open_tab("/saved/{id}", browser: "phone")
+    phone.set_network(:offline)
+    for name in ["Onions", "Peppers"] { press(phone, name) }
+    for name in ["Onions", "Spinach"] { press(second, name) }
+    phone.set_network(:ok)
+    wait(15s)
+    for tab in [phone, second, laptop] { expect ticked(tab) == ["Peppers", "Spinach"] }
+    expect ann.send(Server.saved_lists.one(id)).press_count == 4
+  })
+}
+
+test "a tick outlasts a server that's down or full" with test_tabs {
+  play(() => {
+    Trip { phone, laptop, .. } = Trip()
+    is_down = each(true, false)
+    if is_down { kill() } else { set_disk_fault(:full) }
+    press(phone, "Onions")
+    wait(1m)
+    expect ticked(phone) == ["Onions"] and phone.is_visible(still_to_send)
+    if is_down { start([]) } else { set_disk_fault(:ok) }
+    expect becomes_true(1m, () => ticked(laptop) == ["Onions"])
+  })
+}
+
+test "if her phone has no room to keep a tick, it's still shown and sent" with test_tabs {
+  play(() => {
+    Trip { phone, laptop, .. } = Trip()
+    phone.set_storage_full(true)
+    phone.set_network(:offline)
+    press(phone, "Onions")
+    wait(1m)
+    expect ticked(phone) == ["Onions"] and phone.is_visible(still_to_send)
+    phone.set_network(:ok)
+    expect becomes_true(15s, () => ticked(laptop) == ["Onions"])
+    expect not phone.is_visible(still_to_send)
+  })
+}
+
+test "her list is still there when she comes back to it with no signal" with test_tabs {
+  play(() => {
+    Trip { phone, laptop, .. } = Trip()
+    phone.set_network(:offline)
+    press(phone, "Onions")
+    wait(1m)
+    phone.click("Saved")
+    expect becomes_true(
+      15s,
+      () => phone.is_visible("The server can't be reached. Please try again."),
+    )
+    wait(6m)
+    phone.back()
+    expect becomes_true(15s, () => ticked(phone) == ["Onions"])
+    press(phone, "Peppers")
+    press(laptop, "Spinach")
+    phone.set_network(:ok)
+    for tab in [phone, laptop] {
+      expect becomes_true(15s, () => ticked(tab) == ["Onions", "Peppers", "Spinach"])
+    }
+  })
+}
+
+test "a tick whose reply the server no longer gives out holds up no others" with test_tabs {
+  play(() => {
+    Trip { phone, laptop, .. } = Trip()
+    admin = signed_in("admin")
+    ann_id = copy admin.send(Server.people.list()).filter(it => it.name == "ann")[0].id
+    admin.send(Server.people.set_role(ann_id, :editor))
+    phone.set_network(:lost_reply(test_server.every_time))
+    press(phone, "Onions")
+    press(phone, "Peppers")
+    admin.send(Server.people.set_role(ann_id, :shopper))
+    phone.set_network(:ok)
+    expect becomes_true(30s, () => ticked(laptop) == ["Onions", "Peppers"])
   })
 }
 
@@ -90,9 +318,8 @@ fn Model.catch_up(edit self) {
 }
 
 fn set_signal(phone: BrowserTab, signal: Signal) {
-  phone.set_network(:ok)
   match signal {
-    :good => {}
+    :good => phone.set_network(:ok)
     :gone => phone.set_network(:offline)
     :one_way => phone.set_network(:lost_request(test_server.every_time), optional: true)
   }

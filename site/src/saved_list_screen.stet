@@ -11,15 +11,44 @@ import ./layout { Shell }
 import ./list_parts { Aisles, LineText, Remainders, to_buy }
 import ./money { money }
 import ./recipe_text { RecipeText }
+import ./unsent_ticks
 
 table Part | title: Str {
   shopping | "Shopping"
   cooking  | "Cooking"
 }
 
+pub data Opened { id: Text, saved: Final }
+
+// If she leaves her list in a dead spot and comes back to it, it's drawn from this.
+var last_opened: Opened? = none
+
+pub live opened_here = if @last_opened is some(it) and router.segments() == ["saved", it.id] {
+  some(it)
+} else {
+  none
+}
+
 view SavedListScreen(id: Text, edit part: Part = :shopping) at "/saved/{id}" in Shell {
   live saved = await Server.saved_lists.one(id)
-  live date = locale.moment_date(@saved.saved_at, :full)
+
+  task remember {
+    restart on @saved
+
+    @last_opened = Opened { id, saved: @saved }
+  }
+
+  <SavedList id={id} saved={@saved} part={edit @part}/>
+}
+
+pub view RememberedList(opened: Opened) {
+  var part = Part.shopping
+
+  <SavedList id={opened.id} saved={opened.saved} part={edit @part}/>
+}
+
+view SavedList(id: Text, saved: Final, edit part: Part) {
+  live date = locale.moment_date(saved.saved_at, :full)
 
   <title>"List of {@date}"</title>
   <header>
@@ -48,12 +77,12 @@ view SavedListScreen(id: Text, edit part: Part = :shopping) at "/saved/{id}" in 
       </tabs.Tabs>
       <tabs.Panel id="parts" class="stack">
         match @part {
-          :shopping => <Shopping id={id} saved={@saved}/>
-          :cooking => <Cooking saved={@saved}/>
+          :shopping => <Shopping id={id} saved={saved}/>
+          :cooking => <Cooking saved={saved}/>
         }
       </tabs.Panel>
     </div>
-    <BasketPanel list={@saved.list} title="Dinners">
+    <BasketPanel list={saved.list} title="Dinners">
       <button
         class="screen-only"
         on.click={
@@ -77,10 +106,11 @@ fn delete(id: Text) {
 view Shopping(id: Text, saved: Final) {
   live buying = to_buy(saved.list.lines)
 
-  // A tick shows at once, since a shop's signal may be poor. It goes back if it can't be saved.
-  live ticks = @buying.map(line => line.ingredient_id).filter(it => {
-    Server.saved_lists.set_ticked.pending_for(it)?.is_ticked else saved.ticks.has(it)
-  })
+  // A tick shows at once, and stays however long it takes to send.
+  live pressed = unsent_ticks.since(id, saved.press_count)
+  live ticks = @buying
+    .map(line => line.ingredient_id)
+    .filter(it => { @pressed.get(it) else saved.ticks.has(it) })
 
   live left = @buying.filter(line => not @ticks.has(line.ingredient_id))
 
@@ -98,6 +128,9 @@ view Shopping(id: Text, saved: Final) {
           "{@left.size} of {@buying.size} left to find, for {money(@left.sum(line => line.cost))}"
         }
       </p>
+      <small class="unsent">
+        if unsent_ticks.has_any(id) { <span>"There are ticks still to be sent."</span> }
+      </small>
     </div>
   }
   <Aisles lines={saved.list.lines}>
@@ -114,7 +147,7 @@ view TickableLine(id: Text, line: Line, is_ticked: Bool) {
       <input
         type="checkbox"
         checked={is_ticked}
-        on.change={Server.saved_lists.set_ticked(line.ingredient_id, id, checked)}
+        on.change={unsent_ticks.keep(id, line.ingredient_id, checked)}
       />
       <LineText line={line}/>
     </label>
