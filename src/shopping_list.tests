@@ -6,7 +6,7 @@ import ./answers { Asked, Asking, Reply }
 import ./basket { shown_total, with_two_dinners }
 import ./kitchen { stocked }
 import ./main { play }
-import ./sample
+import ./sample { save_dinners }
 
 with scenarios
 
@@ -82,5 +82,22 @@ test "the sample's salad for three costs what it does by hand" with test_tabs {
       "Olive oil | Need 45 ml | 1 × 250 ml | £3.20",
     ]
     expect shown_total(tab) == "£9.04"
+  })
+}
+
+// A notice about a box quotes its label as it's written, with none of the gaps that styles add.
+// `screen` writes a line in the same way.
+test "a need of 4 onions and 1 single don't run together as 41" with test_tabs {
+  play(() => {
+    signed_in("admin").send(Server.sample.load())
+    ann = joined("ann")
+    id = save_dinners(ann, ["Chicken fajitas", "Chickpea and spinach curry", "Chilli con carne"])
+    onions = ann.open_tab("/saved/{id}")
+      .screen()
+      .lines()
+      .filter(it => it.contains("Onions"))
+      .map(it => Text(it))
+    expect onions.size == 1
+      and onions[0].ends_with("] Onions Need 4 1 × single + 1 × pack of 3 £0.55")
   })
 }
