@@ -6,7 +6,9 @@ import ./answers { Asked, Asking, Reply }
 import ./basket { shown_total, with_two_dinners }
 import ./kitchen { stocked }
 import ./main { play }
-import ./sample { save_dinners }
+import ./menu
+import ./sample { choose_dinners, save_dinners }
+import ./saved_lists { saving }
 
 with scenarios
 
@@ -99,5 +101,18 @@ test "a need of 4 onions and 1 single don't run together as 41" with test_tabs {
       .map(it => Text(it))
     expect onions.size == 1
       and onions[0].ends_with("] Onions Need 4 1 × single + 1 × pack of 3 £0.55")
+  })
+}
+
+test "every box's label is written just as it reads on the screen" with test_tabs {
+  play(() => {
+    signed_in("admin").send(Server.sample.load())
+    ann = joined("ann")
+    choose_dinners(ann, ann.send(Server.menu.cards()).map(it => it.title))
+    reply(ann, :exactly(1))
+    tab = ann.open_tab("/saved/{ann.send(saving(ann))}")
+    (labels, written) = (tab.texts(css("label")), tab.screen())
+    expect labels.size > 30
+    for label in labels { expect written.contains("] {label}") }
   })
 }
