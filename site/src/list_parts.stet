@@ -33,11 +33,14 @@ pub view Aisles(lines: [Line], row: view(Line)) {
   }
 }
 
+// The spaces don't show, but a notice that quotes the line needs them.
 pub view LineText(line: Line) {
   <span class="item">
     <span class="name">{line.label.title()}</span>
+    " "
     <small class="why">{why(line)}</small>
   </span>
+  " "
   <span class="packs">
     for i, purchase in line.purchases key i {
       <span>
@@ -45,6 +48,7 @@ pub view LineText(line: Line) {
       </span>
     }
   </span>
+  " "
   <span class="price">{money(line.cost)}</span>
 }
 
