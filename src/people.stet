@@ -76,6 +76,11 @@ Invitation is backend.Change {
 
 // Removes someone who hasn't accepted, which ends their link and frees their address.
 export mutation withdraw(staff: Staff, edit db: State, edit tx: Tx, id: Text) {
+  // Their name goes too, and nobody else's does.
+  claim if succeeds {
+    db.names.row(id) is none and db.names.differs_only_at(old db.names, id)
+  }
+
   access.check_admin(staff)
   members.withdraw_invitation(edit tx, id, members.as_staff(staff), database)
   db.names.remove(id)

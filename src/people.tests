@@ -1,6 +1,6 @@
 import tasks
 import test_tabs { open_tab }
-import server/scenarios { TestClient, anonymous, checkpoint }
+import server/scenarios { TestClient, anonymous, checkpoint, stored_rows }
 import ./account { joined, mailed_code, signed_in }
 import ./ingredients
 import ./main { play }
@@ -89,6 +89,23 @@ test "a withdrawn invitation's link is dead, and its role doesn't go with the ad
     expect admin.send(Server.people.withdraw(id)) fails e and e.kind is :not_found
 
     expect not joined("ann").send(Server.account.me()).is_editor
+  })
+}
+
+fn tables_with(text: Str) -> List<Text> {
+  stored_rows()
+    .filter(row => row.key.contains(text) or row.value.contains(text))
+    .map(it => it.table)
+}
+
+test "a withdrawn invitation leaves nothing of their name in the saved data" with scenarios {
+  play(() => {
+    admin = signed_in("admin")
+    admin.send(Server.people.invite("Cy Whitlock", "cy@example.com", :shopper))
+    expect tables_with("Whitlock") == ["names"]
+    admin.send(Server.people.withdraw(id_of(admin, "cy")))
+    expect tables_with("Whitlock").is_empty()
+    expect admin.send(Server.account.me()).name == "Admin"
   })
 }
 
