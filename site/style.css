@@ -56,8 +56,9 @@ h1 { font-size: 2rem }
 .question h2 { margin: .7rem 0 .5rem; font-family: var(--font-heading); font-size: clamp(1.6rem, 4vw, 2.3rem); line-height: 1.15; overflow-wrap: anywhere }
 .question .set-aside { margin-top: .75rem; padding-inline-start: .75rem; border-inline-start: 3px solid var(--primary) }
 .saving { display: flex; align-items: center; gap: .45rem; color: var(--primary-text); font-weight: 700 }
-.replies { display: grid; grid-template-columns: 1fr 1fr 1fr; gap: .6rem; max-width: 32rem }
+.replies { display: grid; grid-template-columns: 1fr 1fr minmax(7.2rem, 1fr); gap: .6rem; max-width: 32rem }
 .replies > * { min-height: 3.2rem; padding-inline: .5rem; font-size: 1.1rem }
+.replies > button { line-height: 1.15; white-space: normal }
 .question button:not(.primary), .tinted .button { border: 1px solid var(--input); background: var(--card) }
 .exactly { display: flex; flex-flow: row wrap; align-items: baseline; gap: .5rem }
 .exactly > div { width: 7rem }
