@@ -68,6 +68,22 @@ test "only what she pressed is sent, even after a reload" with test_tabs {
   })
 }
 
+test "presses keep their order through a reload, even if her phone's clock goes back"
+    with test_tabs {
+  play(() => {
+    Trip { phone, laptop, .. } = Trip()
+    phone.set_network(:offline)
+    names = ["Garlic cloves", "Onions", "Peppers", "Spinach", "Cheddar"]
+    for name in names { press(phone, name) }
+    move_clock(each(0s, -1h))
+    for name in names[1..] { press(phone, name) }
+    phone.reload()
+    phone.set_network(:ok)
+    wait(15s)
+    expect ticked(phone) == ["Garlic cloves"] and ticked(laptop) == ["Garlic cloves"]
+  })
+}
+
 test "ticks are sent from whichever screen she opens next" with test_tabs {
   play(() => {
     Trip { ann, phone, laptop, .. } = Trip()
