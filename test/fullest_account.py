@@ -44,6 +44,17 @@ with signed_in_server():
     replies = {query: call(query, **arguments.get(query, {})) for query in sorted(exports("query"))}
     assert len(replies["saved_lists/all"]) == LISTS
 
+    # They're all recent, and each needs 3 of everything.
+    asking = replies["answers/asking"]
+    assert asking["recent_need"] == LISTS * 3, asking["recent_need"]
+    line = asking["basket"]["to_ask"][0]
+    asked = {"ingredient_id": line["ingredient_id"], "name": line["label"]["name"], "amount": 3}
+    call("answers/give", seen=asked | {"recent_need": LISTS * 3}, reply="no")
+    call("answers/forget", ingredient_id=line["ingredient_id"])
+
+    tick = {"ingredient_id": line["ingredient_id"], "is_ticked": True}
+    assert call("saved_lists/set_ticked", **tick, **arguments["saved_lists/one"]) == 1
+
     # She can make room for another.
     call("saved_lists/delete", id=replies["saved_lists/all"][-1]["id"])
     call("saved_lists/save", seen=replies["basket/current"]["list"])
