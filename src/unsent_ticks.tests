@@ -149,6 +149,23 @@ test "the next person to sign in on her phone sees and sends none of her ticks" 
   })
 }
 
+test "signing out leaves none of her ticks on a phone that she may share" with test_tabs {
+  play(() => {
+    Trip { id, phone, .. } = Trip()
+    set_signal(phone, :one_way)
+    press(phone, "Onions")
+    phone.click("Account menu")
+    phone.click("Sign out")
+    phone.set_network(:ok)
+    expect becomes_true(15s, () => phone.is_visible("Welcome back"))
+
+    since = checkpoint()
+    sign_in_by_form(phone, "ann", "a-password")
+    phone.visit("/saved/{id}")
+    expect arrivals(since) == 0 and ticked(phone).is_empty()
+  })
+}
+
 test "if her session ends, her ticks wait for her, and for nobody else" with test_tabs {
   play(() => {
     (Trip { id, phone, .. }, _) = (Trip(), joined("bo"))
