@@ -1,14 +1,7 @@
 # Notes
 
 ## Open questions
-The brief leaves these open. Each says what the app does for now.
-
-- **Which currency and units?** Prices are in pounds. An ingredient is measured in grams or millilitres, or is counted.
-- **Should a question be asked if it could change the packs, but not the price?** It isn't. Every question could save money.
-- **How long can a cupboard answer be trusted?** For a week from her first answer about that ingredient. After that it no longer counts as confirmed, and she's asked again.
-- **Is a renamed ingredient still the same food?** The app can't tell a mended typo from milk becoming oat milk, so it takes the safer side. Answers that were given under the old name no longer count, and she's asked again.
-- **Who may join?** Anyone, as a shopper. An admin makes editors.
-- **How much of the server may one shopper use?** Only the limits below hold her. Her 500 lists take about 13 MB of memory with the sample's recipes, and 330 MB with the largest. Planning a basket takes about a millisecond with the sample. With 14 recipes of 5 kg a head for every ingredient it takes up to 0.8 seconds, again every 2 seconds for each open page, and a save, even a refused one, holds up everyone's changes for that long. Others could notice the delay, and infer that someone has such a basket. Smaller limits on recipes, or joining by invitation, would narrow all of that.
+There are none.
 
 ## Rules that must always hold
 
@@ -32,6 +25,8 @@ The brief leaves these open. Each says what the app does for now.
 11. **While she stays signed in, a poor signal never loses a tick.**
 
 ## Other rules that a user would notice
+- Anyone may join, as a shopper. An admin makes editors.
+- Prices are in pounds. An ingredient is measured in grams or millilitres, or is counted.
 - A shopper has one basket at a time. Saving it as final empties it, along with her cupboard answers, since those dinners will use that stock.
 - A basket has each recipe once. Choosing or cooking it again replaces its servings.
 - Until it's saved, a basket follows the editors' changes. If one changes the list just as she saves it, nothing is saved, and she's asked to look again.
@@ -40,6 +35,9 @@ The brief leaves these open. Each says what the app does for now.
 - An ingredient's amounts are scaled to her servings and added up exactly. Only the total is rounded up, to a whole gram, millilitre or item.
 - Of two combinations that cost the same, the one that leaves less over is bought.
 - A leftover is what she has confirmed, plus what she buys, less what the dinners need.
+- Every question could save money. One that could change the packs, but not the price, isn't asked.
+- Her answers about an ingredient count for a week from the first of them. After that she's asked again.
+- If an ingredient is renamed, even to mend a typo, answers that were given under the old name no longer count, and she's asked again.
 - She can answer yes, no or none, or give an exact amount, which replaces her earlier answers about that ingredient. She can also take those back, and be asked again.
 - If her recent lists need an ingredient, under any name, the question, "I have none" and the box for an exact amount all say "to spare". She's told the sum of those lists' needs, including what they took from her cupboard.
 - An answer to a question that her basket is no longer asking is refused. So is one that was shown before her recent lists' need for it changed.
@@ -48,8 +46,10 @@ The brief leaves these open. Each says what the app does for now.
 - If she leaves a list with no signal, Back still shows it, as long as she hasn't reloaded the page.
 - "Cook these again" adds a saved list's dinners to her basket, with today's recipes and prices. If they don't all fit, none is added.
 - A basket holds up to 14 different dinners, each for 1 to 12 people. A recipe has up to 30 ingredients, each from 0.01 to 5,000 of its unit, and an ingredient has up to 6 pack sizes. A shopper keeps up to 500 saved lists.
+- A shopper has no quota, and only those limits hold her. Her 500 lists take about 13 MB of memory with the sample's recipes, and 330 MB with the largest.
+- **The largest baskets can slow everyone down.** Planning a basket takes about a millisecond with the sample. With 14 recipes of 5 kg a head for every ingredient it takes up to 0.8 seconds, again every 2 seconds for each open page, and a save, even a refused one, holds up everyone's changes for that long. Others could notice the delay, and infer that someone has such a basket. Smaller limits on recipes, or joining by invitation, would narrow all of that.
 - An editor's unsaved recipe or ingredient stays on their device, even through a sign-out, until they save, cancel or discard it.
 - A recipe isn't saved while an ingredient's name is typed in its form but hasn't been added.
 - No two ingredients have the same name, ignoring capitals.
-- An admin can withdraw an invitation until it's accepted. Its link then stops working, and its address is free to join with, as a shopper.
+- An admin can withdraw an invitation until it's accepted. Its link then stops working, nothing is kept of the person's name, and its address is free to join with, as a shopper.
 - The sample dinners can only be loaded while there are no ingredients.

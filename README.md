@@ -7,13 +7,19 @@ A meal shopping app. Editors enter recipes, and each ingredient's pack sizes and
 
 Sign in as that admin, open Kitchen, and load the sample dinners or write your own. Anyone can join as a shopper, with a code that's mailed to them, which `stet run` prints. Admins make editors under People, in the account menu, and can demote or disable each other.
 
+## What it can't do
+- **It can't know what she has cooked.** If a list that she saved in the past 14 days (336 hours) needs an ingredient, she's told how much, and asked what she has to spare. That amount includes dinners that she has cooked already, so she has to judge it. It leaves out older and deleted lists, so stock for one of those that's still to be cooked can be counted twice.
+- **The page doesn't open with no signal.** A list that's already open goes on working. After a reload her ticks are still on the device, and she sees them again once the page can load. They're only sent while the page is open.
+- **Signing out loses any ticks that haven't been sent,** so that none is left on a shared device. If her session just ends, they stay in the browser's storage until she signs in again, or are erased when someone else does.
+
 ## What's proved
 These hold for every input, from a call's arguments to the value that it returns. They stop there, so they don't cover the page. They take the word of Stet's store and sign-in, and say nothing of a call that panics, or runs out of time or memory.
 
 - **She's sent the list for her own dinners and servings,** at today's prices. Each dinner is on it once, or else she's told that its recipe has been removed. It has every ingredient of those dinners and no other, and its total is the price of its packs.
 - **Her basket has what she put in it.** Choosing a dinner, taking one out or cooking a list again changes just those dinners. A choice is only refused if the recipe has gone or the basket is full. No basket has a recipe twice.
 - **Nobody runs short.** A list's packs, plus the stock that she has confirmed in the past week, cover the exact total.
-- **Her stock is what she said.** A reply is taken if her basket is asking that question, and only then. It's recorded as she gave it, for that ingredient alone, and never counts for it under another name. A no never adds stock, and no reply makes an earlier one last longer. Taking answers back clears that ingredient's, and saving a list clears them all.
+- **Her stock is what she said.** A reply is taken if her basket is asking that question and it comes with what her recent lists now need of the ingredient, and only then. It's recorded as she gave it, for that ingredient alone, and never counts for it under another name. A no never adds stock, and no reply makes an earlier one last longer. Taking answers back clears that ingredient's, and saving a list clears them all.
+- **She's sent what her recent lists need.** The question that she's asked next comes with the sum of that ingredient's needs on her lists of the past 336 hours, under any name. That the page then says so is only tested.
 - **Nobody overpays.** No combination of an ingredient's packs covers what's missing for less, or for the same price with less left over. Each line's price and leftover add up.
 - **No question is pointless.** Its answer isn't known yet, and a yes saves just what it says. Nothing that she could have would save more on that ingredient, and the ingredient that could save the most comes first.
 - **The list that's saved is the one that she saw.** A save is refused only if that's no longer her list, the basket is empty, a recipe has gone, or she has 500 lists.
@@ -21,6 +27,7 @@ These hold for every input, from a call's arguments to the value that it returns
 - **Only its shopper can change or look inside a basket or a saved list,** even if the caller is an admin.
 - **Nobody can infer them either.** No reply or refusal of a call about shopping, the menu, recipes or ingredients depends on anyone else's basket, answers, lists or ticks. That covers every export but those for accounts and People, and a script fails if a new one is left out of src/privacy.stet. It doesn't cover how long a reply takes, which can give an outsized basket away (NOTES.md), or the signal that tells open pages that something has changed.
 - **Only editors and admins change recipes and ingredients.** An ingredient keeps its unit, and a recipe's ingredients all exist.
+- **Withdrawing an invitation removes that person from the table of names,** and nobody else. That their name is nowhere else in the saved data is only tested.
 
 ## What's checked as it runs
 The server refuses a change that would save a list which doesn't cover its dinners, or give two ingredients one name, or in which anyone but an admin sets another's name. The limits on sizes, amounts and prices are checked as each call is read.
@@ -29,17 +36,18 @@ The server refuses a change that would save a list which doesn't cover its dinne
 - Everything on the page, and accounts, roles and invitations.
 - That the calls for accounts and People give no basket away. Two scenes are each played with and without a shopper's secret, and every outsider has to be sent the same bytes. So does a shopper's open page, while another shops.
 - That an editor's change is saved as it was typed, and that a fair tick or "Cook these again" is accepted.
+- That a poor signal loses no tick, and that the next person at a device gets none. Drawn trips to the shop, with two devices, reloads and a signal that comes and goes, are compared with a model. Scenes add lost, late and repeated requests, two tabs, and signing out.
 - Screens that are behind, lost replies and crashes. In 128 runs, two devices and an editor save, answer and change a price at once, and have to get what taking turns would give.
 - That made-up requests break no rule and cause no panic. That search never gets the sample to load or a mailed password link to work, so only scenes test those.
 
-test/largest_basket.py runs the largest allowed basket through the built server, where planning it took about half a second. test/fullest_account.py runs every query for an account that has 500 of the largest lists.
+test/largest_basket.py runs the largest allowed basket through the built server, where planning it took about half a second. test/fullest_account.py runs every query for an account that has 500 of the largest lists, all recent. Adding up their needs for a question took about 10 ms.
 
 ## Finding your way
-- src/plan.stet makes a list, from needs.stet (adding up), packs.stet (the cheapest packs) and cupboard.stet (the questions).
+- src/plan.stet makes a list, from needs.stet (adding up), packs.stet (the cheapest packs) and cupboard.stet (the questions). src/recent_lists.stet adds up what she should leave out of an answer.
 - src/state.stet has what's saved and its rules, and src/access.stet says who may see it. src/privacy.stet has the proof that no reply gives it away. src/routes.stet lists the files that the page calls.
-- site/src/ has the screens, and share/ has what both sides use.
+- site/src/ has the screens, and unsent_ticks.stet there keeps and sends her ticks. share/ has what both sides use.
 
-The page uses Stet's look, data tables, combobox, dialogs, menus, tabs, toasts, saved drafts, avatar and icons. A shopping list isn't a data table, since it's a checklist in a fixed order of aisles, with nothing to sort or filter. Nor are the saved lists, which are cards, or People, which is the starter's list. Recipes and Ingredients are links and not tabs, since each is a screen with its own address. extra/sortable is left out because a recipe's ingredients just stay in the order they were added, and shortcuts because a stray key shouldn't confirm stock.
+The page uses Stet's look, data tables, combobox, dialogs, menus, tabs, toasts, saved drafts, stored records, avatar and icons. A shopping list isn't a data table, since it's a checklist in a fixed order of aisles, with nothing to sort or filter. Nor are the saved lists, which are cards, or People, which is the starter's list. Recipes and Ingredients are links and not tabs, since each is a screen with its own address. extra/sortable is left out because a recipe's ingredients just stay in the order they were added, and shortcuts because a stray key shouldn't confirm stock.
 
 ## Putting it online
 Stet's pages are experimental. After changing a saved type, run `stet accept`.
