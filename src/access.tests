@@ -15,7 +15,7 @@ import ./saved_lists { saving }
 import ./shopping_list { reply }
 import ./ingredients
 import ./recipes
-import ./answers
+import ./answers { Reply }
 
 with scenarios
 
@@ -145,6 +145,11 @@ fn set_up_users(name: Str) -> Customer {
     (invited("editor-{name}", :editor), invited("left-{name}", :editor))
   (recipe_id, eggs_id) = add_recipe(editor, name)
   for shopper in [copy user, copy leaver] { shop(shopper, recipe_id, eggs_id) }
+  for given in [Reply.no, :exactly(0), :yes] {
+    user.send(Server.answers.forget(eggs_id))
+    reply(user, given)
+  }
+
   revise(editor, recipe_id, eggs_id)
   manage_invitations(admin, name)
   Customer {
