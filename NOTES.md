@@ -1,14 +1,14 @@
 # Notes
 
 ## Open questions
-There are none.
+- **If she says that she didn't use two lists that share an ingredient, should its amount go back past both?** Today it only goes back to her best guess at the later save, whichever she deletes first, since that save has set it since the earlier one. She can correct it on the Cupboard screen.
 
 ## Rules that must always hold
 
 | Who | May | May not |
 |-|-|-|
 | A visitor | Sign in or join | See anything else |
-| A shopper | Read the recipes. Fill her own basket, answer its questions, save it as final, and tick off or delete her saved lists | Change a recipe or an ingredient, or see anyone else's basket |
+| A shopper | Read the recipes. Fill her own basket, answer its questions, save it as final, and tick off or delete her saved lists. See and correct what's remembered of her cupboard | Change a recipe or an ingredient, or see anyone else's basket |
 | An editor | Shop, and add, change and remove recipes and ingredients | See or change anyone else's basket, or see people's addresses |
 | An admin | Edit, and invite people, give roles and disable accounts | See or change anyone else's basket |
 
@@ -23,6 +23,9 @@ There are none.
 9. **A recipe's ingredients all exist,** so one that a recipe uses can't be removed.
 10. **She's never asked about something that one of her recent lists needs without being told to leave that out.** Her recent lists are those that she saved less than 336 hours ago and hasn't deleted.
 11. **While she stays signed in, a poor signal never loses a tick.**
+12. **Her list never counts on a remembered amount until she has seen it and confirmed it for this basket.**
+13. **A leftover that a saved list uses up is never offered again,** unless she enters it or says that she didn't use that list.
+14. **What's remembered is as private as her basket.**
 
 ## Other rules that a user would notice
 - Anyone may join, as a shopper. An admin makes editors.
@@ -41,6 +44,17 @@ There are none.
 - She can answer yes, no or none, or give an exact amount, which replaces her earlier answers about that ingredient. She can also take those back, and be asked again.
 - If her recent lists need an ingredient, under any name, the question, "I have none" and the box for an exact amount all say "to spare". She's told the sum of those lists' needs, including what they took from her cupboard.
 - An answer to a question that her basket is no longer asking is refused. So is one that was shown before her recent lists' need for it changed.
+- She may have a remembered amount to spare of each ingredient. By itself it changes no list and settles no question. Her **best guess** is that amount, if there is one and her answers allow it. Otherwise it's what she has confirmed.
+- Saving a list sets each of its ingredients' amounts to her best guess, plus what it buys, less what it needs, up to 1,000,000. Zero means no amount. Lists that were saved before amounts were remembered add nothing.
+- Deleting a list leaves the amounts alone, unless she ticks "I didn't use this list". Then each that nothing has set since goes back to her best guess at that save, as if the list had bought and needed none. Entering an amount, removing one and saving another list that has the ingredient all count as setting it.
+- An amount counts only under the name that it was set for, and goes if its ingredient is removed.
+- An editor may give an ingredient "Keeps for", from 1 to 365 days of 24 hours. Left empty, that's 3 for meat and fish, 10 for fruit and veg, dairy and bakery, and 180 for other aisles. An amount is forgotten that long after it's set. Later edits to the ingredient don't move its deadline. Nor does a list that buys none of it, even if her answers didn't allow the amount.
+- The Cupboard screen shows what's remembered, even with an empty basket, by aisle and with each deadline. She can remove an amount, or enter one from 0 to 1,000,000 for any ingredient, even one that no recipe uses. That gives it a new deadline, and answers no question. It's refused if the ingredient has been renamed or removed since she saw it.
+- A single question says what we expect her to have when her best guess is a remembered amount.
+- "Check them all at once" opens a sheet, with a row for each ingredient left to check, in the questions' order. A row gives the need, the most that it could save, any need of her recent lists, and a box for what she has to spare. Until she types in it, the box has her best guess, or is empty if that's zero.
+- "Confirm these" records each filled box as an exact answer. "Confirm these, and I have none of the rest" also records none for each empty row that she was shown. Enter in a box confirms nothing.
+- The sheet is all or nothing. A bad amount is marked on its row. If a row to be recorded is no longer being asked about, or its name or recent need has changed, she's asked to look again. Such a row starts afresh, and her other typing stays. She's also asked once if such a row appeared, or its best guess changed, while the sheet was open.
+- What she types in the sheet goes when it's closed or the page is reloaded, so that it can't come back for another basket.
 - A tick or an untick shows at once, and stays on her device until it has been sent, from whichever screen is open. Meanwhile one line on its list says that there are ticks still to be sent. Those for a deleted list are dropped.
 - Only the items that she pressed are sent. If two devices press the same item, the last to reach the server stands. A press whose reply was lost doesn't count again when it's resent, unless that's over a day later.
 - If she leaves a list with no signal, Back still shows it, as long as she hasn't reloaded the page.
