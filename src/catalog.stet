@@ -29,12 +29,24 @@ pub table Aisle | title: Str {
   other         | "Other"
 }
 
-pub data Ingredient { label: Label, aisle: Aisle = :produce, packs: Packs }
+pub type Days = Int where 1 <= it <= 365, "Enter a whole number of days from 1 to 365."
+
+// `keeps_for` is none if the editor has left it to the aisle.
+pub data Ingredient { label: Label, aisle: Aisle = :produce, packs: Packs, keeps_for: Days? = none }
 
 pub Ingredient is Json
 
 // Two names that people would take for the same have the same key.
 pub fn Ingredient.name_key(self) -> Text { unicode.name_key(@label.name) }
+
+// How long a shopper's amount of it is remembered.
+pub fn Ingredient.shelf_life(self) -> Duration { 24h * (@keeps_for else usual_days(@aisle)) }
+
+table usual_days(aisle: Aisle) -> Days {
+  :meat_and_fish                => 3
+  :produce or :dairy or :bakery => 10
+  else                          => 180
+}
 
 // ## Recipes
 

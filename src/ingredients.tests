@@ -1,7 +1,7 @@
 import test_tabs { css }
 import server/scenarios { anonymous }
 import ./account { joined, signed_in }
-import ./catalog { Pack }
+import ./catalog { Aisle, Pack }
 import ./kitchen { eggs, rice }
 import ./main { play }
 import ./people { invited }
@@ -91,6 +91,39 @@ test "a pack that's empty or free is refused, and what was typed stays" with tes
       == ["Enter a whole number from 1 to 25,000.", "Enter a price from 0.01 to 999.99."]
     expect tab.value("Name") == "salt" and tab.is_disabled("Remove pack 1")
   })
+}
+
+test "an editor says that an ingredient keeps for 1 to 365 whole days, or leaves it empty"
+    with test_tabs {
+  play(() => {
+    editor = signed_in("admin")
+    id = editor.send(Server.ingredients.add(eggs()))
+    tab = editor.open_tab("/ingredients/{id}")
+    expect tab.value("Keeps for") == ""
+    for days in ["0", "366"] {
+      tab.type("Keeps for", days)
+      tab.click("Save")
+      expect tab.texts(css(".field-error")) == ["Enter a whole number of days from 1 to 365."]
+    }
+
+    tab.type("Keeps for", "1.5")
+    tab.click("Save")
+    expect tab.texts(css(".field-error")) == ["Enter a whole number."]
+
+    tab.type("Keeps for", "21")
+    tab.click("Save")
+    expect editor.send(Server.ingredients.one(id)).ingredient.shelf_life() == 504h
+
+    tab.click("Eggs")
+    tab.type("Keeps for", "")
+    tab.click("Save")
+    expect editor.send(Server.ingredients.one(id)).ingredient == eggs()
+  })
+}
+
+test "left empty, that goes by its aisle" {
+  expect Aisle.all.map(aisle => Ingredient { ..eggs(), aisle }.shelf_life())
+    == [10, 3, 10, 10, 180, 180, 180, 180, 180].map(days => 24h * days)
 }
 
 test "an ingredient can't change its unit, or take another's name" {

@@ -132,6 +132,15 @@ view IngredientFields(edit draft: Draft<Ingredient>, is_new: Bool) {
       <div></div>
     }
   </div>
+  <div class="columns">
+    <Field
+      label="Keeps for"
+      hint="In days. Left empty, that's 3 for meat and fish, 10 for fruit and veg, dairy and bakery, and 180 for other aisles."
+      inputmode="numeric"
+      value={edit @draft.keeps_for}
+    />
+    <div></div>
+  </div>
   <PackFields packs={edit @draft.packs} unit={@unit}/>
 }
 
