@@ -5,6 +5,7 @@ import server/backend { Staff, User }
 import server/private_rows { Private }
 import ./choices { Choices }
 import ./roles { Role }
+import ./spares { Spares }
 import ./state { SavedList, State }
 
 pub fn is_editor(user: User) -> Bool { user.role >= Role.editor.rank() }
@@ -43,6 +44,27 @@ pub fn save_choices(edit db: State, user: User, take changed: Choices) {
 pub spec fn only_basket_differs(was: State, db: State, user: User) -> Bool {
   identical(db, State { ..was, baskets: db.baskets })
     and db.baskets.differs_only_at(was.baskets, user.id)
+}
+
+pub fn spares(db: State, user: User) -> Spares {
+  claim if db.spares.row(user.id) is some(stored) {
+    own(user, stored) is some(hers) and identical(result, hers)
+  } else {
+    result.entries.is_empty()
+  }
+
+  stored = db.spares.get(user.id) else return Spares()
+  own(user, stored) else panic("spares are saved under their owner's id")
+}
+
+pub fn save_spares(edit db: State, user: User, take changed: Spares) {
+  claim identical(spares(db, user), changed) and only_spares_differ(old db, db, user)
+
+  db.spares.put(user.id, Private(user.id, changed))
+}
+
+pub spec fn only_spares_differ(was: State, db: State, user: User) -> Bool {
+  identical(db, State { ..was, spares: db.spares }) and db.spares.differs_only_at(was.spares, user.id)
 }
 
 // The newest comes first. Open one list at a time, since all of them may not fit in memory.

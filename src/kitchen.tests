@@ -1,7 +1,7 @@
 // A small catalog for the tests, with prices that are easy to add up by hand.
 import calls { Edit, Seen }
 import server/scenarios { TestClient }
-import ../share/labels { Label }
+import ../share/labels { Label, Name }
 import ../share/measures { Measure }
 import ./account { signed_in }
 import ./catalog { Ingredient, Pack, Recipe, Use }
@@ -95,4 +95,16 @@ pub fn Kitchen.put_eggs_on_offer(self) {
 
 pub fn Kitchen.remove_recipe(self, id: Text) {
   @editor.send(Server.recipes.remove(Seen.of(@editor.send(Server.recipes.one(id)))))
+}
+
+pub fn change_ingredient(editor: TestClient, name: Str, change: fn(edit Ingredient)) {
+  listed = editor.send(Server.ingredients.list()).first_where(it => it.ingredient.label.name == name)
+    else panic("there's no such ingredient")
+  var changed = copy listed.ingredient
+  change(edit changed)
+  _ = editor.send(Server.ingredients.update(listed.id, Edit.of(listed.ingredient, changed)))
+}
+
+pub fn rename(editor: TestClient, name: Str, new_name: Str) {
+  change_ingredient(editor, name, it => { it.label.name = Name(new_name) })
 }

@@ -1,4 +1,4 @@
-// The recipes, as everyone who is signed in may read them.
+// The recipes and ingredients, as everyone who is signed in may read them.
 import extra/text_order
 import server/backend { User }
 import ../share/labels { Label }
@@ -37,4 +37,12 @@ export query recipe(_: User, db: State, id: Text) -> LabeledRecipe {
   found = recipes.find(db, id)
   labels = Map.of(found.uses, use => (use.ingredient_id, db.ingredient_for(use).label))
   LabeledRecipe { recipe: found, labels }
+}
+
+pub data LabeledIngredient { key id: Text, label: Label }
+
+export query ingredients(_: User, db: State) -> List<LabeledIngredient> {
+  var all = db.ingredients.all().map(row => LabeledIngredient { id: row.key(), label: row.value().label })
+  text_order.sort_by(edit all, it => it.label.name)
+  all
 }

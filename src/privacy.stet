@@ -10,11 +10,13 @@ import ./account
 import ./answers { Asked, Reply }
 import ./basket
 import ./catalog { Ingredient, Recipe, Servings }
+import ./cupboard { Amount }
 import ./ingredients { ListedIngredient }
 import ./menu
 import ./plan
 import ./recent_lists { need_if_recent, total_need }
 import ./recipes { ListedRecipe }
+import ./remembered { Named }
 import ./sample
 import ./saved_lists
 import ./shopping_list { ShoppingList }
@@ -37,10 +39,11 @@ fn outcome<T, E>(edit db: State, call: fn(edit State) -> T fails E) -> Outcome<T
   :replied(call(edit db) catch failure { return :refused(failure) })
 }
 
-// The two stores differ only in other people's baskets, lists and ticks.
+// The two stores differ only in other people's baskets, spares, lists and ticks.
 spec fn look_alike(a: State, b: State, user_id: Str) -> Bool {
   has_same_shared_rows(a, b)
     and identical(a.baskets.row(user_id), b.baskets.row(user_id))
+    and identical(a.spares.row(user_id), b.spares.row(user_id))
     and a.saved_lists.count_in(:under(user_id)) == b.saved_lists.count_in(:under(user_id))
     and every id: Text {
       identical(a.saved_lists.row((user_id, id)), b.saved_lists.row((user_id, id)))
@@ -54,6 +57,7 @@ spec fn has_same_shared_rows(a: State, b: State) -> Bool {
   identical(a, State {
     ..b,
     baskets: a.baskets,
+    spares: a.spares,
     saved_lists: a.saved_lists,
     ticks: a.ticks,
     press_counts: a.press_counts,
@@ -115,6 +119,21 @@ pub fn forget(edit worlds: Worlds, user: User, id: Text) -> Proof fails nothing 
   claim result
 
   replies = worlds.play(db => answers.forget(user, edit db, id))
+  proof_only(keeps_secrets(old worlds, worlds, user.id, replies))
+}
+
+pub fn all_remembered(edit worlds: Worlds, user: User, now: Now) -> Proof fails nothing {
+  claim result
+
+  replies = worlds.play(db => remembered.all(user, db, now))
+  proof_only(keeps_secrets(old worlds, worlds, user.id, replies))
+}
+
+pub fn enter(edit worlds: Worlds, user: User, now: Now, seen: Seen<Named>, amount: Amount) -> Proof
+    fails nothing {
+  claim result
+
+  replies = worlds.play(db => remembered.enter(user, edit db, now, seen, amount))
   proof_only(keeps_secrets(old worlds, worlds, user.id, replies))
 }
 
@@ -246,6 +265,13 @@ pub fn menu_recipe(edit worlds: Worlds, user: User, id: Text) -> Proof fails not
   claim result
 
   replies = worlds.play(db => menu.recipe(user, db, id))
+  proof_only(ignores_baskets(old worlds, worlds, replies))
+}
+
+pub fn menu_ingredients(edit worlds: Worlds, user: User) -> Proof fails nothing {
+  claim result
+
+  replies = worlds.play(db => menu.ingredients(user, db))
   proof_only(ignores_baskets(old worlds, worlds, replies))
 }
 

@@ -1,12 +1,10 @@
 // Stock that a recent list counts on mustn't be counted again for her next basket.
-import calls { Edit }
 import test_tabs { BrowserTab, css }
-import server/scenarios { TestClient, becomes_true, checkpoint, move_clock, wait }
-import ../share/labels { Name, Unit }
+import server/scenarios { becomes_true, checkpoint, move_clock, wait }
+import ../share/labels { Unit }
 import ./account { joined, signed_in }
 import ./basket { shown_total, with_two_dinners }
-import ./ingredients
-import ./kitchen { stocked }
+import ./kitchen { rename, stocked }
 import ./main { play }
 import ./sample { choose_dinners, save_dinners }
 import ./saved_lists { saving }
@@ -23,13 +21,6 @@ fn asked(tab: BrowserTab) -> List<Text> { tab.texts(css(".question :is(h2, .set-
 fn told_of(amount: Str) -> Text {
   "Your recent lists need {amount}. "
     + "Leave out what you still need for dinners that you haven't cooked yet."
-}
-
-fn rename(editor: TestClient, ingredient_id: Text, name: Str) {
-  was = editor.send(Server.ingredients.one(ingredient_id)).ingredient
-  var renamed = copy was
-  renamed.label.name = Name(name)
-  _ = editor.send(Server.ingredients.update(ingredient_id, Edit.of(was, renamed)))
 }
 
 test "she's asked for the eggs that she has to spare, beyond a saved frittata's" with test_tabs {
@@ -75,7 +66,7 @@ test "a list is recent for 336 hours, whatever its eggs are called by then" with
     editor.send(Server.sample.load())
     saved = ann.send(Server.saved_lists.one(save_dinners(ann, [frittata])))
     choose_dinners(ann, [fried_rice])
-    rename(editor, ann.send(Server.basket.current()).to_ask[0].ingredient_id, "large eggs")
+    rename(editor, "eggs", "large eggs")
 
     move_clock(335h)
     tab = ann.open_tab("/cupboard")
@@ -172,8 +163,8 @@ test "every question says what her recent lists need of it, and only if they nee
           bo = signed_in("bo")
         }
         :rename_eggs => {
+          rename(kitchen.editor, eggs_name, "large {eggs_name}")
           eggs_name = "large {eggs_name}"
-          rename(kitchen.editor, kitchen.eggs, eggs_name)
         }
       }
     }

@@ -9,6 +9,7 @@ import ./ingredients
 import ./menu
 import ./people
 import ./recipes
+import ./remembered
 import ./reset
 import ./sample
 import ./saved_lists
@@ -30,6 +31,7 @@ pub fn add(edit router: backend.Router) {
   menu.add_routes(edit router)
   people.add_routes(edit router)
   recipes.add_routes(edit router)
+  remembered.add_routes(edit router)
   reset.add_routes(edit router)
   sample.add_routes(edit router)
   saved_lists.add_routes(edit router)

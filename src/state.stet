@@ -9,6 +9,7 @@ import ./choices { Choices }
 import ./needs { Meal }
 import ./plan { Line }
 import ./roles { Role }
+import ./spares { Spares }
 
 // A form shows the message that follows each `where`.
 pub type UserName = Text
@@ -63,6 +64,8 @@ pub type State {
 
   // How many ticks and unticks each list has had, by which a page tells if it's showing one yet.
   pub press_counts: store.Table<(Text, Text), Private<Int>> = store.Table(),
+
+  pub spares: store.Table<Text, Private<Spares>> = store.Table(),  // by user id
 }
 
 pub State is store.Tables
@@ -103,7 +106,7 @@ pub State is saved_state.Stored {
   // This runs after every change, whichever mutation made it. If a rule is broken, nothing is
   // saved. Each `proved require` has `stet prove` show that no mutation can break that rule.
   fn rules(before: State, after: State, edit tx: saved_state.Tx) {
-    State { names, ingredients, recipes, baskets, saved_lists, ticks, press_counts } = after
+    State { names, ingredients, recipes, baskets, saved_lists, ticks, press_counts, spares } = after
 
     only_own_name = names.all_changes(before.names, (member_id, _, _) => member_id == tx.user_id)
     tx.guard_rule(
@@ -132,6 +135,13 @@ pub State is saved_state.Stored {
 
     kept_own_basket = tx.keeps_rule("only its shopper changes a basket", only_own_basket)
     proved require kept_own_basket
+
+    only_own_spares = spares.all_changes(before.spares, (user_id, _, hers) => {
+      user_id == tx.user_id and (hers?.owner else user_id) == user_id
+    })
+
+    kept_own_spares = tx.keeps_rule("only its shopper changes what's remembered", only_own_spares)
+    proved require kept_own_spares
 
     only_own_lists = saved_lists.all_changes(before.saved_lists, (key, _, list) => {
       key.0 == tx.user_id and (list?.owner else key.0) == key.0

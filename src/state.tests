@@ -13,6 +13,7 @@ fn sample_state() -> State {
   sample.ingredients.insert("rice", rice())
   sample.recipes.insert("omelette", omelette())
   sample.baskets.insert("ann", Private("ann", Choices()))
+  sample.spares.insert("ann", Private("ann", Spares()))
   sample.saved_lists.insert(("ann", "1"), list_of("ann"))
   sample
 }
@@ -67,6 +68,18 @@ test "only its shopper changes a basket" {
     "bo",
     :admin,
     db => db.baskets.put(each("bo", "cy"), Private("cy", Choices())),
+  )
+}
+
+test "only its shopper changes what's remembered" {
+  expect is_allowed("ann", :shopper, db => db.spares.remove("ann"))
+  expect is_allowed("bo", :shopper, db => db.spares.put("bo", Private("bo", Spares())))
+  expect not is_allowed("bo", :admin, db => db.spares.remove("ann"))
+  expect not is_allowed("bo", :admin, db => db.spares.put("ann", Private("bo", Spares())))
+  expect not is_allowed(
+    "bo",
+    :admin,
+    db => db.spares.put(each("bo", "cy"), Private("cy", Spares())),
   )
 }
 
