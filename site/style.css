@@ -64,11 +64,17 @@ h1 { font-size: 2rem }
 .exactly > div { width: 7rem }
 .remaining { color: var(--muted-foreground) }
 .list-heading { margin: .75rem 0 0; font-family: var(--font-heading); font-size: 1.3rem }
+.remembered { max-width: calc(100% - 20.75rem) }
+.remembered .line { padding-inline-end: .5rem }
+.entry { display: grid; grid-template-columns: minmax(0, 1fr) 9rem auto; gap: .6rem; align-items: start }
+.entry > div { display: grid; gap: .3rem }
+.entry > button { margin-top: calc(1lh + .3rem) }
+.entry > .form-error { grid-column: 1 / -1 }
 main [tabindex="-1"] { outline: none }
 
 /* A shopping list */
 .tinted { padding: .75rem 1rem; border-radius: var(--radius); background: var(--tint) }
-.aisle h2 { margin: 0 0 .4rem; color: var(--primary-text); font-size: .8rem; letter-spacing: .06em; text-transform: uppercase }
+.aisle :is(h2, h3) { margin: 0 0 .4rem; color: var(--primary-text); font-size: .8rem; letter-spacing: .06em; text-transform: uppercase }
 .aisle ul { margin: 0; padding: 0; border: 1px solid var(--border); border-radius: var(--radius); background: var(--card); list-style: none }
 .aisle li { margin: 0; break-inside: avoid }
 .aisle li + li { border-top: 1px solid var(--border) }
@@ -156,6 +162,7 @@ fieldset[name=code] { display: contents }
 /* With no room at the side, a docked summary becomes a bar that stays at the foot of the window. */
 @media screen and (width < 56rem) {
   .with-panel { display: flex; flex-direction: column; align-items: stretch; gap: 1rem }
+  .remembered { max-width: none }
   .panel { position: static }
   .panel.docked { position: sticky; top: auto; bottom: .75rem; display: flex; align-items: center; justify-content: space-between; padding: .6rem .9rem; box-shadow: 0 4px 20px #0003 }
   .docked > :is(h2, .chosen), .panel.docked:not(:has(.total)) { display: none }
@@ -174,6 +181,8 @@ fieldset[name=code] { display: contents }
   .menu { grid-template-columns: repeat(auto-fill, minmax(min(19rem, 100%), 1fr)) }
   .plates { display: none }
   .exactly label { flex-basis: 100% }
+  .entry { grid-template-columns: minmax(0, 1fr) auto }
+  .entry > :first-child { grid-column: 1 / -1 }
   .line { gap: .6rem; padding-inline: .75rem }
   .recipe-facts { grid-template-columns: 1fr 1fr }
 }

@@ -1,10 +1,12 @@
-import server/scenarios { TestClient, checkpoint, kill, move_clock, start }
-import ./account { joined }
-import ./basket { with_two_dinners }
+import test_tabs { BrowserTab, css }
+import server/scenarios { TestClient, checkpoint, kill, move_clock, start, wait }
+import ./account { joined, signed_in }
+import ./basket { shown_total, with_two_dinners }
 import ./ingredients
 import ./kitchen { rename, stocked }
 import ./main { play }
 import ./menu
+import ./sample
 
 with scenarios
 
@@ -89,4 +91,83 @@ test "an amount goes with its ingredient, and doesn't come back with a new one o
     ann.send(entering(ann, "cheese", 70))
     expect amounts(ann) == ["70 g of cheese"]
   })
+}
+
+// ## Through the page
+
+// Each aisle's heading, and then its amounts.
+fn shown(tab: BrowserTab) -> List<Text> { tab.texts(css(".remembered :is(h3, .name)")) }
+
+fn type_in(tab: BrowserTab, name: Str, amount: Str) {
+  tab.type("Add or correct an ingredient", name)
+  tab.press_in("Add or correct an ingredient", "enter")
+  tab.type("Amount to spare", amount)
+  tab.click("Remember")
+}
+
+test "with an empty basket, she enters, corrects and removes amounts" with test_tabs {
+  set_time_limit(2m)
+  play(() => {
+    _ = stocked()
+    tab = joined("ann").open_tab("/cupboard")
+    expect tab.is_visible("Your basket is empty.")
+      and tab.has_text(css(".remembered"), "Nothing yet.")
+    expect tab.has_text(css(".remembered"), "These only count once you've confirmed them")
+    type_in(tab, "ri", "700")
+    type_in(tab, "eggs", "1")
+    type_in(tab, "cheese", "90")
+    expect shown(tab)
+      == ["Dairy and eggs", "90 g of cheese", "1 egg", "Pasta, rice and pulses", "700 g of rice"]
+
+    wait(24h)
+    type_in(tab, "eggs", "3")
+    tab.double_click("Remove cheese")
+    wait(5s)
+    expect shown(tab) == ["Dairy and eggs", "3 eggs", "Pasta, rice and pulses", "700 g of rice"]
+    expect tab.texts(css(".remembered .why"))
+      == ["Until 12 Mar 2027, 09:00", "Until 28 Aug 2027, 09:00"]
+    type_in(tab, "rice", "0")
+    expect shown(tab) == ["Dairy and eggs", "3 eggs"]
+  })
+}
+
+test "a bad entry is marked, and a good one answers no question" with test_tabs {
+  set_time_limit(2m)
+  play(() => {
+    tab = with_two_dinners(stocked()).open_tab("/cupboard")
+    type_in(tab, "eggs", each("-1", "1000001", "1.5"))
+    expect tab.has_text(css(".field-error"), "Enter a whole number") and shown(tab).is_empty()
+    type_in(tab, "caviar", "5")
+    expect tab.texts(css(".field-error")) == ["Pick an ingredient from the list."]
+    type_in(tab, "eggs", "20")
+    expect shown(tab) == ["Dairy and eggs", "20 eggs"] and shown_total(tab) == "£9.10"
+    expect tab.is_visible("Do you have at least 13 eggs?")
+  })
+}
+
+test "an editor who removes an ingredient can't tell that she had entered some" with test_tabs {
+  var seen = List<List<Text>>()
+  for has_entered in [true, false] {
+    play(() => {
+      (editor, ann) = (signed_in("admin"), joined("ann"))
+      editor.send(Server.sample.load())
+      if has_entered { ann.send(entering(ann, "salmon fillets", 6)) }
+      tab = editor.open_tab("/recipes")
+      var screens = List<Text>()
+      for step in [
+        "Lemon salmon traybake", "Remove recipe", "Remove",
+        "Ingredients", "Salmon fillets", "Remove ingredient", "Remove",
+      ] {
+        if step == "Salmon fillets" { tab.type(css("input[type=search]"), "salmon") }
+        tab.click(step)
+        screens.extend(tab.texts(css("body")))
+      }
+
+      expect tab.is_visible("Ingredient removed")
+        and shown(ann.open_tab("/cupboard", browser: "phone")).is_empty()
+      seen.push(screens)
+    })
+  }
+
+  expect seen[0] == seen[1]
 }

@@ -2,15 +2,20 @@
 import icons { Icon }
 import ../../src/answers
 import ../../src/cupboard { Stock }
+import ../../src/menu
 import ../../src/plan { Line }
+import ../../src/remembered
 import ./basket_panel { BasketPanel, NoDinners, RemovedDinners }
 import ./layout { Shell }
 import ./list_parts { by_name }
 import ./money { pence }
 import ./question_card { QuestionCard }
+import ./remembered_cupboard { RememberedCupboard }
 
 view CupboardScreen() at "/cupboard" in Shell {
   live asking = await Server.answers.asking()
+  live amounts = await Server.remembered.all()
+  live known = await Server.menu.ingredients()
   live basket = @asking.basket
   live answered = @basket.list.lines.filter(line => line.stock != Stock {})
 
@@ -42,6 +47,7 @@ view CupboardScreen() at "/cupboard" in Shell {
       </BasketPanel>
     </div>
   }
+  <RememberedCupboard amounts={@amounts} known={@known}/>
 }
 
 // Such as "3 ingredients left to check, which could save up to £4.20."

@@ -8,7 +8,7 @@ import ../../share/labels { Label }
 import ../../src/catalog { Uses }
 import ../../src/ingredients { ListedIngredient }
 
-const max_suggestions = 50
+pub const max_suggestions = 50
 
 // A name that has only been typed isn't in the recipe, so no shopper would buy it. A form that has
 // UseFields calls this before it saves.
