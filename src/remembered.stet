@@ -1,11 +1,12 @@
-// The amounts that are remembered for a shopper, as she sees and corrects them.
+// The amounts that are remembered for a shopper, which she corrects and her saved lists set.
 import calls { Seen }
 import server/backend { Now, User }
 import ../share/labels { Label }
 import ./access
 import ./catalog { Aisle }
 import ./cupboard { Amount }
-import ./spares { Spare, Spares }
+import ./plan { Line }
+import ./spares { Entry, Spare, Spares }
 import ./state { State }
 
 pub data Remembered { key ingredient_id: Text, label: Label, aisle: Aisle, spare: Spare }
@@ -35,11 +36,23 @@ export mutation enter(user: User, edit db: State, now: Now, seen: Seen<Named>, a
   seen.check_unchanged(Named { ingredient_id: id, name }, message: out_of_date)
 
   var hers = tidied(db, user, now)
-  hers.enter(id, name, Spare { amount, deadline: now + ingredient.shelf_life() })
+  hers.set(id, Entry { name, spare: Spare { amount, deadline: now + ingredient.shelf_life() } })
   access.save_spares(edit db, user, hers)
 }
 
 const out_of_date = "That ingredient has changed since you saw it. Please look again."
+
+// Remembers what will be left by a list that's being saved.
+pub fn add_list(edit db: State, user: User, lines: [Line], now: Moment) {
+  before = access.spares(db, user)
+  var hers = tidied(db, user, now)
+  for line in lines {
+    ingredient = db.ingredients.get(line.ingredient_id) else panic("it has just been planned")
+    hers.set(line.ingredient_id, before.entry_after(line, ingredient.shelf_life(), now))
+  }
+
+  access.save_spares(edit db, user, hers)
+}
 
 fn tidied(db: State, user: User, now: Moment) -> Spares {
   var hers = access.spares(db, user)

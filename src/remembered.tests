@@ -1,14 +1,28 @@
 import test_tabs { BrowserTab, css }
 import server/scenarios { TestClient, checkpoint, kill, move_clock, start, wait }
 import ./account { joined, signed_in }
+import ./answers { Reply }
 import ./basket { shown_total, with_two_dinners }
 import ./ingredients
-import ./kitchen { rename, stocked }
+import ./kitchen { change_ingredient, rename, stocked }
 import ./main { play }
 import ./menu
-import ./sample
+import ./sample { choose_dinners, save_dinners }
+import ./saved_lists { saving }
+import ./shopping_list { reply }
 
 with scenarios
+
+pub const frittata = "Spinach and feta frittata"
+pub const carbonara = "Spaghetti carbonara"
+pub const fried_rice = "Egg fried rice"
+
+// An editor who has loaded the sample, and Ann.
+pub fn with_sample() -> (TestClient, TestClient) {
+  editor = signed_in("admin")
+  editor.send(Server.sample.load())
+  (editor, joined("ann"))
+}
 
 // The call that enters an amount of the ingredient that has this name.
 pub fn entering(shopper: TestClient, name: Str, amount: Amount) -> calls.ExportCall<()> {
@@ -29,7 +43,7 @@ pub fn deadline(shopper: TestClient, name: Str) -> Moment {
     else panic("none is remembered")
 }
 
-pub fn server_time() -> Moment { Moment.epoch() + Duration.from_ms(checkpoint().at) }
+fn server_time() -> Moment { Moment.epoch() + Duration.from_ms(checkpoint().at) }
 
 test "an amount that she enters is hers alone, outlasts a restart, and changes no list" {
   play(() => {
@@ -93,6 +107,99 @@ test "an amount goes with its ingredient, and doesn't come back with a new one o
   })
 }
 
+// ## Saving a list
+
+const left_by_frittata: List<Text> = [
+  "4 eggs",
+  "100 g of feta",
+  "235 ml of olive oil",
+  "600 g of potatoes",
+]
+
+test "a saved list's leftovers are remembered for her alone, and aren't counted on" {
+  play(() => {
+    (_, ann) = with_sample()
+    _ = save_dinners(ann, [frittata])
+    expect amounts(ann) == left_by_frittata
+    kill()
+    start([])
+    expect amounts(ann) == left_by_frittata and amounts(joined("bo")).is_empty()
+
+    choose_dinners(ann, [carbonara])
+    basket = ann.send(Server.basket.current())
+    expect basket.list.total == 7.00 and basket.to_ask.size == 5
+    expect basket.list.lines.any(line => line.label.name == "eggs" and line.cost == 1.65)
+  })
+}
+
+test "a save starts from the remembered amount, unless her answers rule it out" {
+  play(() => {
+    (_, ann) = with_sample()
+    ann.send(entering(ann, "basmati rice", 700))
+    first_deadline = deadline(ann, "basmati rice")
+    move_clock(24h)
+    choose_dinners(ann, [fried_rice])
+    expect ann.send(Server.basket.current()).list.total == 5.30
+    reply(ann, :exactly(0))  // eggs
+
+    answer = each(some(Reply.yes), none, some(Reply.no))
+    if answer is some(given) { reply(ann, given) }
+    saved = ann.send(Server.saved_lists.one(ann.send(saving(ann))))
+    rice =
+      saved.list.lines.first_where(it => it.label.name == "basmati rice") else panic("it's needed")
+    (leftover, amount, until) = match answer {
+      some(:yes) => (0, 400, first_deadline)
+      none => (200, 900, saved.saved_at + 180 * 24h)
+      else => (200, 200, saved.saved_at + 180 * 24h)
+    }
+
+    expect rice.leftover == leftover and amounts(ann).has("{amount} g of basmati rice")
+    expect deadline(ann, "basmati rice") == until
+  })
+}
+
+test "no more than 1,000,000 is remembered" {
+  play(() => {
+    ann = with_two_dinners(stocked())
+    ann.send(entering(ann, "rice", 999_999))
+    _ = ann.send(saving(ann))
+    expect amounts(ann) == ["80 g of cheese", "5 eggs", "1000 kg of rice"]
+  })
+}
+
+test "each amount keeps as long as its ingredient did when the list was saved" {
+  play(() => {
+    (editor, ann) = with_sample()
+    change_ingredient(editor, "eggs", it => { it.keeps_for = 21 })
+    id = save_dinners(ann, [frittata])
+    saved = ann.send(Server.saved_lists.one(id))
+    change_ingredient(editor, "eggs", it => { it.keeps_for = 2 })
+
+    move_clock(239h)
+    expect amounts(ann) == left_by_frittata
+    move_clock(saved.saved_at + 240h - server_time())
+    expect amounts(ann) == ["4 eggs", "235 ml of olive oil"]
+    move_clock(263h)
+    expect amounts(ann) == ["4 eggs", "235 ml of olive oil"]
+    move_clock(saved.saved_at + 504h - server_time())
+    expect amounts(ann) == ["235 ml of olive oil"]
+    expect ann.send(Server.saved_lists.one(id)) == saved
+  })
+}
+
+test "eggs that are remembered aren't added to a list's duck eggs" {
+  play(() => {
+    (editor, ann) = with_sample()
+    _ = save_dinners(ann, [frittata])
+    rename(editor, "eggs", "duck eggs")
+    expect amounts(ann) == left_by_frittata[1..]
+    _ = save_dinners(ann, [carbonara])
+    expect amounts(ann)[0] == "2 duck eggs"
+    rename(editor, "duck eggs", "eggs")
+    expect not amounts(ann).any(it => it.contains("egg"))
+  })
+}
+
 // ## Through the page
 
 // Each aisle's heading, and then its amounts.
@@ -149,8 +256,7 @@ test "an editor who removes an ingredient can't tell that she had entered some" 
   var seen = List<List<Text>>()
   for has_entered in [true, false] {
     play(() => {
-      (editor, ann) = (signed_in("admin"), joined("ann"))
-      editor.send(Server.sample.load())
+      (editor, ann) = with_sample()
       if has_entered { ann.send(entering(ann, "salmon fillets", 6)) }
       tab = editor.open_tab("/recipes")
       var screens = List<Text>()

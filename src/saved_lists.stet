@@ -9,6 +9,7 @@ import ./catalog { Pounds }
 import ./choices { Dinner }
 import ./needs { Meal }
 import ./plan
+import ./remembered
 import ./shopping_list { ListedDinner, ShoppingList }
 import ./state { SavedList, State }
 
@@ -50,7 +51,12 @@ export mutation save(user: User, edit db: State, edit tx: Tx, seen: Seen<Shoppin
     was.saved_lists.row((user.id, result)) is none
       and db.saved_lists.differs_only_at(was.saved_lists, (user.id, result))
       and db.baskets.row(user.id) is none
-      and access.only_basket_differs(State { ..was, saved_lists: db.saved_lists }, db, user)
+      and access.only_basket_differs(
+        State { ..was, saved_lists: db.saved_lists, spares: db.spares },
+        db,
+        user,
+      )
+      and db.spares.differs_only_at(was.spares, user.id)
   } else {
     identical(db, was)
   }
@@ -73,6 +79,7 @@ export mutation save(user: User, edit db: State, edit tx: Tx, seen: Seen<Shoppin
   seen.check_unchanged(ShoppingList(meals, lines), message: has_changed)
 
   id = tx.new_id()
+  remembered.add_list(edit db, user, lines, tx.now)
   db.saved_lists.insert((user.id, id), Private(user.id, SavedList {
     saved_at: tx.now,
     meals,

@@ -2,6 +2,9 @@
 // plan.stet never reads it.
 import server/store
 import ./cupboard { Amount }
+import ./plan { Line }
+
+const max_amount: Amount = 1_000_000
 
 // She's expected to have `amount` to spare until `deadline`.
 pub data Spare { amount: Amount, deadline: Moment }
@@ -39,8 +42,32 @@ pub fn Spares.recall(self, ingredient_id: Str, name: Str, now: Moment) -> Spare?
   if entry.name == name and entry.spare.counts(now) { entry.spare } else { none }
 }
 
-pub fn Spares.enter(edit self, ingredient_id: Str, name: Str, spare: Spare) {
-  @entries[ingredient_id] = Entry { name, spare }
+// The remembered amount of a line's ingredient, if there is one and her answers allow it.
+pub fn Spares.expected(self, line: Line, now: Moment) -> Amount? {
+  amount = (try @recall(line.ingredient_id, line.label.name, now)).amount
+  if line.stock.allows(amount) { amount } else { none }
+}
+
+pub fn Spares.best_guess(self, line: Line, now: Moment) -> Amount {
+  @expected(line, now) else line.stock.at_least
+}
+
+// What a line's ingredient is set to if its list is saved `now`.
+pub fn Spares.entry_after(self, line: Line, shelf_life: Duration, now: Moment) -> Entry {
+  bought = line.purchases.sum(it => it.count * it.pack.size)
+  fresh = now + shelf_life
+  standing = @recall(line.ingredient_id, line.label.name, now)?.deadline else fresh
+  Entry {
+    name: line.label.name,
+    spare: Spare {
+      amount: Amount(min(max_amount, @best_guess(line, now) + bought - line.need)),
+      deadline: if bought > 0 { fresh } else { standing },
+    },
+  }
+}
+
+pub fn Spares.set(edit self, ingredient_id: Str, take entry: Entry) {
+  @entries[ingredient_id] = entry
 }
 
 // Drops what can never count again, so that the row doesn't grow for good.
