@@ -196,10 +196,10 @@ pub fn cook_again(edit worlds: Worlds, user: User, id: Text) -> Proof fails noth
   proof_only(keeps_secrets(old worlds, worlds, user.id, replies))
 }
 
-pub fn delete(edit worlds: Worlds, user: User, id: Text) -> Proof fails nothing {
+pub fn delete(edit worlds: Worlds, user: User, id: Text, was_unused: Bool) -> Proof fails nothing {
   claim result
 
-  replies = worlds.play(db => saved_lists.delete(user, edit db, id))
+  replies = worlds.play(db => saved_lists.delete(user, edit db, id, was_unused))
   proof_only(keeps_secrets(old worlds, worlds, user.id, replies))
 }
 

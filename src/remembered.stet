@@ -43,14 +43,20 @@ export mutation enter(user: User, edit db: State, now: Now, seen: Seen<Named>, a
 const out_of_date = "That ingredient has changed since you saw it. Please look again."
 
 // Remembers what will be left by a list that's being saved.
-pub fn add_list(edit db: State, user: User, lines: [Line], now: Moment) {
+pub fn add_list(edit db: State, user: User, list_id: Str, lines: [Line], now: Moment) {
   before = access.spares(db, user)
   var hers = tidied(db, user, now)
   for line in lines {
     ingredient = db.ingredients.get(line.ingredient_id) else panic("it has just been planned")
-    hers.set(line.ingredient_id, before.entry_after(line, ingredient.shelf_life(), now))
+    hers.set(line.ingredient_id, before.entry_after(list_id, line, ingredient.shelf_life(), now))
   }
 
+  access.save_spares(edit db, user, hers)
+}
+
+pub fn undo_list(edit db: State, user: User, list_id: Str) {
+  var hers = access.spares(db, user)
+  hers.undo(list_id)
   access.save_spares(edit db, user, hers)
 }
 

@@ -200,6 +200,77 @@ test "eggs that are remembered aren't added to a list's duck eggs" {
   })
 }
 
+// ## Deleting a list
+
+// Gives an exact answer about one ingredient, and has none of those that she's asked about first.
+fn count_up_to(shopper: TestClient, name: Str, amount: Amount) {
+  while shopper.send(Server.basket.current()).to_ask[0].label.name != name {
+    reply(shopper, :exactly(0))
+  }
+
+  reply(shopper, :exactly(amount))
+}
+
+test "a list that she didn't use is taken back, apart from what has been set since" with test_tabs {
+  play(() => {
+    (_, ann) = with_sample()
+    _ = save_dinners(ann, [frittata])
+    before = ann.send(Server.remembered.all())
+    move_clock(24h)
+    choose_dinners(ann, [carbonara])
+    count_up_to(ann, "eggs", 4)
+    count_up_to(ann, "spaghetti", 450)
+    id = ann.send(saving(ann))
+    saved_at = ann.send(Server.saved_lists.one(id)).saved_at
+    move_clock(24h)
+    ann.send(entering(ann, "garlic cloves", 5))
+
+    // A tick doesn't outlast a Cancel.
+    tab = ann.open_tab("/saved/{id}")
+    for step in ["Delete list", "I didn't use this list", "Cancel", "Delete list"] {
+      tab.click(step)
+    }
+
+    was_unused = each(true, false)
+    if was_unused { tab.click("I didn't use this list") }
+    tab.click("Delete")
+    expect tab.address() == "/saved" and tab.count(css(".saved-lists li")) == 1
+
+    kept: List<Text> = [
+      "100 g of feta",
+      "5 garlic cloves",
+      "235 ml of olive oil",
+      "600 g of potatoes",
+    ]
+    if was_unused {
+      expect amounts(ann) == ["4 eggs"] + kept + ["450 g of spaghetti"]
+      expect before.all(it => ann.send(Server.remembered.all()).has(it))
+    } else {
+      expect amounts(ann) == kept + ["50 g of spaghetti"]
+    }
+
+    expect deadline(ann, "spaghetti") == saved_at + 180 * 24h
+  })
+}
+
+test "what a later list used up, or she removed, doesn't come back with an earlier list" {
+  play(() => {
+    (_, ann) = with_sample()
+    ann.send(entering(ann, "eggs", 12))
+    ann.send(entering(ann, "feta", 100))
+    choose_dinners(ann, [frittata])
+    count_up_to(ann, "eggs", 12)
+    count_up_to(ann, "feta", 100)
+    first = ann.send(saving(ann))
+    choose_dinners(ann, [carbonara])
+    count_up_to(ann, "eggs", 4)
+    _ = ann.send(saving(ann))
+    ann.send(entering(ann, "feta", 0))
+    ann.send(Server.saved_lists.delete(first, was_unused: true))
+    expect amounts(ann) == ["8 garlic cloves", "100 g of spaghetti"]
+  })
+}
+
 // ## Through the page
 
 // Each aisle's heading, and then its amounts.

@@ -79,7 +79,7 @@ export mutation save(user: User, edit db: State, edit tx: Tx, seen: Seen<Shoppin
   seen.check_unchanged(ShoppingList(meals, lines), message: has_changed)
 
   id = tx.new_id()
-  remembered.add_list(edit db, user, lines, tx.now)
+  remembered.add_list(edit db, user, id, lines, tx.now)
   db.saved_lists.insert((user.id, id), Private(user.id, SavedList {
     saved_at: tx.now,
     meals,
@@ -219,8 +219,9 @@ export mutation cook_again(user: User, edit db: State, id: Text) {
   basket.add_dinners(edit db, user, dinners)
 }
 
-// An id is enough here, since what she saw can't have changed.
-export mutation delete(user: User, edit db: State, id: Text) {
+// An id is enough here, since what she saw can't have changed. If she didn't use the list, what it
+// did to her remembered amounts is taken back.
+export mutation delete(user: User, edit db: State, id: Text, was_unused: Bool = false) {
   claim succeeds == ((old db).saved_lists.row((user.id, id)) is not none)
   claim db.saved_lists.row((user.id, id)) is none
   claim if succeeds {
@@ -229,7 +230,9 @@ export mutation delete(user: User, edit db: State, id: Text) {
       saved_lists: db.saved_lists,
       ticks: db.ticks,
       press_counts: db.press_counts,
+      spares: if was_unused { db.spares } else { old db.spares },
     })
+      and db.spares.differs_only_at(old db.spares, user.id)
       and db.saved_lists.differs_only_at(old db.saved_lists, (user.id, id))
       and db.ticks.differs_only_at(old db.ticks, (user.id, id))
       and db.press_counts.differs_only_at(old db.press_counts, (user.id, id))
@@ -239,4 +242,5 @@ export mutation delete(user: User, edit db: State, id: Text) {
   db.saved_lists.remove((user.id, id))
   db.ticks.remove((user.id, id))
   db.press_counts.remove((user.id, id))
+  if was_unused { remembered.undo_list(edit db, user, id) }
 }

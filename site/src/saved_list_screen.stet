@@ -49,6 +49,7 @@ pub view RememberedList(opened: Opened) {
 
 view SavedList(id: Text, saved: Final, edit part: Part) {
   live date = locale.moment_date(saved.saved_at, :full)
+  var is_deleting = false
 
   <title>"List of {@date}"</title>
   <header>
@@ -58,11 +59,12 @@ view SavedList(id: Text, saved: Final, edit part: Part) {
     </hgroup>
     <div class="row screen-only">
       <button class="ghost" on.click={Window.print()}><Icon name={icons.printer}/>"Print"</button>
-      <button class="ghost" on.click={await delete(id)}>
+      <button class="ghost" on.click={@is_deleting = true}>
         <Icon name={icons.trash_2}/>"Delete list"
       </button>
     </div>
   </header>
+  if @is_deleting { <DeleteDialog id={id} on.close={@is_deleting = false}/> }
   <div class="with-panel">
     <div class="stack">
       <tabs.Tabs
@@ -96,11 +98,25 @@ view SavedList(id: Text, saved: Final, edit part: Part) {
   </div>
 }
 
-fn delete(id: Text) {
-  if await dialog.confirm("Delete this list?", accept: "Delete", is_destructive: true) {
-    await Server.saved_lists.delete(id)
+view DeleteDialog(id: Text, on.close) {
+  fn delete(was_unused: Bool) {
+    await Server.saved_lists.delete(id, was_unused)
     router.replace("/saved")
   }
+
+  <dialog.AlertDialog class="confirm" aria-label="Delete this list?" on.close={on.close()}>
+    <h2>"Delete this list?"</h2>
+    <form data-never-store="" on.submit={await delete(form)}>
+      <div>
+        <label><input type="checkbox" name="was_unused"/> "I didn't use this list"</label>
+        <small class="hint">"Tick this to take back what it did to your remembered amounts."</small>
+      </div>
+      <footer class="confirm-buttons">
+        <button type="button" autofocus on.click={on.close()}>"Cancel"</button>
+        <button class="danger">"Delete"</button>
+      </footer>
+    </form>
+  </dialog.AlertDialog>
 }
 
 view Shopping(id: Text, saved: Final) {
