@@ -54,6 +54,7 @@ h1 { font-size: 2rem }
 .question { display: grid; gap: 1.4rem; padding: clamp(1.25rem, 4vw, 2.25rem); border-radius: calc(var(--radius) * 2); background: var(--tint) }
 .question p { margin: 0 }
 .question h2 { margin: .7rem 0 .5rem; font-family: var(--font-heading); font-size: clamp(1.6rem, 4vw, 2.3rem); line-height: 1.15; overflow-wrap: anywhere }
+.question .expected { margin-top: .75rem; font-weight: 600 }
 .question .set-aside { margin-top: .75rem; padding-inline-start: .75rem; border-inline-start: 3px solid var(--primary) }
 .saving { display: flex; align-items: center; gap: .45rem; color: var(--primary-text); font-weight: 700 }
 .replies { display: grid; grid-template-columns: 1fr 1fr minmax(7.2rem, 1fr); gap: .6rem; max-width: 32rem }

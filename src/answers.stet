@@ -12,19 +12,25 @@ import ./state { State }
 // "Do you have at least `amount` of `name`?" If her recent lists need some, it's "to spare".
 pub data Asked { ingredient_id: Text, name: Text, amount: AskedAmount, recent_need: Int = 0 }
 
-// `recent_need` is for the first of the basket's `to_ask`, which is the one that she's asked now.
-pub data Asking { basket: Basket, recent_need: Int }
+// The rest is for the first of the basket's `to_ask`, which is the one that she's asked now.
+// `expected` is her best guess, if that's a remembered amount.
+pub data Asking { basket: Basket, recent_need: Int, expected: Amount? }
 
 // This isn't part of `basket.current`, so that other screens don't go through her saved lists.
 export query asking(user: User, db: State, now: Now) -> Asking {
   claim succeeds and basket.current(user, db, now) returns hers and result.basket == hers
   claim if succeeds and result.basket.to_ask.first() is some(line) {
     result.recent_need == recent_lists.need(db, user, now, line.ingredient_id)
+      and result.expected == access.spares(db, user).expected(line, now)
   }
 
   current = basket.current(user, db, now)
-  line = current.to_ask.first() else return Asking { basket: current, recent_need: 0 }
-  Asking { basket: current, recent_need: recent_lists.need(db, user, now, line.ingredient_id) }
+  line = current.to_ask.first() else return Asking { basket: current, recent_need: 0, expected: none }
+  Asking {
+    basket: current,
+    recent_need: recent_lists.need(db, user, now, line.ingredient_id),
+    expected: access.spares(db, user).expected(line, now),
+  }
 }
 
 pub type Reply = yes | no | exactly(Amount)

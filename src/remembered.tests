@@ -323,6 +323,33 @@ test "a bad entry is marked, and a good one answers no question" with test_tabs 
   })
 }
 
+test "a question says what we expect her to have, until her answers rule that out" with test_tabs {
+  play(() => {
+    (_, ann) = with_sample()
+    ann.send(entering(ann, "basmati rice", 700))
+    move_clock(24h)
+    choose_dinners(ann, [fried_rice])
+    tab = ann.open_tab("/cupboard")
+    question = css(".question :is(h2, .expected)")
+    expect tab.texts(question) == ["Do you have at least 6 eggs?"]
+    tab.click("I have none")
+    expect tab.texts(question) == [
+      "Do you have at least 300 g of basmati rice?",
+      "We expect you to have 700 g of basmati rice.",
+    ]
+    tab.click("Yes")
+
+    // For 8 she's asked again. Her yes to 300 g allows 700 g, but not 299 g.
+    ann.send(Server.basket.choose(ann.send(Server.basket.current()).list.dinners[0].recipe_id, 8))
+    reply(ann, :exactly(0))  // peas
+    tab.reload()
+    expect tab.texts(question)[1] == "We expect you to have 700 g of basmati rice."
+    ann.send(entering(ann, "basmati rice", 299))
+    tab.reload()
+    expect tab.texts(question) == ["Do you have at least 600 g of basmati rice?"]
+  })
+}
+
 test "an editor who removes an ingredient can't tell that she had entered some" with test_tabs {
   var seen = List<List<Text>>()
   for has_entered in [true, false] {

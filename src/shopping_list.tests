@@ -14,7 +14,7 @@ with scenarios
 
 // Answers whichever question comes first.
 pub fn reply(shopper: TestClient, given: Reply) {
-  Asking { basket, recent_need } = shopper.send(Server.answers.asking())
+  Asking { basket, recent_need, .. } = shopper.send(Server.answers.asking())
   line = basket.to_ask[0]
   amount = line.question?.amount else panic("every line to ask about has a question")
   asked = Asked { ingredient_id: line.ingredient_id, name: line.label.name, amount, recent_need }

@@ -33,7 +33,7 @@ view CupboardScreen() at "/cupboard" in Shell {
     <div class="with-panel">
       <div class="stack" tabindex="-1">
         if @basket.to_ask.first() is some(line) and line.question is some(question) {
-          <QuestionCard line={line} question={question} recent_need={@asking.recent_need}/>
+          <QuestionCard line={line} question={question} recent_need={@asking.recent_need} expected={@asking.expected}/>
           <p class="remaining">{remaining(@basket.to_ask)}</p>
         } else {
           <AllAnswered/>

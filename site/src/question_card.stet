@@ -6,8 +6,9 @@ import ../../src/cupboard { Amount, Question }
 import ../../src/plan { Line }
 import ./money { pence }
 
-// `recent_need` is how much of the ingredient her recent lists need.
-pub view QuestionCard(line: Line, question: Question, recent_need: Int) {
+// `recent_need` is how much of the ingredient her recent lists need, and `expected` is how much we
+// remember her having.
+pub view QuestionCard(line: Line, question: Question, recent_need: Int, expected: Amount?) {
   live to_spare = if recent_need > 0 { " to spare" } else { "" }
 
   // She may be at the cupboard when an editor's change brings a different question. Her next press
@@ -30,6 +31,9 @@ pub view QuestionCard(line: Line, question: Question, recent_need: Int) {
       </p>
       <h2>"Do you have at least {line.label.phrase(question.amount)}{@to_spare}?"</h2>
       <p class="muted">{reason(line, question)}</p>
+      if expected is some(amount) {
+        <p class="expected">"We expect you to have {line.label.phrase(amount)}."</p>
+      }
       if recent_need > 0 {
         <p class="set-aside">
           "Your recent lists need {line.label.phrase(recent_need)}. "
