@@ -202,7 +202,7 @@ pub proof fn no_saving_is_missed(
   }
 }
 
-fn Line.pence_to_save(self) -> Int {
+pub fn Line.pence_to_save(self) -> Int {
   claim if @question is some(question) { result == question.pence_saved } else { result == 0 }
 
   @question?.pence_saved else 0

@@ -19,6 +19,7 @@ import ./recipes { ListedRecipe }
 import ./remembered { Named }
 import ./sample
 import ./saved_lists
+import ./sheet { SeenRow }
 import ./shopping_list { ShoppingList }
 import ./state { State }
 
@@ -119,6 +120,22 @@ pub fn forget(edit worlds: Worlds, user: User, id: Text) -> Proof fails nothing 
   claim result
 
   replies = worlds.play(db => answers.forget(user, edit db, id))
+  proof_only(keeps_secrets(old worlds, worlds, user.id, replies))
+}
+
+pub fn sheet_rows(edit worlds: Worlds, user: User, now: Now) -> Proof fails nothing {
+  claim result
+
+  proof her_recent_needs_agree(worlds.a, worlds.b, user, now)
+  replies = worlds.play(db => sheet.rows(user, db, now))
+  proof_only(keeps_secrets(old worlds, worlds, user.id, replies))
+}
+
+pub fn confirm(edit worlds: Worlds, user: User, now: Now, seen: Seen<List<SeenRow>>, amounts: Map<Text, Amount>) -> Proof fails nothing {
+  claim result
+
+  proof her_recent_needs_agree(worlds.a, worlds.b, user, now)
+  replies = worlds.play(db => sheet.confirm(user, edit db, now, seen, amounts))
   proof_only(keeps_secrets(old worlds, worlds, user.id, replies))
 }
 

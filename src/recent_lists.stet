@@ -29,6 +29,25 @@ pub fn need(db: State, user: User, now: Moment, ingredient_id: Str) -> Int {
   })
 }
 
+// The same for every ingredient, by id, in one pass over her lists.
+pub fn needs(db: State, user: User, now: Moment) -> Map<Text, Int> {
+  var totals = Map<Text, Int>()
+  for id in access.saved_list_ids(db, user) {
+    found = db.saved_lists.read((user.id, id), stored => {
+      list = access.own(user, stored) else panic("a list is saved under its owner's id")
+      if now - list.saved_at < recent_for { add_needs(edit totals, list) }
+    })
+
+    if found is none { panic("its key was just found") }
+  }
+
+  totals
+}
+
+fn add_needs(edit totals: Map<Text, Int>, list: SavedList) {
+  for line in list.lines { totals.get_or_insert(line.ingredient_id, 0) += line.need }
+}
+
 fn need_of(list: SavedList, ingredient_id: Str) -> Int {
   list.lines.sum(line => if line.ingredient_id == ingredient_id { Int(line.need) } else { 0 })
 }

@@ -13,6 +13,7 @@ import ./remembered
 import ./reset
 import ./sample
 import ./saved_lists
+import ./sheet
 import ./state { database }
 
 // To keep one user from filling the server, add `calls_per_tenant` (`stet doc OVERLOAD`).
@@ -35,6 +36,7 @@ pub fn add(edit router: backend.Router) {
   reset.add_routes(edit router)
   sample.add_routes(edit router)
   saved_lists.add_routes(edit router)
+  sheet.add_routes(edit router)
   backend.add_sign_out(edit router, database)
   router.background(() => account_mail.send_codes(database))
   router.background(() => account_mail.send_links(database))
