@@ -63,6 +63,8 @@ h1 { font-size: 2rem }
 .question button:not(.primary), .tinted .button { border: 1px solid var(--input); background: var(--card) }
 .exactly { display: flex; flex-flow: row wrap; align-items: baseline; gap: .5rem }
 .exactly > div { width: 7rem }
+.to-check { flex-wrap: nowrap }
+.to-check .button { flex: none }
 .remaining { color: var(--muted-foreground) }
 .list-heading { margin: .75rem 0 0; font-family: var(--font-heading); font-size: 1.3rem }
 .remembered { max-width: calc(100% - 20.75rem) }
@@ -71,6 +73,15 @@ h1 { font-size: 2rem }
 .entry > div { display: grid; gap: .3rem }
 .entry > button { margin-top: calc(1lh + .3rem) }
 .entry > .form-error { grid-column: 1 / -1 }
+dialog.check-all { width: min(32rem, 100vw); max-width: none }
+.check-all header { display: flex; flex-wrap: nowrap; align-items: start; justify-content: space-between; gap: .5rem }
+.check-all h2 { margin: 0; font-family: var(--font-heading); font-size: 1.4rem }
+.check-all ul { margin: 0 0 -1.5rem; padding: 0; list-style: none }
+.check-all .line { align-items: start; margin: 0; padding-inline: 0; border-top: 1px solid var(--border) }
+.check-all .recent { color: var(--primary-text) }
+.check-all .box { flex: none; width: 7.5rem }
+.check-all footer { display: grid; grid-template-columns: 1fr }
+.check-all footer button { min-height: 3rem; white-space: normal }
 main [tabindex="-1"] { outline: none }
 
 /* A shopping list */

@@ -64,7 +64,8 @@ pub fn save_spares(edit db: State, user: User, take changed: Spares) {
 }
 
 pub spec fn only_spares_differ(was: State, db: State, user: User) -> Bool {
-  identical(db, State { ..was, spares: db.spares }) and db.spares.differs_only_at(was.spares, user.id)
+  identical(db, State { ..was, spares: db.spares })
+    and db.spares.differs_only_at(was.spares, user.id)
 }
 
 // The newest comes first. Open one list at a time, since all of them may not fit in memory.

@@ -25,7 +25,8 @@ export query asking(user: User, db: State, now: Now) -> Asking {
   }
 
   current = basket.current(user, db, now)
-  line = current.to_ask.first() else return Asking { basket: current, recent_need: 0, expected: none }
+  line = current.to_ask.first()
+    else return Asking { basket: current, recent_need: 0, expected: none }
   Asking {
     basket: current,
     recent_need: recent_lists.need(db, user, now, line.ingredient_id),

@@ -98,7 +98,8 @@ pub fn Kitchen.remove_recipe(self, id: Text) {
 }
 
 pub fn change_ingredient(editor: TestClient, name: Str, change: fn(edit Ingredient)) {
-  listed = editor.send(Server.ingredients.list()).first_where(it => it.ingredient.label.name == name)
+  listed = editor.send(Server.ingredients.list())
+      .first_where(it => it.ingredient.label.name == name)
     else panic("there's no such ingredient")
   var changed = copy listed.ingredient
   change(edit changed)

@@ -42,7 +42,8 @@ export query recipe(_: User, db: State, id: Text) -> LabeledRecipe {
 pub data LabeledIngredient { key id: Text, label: Label }
 
 export query ingredients(_: User, db: State) -> List<LabeledIngredient> {
-  var all = db.ingredients.all().map(row => LabeledIngredient { id: row.key(), label: row.value().label })
+  var all =
+    db.ingredients.all().map(row => LabeledIngredient { id: row.key(), label: row.value().label })
   text_order.sort_by(edit all, it => it.label.name)
   all
 }

@@ -131,7 +131,13 @@ pub fn sheet_rows(edit worlds: Worlds, user: User, now: Now) -> Proof fails noth
   proof_only(keeps_secrets(old worlds, worlds, user.id, replies))
 }
 
-pub fn confirm(edit worlds: Worlds, user: User, now: Now, seen: Seen<List<SeenRow>>, amounts: Map<Text, Amount>) -> Proof fails nothing {
+pub fn confirm(
+  edit worlds: Worlds,
+  user: User,
+  now: Now,
+  seen: Seen<List<SeenRow>>,
+  amounts: Map<Text, Amount>,
+) -> Proof fails nothing {
   claim result
 
   proof her_recent_needs_agree(worlds.a, worlds.b, user, now)

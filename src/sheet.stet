@@ -48,8 +48,8 @@ export mutation confirm(
   asked = rows(user, db, now)
   var choices = access.choices(db, user)
   for id, amount in amounts {
-    row = asked.first_where(it => it.ingredient_id == id) else fail calls.invalid(out_of_date)
-    if not seen.value.any(it => it.is_still(row)) { fail calls.invalid(out_of_date) }
+    row = asked.first_where(it => it.ingredient_id == id) else fail out_of_date()
+    if not seen.value.any(it => it.is_still(row)) { fail out_of_date() }
     choices.record(id, row.label.name, :exactly(amount), now)
   }
 
@@ -62,5 +62,9 @@ fn SeenRow.is_still(self, row: Row) -> Bool {
     and @recent_need == row.recent_need
 }
 
-const out_of_date =
-  "Some of these have changed since you saw them, so nothing was recorded. Please look again."
+// With this code, the page knows that she has been told, and doesn't stop her next press as well.
+fn out_of_date() -> calls.CallError {
+  calls.invalid(
+    "Some of these have changed since you saw them. Nothing was recorded, so please look again."
+  ).with_code("changed_elsewhere")
+}

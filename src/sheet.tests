@@ -1,10 +1,11 @@
 import calls { ExportCall }
-import server/scenarios { TestClient, move_clock }
-import ./basket { with_two_dinners }
+import test_tabs { BrowserTab, css }
+import server/scenarios { TestClient, becomes_true, move_clock, wait }
+import ./basket { shown_total, with_two_dinners }
 import ./catalog
-import ./kitchen { rename, stocked }
+import ./kitchen { change_ingredient, rename, stocked }
 import ./main { play }
-import ./remembered { carbonara, entering, fried_rice, frittata, with_sample }
+import ./remembered { amounts, carbonara, entering, fried_rice, frittata, with_sample }
 import ./sample { choose_dinners, save_dinners }
 import ./saved_lists { saving }
 import ./shopping_list { reply }
@@ -12,7 +13,7 @@ import ./shopping_list { reply }
 with scenarios
 
 // The call that confirms these amounts, which are by name, on her sheet as it is now.
-pub fn confirming(shopper: TestClient, amounts: [(Str, Amount)]) -> ExportCall<()> {
+pub fn confirming(shopper: TestClient, counts: [(Str, Amount)]) -> ExportCall<()> {
   shown = shopper.send(Server.sheet.rows())
   seen = shown.map(row => SeenRow {
     ingredient_id: row.ingredient_id,
@@ -22,7 +23,7 @@ pub fn confirming(shopper: TestClient, amounts: [(Str, Amount)]) -> ExportCall<(
 
   Server.sheet.confirm(
     Seen.of(seen),
-    Map.of(amounts, ((name, amount)) => {
+    Map.of(counts, ((name, amount)) => {
       row = shown.first_where(it => it.label.name == name) else panic("that isn't on her sheet")
       (row.ingredient_id, amount)
     }),
@@ -81,7 +82,7 @@ test "nothing is recorded if one of the rows has changed, unless it isn't to be 
     }
 
     before = ann.send(Server.basket.current())
-    expect ann.send(with_eggs) fails e and e.message == out_of_date
+    expect ann.send(with_eggs) fails e and e.message == out_of_date().message
     expect ann.send(Server.basket.current()) == before
     ann.send(just_rice)
     expect total(ann) == before.list.total - 2.00
@@ -93,12 +94,213 @@ test "a new price or more servings don't stop her amounts, but a row that she wa
     kitchen = stocked()
     ann = with_two_dinners(kitchen)
     unseen = Server.sheet.confirm(Seen.of([]), Map.of([kitchen.eggs], id => (id, Amount(13))))
-    expect ann.send(unseen) fails e and e.message == out_of_date
+    expect ann.send(unseen) fails e and e.message == out_of_date().message
 
     counted = confirming(ann, [("eggs", 10)])
     kitchen.put_eggs_on_offer()
     ann.send(Server.basket.choose(kitchen.fried_rice, 8))
     ann.send(counted)
     expect total(ann) == 7.20  // 6 more eggs, cheese, and 1.5 kg of rice
+  })
+}
+
+// ## Through the page
+
+const confirm_filled = "Confirm these"
+const confirm_all = "Confirm these, and I have none of the rest"
+
+fn open_sheet(shopper: TestClient) -> BrowserTab {
+  tab = shopper.open_tab("/cupboard")
+  tab.click("Check them all at once")
+  tab
+}
+
+// An editor, and Ann, who has saved the frittata and chosen the carbonara.
+fn after_frittata() -> (TestClient, TestClient) {
+  (editor, ann) = with_sample()
+  _ = save_dinners(ann, [frittata])
+  choose_dinners(ann, [carbonara])
+  (editor, ann)
+}
+
+fn boxes(tab: BrowserTab) -> List<Text> {
+  tab.texts(css("dialog .name")).map(name => tab.value("{name} to spare"))
+}
+
+fn is_asked_to_look_again(tab: BrowserTab) -> Bool {
+  tab.has_text(css("dialog"), "changed since") and tab.address() == "/cupboard/all"
+}
+
+test "one press confirms the eggs that the frittata left, and the carbonara uses them up"
+    with test_tabs {
+  play(() => {
+    (_, ann) = after_frittata()
+    before = ann.send(Server.remembered.all())
+    tab = open_sheet(ann)
+    expect tab.texts(css("dialog .item")) == [
+      "Bacon lardons Need 200 g. Could save £2.25.",
+      "Parmesan Need 80 g. Could save £2.10.",
+      "Eggs Need 4. Could save £1.65. Your recent lists need 8.",
+      "Spaghetti Need 400 g. Could save £0.75.",
+      "Garlic cloves Need 2. Could save £0.25.",
+    ]
+    expect boxes(tab) == ["", "", "4", "", ""] and total(ann) == 7.00
+    expect tab.is_visible("Leave out what you still need for dinners that you haven't cooked yet.")
+
+    tab.set_network(each(:ok, :lost_request(1), :lost_reply(1), :repeat(5s)))
+    tab.double_click(confirm_filled)
+    wait(45s)
+    expect tab.address() == "/cupboard" and shown_total(tab) == "£5.35"
+    expect tab.has_text(css(".remaining"), "4 ingredients left to check")
+
+    _ = ann.send(saving(ann))
+    expect amounts(ann) == [
+      "100 g of feta",
+      "8 garlic cloves",
+      "235 ml of olive oil",
+      "600 g of potatoes",
+      "100 g of spaghetti",
+    ]
+    expect before.all(it => it.label.name == "eggs" or ann.send(Server.remembered.all()).has(it))
+  })
+}
+
+test "a bad amount is marked on its row, and nothing is recorded until it's mended" with test_tabs {
+  play(() => {
+    (_, ann) = after_frittata()
+    tab = open_sheet(ann)
+    tab.type("Eggs to spare", "3")
+    tab.type("Spaghetti to spare", each("1.5", "-1", "1000001"))
+    tab.click(confirm_all)
+    expect tab.texts(css("dialog li:has(.field-error) .name")) == ["Spaghetti"]
+      and total(ann) == 7.00
+
+    tab.type("Spaghetti to spare", "450")
+    tab.click(confirm_all)
+    expect shown_total(tab) == "£6.25" and tab.is_visible("That's everything worth asking.")
+    _ = ann.send(saving(ann))
+    expect amounts(ann).has("5 eggs") and amounts(ann).has("50 g of spaghetti")
+  })
+}
+
+test "eggs that were remembered don't fill the box for duck eggs" with test_tabs {
+  play(() => {
+    (editor, ann) = after_frittata()
+    rename(editor, "eggs", "duck eggs")
+    tab = open_sheet(ann)
+    expect tab.value("Duck eggs to spare") == ""
+      and not tab.texts(css(".remembered .name")).any(it => it.contains("egg"))
+    expect tab.texts(css("dialog .recent")) == ["Your recent lists need 8."]
+  })
+}
+
+test "a rename that her phone hasn't heard of stops a press, and a new dinner doesn't"
+    with test_tabs {
+  play(() => {
+    (editor, ann) = after_frittata()
+    phone = open_sheet(ann)
+    phone.type("Spaghetti to spare", "500")
+    rename(editor, "Parmesan", "pecorino")
+    expect phone.is_visible("Parmesan")
+    phone.click(confirm_all)
+    expect is_asked_to_look_again(phone) and total(ann) == 7.00
+    expect becomes_true(15s, () => phone.is_visible("Pecorino"))
+    expect boxes(phone) == ["", "", "4", "500", ""]
+
+    choose_dinners(ann, [fried_rice])
+    expect not phone.is_visible("Basmati rice")
+    phone.click(confirm_all)
+    expect phone.address() == "/cupboard" and shown_total(phone) == "£9.65"
+    expect ann.send(Server.sheet.rows()).map(it => Text(it.label.name))
+      == ["basmati rice", "frozen peas", "soy sauce", "carrots"]
+  })
+}
+
+test "a row that changes starts afresh, and stops just the press that would have recorded it"
+    with test_tabs {
+  play(() => {
+    (editor, ann) = after_frittata()
+    phone = open_sheet(ann)
+    (has_typed, button, has_heard) =
+      (each(true, false), each(confirm_filled, confirm_all), each(true, false))
+    phone.type("Spaghetti to spare", "500")
+    if has_typed { phone.type("Parmesan to spare", "80") }
+    rename(editor, "Parmesan", "pecorino")
+    if has_heard { wait(15s) }
+    phone.click(button)
+    if has_typed or button == confirm_all {
+      expect is_asked_to_look_again(phone) and total(ann) == 7.00
+      wait(15s)
+      expect boxes(phone) == ["", "", "4", "500", ""]
+      phone.click(button)
+    }
+
+    expect phone.address() == "/cupboard" and total(ann) == 4.60
+  })
+}
+
+test "an amount that comes while she's at the cupboard isn't confirmed unseen" with test_tabs {
+  play(() => {
+    (_, ann) = after_frittata()
+    ann.send(entering(ann, "basmati rice", 700))
+    phone = open_sheet(ann)
+    if each(true, false) {
+      choose_dinners(ann, [fried_rice])
+    } else {
+      ann.send(entering(ann, "spaghetti", 700))
+    }
+
+    expect becomes_true(15s, () => boxes(phone).has("700"))
+    if each(true, false) { phone.type("Parmesan to spare", "80") }
+    before = total(ann)
+    phone.click(each(confirm_filled, confirm_all))
+    expect is_asked_to_look_again(phone) and total(ann) == before
+  })
+}
+
+test "eggs that her laptop's list has used up leave their box, whatever she had typed"
+    with test_tabs {
+  play(() => {
+    (_, ann) = after_frittata()
+    phone = open_sheet(ann)
+    if each(true, false) { phone.type("Eggs to spare", "3") }
+    ann.send(confirming(ann, [("eggs", 4)]))
+    ann.send(Server.saved_lists.cook_again(ann.send(saving(ann))))
+    wait(15s)
+    expect boxes(phone) == ["", "", "", "100", "8"]
+  })
+}
+
+test "her typing and its mark stay with their row when a price changes the order" with test_tabs {
+  play(() => {
+    kitchen = stocked()
+    ann = with_two_dinners(kitchen)
+    tab = open_sheet(ann)
+    tab.type("Eggs to spare", "1.5")
+    tab.type("Cheese to spare", "120")
+    tab.click(confirm_filled)
+    change_ingredient(kitchen.editor, "cheese", it => { it.packs[0].price = 9.00 })
+    wait(15s)
+    expect boxes(tab) == ["120", "1.5", ""]
+    expect tab.texts(css("dialog li:has(.field-error) .name")) == ["Eggs"]
+    tab.type("Eggs to spare", "7")
+    tab.click(confirm_filled)
+    expect tab.texts(css(".answers small")) == ["Exactly 120 g", "Exactly 7"]
+  })
+}
+
+test "nothing is confirmed by Enter, an emptied box, or closing the sheet" with test_tabs {
+  play(() => {
+    (_, ann) = after_frittata()
+    tab = open_sheet(ann)
+    tab.type("Spaghetti to spare", "500")
+    tab.press_in("Spaghetti to spare", "enter")
+    if each(true, false) { tab.click("Close") } else { tab.back() }
+    expect tab.address() == "/cupboard" and tab.count(css("dialog[open]")) == 0
+    tab.click("Check them all at once")
+    expect boxes(tab) == ["", "", "4", "", ""]
+    tab.type("Eggs to spare", "")
+    tab.click(confirm_filled)
+    expect tab.has_text(css(".remaining"), "5 ingredients") and total(ann) == 7.00
   })
 }

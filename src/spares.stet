@@ -61,7 +61,13 @@ pub fn Spares.best_guess(self, line: Line, now: Moment) -> Amount {
 }
 
 // What a line's ingredient is set to if its list is saved `now`.
-pub fn Spares.entry_after(self, list_id: Str, line: Line, shelf_life: Duration, now: Moment) -> Entry {
+pub fn Spares.entry_after(
+  self,
+  list_id: Str,
+  line: Line,
+  shelf_life: Duration,
+  now: Moment,
+) -> Entry {
   fresh = now + shelf_life
   unused = Spare {
     amount: @best_guess(line, now),

@@ -15,6 +15,7 @@ import ./recipes_screen
 import ./reset_screens
 import ./saved_list_screen { RememberedList }
 import ./saved_lists_screen
+import ./sheet_screen
 import ./sign_in { Welcome }
 
 const config = site.Config {}

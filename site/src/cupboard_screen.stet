@@ -12,14 +12,16 @@ import ./money { pence }
 import ./question_card { QuestionCard }
 import ./remembered_cupboard { RememberedCupboard }
 
-view CupboardScreen() at "/cupboard" in Shell {
+view CupboardScreen() at "/cupboard" in CupboardLayout { <title>"Cupboard"</title> }
+
+// It's a layout so that it stays behind the sheet.
+pub view CupboardLayout(children: view()) in Shell {
   live asking = await Server.answers.asking()
   live amounts = await Server.remembered.all()
   live known = await Server.menu.ingredients()
   live basket = @asking.basket
   live answered = @basket.list.lines.filter(line => line.stock != Stock {})
 
-  <title>"Cupboard"</title>
   <header>
     <hgroup>
       <h1>"Check the cupboard"</h1>
@@ -33,8 +35,16 @@ view CupboardScreen() at "/cupboard" in Shell {
     <div class="with-panel">
       <div class="stack" tabindex="-1">
         if @basket.to_ask.first() is some(line) and line.question is some(question) {
-          <QuestionCard line={line} question={question} recent_need={@asking.recent_need} expected={@asking.expected}/>
-          <p class="remaining">{remaining(@basket.to_ask)}</p>
+          <div class="notice to-check">
+            <p class="remaining">{remaining(@basket.to_ask)}</p>
+            <a class="button" href="/cupboard/all">"Check them all at once"</a>
+          </div>
+          <QuestionCard
+            line={line}
+            question={question}
+            recent_need={@asking.recent_need}
+            expected={@asking.expected}
+          />
         } else {
           <AllAnswered/>
         }
@@ -48,6 +58,7 @@ view CupboardScreen() at "/cupboard" in Shell {
     </div>
   }
   <RememberedCupboard amounts={@amounts} known={@known}/>
+  children()
 }
 
 // Such as "3 ingredients left to check, which could save up to £4.20."

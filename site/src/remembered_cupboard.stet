@@ -17,7 +17,9 @@ pub view RememberedCupboard(amounts: [Remembered], known: [LabeledIngredient]) {
   <div class="remembered stack" tabindex="-1">
     <hgroup>
       <h2 class="list-heading">"What we remember"</h2>
-      <p>"What you should have to spare. These only count once you've confirmed them for a basket."</p>
+      <p>
+        "What you should have to spare. These only count once you've confirmed them for a basket."
+      </p>
     </hgroup>
     if amounts.is_empty() {
       <p class="muted">"Nothing yet. When you save a list, its leftovers will be here."</p>
@@ -41,6 +43,7 @@ fn in_name_order(amounts: [Remembered]) -> List<Remembered> {
 }
 
 fn enter(ingredient_id: Str, name: Str, amount: Amount) {
+  // allow(unchecked-edit): a rename takes away her row or her match, so she can't miss one.
   await Server.remembered.enter(Seen.of(Named { ingredient_id, name }), amount)
 }
 
@@ -65,14 +68,17 @@ view EntryForm(known: [LabeledIngredient]) {
   var search = ""
   live matching = known.filter(it => text_search.contains(it.label.name, @search))
 
-  // This goes by the words in the field, so an ingredient that's renamed is no longer the one meant.
+  // This goes by the words in the field, so an ingredient that's renamed is no longer the one
+  // meant.
   live meant = known.first_where(it => unicode.name_key(it.label.name) == unicode.name_key(@search))
 
   fn enter_typed(amount: Amount) {
-    ingredient = @meant else fail calls.invalid("Pick an ingredient from the list.", field: "search")
+    ingredient =
+      @meant else fail calls.invalid("Pick an ingredient from the list.", field: "search")
     await enter(ingredient.id, ingredient.label.name, amount)
   }
 
+  // allow(unchecked-edit): its fields start empty.
   <form
     class="entry"
     data-never-store=""
@@ -98,10 +104,17 @@ view EntryForm(known: [LabeledIngredient]) {
     </div>
     <div>
       <label for="entry-amount">"Amount to spare"</label>
-      <span class="input">
-        <input id="entry-amount" name="amount" inputmode="numeric" autocomplete="off" required/>
+      <label class="input">
+        <input
+          id="entry-amount"
+          aria-label="Amount to spare"
+          name="amount"
+          inputmode="numeric"
+          autocomplete="off"
+          required
+        />
         <span>{@meant?.label.unit.symbol else ""}</span>
-      </span>
+      </label>
     </div>
     <button>"Remember"</button>
   </form>

@@ -111,10 +111,10 @@ view DeleteDialog(id: Text, on.close) {
         <label><input type="checkbox" name="was_unused"/> "I didn't use this list"</label>
         <small class="hint">"Tick this to take back what it did to your remembered amounts."</small>
       </div>
-      <footer class="confirm-buttons">
+      <div class="confirm-buttons">
         <button type="button" autofocus on.click={on.close()}>"Cancel"</button>
         <button class="danger">"Delete"</button>
-      </footer>
+      </div>
     </form>
   </dialog.AlertDialog>
 }
