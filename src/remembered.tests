@@ -43,7 +43,7 @@ pub fn deadline(shopper: TestClient, name: Str) -> Moment {
     else panic("none is remembered")
 }
 
-fn server_time() -> Moment { Moment.epoch() + Duration.from_ms(checkpoint().at) }
+pub fn server_time() -> Moment { Moment.epoch() + Duration.from_ms(checkpoint().at) }
 
 test "an amount that she enters is hers alone, outlasts a restart, and changes no list" {
   play(() => {

@@ -1,0 +1,150 @@
+// Any history of lists, entries, deletions and edits, against a model of what's remembered.
+import server/scenarios { TestClient, move_clock }
+import ./account { joined, signed_in }
+import ./answers { Reply }
+import ./kitchen { Kitchen, change_ingredient, rename, stocked }
+import ./main { play }
+import ./remembered { entering, server_time }
+import ./saved_lists { saving }
+import ./sheet { confirming }
+import ./shopping_list { reply }
+import ./basket
+
+with scenarios
+
+// Eggs are in both dinners, and come in sixes.
+type Count = Int where 0 <= it <= 12
+type Answering = nothing | yes | no | exactly(Count) | best_guess
+type Position = Int where 0 <= it <= 2
+
+table Pause | hours: Int {
+  day       | 24
+  week      | 168
+  nine_days | 216
+}
+
+type Step =
+  | save(has_omelette: Bool, answering: Answering)
+  | enter(Count)
+  | delete(from_newest: Position, was_unused: Bool)
+  | pause(Pause)
+  | rename
+  | shorten_life
+
+type Steps = List<Step> where it.size <= 10
+
+// Times are in hours.
+data Held { name: Text = "", amount: Int = 0, until: Int = 0 }
+
+// `if_unused` is what it would have set had it bought and needed none.
+data Kept { id: Text, if_unused: Held, is_set_since: Bool = false }
+
+data Model {
+  hour: Int = 0,
+  name: Text = "eggs",
+  days: Int = 10,
+  held: Held = Held {},
+  lists: List<Kept> = [],
+}
+
+fn Model.remembered(self) -> Int? {
+  if @held.name == @name and @held.amount > 0 and @hour < @held.until { @held.amount } else { none }
+}
+
+fn Model.best_guess(self, line: Line) -> Int {
+  amount = @remembered() else return line.stock.at_least
+  is_ruled_out =
+    amount < line.stock.at_least or (line.stock.at_most is some(most) and amount > most)
+  if is_ruled_out { line.stock.at_least } else { amount }
+}
+
+fn Model.holding(self, amount: Int, is_renewed: Bool) -> Held {
+  until = if is_renewed or @remembered() is none { @hour + 24 * @days } else { @held.until }
+  Held { name: @name, amount, until }
+}
+
+fn Model.set(edit self, held: Held) {
+  @held = held
+  for edit list in @lists { list.is_set_since = true }
+}
+
+fn eggs_line(ann: TestClient, kitchen: Kitchen) -> Line {
+  ann.send(Server.basket.current()).list.lines.first_where(it => it.ingredient_id == kitchen.eggs)
+    else panic("both dinners have eggs")
+}
+
+// Leaves only the eggs to ask about, and then answers about those.
+fn answer(ann: TestClient, model: Model, answering: Answering, other: Str) {
+  ann.send(confirming(ann, [(other, 0)]))
+  guess = ann.send(Server.sheet.rows())[0].best_guess
+  expect guess == (model.remembered() else 0)
+  match answering {
+    :nothing => {}
+    :yes => reply(ann, Reply.yes)
+    :no => reply(ann, Reply.no)
+    :exactly(count) => ann.send(confirming(ann, [(model.name, count)]))
+    :best_guess => ann.send(confirming(ann, [(model.name, guess)]))
+  }
+}
+
+test "the eggs that are remembered, and their deadline, are what the rules give" (steps: Steps) {
+  set_time_limit(3m)
+  play(() => {
+    var kitchen = stocked(), ann = joined("ann"), model = Model {}
+    began = server_time()
+    for step in steps {
+      match step {
+        :save(has_omelette, answering) => {
+          ann.send(
+            Server.basket.choose(
+              if has_omelette { kitchen.omelette } else { kitchen.fried_rice },
+              4,
+            )
+          )
+          answer(ann, model, answering, if has_omelette { "cheese" } else { "rice" })
+          line = eggs_line(ann, kitchen)
+          (guess, bought) =
+            (model.best_guess(line), line.purchases.sum(it => it.count * it.pack.size))
+          kept = Kept {
+            id: ann.send(saving(ann)),
+            if_unused: model.holding(guess, is_renewed: false),
+          }
+
+          model.set(model.holding(guess + bought - line.need, is_renewed: bought > 0))
+          model.lists.insert(0, kept)
+        }
+        :enter(count) => {
+          ann.send(entering(ann, model.name, count))
+          model.set(model.holding(count, is_renewed: true))
+        }
+        :delete(_, _) if model.lists.is_empty() => {}
+        :delete(from_newest, was_unused) => {
+          list = model.lists.remove(from_newest % model.lists.size)
+          ann.send(Server.saved_lists.delete(list.id, was_unused))
+          if was_unused and not list.is_set_since { model.set(list.if_unused) }
+        }
+        :pause(pause) => {
+          move_clock(1h * pause.hours)
+          model.hour += pause.hours
+
+          // A session only lasts 30 days.
+          kitchen.editor = signed_in("admin")
+          ann = signed_in("ann")
+        }
+        :rename => {
+          name = if model.name == "eggs" { "duck eggs" } else { "eggs" }
+          rename(kitchen.editor, model.name, name)
+          model.name = name
+        }
+        :shorten_life => {
+          change_ingredient(kitchen.editor, model.name, it => { it.keeps_for = 2 })
+          model.days = 2
+        }
+      }
+
+      eggs = ann.send(Server.remembered.all()).first_where(it => it.ingredient_id == kitchen.eggs)
+      expect eggs.map(it => (Int(it.spare.amount), (it.spare.deadline - began).ms() / 1h.ms()))
+        == model.remembered().map(amount => (amount, model.held.until))
+    }
+  })
+}
