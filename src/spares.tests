@@ -26,12 +26,14 @@ table Pause | hours: Int {
 type Step =
   | save(has_omelette: Bool, answering: Answering)
   | enter(Count)
+  | enter_rice
   | delete(from_newest: Position, was_unused: Bool)
   | pause(Pause)
   | rename
   | shorten_life
 
-type Steps = List<Step> where it.size <= 10
+// Short histories seldom delete one list after saving another.
+type Steps = List<Step> where it.size == 24
 
 // Times are in hours.
 data Held { name: Text = "", amount: Int = 0, until: Int = 0 }
@@ -117,6 +119,7 @@ test "the eggs that are remembered, and their deadline, are what the rules give"
           ann.send(entering(ann, model.name, count))
           model.set(model.holding(count, is_renewed: true))
         }
+        :enter_rice => ann.send(entering(ann, "rice", 0))
         :delete(_, _) if model.lists.is_empty() => {}
         :delete(from_newest, was_unused) => {
           list = model.lists.remove(from_newest % model.lists.size)
