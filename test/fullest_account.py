@@ -3,14 +3,14 @@
 
 That's 500 saved lists of 14 dinners, with 420 different ingredients and the longest texts.
 """
-from served import call, exports, signed_in_server
+from served import call, confirm_sheet, exports, named, signed_in_server
 
 LISTS = 500
 WIDE = "🍝"  # Limits count characters, and this one takes four bytes.
 
 
 def add_recipe(number):
-    packs = [{"size": size, "price": 999.99} for size in range(1, 7)]
+    packs = [{"size": size, "price": 999.99} for size in range(6, 12)]
     labels = [{"name": f"{number} {n} ".ljust(60, WIDE), "singular": WIDE * 60} for n in range(30)]
     ids = [call("ingredients/add", ingredient={"label": label, "packs": packs}) for label in labels]
     recipe = {
@@ -48,13 +48,22 @@ with signed_in_server():
     asking = replies["answers/asking"]
     assert asking["recent_need"] == LISTS * 3, asking["recent_need"]
     line = asking["basket"]["to_ask"][0]
-    asked = {"ingredient_id": line["ingredient_id"], "name": line["label"]["name"], "amount": 3}
-    call("answers/give", seen=asked | {"recent_need": LISTS * 3}, reply="no")
+    call("answers/give", seen=named(line) | {"amount": 3, "recent_need": LISTS * 3}, reply="no")
     call("answers/forget", ingredient_id=line["ingredient_id"])
+
+    # Each list leaves 3 of everything over, and she confirms it all at once.
+    rows = replies["sheet/rows"]
+    assert [(row["recent_need"], row["best_guess"]) for row in rows] == [(LISTS * 3,) * 2] * 420
+    assert len(replies["remembered/all"]) == 420
+    confirm_sheet(rows, LISTS * 3)
+    assert call("basket/current")["list"]["total"] == 0
+    call("remembered/enter", seen=named(line), amount=1_000_000)
 
     tick = {"ingredient_id": line["ingredient_id"], "is_ticked": True}
     assert call("saved_lists/set_ticked", **tick, **arguments["saved_lists/one"]) == 1
 
     # She can make room for another.
-    call("saved_lists/delete", id=replies["saved_lists/all"][-1]["id"])
-    call("saved_lists/save", seen=replies["basket/current"]["list"])
+    call("saved_lists/delete", id=replies["saved_lists/all"][0]["id"], was_unused=True)
+    amounts = sorted(it["spare"]["amount"] for it in call("remembered/all"))
+    assert amounts == [(LISTS - 1) * 3] * 419 + [1_000_000]
+    call("saved_lists/save", seen=call("basket/current")["list"])

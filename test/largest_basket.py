@@ -5,7 +5,7 @@ That's 14 dinners for 12, each with 30 ingredients of 5 kg a head, which come in
 """
 import time
 
-from served import call, signed_in_server
+from served import call, confirm_sheet, signed_in_server
 
 NEED = 14 * 12 * 5000
 
@@ -32,9 +32,21 @@ def check_basket():
     print(f"planned in {time.monotonic() - started:.2f} s")
     assert [line["need"] for line in shown["lines"]] == [NEED] * 30
     assert shown["total"] == 30 * COST, shown["total"]
-    assert call("saved_lists/one", id=call("saved_lists/save", seen=shown))["list"] == shown
+    list_id = call("saved_lists/save", seen=shown)
+    assert call("saved_lists/one", id=list_id)["list"] == shown
+    return list_id
+
+
+def check_sheet(list_id):
+    call("saved_lists/cook_again", id=list_id)
+    rows = call("sheet/rows")
+    assert [row["recent_need"] for row in rows] == [NEED] * 30
+    started = time.monotonic()
+    confirm_sheet(rows, NEED - 1000)
+    print(f"confirmed in {time.monotonic() - started:.2f} s")
+    assert call("basket/current")["list"]["total"] == 30 * 9
 
 
 with signed_in_server():
     fill_basket()
-    check_basket()
+    check_sheet(check_basket())

@@ -39,6 +39,16 @@ def call(export, **arguments):
         raise SystemExit(f"{export} got {refusal.code}: {refusal.read().decode()}")
 
 
+def named(line):
+    return {"ingredient_id": line["ingredient_id"], "name": line["label"]["name"]}
+
+
+def confirm_sheet(rows, amount):
+    """Says that she has this much of every row's ingredient."""
+    seen = [named(row) | {"recent_need": row["recent_need"]} for row in rows]
+    call("sheet/confirm", seen=seen, amounts={row["ingredient_id"]: amount for row in rows})
+
+
 def wait_for_server():
     for _ in range(200):
         try:
