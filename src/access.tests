@@ -11,7 +11,9 @@ import ./catalog { Ingredient, Recipe, Title }
 import ./kitchen { eggs, eggs_on_offer, fried_rice, rice, stocked }
 import ./main { play }
 import ./people { invitation, invited }
+import ./remembered { entering }
 import ./saved_lists { saving }
+import ./sheet { confirming }
 import ./shopping_list { reply }
 import ./ingredients
 import ./recipes
@@ -51,10 +53,14 @@ test "not even an admin can tell what's in a shopper's basket, cupboard or saved
       _ = ann.send(Server.saved_lists.set_ticked(kitchen.eggs, id, true))
       ann.send(Server.basket.choose(kitchen.omelette, 5))
       reply(ann, :exactly(2))
+      ann.send(confirming(ann, [("cheese", 35)]))
+      ann.send(entering(ann, "cheese", 70))
       ann.post_call(Server.basket.current())
     })
 
     reply(bo, :yes)
+    bo.send(entering(bo, "cheese", 20))
+    bo.send(confirming(bo, [("cheese", 20)]))
     _ = bo.send(saving(bo))
     kitchen.put_eggs_on_offer()
     kitchen.remove_recipe(kitchen.omelette)
@@ -75,7 +81,8 @@ test "nor that she has cooked a list again, taken an answer back or deleted a li
       reply(ann, :no)
       ann.send(Server.answers.forget(kitchen.eggs))
       ann.send(Server.basket.take_out(kitchen.fried_rice))
-      ann.post_call(Server.saved_lists.delete(deleted))
+      ann.send(entering(ann, "cheese", 6))
+      ann.post_call(Server.saved_lists.delete(deleted, was_unused: true))
     })
 
     // Someone who has come by a list's id can't tell whether it's still there.
@@ -85,13 +92,16 @@ test "nor that she has cooked a list again, taken an answer back or deleted a li
         _ = outsider.post_call(Server.saved_lists.set_ticked(kitchen.eggs, id, true))
         _ = outsider.post_call(Server.saved_lists.cook_again(id))
         _ = outsider.post_call(Server.saved_lists.delete(id))
+        _ = outsider.post_call(Server.saved_lists.delete(id, was_unused: true))
       }
     }
 
     reply(bo, :yes)
+    bo.send(confirming(bo, [("rice", 20)]))
     _ = bo.send(saving(bo))
 
-    // Only her basket still has the omelette, and only her cupboard has an answer about cheese.
+    // Only her basket still has the omelette, and only her cupboard has an answer about cheese,
+    // or any that was entered.
     kitchen.remove_recipe(kitchen.omelette)
     cheese = kitchen.editor.send(Server.ingredients.one(kitchen.cheese))
     kitchen.editor.send(Server.ingredients.remove(Seen.of(cheese)))
@@ -104,7 +114,7 @@ test "a shopper's open page is sent the same bytes whether or not another is bus
   play(() => {
     kitchen = stocked()
     (ann, bo) = (joined("ann"), with_two_dinners(kitchen, "bo"))
-    tab = bo.open_tab(each("/", "/cupboard", "/list", "/saved"))
+    tab = bo.open_tab(each("/", "/cupboard", "/cupboard/all", "/list", "/saved"))
     wait(5s)
     while_idle = received_in_a_minute(tab, () => {})
     expect while_idle == received_in_a_minute(tab, () => shop(ann, kitchen.omelette, kitchen.eggs))
@@ -150,6 +160,8 @@ fn set_up_users(name: Str) -> Customer {
     reply(user, given)
   }
 
+  user.send(entering(user, "{name} rice", 250))
+  user.send(confirming(user, [("{name} rice", 0)]))
   revise(editor, recipe_id, eggs_id)
   manage_invitations(admin, name)
   Customer {
@@ -182,7 +194,7 @@ fn revise(editor: TestClient, recipe_id: Text, eggs_id: Text) {
   _ = editor.send(Server.recipes.update(recipe_id, Edit.of(for_one, recipe)))
 
   their_eggs = editor.send(Server.ingredients.one(eggs_id)).ingredient
-  on_offer = Ingredient { ..their_eggs, packs: eggs_on_offer().packs }
+  on_offer = Ingredient { ..their_eggs, packs: eggs_on_offer().packs, keeps_for: 21 }
   _ = editor.send(Server.ingredients.update(eggs_id, Edit.of(their_eggs, on_offer)))
   _ = editor.send(Server.ingredients.update(eggs_id, Edit.of(on_offer, their_eggs)))
 }

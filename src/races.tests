@@ -12,7 +12,9 @@ import ./catalog { Pounds }
 import ./ingredients
 import ./kitchen { Kitchen, eggs, eggs_on_offer, stocked }
 import ./main { play }
+import ./remembered { amounts, entering }
 import ./saved_lists { saving }
+import ./sheet { confirming }
 import ./shopping_list { ShoppingList }
 
 with scenarios
@@ -167,5 +169,33 @@ test "saves, answers and price changes that race act as if they took turns" (see
 
     totals.push(9.10)  // the old list
     expect scene.ann.send(Server.saved_lists.all()).map(it => it.total).sorted() == totals.sorted()
+  })
+}
+
+test "if her devices confirm a sheet, save and enter an amount at once, no eggs are counted twice" {
+  play(() => {
+    ann = with_two_dinners(stocked())
+    ann.send(Server.saved_lists.cook_again(ann.send(saving(ann))))  // which leaves 5 eggs
+    (confirm, save, enter) =
+      (confirming(ann, [("eggs", 5), ("rice", 400)]), saving(ann), entering(ann, "eggs", 1))
+    simulate(only: [], () => {
+      were_taken = tasks.map_index(3, i => match i {
+        0 => ann.post_call(confirm).status() == 200
+        1 => ann.post_call(save).status() == 200
+        else => ann.post_call(enter).status() == 200
+      })
+
+      // Whichever of the first two comes first changes what the other had seen.
+      expect were_taken[0] != were_taken[1] and were_taken[2]
+      if were_taken[0] {
+        expect ann.send(Server.basket.current()).list.total == 6.80
+        expect amounts(ann) == ["80 g of cheese", "1 egg", "400 g of rice"]
+      } else {
+        // The list adds 5 eggs, either before she enters 1 or after.
+        expect ["1 egg", "6 eggs"].any(
+          eggs => amounts(ann) == ["160 g of cheese", eggs, "800 g of rice"]
+        )
+      }
+    })
   })
 }
