@@ -59,6 +59,7 @@ pub fn spares(db: State, user: User) -> Spares {
 
 pub fn save_spares(edit db: State, user: User, take changed: Spares) {
   claim identical(spares(db, user), changed) and only_spares_differ(old db, db, user)
+  claim identical(db.spares.row(user.id), some(Private(user.id, changed)))
 
   db.spares.put(user.id, Private(user.id, changed))
 }

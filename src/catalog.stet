@@ -40,7 +40,17 @@ pub Ingredient is Json
 pub fn Ingredient.name_key(self) -> Text { unicode.name_key(@label.name) }
 
 // How long a shopper's amount of it is remembered.
-pub fn Ingredient.shelf_life(self) -> Duration { 24h * (@keeps_for else usual_days(@aisle)) }
+pub fn Ingredient.shelf_life(self) -> Duration {
+  claim result.ms()
+    == 24h.ms() * match (@keeps_for, @aisle) {
+      (some(days), _) => days
+      (none, :meat_and_fish) => 3
+      (none, :produce | :dairy | :bakery) => 10
+      else => 180
+    }
+
+  24h * (@keeps_for else usual_days(@aisle))
+}
 
 table usual_days(aisle: Aisle) -> Days {
   :meat_and_fish                => 3

@@ -142,6 +142,11 @@ pub fn Choices.record(edit self, ingredient_id: Str, name: Str, answer: Answer, 
     == some((old self).answers(ingredient_id, name, now)?.since else now)
 
   claim keeps_all_but_stock_of(ingredient_id, old self, self, now)
+  claim every id: Text {
+    every called: Text {
+      id == ingredient_id or @answers(id, called, now) == (old self).answers(id, called, now)
+    }
+  }
 
   earlier = @answers(ingredient_id, name, now) else Answered { stock: Stock {}, since: now, name }
   @cupboard.retain((_, answered) => answered.is_fresh(now))

@@ -140,8 +140,29 @@ pub fn confirm(
 ) -> Proof fails nothing {
   claim result
 
+  // It works from her rows, which are the same in both.
   proof her_recent_needs_agree(worlds.a, worlds.b, user, now)
+  rows = worlds.play(db => sheet.rows(user, db, now))
+  prove identical(worlds, old worlds)
+  prove if look_alike(worlds.a, worlds.b, user.id) { identical(rows.0, rows.1) }
+
   replies = worlds.play(db => sheet.confirm(user, edit db, now, seen, amounts))
+  prove if replies.0 is :replied(_) {
+    access.only_basket_differs(old worlds.a, worlds.a, user)
+  } else {
+    identical(worlds.a, old worlds.a)
+  }
+
+  prove every id: Text { id == user.id or look_alike(old worlds.a, worlds.a, id) }
+  prove if look_alike(old worlds.a, old worlds.b, user.id) {
+    identical(replies.0, replies.1)
+      and identical(worlds.a.baskets.row(user.id), worlds.b.baskets.row(user.id))
+  }
+
+  prove if look_alike(old worlds.a, old worlds.b, user.id) {
+    look_alike(worlds.a, worlds.b, user.id)
+  }
+
   proof_only(keeps_secrets(old worlds, worlds, user.id, replies))
 }
 
@@ -184,6 +205,13 @@ pub fn save(
     prove identical(plan.meals(a, hers), plan.meals(b, hers))
     prove (replies.0 is :replied(_)) == (replies.1 is :replied(_))
     prove if replies.0 is :replied(_) { identical(replies.0, replies.1) }
+  }
+
+  prove if look_alike(a, b, user.id) and replies.0 is :replied(_) {
+    look_alike(worlds.a, worlds.b, user.id)
+  } by {
+    prove identical(access.spares(a, user), access.spares(b, user))
+    prove identical(worlds.a.spares.row(user.id), worlds.b.spares.row(user.id))
   }
 
   proof_only(keeps_secrets(old worlds, worlds, user.id, replies))

@@ -2,6 +2,7 @@
 // amount, and asked to leave out what she still needs.
 import server/backend { User }
 import ./access
+import ./plan { Line }
 import ./state { SavedList, State }
 
 const recent_for = 14 * 24h
@@ -31,8 +32,15 @@ pub fn need(db: State, user: User, now: Moment, ingredient_id: Str) -> Int {
 
 // The same for every ingredient, by id, in one pass over her lists.
 pub fn needs(db: State, user: User, now: Moment) -> Map<Text, Int> {
+  claim every id: Text { (result.get(id) else 0) == total_need(db, user, now, id) }
+
   var totals = Map<Text, Int>()
-  for id in access.saved_list_ids(db, user) {
+  ids = access.saved_list_ids(db, user)
+  for done, id in ids {
+    invariant every item: Text {
+      (totals.get(item) else 0) == ids[..done].sum(it => need_if_recent(db, user, it, now, item))
+    }
+
     found = db.saved_lists.read((user.id, id), stored => {
       list = access.own(user, stored) else panic("a list is saved under its owner's id")
       if now - list.saved_at < recent_for { add_needs(edit totals, list) }
@@ -45,7 +53,17 @@ pub fn needs(db: State, user: User, now: Moment) -> Map<Text, Int> {
 }
 
 fn add_needs(edit totals: Map<Text, Int>, list: SavedList) {
-  for line in list.lines { totals.get_or_insert(line.ingredient_id, 0) += line.need }
+  claim every id: Text {
+    (totals.get(id) else 0) == ((old totals).get(id) else 0) + need_in(list.lines, id)
+  }
+
+  for done, line in list.lines {
+    invariant every id: Text {
+      (totals.get(id) else 0) == ((old totals).get(id) else 0) + need_in(list.lines[..done], id)
+    }
+
+    totals.get_or_insert(line.ingredient_id, 0) += line.need
+  }
 }
 
 fn need_of(list: SavedList, ingredient_id: Str) -> Int {
@@ -66,8 +84,12 @@ pub spec fn need_if_recent(
   if db.saved_lists.row((user.id, list_id)) is some(stored)
       and access.own(user, stored) is some(list)
       and now - list.saved_at < 336h {
-    list.lines.filter(line => line.ingredient_id == ingredient_id).sum(line => line.need)
+    need_in(list.lines, ingredient_id)
   } else {
     0
   }
+}
+
+spec fn need_in(lines: [Line], ingredient_id: Str) -> Int {
+  lines.filter(line => line.ingredient_id == ingredient_id).sum(line => line.need)
 }

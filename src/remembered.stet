@@ -1,17 +1,33 @@
-// The amounts that are remembered for a shopper, which she corrects and her saved lists set.
+// The amounts that are remembered for a shopper, as she sees and corrects them.
 import calls { Seen }
 import server/backend { Now, User }
 import ../share/labels { Label }
 import ./access
+import ./basket
 import ./catalog { Aisle }
 import ./cupboard { Amount }
-import ./plan { Line }
-import ./spares { Entry, Spare, Spares }
+import ./spares { Entry, Spare, leaves_alone }
 import ./state { State }
 
 pub data Remembered { key ingredient_id: Text, label: Label, aisle: Aisle, spare: Spare }
 
 export query all(user: User, db: State, now: Now) -> List<Remembered> {
+  // She's sent every amount that counts, under its ingredient's present name, and nothing else.
+  claim succeeds and every item in result {
+    db.ingredients.row(item.ingredient_id) is some(ingredient)
+      and item.label == ingredient.label
+      and item.aisle == ingredient.aisle
+      and access.spares(db, user).recall(item.ingredient_id, item.label.name, now)
+        == some(item.spare)
+  }
+
+  claim succeeds and every id: Text {
+    if db.ingredients.row(id) is some(ingredient)
+        and access.spares(db, user).recall(id, ingredient.label.name, now) is not none {
+      any item in result { item.ingredient_id == id }
+    }
+  }
+
   hers = access.spares(db, user)
   hers.entries.keys().filter_map(id => {
     // An editor's change can't touch her row, so a removed ingredient is left out here.
@@ -30,38 +46,53 @@ pub data Named { ingredient_id: Text, name: Text }
 
 // Zero removes the amount.
 export mutation enter(user: User, edit db: State, now: Now, seen: Seen<Named>, amount: Amount) {
+  spec named = seen.value
+  spec ingredient_now = (old db).ingredients.row(named.ingredient_id)
+  claim succeeds == (ingredient_now is some(it) and it.label.name == named.name)
+
+  // It has a new deadline, and no list can take it back.
+  claim if succeeds and ingredient_now is some(it) {
+    access.spares(db, user).entries.get(named.ingredient_id) == some(Entry {
+      name: named.name,
+      spare: Spare { amount, deadline: now + it.shelf_life() },
+      undo: none,
+    })
+  }
+
+  // It answers no question, and touches no other amount.
+  claim if succeeds {
+    access.only_spares_differ(old db, db, user) and every other: Text {
+      other == named.ingredient_id
+        or leaves_alone(
+          access.spares(old db, user),
+          access.spares(db, user),
+          db.ingredients,
+          other,
+          now,
+        )
+    }
+  } else {
+    identical(db, old db)
+  }
+
   id = seen.value.ingredient_id
   ingredient = db.ingredients.get(id) else fail calls.invalid(out_of_date)
   name = ingredient.label.name
   seen.check_unchanged(Named { ingredient_id: id, name }, message: out_of_date)
 
-  var hers = tidied(db, user, now)
+  var hers = access.spares(db, user)
+  hers.tidy(db.ingredients, now)
   hers.set(id, Entry { name, spare: Spare { amount, deadline: now + ingredient.shelf_life() } })
   access.save_spares(edit db, user, hers)
 }
 
 const out_of_date = "That ingredient has changed since you saw it. Please look again."
 
-// Remembers what will be left by a list that's being saved.
-pub fn add_list(edit db: State, user: User, list_id: Str, lines: [Line], now: Moment) {
-  before = access.spares(db, user)
-  var hers = tidied(db, user, now)
-  for line in lines {
-    ingredient = db.ingredients.get(line.ingredient_id) else panic("it has just been planned")
-    hers.set(line.ingredient_id, before.entry_after(list_id, line, ingredient.shelf_life(), now))
+// Whatever is remembered, she's sent the same list and asked the same questions.
+pub proof fn changes_no_list(a: State, b: State, user: User, now: Now) {
+  claim if identical(a, State { ..b, spares: a.spares })
+      and basket.current(user, a, now) returns with_a
+      and basket.current(user, b, now) returns with_b {
+    with_a == with_b
   }
-
-  access.save_spares(edit db, user, hers)
-}
-
-pub fn undo_list(edit db: State, user: User, list_id: Str) {
-  var hers = access.spares(db, user)
-  hers.undo(list_id)
-  access.save_spares(edit db, user, hers)
-}
-
-fn tidied(db: State, user: User, now: Moment) -> Spares {
-  var hers = access.spares(db, user)
-  hers.tidy(now, id => db.ingredients.has(id))
-  hers
 }

@@ -9,8 +9,8 @@ import ./catalog { Pounds }
 import ./choices { Dinner }
 import ./needs { Meal }
 import ./plan
-import ./remembered
 import ./shopping_list { ListedDinner, ShoppingList }
+import ./spares { has_added_list, has_undone }
 import ./state { SavedList, State }
 
 pub data Summary { key id: Text, saved_at: Moment, dinners: List<ListedDinner>, total: Pounds }
@@ -46,6 +46,24 @@ export mutation save(user: User, edit db: State, edit tx: Tx, seen: Seen<Shoppin
       and saved.saved_at == tx.now
   }
 
+  // What it leaves is remembered.
+  claim if succeeds {
+    has_added_list(
+      access.spares(was, user),
+      access.spares(db, user),
+      was.ingredients,
+      result,
+      seen.value.lines,
+      tx.now,
+    )
+  }
+
+  // That's worked out from nothing of anyone else's, which privacy.stet needs to know.
+  claim if succeeds {
+    after = access.spares(was, user).after_list(was.ingredients, result, seen.value.lines, tx.now)
+    identical(db.spares.row(user.id), some(Private(user.id, after)))
+  }
+
   // It takes no other list's place, and her answers go with the basket, so they aren't used twice.
   claim if succeeds {
     was.saved_lists.row((user.id, result)) is none
@@ -79,7 +97,8 @@ export mutation save(user: User, edit db: State, edit tx: Tx, seen: Seen<Shoppin
   seen.check_unchanged(ShoppingList(meals, lines), message: has_changed)
 
   id = tx.new_id()
-  remembered.add_list(edit db, user, id, lines, tx.now)
+  left = access.spares(db, user).after_list(db.ingredients, id, lines, tx.now)
+  access.save_spares(edit db, user, left)
   db.saved_lists.insert((user.id, id), Private(user.id, SavedList {
     saved_at: tx.now,
     meals,
@@ -238,9 +257,15 @@ export mutation delete(user: User, edit db: State, id: Text, was_unused: Bool = 
       and db.press_counts.differs_only_at(old db.press_counts, (user.id, id))
   }
 
+  claim if succeeds and was_unused {
+    has_undone(access.spares(old db, user), access.spares(db, user), id)
+  }
+
   _ = access.saved_list(db, user, id)
   db.saved_lists.remove((user.id, id))
   db.ticks.remove((user.id, id))
   db.press_counts.remove((user.id, id))
-  if was_unused { remembered.undo_list(edit db, user, id) }
+  if was_unused {
+    access.save_spares(edit db, user, access.spares(db, user).without_list(id))
+  }
 }

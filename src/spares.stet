@@ -2,7 +2,9 @@
 // plan.stet never reads it.
 import server/store
 import ./cupboard { Amount }
+import ./packs { amount_in }
 import ./plan { Line }
+import ./state { IngredientTable }
 
 const max_amount: Amount = 1_000_000
 
@@ -52,22 +54,32 @@ pub fn Spares.recall(self, ingredient_id: Str, name: Str, now: Moment) -> Spare?
 
 // The remembered amount of a line's ingredient, if there is one and her answers allow it.
 pub fn Spares.expected(self, line: Line, now: Moment) -> Amount? {
+  claim if @recall(line.ingredient_id, line.label.name, now) is some(spare)
+      and spare.amount >= line.stock.at_least
+      and spare.amount <= (line.stock.at_most else 1_000_000) {
+    result == some(spare.amount)
+  } else {
+    result is none
+  }
+
   amount = (try @recall(line.ingredient_id, line.label.name, now)).amount
   if line.stock.allows(amount) { amount } else { none }
 }
 
 pub fn Spares.best_guess(self, line: Line, now: Moment) -> Amount {
+  claim if @expected(line, now) is some(amount) {
+    result == amount
+  } else {
+    result == line.stock.at_least
+  }
+
   @expected(line, now) else line.stock.at_least
 }
 
 // What a line's ingredient is set to if its list is saved `now`.
-pub fn Spares.entry_after(
-  self,
-  list_id: Str,
-  line: Line,
-  shelf_life: Duration,
-  now: Moment,
-) -> Entry {
+fn Spares.entry_after(self, list_id: Str, line: Line, shelf_life: Duration, now: Moment) -> Entry {
+  claim is_left_by(line, result, self, list_id, shelf_life, now)
+
   fresh = now + shelf_life
   unused = Spare {
     amount: @best_guess(line, now),
@@ -83,20 +95,145 @@ pub fn Spares.entry_after(
   Entry { name: line.label.name, spare: left, undo: Undo { list_id, spare: unused } }
 }
 
+spec fn is_left_by(
+  line: Line,
+  entry: Entry,
+  before: Spares,
+  list_id: Str,
+  shelf_life: Duration,
+  now: Moment,
+) -> Bool {
+  (guess, bought) = (before.best_guess(line, now), amount_in(line.purchases))
+  standing = before.recall(line.ingredient_id, line.label.name, now)?.deadline else now + shelf_life
+
+  entry.name == line.label.name
+    and entry.spare.amount == min(1_000_000, guess + bought - line.need)
+    and entry.spare.deadline == (if bought > 0 { now + shelf_life } else { standing })
+    and entry.undo is some(undo)
+    and undo.list_id == list_id
+    and undo.spare.amount == guess
+    and undo.spare.deadline == standing
+}
+
 pub fn Spares.set(edit self, ingredient_id: Str, take entry: Entry) {
   @entries[ingredient_id] = entry
 }
 
+// What's remembered once a list has been saved.
+pub fn Spares.after_list(
+  self,
+  ingredients: IngredientTable,
+  list_id: Str,
+  lines: [Line],
+  now: Moment,
+) -> Spares {
+  proved require every i, line in lines {
+    every j in 0..i { lines[j].ingredient_id != line.ingredient_id }
+  }
+
+  claim has_added_list(self, result, ingredients, list_id, lines, now)
+
+  var after = copy self
+  after.tidy(ingredients, now)
+  for done, line in lines {
+    invariant has_added_list(self, after, ingredients, list_id, lines[..done], now)
+
+    ingredient = ingredients.get(line.ingredient_id) else panic("it has just been planned")
+    after.set(line.ingredient_id, @entry_after(list_id, line, ingredient.shelf_life(), now))
+  }
+
+  after
+}
+
+// `after` has what each line leaves, and her other amounts are as they were.
+pub spec fn has_added_list(
+  before: Spares,
+  after: Spares,
+  ingredients: IngredientTable,
+  list_id: Str,
+  lines: [Line],
+  now: Moment,
+) -> Bool {
+  (every line in lines {
+    ingredients.row(line.ingredient_id) is some(ingredient)
+      and after.entries.get(line.ingredient_id) is some(entry)
+      and is_left_by(line, entry, before, list_id, ingredient.shelf_life(), now)
+  })
+    and every id: Text {
+      lines.any(line => line.ingredient_id == id)
+        or leaves_alone(before, after, ingredients, id, now)
+    }
+}
+
 // Takes back what a list set, wherever nothing has been set since.
-pub fn Spares.undo(edit self, list_id: Str) {
-  for _, edit entry in @entries {
+pub fn Spares.without_list(self, list_id: Str) -> Spares {
+  claim has_undone(self, result, list_id)
+
+  var entries = copy @entries
+  for _, edit entry in entries {
     if entry.undo is some(undo) and undo.list_id == list_id {
       entry = Entry { name: entry.name, spare: undo.spare }
     }
   }
+
+  Spares { entries }
 }
 
-// Drops what can never count again, so that the row doesn't grow for good.
-pub fn Spares.tidy(edit self, now: Moment, still_exists: fn(Str) -> Bool) {
-  @entries.retain((id, entry) => still_exists(id) and entry.may_count(now))
+pub spec fn has_undone(before: Spares, after: Spares, list_id: Str) -> Bool {
+  every id: Text {
+    if before.entries.get(id) is some(entry)
+        and entry.undo is some(undo)
+        and undo.list_id == list_id {
+      after.entries.get(id) == some(Entry { name: entry.name, spare: undo.spare, undo: none })
+    } else {
+      after.entries.get(id) == before.entries.get(id)
+    }
+  }
+}
+
+// A leftover that a list uses up is never offered again, under any name, even if she says that she
+// didn't use some other list.
+pub proof fn used_up_stays_gone(
+  before: Spares,
+  saved: Spares,
+  ingredients: IngredientTable,
+  list_id: Str,
+  lines: [Line],
+  now: Moment,
+  other_id: Str,
+) {
+  require has_added_list(before, saved, ingredients, list_id, lines, now) and other_id != list_id
+  claim every line in lines {
+    if before.best_guess(line, now) + amount_in(line.purchases) <= line.need {
+      every name: Text {
+        every later: Moment {
+          saved.recall(line.ingredient_id, name, later) is none
+            and saved.without_list(other_id).recall(line.ingredient_id, name, later) is none
+        }
+      }
+    }
+  }
+}
+
+// Drops what can never count again, so that her row doesn't grow for good.
+pub fn Spares.tidy(edit self, ingredients: IngredientTable, now: Moment) {
+  claim every id: Text { leaves_alone(old self, self, ingredients, id, now) }
+
+  @entries.retain((id, entry) => ingredients.has(id) and entry.may_count(now))
+}
+
+// An entry is as it was, or has gone when nothing could have come of it any more.
+pub spec fn leaves_alone(
+  before: Spares,
+  after: Spares,
+  ingredients: IngredientTable,
+  id: Str,
+  now: Moment,
+) -> Bool {
+  is_spent = before.entries.get(id) is some(entry)
+    and (entry.spare.amount == 0 or entry.spare.deadline <= now)
+    and if entry.undo is some(undo) { undo.spare.amount == 0 or undo.spare.deadline <= now }
+
+  after.entries.get(id) == before.entries.get(id)
+    or (after.entries.get(id) is none and (is_spent or ingredients.row(id) is none))
 }
