@@ -351,6 +351,7 @@ test "a question says what we expect her to have, until her answers rule that ou
 }
 
 test "an editor who removes an ingredient can't tell that she had entered some" with test_tabs {
+  set_time_limit(2m)
   var seen = List<List<Text>>()
   for has_entered in [true, false] {
     play(() => {

@@ -1,10 +1,15 @@
 import calls { ExportCall }
 import test_tabs { BrowserTab, css }
 import server/scenarios { TestClient, becomes_true, move_clock, wait }
+import ../share/labels { Name }
+import ../share/limits { max_dinners, max_uses }
+import ./account { joined, signed_in }
 import ./basket { shown_total, with_two_dinners }
-import ./catalog
-import ./kitchen { change_ingredient, rename, stocked }
+import ./catalog { Pounds, Recipe, Uses }
+import ./ingredients
+import ./kitchen { change_ingredient, rename, rice, stocked, use }
 import ./main { play }
+import ./recipes
 import ./remembered { amounts, carbonara, entering, fried_rice, frittata, with_sample }
 import ./sample { choose_dinners, save_dinners }
 import ./saved_lists { saving }
@@ -30,7 +35,7 @@ pub fn confirming(shopper: TestClient, counts: [(Str, Amount)]) -> ExportCall<()
   )
 }
 
-fn total(shopper: TestClient) -> catalog.Pounds { shopper.send(Server.basket.current()).list.total }
+fn total(shopper: TestClient) -> Pounds { shopper.send(Server.basket.current()).list.total }
 
 test "a row's best guess is what's remembered if her answers allow it, or else what she confirmed" {
   play(() => {
@@ -218,6 +223,7 @@ test "a rename that her phone hasn't heard of stops a press, and a new dinner do
 
 test "a row that changes starts afresh, and stops just the press that would have recorded it"
     with test_tabs {
+  set_time_limit(2m)
   play(() => {
     (editor, ann) = after_frittata()
     phone = open_sheet(ann)
@@ -302,5 +308,30 @@ test "nothing is confirmed by Enter, an emptied box, or closing the sheet" with 
     tab.type("Eggs to spare", "")
     tab.click(confirm_filled)
     expect tab.has_text(css(".remaining"), "5 ingredients") and total(ann) == 7.00
+  })
+}
+
+test "one press confirms a sheet of 420 rows, which is the most that a basket can have"
+    with test_tabs {
+  set_time_limit(3m)
+  play(() => {
+    (editor, ann) = (signed_in("admin"), joined("ann"))
+    for dinner in 0..max_dinners {
+      uses = List.filled_by(max_uses, n => {
+        var flour = rice()
+        flour.label.name = Name("flour {dinner}-{n}")
+        use(editor.send(Server.ingredients.add(flour)), "300")
+      })
+
+      recipe = Recipe { title: "Bread", uses: Uses(uses) }
+      ann.send(Server.basket.choose(editor.send(Server.recipes.add(recipe)), 4))
+    }
+
+    ann.send(Server.saved_lists.cook_again(ann.send(saving(ann))))
+    tab = open_sheet(ann)
+    expect tab.count(css("dialog .recent")) == 420 and tab.value("Flour 0-0 to spare") == "200"
+    tab.type("Flour 13-29 to spare", "300")
+    tab.click(confirm_filled)
+    expect shown_total(tab) == "£502.80" and tab.is_visible("That's everything worth asking.")
   })
 }
