@@ -3,8 +3,8 @@ import calls { Seen }
 import icons { Icon }
 import locale
 import text_search
-import unicode
 import widgets/combobox { Combobox }
+import ../../share/labels { capitalized }
 import ../../src/catalog { Aisle }
 import ../../src/cupboard { Amount }
 import ../../src/menu { LabeledIngredient }
@@ -70,7 +70,7 @@ view EntryForm(known: [LabeledIngredient]) {
 
   // This goes by the words in the field, so an ingredient that's renamed is no longer the one
   // meant.
-  live meant = known.first_where(it => unicode.name_key(it.label.name) == unicode.name_key(@search))
+  live meant = known.first_where(it => it.label.title().trim() == capitalized(@search).trim())
 
   fn enter_typed(amount: Amount) {
     ingredient =
