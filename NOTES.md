@@ -49,11 +49,12 @@
 - Deleting a list leaves the amounts alone, unless she ticks "I didn't use this list". Then each that nothing has set since goes back to her best guess at that save, as if the list had bought and needed none. Entering an amount, removing one and saving another list that has the ingredient all count as setting it.
 - An amount counts only under the name that it was set for, and goes if its ingredient is removed.
 - An editor may give an ingredient "Keeps for", from 1 to 365 days of 24 hours. Left empty, that's 3 for meat and fish, 10 for fruit and veg, dairy and bakery, and 180 for other aisles. An amount is forgotten that long after it's set. Later edits to the ingredient don't move its deadline. Nor does a list that buys none of it, even if her answers didn't allow the amount.
+- An amount that has been forgotten, or whose ingredient has gone, stays in the saved data until she next saves a list or enters an amount, and for as long as "I didn't use this list" could bring something back.
 - The Cupboard screen shows what's remembered, even with an empty basket, by aisle and with each deadline. She can remove an amount, or enter one from 0 to 1,000,000 for any ingredient, even one that no recipe uses. That gives it a new deadline, and answers no question. It's refused if the ingredient has been renamed or removed since she saw it.
 - A single question says what we expect her to have when her best guess is a remembered amount.
 - "Check them all at once" opens a sheet, with a row for each ingredient left to check, in the questions' order. A row gives the need, the most that it could save, any need of her recent lists, and a box for what she has to spare. Until she types in it, the box has her best guess, or is empty if that's zero.
 - "Confirm these" records each filled box as an exact answer. "Confirm these, and I have none of the rest" also records none for each empty row that she was shown. Enter in a box confirms nothing.
-- The sheet is all or nothing. A bad amount is marked on its row. If a row to be recorded is no longer being asked about, or its name or recent need has changed, she's asked to look again. Such a row starts afresh, and her other typing stays. She's also asked once if such a row appeared, or its best guess changed, while the sheet was open.
+- The sheet is all or nothing. A bad amount is marked on its row. If a row to be recorded is no longer being asked about, or its name or recent need has changed, she's asked to look again. Such a row starts afresh, and her other typing stays. She's also asked once if a row to be recorded appeared, or its best guess changed, while the sheet was open.
 - What she types in the sheet goes when it's closed or the page is reloaded, so that it can't come back for another basket.
 - A tick or an untick shows at once, and stays on her device until it has been sent, from whichever screen is open. Meanwhile one line on its list says that there are ticks still to be sent. Those for a deleted list are dropped.
 - Only the items that she pressed are sent. If two devices press the same item, the last to reach the server stands. A press whose reply was lost doesn't count again when it's resent, unless that's over a day later.
@@ -61,7 +62,7 @@
 - "Cook these again" adds a saved list's dinners to her basket, with today's recipes and prices. If they don't all fit, none is added.
 - A basket holds up to 14 different dinners, each for 1 to 12 people. A recipe has up to 30 ingredients, each from 0.01 to 5,000 of its unit, and an ingredient has up to 6 pack sizes. A shopper keeps up to 500 saved lists.
 - A shopper has no quota, and only those limits hold her. Her 500 lists take about 13 MB of memory with the sample's recipes, and 330 MB with the largest.
-- **The largest baskets can slow everyone down.** Planning a basket takes about a millisecond with the sample. With 14 recipes of 5 kg a head for every ingredient it takes up to 0.8 seconds, again every 2 seconds for each open page, and a save, even a refused one, holds up everyone's changes for that long. Others could notice the delay, and infer that someone has such a basket. Smaller limits on recipes, or joining by invitation, would narrow all of that.
+- **The largest baskets can slow everyone down.** Planning a basket takes about a millisecond with the sample. With 14 recipes of 5 kg a head for every ingredient it takes up to 0.8 seconds, again every 2 seconds for each open page, twice over while its sheet is open, and a save or a sheet's confirmation, even a refused one, holds up everyone's changes for that long. Others could notice the delay, and infer that someone has such a basket. Smaller limits on recipes, or joining by invitation, would narrow all of that.
 - An editor's unsaved recipe or ingredient stays on their device, even through a sign-out, until they save, cancel or discard it.
 - A recipe isn't saved while an ingredient's name is typed in its form but hasn't been added.
 - No two ingredients have the same name, ignoring capitals.
