@@ -170,6 +170,23 @@ test "one press confirms the eggs that the frittata left, and the carbonara uses
   })
 }
 
+test "after a sheet, her next single answer and her next sheet are each taken at once"
+    with test_tabs {
+  play(() => {
+    (_, ann) = after_frittata()
+    tab = open_sheet(ann)
+    tab.type("Bacon lardons to spare", "200")
+    tab.click(confirm_filled)
+    expect shown_total(tab) == "£3.10" and tab.is_visible("Do you have at least 80 g of Parmesan?")
+    wait(2s)
+    tab.click("Yes")
+    expect shown_total(tab) == "£1.00"
+    tab.click("Check them all at once")
+    tab.click(confirm_all)
+    expect tab.is_visible("That's everything worth asking.")
+  })
+}
+
 test "a bad amount is marked on its row, and nothing is recorded until it's mended" with test_tabs {
   play(() => {
     (_, ann) = after_frittata()
