@@ -1,7 +1,7 @@
 # Notes
 
 ## Open questions
-- **If she says that she didn't use two lists that share an ingredient, should its amount go back past both?** Today it only goes back to her best guess at the later save, whichever she deletes first, since that save has set it since the earlier one. She can correct it on the Cupboard screen.
+- **What should "Sold out?" go by on a list that was saved before there was such a button?** Those lists kept only the packs that they buy. Today their suggestions use the ingredient's present packs and prices, and say so. They can therefore follow an editor's changes, and cost less than the item. If the ingredient has been renamed or removed since, she's told that its other sizes aren't known. The list itself never changes.
 
 ## Rules that must always hold
 
@@ -26,6 +26,8 @@
 12. **Her list never counts on a remembered amount until she has seen it and confirmed it for this basket.**
 13. **A leftover that a saved list uses up is never offered again,** unless she enters it or says that she didn't use that list.
 14. **What's remembered is as private as her basket.**
+15. **A suggestion for a sold-out pack, with the stock that she confirmed for that list, covers her dinners.**
+16. **No other way to do without that size costs less.**
 
 ## Other rules that a user would notice
 - Anyone may join, as a shopper. An admin makes editors.
@@ -46,7 +48,7 @@
 - An answer to a question that her basket is no longer asking is refused. So is one that was shown before her recent lists' need for it changed.
 - She may have a remembered amount to spare of each ingredient. By itself it changes no list and settles no question. Her **best guess** is that amount, if there is one and her answers allow it. Otherwise it's what she has confirmed.
 - Saving a list sets each of its ingredients' amounts to her best guess, plus what it buys, less what it needs, up to 1,000,000. Zero means no amount. Lists that were saved before amounts were remembered add nothing.
-- Deleting a list leaves the amounts alone, unless she ticks "I didn't use this list". Then each that nothing has set since goes back to her best guess at that save, as if the list had bought and needed none. Entering an amount, removing one and saving another list that has the ingredient all count as setting it.
+- Deleting a list leaves the amounts alone, unless she ticks "I didn't use this list". Then each that nothing has set since goes back to her best guess at that save, as if the list had bought and needed none. Entering an amount, removing one and saving another list that has the ingredient all count as setting it. So if she didn't use two lists that share an ingredient, its amount only goes back to her best guess at the later save.
 - An amount counts only under the name that it was set for, and goes if its ingredient is removed.
 - An editor may give an ingredient "Keeps for", from 1 to 365 days of 24 hours. Left empty, that's 3 for meat and fish, 10 for fruit and veg, dairy and bakery, and 180 for other aisles. An amount is forgotten that long after it's set. Later edits to the ingredient don't move its deadline. Nor does a list that buys none of it, even if her answers didn't allow the amount.
 - An amount that has been forgotten, or whose ingredient has gone, stays in the saved data until she next saves a list or enters an amount, and for as long as "I didn't use this list" could bring something back.
@@ -59,6 +61,9 @@
 - A tick or an untick shows at once, and stays on her device until it has been sent, from whichever screen is open. Meanwhile one line on its list says that there are ticks still to be sent. Those for a deleted list are dropped.
 - Only the items that she pressed are sent. If two devices press the same item, the last to reach the server stands. A press whose reply was lost doesn't count again when it's resent, unless that's over a day later.
 - If she leaves a list with no signal, Back still shows it, as long as she hasn't reloaded the page.
+- On a saved list's Shopping tab, each item that isn't ticked has a "Sold out?" button. It shows a suggestion for each pack size that the item buys, smallest first, even with no signal. Pressing it again hides them, and so does a tick from any device, after which an untick brings back just the button. It never ticks anything, and neither it nor the suggestions are printed.
+- A suggestion replaces all of the item's packs, and uses no pack of the sold-out size, at any price. It covers the item's need, less the stock confirmed for that list. It gives that size, the packs to buy, their cost, how much more that is than the item's, and the leftover, or else says "There's no other size."
+- Suggestions go by the pack sizes and prices of the moment when the list was saved, so an editor's changes don't alter them. They're only advice, and nothing is recorded.
 - "Cook these again" adds a saved list's dinners to her basket, with today's recipes and prices. If they don't all fit, none is added.
 - A basket holds up to 14 different dinners, each for 1 to 12 people. A recipe has up to 30 ingredients, each from 0.01 to 5,000 of its unit, and an ingredient has up to 6 pack sizes. A shopper keeps up to 500 saved lists.
 - A shopper has no quota, and only those limits hold her. Her 500 lists take about 13 MB of memory with the sample's recipes, and 330 MB with the largest.

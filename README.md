@@ -10,6 +10,7 @@ Sign in as that admin, open Kitchen, and load the sample dinners or write your o
 ## What it can't do
 - **It can't know what she has cooked.** If a list that she saved in the past 14 days (336 hours) needs an ingredient, she's told how much, and asked what she has to spare. That amount includes dinners that she has cooked already, so she has to judge it. It leaves out older and deleted lists, so stock for one of those that's still to be cooked can be counted twice.
 - **It can't know what she eats between lists,** or buys without one. A remembered amount is only what her saved lists and her own entries add up to, until its deadline. That's why it never counts until she has confirmed it, and why she can correct it.
+- **It can't take back two lists that share an ingredient.** If she says that she used neither, its amount only goes back to her best guess at the later save, whichever she deletes first. She can correct it on the Cupboard screen.
 - **The page doesn't open with no signal.** A list that's already open goes on working. After a reload her ticks are still on the device, and she sees them again once the page can load. They're only sent while the page is open.
 - **Signing out loses any ticks that haven't been sent,** so that none is left on a shared device. If her session just ends, they stay in the browser's storage until she signs in again, or are erased when someone else does.
 
