@@ -2,10 +2,10 @@
 import calls
 import server/backend { Now, User }
 import ../share/limits { max_dinners }
+import ../share/packs { pence_for }
 import ./access
 import ./catalog { Servings }
 import ./choices { Dinner, has_added }
-import ./packs { pence_for }
 import ./plan { Line }
 import ./recipes
 import ./shopping_list { ShoppingList }

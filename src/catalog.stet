@@ -2,19 +2,11 @@
 import json { Json }
 import unicode
 import ../share/labels { Label }
-import ../share/limits { max_packs, max_servings, max_uses }
+import ../share/limits { max_servings, max_uses }
 import ../share/measures { Measure }
+import ../share/packs { Packs }
 
 // ## Ingredients
-
-pub type Pounds = Decimal(2)
-pub type Price = Pounds where 0.01 <= it <= 999.99, "Enter a price from 0.01 to 999.99."
-pub type PackSize = Int where 1 <= it <= 25_000, "Enter a whole number from 1 to 25,000."
-
-// `size` is in the ingredient's unit.
-pub data Pack { size: PackSize, price: Price }
-
-pub type Packs = List<Pack> where 1 <= it.size <= max_packs, "Give from 1 to 6 pack sizes."
 
 // In the order that a shopper walks past them.
 pub table Aisle | title: Str {

@@ -1,5 +1,5 @@
 // What's known of one ingredient in a shopper's cupboard, and what's worth asking next.
-import ./packs { PackTable }
+import ../share/packs { PackTable }
 
 pub type Amount = Int where 0 <= it <= 1_000_000, "Enter a whole number from 0 to 1,000,000."
 pub type AskedAmount = Amount where it >= 1

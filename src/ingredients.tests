@@ -1,7 +1,8 @@
 import test_tabs { css }
 import server/scenarios { anonymous }
+import ../share/packs { Pack }
 import ./account { joined, signed_in }
-import ./catalog { Aisle, Pack }
+import ./catalog { Aisle }
 import ./kitchen { eggs, rice }
 import ./main { play }
 import ./people { invited }

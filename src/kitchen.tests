@@ -3,8 +3,9 @@ import calls { Edit, Seen }
 import server/scenarios { TestClient }
 import ../share/labels { Label, Name }
 import ../share/measures { Measure }
+import ../share/packs { Pack }
 import ./account { signed_in }
-import ./catalog { Ingredient, Pack, Recipe, Use }
+import ./catalog { Ingredient, Recipe, Use }
 import ./ingredients
 import ./recipes
 

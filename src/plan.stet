@@ -1,12 +1,12 @@
 // Turns a shopper's choices into a shopping list, at today's prices.
 import ../share/labels { Label }
-import ./catalog { Aisle, Ingredient, Pounds }
+import ../share/packs {
+  PackTable, Pounds, Purchase, amount_in, nothing_is_cheaper, nothing_leaves_less, pence_for,
+}
+import ./catalog { Aisle, Ingredient }
 import ./choices { Choices, Dinner }
 import ./cupboard { Amount, Question, Stock }
 import ./needs { Meal, parts_needed, parts_per_unit }
-import ./packs {
-  PackTable, Purchase, amount_in, nothing_is_cheaper, nothing_leaves_less, pence_for,
-}
 import ./state { State }
 
 // What to do about one ingredient. `purchases` is empty if the cupboard has enough.

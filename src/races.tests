@@ -6,9 +6,9 @@ import random
 import sim
 import tasks
 import server/scenarios { TestClient }
+import ../share/packs { Pounds }
 import ./answers { Asked }
 import ./basket { with_two_dinners }
-import ./catalog { Pounds }
 import ./ingredients
 import ./kitchen { Kitchen, eggs, eggs_on_offer, stocked }
 import ./main { play }

@@ -1,6 +1,7 @@
 // The sample's ingredients, at made-up prices.
 import ../share/labels { Label, Name, Unit }
-import ./catalog { Aisle, Ingredient, Pack, PackSize, Packs, Price }
+import ../share/packs { Pack, PackSize, Packs, Price }
+import ./catalog { Aisle, Ingredient }
 
 pub const all: List<Ingredient> = [
   counted("onions", "onion", :produce, [(1, 0.15), (3, 0.40), (8, 0.99)]),

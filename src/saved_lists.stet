@@ -3,9 +3,9 @@ import calls { Seen }
 import server/backend { Now, Tx, User }
 import server/private_rows { Private }
 import ../share/limits { max_saved_lists }
+import ../share/packs { Pounds }
 import ./access
 import ./basket
-import ./catalog { Pounds }
 import ./choices { Dinner }
 import ./needs { Meal }
 import ./plan

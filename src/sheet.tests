@@ -3,9 +3,10 @@ import test_tabs { BrowserTab, css }
 import server/scenarios { TestClient, becomes_true, move_clock, wait }
 import ../share/labels { Name }
 import ../share/limits { max_dinners, max_uses }
+import ../share/packs { Pounds }
 import ./account { joined, signed_in }
 import ./basket { shown_total, with_two_dinners }
-import ./catalog { Pounds, Recipe, Uses }
+import ./catalog { Recipe, Uses }
 import ./ingredients
 import ./kitchen { change_ingredient, rename, rice, stocked, use }
 import ./main { play }

@@ -1,5 +1,6 @@
 // A shopping list as the page is sent it.
-import ./catalog { Dish, Pounds, Servings }
+import ../share/packs { Pounds }
+import ./catalog { Dish, Servings }
 import ./needs { Meal }
 import ./plan { Line }
 

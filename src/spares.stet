@@ -1,8 +1,8 @@
 // What's remembered of a shopper's cupboard from week to week. It only suggests answers, so
 // plan.stet never reads it.
 import server/store
+import ../share/packs { amount_in }
 import ./cupboard { Amount }
-import ./packs { amount_in }
 import ./plan { Line }
 import ./state { IngredientTable }
 

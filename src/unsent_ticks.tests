@@ -4,9 +4,9 @@ import test_tabs { BrowserTab, css, in_row, role }
 import server/scenarios {
   Checkpoint, TestClient, becomes_true, checkpoint, kill, move_clock, set_disk_fault, start, wait,
 }
+import ../share/packs { Pounds }
 import ./account { joined, sign_in_by_form, signed_in }
 import ./basket { with_two_dinners }
-import ./catalog { Pounds }
 import ./kitchen { stocked }
 import ./main { play }
 import ./people

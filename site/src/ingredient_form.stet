@@ -8,7 +8,8 @@ import widgets/dialog
 import widgets/toasts
 import ../../share/labels { Unit }
 import ../../share/limits { max_packs }
-import ../../src/catalog { Aisle, Ingredient, Packs }
+import ../../share/packs { Packs }
+import ../../src/catalog { Aisle, Ingredient }
 import ../../src/ingredients { ListedIngredient }
 import ./layout { Field, SaveAndCancel, Shell }
 

@@ -1,8 +1,8 @@
 // The parts of a shopping list, which look the same before and after it's saved.
 import locale
 import ../../share/labels { Label }
+import ../../share/packs { Purchase }
 import ../../src/catalog { Aisle }
-import ../../src/packs { Purchase }
 import ../../src/plan { Line }
 import ./money { money }
 

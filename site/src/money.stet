@@ -1,5 +1,5 @@
 import locale
-import ../../src/catalog { Pounds }
+import ../../share/packs { Pounds }
 
 pub fn money(amount: Pounds) -> Text { locale.money(amount, "GBP") }
 

@@ -1,5 +1,4 @@
-import ./catalog { Price }
-import ./kitchen { eggs }
+const eggs: Packs = [Pack { size: 6, price: 1.50 }, Pack { size: 12, price: 2.60 }]
 
 // Each purchase as a count and a pack's size.
 fn bought(packs: Packs, amount: Size) -> List<(Int, Int)> {
@@ -7,11 +6,11 @@ fn bought(packs: Packs, amount: Size) -> List<(Int, Int)> {
 }
 
 test "eggs come in whichever boxes cost least" {
-  expect bought(eggs().packs, 0).is_empty()
-  expect bought(eggs().packs, each(1, 6)) == [(1, 6)]
-  expect bought(eggs().packs, each(7, 12)) == [(1, 12)]
-  expect bought(eggs().packs, 13) == [(1, 6), (1, 12)]
-  expect bought(eggs().packs, 19) == [(2, 12)]
+  expect bought(eggs, 0).is_empty()
+  expect bought(eggs, each(1, 6)) == [(1, 6)]
+  expect bought(eggs, each(7, 12)) == [(1, 12)]
+  expect bought(eggs, 13) == [(1, 6), (1, 12)]
+  expect bought(eggs, 19) == [(2, 12)]
 }
 
 test "the best value for money isn't always the cheapest" {
@@ -46,10 +45,8 @@ test "it agrees with trying everything" (
   amount: Small,
   extra: Small,
 ) {
-  packs = Packs(List.filled_by(3, i => Pack {
-    size: sizes[i],
-    price: Price(catalog.Pounds.units(pence[i])),
-  }))
+  packs =
+    Packs(List.filled_by(3, i => Pack { size: sizes[i], price: Price(Pounds.units(pence[i])) }))
 
   purchases = PackTable(packs, 3 * amount + extra).cheapest(3 * amount)
   expect (

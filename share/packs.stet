@@ -3,7 +3,16 @@
 // Buying the best value for money first isn't enough: for 7 eggs, a box of 12 can beat two of 6,
 // and for 13, one of each can beat both. So this works out the answer for every amount in turn,
 // from the answers for smaller ones. The cupboard's questions need all of those answers anyway.
-import ./catalog { Pack, Packs }
+import ./limits { max_packs }
+
+pub type Pounds = Decimal(2)
+pub type Price = Pounds where 0.01 <= it <= 999.99, "Enter a price from 0.01 to 999.99."
+pub type PackSize = Int where 1 <= it <= 25_000, "Enter a whole number from 1 to 25,000."
+
+// `size` is in the ingredient's unit.
+pub data Pack { size: PackSize, price: Price }
+
+pub type Packs = List<Pack> where 1 <= it.size <= max_packs, "Give from 1 to 6 pack sizes."
 
 pub data Purchase { pack: Pack, count: Int }
 
