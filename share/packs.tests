@@ -27,7 +27,7 @@ test "a larger pack is bought if it costs less, but not if it costs the same" {
 type Small = Int where 1 <= it <= 9
 
 // Tries every count of every pack, and returns the least cost and then the least size.
-fn by_trying_everything(packs: [Pack], amount: Int) -> (Int, Int) {
+pub fn by_trying_everything(packs: [Pack], amount: Int) -> (Int, Int) {
   if amount <= 0 { return (0, 0) }
   pack = packs.first() else return (1_000_000, 0)
   var outcomes = List<(Int, Int)>()
