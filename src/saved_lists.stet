@@ -3,24 +3,26 @@ import calls { Seen }
 import server/backend { Now, Tx, User }
 import server/private_rows { Private }
 import ../share/limits { max_saved_lists }
-import ../share/packs { Pounds }
+import ../share/packs { Packs, Pounds }
 import ./access
 import ./basket
 import ./choices { Dinner }
 import ./needs { Meal }
-import ./plan
+import ./plan { Line }
 import ./shopping_list { ListedDinner, ShoppingList }
 import ./spares { has_added_list, has_undone }
-import ./state { SavedList, State }
+import ./state { IngredientTable, SavedList, State }
 
 pub data Summary { key id: Text, saved_at: Moment, dinners: List<ListedDinner>, total: Pounds }
 
 // `meals` has the recipes as they were, so that she can cook what she bought for. `ticks` is what
-// her first `press_count` presses have left ticked.
+// her first `press_count` presses have left ticked. `packs` is what the page makes suggestions
+// from, by ingredient id.
 pub data Final {
   saved_at: Moment,
   list: ShoppingList,
   meals: List<Meal>,
+  packs: Map<Text, Packs>,
   ticks: List<Text>,
   press_count: Int,
 }
@@ -103,6 +105,7 @@ export mutation save(user: User, edit db: State, edit tx: Tx, seen: Seen<Shoppin
     saved_at: tx.now,
     meals,
     lines,
+    packs: packs_on_sale(db.ingredients, lines),
   }))
 
   db.baskets.remove(user.id)
@@ -110,6 +113,17 @@ export mutation save(user: User, edit db: State, edit tx: Tx, seen: Seen<Shoppin
 }
 
 const has_changed = "Your list has changed since you saw it. Look it over, and then save again."
+
+fn packs_on_sale(ingredients: IngredientTable, lines: [Line]) -> Map<Text, Packs> {
+  var packs = Map<Text, Packs>()
+  for line in lines {
+    if ingredients.get(line.ingredient_id) is some(ingredient) {
+      packs[line.ingredient_id] = ingredient.packs
+    }
+  }
+
+  packs
+}
 
 // The newest comes first.
 export query all(user: User, db: State) -> List<Summary> {
@@ -144,11 +158,12 @@ export query one(user: User, db: State, id: Text) -> Final {
       and result.press_count == access.press_count(db, user, id)
   }
 
-  SavedList { saved_at, meals, lines } = access.saved_list(db, user, id)
+  SavedList { saved_at, meals, lines, packs } = access.saved_list(db, user, id)
   Final {
     saved_at,
     list: ShoppingList(meals, lines),
     meals,
+    packs: packs else Map(),
     ticks: access.ticks(db, user, id),
     press_count: access.press_count(db, user, id),
   }

@@ -6,7 +6,7 @@ import ./account { joined }
 import ./basket { shown_total, with_two_dinners }
 import ./catalog { Recipe }
 import ./ingredients
-import ./kitchen { stocked }
+import ./kitchen { change_ingredient, eggs, stocked }
 import ./main { play }
 import ./recipes
 import ./shopping_list { reply, shown_lines }
@@ -51,6 +51,23 @@ test "nothing that an editor does alters a saved list, even after a restart" {
     start([])
     expect ann.send(Server.saved_lists.one(id)) == was and was.list.total == 9.10
     expect ann.send(Server.saved_lists.all()) == summaries
+  })
+}
+
+test "a list keeps the packs that were on sale as it was saved, even those that it doesn't buy" {
+  play(() => {
+    kitchen = stocked()
+    ann = with_two_dinners(kitchen)
+    save = saving(ann)
+
+    // This leaves her list as she saw it, so it doesn't stop her save.
+    change_ingredient(kitchen.editor, "rice", it => { it.packs[0].price = 1.25 })
+    id = ann.send(save)
+    kitchen.put_eggs_on_offer()
+    packs = ann.send(Server.saved_lists.one(id)).packs
+    expect packs.size == 3 and packs.get(kitchen.eggs) == eggs().packs
+    expect packs.get(kitchen.rice)?.map(it => "{it.size} for {it.price}")
+      == ["500 for 1.25", "1000 for 2.00"]
   })
 }
 
