@@ -122,6 +122,14 @@ label.line { cursor: pointer }
 .line input { width: 1.3rem; height: 1.3rem; margin: 0 }
 .line.is-ticked { color: var(--muted-foreground) }
 .line.is-ticked .name { text-decoration: line-through }
+/* The button's column stays when it goes, so that a tick doesn't reflow its row. */
+.tickable { display: grid; grid-template-columns: minmax(0, 1fr) 5.5rem }
+.sold-out { height: auto; padding: 0 .4rem; border-radius: 0; border-inline-start: 1px solid var(--border); color: var(--primary-text); font-size: .8rem; line-height: 1.2; white-space: normal; outline-offset: -3px }
+.sold-out[aria-expanded=true] { background: var(--tint) }
+.suggestions { display: grid; grid-column: 1 / -1; gap: .5rem; padding: .6rem 1rem; background: var(--tint) }
+.suggestions p { display: grid; max-width: none; margin: 0; line-height: 1.35 }
+.suggestions small { color: var(--muted-foreground) }
+.aisle ul:has(.tickable) { overflow: clip }
 .saved-recipe { padding: 1.25rem; border: 1px solid var(--border); border-radius: var(--radius); background: var(--card) }
 .saved-recipe h2 { margin: 0 0 1rem; font-family: var(--font-heading); font-size: 1.5rem }
 
@@ -199,9 +207,17 @@ fieldset[name=code] { display: contents }
   .recipe-facts { grid-template-columns: 1fr 1fr }
 }
 
+/* On a phone, the price goes under the packs, to make room for "Sold out?". */
+@media screen and (width < 32rem) {
+  .tickable { grid-template-columns: minmax(0, 1fr) 3.2rem }
+  .tickable .line { display: grid; grid-template-columns: auto minmax(0, 1fr) auto; align-content: center; row-gap: 0 }
+  .tickable .line > :is(input, .item) { grid-row: span 2 }
+  .tickable .price { line-height: 1.3 }
+}
+
 @media print {
   .screen-only { display: none }
-  .with-panel { display: block }
+  .with-panel, .tickable { display: block }
   .panel { position: static; margin-top: 1.5rem; break-inside: avoid }
   .chosen { max-height: none }
 }

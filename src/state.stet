@@ -17,15 +17,14 @@ pub type UserName = Text
   where not it.is_blank() and it.char_count() <= 100, "Enter a name of up to 100 characters."
 
 // A final basket. It has its own copy of every recipe, name and price, and refers to nothing that
-// an editor can change. `packs` has all that each ingredient came in, by its id, in case one is sold
-// out. It's none if the list was saved before those were kept.
+// an editor can change. `packs` has all that each ingredient came in, by its id, in case one is
+// sold out. It's none if the list was saved before those were kept.
 pub data SavedList {
   saved_at: Moment,
   meals: List<Meal>,
   lines: List<Line>,
   packs: Map<Text, Packs>? = none,
-}
-  where meals.all(meal => meal.recipe.uses.all(use => is_covered(meals, lines, use.ingredient_id)))
+} where meals.all(meal => meal.recipe.uses.all(use => is_covered(meals, lines, use.ingredient_id)))
 
 // plan.stet's lists are proved to pass this. It's here so that no other list can be saved.
 fn is_covered(meals: [Meal], lines: [Line], ingredient_id: Str) -> Bool {

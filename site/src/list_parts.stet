@@ -58,14 +58,16 @@ fn why(line: Line) -> Text {
 }
 
 // Such as "2 × 500 g" or "1 × pack of 6".
-fn describe(purchase: Purchase, label: Label) -> Text {
-  pack = match (label.unit, purchase.pack.size) {
-    (:items, 1) => "single"
-    (:items, size) => "pack of {size}"
-    (unit, size) => unit.amount(size)
-  }
+pub fn describe(purchase: Purchase, label: Label) -> Text {
+  "{purchase.count} × {describe_size(purchase.pack.size, label)}"
+}
 
-  "{purchase.count} × {pack}"
+pub fn describe_size(size: Int, label: Label) -> Text {
+  match (label.unit, size) {
+    (:items, 1) => "single"
+    (:items, _) => "pack of {size}"
+    (unit, _) => unit.amount(size)
+  }
 }
 
 // What she has already, and what there will be to spare.

@@ -11,6 +11,7 @@ import ./layout { Shell }
 import ./list_parts { Aisles, LineText, Remainders, to_buy }
 import ./money { money }
 import ./recipe_text { RecipeText }
+import ./sold_out_advice { SoldOut }
 import ./unsent_ticks
 
 table Part | title: Str {
@@ -151,14 +152,19 @@ view Shopping(id: Text, saved: Final) {
   }
   <Aisles lines={saved.list.lines}>
     view row(line) {
-      <TickableLine id={id} line={line} is_ticked={@ticks.has(line.ingredient_id)}/>
+      <TickableLine id={id} line={line} is_ticked={@ticks.has(line.ingredient_id)}>
+        if saved.packs.get(line.ingredient_id) is some(packs) {
+          <SoldOut line={line} packs={packs}/>
+        }
+      </TickableLine>
     }
   </Aisles>
   <Remainders lines={saved.list.lines}/>
 }
 
-view TickableLine(id: Text, line: Line, is_ticked: Bool) {
-  <li>
+// `children` are drawn until it's ticked, and start afresh if it's unticked.
+view TickableLine(id: Text, line: Line, is_ticked: Bool, children: view()) {
+  <li class="tickable">
     <label class="line" class.is-ticked={is_ticked}>
       <input
         type="checkbox"
@@ -167,6 +173,7 @@ view TickableLine(id: Text, line: Line, is_ticked: Bool) {
       />
       <LineText line={line}/>
     </label>
+    if not is_ticked { children() }
   </li>
 }
 

@@ -1,0 +1,194 @@
+// What to buy when a pack on her saved list is sold out.
+import test_tabs { BrowserTab, css }
+import server/scenarios { TestClient, becomes_true, stored_rows, wait }
+import ../share/labels { Label, Name }
+import ../share/packs { Pack, Packs }
+import ./account { joined, signed_in }
+import ./catalog { Ingredient, Recipe }
+import ./kitchen { change_ingredient, rename, use }
+import ./main { play }
+import ./sample { choose_dinners, save_dinners }
+import ./basket { shown_total }
+import ./saved_lists { saving }
+import ./sheet { confirming }
+import ./shopping_list { shown_lines }
+import ./ingredients
+import ./recipes
+import ./remembered
+
+with scenarios
+
+const frittata = "Spinach and feta frittata"
+
+fn ann_with_sample() -> TestClient {
+  signed_in("admin").send(Server.sample.load())
+  joined("ann")
+}
+
+fn open_new_list(shopper: TestClient, titles: [Str]) -> BrowserTab {
+  shopper.open_tab("/saved/{save_dinners(shopper, titles)}")
+}
+
+fn shown(tab: BrowserTab) -> List<Text> { tab.texts(css(".suggestions p")) }
+
+// Presses an item's button, reads its suggestions, and presses it again.
+fn suggested(tab: BrowserTab, name: Str) -> List<Text> {
+  tab.click("Sold out? {name}")
+  texts = shown(tab)
+  tab.click("Sold out? {name}")
+  expect shown(tab).is_empty()
+  texts
+}
+
+fn tick(tab: BrowserTab, name: Str) { tab.click(css(".line .name", text: name)) }
+
+const two_sixes =
+  "Pack of 12 sold out: Buy 2 × pack of 6 for £3.30, which is £0.45 more and leaves 4."
+
+test "she's told what to buy instead, and nothing is ticked or recorded" with test_tabs {
+  play(() => {
+    ann = ann_with_sample()
+    tab = open_new_list(ann, [frittata])
+    (rows, lines) = (stored_rows(), shown_lines(tab))
+    expect shown(tab).is_empty() and tab.count(css(".sold-out")) == lines.size
+    for name in ["Eggs", "Potatoes", "Feta"] { tab.click("Sold out? {name}") }
+    expect shown(tab) == [
+      "1 kg sold out: Buy 1 × 2.5 kg for £1.85, which is £0.75 more and leaves 2.1 kg.",
+      two_sixes,
+      "200 g sold out: There's no other size.",
+    ]
+
+    wait(15s)
+    expect tab.count(css(".is-ticked")) == 0 and stored_rows() == rows
+    expect shown_lines(tab) == lines and shown_total(tab) == "£10.10"
+    potatoes = ann.send(Server.remembered.all()).first_where(it => it.label.name == "potatoes")
+    expect potatoes?.spare.amount == 600
+  })
+}
+
+test "a tick on either device hides them, and an untick brings back just the button"
+    with test_tabs {
+  play(() => {
+    ann = ann_with_sample()
+    tab = open_new_list(ann, [frittata])
+    ticking = if each(true, false) { tab } else { ann.open_tab(tab.address(), browser: "phone") }
+    tab.click("Sold out? Eggs")
+    tick(ticking, "Feta")
+    wait(15s)
+    expect shown(tab) == [two_sixes] and tab.attribute("Sold out? Eggs", "aria-expanded") == "true"
+
+    tick(ticking, "Eggs")
+    expect becomes_true(15s, () => not tab.is_visible("Sold out? Eggs")) and shown(tab).is_empty()
+    tick(ticking, "Eggs")
+    expect becomes_true(15s, () => tab.is_visible("Sold out? Eggs")) and shown(tab).is_empty()
+    expect suggested(tab, "Eggs") == [two_sixes]
+  })
+}
+
+test "the stock that she confirmed counts, and what's from her cupboard has no button"
+    with test_tabs {
+  play(() => {
+    ann = ann_with_sample()
+    choose_dinners(ann, [frittata])
+    ann.send(confirming(ann, [("eggs", 3), ("olive oil", 100)]))
+    tab = ann.open_tab("/saved/{ann.send(saving(ann))}")
+    expect shown_lines(tab).has("Eggs | Need 8, have 3 | 1 × pack of 6 | £1.65")
+    expect suggested(tab, "Eggs")
+      == ["Pack of 6 sold out: Buy 1 × pack of 12 for £2.85, which is £1.20 more and leaves 7."]
+    expect tab.has_text(css(".owned"), "olive oil") and not tab.is_visible("Sold out? Olive oil")
+  })
+}
+
+test "an item that buys two sizes has a suggestion for each" with test_tabs {
+  play(() => {
+    tab = open_new_list(ann_with_sample(), [frittata, "Egg fried rice", "Spaghetti carbonara"])
+    expect shown_lines(tab).has("Eggs | Need 18 | 1 × pack of 6 + 1 × pack of 12 | £4.50")
+    expect suggested(tab, "Eggs") == [
+      "Pack of 6 sold out: Buy 2 × pack of 12 for £5.70, which is £1.20 more and leaves 6.",
+      "Pack of 12 sold out: Buy 3 × pack of 6 for £4.95, which is £0.45 more and leaves none.",
+    ]
+  })
+}
+
+// An editor adds an ingredient, and a dinner that needs `need` of it, which Ann saves.
+fn open_list_of(name: Name, packs: Packs, need: Int) -> BrowserTab {
+  (ann, editor) = (ann_with_sample(), signed_in("admin"))
+  id = editor.send(Server.ingredients.add(Ingredient {
+    label: Label { name, unit: :items },
+    packs,
+  }))
+
+  _ = editor.send(Server.recipes.add(Recipe { title: "Supper", uses: [use(id, "{need}")] }))
+  open_new_list(ann, ["Supper"])
+}
+
+test "no pack of the sold-out size is suggested, and a tie goes to the smaller leftover"
+    with test_tabs {
+  play(() => {
+    packs: Packs = [
+      Pack { size: 4, price: 1.00 }, Pack { size: 5, price: 1.00 },
+      Pack { size: 7, price: 1.20 }, Pack { size: 7, price: 1.50 },
+    ]
+    tab = open_list_of("bread rolls", packs, 7)
+    expect shown_total(tab) == "£1.20"
+    expect suggested(tab, "Bread rolls")
+      == ["Pack of 7 sold out: Buy 2 × pack of 4 for £2.00, which is £0.80 more and leaves 1."]
+  })
+}
+
+test "she's told if it costs the same" with test_tabs {
+  play(() => {
+    tab = open_list_of("limes", [Pack { size: 2, price: 0.60 }, Pack { size: 3, price: 0.60 }], 2)
+    expect suggested(tab, "Limes")
+      == ["Pack of 2 sold out: Buy 1 × pack of 3 for £0.60, which costs the same and leaves 1."]
+  })
+}
+
+test "it needs no signal, even after she leaves the list and goes Back" with test_tabs {
+  play(() => {
+    tab = open_new_list(ann_with_sample(), ["Chicken fajitas"])
+    tab.set_network(:offline)
+    if each(false, true) {
+      tab.click("Dinners")
+      wait(1m)
+      tab.back()
+      wait(1m)
+    }
+
+    tab.click("Sold out? Chicken thighs")
+    wait(1m)
+    expect shown(tab)
+      == ["600 g sold out: Buy 2 × 320 g for £6.20, which is £1.25 more and leaves 140 g."]
+    expect not tab.is_visible("There are ticks still to be sent.")
+  })
+}
+
+test "an editor's later changes don't alter a suggestion" with test_tabs {
+  play(() => {
+    (ann, editor) = (ann_with_sample(), signed_in("admin"))
+    tab = open_new_list(ann, [frittata])
+    change_ingredient(editor, "eggs", it => { it.packs = [Pack { size: 8, price: 0.10 }] })
+    rename(editor, "eggs", "quail eggs")
+    tab.reload()
+    expect suggested(tab, "Eggs") == [two_sixes]
+  })
+}
+
+test "it fits a phone, moves no row when she ticks, and isn't printed" with test_tabs {
+  play(() => {
+    tab = open_new_list(ann_with_sample(), [frittata, "Egg fried rice", "Spaghetti carbonara"])
+    tab.resize(each(320, 390), 800)
+    heights = tab.bounding_boxes(css(".aisle li")).map(it => it.height)
+    tick(tab, "Potatoes")
+    expect tab.bounding_boxes(css(".aisle li")).map(it => it.height) == heights
+
+    button = tab.bounding_box("Sold out? Eggs")
+    expect button.width >= 44.0 and button.height >= 44.0
+    tab.click("Sold out? Eggs")
+    expect shown(tab).size == 2 and not tab.overflows_horizontally(css("html"))
+
+    tab.set_printing(true)
+    expect tab.is_visible(css(".line .name", text: "Eggs"))
+    expect not tab.is_visible("Sold out? Eggs") and not tab.is_visible(css(".suggestions"))
+  })
+}
