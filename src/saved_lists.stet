@@ -17,12 +17,13 @@ pub data Summary { key id: Text, saved_at: Moment, dinners: List<ListedDinner>, 
 
 // `meals` has the recipes as they were, so that she can cook what she bought for. `ticks` is what
 // her first `press_count` presses have left ticked. `packs` is what the page makes suggestions
-// from, by ingredient id.
+// from, by ingredient id. They're today's if the list was saved before its own were kept.
 pub data Final {
   saved_at: Moment,
   list: ShoppingList,
   meals: List<Meal>,
   packs: Map<Text, Packs>,
+  are_packs_todays: Bool,
   ticks: List<Text>,
   press_count: Int,
 }
@@ -114,10 +115,12 @@ export mutation save(user: User, edit db: State, edit tx: Tx, seen: Seen<Shoppin
 
 const has_changed = "Your list has changed since you saw it. Look it over, and then save again."
 
+// Leaves out an ingredient that has been renamed, since it may now be something else.
 fn packs_on_sale(ingredients: IngredientTable, lines: [Line]) -> Map<Text, Packs> {
   var packs = Map<Text, Packs>()
   for line in lines {
-    if ingredients.get(line.ingredient_id) is some(ingredient) {
+    if ingredients.get(line.ingredient_id) is some(ingredient)
+        and ingredient.label.name == line.label.name {
       packs[line.ingredient_id] = ingredient.packs
     }
   }
@@ -146,7 +149,7 @@ fn summary(id: Str, saved: SavedList) -> Summary {
   Summary { id, saved_at: saved.saved_at, dinners, total }
 }
 
-// This reads nothing that an editor can change.
+// This reads nothing that an editor can change, apart from the packs for a list that has none kept.
 export query one(user: User, db: State, id: Text) -> Final {
   claim succeeds == (db.saved_lists.row((user.id, id)) is not none)
   claim if succeeds {
@@ -163,7 +166,8 @@ export query one(user: User, db: State, id: Text) -> Final {
     saved_at,
     list: ShoppingList(meals, lines),
     meals,
-    packs: packs else Map(),
+    are_packs_todays: packs is none,
+    packs: packs else packs_on_sale(db.ingredients, lines),
     ticks: access.ticks(db, user, id),
     press_count: access.press_count(db, user, id),
   }

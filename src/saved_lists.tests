@@ -1,12 +1,16 @@
 import calls { Edit, ExportCall }
 import tasks
 import test_tabs { css }
+import server/backend { fake_user }
 import server/scenarios { TestClient, becomes_true, kill, start, wait }
 import ./account { joined }
 import ./basket { shown_total, with_two_dinners }
 import ./catalog { Recipe }
 import ./ingredients
-import ./kitchen { change_ingredient, eggs, stocked }
+import ./choices { Choices }
+import ./kitchen {
+  change_ingredient, cheese, eggs, eggs_on_offer, fried_rice, omelette, rice, stocked,
+}
 import ./main { play }
 import ./recipes
 import ./shopping_list { reply, shown_lines }
@@ -69,6 +73,32 @@ test "a list keeps the packs that were on sale as it was saved, even those that 
     expect packs.get(kitchen.rice)?.map(it => "{it.size} for {it.price}")
       == ["500 for 1.25", "1000 for 2.00"]
   })
+}
+
+test "a list from before packs were kept gets today's, unless they're renamed or gone" {
+  var db = State {}
+  db.ingredients.insert("eggs", eggs())
+  db.ingredients.insert("cheese", cheese())
+  db.ingredients.insert("rice", rice())
+  meals = [
+    Meal { recipe_id: "omelette", recipe: omelette(), servings: 2 },
+    Meal { recipe_id: "fried rice", recipe: fried_rice(), servings: 4 },
+  ]
+  lines = plan.lines(db, meals, Choices(), Moment.epoch())
+  db.saved_lists.insert(("ann", "1"), Private("ann", SavedList {
+    saved_at: Moment.epoch(),
+    meals,
+    lines,
+  }))
+
+  var renamed = rice()
+  renamed.label.name = "rice pudding"
+  db.ingredients.put("rice", renamed)
+  db.ingredients.put("eggs", eggs_on_offer())
+  db.ingredients.remove("cheese")
+  sent = one(fake_user("ann"), db, "1")
+  expect sent.list.lines == lines and sent.are_packs_todays
+  expect sent.packs.keys() == ["eggs"] and sent.packs.get("eggs") == eggs_on_offer().packs
 }
 
 test "a list isn't saved at a price that she hasn't seen, or one that she made up" {

@@ -153,9 +153,11 @@ view Shopping(id: Text, saved: Final) {
   <Aisles lines={saved.list.lines}>
     view row(line) {
       <TickableLine id={id} line={line} is_ticked={@ticks.has(line.ingredient_id)}>
-        if saved.packs.get(line.ingredient_id) is some(packs) {
-          <SoldOut line={line} packs={packs}/>
-        }
+        <SoldOut
+          line={line}
+          packs={saved.packs.get(line.ingredient_id)}
+          are_todays={saved.are_packs_todays}
+        />
       </TickableLine>
     }
   </Aisles>
