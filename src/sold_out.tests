@@ -4,7 +4,7 @@ import server/scenarios { TestClient, becomes_true, stored_rows, wait }
 import ../share/labels { Label, Name }
 import ../share/packs { Pack, Packs }
 import ./account { joined, signed_in }
-import ./catalog { Ingredient, Recipe }
+import ./catalog { Ingredient, Recipe, Title }
 import ./kitchen { change_ingredient, rename, use }
 import ./main { play }
 import ./sample { choose_dinners, save_dinners }
@@ -190,5 +190,38 @@ test "it fits a phone, moves no row when she ticks, and isn't printed" with test
     tab.set_printing(true)
     expect tab.is_visible(css(".line .name", text: "Eggs"))
     expect not tab.is_visible("Sold out? Eggs") and not tab.is_visible(css(".suggestions"))
+  })
+}
+
+// 14 dinners for 12 need 840 kg, which is cheapest with all six sizes. The answers were worked out
+// by a separate program.
+test "the largest item gets its six suggestions" with test_tabs {
+  set_time_limit(2m)
+  play(() => {
+    (ann, editor) = (joined("ann"), signed_in("admin"))
+    packs: Packs = [
+      Pack { size: 1, price: 0.02 }, Pack { size: 11, price: 0.20 }, Pack { size: 97, price: 1.50 },
+      Pack { size: 701, price: 8.00 }, Pack { size: 14_190, price: 146.00 },
+      Pack { size: 25_000, price: 250.00 },
+    ]
+    flour =
+      editor.send(Server.ingredients.add(Ingredient { label: Label { name: "flour" }, packs }))
+    for n in 0..14 {
+      feast = Recipe { title: Title("Feast {n}"), serves: 1, uses: [use(flour, "5000")] }
+      ann.send(Server.basket.choose(editor.send(Server.recipes.add(feast)), 12))
+    }
+
+    tab = ann.open_tab("/saved/{ann.send(saving(ann))}")
+    expect shown_total(tab) == "£8,405.72"
+    tab.click("Sold out? Flour")
+    expect shown(tab).map(it => it.cut_text(" for ").1 else "") == [
+      "£8,405.90, which is £0.18 more and leaves 10 g.",
+      "£8,405.74, which is £0.02 more and leaves none.",
+      "£8,406.00, which is £0.28 more and leaves none.",
+      "£8,408.62, which is £2.90 more and leaves none.",
+      "£8,422.50, which is £16.78 more and leaves 12 g.",
+      "£8,646.00, which is £240.28 more and leaves 14 g.",
+    ]
+    expect shown(tab)[5].starts_with("25 kg sold out: Buy 4 × 701 g + 59 × 14.19 kg for ")
   })
 }
