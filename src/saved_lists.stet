@@ -49,6 +49,15 @@ export mutation save(user: User, edit db: State, edit tx: Tx, seen: Seen<Shoppin
       and saved.saved_at == tx.now
   }
 
+  // It keeps all of each ingredient's packs, as they were.
+  claim if succeeds {
+    saved = access.saved_list(db, user, result)
+    saved.packs is some(kept) and every line in saved.lines {
+      was.ingredients.row(line.ingredient_id) is some(ingredient)
+        and kept.get(line.ingredient_id) == some(ingredient.packs)
+    }
+  }
+
   // What it leaves is remembered.
   claim if succeeds {
     has_added_list(
@@ -99,6 +108,13 @@ export mutation save(user: User, edit db: State, edit tx: Tx, seen: Seen<Shoppin
   lines = plan.lines(db, meals, choices, tx.now)
   seen.check_unchanged(ShoppingList(meals, lines), message: has_changed)
 
+  packs = packs_on_sale(db.ingredients, lines)
+  prove every line in lines {
+    db.ingredients.row(line.ingredient_id) is some(ingredient)
+      and line.label.name == ingredient.label.name
+      and packs.get(line.ingredient_id) == some(ingredient.packs)
+  }
+
   id = tx.new_id()
   left = access.spares(db, user).after_list(db.ingredients, id, lines, tx.now)
   access.save_spares(edit db, user, left)
@@ -106,7 +122,7 @@ export mutation save(user: User, edit db: State, edit tx: Tx, seen: Seen<Shoppin
     saved_at: tx.now,
     meals,
     lines,
-    packs: packs_on_sale(db.ingredients, lines),
+    packs,
   }))
 
   db.baskets.remove(user.id)
@@ -117,6 +133,17 @@ const has_changed = "Your list has changed since you saw it. Look it over, and t
 
 // Leaves out an ingredient that has been renamed, since it may now be something else.
 fn packs_on_sale(ingredients: IngredientTable, lines: [Line]) -> Map<Text, Packs> {
+  claim every id: Text {
+    if ingredients.row(id) is some(ingredient)
+        and lines.any(
+          line => line.ingredient_id == id and line.label.name == ingredient.label.name
+        ) {
+      result.get(id) == some(ingredient.packs)
+    } else {
+      not result.has(id)
+    }
+  }
+
   var packs = Map<Text, Packs>()
   for line in lines {
     if ingredients.get(line.ingredient_id) is some(ingredient)
@@ -159,6 +186,15 @@ export query one(user: User, db: State, id: Text) -> Final {
       and result.saved_at == saved.saved_at
       and result.ticks == access.ticks(db, user, id)
       and result.press_count == access.press_count(db, user, id)
+  }
+
+  claim if succeeds {
+    saved = access.saved_list(db, user, id)
+    if saved.packs is some(kept) {
+      result.packs == kept and not result.are_packs_todays
+    } else {
+      result.packs == packs_on_sale(db.ingredients, saved.lines) and result.are_packs_todays
+    }
   }
 
   SavedList { saved_at, meals, lines, packs } = access.saved_list(db, user, id)

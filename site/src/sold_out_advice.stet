@@ -7,7 +7,7 @@ import ./list_parts { describe, describe_size }
 import ./money { money }
 
 // Only a list that was saved before its packs were kept has today's, or none.
-pub view SoldOut(line: Line, packs: Packs?, are_todays: Bool) {
+pub view SoldOut(line: Line, packs: read Packs?, are_todays: Bool) {
   var is_open = false
 
   <button
