@@ -43,6 +43,7 @@ with signed_in_server():
     arguments = fill_account()
     replies = {query: call(query, **arguments.get(query, {})) for query in sorted(exports("query"))}
     assert len(replies["saved_lists/all"]) == LISTS
+    assert [len(packs) for packs in replies["saved_lists/one"]["packs"].values()] == [6] * 420
 
     # They're all recent, and each needs 3 of everything.
     asking = replies["answers/asking"]

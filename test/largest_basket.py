@@ -33,7 +33,10 @@ def check_basket():
     assert [line["need"] for line in shown["lines"]] == [NEED] * 30
     assert shown["total"] == 30 * COST, shown["total"]
     list_id = call("saved_lists/save", seen=shown)
-    assert call("saved_lists/one", id=list_id)["list"] == shown
+    saved = call("saved_lists/one", id=list_id)
+    assert saved["list"] == shown
+    kept = [[(pack["size"], pack["price"]) for pack in packs] for packs in saved["packs"].values()]
+    assert kept == [PACKS] * 30
     return list_id
 
 
