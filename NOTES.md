@@ -66,7 +66,7 @@
 - Suggestions go by the pack sizes and prices of the moment when the list was saved, so an editor's changes don't alter them. They're only advice, and nothing is recorded.
 - "Cook these again" adds a saved list's dinners to her basket, with today's recipes and prices. If they don't all fit, none is added.
 - A basket holds up to 14 different dinners, each for 1 to 12 people. A recipe has up to 30 ingredients, each from 0.01 to 5,000 of its unit, and an ingredient has up to 6 pack sizes. A shopper keeps up to 500 saved lists.
-- A shopper has no quota, and only those limits hold her. Her 500 lists take about 13 MB of memory with the sample's recipes, and 330 MB with the largest.
+- A shopper has no quota, and only those limits hold her. Her 500 lists take about 15 MB of memory with the sample's recipes, and 400 MB with the largest.
 - **The largest baskets can slow everyone down.** Planning a basket takes about a millisecond with the sample. With 14 recipes of 5 kg a head for every ingredient it takes up to 0.8 seconds, again every 2 seconds for each open page, twice over while its sheet is open, and a save or a sheet's confirmation, even a refused one, holds up everyone's changes for that long. Others could notice the delay, and infer that someone has such a basket. Smaller limits on recipes, or joining by invitation, would narrow all of that.
 - An editor's unsaved recipe or ingredient stays on their device, even through a sign-out, until they save, cancel or discard it.
 - A recipe isn't saved while an ingredient's name is typed in its form but hasn't been added.
