@@ -100,7 +100,7 @@ test "a need of 4 onions and 1 single don't run together as 41" with test_tabs {
       .filter(it => it.contains("Onions"))
       .map(it => Text(it))
     expect onions.size == 1
-      and onions[0].ends_with("] Onions Need 4 1 × single + 1 × pack of 3 £0.55")
+      and onions[0].ends_with("] Onions Need 4 1 × single + 1 × pack of 3 £0.55 [Sold out? Onions]")
   })
 }
 
