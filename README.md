@@ -17,26 +17,40 @@ Sign in as that admin, open Kitchen, and load the sample dinners or write your o
 - **Signing out loses any ticks that haven't been sent,** so that none is left on a shared device. If her session just ends, they stay in the browser's storage until she signs in again, or are erased when someone else does.
 
 ## What's proved
-These hold for every input, from a call's arguments to the value that it returns. They stop there, so they don't cover the page, apart from its sums for a sold-out pack. They take the word of Stet's store and sign-in, and say nothing of a call that panics, or runs out of time or memory.
+These are proved of the server, for every input. The page is only tested, apart from its sums for a sold-out pack. So no proof says that it shows what it's sent, or sends what she pressed or typed. The proofs trust Stet's store and sign-in, and say nothing of a call that panics, or runs out of time or memory.
 
-- **She's sent the list for her own dinners and servings,** at today's prices. Each dinner is on it once, or else she's told that its recipe has been removed. It has every ingredient of those dinners and no other, and its total is the price of its packs.
-- **Her basket has what she put in it.** Choosing a dinner, taking one out or cooking a list again changes just those dinners. A choice is only refused if the recipe has gone or the basket is full. No basket has a recipe twice.
-- **Nobody runs short.** A list's packs, plus the stock that she has confirmed in the past week, cover the exact total.
-- **Her stock is what she said.** A reply is taken if her basket is asking that question and it comes with what her recent lists now need of the ingredient, and only then. It's recorded as she gave it, for that ingredient alone, and never counts for it under another name. A no never adds stock, and no reply makes an earlier one last longer. Taking answers back clears that ingredient's, and saving a list clears them all.
-- **A sheet records just the amounts that it's sent, or nothing.** It's taken if each is for a row that's still being asked about, with the name and recent need that she saw, and only then. Each becomes an exact answer under that name. Turning her boxes into those amounts, with a zero for "none of the rest", is the page's job, and is only tested.
-- **A remembered amount changes no list and settles no question.** Whatever is remembered, she's sent the same basket. That she sees an amount before the page confirms it is only tested.
-- **What's remembered follows the rules.** A save sets each of its ingredients to her best guess, plus what it buys, less what it needs, with the right deadline. An entry sets just its own ingredient. A deletion changes nothing, unless she didn't use the list, and then takes back just what that list was the last to set. She's sent every amount that hasn't reached its deadline and has its ingredient's present name, and no other.
-- **A leftover that a list uses up is gone,** under every name, even if she then says that she didn't use some other list. Apart from her saves, entries and deletions, no call about shopping or the catalog changes what's remembered.
-- **She's sent what her recent lists need.** The question that she's asked next, and each row of the sheet, comes with her best guess if that's remembered, and with the sum of that ingredient's needs on her lists of the past 336 hours, under any name. That the page then says so is only tested.
-- **Nobody overpays.** No combination of an ingredient's packs covers what's missing for less, or for the same price with less left over. Each line's price and leftover add up.
-- **No question is pointless.** Its answer isn't known yet, and a yes saves just what it says. Nothing that she could have would save more on that ingredient, and the ingredient that could save the most comes first.
-- **The list that's saved is the one that she saw.** A save is refused only if that's no longer her list, the basket is empty, a recipe has gone, or she has 500 lists.
-- **A saved list never changes,** by any call, except to be deleted. It's sent back as it was saved, with her ticks, whatever has become of the catalog.
-- **A suggestion for a sold-out pack is enough, and is the cheapest.** There's one for each size that the item buys, smallest first. It's whole packs of the other sizes, which with her confirmed stock cover the item's need. No other way to do without that size costs less, or the same with less left over, and its cost, extra cost and leftover add up. It only finds no other size if there's none. A list keeps each ingredient's packs as they were when it was saved, and is sent with those. That the page gives the sums the right item's figures, and words the answer rightly, is only tested.
-- **Only its shopper can change or look inside a basket, a saved list or what's remembered,** even if the caller is an admin.
-- **Nobody can infer them either.** No reply or refusal of a call about shopping, the menu, recipes or ingredients depends on anyone else's basket, answers, remembered amounts, lists or ticks. That covers every export but those for accounts and People, and a script fails if a new one is left out of src/privacy.stet. It doesn't cover how long a reply takes, which can give an outsized basket away (NOTES.md), or the signal that tells open pages that something has changed.
+### Her list
+- **Her basket has what she put in it.** Choosing a dinner, taking one out or cooking a list again changes just those dinners, and no recipe is there twice. A choice is only refused if the recipe has gone or the basket is full.
+- **The list is for her own dinners and servings,** at today's prices. Each dinner is on it once, or else she's told that its recipe has been removed. It has every ingredient of those dinners and no other.
+- **Nobody runs short.** The list's packs, plus the stock that she has confirmed in the past week, cover all that her dinners need.
+- **Nobody overpays.** No other combination of an ingredient's packs covers what's missing for less, or for the same price with less left over. The prices, the leftovers and the total add up.
+
+### The questions
+- **No question is pointless.** Its answer isn't known yet, and a yes saves just what it says. No other answer would save more on that ingredient, and the ingredient that could save the most comes first.
+- **An answer is recorded as she gave it,** for that ingredient alone, and doesn't count under another name. A no never adds stock, and no answer makes an earlier one last longer. "Ask again" clears an ingredient's answers, and saving a list clears them all.
+- **"Check them all at once" records every amount that she sends, or none of them,** and nothing else.
+- **An answer is only refused if its question is out of date, and then it always is.** That's when her basket no longer asks it, the ingredient has been renamed, or her recent lists now need a different amount of it.
+- **Each question comes with what her recent lists need of that ingredient,** even if it has been renamed since, and with her best guess (below) if that's a remembered amount. Recent lists are those of the past 14 days. An ingredient that's removed and added again counts as a new one.
+
+### What's remembered
+- **A remembered amount changes no list and settles no question.** So correcting or removing one doesn't take back an answer that she has already given. For that she presses "Ask again".
+- **Saving a list remembers what it leaves.** For each ingredient, that's her best guess, plus what the list buys, less what it needs, with the deadline that NOTES.md gives. Her best guess is the remembered amount if her answers allow it, and otherwise what she has confirmed.
+- **Entering an amount changes just that one.** Deleting a list changes none, unless she says that she didn't use it. That takes back just the amounts that it was the last to set.
+- **Nothing else in shopping or editing changes an amount.** She's sent each one until its deadline, unless an editor has renamed or removed its ingredient.
+- **A leftover that a list uses up is gone,** even if she then says that she didn't use some other list.
+
+### Saved lists
+- **The list that's saved is the one that she saw.** A save is only refused if her list has changed since, her basket is empty, a recipe has gone, or she has 500 lists.
+- **A saved list never changes,** though she can delete it. She gets it back as it was saved, with her ticks, whatever editors have done.
+- **A suggestion for a sold-out pack is enough.** It's whole packs of the other sizes, which with her confirmed stock cover the item's need. There's one for each size that the item buys, smallest first, and she's only told that there's no other size if there's none.
+- **No other way to do without that size costs less,** or the same with less left over. The suggestion's cost, extra cost and leftover add up.
+- **Suggestions go by the packs and prices of the moment when she saved.** The exception is a list from before there was a "Sold out?" button (see above).
+
+### Who can see and change what
+- **Only its shopper can see or change a basket, a saved list or what's remembered.** Even an admin can't.
+- **No reply about shopping, recipes or ingredients gives them away.** Whatever she has chosen, answered, saved or ticked, everyone else gets the same replies and refusals. That doesn't cover the calls for accounts and People, or the signal that tells open pages of a change, which are only tested. Nor does it cover how long a reply takes, which can give an outsized basket away (NOTES.md).
 - **Only editors and admins change recipes and ingredients.** An ingredient keeps its unit, and a recipe's ingredients all exist.
-- **Withdrawing an invitation removes that person from the table of names,** and nobody else. That their name is nowhere else in the saved data is only tested.
+- **Withdrawing an invitation removes that person's name,** and nobody else's. That no copy of it is left elsewhere in the saved data is only tested.
 
 ## What's checked as it runs
 The server refuses a change that would save a list which doesn't cover its dinners, or give two ingredients one name, or in which anyone but an admin sets another's name. The limits on sizes, amounts and prices are checked as each call is read.
@@ -56,7 +70,7 @@ test/largest_basket.py runs the largest allowed basket through the built server,
 ## Finding your way
 - src/plan.stet makes a list, from needs.stet (adding up), cupboard.stet (the questions) and share/packs.stet (the cheapest packs). share/sold_out.stet does without one size. src/recent_lists.stet adds up what she should leave out of an answer.
 - src/spares.stet has the rules for what's remembered, which src/remembered.stet shows and lets her correct. src/sheet.stet asks all the questions at once.
-- src/state.stet has what's saved and its rules, and src/access.stet says who may see it. src/privacy.stet has the proof that no reply gives it away. src/routes.stet lists the files that the page calls.
+- src/state.stet has what's saved and its rules, and src/access.stet says who may see it. src/privacy.stet has the proof that no reply gives it away, and a script fails if a new export is left out of that. src/routes.stet lists the files that the page calls.
 - site/src/ has the screens, and unsent_ticks.stet there keeps and sends her ticks. share/ has what both sides use.
 
 The page uses Stet's look, data tables, combobox, dialogs, sheet, menus, tabs, toasts, saved drafts, stored records, avatar and icons. A shopping list isn't a data table, since it's a checklist in a fixed order of aisles, with nothing to sort or filter. Nor are the remembered amounts, which follow the same aisles, the sheet, which is a form in the questions' order, the saved lists, which are cards, or People, which is the starter's list. Recipes and Ingredients are links and not tabs, since each is a screen with its own address. extra/sortable is left out because a recipe's ingredients just stay in the order they were added, and shortcuts because a stray key shouldn't confirm stock.
