@@ -1,7 +1,7 @@
 # Notes
 
 ## Open questions
-- **What should "Sold out?" go by on a list that was saved before there was such a button?** Those lists kept only the packs that they buy. Today their suggestions use the ingredient's present packs and prices, and say so. They can therefore follow an editor's changes, and cost less than the item. If the ingredient has been renamed or removed since, she's told that its other sizes aren't known. The list itself never changes.
+None.
 
 ## Rules that must always hold
 
@@ -63,7 +63,7 @@
 - If she leaves a list with no signal, Back still shows it, as long as she hasn't reloaded the page.
 - On a saved list's Shopping tab, each item that isn't ticked has a "Sold out?" button. It shows a suggestion for each pack size that the item buys, smallest first, even with no signal. Pressing it again hides them, and so does a tick from any device, after which an untick brings back just the button. It never ticks anything, and neither it nor the suggestions are printed.
 - A suggestion replaces all of the item's packs, and uses no pack of the sold-out size, at any price. It covers the item's need, less the stock confirmed for that list. It gives that size, the packs to buy, their cost, how much more that is than the item's, and the leftover, or else says "There's no other size."
-- Suggestions go by the pack sizes and prices of the moment when the list was saved, so an editor's changes don't alter them. They're only advice, and nothing is recorded.
+- Suggestions go by the pack sizes and prices of the moment when the list was saved, so an editor's changes don't alter them. They're only advice, and nothing is recorded. A list that was saved before there was such a button goes by today's packs and prices, and says so.
 - "Cook these again" adds a saved list's dinners to her basket, with today's recipes and prices. If they don't all fit, none is added.
 - A basket holds up to 14 different dinners, each for 1 to 12 people. A recipe has up to 30 ingredients, each from 0.01 to 5,000 of its unit, and an ingredient has up to 6 pack sizes. A shopper keeps up to 500 saved lists.
 - A shopper has no quota, and only those limits hold her. Her 500 lists take about 15 MB of memory with the sample's recipes, and 400 MB with the largest.
