@@ -10,6 +10,7 @@ import ./basket { with_two_dinners }
 import ./kitchen { stocked }
 import ./main { play }
 import ./people
+import ./remembered { frittata, with_sample }
 import ./sample { save_dinners }
 import ./saved_lists { saving }
 
@@ -245,6 +246,34 @@ test "two tabs on her phone share their unsent ticks, and each press counts once
   })
 }
 
+test "a press stays on her list when another tab has sent it" with test_tabs {
+  play(() => {
+    (_, ann) = with_sample()
+    list = ann.open_tab("/saved/{save_dinners(ann, [frittata])}", browser: "phone")
+    was_ticked = each(false, true)
+    if was_ticked { press(list, "Eggs") }
+    wait(10s)
+    list.set_network(:offline)
+    press(list, "Eggs")
+    wait(10s)
+    _ = ann.open_tab("/", browser: "phone")
+    list.hide()
+    wait(5s)
+    list.set_network(:ok)
+    wait(20s)
+    list.set_network(:offline)
+    list.show()
+    for pause in [0s, 10m] {
+      wait(pause)
+      if was_ticked {
+        expect ticked(list).is_empty() and list.is_visible("6 of 6 left to find, for £10.10")
+      } else {
+        expect ticked(list) == ["Eggs"] and list.is_visible("5 of 6 left to find, for £7.25")
+      }
+    }
+  })
+}
+
 test "a tick outlasts a server that's down or full" with test_tabs {
   play(() => {
     Trip { phone, laptop, .. } = Trip()
@@ -307,6 +336,39 @@ test "a tick whose reply the server no longer gives out holds up no others" with
     admin.send(Server.people.set_role(ann_id, :shopper))
     phone.set_network(:ok)
     expect becomes_true(30s, () => ticked(laptop) == ["Onions", "Peppers"])
+  })
+}
+
+test "such a tick stays too, if the screen then hears nothing more" with test_tabs {
+  play(() => {
+    Trip { phone, laptop, .. } = Trip()
+    admin = signed_in("admin")
+    ann_id = copy admin.send(Server.people.list()).filter(it => it.name == "ann")[0].id
+    admin.send(Server.people.set_role(ann_id, :editor))
+    set_signal(phone, :one_way)
+    press(phone, "Onions")
+
+    // A hidden tab doesn't follow the server's changes.
+    phone.hide()
+    wait(1m)
+    phone.set_network(:lost_reply(test_server.every_time))
+    wait(1m)
+    admin.send(Server.people.set_role(ann_id, :shopper))
+    if each(true, false) {
+      phone.set_network(:ok)
+    } else {
+      every_time = test_server.every_time
+      phone.set_network(:lost_request(every_time), only: "saved_lists/one", optional: true)
+    }
+
+    wait(1m)
+    phone.set_network(:offline)
+    phone.show()
+    expect ticked(phone) == ["Onions"] and ticked(laptop) == ["Onions"]
+
+    press(laptop, "Onions")
+    phone.set_network(:ok)
+    expect becomes_true(30s, () => ticked(phone).is_empty() and not phone.is_visible(still_to_send))
   })
 }
 
