@@ -22,7 +22,7 @@ pub fn invitation(admin: TestClient, name: Str, role: Role = :shopper) -> Text {
   id_of(admin, name)
 }
 
-fn id_of(admin: TestClient, name: Str) -> Text {
+pub fn id_of(admin: TestClient, name: Str) -> Text {
   everyone = admin.send(Server.people.list())
   copy (everyone.first_where(it => it.email == "{name}@example.com") else panic("not listed")).id
 }

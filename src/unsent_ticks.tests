@@ -9,8 +9,9 @@ import ./account { joined, sign_in_by_form, signed_in }
 import ./basket { with_two_dinners }
 import ./kitchen { stocked }
 import ./main { play }
-import ./people
+import ./people { id_of }
 import ./remembered { frittata, with_sample }
+import ./roles { Role }
 import ./sample { save_dinners }
 import ./saved_lists { saving }
 
@@ -328,7 +329,7 @@ test "a tick whose reply the server no longer gives out holds up no others" with
   play(() => {
     Trip { phone, laptop, .. } = Trip()
     admin = signed_in("admin")
-    ann_id = copy admin.send(Server.people.list()).filter(it => it.name == "ann")[0].id
+    ann_id = id_of(admin, "ann")
     admin.send(Server.people.set_role(ann_id, :editor))
     phone.set_network(:lost_reply(test_server.every_time))
     press(phone, "Onions")
@@ -343,7 +344,7 @@ test "such a tick stays too, if the screen then hears nothing more" with test_ta
   play(() => {
     Trip { phone, laptop, .. } = Trip()
     admin = signed_in("admin")
-    ann_id = copy admin.send(Server.people.list()).filter(it => it.name == "ann")[0].id
+    ann_id = id_of(admin, "ann")
     admin.send(Server.people.set_role(ann_id, :editor))
     set_signal(phone, :one_way)
     press(phone, "Onions")
@@ -484,6 +485,69 @@ test "each device shows what she has pressed, and the last press to reach the se
       if model.has_page {
         expect_list(phone, model.on_phone(), has_unsent: not model.unsent.is_empty())
       }
+    }
+  })
+}
+
+// ## Any tabs on one phone
+
+type Position = Int where 0 <= it <= 1
+
+// With `spell`, the signal is like that for 20 seconds, and then goes.
+type Spell = good | one_way | no_replies
+type Move = press(Item) | switch_to(Position) | spell(Spell) | open_another | demote | next_day
+type Moves = [Move; 12]
+
+test "whichever tab she looks at with no signal, it shows her last press on each item" (
+  moves: Moves,
+) with test_tabs {
+  set_time_limit(5m)
+  play(() => {
+    kitchen = stocked()
+    ann = with_two_dinners(kitchen)
+    ann_id = id_of(kitchen.editor, "ann")
+    address = "/saved/{ann.send(saving(ann))}"
+    tabs = List.filled_by(2, _ => ann.open_tab(address, browser: "phone"))
+    var front = 0, pressed = List<Item>()
+    tabs[1].hide()
+    tabs[0].set_network(:offline)
+
+    // She ends by looking at each tab after a spell of good signal.
+    for move in moves[..] + [Move.spell(:good), :switch_to(0), :switch_to(1)] {
+      tab = copy tabs[front]
+      match move {
+        :press(item) => {
+          press(tab, item.title)
+          pressed = after_presses(pressed, [(item, not pressed.has(item))])
+        }
+        :switch_to(position) => {
+          tab.hide()
+          front = position
+          tabs[front].show()
+        }
+        :spell(spell) => {
+          match spell {
+            :good => tab.set_network(:ok)
+            :one_way => set_signal(tab, :one_way)
+            :no_replies => tab.set_network(:lost_reply(test_server.every_time), optional: true)
+          }
+
+          wait(20s)
+          tab.set_network(:offline)
+        }
+
+        // It only gets its page in the next spell.
+        :open_another => { _ = ann.open_tab("/", browser: "phone") }
+
+        // The server then gives out none of its earlier replies.
+        :demote => for given in [Role.editor, :shopper] {
+          kitchen.editor.send(Server.people.set_role(ann_id, given))
+        }
+        :next_day => move_clock(25h)
+      }
+
+      wait(1s)
+      expect ticked(tabs[front]) == pressed.map(it => Text(it.title))
     }
   })
 }
