@@ -22,7 +22,7 @@ None.
 8. **An ingredient has one unit, for good,** and at least one pack.
 9. **A recipe's ingredients all exist,** so one that a recipe uses can't be removed.
 10. **She's never asked about something that one of her recent lists needs without being told to leave that out.** Her recent lists are those that she saved less than 336 hours ago and hasn't deleted.
-11. **While she stays signed in, a poor signal never loses a tick.**
+11. **While she stays signed in, a poor signal never loses a tick,** or undoes a tick or an untick that her list has shown, whichever tabs are open.
 12. **Her list never counts on a remembered amount until she has seen it and confirmed it for this basket.**
 13. **A leftover that a saved list uses up is never offered again,** unless she enters it or says that she didn't use that list.
 14. **What's remembered is as private as her basket.**
@@ -58,7 +58,7 @@ None.
 - "Confirm these" records each filled box as an exact answer. "Confirm these, and I have none of the rest" also records none for each empty row that she was shown. Enter in a box confirms nothing.
 - The sheet is all or nothing. A bad amount is marked on its row. If a row to be recorded is no longer being asked about, or its name or recent need has changed, she's asked to look again. Such a row starts afresh, and her other typing stays. She's also asked once if a row to be recorded appeared, or its best guess changed, while the sheet was open.
 - What she types in the sheet goes when it's closed or the page is reloaded, so that it can't come back for another basket.
-- A tick or an untick shows at once, and stays on her device until it has been sent, from whichever screen is open. Meanwhile one line on its list says that there are ticks still to be sent. Those for a deleted list are dropped.
+- A tick or an untick shows at once, and stays on her device until it has been sent, from whichever screen is open. Meanwhile one line on its list says that there are ticks still to be sent. Those for a deleted list are dropped. One that has been sent stays on the device too, for her other tabs, until she signs out or sends another over 30 days later.
 - Only the items that she pressed are sent. If two devices press the same item, the last to reach the server stands. A press whose reply was lost doesn't count again when it's resent, unless that's over a day later.
 - If she leaves a list with no signal, Back still shows it, as long as she hasn't reloaded the page.
 - On a saved list's Shopping tab, each item that isn't ticked has a "Sold out?" button. It shows a suggestion for each pack size that the item buys, smallest first, even with no signal. Pressing it again hides them, and so does a tick from any device, after which an untick brings back just the button. It never ticks anything, and neither it nor the suggestions are printed.

@@ -177,6 +177,7 @@ fn summary(id: Str, saved: SavedList) -> Summary {
 }
 
 // This reads nothing that an editor can change, apart from the packs for a list that has none kept.
+// site/src/unsent_ticks.stet also calls it by its address.
 export query one(user: User, db: State, id: Text) -> Final {
   claim succeeds == (db.saved_lists.row((user.id, id)) is not none)
   claim if succeeds {

@@ -340,6 +340,22 @@ test "a tick whose reply the server no longer gives out holds up no others" with
   })
 }
 
+test "nor does one whose list has then been deleted" with test_tabs {
+  play(() => {
+    Trip { ann, id, phone, .. } = Trip()
+    (admin, other) = (signed_in("admin"), save_dinners(ann, ["Egg fried rice"]))
+    admin.send(Server.people.set_role(id_of(admin, "ann"), :editor))
+    phone.set_network(:lost_reply(test_server.every_time))
+    press(phone, "Onions")
+    phone.visit("/saved/{other}")
+    press(phone, "Eggs")
+    admin.send(Server.people.set_role(id_of(admin, "ann"), :shopper))
+    ann.send(Server.saved_lists.delete(id))
+    phone.set_network(:ok)
+    expect becomes_true(30s, () => ann.send(Server.saved_lists.one(other)).ticks.size == 1)
+  })
+}
+
 test "such a tick stays too, if the screen then hears nothing more" with test_tabs {
   play(() => {
     Trip { phone, laptop, .. } = Trip()
@@ -370,6 +386,28 @@ test "such a tick stays too, if the screen then hears nothing more" with test_ta
     press(laptop, "Onions")
     phone.set_network(:ok)
     expect becomes_true(30s, () => ticked(phone).is_empty() and not phone.is_visible(still_to_send))
+  })
+}
+
+test "a press that an earlier release kept is sent, and leaves her phone after 30 days"
+    with test_tabs {
+  play(() => {
+    Trip { ann, id, phone, laptop } = Trip()
+    lines = ann.send(Server.saved_lists.one(id)).list.lines
+    onions = lines.first_where(it => it.label.name == "onions")?.ingredient_id else ""
+    key = "5d0c7d0e-6f0b-4a57-9d1c-0b1f6a1f2e3d"
+    fields = "\"id\":\"{key}\",\"list_id\":\"{id}\",\"ingredient_id\":\"{onions}\""
+    record = "\{{fields},\"at\":\"2027-03-01T09:00:00Z\",\"is_ticked\":true}"
+    phone.store_file("unsent-ticks/{key}", record.bytes)
+    expect becomes_true(15s, () => ticked(laptop) == ["Onions"])
+
+    days = each(29, 31)
+    move_clock(days * 24h)
+    again = signed_in("ann").open_tab("/saved/{id}", browser: "phone")
+    press(again, "Peppers")
+    wait(15s)
+    expect ticked(again) == ["Onions", "Peppers"]
+    expect (again.stored_file("unsent-ticks/{key}") is none) == (days == 31)
   })
 }
 

@@ -5,29 +5,45 @@ import page
 import storage
 
 // `id` is its idempotency key, so it counts once even if a reply is lost, or two tabs send it.
-data Press { id: Text, at: Moment, list_id: Text, ingredient_id: Text, is_ticked: Bool }
+data Press {
+  id: Text,
+  at: Moment,
+  list_id: Text,
+  ingredient_id: Text,
+  is_ticked: Bool,
+  sent: Sent? = none,
+}
+
 Press is Json
 
-// A press that the server has taken, and its list's `press_count` after it.
-data Sent { press: Press, count: Int }
+// The server has taken the press, and any screen whose `press_count` is at least `count` has it.
+data Sent { at: Moment, count: Int }
+Sent is Json
 
-// This is the mutation saved_lists.set_ticked. If it were called through `Server`, a try that
-// failed would bring notices that a change wasn't saved, even after a reload or to the next person
-// to sign in.
+// A press is kept after it's sent, since a tab may not hear of it from the server for as long as
+// the tab stays open. That's no longer than her session lasts.
+const keep_sent_for = 30 * 24h
+
+data Counted { press_count: Int }
+Counted is Json
+
+// These are exports of saved_lists. If they were called through `Server`, a try that failed would
+// bring notices that a change wasn't saved, even after a reload or to the next person to sign in.
 port Ticks at "/_calls/saved_lists" {
   set_ticked(header idempotency_key: Str, ingredient_id: Str, id: Str, is_ticked: Bool) within 20s
     -> Int at "POST /set_ticked"
+  one(id: Str) within 20s -> Counted at "POST /one"
 }
 
 // Records outlast a killed browser, and a sign-out erases them. There's one for each press, so that
 // no tab writes over another's.
 live kept = storage.records<Press>("unsent-ticks")
-live unsent = @kept.all.values().sorted_by(press => press.at)
-var sent: List<Sent> = []
+live presses = @kept.all.values().sorted_by(press => press.at)
+live unsent = @presses.filter(press => press.sent is none)
 
 pub fn keep(list_id: Text, ingredient_id: Text, is_ticked: Bool) {
   // It follows the others even if the clock has been put back.
-  at = max(Clock.now(), (@unsent.last()?.at else Moment.epoch()) + 1ms)
+  at = max(Clock.now(), (@presses.last()?.at else Moment.epoch()) + 1ms)
   id = page.uuid()
   @kept.set(id, Press { id, at, list_id, ingredient_id, is_ticked })
 }
@@ -37,8 +53,9 @@ pub fn has_any(list_id: Str) -> Bool { @unsent.any(press => press.list_id == lis
 // Whether her latest press on each item ticked it, by ingredient id, for the presses that a screen
 // with this `press_count` doesn't have yet.
 pub fn since(list_id: Str, press_count: Int) -> Map<Text, Bool> {
-  presses = @sent.filter(it => it.count > press_count).map(it => it.press) + @unsent
-  Map.of(presses.filter(it => it.list_id == list_id), it => (it.ingredient_id, it.is_ticked))
+  latest = Map.of(@presses.filter(it => it.list_id == list_id), it => (it.ingredient_id, copy it))
+  unheard = latest.values().filter(it => it.sent is not some(sent) or sent.count > press_count)
+  Map.of(unheard, it => (it.ingredient_id, it.is_ticked))
 }
 
 task send_all {
@@ -48,21 +65,32 @@ task send_all {
   loop {
     await until not @unsent.is_empty()
     press = copy @unsent[0]
-    if await send(press) { @kept.remove(press.id) } else { await sleep(3s) }
+    count = await send(press) catch error {
+      if is_list_deleted(error) { @kept.remove(press.id) } else { await sleep(3s) }
+      continue
+    }
+
+    mark_sent(press.id, count)
   }
 }
 
-// Returns false if it has to be sent again.
-fn send(press: Press) -> Bool {
-  count = await Ticks.set_ticked(
+// Returns a `press_count` that includes the press.
+fn send(press: Press) -> Int {
+  await Ticks.set_ticked(
     press.id, press.ingredient_id, press.list_id, press.is_ticked,
   ) catch error {
     // A 409 says that the server has taken this press before, and no longer has its reply.
-    return error.status == 409 or is_list_deleted(error)
+    if error.status != 409 { fail error }
+    (await Ticks.one(press.list_id)).press_count
   }
+}
 
-  @sent.push(Sent { press, count })
-  true
+fn mark_sent(id: Text, count: Int) {
+  now = Clock.now()
+  @kept.change(id, press => { press.sent = Sent { at: now, count } })
+  for old_press in @presses.filter(it => it.sent is some(sent) and now - sent.at > keep_sent_for) {
+    @kept.remove(old_press.id)
+  }
 }
 
 // A 404 isn't enough, since a proxy or the shop's wifi may send one too.
