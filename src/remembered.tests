@@ -1,5 +1,6 @@
 import test_tabs { BrowserTab, css }
 import server/scenarios { TestClient, checkpoint, kill, move_clock, start, wait }
+import ../share/packs { Pounds }
 import ./account { joined, signed_in }
 import ./answers { Reply }
 import ./basket { shown_total, with_two_dinners }
@@ -9,6 +10,7 @@ import ./main { play }
 import ./menu
 import ./sample { choose_dinners, save_dinners }
 import ./saved_lists { saving }
+import ./sheet { confirming }
 import ./shopping_list { reply }
 
 with scenarios
@@ -268,6 +270,85 @@ test "what a later list used up, or she removed, doesn't come back with an earli
     ann.send(entering(ann, "feta", 0))
     ann.send(Server.saved_lists.delete(first, was_unused: true))
     expect amounts(ann) == ["8 garlic cloves", "100 g of spaghetti"]
+  })
+}
+
+// ## Correcting an amount that she has confirmed
+
+// She has saved the frittata, whose id is returned, and confirmed its 4 eggs for the carbonara.
+fn counting_on_four_eggs(ann: TestClient) -> Text {
+  id = save_dinners(ann, [frittata])
+  choose_dinners(ann, [carbonara])
+  ann.send(confirming(ann, [("eggs", 4)]))
+  expect total(ann) == 5.35
+  id
+}
+
+fn total(shopper: TestClient) -> Pounds { shopper.send(Server.basket.current()).list.total }
+
+test "removing the eggs that she confirmed puts them back on her list" with test_tabs {
+  play(() => {
+    (_, ann) = with_sample()
+    id = counting_on_four_eggs(ann)
+    tab = ann.open_tab("/cupboard")
+    tab.click("Remove eggs")
+    expect shown_total(tab) == "£7.00" and not tab.is_visible("Ask again about eggs")
+
+    eggs = ann.send(Server.basket.current()).to_ask.first_where(it => it.label.name == "eggs")
+    expect eggs is some(line)
+      and line.purchases.map(it => (it.count, Int(it.pack.size))) == [(1, 6)]
+    expect ann.send(Server.saved_lists.one(id)).list.total == 10.10
+  })
+}
+
+test "entering an amount takes back her answer only if it's less" with test_tabs {
+  play(() => {
+    (_, ann) = with_sample()
+    _ = counting_on_four_eggs(ann)
+    tab = ann.open_tab("/cupboard")
+    (name, amount) = each(("eggs", "3"), ("eggs", "4"), ("eggs", "9"), ("potatoes", "0"))
+    type_in(tab, name, amount)
+    if amount == "3" {
+      expect shown_total(tab) == "£7.00"
+      tab.click("Check them all at once")
+      expect tab.value("Eggs to spare") == "3"
+    } else {
+      expect shown_total(tab) == "£5.35" and tab.texts(css(".answers small")) == ["Exactly 4"]
+    }
+  })
+}
+
+test "her list stops counting on the eggs of a list that she didn't use" {
+  play(() => {
+    (_, ann) = with_sample()
+    was_unused = each(true, false)
+    ann.send(Server.saved_lists.delete(counting_on_four_eggs(ann), was_unused))
+    expect amounts(ann).has("4 eggs") != was_unused
+    expect total(ann) == if was_unused { 7.00 } else { 5.35 }
+  })
+}
+
+test "her answer outlasts the amount's deadline, but not her saying that she never bought it" {
+  play(() => {
+    (editor, ann) = with_sample()
+    change_ingredient(editor, "eggs", it => { it.keeps_for = 2 })
+    id = counting_on_four_eggs(ann)
+    move_clock(72h)
+    ann.send(entering(ann, "potatoes", 0))
+    expect not amounts(ann).has("4 eggs") and total(ann) == 5.35
+    ann.send(Server.saved_lists.delete(id, was_unused: true))
+    expect total(ann) == 7.00
+  })
+}
+
+test "an answer that she has corrected under another name doesn't come back with its own" {
+  play(() => {
+    (editor, ann) = with_sample()
+    _ = counting_on_four_eggs(ann)
+    rename(editor, "eggs", "Eggs")
+    ann.send(entering(ann, "Eggs", 0))
+    rename(editor, "Eggs", "eggs")
+    expect total(ann) == 7.00
   })
 }
 
