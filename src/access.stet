@@ -58,6 +58,13 @@ pub fn spares(db: State, user: User) -> Spares {
 }
 
 pub fn save_spares(edit db: State, user: User, take changed: Spares) {
+  // Whatever sets an amount has to leave her basket counting on no more than that.
+  proved require every id, entry in changed.entries {
+    spares(db, user).entries.get(id) == some(entry) or every now: Moment {
+      choices(db, user).stock(id, entry.name, now).at_least <= entry.spare.amount
+    }
+  }
+
   claim identical(spares(db, user), changed) and only_spares_differ(old db, db, user)
   claim identical(db.spares.row(user.id), some(Private(user.id, changed)))
 

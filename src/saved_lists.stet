@@ -117,6 +117,7 @@ export mutation save(user: User, edit db: State, edit tx: Tx, seen: Seen<Shoppin
 
   id = tx.new_id()
   left = access.spares(db, user).after_list(db.ingredients, id, lines, tx.now)
+  db.baskets.remove(user.id)
   access.save_spares(edit db, user, left)
   db.saved_lists.insert((user.id, id), Private(user.id, SavedList {
     saved_at: tx.now,
@@ -125,7 +126,6 @@ export mutation save(user: User, edit db: State, edit tx: Tx, seen: Seen<Shoppin
     packs,
   }))
 
-  db.baskets.remove(user.id)
   id
 }
 

@@ -1,4 +1,5 @@
-// Any history of lists, entries, deletions and edits, against a model of what's remembered.
+// Any history of lists, entries, deletions and edits, against a model of what's remembered, and of
+// what her basket counts on.
 import server/scenarios { TestClient, move_clock }
 import ./account { joined, signed_in }
 import ./answers { Reply }
@@ -25,6 +26,7 @@ table Pause | hours: Int {
 
 type Step =
   | save(has_omelette: Bool, answering: Answering)
+  | confirm(Count)
   | enter(Count)
   | enter_rice
   | delete(from_newest: Position, was_unused: Bool)
@@ -38,6 +40,8 @@ type Steps = List<Step> where it.size == 24
 // Times are in hours.
 data Held { name: Text = "", amount: Int = 0, until: Int = 0 }
 
+data Confirmed { name: Text, amount: Int, until: Int }
+
 // `if_unused` is what it would have set had it bought and needed none.
 data Kept { id: Text, if_unused: Held, is_set_since: Bool = false }
 
@@ -47,6 +51,7 @@ data Model {
   days: Int = 10,
   held: Held = Held {},
   lists: List<Kept> = [],
+  confirmed: Confirmed? = none,
 }
 
 fn Model.remembered(self) -> Int? {
@@ -70,6 +75,19 @@ fn Model.set(edit self, held: Held) {
   for edit list in @lists { list.is_set_since = true }
 }
 
+// She has set the amount herself, and whatever answer is for more than that is taken back.
+fn Model.correct(edit self, held: Held, is_entered: Bool) {
+  @set(held)
+  left = if @hour < held.until { held.amount } else { 0 }
+  if @confirmed is some(it) and it.amount > left and (is_entered or it.name == held.name) {
+    @confirmed = none
+  }
+}
+
+fn Model.counted_on(self) -> Int {
+  if @confirmed is some(it) and it.name == @name and @hour < it.until { it.amount } else { 0 }
+}
+
 fn eggs_line(ann: TestClient, kitchen: Kitchen) -> Line {
   ann.send(Server.basket.current()).list.lines.first_where(it => it.ingredient_id == kitchen.eggs)
     else panic("both dinners have eggs")
@@ -89,14 +107,19 @@ fn answer(ann: TestClient, model: Model, answering: Answering, other: Str) {
   }
 }
 
-test "the eggs that are remembered, and their deadline, are what the rules give" (steps: Steps) {
+test "the eggs that are remembered, their deadline and her answer are what the rules give" (
+  steps: Steps,
+) {
   set_time_limit(3m)
   play(() => {
     var kitchen = stocked(), ann = joined("ann"), model = Model {}
     began = server_time()
+    ann.send(Server.basket.choose(kitchen.fried_rice, 4))
     for step in steps {
       match step {
         :save(has_omelette, answering) => {
+          ann.send(Server.basket.take_out(kitchen.fried_rice))
+          ann.send(Server.answers.forget(kitchen.eggs))
           ann.send(
             Server.basket.choose(
               if has_omelette { kitchen.omelette } else { kitchen.fried_rice },
@@ -114,17 +137,26 @@ test "the eggs that are remembered, and their deadline, are what the rules give"
 
           model.set(model.holding(guess + bought - line.need, is_renewed: bought > 0))
           model.lists.insert(0, kept)
+          model.confirmed = none
+          ann.send(Server.basket.choose(kitchen.fried_rice, 4))
+        }
+        :confirm(count) => {
+          ann.send(Server.answers.forget(kitchen.eggs))
+          ann.send(confirming(ann, [(model.name, count)]))
+          model.confirmed = Confirmed { name: model.name, amount: count, until: model.hour + 168 }
         }
         :enter(count) => {
           ann.send(entering(ann, model.name, count))
-          model.set(model.holding(count, is_renewed: true))
+          model.correct(model.holding(count, is_renewed: true), is_entered: true)
         }
         :enter_rice => ann.send(entering(ann, "rice", 0))
         :delete(_, _) if model.lists.is_empty() => {}
         :delete(from_newest, was_unused) => {
           list = model.lists.remove(from_newest % model.lists.size)
           ann.send(Server.saved_lists.delete(list.id, was_unused))
-          if was_unused and not list.is_set_since { model.set(list.if_unused) }
+          if was_unused and not list.is_set_since {
+            model.correct(list.if_unused, is_entered: false)
+          }
         }
         :pause(pause) => {
           move_clock(1h * pause.hours)
@@ -148,6 +180,7 @@ test "the eggs that are remembered, and their deadline, are what the rules give"
       eggs = ann.send(Server.remembered.all()).first_where(it => it.ingredient_id == kitchen.eggs)
       expect eggs.map(it => (Int(it.spare.amount), (it.spare.deadline - began).ms() / 1h.ms()))
         == model.remembered().map(amount => (amount, model.held.until))
+      expect eggs_line(ann, kitchen).stock.at_least == model.counted_on()
     }
   })
 }
