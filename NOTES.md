@@ -1,7 +1,7 @@
 # Notes
 
 ## Open questions
-None.
+- **Does an amount that's put back after its deadline take back her answers?** Today it does, since the Cupboard then shows none. So if she had 4 eggs until Monday, and says on Tuesday that she didn't use the list that bought more, she's asked about eggs again.
 
 ## Rules that must always hold
 
@@ -28,6 +28,7 @@ None.
 14. **What's remembered is as private as her basket.**
 15. **A suggestion for a sold-out pack, with the stock that she confirmed for that list, covers her dinners.**
 16. **No other way to do without that size costs less.**
+17. **Once she has corrected an amount, her basket counts on no more than that until she answers again.**
 
 ## Other rules that a user would notice
 - Anyone may join, as a shopper. An admin makes editors.
@@ -49,9 +50,10 @@ None.
 - She may have a remembered amount to spare of each ingredient. By itself it changes no list and settles no question. Her **best guess** is that amount, if there is one and her answers allow it. Otherwise it's what she has confirmed.
 - Saving a list sets each of its ingredients' amounts to her best guess, plus what it buys, less what it needs, up to 1,000,000. Zero means no amount. Lists that were saved before amounts were remembered add nothing.
 - Deleting a list leaves the amounts alone, unless she ticks "I didn't use this list". Then each that nothing has set since goes back to her best guess at that save, as if the list had bought and needed none. Entering an amount, removing one and saving another list that has the ingredient all count as setting it. So if she didn't use two lists that share an ingredient, its amount only goes back to her best guess at the later save.
+- If she enters or removes an amount, or "I didn't use this list" puts one back, and it's less than the stock that she has confirmed, her answers about that ingredient are taken back, as by "Ask again". Otherwise they stay, also when an amount passes its deadline. An entry does that to answers under an earlier name too, but an amount that's put back only does it to those under its own name.
 - An amount counts only under the name that it was set for, and goes if its ingredient is removed.
 - An editor may give an ingredient "Keeps for", from 1 to 365 days of 24 hours. Left empty, that's 3 for meat and fish, 10 for fruit and veg, dairy and bakery, and 180 for other aisles. An amount is forgotten that long after it's set. Later edits to the ingredient don't move its deadline. Nor does a list that buys none of it, even if her answers didn't allow the amount.
-- An amount that has been forgotten, or whose ingredient has gone, stays in the saved data until she next saves a list or enters an amount, and for as long as "I didn't use this list" could bring something back.
+- An amount that has been forgotten, or whose ingredient has gone, stays in the saved data until she next saves a list or enters an amount, and for as long as "I didn't use this list" could put it back.
 - The Cupboard screen shows what's remembered, even with an empty basket, by aisle and with each deadline. She can remove an amount, or enter one from 0 to 1,000,000 for any ingredient, even one that no recipe uses. That gives it a new deadline, and answers no question. It's refused if the ingredient has been renamed or removed since she saw it.
 - A single question says what we expect her to have when her best guess is a remembered amount.
 - "Check them all at once" opens a sheet, with a row for each ingredient left to check, in the questions' order. A row gives the need, the most that it could save, any need of her recent lists, and a box for what she has to spare. Until she types in it, the box has her best guess, or is empty if that's zero.

@@ -33,7 +33,8 @@ These are proved of the server, for every input. The page is only tested, apart 
 - **Each question comes with what her recent lists need of that ingredient,** even if it has been renamed since, and with her best guess (below) if that's a remembered amount. Recent lists are those of the past 14 days. An ingredient that's removed and added again counts as a new one.
 
 ### What's remembered
-- **A remembered amount changes no list and settles no question.** So correcting or removing one doesn't take back an answer that she has already given. For that she presses "Ask again".
+- **A remembered amount changes no list and settles no question.**
+- **Once she has corrected an amount, her basket counts on no more than that until she answers again.** Entering or removing one takes back her answers about that ingredient if she had confirmed more. So does an amount that "I didn't use this list" puts back, for answers under the same name. Her other answers and her dinners stay.
 - **Saving a list remembers what it leaves.** For each ingredient, that's her best guess, plus what the list buys, less what it needs, with the deadline that NOTES.md gives. Her best guess is the remembered amount if her answers allow it, and otherwise what she has confirmed.
 - **Entering an amount changes just that one.** Deleting a list changes none, unless she says that she didn't use it. That takes back just the amounts that it was the last to set.
 - **Nothing else in shopping or editing changes an amount.** She's sent each one until its deadline, unless an editor has renamed or removed its ingredient.

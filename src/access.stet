@@ -76,6 +76,12 @@ pub spec fn only_spares_differ(was: State, db: State, user: User) -> Bool {
     and db.spares.differs_only_at(was.spares, user.id)
 }
 
+// That's her answers, which are in her basket, and what's remembered.
+pub spec fn only_cupboard_differs(was: State, db: State, user: User) -> Bool {
+  only_spares_differ(State { ..was, baskets: db.baskets }, db, user)
+    and db.baskets.differs_only_at(was.baskets, user.id)
+}
+
 // The newest comes first. Open one list at a time, since all of them may not fit in memory.
 pub fn saved_list_ids(db: State, user: User) -> List<Text> {
   claim every id: Text {

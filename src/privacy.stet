@@ -177,6 +177,7 @@ pub fn enter(edit worlds: Worlds, user: User, now: Now, seen: Seen<Named>, amoun
     fails nothing {
   claim result
 
+  proof her_lists_agree(worlds.a, worlds.b, user)
   replies = worlds.play(db => remembered.enter(user, edit db, now, seen, amount))
   proof_only(keeps_secrets(old worlds, worlds, user.id, replies))
 }
@@ -191,6 +192,7 @@ pub fn save(
   proved require identical(tx, same_tx)
   claim result
 
+  proof her_lists_agree(worlds.a, worlds.b, user)
   replies = (
     outcome(edit worlds.a, db => saved_lists.save(user, edit db, edit tx, seen)),
     outcome(edit worlds.b, db => saved_lists.save(user, edit db, edit same_tx, seen)),
@@ -247,10 +249,18 @@ pub fn cook_again(edit worlds: Worlds, user: User, id: Text) -> Proof fails noth
   proof_only(keeps_secrets(old worlds, worlds, user.id, replies))
 }
 
-pub fn delete(edit worlds: Worlds, user: User, id: Text, was_unused: Bool) -> Proof fails nothing {
+pub fn delete(edit worlds: Worlds, user: User, now: Now, id: Text, was_unused: Bool) -> Proof
+    fails nothing {
   claim result
 
-  replies = worlds.play(db => saved_lists.delete(user, edit db, id, was_unused))
+  replies = worlds.play(db => saved_lists.delete(user, edit db, now, id, was_unused))
+  prove every other: Text { other == user.id or look_alike(old worlds.a, worlds.a, other) }
+  prove if look_alike(old worlds.a, old worlds.b, user.id) {
+    identical(replies.0, replies.1)
+      and identical(worlds.a.baskets.row(user.id), worlds.b.baskets.row(user.id))
+      and identical(worlds.a.spares.row(user.id), worlds.b.spares.row(user.id))
+  }
+
   proof_only(keeps_secrets(old worlds, worlds, user.id, replies))
 }
 

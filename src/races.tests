@@ -10,6 +10,7 @@ import ../share/packs { Pounds }
 import ./answers { Asked }
 import ./basket { with_two_dinners }
 import ./ingredients
+import ./cupboard { Stock }
 import ./kitchen { Kitchen, eggs, eggs_on_offer, stocked }
 import ./main { play }
 import ./remembered { amounts, entering }
@@ -188,7 +189,10 @@ test "if her devices confirm a sheet, save and enter an amount at once, no eggs 
       // Whichever of the first two comes first changes what the other had seen.
       expect were_taken[0] != were_taken[1] and were_taken[2]
       if were_taken[0] {
-        expect ann.send(Server.basket.current()).list.total == 6.80
+        // Entering 1 takes back her 5 eggs, unless she confirms them afterward.
+        list = ann.send(Server.basket.current()).list
+        eggs = list.lines.first_where(it => it.label.name == "eggs")?.stock
+        expect list.total == if eggs == some(Stock {}) { 8.30 } else { 6.80 }
         expect amounts(ann) == ["80 g of cheese", "1 egg", "400 g of rice"]
       } else {
         // The list adds 5 eggs, either before she enters 1 or after.

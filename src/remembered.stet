@@ -44,7 +44,7 @@ export query all(user: User, db: State, now: Now) -> List<Remembered> {
 // An ingredient, by the name that she saw.
 pub data Named { ingredient_id: Text, name: Text }
 
-// Zero removes the amount.
+// Zero removes the amount. If it's less than she has confirmed, she's asked again.
 export mutation enter(user: User, edit db: State, now: Now, seen: Seen<Named>, amount: Amount) {
   spec named = seen.value
   spec ingredient_now = (old db).ingredients.row(named.ingredient_id)
@@ -59,14 +59,38 @@ export mutation enter(user: User, edit db: State, now: Now, seen: Seen<Named>, a
     })
   }
 
-  // It answers no question, and touches no other amount.
+  // Her basket counts on no more than that, whatever the ingredient is called later.
   claim if succeeds {
-    access.only_spares_differ(old db, db, user) and every other: Text {
+    every name: Text {
+      every later: Moment {
+        access.choices(db, user).stock(named.ingredient_id, name, later).at_least <= amount
+      }
+    }
+  }
+
+  // It answers no question, and takes back only the answers that count on more.
+  claim if succeeds {
+    (was, after) = (access.choices(old db, user), access.choices(db, user))
+    after.dinners == was.dinners and every id: Text {
+      if id == named.ingredient_id
+          and was.cupboard.get(id) is some(it)
+          and it.stock.at_least > amount {
+        not after.cupboard.has(id)
+      } else {
+        after.cupboard.get(id) == was.cupboard.get(id)
+      }
+    }
+  }
+
+  // It touches no other amount.
+  claim if succeeds {
+    access.only_cupboard_differs(old db, db, user) and every other: Text {
       other == named.ingredient_id
         or leaves_alone(
           access.spares(old db, user),
           access.spares(db, user),
           db.ingredients,
+          access.saved_list_ids(old db, user),
           other,
           now,
         )
@@ -81,8 +105,13 @@ export mutation enter(user: User, edit db: State, now: Now, seen: Seen<Named>, a
   seen.check_unchanged(Named { ingredient_id: id, name }, message: out_of_date)
 
   var hers = access.spares(db, user)
-  hers.tidy(db.ingredients, now)
+  hers.tidy(db.ingredients, access.saved_list_ids(db, user), now)
   hers.set(id, Entry { name, spare: Spare { amount, deadline: now + ingredient.shelf_life() } })
+
+  // An answer under an earlier name goes too, or it would count again if that name came back.
+  var choices = access.choices(db, user)
+  choices.correct((answered_id, _) => if answered_id == id { amount } else { none })
+  access.save_choices(edit db, user, choices)
   access.save_spares(edit db, user, hers)
 }
 

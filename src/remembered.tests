@@ -341,6 +341,22 @@ test "her answer outlasts the amount's deadline, but not her saying that she nev
   })
 }
 
+test "an amount that's put back after its deadline is none, and one for another name is ignored" {
+  play(() => {
+    (editor, ann) = with_sample()
+    ann.send(entering(ann, "eggs", 4))
+    move_clock(216h)
+    id = save_dinners(ann, [frittata])
+    (hours, name, total_after) = each((1, "eggs", 535), (24, "eggs", 700), (24, "duck eggs", 535))
+    rename(editor, "eggs", name)
+    choose_dinners(ann, [carbonara])
+    ann.send(confirming(ann, [(name, 4)]))
+    move_clock(hours * 1h)
+    ann.send(Server.saved_lists.delete(id, was_unused: true))
+    expect total(ann).units == total_after
+  })
+}
+
 test "an answer that she has corrected under another name doesn't come back with its own" {
   play(() => {
     (editor, ann) = with_sample()
@@ -407,27 +423,28 @@ test "a bad entry is marked, and a good one answers no question" with test_tabs 
 test "a question says what we expect her to have, until her answers rule that out" with test_tabs {
   play(() => {
     (_, ann) = with_sample()
-    ann.send(entering(ann, "basmati rice", 700))
+    amount = Amount(each(700, 299))
+    expected = "We expect you to have {amount} g of basmati rice."
+    ann.send(entering(ann, "basmati rice", amount))
     move_clock(24h)
     choose_dinners(ann, [fried_rice])
     tab = ann.open_tab("/cupboard")
     question = css(".question :is(h2, .expected)")
     expect tab.texts(question) == ["Do you have at least 6 eggs?"]
     tab.click("I have none")
-    expect tab.texts(question) == [
-      "Do you have at least 300 g of basmati rice?",
-      "We expect you to have 700 g of basmati rice.",
-    ]
+    expect tab.texts(question) == ["Do you have at least 300 g of basmati rice?", expected]
     tab.click("Yes")
 
     // For 8 she's asked again. Her yes to 300 g allows 700 g, but not 299 g.
     ann.send(Server.basket.choose(ann.send(Server.basket.current()).list.dinners[0].recipe_id, 8))
     reply(ann, :exactly(0))  // peas
     tab.reload()
-    expect tab.texts(question)[1] == "We expect you to have 700 g of basmati rice."
-    ann.send(entering(ann, "basmati rice", 299))
-    tab.reload()
-    expect tab.texts(question) == ["Do you have at least 600 g of basmati rice?"]
+    asked = "Do you have at least 600 g of basmati rice?"
+    if amount == 700 {
+      expect tab.texts(question) == [asked, expected]
+    } else {
+      expect tab.texts(question) == [asked]
+    }
   })
 }
 

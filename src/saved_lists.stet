@@ -64,6 +64,7 @@ export mutation save(user: User, edit db: State, edit tx: Tx, seen: Seen<Shoppin
       access.spares(was, user),
       access.spares(db, user),
       was.ingredients,
+      access.saved_list_ids(was, user),
       result,
       seen.value.lines,
       tx.now,
@@ -72,7 +73,9 @@ export mutation save(user: User, edit db: State, edit tx: Tx, seen: Seen<Shoppin
 
   // That's worked out from nothing of anyone else's, which privacy.stet needs to know.
   claim if succeeds {
-    after = access.spares(was, user).after_list(was.ingredients, result, seen.value.lines, tx.now)
+    earlier_ids = access.saved_list_ids(was, user)
+    after = access.spares(was, user)
+      .after_list(was.ingredients, earlier_ids, result, seen.value.lines, tx.now)
     identical(db.spares.row(user.id), some(Private(user.id, after)))
   }
 
@@ -116,7 +119,8 @@ export mutation save(user: User, edit db: State, edit tx: Tx, seen: Seen<Shoppin
   }
 
   id = tx.new_id()
-  left = access.spares(db, user).after_list(db.ingredients, id, lines, tx.now)
+  earlier_ids = access.saved_list_ids(db, user)
+  left = access.spares(db, user).after_list(db.ingredients, earlier_ids, id, lines, tx.now)
   db.baskets.remove(user.id)
   access.save_spares(edit db, user, left)
   db.saved_lists.insert((user.id, id), Private(user.id, SavedList {
@@ -295,8 +299,9 @@ export mutation cook_again(user: User, edit db: State, id: Text) {
 }
 
 // An id is enough here, since what she saw can't have changed. If she didn't use the list, what it
-// did to her remembered amounts is taken back.
-export mutation delete(user: User, edit db: State, id: Text, was_unused: Bool = false) {
+// did to her remembered amounts is taken back, and so are her answers that count on more than that
+// leaves.
+export mutation delete(user: User, edit db: State, now: Now, id: Text, was_unused: Bool = false) {
   claim succeeds == ((old db).saved_lists.row((user.id, id)) is not none)
   claim db.saved_lists.row((user.id, id)) is none
   claim if succeeds {
@@ -306,7 +311,9 @@ export mutation delete(user: User, edit db: State, id: Text, was_unused: Bool = 
       ticks: db.ticks,
       press_counts: db.press_counts,
       spares: if was_unused { db.spares } else { old db.spares },
+      baskets: if was_unused { db.baskets } else { old db.baskets },
     })
+      and db.baskets.differs_only_at(old db.baskets, user.id)
       and db.spares.differs_only_at(old db.spares, user.id)
       and db.saved_lists.differs_only_at(old db.saved_lists, (user.id, id))
       and db.ticks.differs_only_at(old db.ticks, (user.id, id))
@@ -317,11 +324,29 @@ export mutation delete(user: User, edit db: State, id: Text, was_unused: Bool = 
     has_undone(access.spares(old db, user), access.spares(db, user), id)
   }
 
+  // Her basket counts on no more than each amount that's put back, and her other answers stay.
+  claim if succeeds and was_unused {
+    (was, after) = (access.choices(old db, user), access.choices(db, user))
+    after.dinners == was.dinners and every ingredient_id: Text {
+      if was.cupboard.get(ingredient_id) is some(it)
+          and access.spares(old db, user).put_back(id, ingredient_id, it.name, now) is some(amount)
+          and it.stock.at_least > amount {
+        not after.cupboard.has(ingredient_id)
+      } else {
+        after.cupboard.get(ingredient_id) == was.cupboard.get(ingredient_id)
+      }
+    }
+  }
+
   _ = access.saved_list(db, user, id)
   db.saved_lists.remove((user.id, id))
   db.ticks.remove((user.id, id))
   db.press_counts.remove((user.id, id))
   if was_unused {
-    access.save_spares(edit db, user, access.spares(db, user).without_list(id))
+    hers = access.spares(db, user)
+    var choices = access.choices(db, user)
+    choices.correct((ingredient_id, name) => hers.put_back(id, ingredient_id, name, now))
+    access.save_choices(edit db, user, choices)
+    access.save_spares(edit db, user, hers.without_list(id))
   }
 }

@@ -42,12 +42,12 @@ test "a row's best guess is what's remembered if her answers allow it, or else w
   play(() => {
     kitchen = stocked()
     ann = with_two_dinners(kitchen)
+    (entered, guess) = each((0, 7), (6, 7), (7, 7), (12, 12), (13, 7))
+    ann.send(entering(ann, "eggs", Amount(entered)))
     reply(ann, :no)   // 13 eggs
     reply(ann, :no)   // cheese
     reply(ann, :yes)  // 7 eggs
     ann.send(Server.basket.choose(kitchen.omelette, 2))
-    (entered, guess) = each((0, 7), (6, 7), (7, 7), (12, 12), (13, 7))
-    ann.send(entering(ann, "eggs", Amount(entered)))
     expect ann.send(Server.sheet.rows())
         .map(it => (Text(it.label.name), Int(it.need), Int(it.best_guess)))
       == [("cheese", 60, 0), ("rice", 600, 0), ("eggs", 8, guess)]

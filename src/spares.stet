@@ -21,8 +21,9 @@ pub data Undo { list_id: Text, spare: Spare }
 // too, so no older list can bring back what a newer one has used up.
 pub data Entry { name: Text, spare: Spare, undo: Undo? = none }
 
-fn Entry.may_count(self, now: Moment) -> Bool {
-  @spare.counts(now) or (@undo is some(undo) and undo.spare.counts(now))
+// Even putting back no amount matters, since that may take back her answers.
+fn Entry.may_matter(self, list_ids: [Text], now: Moment) -> Bool {
+  @spare.counts(now) or (@undo is some(undo) and list_ids.has(undo.list_id))
 }
 
 // `entries` is by ingredient id. Only this file's methods can change it.
@@ -119,10 +120,11 @@ pub fn Spares.set(edit self, ingredient_id: Str, take entry: Entry) {
   @entries[ingredient_id] = entry
 }
 
-// What's remembered once a list has been saved.
+// What's remembered once a list has been saved, beside the `earlier_ids`.
 pub fn Spares.after_list(
   self,
   ingredients: IngredientTable,
+  earlier_ids: [Text],
   list_id: Str,
   lines: [Line],
   now: Moment,
@@ -131,12 +133,12 @@ pub fn Spares.after_list(
     every j in 0..i { lines[j].ingredient_id != line.ingredient_id }
   }
 
-  claim has_added_list(self, result, ingredients, list_id, lines, now)
+  claim has_added_list(self, result, ingredients, earlier_ids, list_id, lines, now)
 
   var after = copy self
-  after.tidy(ingredients, now)
+  after.tidy(ingredients, earlier_ids, now)
   for done, line in lines {
-    invariant has_added_list(self, after, ingredients, list_id, lines[..done], now)
+    invariant has_added_list(self, after, ingredients, earlier_ids, list_id, lines[..done], now)
 
     ingredient = ingredients.get(line.ingredient_id) else panic("it has just been planned")
     after.set(line.ingredient_id, @entry_after(list_id, line, ingredient.shelf_life(), now))
@@ -150,6 +152,7 @@ pub spec fn has_added_list(
   before: Spares,
   after: Spares,
   ingredients: IngredientTable,
+  earlier_ids: [Text],
   list_id: Str,
   lines: [Line],
   now: Moment,
@@ -161,7 +164,7 @@ pub spec fn has_added_list(
   })
     and every id: Text {
       lines.any(line => line.ingredient_id == id)
-        or leaves_alone(before, after, ingredients, id, now)
+        or leaves_alone(before, after, ingredients, earlier_ids, id, now)
     }
 }
 
@@ -177,6 +180,23 @@ pub fn Spares.without_list(self, list_id: Str) -> Spares {
   }
 
   Spares { entries }
+}
+
+// How much `without_list` leaves of an ingredient, or none if it doesn't set it under this name.
+pub fn Spares.put_back(self, list_id: Str, ingredient_id: Str, name: Str, now: Moment) -> Amount? {
+  claim if @entries.get(ingredient_id) is some(entry)
+      and entry.name == name
+      and entry.undo is some(undo)
+      and undo.list_id == list_id {
+    result == some(if now < undo.spare.deadline { undo.spare.amount } else { 0 })
+  } else {
+    result is none
+  }
+
+  entry = try @entries.get(ingredient_id)
+  undo = try entry.undo
+  if entry.name != name or undo.list_id != list_id { return none }
+  if undo.spare.counts(now) { undo.spare.amount } else { 0 }
 }
 
 pub spec fn has_undone(before: Spares, after: Spares, list_id: Str) -> Bool {
@@ -197,12 +217,14 @@ pub proof fn used_up_stays_gone(
   before: Spares,
   saved: Spares,
   ingredients: IngredientTable,
+  earlier_ids: [Text],
   list_id: Str,
   lines: [Line],
   now: Moment,
   other_id: Str,
 ) {
-  require has_added_list(before, saved, ingredients, list_id, lines, now) and other_id != list_id
+  require has_added_list(before, saved, ingredients, earlier_ids, list_id, lines, now)
+    and other_id != list_id
   claim every line in lines {
     if before.best_guess(line, now) + amount_in(line.purchases) <= line.need {
       every name: Text {
@@ -215,11 +237,12 @@ pub proof fn used_up_stays_gone(
   }
 }
 
-// Drops what can never count again, so that her row doesn't grow for good.
-pub fn Spares.tidy(edit self, ingredients: IngredientTable, now: Moment) {
-  claim every id: Text { leaves_alone(old self, self, ingredients, id, now) }
+// Drops what can never matter again, so that her row doesn't grow for good. `list_ids` are those
+// of her saved lists.
+pub fn Spares.tidy(edit self, ingredients: IngredientTable, list_ids: [Text], now: Moment) {
+  claim every id: Text { leaves_alone(old self, self, ingredients, list_ids, id, now) }
 
-  @entries.retain((id, entry) => ingredients.has(id) and entry.may_count(now))
+  @entries.retain((id, entry) => ingredients.has(id) and entry.may_matter(list_ids, now))
 }
 
 // An entry is as it was, or has gone when nothing could have come of it any more.
@@ -227,12 +250,13 @@ pub spec fn leaves_alone(
   before: Spares,
   after: Spares,
   ingredients: IngredientTable,
+  list_ids: [Text],
   id: Str,
   now: Moment,
 ) -> Bool {
   is_spent = before.entries.get(id) is some(entry)
     and (entry.spare.amount == 0 or entry.spare.deadline <= now)
-    and if entry.undo is some(undo) { undo.spare.amount == 0 or undo.spare.deadline <= now }
+    and if entry.undo is some(undo) { not list_ids.has(undo.list_id) }
 
   after.entries.get(id) == before.entries.get(id)
     or (after.entries.get(id) is none and (is_spent or ingredients.row(id) is none))

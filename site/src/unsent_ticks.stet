@@ -32,6 +32,7 @@ Counted is Json
 port Ticks at "/_calls/saved_lists" {
   set_ticked(header idempotency_key: Str, ingredient_id: Str, id: Str, is_ticked: Bool) within 20s
     -> Int at "POST /set_ticked"
+
   one(id: Str) within 20s -> Counted at "POST /one"
 }
 
