@@ -1,7 +1,7 @@
 import tasks
-import test_tabs { open_tab }
-import server/scenarios { TestClient, anonymous, checkpoint, stored_rows }
-import ./account { joined, mailed_code, signed_in }
+import test_tabs { css, open_tab }
+import server/scenarios { TestClient, anonymous, checkpoint, stored_rows, wait }
+import ./account { Me, joined, mailed_code, signed_in }
 import ./ingredients
 import ./main { play }
 import ./people
@@ -136,6 +136,56 @@ test "if an invitation is accepted as it's withdrawn, just one of those happens"
     expect emails(admin).has("ann@example.com") == is_accepted
     if is_accepted {
       expect signed_in("ann").send(Server.account.me()).name == "ann"
+    }
+  })
+}
+
+// Whether the link could be used, and then its password.
+fn gets_in(name: Str, code: Text) -> Bool {
+  anonymous().post_call(Server.reset.set_password(code, "a-password")).status() == 200
+    and anonymous().post_call(Server.account.sign_in("{name}@example.com", "a-password")).status()
+      == 200
+}
+
+// Returns the code in their link.
+fn send_invitation(admin: TestClient, name: Str, role: Role) -> Text {
+  since = checkpoint()
+  _ = invitation(admin, name, role)
+  mailed_code(name, since)
+}
+
+test "an admin's open invitations go for good when they're disabled or demoted"
+    with scenarios, test_tabs {
+  play(() => {
+    (admin, bo) = (signed_in("admin"), joined("bo"))
+    bo_id = id_of(admin, "bo")
+    admin.send(Server.people.set_role(bo_id, :admin))
+    cy_code = send_invitation(bo, "cy", :admin)
+    expect gets_in("di", send_invitation(bo, "di", :editor))
+    _ = send_invitation(bo, "ed", :editor)
+    ed_code = send_invitation(admin, "ed", :editor)
+
+    office = admin.open_tab("/people")
+    (remove, restore) = each(
+      ("Disable bo@example.com", "Enable bo@example.com"),
+      ("Make bo@example.com editor", "Make bo@example.com admin"),
+    )
+
+    for button in [remove, restore] {
+      wait(11m)
+      office.click(button)
+      expect not office.has_text(css("main"), "cy@") and office.has_text(css("main"), "ed@")
+      expect not gets_in("cy", cy_code)
+      since = checkpoint()
+      anonymous().send(Server.reset.send_link("cy@example.com"))
+      wait(1m)
+      expect since.outgoing_calls("MAIL").is_empty()
+    }
+
+    expect gets_in("ed", ed_code)
+    for name in ["di", "ed"] {
+      expect signed_in(name).send(Server.account.me())
+        == Me { name, is_editor: true, is_admin: false }
     }
   })
 }
