@@ -1,6 +1,6 @@
 import tasks
 import test_tabs { css, open_tab }
-import server/scenarios { TestClient, anonymous, checkpoint, stored_rows, wait }
+import server/scenarios { TestClient, anonymous, checkpoint, kill, start, stored_rows, wait }
 import ./account { Me, joined, mailed_code, signed_in }
 import ./ingredients
 import ./main { play }
@@ -196,5 +196,91 @@ test "an admin can't get into a shopper's account by inviting her again" with sc
     expect admin.send(Server.people.invite("Mallory", "ANN@example.com", :editor)) fails _
     me = ann.send(Server.account.me())
     expect me.name == "ann" and not me.is_editor
+  })
+}
+
+test "an invitation that's sent or accepted as its sender loses the role isn't left open"
+    with scenarios {
+  play(() => {
+    (admin, (bo, bo_id)) = (signed_in("admin"), invited("bo", :admin))
+    accepting = Server.reset.set_password(send_invitation(bo, "cy", :admin), "a-password")
+    inviting = Server.people.invite("di", "di@example.com", :admin)
+    removing = each(Server.people.set_disabled(bo_id, true), Server.people.set_role(bo_id, :editor))
+    [is_removed, is_accepted, _] = simulate(only: [], () => tasks.map_index(3, i => match i {
+      0 => admin.post_call(removing).status() == 200
+      1 => anonymous().post_call(accepting).status() == 200
+      else => bo.post_call(inviting).status() == 200
+    })) else panic("there were three calls")
+
+    expect is_removed and not admin.send(Server.people.list()).any(it => it.is_invited)
+    expect emails(admin).has("cy@example.com") == is_accepted
+  })
+}
+
+// ## Any history of invitations, against a model
+
+type Sender = ann | bo
+type Guest = cy | di
+
+type Step =
+  | invite(Sender, Guest, Role)
+  | accept(Guest)
+  | withdraw(Guest)
+  | set_role(Sender, Role)
+  | set_disabled(Sender, Bool)
+  | restart
+
+type Steps = [Step; 14]
+data Open { sender: Sender, code: Text }
+
+test "a link works just while its last sender has been an admin ever since" (steps: Steps)
+    with scenarios {
+  set_time_limit(2m)
+  play(() => {
+    admin = signed_in("admin")
+    ids = Sender.all.map(it => invited(it.name, :admin).1)
+    var demoted = Set<Sender>(), disabled = Set<Sender>(), accepted = Set<Guest>()
+    var open = Map<Guest, Open>(), sent = List<(Guest, Text)>()
+    for step in steps {
+      match step {
+        :invite(sender, guest, role) => {
+          if demoted.has(sender) or disabled.has(sender) or accepted.has(guest) { continue }
+          code = send_invitation(signed_in(sender.name), guest.name, role)
+          open[guest] = Open { sender, code }
+          sent.push((guest, code))
+        }
+        :accept(guest) => if open.swap_remove(guest) is some(it) {
+          expect gets_in(guest.name, it.code)
+          accepted.add(guest)
+        }
+        :withdraw(guest) => if open.swap_remove(guest) is not none {
+          admin.send(Server.people.withdraw(id_of(admin, guest.name)))
+        }
+        :set_role(sender, role) => {
+          admin.send(Server.people.set_role(ids[Int(sender)], role))
+          if role is :admin { demoted.swap_remove(sender) } else { demoted.add(sender) }
+        }
+        :set_disabled(sender, is_disabled) => {
+          admin.send(Server.people.set_disabled(ids[Int(sender)], is_disabled))
+          if is_disabled { disabled.add(sender) } else { disabled.swap_remove(sender) }
+        }
+        :restart => {
+          kill()
+          start([])
+        }
+      }
+
+      open.retain((_, it) => not demoted.has(it.sender) and not disabled.has(it.sender))
+      for guest in Guest.all {
+        is_listed = emails(admin).has("{guest.name}@example.com")
+        expect is_listed == (open.has(guest) or accepted.has(guest))
+      }
+    }
+
+    for (guest, code) in sent {
+      if not accepted.has(guest) {
+        expect gets_in(guest.name, code) == (open.get(guest)?.code == some(code))
+      }
+    }
   })
 }
