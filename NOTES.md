@@ -29,6 +29,7 @@
 15. **A suggestion for a sold-out pack, with the stock that she confirmed for that list, covers her dinners.**
 16. **No other way to do without that size costs less.**
 17. **Once she has corrected an amount, her basket counts on no more than that until she answers again.**
+18. **No invitation can be accepted once its known sender has been demoted or disabled.**
 
 ## Other rules that a user would notice
 - Anyone may join, as a shopper. An admin makes editors.
@@ -74,4 +75,5 @@
 - A recipe isn't saved while an ingredient's name is typed in its form but hasn't been added.
 - No two ingredients have the same name, ignoring capitals.
 - An admin can withdraw an invitation until it's accepted. Its link then stops working, nothing is kept of the person's name, and its address is free to join with, as a shopper.
+- When an admin is demoted or disabled, each unaccepted invitation that they were the last to send is withdrawn, for good. Changing an invited person's role doesn't count as sending it, and nor does "Forgot your password?".
 - The sample dinners can only be loaded while there are no ingredients.

@@ -5,7 +5,7 @@ A meal shopping app. Editors enter recipes, and each ingredient's pack sizes and
     ADMIN_EMAIL=you@example.com ADMIN_PASSWORD=… stet run --watch    # http://127.0.0.1:8081
     stet test                                                        # both need Node 22.15 or later
 
-Sign in as that admin, open Kitchen, and load the sample dinners or write your own. Anyone can join as a shopper, with a code that's mailed to them, which `stet run` prints. Admins make editors under People, in the account menu, and can demote or disable each other.
+Sign in as that admin, open Kitchen, and load the sample dinners or write your own. Anyone can join as a shopper, with a code that's mailed to them, which `stet run` prints. Admins make editors under People, in the account menu, and can demote or disable each other, which withdraws the open invitations that they were the last to send.
 
 ## What it can't do
 - **It can't know what she has cooked.** If a list that she saved in the past 14 days (336 hours) needs an ingredient, she's told how much, and asked what she has to spare. That amount includes dinners that she has cooked already, so she has to judge it. It leaves out older and deleted lists, so stock for one of those that's still to be cooked can be counted twice.
@@ -15,6 +15,7 @@ Sign in as that admin, open Kitchen, and load the sample dinners or write your o
 - **It can't take back two lists that share an ingredient.** If she says that she used neither, its amount only goes back to her best guess at the later save, whichever she deletes first. She can correct it on the Cupboard screen.
 - **The page doesn't open with no signal.** A list that's already open goes on working. After a reload her ticks are still on the device, and she sees them again once the page can load. They're only sent while the page is open.
 - **Signing out loses any ticks that haven't been sent,** so that none is left on a shared device. If her session just ends, they stay in the browser's storage until she signs in again, or are erased when someone else does.
+- **An invitation from before senders were kept outlasts its sender.** Nobody knows who sent it, so demoting or disabling an admin leaves it open. An admin can delete it under People, or send it again, which makes them its sender.
 
 ## What's proved
 These are proved of the server, for every input. The page is only tested, apart from its sums for a sold-out pack. So no proof says that it shows what it's sent, or sends what she pressed or typed. The proofs trust Stet's store and sign-in, and say nothing of a call that panics, or runs out of time or memory.
@@ -54,7 +55,7 @@ These are proved of the server, for every input. The page is only tested, apart 
 - **Withdrawing an invitation removes that person's name,** and nobody else's. That no copy of it is left elsewhere in the saved data is only tested.
 
 ## What's checked as it runs
-The server refuses a change that would save a list which doesn't cover its dinners, or give two ingredients one name, or in which anyone but an admin sets another's name. The limits on sizes, amounts and prices are checked as each call is read.
+The server refuses a change that would save a list which doesn't cover its dinners, or give two ingredients one name, or leave an invitation open whose known sender is disabled or no longer an admin, or in which anyone but an admin sets another's name. The limits on sizes, amounts and prices are checked as each call is read.
 
 ## What's only tested
 - Everything else on the page, and accounts, roles and invitations.

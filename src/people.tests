@@ -199,6 +199,17 @@ test "an admin can't get into a shopper's account by inviting her again" with sc
   })
 }
 
+test "an invitation that's itself disabled goes too, and so does its name" with scenarios {
+  play(() => {
+    (admin, (bo, bo_id)) = (signed_in("admin"), invited("bo", :admin))
+    bo.send(Server.people.invite("Cy Whitlock", "cy@example.com", :admin))
+    admin.send(Server.people.set_disabled(id_of(admin, "cy"), true))
+    admin.send(Server.people.set_role(bo_id, :shopper))
+    expect emails(admin) == ["admin@example.com", "bo@example.com"]
+    expect tables_with("Whitlock").is_empty() and stored_rows("inviters").is_empty()
+  })
+}
+
 test "an invitation that's sent or accepted as its sender loses the role isn't left open"
     with scenarios {
   play(() => {

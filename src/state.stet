@@ -72,6 +72,10 @@ pub type State {
   pub press_counts: store.Table<(Text, Text), Private<Int>> = store.Table(),
 
   pub spares: store.Table<Text, Private<Spares>> = store.Table(),  // by user id
+
+  // The id of whoever last sent each open invitation, by the invited person's id. Those that were
+  // sent before this was kept have none.
+  pub inviters: store.Table<Text, Text> = store.Table(),
 }
 
 pub State is store.Tables
@@ -112,13 +116,34 @@ pub State is saved_state.Stored {
   // This runs after every change, whichever mutation made it. If a rule is broken, nothing is
   // saved. Each `proved require` has `stet prove` show that no mutation can break that rule.
   fn rules(before: State, after: State, edit tx: saved_state.Tx) {
-    State { names, ingredients, recipes, baskets, saved_lists, ticks, press_counts, spares } = after
+    State {
+      names,
+      ingredients,
+      recipes,
+      baskets,
+      saved_lists,
+      ticks,
+      press_counts,
+      spares,
+      inviters,
+    } = after
 
     only_own_name = names.all_changes(before.names, (member_id, _, _) => member_id == tx.user_id)
     tx.guard_rule(
       "only an admin can set someone else's name",
       only_own_name or tx.role >= Role.admin.rank(),
     )
+
+    // Only an admin can demote or disable one, so other people's changes needn't look at every row.
+    are_inviters_admins = if tx.role >= Role.admin.rank() {
+      inviters.all().values().all(id => {
+        tx.members.get(id) is some(it) and it.role >= Role.admin.rank() and not it.disabled
+      })
+    } else {
+      inviters.all_changes(before.inviters, (_, _, inviter) => inviter is none)
+    }
+
+    tx.guard_rule("an open invitation's sender is still an admin", are_inviters_admins)
 
     is_same_catalog = ingredients.all_changes(before.ingredients, (_, _, _) => false)
       and recipes.all_changes(before.recipes, (_, _, _) => false)

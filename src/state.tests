@@ -33,6 +33,11 @@ test "only an admin can set someone else's name" {
   expect is_allowed("bo", :admin, db => db.names.put("ann", "Ann"))
 }
 
+// A fake Tx has no members, so nobody is an admin among them. The scenes have real ones.
+test "an open invitation's sender is still an admin" {
+  expect not is_allowed("bo", each(Role.all), db => db.inviters.put("cy", "bo"))
+}
+
 test "only editors change recipes and ingredients" {
   role = each(Role.all)
   is_editor = role is not :shopper
