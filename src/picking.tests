@@ -1,0 +1,37 @@
+// Picking an ingredient by typing its name, on the Cupboard screen and in a recipe's form.
+import test_tabs { BrowserTab, css }
+import server/scenarios
+import ./main { play }
+import ./remembered { amounts, with_sample }
+
+with scenarios
+
+const cupboard_field = "Add or correct an ingredient"
+const recipe_field = "Add an ingredient"
+
+fn pick(tab: BrowserTab, field: Str, typed: Str) {
+  tab.type(field, typed)
+  tab.press_in(field, "enter")
+}
+
+test "Milk is milk on the Cupboard screen, unless she moves to another" with test_tabs {
+  play(() => {
+    (_, ann) = with_sample()
+    tab = ann.open_tab("/cupboard")
+    tab.type(cupboard_field, "Milk")
+    has_moved = each(false, true)
+    if has_moved { tab.press_in(cupboard_field, "arrowdown") }
+    tab.press_in(cupboard_field, "enter")
+    tab.type("Amount to spare", "500")
+    tab.press_in("Amount to spare", "enter")
+    expect amounts(ann) == [if has_moved { "500 ml of coconut milk" } else { "500 ml of milk" }]
+  })
+}
+
+test "and in a recipe, where part of a name still picks the first that has it" with test_tabs {
+  play(() => {
+    tab = with_sample().0.open_tab("/recipes/new")
+    for typed in ["milk", "coco"] { pick(tab, recipe_field, typed) }
+    expect tab.texts(css(".row-name")) == ["Milk", "Coconut milk"]
+  })
+}
