@@ -1,6 +1,11 @@
 // Picking an ingredient by typing its name, on the Cupboard screen and in a recipe's form.
 import test_tabs { BrowserTab, css }
-import server/scenarios
+import unicode
+import server/scenarios { wait }
+import ../share/labels { Name, capitalized }
+import ./account { signed_in }
+import ./ingredients
+import ./kitchen { rice }
 import ./main { play }
 import ./remembered { amounts, with_sample }
 
@@ -33,5 +38,31 @@ test "and in a recipe, where part of a name still picks the first that has it" w
     tab = with_sample().0.open_tab("/recipes/new")
     for typed in ["milk", "coco"] { pick(tab, recipe_field, typed) }
     expect tab.texts(css(".row-name")) == ["Milk", "Coconut milk"]
+  })
+}
+
+test "every whole name picks its own ingredient, whatever else has that name in it" with test_tabs {
+  set_time_limit(2m)
+  play(() => {
+    // More than are offered at once come before "oil". The others differ only in accents.
+    names: List<Text> = ["oil", "oil spray", "pate", "pâte", "pâté", "Édam", "aged Édam"]
+    editor = signed_in("admin")
+    for name in List.filled_by(60, n => "{n} oil") + names {
+      var ingredient = rice()
+      ingredient.label.name = Name(name)
+      _ = editor.send(Server.ingredients.add(ingredient))
+    }
+
+    (cupboard, recipe) = (editor.open_tab("/cupboard"), editor.open_tab("/recipes/new"))
+    for name in names {
+      for typed in [unicode.lower(name), unicode.upper(name), "{name} ", unicode.nfd(name)] {
+        pick(cupboard, cupboard_field, typed)
+        expect cupboard.value(cupboard_field) == capitalized(name)
+        pick(recipe, recipe_field, typed)
+        expect recipe.texts(css(".row-name")) == [capitalized(name)]
+        wait(1s)
+        recipe.click("Take out {name}")
+      }
+    }
   })
 }
