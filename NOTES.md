@@ -72,6 +72,7 @@
 - A shopper has no quota, and only those limits hold her. Her 500 lists take about 15 MB of memory with the sample's recipes, and 400 MB with the largest.
 - **The largest baskets can slow everyone down.** Planning a basket takes about a millisecond with the sample. With 14 recipes of 5 kg a head for every ingredient it takes up to 0.8 seconds, again every 2 seconds for each open page, twice over while its sheet is open, and a save or a sheet's confirmation, even a refused one, holds up everyone's changes for that long. Others could notice the delay, and infer that someone has such a basket. Smaller limits on recipes, or joining by invitation, would narrow all of that.
 - An editor's unsaved recipe or ingredient stays on their device, even through a sign-out, until they save, cancel or discard it.
+- On the Cupboard screen and in a recipe's form, an ingredient whose whole name has been typed, ignoring capitals, is offered first, so Enter picks it unless she has moved to another. A recipe's form doesn't offer those that it already has.
 - A recipe isn't saved while an ingredient's name is typed in its form but hasn't been added.
 - No two ingredients have the same name, ignoring capitals.
 - An admin can withdraw an invitation until it's accepted. Its link then stops working, nothing is kept of the person's name, and its address is free to join with, as a shopper.

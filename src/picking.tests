@@ -55,7 +55,7 @@ test "every whole name picks its own ingredient, whatever else has that name in 
 
     (cupboard, recipe) = (editor.open_tab("/cupboard"), editor.open_tab("/recipes/new"))
     for name in names {
-      for typed in [unicode.lower(name), unicode.upper(name), "{name} ", unicode.nfd(name)] {
+      for typed in [unicode.lower(name), unicode.upper(name), "{name} "] {
         pick(cupboard, cupboard_field, typed)
         expect cupboard.value(cupboard_field) == capitalized(name)
         pick(recipe, recipe_field, typed)

@@ -254,7 +254,10 @@ pub fn delete(edit worlds: Worlds, user: User, now: Now, id: Text, was_unused: B
   claim result
 
   replies = worlds.play(db => saved_lists.delete(user, edit db, now, id, was_unused))
-  prove every other: Text { other == user.id or look_alike(old worlds.a, worlds.a, other) }
+  prove every other: Text {
+    other == user.id or look_alike(old worlds.a, worlds.a, other)
+  }
+
   prove if look_alike(old worlds.a, old worlds.b, user.id) {
     identical(replies.0, replies.1)
       and identical(worlds.a.baskets.row(user.id), worlds.b.baskets.row(user.id))

@@ -2,14 +2,13 @@
 import calls { Seen }
 import icons { Icon }
 import locale
-import text_search
 import widgets/combobox { Combobox }
 import ../../share/labels { capitalized }
 import ../../src/catalog { Aisle }
 import ../../src/cupboard { Amount }
 import ../../src/menu { LabeledIngredient }
 import ../../src/remembered { Named, Remembered }
-import ./use_fields { max_suggestions }
+import ./suggestions { suggestions }
 
 pub view RememberedCupboard(amounts: [Remembered], known: [LabeledIngredient]) {
   live sorted = in_name_order(amounts)
@@ -66,7 +65,7 @@ view RememberedRow(item: Remembered) {
 
 view EntryForm(known: [LabeledIngredient]) {
   var search = ""
-  live matching = known.filter(it => text_search.contains(it.label.name, @search))
+  live offered = suggestions(known, @search, it => it.label.name)
 
   // This goes by the words in the field, so an ingredient that's renamed is no longer the one
   // meant.
@@ -95,7 +94,7 @@ view EntryForm(known: [LabeledIngredient]) {
         name="search"
         mode={:auto_highlight}
         text={@search}
-        options={@matching[..min(@matching.size, max_suggestions)]}
+        options={@offered}
         on.input={@search = value}
         on.pick={@search = value.label.title()}
       >

@@ -2,13 +2,11 @@
 import calls
 import editing { Draft }
 import icons { Icon }
-import text_search
 import widgets/combobox { Combobox }
 import ../../share/labels { Label }
 import ../../src/catalog { Uses }
 import ../../src/ingredients { ListedIngredient }
-
-pub const max_suggestions = 50
+import ./suggestions { suggestions }
 
 // A name that has only been typed isn't in the recipe, so no shopper would buy it. A form that has
 // UseFields calls this before it saves.
@@ -33,7 +31,7 @@ pub view UseFields(
   on.invent,
 ) {
   live unused = known.filter(it => not @uses.any(use => use.ingredient_id.value() == it.id))
-  live matching = @unused.filter(it => text_search.contains(it.ingredient.label.name, @search))
+  live offered = suggestions(@unused, @search, it => it.ingredient.label.name)
 
   <fieldset class="rows" form-part={edit @uses}>
     <legend>"Ingredients"</legend>
@@ -70,7 +68,7 @@ pub view UseFields(
           name="search"
           mode={:auto_highlight}
           text={@search}
-          options={@matching[..min(@matching.size, max_suggestions)]}
+          options={@offered}
           on.input={@search = value}
           on.pick={
             add_use(edit @uses, value.id)
