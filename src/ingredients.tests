@@ -1,11 +1,13 @@
 import test_tabs { css }
 import server/scenarios { anonymous }
+import ../share/labels { Label, Name }
 import ../share/packs { Pack }
 import ./account { joined, signed_in }
 import ./catalog { Aisle }
 import ./kitchen { eggs, rice }
 import ./main { play }
 import ./people { invited }
+import ./remembered { with_sample }
 
 with scenarios
 
@@ -31,6 +33,31 @@ test "no two ingredients have the same name" {
     again.label.name = " EGGS"
     expect editor.send(Server.ingredients.add(again)) fails e
       and e.message == "There's already an ingredient called eggs."
+  })
+}
+
+fn named(name: Str) -> Ingredient { Ingredient { ..rice(), label: Label { name: Name(name) } } }
+
+test "nor a name that differs only in its spaces, or in what can't be seen" with test_tabs {
+  play(() => {
+    (editor, _) = with_sample()
+    (name, refusal) = each(
+      ("eggs\u{200B}", "There's already an ingredient called eggs."),
+      ("olive  oil", "There's already an ingredient called olive oil."),
+      ("Olive\u{A0}oil", "There's already an ingredient called olive oil."),
+      ("\u{200B}", "Enter a name of up to 60 characters."),
+    )
+
+    expect editor.send(Server.ingredients.add(named(name))) fails e and e.message == refusal
+    tab = editor.open_tab("/ingredients")
+    tab.click("Butter")
+    tab.type("Name", name)
+    tab.click("Save")
+    expect tab.texts(css(".field-error")) == [refusal]
+
+    for fine in ["olive oil spray", "crème fraîche"] {
+      _ = editor.send(Server.ingredients.add(named(fine)))
+    }
   })
 }
 
