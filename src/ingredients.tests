@@ -186,3 +186,55 @@ test "an editor whose screen is behind can't overwrite or remove another's chang
     expect bo.send(Server.ingredients.one(id)).ingredient == dearer
   })
 }
+
+// ## Any names, against a model
+
+// `reads_as` is what a person sees of it, in small letters.
+table Piece          | typed: Str | reads_as: Str {
+  small_o            | "o"        | "o"
+  capital_o          | "O"        | "o"
+  accented           | "Ö"        | "ö"
+  space              | " "        | " "
+  tab                | "\t"       | " "
+  no_break_space     | "\u{A0}"   | " "
+  narrow_space       | "\u{202F}" | " "
+  wide_space         | "\u{3000}" | " "
+  zero_width_space   | "\u{200B}" | ""
+  zero_width_nonjoin | "\u{200C}" | ""
+  zero_width_joiner  | "\u{200D}" | ""
+  word_joiner        | "\u{2060}" | ""
+  byte_order_mark    | "\u{FEFF}" | ""
+}
+
+data Attempt { pieces: [Piece; 6], is_rename: Bool }
+type Attempts = [Attempt; 24]
+
+test "a name is taken just if it has words to read, and no other ingredient has those" (
+  attempts: Attempts,
+) {
+  play(() => {
+    editor = signed_in("admin")
+    var renamed = rice()
+    renamed_id = editor.send(Server.ingredients.add(renamed))
+    var renamed_words = "rice", added_words = List<Text>()
+    for attempt in attempts {
+      // The page doesn't send what isn't a Name.
+      name = Name.of(attempt.pieces.map(it => it.typed).join("")) else continue
+      words = attempt.pieces.map(it => it.reads_as).join("").words().list().join(" ")
+      is_free = not words.is_empty() and not added_words.has(words)
+      if attempt.is_rename {
+        renaming = Server.ingredients.update(renamed_id, Edit.of(renamed, named(name)))
+        expect editor.post_call(renaming).status() == if is_free { 200 } else { 400 }
+        if is_free {
+          renamed = named(name)
+          renamed_words = words
+        }
+      } else {
+        is_new = is_free and words != renamed_words
+        adding = Server.ingredients.add(named(name))
+        expect editor.post_call(adding).status() == if is_new { 200 } else { 400 }
+        if is_new { added_words.push(words) }
+      }
+    }
+  })
+}
