@@ -74,7 +74,7 @@
 - An editor's unsaved recipe or ingredient stays on their device, even through a sign-out, until they save, cancel or discard it.
 - On the Cupboard screen and in a recipe's form, an ingredient whose whole name has been typed, ignoring capitals, is offered first, so Enter picks it unless she has moved to another. A recipe's form doesn't offer those that it already has.
 - A recipe isn't saved while an ingredient's name is typed in its form but hasn't been added.
-- No two ingredients have the same name, ignoring capitals.
+- An ingredient can't be added or renamed with another's name, ignoring capitals, the kind and number of spaces between words, and U+200B to U+200D, U+2060 and U+FEFF. A name of only those characters and spaces is refused as empty, and so is such a name for one. An ingredient that already has such a name keeps it, and can be changed in every other way.
 - An admin can withdraw an invitation until it's accepted. Its link then stops working, nothing is kept of the person's name, and its address is free to join with, as a shopper.
 - When an admin is demoted or disabled, each unaccepted invitation that they were the last to send is withdrawn, for good. Changing an invited person's role doesn't count as sending it, and nor does "Forgot your password?".
 - The sample dinners can only be loaded while there are no ingredients.

@@ -16,6 +16,7 @@ Sign in as that admin, open Kitchen, and load the sample dinners or write your o
 - **The page doesn't open with no signal.** A list that's already open goes on working. After a reload her ticks are still on the device, and she sees them again once the page can load. They're only sent while the page is open.
 - **Signing out loses any ticks that haven't been sent,** so that none is left on a shared device. If her session just ends, they stay in the browser's storage until she signs in again, or are erased when someone else does.
 - **An invitation from before senders were kept outlasts its sender.** Nobody knows who sent it, so demoting or disabling an admin leaves it open. An admin can delete it under People, or send it again, which makes them its sender.
+- **It doesn't catch every look-alike name.** It ignores capitals, the kind and number of spaces between words, and the invisible characters U+200B to U+200D, U+2060 and U+FEFF. Others aren't caught, such as a soft hyphen or a Cyrillic "е". Look-alikes from before that check stay separate ingredients until an editor mends them.
 
 ## What's proved
 These are proved of the server, for every input. The page is only tested, apart from its sums for a sold-out pack. So no proof says that it shows what it's sent, or sends what she pressed or typed. The proofs trust Stet's store and sign-in, and say nothing of a call that panics, or runs out of time or memory.
@@ -55,7 +56,7 @@ These are proved of the server, for every input. The page is only tested, apart 
 - **Withdrawing an invitation removes that person's name,** and nobody else's. That no copy of it is left elsewhere in the saved data is only tested.
 
 ## What's checked as it runs
-The server refuses a change that would save a list which doesn't cover its dinners, or give two ingredients one name, or leave an invitation open whose known sender is disabled or no longer an admin, or in which anyone but an admin sets another's name. The limits on sizes, amounts and prices are checked as each call is read.
+The server refuses a change that would save a list which doesn't cover its dinners, or give an ingredient an empty name or another's, or leave an invitation open whose known sender is disabled or no longer an admin, or in which anyone but an admin sets another's name. The limits on sizes, amounts and prices are checked as each call is read.
 
 ## What's only tested
 - Everything else on the page, and accounts, roles and invitations.

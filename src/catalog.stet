@@ -28,8 +28,12 @@ pub data Ingredient { label: Label, aisle: Aisle = :produce, packs: Packs, keeps
 
 pub Ingredient is Json
 
-// Two names that people would take for the same have the same key.
-pub fn Ingredient.name_key(self) -> Text { unicode.name_key(@label.name) }
+// Names have the same key if they differ only in capitals, in their spaces, or in characters that
+// have no width. It's empty if there's nothing else to the name.
+pub fn name_key(name: Str) -> Text {
+  seen = unicode.split_where(name, c => c is '\u{200B}'..='\u{200D}' | '\u{2060}' | '\u{FEFF}')
+  unicode.name_key(unicode.words(seen.join("")).join(" "))
+}
 
 // How long a shopper's amount of it is remembered.
 pub fn Ingredient.shelf_life(self) -> Duration {

@@ -2,7 +2,8 @@
 import calls { Edit, Seen }
 import extra/text_order
 import server/backend { Staff, Tx }
-import ./catalog { Ingredient }
+import ../share/labels { Label }
+import ./catalog { Ingredient, name_key }
 import ./state { State }
 
 pub data ListedIngredient { key id: Text, ingredient: Ingredient }
@@ -21,7 +22,7 @@ export query one(_: Staff, db: State, id: Text) -> ListedIngredient {
 // allow(mass-assignment): an editor sets every field of an ingredient.
 export mutation add(_: Staff, edit db: State, edit tx: Tx, ingredient: Ingredient) -> Text {
   id = tx.new_id()
-  check_name_is_free(db, id, ingredient)
+  check_names(db, id, ingredient.label, none)
   db.ingredients.insert(id, ingredient)
   id
 }
@@ -36,7 +37,7 @@ export mutation update(_: Staff, edit db: State, id: Text, change: Edit<Ingredie
     )
   }
 
-  check_name_is_free(db, id, ingredient)
+  check_names(db, id, ingredient.label, saved.label)
   db.ingredients.put(id, ingredient)
   ingredient
 }
@@ -54,13 +55,27 @@ fn find(db: State, id: Str) -> Ingredient {
   db.ingredients.get(id) else fail calls.not_found("That ingredient has been removed.")
 }
 
-fn check_name_is_free(db: State, id: Str, ingredient: Ingredient) {
-  (other_id, other) = db.ingredients.find(it => it.name, ingredient.name_key()) else return
-  if other_id != id {
-    fail calls.invalid(
-      "There's already an ingredient called {other.label.name}.",
-      field: "label.name",
-    )
+// A name that `was` there already is let through, since an earlier release took more of them.
+fn check_names(db: State, id: Str, label: Label, was: Label?) {
+  if label.singular is some(singular) and was?.singular != label.singular {
+    check_not_empty(singular, "label.singular")
+  }
+
+  if was?.name == some(label.name) { return }
+  check_not_empty(label.name, "label.name")
+  for row in db.ingredients.all_with_key(it => it.name, name_key(label.name)) {
+    if row.key() != id {
+      fail calls.invalid(
+        "There's already an ingredient called {row.value().label.name}.",
+        field: "label.name",
+      )
+    }
+  }
+}
+
+fn check_not_empty(name: Str, field: Str) {
+  if name_key(name).is_empty() {
+    fail calls.invalid("Enter a name of up to 60 characters.", field: field)
   }
 }
 

@@ -61,6 +61,15 @@ test "nor a name that differs only in its spaces, or in what can't be seen" with
   })
 }
 
+test "a name for one can't be invisible either" {
+  play(() => {
+    var ingredient = eggs()
+    ingredient.label.singular = "\u{200B}"
+    expect signed_in("admin").send(Server.ingredients.add(ingredient)) fails e
+      and e.field == "label.singular"
+  })
+}
+
 test "only an editor can add an ingredient" {
   play(() => {
     expect joined("ann").send(Server.ingredients.add(eggs())) fails e and e.kind is :forbidden

@@ -1,8 +1,7 @@
 // A dozen dinners and their ingredients, for an editor to start from.
 import calls
-import unicode
 import server/backend { Staff, Tx }
-import ./catalog { Recipe, Use, Uses }
+import ./catalog { Recipe, Use, Uses, name_key }
 import ./sample_ingredients
 import ./sample_recipes
 import ./state { IngredientTable, RecipeTable, State }
@@ -26,7 +25,8 @@ fn with_ids(ingredients: IngredientTable, recipe: Recipe) -> Recipe {
 }
 
 fn id_of(ingredients: IngredientTable, name: Str) -> Text {
-  (id, _) = ingredients.find(it => it.name, unicode.name_key(name))
+  claim ingredients.row(result) is not none
+
+  ingredients.all_with_key(it => it.name, name_key(name)).keys().first()
     else panic("the sample has every ingredient")
-  id
 }

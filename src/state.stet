@@ -5,7 +5,7 @@ import server/private_rows { Private }
 import server/saved_state
 import server/store
 import ../share/packs { Packs }
-import ./catalog { Ingredient, Recipe, Use }
+import ./catalog { Ingredient, Recipe, Use, name_key }
 import ./choices { Choices }
 import ./needs { Meal }
 import ./plan { Line }
@@ -37,7 +37,8 @@ pub data IngredientIndexes { name: store.Index<Text> }
 
 pub IngredientIndexes is store.Indexes<Text, Ingredient> {
   fn add_keys(edit self, _id: Text, ingredient: Ingredient) {
-    @name.add_unique(ingredient.name_key())
+    // It isn't unique, since an earlier release took names that have the same key.
+    @name.add(name_key(ingredient.label.name))
   }
 }
 
@@ -159,6 +160,15 @@ pub State is saved_state.Stored {
 
     kept_units = tx.keeps_rule("an ingredient keeps its unit", same_units)
     proved require kept_units
+
+    are_new_names_free = ingredients.all_new_values(
+      before.ingredients,
+      ingredient => ingredient.label.name,
+      name => not name_key(name).is_empty()
+        and ingredients.count_by(it => it.name, name_key(name)) == 1,
+    )
+
+    tx.guard_rule("no ingredient is given an empty name, or another's", are_new_names_free)
 
     only_own_basket = baskets.all_changes(before.baskets, (user_id, _, basket) => {
       user_id == tx.user_id and (basket?.owner else user_id) == user_id

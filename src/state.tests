@@ -1,5 +1,6 @@
 // These tests break each rule on purpose. The mutations never do, so nothing else would notice if a
 // rule were weakened or removed.
+import ../share/labels { Name }
 import ./kitchen { cheese, eggs, fried_rice, omelette, rice }
 
 fn list_of(owner: Str, saved_at: Moment = Moment.epoch()) -> Private<SavedList> {
@@ -57,6 +58,14 @@ test "an ingredient keeps its unit" {
   expect is_allowed("bo", :editor, db => db.ingredients.put("eggs", changed))
   changed.label.unit = :grams
   expect not is_allowed("bo", :editor, db => db.ingredients.put("eggs", changed))
+}
+
+test "no ingredient is given an empty name, or another's" {
+  var changed = rice()
+  changed.label.name = "brown rice"
+  expect is_allowed("bo", :editor, db => db.ingredients.put(each("rice", "new"), changed))
+  changed.label.name = Name(each("eggs", "Eggs\u{200B}", "\u{2060}"))
+  expect not is_allowed("bo", :editor, db => db.ingredients.put(each("rice", "new"), changed))
 }
 
 test "a recipe's ingredients exist" {
