@@ -67,4 +67,8 @@ with signed_in_server():
     call("saved_lists/delete", id=replies["saved_lists/all"][0]["id"], was_unused=True)
     amounts = sorted(it["spare"]["amount"] for it in call("remembered/all"))
     assert amounts == [(LISTS - 1) * 3] * 419 + [1_000_000]
-    call("saved_lists/save", seen=call("basket/current")["list"])
+
+    # That's less than she had confirmed of those 419.
+    basket = call("basket/current")
+    assert len(basket["to_ask"]) == 419
+    call("saved_lists/save", seen=basket["list"])
