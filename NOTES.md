@@ -21,9 +21,9 @@
 7. **Only editors change recipes and ingredients.**
 8. **An ingredient has one unit, for good,** and at least one pack.
 9. **A recipe's ingredients all exist,** so one that a recipe uses can't be removed.
-10. **She's never asked about something that one of her recent lists needs without being told to leave that out.** Her recent lists are those that she saved less than 336 hours ago and hasn't deleted.
-11. **While she stays signed in, a poor signal never loses a tick,** or undoes a tick or an untick that her list has shown, whichever tabs are open.
-12. **Her list never counts on a remembered amount until she has seen it and confirmed it for this basket.**
+10. **She's never asked about something that one of her recent lists needs without being told to leave that out.** Her recent lists are those that she saved less than 336 hours ago and hasn't deleted. An ingredient that's removed and added again is a new one, which they don't need.
+11. **While she stays signed in, a poor signal never undoes a tick or an untick that her list has shown,** whichever tabs are open. A page that's still loading takes no press, and doesn't yet show her unsent ones.
+12. **Her list never counts on a remembered amount until she has seen it and confirmed it for this basket.** It's the same basket until she saves it, even if she takes every dinner out.
 13. **A leftover that a saved list uses up is never offered again,** unless she enters it or says that she didn't use that list.
 14. **What's remembered is as private as her basket.**
 15. **A suggestion for a sold-out pack, with the stock that she confirmed for that list, covers her dinners.**
@@ -61,9 +61,9 @@
 - "Confirm these" records each filled box as an exact answer. "Confirm these, and I have none of the rest" also records none for each empty row that she was shown. Enter in a box confirms nothing.
 - The sheet is all or nothing. A bad amount is marked on its row. If a row to be recorded is no longer being asked about, or its name or recent need has changed, she's asked to look again. Such a row starts afresh, and her other typing stays. She's also asked once if a row to be recorded appeared, or its best guess changed, while the sheet was open.
 - What she types in the sheet goes when it's closed or the page is reloaded, so that it can't come back for another basket.
-- A tick or an untick shows at once, and stays on her device until it has been sent, from whichever screen is open. Meanwhile one line on its list says that there are ticks still to be sent. Those for a deleted list are dropped. One that has been sent stays on the device too, for her other tabs, until she signs out or sends another over 30 days later.
+- Once the page has loaded, a tick or an untick shows at once, and stays on her device until it has been sent, from whichever screen is open. Meanwhile one line on its list says that there are ticks still to be sent. Those for a deleted list are dropped. One that has been sent stays on the device too, for her other tabs, until she signs out or sends another over 30 days later.
 - Only the items that she pressed are sent. If two devices press the same item, the last to reach the server stands. A press whose reply was lost doesn't count again when it's resent, unless that's over a day later.
-- If she leaves a list with no signal, Back still shows it, as long as she hasn't reloaded the page.
+- With no signal, Back still shows the list that she opened last, as long as she hasn't reloaded the page.
 - On a saved list's Shopping tab, each item that isn't ticked has a "Sold out?" button. It shows a suggestion for each pack size that the item buys, smallest first, even with no signal. Pressing it again hides them, and so does a tick from any device, after which an untick brings back just the button. It never ticks anything, and neither it nor the suggestions are printed.
 - A suggestion replaces all of the item's packs, and uses no pack of the sold-out size, at any price. It covers the item's need, less the stock confirmed for that list. It gives that size, the packs to buy, their cost, how much more that is than the item's, and the leftover, or else says "There's no other size."
 - Suggestions go by the pack sizes and prices of the moment when the list was saved, so an editor's changes don't alter them. They're only advice, and nothing is recorded. A list that was saved before there was such a button goes by today's packs and prices, and says so.

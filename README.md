@@ -8,15 +8,24 @@ A meal shopping app. Editors enter recipes, and each ingredient's pack sizes and
 Sign in as that admin, open Kitchen, and load the sample dinners or write your own. Anyone can join as a shopper, with a code that's mailed to them, which `stet run` prints. Admins make editors under People, in the account menu, and can demote or disable each other, which withdraws the open invitations that they were the last to send.
 
 ## What it can't do
-- **It can't know what she has cooked.** If a list that she saved in the past 14 days (336 hours) needs an ingredient, she's told how much, and asked what she has to spare. That amount includes dinners that she has cooked already, so she has to judge it. It leaves out older and deleted lists, so stock for one of those that's still to be cooked can be counted twice.
+- **It can't know what she has cooked.** If a list that she saved in the past 14 days (336 hours) needs an ingredient, she's told how much, and asked what she has to spare. That amount includes dinners that she has cooked already, so she has to judge it. It leaves out older and deleted lists, so stock for one of those that's still to be cooked can be counted twice. An ingredient that an editor has removed and added again is a new one, so she isn't told what those lists need of it.
 - **It can't know what she eats between lists,** or buys without one. A remembered amount is only what her saved lists and her own entries add up to, until its deadline. That's why it never counts until she has confirmed it, and why she can correct it.
+- **An answer counts for a week, even if the food doesn't keep that long,** as chicken doesn't. And buying more of something gives the old leftover the new deadline too.
+- **An emptied basket keeps her answers, out of sight.** If she takes every dinner out without saving, as she might after cooking them, her next dinners count on the same stock for the rest of that week. "Ask again" is offered once a dinner needs the ingredient.
+- **Saying that she has none doesn't correct what's remembered,** unless she saves a list that has that ingredient. Otherwise the old amount is offered again, until she removes it on the Cupboard screen.
 - **It can't know what she bought in place of a sold-out pack.** A suggestion is only advice, so the list's packs, total and leftovers, and what's remembered, don't follow it. If she buys other packs, she corrects the Cupboard herself.
+- **A suggestion does without just one size.** If both of an item's sizes are sold out, each may tell her to buy the other, and not mention a third.
 - **A list that was saved before there was a "Sold out?" button didn't keep its other pack sizes.** Its suggestions go by today's packs and prices, and say so. There are none for an ingredient that has been renamed or removed since.
 - **It can't take back two lists that share an ingredient.** If she says that she used neither, its amount only goes back to her best guess at the later save, whichever she deletes first. She can correct it on the Cupboard screen.
 - **The page doesn't open with no signal.** A list that's already open goes on working. After a reload her ticks are still on the device, and she sees them again once the page can load. They're only sent while the page is open.
-- **Signing out loses any ticks that haven't been sent,** so that none is left on a shared device. If her session just ends, they stay in the browser's storage until she signs in again, or are erased when someone else does.
+- **A page that's still loading takes no ticks.** On a slow signal, a list can show for 10 seconds or more before it works. Her taps meanwhile are dropped with no notice, and it doesn't yet show her unsent ticks.
+- **With no signal, Back is only sure to bring back the list that she opened last.** Another is gone five minutes after she left it, until the signal returns. Its ticks are kept.
+- **Signing out loses any ticks that haven't been sent,** without asking, so that none is left on a shared device. So does resetting her password on that device, when she presses "Sign in with it". If her session just ends, her ticks stay in the browser's storage, and the unsent ones are sent when she signs in again. They're erased when someone else does.
 - **An invitation from before senders were kept outlasts its sender.** Nobody knows who sent it, so demoting or disabling an admin leaves it open. An admin can delete it under People, or send it again, which makes them its sender.
 - **It doesn't catch every look-alike name.** It ignores capitals, the kind and number of spaces between words, and the invisible characters U+200B to U+200D, U+2060 and U+FEFF. Others aren't caught, such as a soft hyphen or a Cyrillic "е". Look-alikes from before that check stay separate ingredients until an editor mends them.
+- **Two thirds can't be entered exactly.** An editor types 0.67, which is shown as ⅔, so three times the servings needs 2.01, and the list buys 3.
+- **A long web address in a recipe's method doesn't wrap,** so on a phone she has to scroll sideways to read the steps.
+- **One shopper with an outsized basket can slow everyone down,** by up to about a second a change (NOTES.md). It takes an editor to write such recipes.
 
 ## What's proved
 These are proved of the server, for every input. The page is only tested, apart from its sums for a sold-out pack. So no proof says that it shows what it's sent, or sends what she pressed or typed. The proofs trust Stet's store and sign-in, and say nothing of a call that panics, or runs out of time or memory.
@@ -59,12 +68,14 @@ These are proved of the server, for every input. The page is only tested, apart 
 The server refuses a change that would save a list which doesn't cover its dinners, or give an ingredient an empty name or another's, or leave an invitation open whose known sender is disabled or no longer an admin, or in which anyone but an admin sets another's name. The limits on sizes, amounts and prices are checked as each call is read.
 
 ## What's only tested
-- Everything else on the page, and accounts, roles and invitations.
+- Everything else on the page, and accounts, roles and invitations. Drawn histories of invitations, demotions and disabling are compared with a model, and a scene races them.
+- Which names count as the same, against a model on drawn names, and that Enter picks a whole name.
+- That data from before look-alike names were refused and senders were kept still works. test/earlier_data.py starts the built server on some.
 - That the calls for accounts and People give no basket away. Two scenes are each played with and without a shopper's secret, and every outsider has to be sent the same bytes. So does a shopper's open page, while another shops.
 - That an editor's change is saved as it was typed, and that a fair tick or "Cook these again" is accepted.
 - That "Sold out?" ticks and records nothing, works with no signal, fits a phone and isn't printed.
-- That a poor signal loses no tick, and that the next person at a device gets none. Drawn trips to the shop, with two devices, reloads and a signal that comes and goes, are compared with a model. Scenes add lost, late and repeated requests, two tabs, and signing out.
-- That what's remembered stays right over a whole history. Drawn runs of saves, entries, deletions, renames and waits are compared with a model.
+- That a poor signal undoes no tick that her list has shown, and that the next person at a device gets none. Drawn trips to the shop, with two devices or several tabs, reloads and a signal that comes and goes, are compared with a model. Scenes add lost, late and repeated requests, two tabs, and signing out.
+- That what's remembered stays right over a whole history. Drawn runs of saves, answers, entries, deletions, renames and waits are compared with a model.
 - Screens that are behind, lost replies and crashes. In 128 runs, two devices and an editor save, answer and change a price at once, and have to get what taking turns would give. Another scene races a sheet, a save and an entry.
 - That made-up requests break no rule and cause no panic. That search never gets the sample to load or a mailed password link to work, so only scenes test those.
 
