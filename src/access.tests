@@ -5,19 +5,19 @@ import server/request_search
 import server/scenarios { TestClient, anonymous, wait }
 import server/two_worlds
 import ../share/labels { Name }
-import ./account { joined, signed_in }
+import ./answers { Reply }
 import ./basket { with_two_dinners }
 import ./catalog { Ingredient, Recipe, Title }
-import ./kitchen { eggs, eggs_on_offer, fried_rice, rice, stocked }
+import ./helpers/accounts { invitation, invited, joined, signed_in }
+import ./helpers/kitchen { eggs, eggs_on_offer, fried_rice, rice, stocked }
+import ./ingredients
 import ./main { play }
-import ./people { invitation, invited }
+import ./recipes
 import ./remembered { entering }
 import ./saved_lists { saving }
 import ./sheet { confirming }
 import ./shopping_list { reply }
-import ./ingredients
-import ./recipes
-import ./answers { Reply }
+import ./people
 
 with scenarios
 

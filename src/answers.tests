@@ -1,10 +1,10 @@
 import calls { Edit }
 import test_tabs { BrowserTab, css }
 import server/scenarios { becomes_true, wait }
-import ./account { joined }
 import ./basket { shown_total, with_two_dinners }
+import ./helpers/accounts { joined }
+import ./helpers/kitchen { Kitchen, eggs, stocked }
 import ./ingredients
-import ./kitchen { Kitchen, eggs, stocked }
 import ./main { play }
 
 with scenarios

@@ -1,8 +1,8 @@
 import tasks
 import test_tabs { BrowserTab, css }
 import server/scenarios { TestClient, becomes_true, kill, start, wait }
-import ./account { joined }
-import ./kitchen { Kitchen, eggs, omelette, stocked }
+import ./helpers/accounts { joined }
+import ./helpers/kitchen { Kitchen, omelette, stocked }
 import ./main { play }
 import ./saved_lists { saving }
 import ./shopping_list { reply }

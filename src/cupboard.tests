@@ -1,4 +1,4 @@
-import ./kitchen { eggs }
+import ./helpers/kitchen { eggs }
 
 // Eggs come in sixes for £1.50, and in twelves for £2.60.
 fn ask_about_eggs(need: Amount, stock: Stock) -> (Int, Int)? {

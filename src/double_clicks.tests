@@ -2,7 +2,7 @@
 import test_tabs { BrowserTab, css }
 import server/scenarios { wait }
 import ./basket { with_two_dinners }
-import ./kitchen { stocked }
+import ./helpers/kitchen { stocked }
 import ./main { play }
 import ./shopping_list { reply }
 

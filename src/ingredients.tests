@@ -2,11 +2,10 @@ import test_tabs { css }
 import server/scenarios { anonymous }
 import ../share/labels { Label, Name }
 import ../share/packs { Pack }
-import ./account { joined, signed_in }
 import ./catalog { Aisle }
-import ./kitchen { eggs, rice }
+import ./helpers/accounts { invited, joined, signed_in }
+import ./helpers/kitchen { eggs, rice }
 import ./main { play }
-import ./people { invited }
 import ./remembered { with_sample }
 
 with scenarios

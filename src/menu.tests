@@ -1,7 +1,7 @@
 import test_tabs { css }
 import server/scenarios { anonymous }
-import ./account { joined }
-import ./kitchen { stocked }
+import ./helpers/accounts { joined }
+import ./helpers/kitchen { stocked }
 import ./main { play }
 
 with scenarios

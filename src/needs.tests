@@ -1,5 +1,5 @@
 import ../share/limits { max_dinners, max_servings }
-import ./kitchen { fried_rice, omelette, use }
+import ./helpers/kitchen { fried_rice, omelette, use }
 
 fn lemon_meal(lemons: Str, serves: Servings, servings: Servings) -> Meal {
   Meal {

@@ -1,31 +1,13 @@
 import tasks
 import test_tabs { css, open_tab }
 import server/scenarios { TestClient, anonymous, checkpoint, kill, start, stored_rows, wait }
-import ./account { Me, joined, mailed_code, signed_in }
+import ./account { Me }
+import ./helpers/accounts { id_of, invitation, invited, joined, mailed_code, signed_in }
 import ./ingredients
 import ./main { play }
 import ./people
 import ./reset
 import ./roles { Role }
-
-// Returns someone whom the admin has invited, and their account's id.
-pub fn invited(name: Str, role: Role = :shopper) -> (TestClient, Text) {
-  (admin, since) = (signed_in("admin"), checkpoint())
-  id = invitation(admin, name, role)
-  anonymous().send(Server.reset.set_password(mailed_code(name, since), "a-password"))
-  (signed_in(name), id)
-}
-
-// Returns the id of someone whom the admin has invited, and who hasn't accepted.
-pub fn invitation(admin: TestClient, name: Str, role: Role = :shopper) -> Text {
-  admin.send(Server.people.invite(name, "{name}@example.com", role))
-  id_of(admin, name)
-}
-
-pub fn id_of(admin: TestClient, name: Str) -> Text {
-  everyone = admin.send(Server.people.list())
-  copy (everyone.first_where(it => it.email == "{name}@example.com") else panic("not listed")).id
-}
 
 test "an admin invites an editor, demotes them, and disables them" with scenarios, test_tabs {
   play(() => {

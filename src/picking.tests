@@ -3,9 +3,9 @@ import test_tabs { BrowserTab, css }
 import unicode
 import server/scenarios { wait }
 import ../share/labels { Name, capitalized }
-import ./account { signed_in }
+import ./helpers/accounts { signed_in }
+import ./helpers/kitchen { rice }
 import ./ingredients
-import ./kitchen { rice }
 import ./main { play }
 import ./remembered { amounts, with_sample }
 

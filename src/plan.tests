@@ -1,5 +1,5 @@
 import ./choices { Dinner }
-import ./kitchen { cheese, eggs, fried_rice, omelette, rice }
+import ./helpers/kitchen { cheese, eggs, fried_rice, omelette, rice }
 
 const now = Moment.epoch()
 

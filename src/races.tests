@@ -9,9 +9,9 @@ import server/scenarios { TestClient }
 import ../share/packs { Pounds }
 import ./answers { Asked }
 import ./basket { with_two_dinners }
-import ./ingredients
 import ./cupboard { Stock }
-import ./kitchen { Kitchen, eggs, eggs_on_offer, stocked }
+import ./helpers/kitchen { Kitchen, eggs, eggs_on_offer, stocked }
+import ./ingredients
 import ./main { play }
 import ./remembered { amounts, entering }
 import ./saved_lists { saving }

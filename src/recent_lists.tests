@@ -2,9 +2,9 @@
 import test_tabs { BrowserTab, css }
 import server/scenarios { becomes_true, checkpoint, move_clock, wait }
 import ../share/labels { Unit }
-import ./account { joined, signed_in }
 import ./basket { shown_total, with_two_dinners }
-import ./kitchen { rename, stocked }
+import ./helpers/accounts { joined, signed_in }
+import ./helpers/kitchen { rename, stocked }
 import ./main { play }
 import ./sample { choose_dinners, save_dinners }
 import ./saved_lists { saving }

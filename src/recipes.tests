@@ -1,11 +1,10 @@
 import test_tabs { BrowserTab, css }
 import server/scenarios
-import ./account { joined, signed_in }
+import ./helpers/accounts { invited, joined }
+import ./helpers/kitchen { omelette, stocked }
 import ./ingredients
-import ./kitchen { omelette, stocked }
 import ./main { play }
 import ./menu
-import ./people { invited }
 
 with scenarios
 

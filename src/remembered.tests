@@ -1,11 +1,11 @@
 import test_tabs { BrowserTab, css }
 import server/scenarios { TestClient, checkpoint, kill, move_clock, start, wait }
 import ../share/packs { Pounds }
-import ./account { joined, signed_in }
 import ./answers { Reply }
 import ./basket { shown_total, with_two_dinners }
+import ./helpers/accounts { joined, signed_in }
+import ./helpers/kitchen { change_ingredient, rename, stocked }
 import ./ingredients
-import ./kitchen { change_ingredient, rename, stocked }
 import ./main { play }
 import ./menu
 import ./sample { choose_dinners, save_dinners }

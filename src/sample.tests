@@ -1,7 +1,7 @@
 import test_tabs { css }
 import server/scenarios { TestClient }
-import ./account { joined, signed_in }
 import ./basket
+import ./helpers/accounts { joined, signed_in }
 import ./main { play }
 import ./menu
 import ./saved_lists { saving }

@@ -3,14 +3,14 @@ import tasks
 import test_tabs { css }
 import server/backend { fake_user }
 import server/scenarios { TestClient, becomes_true, kill, start, wait }
-import ./account { joined }
 import ./basket { shown_total, with_two_dinners }
 import ./catalog { Recipe }
-import ./ingredients
 import ./choices { Choices }
-import ./kitchen {
+import ./helpers/accounts { joined }
+import ./helpers/kitchen {
   change_ingredient, cheese, eggs, eggs_on_offer, fried_rice, omelette, rice, stocked,
 }
+import ./ingredients
 import ./main { play }
 import ./recipes
 import ./shopping_list { reply, shown_lines }

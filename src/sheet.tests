@@ -4,11 +4,11 @@ import server/scenarios { TestClient, becomes_true, move_clock, wait }
 import ../share/labels { Name }
 import ../share/limits { max_dinners, max_uses }
 import ../share/packs { Pounds }
-import ./account { joined, signed_in }
 import ./basket { shown_total, with_two_dinners }
 import ./catalog { Recipe, Uses }
+import ./helpers/accounts { joined, signed_in }
+import ./helpers/kitchen { change_ingredient, rename, rice, stocked, use }
 import ./ingredients
-import ./kitchen { change_ingredient, rename, rice, stocked, use }
 import ./main { play }
 import ./recipes
 import ./remembered { amounts, carbonara, entering, fried_rice, frittata, with_sample }

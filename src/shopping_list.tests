@@ -1,10 +1,10 @@
 import calls { Seen }
 import test_tabs { BrowserTab, css }
 import server/scenarios { TestClient }
-import ./account { joined, signed_in }
 import ./answers { Asked, Asking, Reply }
 import ./basket { shown_total, with_two_dinners }
-import ./kitchen { stocked }
+import ./helpers/accounts { joined, signed_in }
+import ./helpers/kitchen { stocked }
 import ./main { play }
 import ./menu
 import ./sample { choose_dinners, save_dinners }

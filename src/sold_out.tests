@@ -3,18 +3,18 @@ import test_tabs { BrowserTab, css }
 import server/scenarios { TestClient, becomes_true, stored_rows, wait }
 import ../share/labels { Label, Name }
 import ../share/packs { Pack, Packs }
-import ./account { joined, signed_in }
-import ./catalog { Ingredient, Recipe, Title }
-import ./kitchen { change_ingredient, rename, use }
-import ./main { play }
-import ./sample { choose_dinners, save_dinners }
 import ./basket { shown_total }
+import ./catalog { Ingredient, Recipe, Title }
+import ./helpers/accounts { joined, signed_in }
+import ./helpers/kitchen { change_ingredient, rename, use }
+import ./ingredients
+import ./main { play }
+import ./recipes
+import ./remembered
+import ./sample { choose_dinners, save_dinners }
 import ./saved_lists { saving }
 import ./sheet { confirming }
 import ./shopping_list { shown_lines }
-import ./ingredients
-import ./recipes
-import ./remembered
 
 with scenarios
 

@@ -1,15 +1,15 @@
 // Any history of lists, entries, deletions and edits, against a model of what's remembered, and of
 // what her basket counts on.
 import server/scenarios { TestClient, move_clock }
-import ./account { joined, signed_in }
 import ./answers { Reply }
-import ./kitchen { Kitchen, change_ingredient, rename, stocked }
+import ./basket
+import ./helpers/accounts { joined, signed_in }
+import ./helpers/kitchen { Kitchen, change_ingredient, rename, stocked }
 import ./main { play }
 import ./remembered { entering, server_time }
 import ./saved_lists { saving }
 import ./sheet { confirming }
 import ./shopping_list { reply }
-import ./basket
 
 with scenarios
 

@@ -1,7 +1,7 @@
 // These tests break each rule on purpose. The mutations never do, so nothing else would notice if a
 // rule were weakened or removed.
 import ../share/labels { Name }
-import ./kitchen { cheese, eggs, fried_rice, omelette, rice }
+import ./helpers/kitchen { cheese, eggs, fried_rice, omelette, rice }
 
 fn list_of(owner: Str, saved_at: Moment = Moment.epoch()) -> Private<SavedList> {
   Private(owner, SavedList { saved_at, meals: [], lines: [] })

@@ -1,8 +1,8 @@
 // What an editor has entered stays in its form until it's saved or canceled.
 import test_tabs { BrowserTab, css }
 import server/scenarios { wait }
+import ./helpers/kitchen { Kitchen, eggs_on_offer, stocked }
 import ./ingredients
-import ./kitchen { Kitchen, eggs_on_offer, stocked }
 import ./main { play }
 import ./recipes { add_ingredient }
 

@@ -5,15 +5,15 @@ import server/scenarios {
   Checkpoint, TestClient, becomes_true, checkpoint, kill, move_clock, set_disk_fault, start, wait,
 }
 import ../share/packs { Pounds }
-import ./account { joined, sign_in_by_form, signed_in }
 import ./basket { with_two_dinners }
-import ./kitchen { stocked }
+import ./helpers/accounts { id_of, joined, sign_in_by_form, signed_in }
+import ./helpers/kitchen { stocked }
 import ./main { play }
-import ./people { id_of }
 import ./remembered { frittata, with_sample }
 import ./roles { Role }
 import ./sample { save_dinners }
 import ./saved_lists { saving }
+import ./people
 
 with scenarios
 

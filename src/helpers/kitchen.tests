@@ -1,13 +1,13 @@
 // A small catalog for the tests, with prices that are easy to add up by hand.
 import calls { Edit, Seen }
 import server/scenarios { TestClient }
-import ../share/labels { Label, Name }
-import ../share/measures { Measure }
-import ../share/packs { Pack }
-import ./account { signed_in }
-import ./catalog { Ingredient, Recipe, Use }
-import ./ingredients
-import ./recipes
+import ../../share/labels { Label, Name }
+import ../../share/measures { Measure }
+import ../../share/packs { Pack }
+import ../catalog { Ingredient, Recipe, Use }
+import ../ingredients
+import ../recipes
+import ./accounts { signed_in }
 
 pub fn eggs() -> Ingredient {
   Ingredient {
