@@ -6,18 +6,16 @@ import server/scenarios { TestClient, anonymous, wait }
 import server/two_worlds
 import ../share/labels { Name }
 import ./answers { Reply }
-import ./basket { with_two_dinners }
+import ./basket
 import ./catalog { Ingredient, Recipe, Title }
 import ./helpers/accounts { invitation, invited, joined, signed_in }
-import ./helpers/kitchen { eggs, eggs_on_offer, fried_rice, rice, stocked }
+import ./helpers/kitchen { eggs, eggs_on_offer, fried_rice, rice, stocked, with_two_dinners }
+import ./helpers/shopping { confirming, entering, reply, saving }
 import ./ingredients
 import ./main { play }
-import ./recipes
-import ./remembered { entering }
-import ./saved_lists { saving }
-import ./sheet { confirming }
-import ./shopping_list { reply }
 import ./people
+import ./recipes
+import ./saved_lists
 
 with scenarios
 

@@ -1,10 +1,10 @@
 import calls { Edit }
 import test_tabs { BrowserTab, css }
 import server/scenarios { becomes_true, wait }
-import ./basket { shown_total, with_two_dinners }
 import ./helpers/accounts { joined }
-import ./helpers/kitchen { Kitchen, eggs, stocked }
-import ./ingredients
+import ./helpers/kitchen { rename, stocked, with_two_dinners }
+import ./helpers/screens { shown_total }
+import ./helpers/shopping { basket_total }
 import ./main { play }
 
 with scenarios
@@ -75,9 +75,9 @@ test "a yes from over a week ago is no longer counted on" {
     about_eggs = Asked { ingredient_id: kitchen.eggs, name: "eggs", amount: 13 }
     ann.send(Server.answers.give(Seen.of(about_eggs), :yes))
     wait(167h)
-    expect ann.send(Server.basket.current()).list.total == 5.00
+    expect basket_total(ann) == 5.00
     wait(2h)
-    expect ann.send(Server.basket.current()).list.total == 9.10
+    expect basket_total(ann) == 9.10
   })
 }
 
@@ -94,19 +94,13 @@ test "a yes isn't counted for a question that came while she was at the cupboard
   })
 }
 
-fn switch_to_duck_eggs(kitchen: Kitchen) {
-  var renamed = eggs()
-  renamed.label.name = "duck eggs"
-  _ = kitchen.editor.send(Server.ingredients.update(kitchen.eggs, Edit.of(eggs(), renamed)))
-}
-
 test "a yes about eggs isn't counted once an editor has made them duck eggs" with test_tabs {
   play(() => {
     kitchen = stocked()
     tab = with_two_dinners(kitchen).open_tab("/cupboard")
     tab.click("Yes")
     expect shown_total(tab) == "£5.00"
-    switch_to_duck_eggs(kitchen)
+    rename(kitchen.editor, "eggs", "duck eggs")
     tab.reload()
     expect shown_total(tab) == "£9.10" and asked(tab).ends_with("13 duck eggs?")
     tab.click("No")
@@ -120,7 +114,7 @@ test "nor is one that she gives as they're renamed, whether or not her screen ha
     kitchen = stocked()
     tab = with_two_dinners(kitchen).open_tab("/cupboard")
     tab.set_network(each(:ok, :offline))
-    switch_to_duck_eggs(kitchen)
+    rename(kitchen.editor, "eggs", "duck eggs")
     wait(5s)
     tab.click("Yes")
     tab.set_network(:ok)

@@ -2,22 +2,13 @@ import tasks
 import test_tabs { BrowserTab, css }
 import server/scenarios { TestClient, becomes_true, kill, start, wait }
 import ./helpers/accounts { joined }
-import ./helpers/kitchen { Kitchen, omelette, stocked }
+import ./helpers/kitchen { omelette, stocked, with_two_dinners }
+import ./helpers/screens { shown_total }
+import ./helpers/shopping { reply, saving }
 import ./main { play }
-import ./saved_lists { saving }
-import ./shopping_list { reply }
+import ./saved_lists
 
 with scenarios
-
-// She needs 13 eggs (£4.10), 120 g of cheese (£3.00) and 600 g of rice (£2.00).
-pub fn with_two_dinners(kitchen: Kitchen, name: Str = "ann") -> TestClient {
-  shopper = joined(name)
-  shopper.send(Server.basket.choose(kitchen.fried_rice, 4))
-  shopper.send(Server.basket.choose(kitchen.omelette, 4))
-  shopper
-}
-
-pub fn shown_total(tab: BrowserTab) -> Text { tab.texts(css(".total strong")).join("") }
 
 test "the basket's cost follows the dinners and their servings" with test_tabs {
   play(() => {

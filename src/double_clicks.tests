@@ -1,10 +1,9 @@
 // Wherever a button removes a row, the next row's button moves under the pointer.
 import test_tabs { BrowserTab, css }
 import server/scenarios { wait }
-import ./basket { with_two_dinners }
-import ./helpers/kitchen { stocked }
+import ./helpers/kitchen { stocked, with_two_dinners }
+import ./helpers/shopping { reply }
 import ./main { play }
-import ./shopping_list { reply }
 
 with scenarios
 

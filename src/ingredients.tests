@@ -5,8 +5,8 @@ import ../share/packs { Pack }
 import ./catalog { Aisle }
 import ./helpers/accounts { invited, joined, signed_in }
 import ./helpers/kitchen { eggs, rice }
+import ./helpers/sample_dinners { with_sample }
 import ./main { play }
-import ./remembered { with_sample }
 
 with scenarios
 

@@ -5,19 +5,13 @@ import server/scenarios { wait }
 import ../share/labels { Name, capitalized }
 import ./helpers/accounts { signed_in }
 import ./helpers/kitchen { rice }
+import ./helpers/sample_dinners { with_sample }
+import ./helpers/screens { cupboard_field, pick, recipe_field }
+import ./helpers/shopping { amounts }
 import ./ingredients
 import ./main { play }
-import ./remembered { amounts, with_sample }
 
 with scenarios
-
-const cupboard_field = "Add or correct an ingredient"
-const recipe_field = "Add an ingredient"
-
-fn pick(tab: BrowserTab, field: Str, typed: Str) {
-  tab.type(field, typed)
-  tab.press_in(field, "enter")
-}
 
 test "Milk is milk on the Cupboard screen, unless she moves to another" with test_tabs {
   play(() => {

@@ -8,14 +8,13 @@ import tasks
 import server/scenarios { TestClient }
 import ../share/packs { Pounds }
 import ./answers { Asked }
-import ./basket { with_two_dinners }
+import ./basket
 import ./cupboard { Stock }
-import ./helpers/kitchen { Kitchen, eggs, eggs_on_offer, stocked }
+import ./helpers/kitchen { Kitchen, eggs, eggs_on_offer, stocked, with_two_dinners }
+import ./helpers/shopping { amounts, confirming, entering, saving }
 import ./ingredients
 import ./main { play }
-import ./remembered { amounts, entering }
-import ./saved_lists { saving }
-import ./sheet { confirming }
+import ./saved_lists
 import ./shopping_list { ShoppingList }
 
 with scenarios

@@ -2,18 +2,18 @@
 import test_tabs { BrowserTab, css }
 import server/scenarios { becomes_true, checkpoint, move_clock, wait }
 import ../share/labels { Unit }
-import ./basket { shown_total, with_two_dinners }
+import ./basket
 import ./helpers/accounts { joined, signed_in }
-import ./helpers/kitchen { rename, stocked }
+import ./helpers/kitchen { rename, stocked, with_two_dinners }
+import ./helpers/sample_dinners {
+  carbonara_title, choose_dinners, fried_rice_title, frittata_title, save_dinners, with_sample,
+}
+import ./helpers/screens { shown_lines, shown_total }
+import ./helpers/shopping { reply, saving, server_time }
 import ./main { play }
-import ./sample { choose_dinners, save_dinners }
-import ./saved_lists { saving }
-import ./shopping_list { reply, shown_lines }
+import ./saved_lists
 
 with scenarios
-
-const frittata = "Spinach and feta frittata"
-const fried_rice = "Egg fried rice"
 
 // The question, and anything that she's told of her recent lists.
 fn asked(tab: BrowserTab) -> List<Text> { tab.texts(css(".question :is(h2, .set-aside)")) }
@@ -25,10 +25,9 @@ fn told_of(amount: Str) -> Text {
 
 test "she's asked for the eggs that she has to spare, beyond a saved frittata's" with test_tabs {
   play(() => {
-    signed_in("admin").send(Server.sample.load())
-    ann = joined("ann")
-    _ = save_dinners(ann, [frittata])
-    choose_dinners(ann, [fried_rice])
+    (_, ann) = with_sample()
+    _ = save_dinners(ann, [frittata_title])
+    choose_dinners(ann, [fried_rice_title])
     tab = ann.open_tab("/cupboard")
     expect asked(tab) == ["Do you have at least 6 eggs to spare?", told_of("8 eggs")]
     expect tab.is_visible("A yes saves £1.65") and tab.is_visible("I have none to spare")
@@ -45,33 +44,31 @@ test "she's asked for the eggs that she has to spare, beyond a saved frittata's"
 
 test "her recent lists' needs add up, without a deleted list's or anyone else's" with test_tabs {
   play(() => {
-    signed_in("admin").send(Server.sample.load())
-    (ann, bo) = (joined("ann"), joined("bo"))
-    first = save_dinners(ann, [frittata])
-    _ = save_dinners(ann, ["Spaghetti carbonara"])
-    choose_dinners(ann, [fried_rice])
+    ((_, ann), bo) = (with_sample(), joined("bo"))
+    first = save_dinners(ann, [frittata_title])
+    _ = save_dinners(ann, [carbonara_title])
+    choose_dinners(ann, [fried_rice_title])
     tab = ann.open_tab("/cupboard")
     expect asked(tab) == ["Do you have at least 6 eggs to spare?", told_of("12 eggs")]
     ann.send(Server.saved_lists.delete(first))
     expect becomes_true(15s, () => asked(tab)[1] == told_of("4 eggs"))
 
-    choose_dinners(bo, [fried_rice])
+    choose_dinners(bo, [fried_rice_title])
     expect asked(bo.open_tab("/cupboard")) == ["Do you have at least 6 eggs?"]
   })
 }
 
 test "a list is recent for 336 hours, whatever its eggs are called by then" with test_tabs {
   play(() => {
-    (editor, ann) = (signed_in("admin"), joined("ann"))
-    editor.send(Server.sample.load())
-    saved = ann.send(Server.saved_lists.one(save_dinners(ann, [frittata])))
-    choose_dinners(ann, [fried_rice])
+    (editor, ann) = with_sample()
+    saved = ann.send(Server.saved_lists.one(save_dinners(ann, [frittata_title])))
+    choose_dinners(ann, [fried_rice_title])
     rename(editor, "eggs", "large eggs")
 
     move_clock(335h)
     tab = ann.open_tab("/cupboard")
     expect asked(tab) == ["Do you have at least 6 large eggs to spare?", told_of("8 large eggs")]
-    move_clock(saved.saved_at + 336h - (Moment.epoch() + Duration.from_ms(checkpoint().at)))
+    move_clock(saved.saved_at + 336h - server_time())
     tab.reload()
     expect asked(tab) == ["Do you have at least 6 large eggs?"]
   })

@@ -2,17 +2,12 @@ import test_tabs { BrowserTab, css }
 import server/scenarios
 import ./helpers/accounts { invited, joined }
 import ./helpers/kitchen { omelette, stocked }
+import ./helpers/screens { add_to_recipe, pick, recipe_field }
 import ./ingredients
 import ./main { play }
 import ./menu
 
 with scenarios
-
-pub fn add_ingredient(tab: BrowserTab, name: Str, amount: Str) {
-  tab.type("Add an ingredient", name)
-  tab.press_in("Add an ingredient", "enter")
-  tab.type("Amount of {name}", amount)
-}
 
 test "an editor writes a recipe, adding a new ingredient on the way" with test_tabs {
   play(() => {
@@ -20,8 +15,8 @@ test "an editor writes a recipe, adding a new ingredient on the way" with test_t
     tab.click("New recipe")
     tab.type("Title", "Lemon rice")
     tab.type("Serves", "2")
-    add_ingredient(tab, "rice", "150")
-    tab.type("Add an ingredient", "lemons")
+    add_to_recipe(tab, "rice", "150")
+    tab.type(recipe_field, "lemons")
     tab.click("New ingredient")
     tab.type("Name", "lemons")
     tab.type("Unit", "items")
@@ -46,7 +41,7 @@ test "an editor changes a recipe, and then removes it" with test_tabs {
     tab.click("Omelette")
     expect tab.value("Amount of cheese") == "60"
     tab.click("Take out cheese")
-    add_ingredient(tab, "rice", "100")
+    add_to_recipe(tab, "rice", "100")
     tab.click("Save")
     expect tab.has_text(css("tbody"), "eggs, rice")
 
@@ -61,7 +56,7 @@ test "a half-written recipe is still there after a reload" with test_tabs {
   play(() => {
     tab = stocked().editor.open_tab("/recipes/new")
     tab.type("Title", "Lemon rice")
-    add_ingredient(tab, "rice", "150")
+    add_to_recipe(tab, "rice", "150")
     tab.reload()
     expect tab.value("Title") == "Lemon rice" and tab.value("Amount of rice") == "150"
   })
@@ -73,7 +68,7 @@ test "a recipe needs ingredients, and an amount of each" with test_tabs {
     tab.type("Title", "Thin air")
     tab.click("Save")
     expect tab.has_text(css("form"), "Add from 1 to 30 different ingredients.")
-    add_ingredient(tab, "eggs", "a few")
+    add_to_recipe(tab, "eggs", "a few")
     tab.click("Save")
     expect tab.texts(css(".field-error")) == ["This must be an amount from 0.01 to 5,000."]
   })
@@ -85,8 +80,7 @@ test "Enter on an ingredient that the kitchen doesn't have doesn't save the reci
     kitchen = stocked()
     tab = kitchen.editor.open_tab("/recipes/{kitchen.omelette}")
     tab.type("Method", "Beat the eggs with the saffron.")
-    tab.type("Add an ingredient", "saffron")
-    tab.press_in("Add an ingredient", "enter")
+    pick(tab, recipe_field, "saffron")
     expect tab.address() == "/recipes/{kitchen.omelette}"
     expect tab.has_text(css(".field-error"), "This isn't added yet.")
     expect kitchen.editor.send(Server.recipes.one(kitchen.omelette)).recipe
@@ -103,23 +97,23 @@ test "however a recipe is sent, it's only saved with every ingredient that its f
     is_new = each(true, false)
     tab = kitchen.editor.open_tab("/recipes/{if is_new { "new" } else { kitchen.omelette }}")
     tab.type("Title", "Supper")
-    if is_new { add_ingredient(tab, "eggs", "5") }
+    if is_new { add_to_recipe(tab, "eggs", "5") }
 
     // These are in the kitchen, not in it, and in the recipe already.
-    tab.type("Add an ingredient", each("rice", "saffron", "eggs"))
+    tab.type(recipe_field, each("rice", "saffron", "eggs"))
     match each("search", "title", "button") {
-      "search" => tab.press_in("Add an ingredient", "enter")
+      "search" => tab.press_in(recipe_field, "enter")
       "title" => tab.press_in("Title", "enter")
       else => {
-        tab.press_in("Add an ingredient", "escape")
+        tab.press_in(recipe_field, "escape")
         tab.click("Save")
       }
     }
 
     expect kitchen.editor.send(Server.menu.cards()) == before
 
-    tab.type("Add an ingredient", "")
-    if not tab.is_visible("Amount of rice") { add_ingredient(tab, "rice", "") }
+    tab.type(recipe_field, "")
+    if not tab.is_visible("Amount of rice") { add_to_recipe(tab, "rice", "") }
     tab.type("Amount of rice", "100")
     tab.click("Save")
     expect kitchen.editor.send(Server.menu.cards())

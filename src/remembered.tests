@@ -1,51 +1,25 @@
 import test_tabs { BrowserTab, css }
 import server/scenarios { TestClient, checkpoint, kill, move_clock, start, wait }
-import ../share/packs { Pounds }
 import ./answers { Reply }
-import ./basket { shown_total, with_two_dinners }
-import ./helpers/accounts { joined, signed_in }
-import ./helpers/kitchen { change_ingredient, rename, stocked }
+import ./helpers/accounts { joined }
+import ./helpers/kitchen { change_ingredient, rename, stocked, with_two_dinners }
+import ./helpers/sample_dinners {
+  carbonara_title, choose_dinners, fried_rice_title, frittata_title, save_dinners, with_sample,
+}
+import ./helpers/screens { enter_amount, shown_total }
+import ./helpers/shopping {
+  amounts, basket_total, confirming, entering, reply, saving, server_time,
+}
 import ./ingredients
 import ./main { play }
-import ./menu
-import ./sample { choose_dinners, save_dinners }
-import ./saved_lists { saving }
-import ./sheet { confirming }
-import ./shopping_list { reply }
+import ./saved_lists
 
 with scenarios
 
-pub const frittata = "Spinach and feta frittata"
-pub const carbonara = "Spaghetti carbonara"
-pub const fried_rice = "Egg fried rice"
-
-// An editor who has loaded the sample, and Ann.
-pub fn with_sample() -> (TestClient, TestClient) {
-  editor = signed_in("admin")
-  editor.send(Server.sample.load())
-  (editor, joined("ann"))
-}
-
-// The call that enters an amount of the ingredient that has this name.
-pub fn entering(shopper: TestClient, name: Str, amount: Amount) -> calls.ExportCall<()> {
-  found = shopper.send(Server.menu.ingredients()).first_where(it => it.label.name == name)
-  ingredient_id = found?.id else panic("there's no such ingredient")
-  Server.remembered.enter(Seen.of(Named { ingredient_id, name }), amount)
-}
-
-// Such as "4 eggs", in the order of their names.
-pub fn amounts(shopper: TestClient) -> List<Text> {
-  shopper.send(Server.remembered.all())
-    .sorted_by(it => it.label.title())
-    .map(it => it.label.phrase(it.spare.amount))
-}
-
-pub fn deadline(shopper: TestClient, name: Str) -> Moment {
+fn deadline(shopper: TestClient, name: Str) -> Moment {
   shopper.send(Server.remembered.all()).first_where(it => it.label.name == name)?.spare.deadline
     else panic("none is remembered")
 }
-
-pub fn server_time() -> Moment { Moment.epoch() + Duration.from_ms(checkpoint().at) }
 
 test "an amount that she enters is hers alone, outlasts a restart, and changes no list" {
   play(() => {
@@ -121,13 +95,13 @@ const left_by_frittata: List<Text> = [
 test "a saved list's leftovers are remembered for her alone, and aren't counted on" {
   play(() => {
     (_, ann) = with_sample()
-    _ = save_dinners(ann, [frittata])
+    _ = save_dinners(ann, [frittata_title])
     expect amounts(ann) == left_by_frittata
     kill()
     start([])
     expect amounts(ann) == left_by_frittata and amounts(joined("bo")).is_empty()
 
-    choose_dinners(ann, [carbonara])
+    choose_dinners(ann, [carbonara_title])
     basket = ann.send(Server.basket.current())
     expect basket.list.total == 7.00 and basket.to_ask.size == 5
     expect basket.list.lines.any(line => line.label.name == "eggs" and line.cost == 1.65)
@@ -140,8 +114,8 @@ test "a save starts from the remembered amount, unless her answers rule it out" 
     ann.send(entering(ann, "basmati rice", 700))
     first_deadline = deadline(ann, "basmati rice")
     move_clock(24h)
-    choose_dinners(ann, [fried_rice])
-    expect ann.send(Server.basket.current()).list.total == 5.30
+    choose_dinners(ann, [fried_rice_title])
+    expect basket_total(ann) == 5.30
     reply(ann, :exactly(0))  // eggs
 
     answer = each(some(Reply.yes), none, some(Reply.no))
@@ -173,7 +147,7 @@ test "each amount keeps as long as its ingredient did when the list was saved" {
   play(() => {
     (editor, ann) = with_sample()
     change_ingredient(editor, "eggs", it => { it.keeps_for = 21 })
-    id = save_dinners(ann, [frittata])
+    id = save_dinners(ann, [frittata_title])
     saved = ann.send(Server.saved_lists.one(id))
     change_ingredient(editor, "eggs", it => { it.keeps_for = 2 })
 
@@ -192,10 +166,10 @@ test "each amount keeps as long as its ingredient did when the list was saved" {
 test "eggs that are remembered aren't added to a list's duck eggs" {
   play(() => {
     (editor, ann) = with_sample()
-    _ = save_dinners(ann, [frittata])
+    _ = save_dinners(ann, [frittata_title])
     rename(editor, "eggs", "duck eggs")
     expect amounts(ann) == left_by_frittata[1..]
-    _ = save_dinners(ann, [carbonara])
+    _ = save_dinners(ann, [carbonara_title])
     expect amounts(ann)[0] == "2 duck eggs"
     rename(editor, "duck eggs", "eggs")
     expect not amounts(ann).any(it => it.contains("egg"))
@@ -216,10 +190,10 @@ fn count_up_to(shopper: TestClient, name: Str, amount: Amount) {
 test "a list that she didn't use is taken back, apart from what has been set since" with test_tabs {
   play(() => {
     (_, ann) = with_sample()
-    _ = save_dinners(ann, [frittata])
+    _ = save_dinners(ann, [frittata_title])
     before = ann.send(Server.remembered.all())
     move_clock(24h)
-    choose_dinners(ann, [carbonara])
+    choose_dinners(ann, [carbonara_title])
     count_up_to(ann, "eggs", 4)
     count_up_to(ann, "spaghetti", 450)
     id = ann.send(saving(ann))
@@ -260,11 +234,11 @@ test "what a later list used up, or she removed, doesn't come back with an earli
     (_, ann) = with_sample()
     ann.send(entering(ann, "eggs", 12))
     ann.send(entering(ann, "feta", 100))
-    choose_dinners(ann, [frittata])
+    choose_dinners(ann, [frittata_title])
     count_up_to(ann, "eggs", 12)
     count_up_to(ann, "feta", 100)
     first = ann.send(saving(ann))
-    choose_dinners(ann, [carbonara])
+    choose_dinners(ann, [carbonara_title])
     count_up_to(ann, "eggs", 4)
     _ = ann.send(saving(ann))
     ann.send(entering(ann, "feta", 0))
@@ -277,14 +251,12 @@ test "what a later list used up, or she removed, doesn't come back with an earli
 
 // She has saved the frittata, whose id is returned, and confirmed its 4 eggs for the carbonara.
 fn counting_on_four_eggs(ann: TestClient) -> Text {
-  id = save_dinners(ann, [frittata])
-  choose_dinners(ann, [carbonara])
+  id = save_dinners(ann, [frittata_title])
+  choose_dinners(ann, [carbonara_title])
   ann.send(confirming(ann, [("eggs", 4)]))
-  expect total(ann) == 5.35
+  expect basket_total(ann) == 5.35
   id
 }
-
-fn total(shopper: TestClient) -> Pounds { shopper.send(Server.basket.current()).list.total }
 
 test "removing the eggs that she confirmed puts them back on her list" with test_tabs {
   play(() => {
@@ -307,7 +279,7 @@ test "entering an amount takes back her answer only if it's less" with test_tabs
     _ = counting_on_four_eggs(ann)
     tab = ann.open_tab("/cupboard")
     (name, amount) = each(("eggs", "3"), ("eggs", "4"), ("eggs", "9"), ("potatoes", "0"))
-    type_in(tab, name, amount)
+    enter_amount(tab, name, amount)
     if amount == "3" {
       expect shown_total(tab) == "£7.00"
       tab.click("Check them all at once")
@@ -324,7 +296,7 @@ test "her list stops counting on the eggs of a list that she didn't use" {
     was_unused = each(true, false)
     ann.send(Server.saved_lists.delete(counting_on_four_eggs(ann), was_unused))
     expect amounts(ann).has("4 eggs") != was_unused
-    expect total(ann) == if was_unused { 7.00 } else { 5.35 }
+    expect basket_total(ann) == if was_unused { 7.00 } else { 5.35 }
   })
 }
 
@@ -335,9 +307,9 @@ test "her answer outlasts the amount's deadline, but not her saying that she nev
     id = counting_on_four_eggs(ann)
     move_clock(72h)
     ann.send(entering(ann, "potatoes", 0))
-    expect not amounts(ann).has("4 eggs") and total(ann) == 5.35
+    expect not amounts(ann).has("4 eggs") and basket_total(ann) == 5.35
     ann.send(Server.saved_lists.delete(id, was_unused: true))
-    expect total(ann) == 7.00
+    expect basket_total(ann) == 7.00
   })
 }
 
@@ -346,14 +318,14 @@ test "an amount that's put back after its deadline is none, and one for another 
     (editor, ann) = with_sample()
     ann.send(entering(ann, "eggs", 4))
     move_clock(216h)
-    id = save_dinners(ann, [frittata])
+    id = save_dinners(ann, [frittata_title])
     (hours, name, total_after) = each((1, "eggs", 535), (24, "eggs", 700), (24, "duck eggs", 535))
     rename(editor, "eggs", name)
-    choose_dinners(ann, [carbonara])
+    choose_dinners(ann, [carbonara_title])
     ann.send(confirming(ann, [(name, 4)]))
     move_clock(hours * 1h)
     ann.send(Server.saved_lists.delete(id, was_unused: true))
-    expect total(ann).units == total_after
+    expect basket_total(ann).units == total_after
   })
 }
 
@@ -364,7 +336,7 @@ test "an answer that she has corrected under another name doesn't come back with
     rename(editor, "eggs", "Eggs")
     ann.send(entering(ann, "Eggs", 0))
     rename(editor, "Eggs", "eggs")
-    expect total(ann) == 7.00
+    expect basket_total(ann) == 7.00
   })
 }
 
@@ -372,13 +344,6 @@ test "an answer that she has corrected under another name doesn't come back with
 
 // Each aisle's heading, and then its amounts.
 fn shown(tab: BrowserTab) -> List<Text> { tab.texts(css(".remembered :is(h3, .name)")) }
-
-fn type_in(tab: BrowserTab, name: Str, amount: Str) {
-  tab.type("Add or correct an ingredient", name)
-  tab.press_in("Add or correct an ingredient", "enter")
-  tab.type("Amount to spare", amount)
-  tab.click("Remember")
-}
 
 test "with an empty basket, she enters, corrects and removes amounts" with test_tabs {
   set_time_limit(2m)
@@ -388,20 +353,20 @@ test "with an empty basket, she enters, corrects and removes amounts" with test_
     expect tab.is_visible("Your basket is empty.")
       and tab.has_text(css(".remembered"), "Nothing yet.")
     expect tab.has_text(css(".remembered"), "These only count once you've confirmed them")
-    type_in(tab, "ri", "700")
-    type_in(tab, "eggs", "1")
-    type_in(tab, "cheese", "90")
+    enter_amount(tab, "ri", "700")
+    enter_amount(tab, "eggs", "1")
+    enter_amount(tab, "cheese", "90")
     expect shown(tab)
       == ["Dairy and eggs", "90 g of cheese", "1 egg", "Pasta, rice and pulses", "700 g of rice"]
 
     wait(24h)
-    type_in(tab, "eggs", "3")
+    enter_amount(tab, "eggs", "3")
     tab.double_click("Remove cheese")
     wait(5s)
     expect shown(tab) == ["Dairy and eggs", "3 eggs", "Pasta, rice and pulses", "700 g of rice"]
     expect tab.texts(css(".remembered .why"))
       == ["Until 12 Mar 2027, 09:00", "Until 28 Aug 2027, 09:00"]
-    type_in(tab, "rice", "0")
+    enter_amount(tab, "rice", "0")
     expect shown(tab) == ["Dairy and eggs", "3 eggs"]
   })
 }
@@ -410,11 +375,11 @@ test "a bad entry is marked, and a good one answers no question" with test_tabs 
   set_time_limit(2m)
   play(() => {
     tab = with_two_dinners(stocked()).open_tab("/cupboard")
-    type_in(tab, "eggs", each("-1", "1000001", "1.5"))
+    enter_amount(tab, "eggs", each("-1", "1000001", "1.5"))
     expect tab.has_text(css(".field-error"), "Enter a whole number") and shown(tab).is_empty()
-    type_in(tab, "caviar", "5")
+    enter_amount(tab, "caviar", "5")
     expect tab.texts(css(".field-error")) == ["Pick an ingredient from the list."]
-    type_in(tab, "eggs", "20")
+    enter_amount(tab, "eggs", "20")
     expect shown(tab) == ["Dairy and eggs", "20 eggs"] and shown_total(tab) == "£9.10"
     expect tab.is_visible("Do you have at least 13 eggs?")
   })
@@ -427,7 +392,7 @@ test "a question says what we expect her to have, until her answers rule that ou
     expected = "We expect you to have {amount} g of basmati rice."
     ann.send(entering(ann, "basmati rice", amount))
     move_clock(24h)
-    choose_dinners(ann, [fried_rice])
+    choose_dinners(ann, [fried_rice_title])
     tab = ann.open_tab("/cupboard")
     question = css(".question :is(h2, .expected)")
     expect tab.texts(question) == ["Do you have at least 6 eggs?"]

@@ -3,24 +3,20 @@ import tasks
 import test_tabs { css }
 import server/backend { fake_user }
 import server/scenarios { TestClient, becomes_true, kill, start, wait }
-import ./basket { shown_total, with_two_dinners }
 import ./catalog { Recipe }
 import ./choices { Choices }
 import ./helpers/accounts { joined }
 import ./helpers/kitchen {
   change_ingredient, cheese, eggs, eggs_on_offer, fried_rice, omelette, rice, stocked,
+  with_two_dinners,
 }
+import ./helpers/screens { press_item, shown_lines, shown_total, ticked }
+import ./helpers/shopping { basket_total, reply, saving }
 import ./ingredients
 import ./main { play }
 import ./recipes
-import ./shopping_list { reply, shown_lines }
 
 with scenarios
-
-// The call that saves her list as she sees it now.
-pub fn saving(shopper: TestClient) -> ExportCall<Text> {
-  Server.saved_lists.save(Seen.of(shopper.send(Server.basket.current()).list))
-}
 
 test "saving keeps the list that she saw, and empties the basket and its answers" {
   play(() => {
@@ -32,7 +28,7 @@ test "saving keeps the list that she saw, and empties the basket and its answers
     expect ann.send(Server.saved_lists.one(id)).list == seen and seen.total == 5.00
     expect ann.send(Server.basket.current()).list.dinners.is_empty()
     ann.send(Server.basket.choose(kitchen.omelette, 2))
-    expect ann.send(Server.basket.current()).list.total == 4.50
+    expect basket_total(ann) == 4.50
   })
 }
 
@@ -142,8 +138,7 @@ test "if two devices save as an editor changes a price, at most one list is save
       lists = ann.send(Server.saved_lists.all())
       expect lists.size <= 1 and lists.size == were_saved.count(it => it)
       expect lists.all(it => it.total == 9.10)
-      expect ann.send(Server.basket.current()).list.total
-        == if lists.is_empty() { 8.00 } else { 0.00 }
+      expect basket_total(ann) == if lists.is_empty() { 8.00 } else { 0.00 }
     })
   })
 }
@@ -283,18 +278,18 @@ test "ticks show on her other device, and one that can't be sent yet stays" with
     id = ann.send(saving(ann))
     (phone, laptop) = (ann.open_tab("/saved/{id}", browser: "phone"), ann.open_tab("/saved/{id}"))
     expect laptop.is_visible("3 of 3 left to find, for £9.10")
-    phone.click(css(".line .name", text: "Eggs"))
-    laptop.click(css(".line .name", text: "Rice"))
+    press_item(phone, "Eggs")
+    press_item(laptop, "Rice")
     expect becomes_true(15s, () => phone.is_visible("1 of 3 left to find, for £3.00"))
-    expect laptop.texts(css(".is-ticked .name")) == ["Eggs", "Rice"]
+    expect ticked(laptop) == ["Eggs", "Rice"]
     expect laptop.attribute(css("progress"), "value") == "2"
 
     phone.set_network(:offline)
-    phone.click(css(".line .name", text: "Eggs"))
-    expect phone.texts(css(".is-ticked .name")) == ["Rice"]
+    press_item(phone, "Eggs")
+    expect ticked(phone) == ["Rice"]
     wait(1m)
-    expect phone.texts(css(".is-ticked .name")) == ["Rice"]
-    laptop.click(css(".line .name", text: "Eggs"))
+    expect ticked(phone) == ["Rice"]
+    press_item(laptop, "Eggs")
     expect laptop.is_visible("2 of 3 left to find, for £7.10")
     expect ann.send(Server.saved_lists.set_ticked("caviar", id, true)) fails e
       and e.message == "That isn't on this list."
@@ -305,9 +300,9 @@ test "what's left to find follows her ticks while the shop has no signal" with t
   play(() => {
     ann = with_two_dinners(stocked())
     tab = ann.open_tab("/saved/{ann.send(saving(ann))}")
-    for name in ["Cheese", "Eggs", "Rice"] { tab.click(css(".line .name", text: name)) }
+    for name in ["Cheese", "Eggs", "Rice"] { press_item(tab, name) }
     tab.set_network(:offline)
-    tab.click(css(".line .name", text: "Eggs"))
+    press_item(tab, "Eggs")
     expect tab.texts(css(".trolley p")) == ["1 of 3 left to find, for £4.10"]
   })
 }
@@ -318,18 +313,17 @@ test "the boxes, the count and the bar all show what she has ticked, on any netw
     prices: List<(Text, Pounds)> = [("Cheese", 3.00), ("Eggs", 4.10), ("Rice", 2.00)]
     ann = with_two_dinners(stocked())
     tab = ann.open_tab("/saved/{ann.send(saving(ann))}")
-    tab.click(css(".line .name", text: "Rice"))
-    var ticked: Set<Text> = Set.of(["Rice"])
+    press_item(tab, "Rice")
+    var pressed: Set<Text> = Set.of(["Rice"])
     tab.set_network(each(:ok, :offline))
     for (name, _) in [prices[each(0..3)], prices[each(0..3)]] {
-      tab.click(css(".line .name", text: name))
-      if ticked.has(name) { _ = ticked.swap_remove(name) } else { _ = ticked.add(name) }
-      left = prices.filter(it => not ticked.has(it.0))
+      press_item(tab, name)
+      if pressed.has(name) { _ = pressed.swap_remove(name) } else { _ = pressed.add(name) }
+      left = prices.filter(it => not pressed.has(it.0))
       summary = "{left.size} of 3 left to find, for £{left.sum(it => it.1)}"
       expect tab.is_visible(if left.is_empty() { "That's everything." } else { summary })
-      expect tab.attribute(css("progress"), "value") == "{ticked.size}"
-      expect tab.texts(css(".is-ticked .name"))
-        == prices.map(it => it.0).filter(it => ticked.has(it))
+      expect tab.attribute(css("progress"), "value") == "{pressed.size}"
+      expect ticked(tab) == prices.map(it => it.0).filter(it => pressed.has(it))
     }
   })
 }
@@ -341,7 +335,7 @@ test "what's in the cupboard isn't left to find, and a list with ticks can be de
     reply(ann, :yes)  // eggs
     tab = ann.open_tab("/saved/{ann.send(saving(ann))}")
     expect tab.is_visible("2 of 2 left to find, for £5.00")
-    for name in ["Cheese", "Rice"] { tab.click(css(".line .name", text: name)) }
+    for name in ["Cheese", "Rice"] { press_item(tab, name) }
     expect tab.is_visible("That's everything.")
     tab.click("Delete list")
     tab.click("Delete")

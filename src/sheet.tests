@@ -3,40 +3,21 @@ import test_tabs { BrowserTab, css }
 import server/scenarios { TestClient, becomes_true, move_clock, wait }
 import ../share/labels { Name }
 import ../share/limits { max_dinners, max_uses }
-import ../share/packs { Pounds }
-import ./basket { shown_total, with_two_dinners }
 import ./catalog { Recipe, Uses }
 import ./helpers/accounts { joined, signed_in }
-import ./helpers/kitchen { change_ingredient, rename, rice, stocked, use }
+import ./helpers/kitchen { change_ingredient, rename, rice, stocked, use, with_two_dinners }
+import ./helpers/sample_dinners {
+  carbonara_title, choose_dinners, fried_rice_title, frittata_title, save_dinners, with_sample,
+}
+import ./helpers/screens { shown_total }
+import ./helpers/shopping { amounts, basket_total, confirming, entering, reply, saving }
 import ./ingredients
 import ./main { play }
 import ./recipes
-import ./remembered { amounts, carbonara, entering, fried_rice, frittata, with_sample }
-import ./sample { choose_dinners, save_dinners }
-import ./saved_lists { saving }
-import ./shopping_list { reply }
+import ./remembered
+import ./saved_lists
 
 with scenarios
-
-// The call that confirms these amounts, which are by name, on her sheet as it is now.
-pub fn confirming(shopper: TestClient, counts: [(Str, Amount)]) -> ExportCall<()> {
-  shown = shopper.send(Server.sheet.rows())
-  seen = shown.map(row => SeenRow {
-    ingredient_id: row.ingredient_id,
-    name: row.label.name,
-    recent_need: row.recent_need,
-  })
-
-  Server.sheet.confirm(
-    Seen.of(seen),
-    Map.of(counts, ((name, amount)) => {
-      row = shown.first_where(it => it.label.name == name) else panic("that isn't on her sheet")
-      (row.ingredient_id, amount)
-    }),
-  )
-}
-
-fn total(shopper: TestClient) -> Pounds { shopper.send(Server.basket.current()).list.total }
 
 test "a row's best guess is what's remembered if her answers allow it, or else what she confirmed" {
   play(() => {
@@ -57,11 +38,11 @@ test "a row's best guess is what's remembered if her answers allow it, or else w
 test "each row has what her own recent lists need of it" {
   play(() => {
     (editor, ann) = with_sample()
-    _ = save_dinners(ann, [frittata])
+    _ = save_dinners(ann, [frittata_title])
     move_clock(335h)
-    _ = save_dinners(ann, [carbonara])
-    _ = save_dinners(editor, [fried_rice])
-    choose_dinners(ann, [fried_rice])
+    _ = save_dinners(ann, [carbonara_title])
+    _ = save_dinners(editor, [fried_rice_title])
+    choose_dinners(ann, [fried_rice_title])
     expect ann.send(Server.sheet.rows()).map(it => it.recent_need) == [12, 0, 0, 0, 2, 0]
     move_clock(1h)
     expect ann.send(Server.sheet.rows()).map(it => it.recent_need) == [4, 0, 0, 0, 2, 0]
@@ -91,7 +72,7 @@ test "nothing is recorded if one of the rows has changed, unless it isn't to be 
     expect ann.send(with_eggs) fails e and e.message == out_of_date().message
     expect ann.send(Server.basket.current()) == before
     ann.send(just_rice)
-    expect total(ann) == before.list.total - 2.00
+    expect basket_total(ann) == before.list.total - 2.00
   })
 }
 
@@ -106,7 +87,7 @@ test "a new price or more servings don't stop her amounts, but a row that she wa
     kitchen.put_eggs_on_offer()
     ann.send(Server.basket.choose(kitchen.fried_rice, 8))
     ann.send(counted)
-    expect total(ann) == 7.20  // 6 more eggs, cheese, and 1.5 kg of rice
+    expect basket_total(ann) == 7.20  // 6 more eggs, cheese, and 1.5 kg of rice
   })
 }
 
@@ -124,8 +105,8 @@ fn open_sheet(shopper: TestClient) -> BrowserTab {
 // An editor, and Ann, who has saved the frittata and chosen the carbonara.
 fn after_frittata() -> (TestClient, TestClient) {
   (editor, ann) = with_sample()
-  _ = save_dinners(ann, [frittata])
-  choose_dinners(ann, [carbonara])
+  _ = save_dinners(ann, [frittata_title])
+  choose_dinners(ann, [carbonara_title])
   (editor, ann)
 }
 
@@ -150,7 +131,7 @@ test "one press confirms the eggs that the frittata left, and the carbonara uses
       "Spaghetti Need 400 g. Could save £0.75.",
       "Garlic cloves Need 2. Could save £0.25.",
     ]
-    expect boxes(tab) == ["", "", "4", "", ""] and total(ann) == 7.00
+    expect boxes(tab) == ["", "", "4", "", ""] and basket_total(ann) == 7.00
     expect tab.is_visible("Leave out what you still need for dinners that you haven't cooked yet.")
 
     tab.set_network(each(:ok, :lost_request(1), :lost_reply(1), :repeat(5s)))
@@ -196,7 +177,7 @@ test "a bad amount is marked on its row, and nothing is recorded until it's mend
     tab.type("Spaghetti to spare", each("1.5", "-1", "1000001"))
     tab.click(confirm_all)
     expect tab.texts(css("dialog li:has(.field-error) .name")) == ["Spaghetti"]
-      and total(ann) == 7.00
+      and basket_total(ann) == 7.00
 
     tab.type("Spaghetti to spare", "450")
     tab.click(confirm_all)
@@ -226,11 +207,11 @@ test "a rename that her phone hasn't heard of stops a press, and a new dinner do
     rename(editor, "Parmesan", "pecorino")
     expect phone.is_visible("Parmesan")
     phone.click(confirm_all)
-    expect is_asked_to_look_again(phone) and total(ann) == 7.00
+    expect is_asked_to_look_again(phone) and basket_total(ann) == 7.00
     expect becomes_true(15s, () => phone.is_visible("Pecorino"))
     expect boxes(phone) == ["", "", "4", "500", ""]
 
-    choose_dinners(ann, [fried_rice])
+    choose_dinners(ann, [fried_rice_title])
     expect not phone.is_visible("Basmati rice")
     phone.click(confirm_all)
     expect phone.address() == "/cupboard" and shown_total(phone) == "£9.65"
@@ -253,13 +234,13 @@ test "a row that changes starts afresh, and stops just the press that would have
     if has_heard { wait(15s) }
     phone.click(button)
     if has_typed or button == confirm_all {
-      expect is_asked_to_look_again(phone) and total(ann) == 7.00
+      expect is_asked_to_look_again(phone) and basket_total(ann) == 7.00
       wait(15s)
       expect boxes(phone) == ["", "", "4", "500", ""]
       phone.click(button)
     }
 
-    expect phone.address() == "/cupboard" and total(ann) == 4.60
+    expect phone.address() == "/cupboard" and basket_total(ann) == 4.60
   })
 }
 
@@ -269,16 +250,16 @@ test "an amount that comes while she's at the cupboard isn't confirmed unseen" w
     ann.send(entering(ann, "basmati rice", 700))
     phone = open_sheet(ann)
     if each(true, false) {
-      choose_dinners(ann, [fried_rice])
+      choose_dinners(ann, [fried_rice_title])
     } else {
       ann.send(entering(ann, "spaghetti", 700))
     }
 
     expect becomes_true(15s, () => boxes(phone).has("700"))
     if each(true, false) { phone.type("Parmesan to spare", "80") }
-    before = total(ann)
+    before = basket_total(ann)
     phone.click(each(confirm_filled, confirm_all))
-    expect is_asked_to_look_again(phone) and total(ann) == before
+    expect is_asked_to_look_again(phone) and basket_total(ann) == before
   })
 }
 
@@ -325,7 +306,7 @@ test "nothing is confirmed by Enter, an emptied box, or closing the sheet" with 
     expect boxes(tab) == ["", "", "4", "", ""]
     tab.type("Eggs to spare", "")
     tab.click(confirm_filled)
-    expect tab.has_text(css(".remaining"), "5 ingredients") and total(ann) == 7.00
+    expect tab.has_text(css(".remaining"), "5 ingredients") and basket_total(ann) == 7.00
   })
 }
 

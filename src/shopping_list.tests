@@ -1,29 +1,15 @@
 import calls { Seen }
 import test_tabs { BrowserTab, css }
 import server/scenarios { TestClient }
-import ./answers { Asked, Asking, Reply }
-import ./basket { shown_total, with_two_dinners }
-import ./helpers/accounts { joined, signed_in }
-import ./helpers/kitchen { stocked }
+import ./helpers/accounts { joined }
+import ./helpers/kitchen { stocked, with_two_dinners }
+import ./helpers/sample_dinners { choose_dinners, save_dinners, with_sample }
+import ./helpers/screens { shown_lines, shown_total }
+import ./helpers/shopping { reply, saving }
 import ./main { play }
 import ./menu
-import ./sample { choose_dinners, save_dinners }
-import ./saved_lists { saving }
 
 with scenarios
-
-// Answers whichever question comes first.
-pub fn reply(shopper: TestClient, given: Reply) {
-  Asking { basket, recent_need, .. } = shopper.send(Server.answers.asking())
-  line = basket.to_ask[0]
-  amount = line.question?.amount else panic("every line to ask about has a question")
-  asked = Asked { ingredient_id: line.ingredient_id, name: line.label.name, amount, recent_need }
-  shopper.send(Server.answers.give(Seen.of(asked), given))
-}
-
-pub fn shown_lines(tab: BrowserTab) -> List<Text> {
-  tab.texts(css(".line :is(.name, .why, .packs, .price)")).chunks(4).map(cells => cells.join(" | "))
-}
 
 test "the list has the packs by aisle, their cost and the leftovers" with test_tabs {
   play(() => {
@@ -70,8 +56,8 @@ test "an empty basket and a full cupboard each say so" with test_tabs {
 
 test "the sample's salad for three costs what it does by hand" with test_tabs {
   play(() => {
-    signed_in("admin").send(Server.sample.load())
-    tab = joined("ann").open_tab("/")
+    (_, ann) = with_sample()
+    tab = ann.open_tab("/")
     tab.click("Add Greek salad with chickpeas")
     tab.click("More servings of Greek salad with chickpeas")
     tab.visit("/list")
@@ -91,8 +77,7 @@ test "the sample's salad for three costs what it does by hand" with test_tabs {
 // `screen` writes a line in the same way.
 test "a need of 4 onions and 1 single don't run together as 41" with test_tabs {
   play(() => {
-    signed_in("admin").send(Server.sample.load())
-    ann = joined("ann")
+    (_, ann) = with_sample()
     id = save_dinners(ann, ["Chicken fajitas", "Chickpea and spinach curry", "Chilli con carne"])
     onions = ann.open_tab("/saved/{id}")
       .screen()
@@ -106,8 +91,7 @@ test "a need of 4 onions and 1 single don't run together as 41" with test_tabs {
 
 test "every box's label is written just as it reads on the screen" with test_tabs {
   play(() => {
-    signed_in("admin").send(Server.sample.load())
-    ann = joined("ann")
+    (_, ann) = with_sample()
     choose_dinners(ann, ann.send(Server.menu.cards()).map(it => it.title))
     reply(ann, :exactly(1))
     tab = ann.open_tab("/saved/{ann.send(saving(ann))}")

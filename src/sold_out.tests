@@ -3,27 +3,21 @@ import test_tabs { BrowserTab, css }
 import server/scenarios { TestClient, becomes_true, stored_rows, wait }
 import ../share/labels { Label, Name }
 import ../share/packs { Pack, Packs }
-import ./basket { shown_total }
+import ./basket
 import ./catalog { Ingredient, Recipe, Title }
 import ./helpers/accounts { joined, signed_in }
 import ./helpers/kitchen { change_ingredient, rename, use }
+import ./helpers/sample_dinners {
+  carbonara_title, choose_dinners, fried_rice_title, frittata_title, save_dinners, with_sample,
+}
+import ./helpers/screens { press_item, shown_lines, shown_total }
+import ./helpers/shopping { confirming, saving }
 import ./ingredients
 import ./main { play }
 import ./recipes
 import ./remembered
-import ./sample { choose_dinners, save_dinners }
-import ./saved_lists { saving }
-import ./sheet { confirming }
-import ./shopping_list { shown_lines }
 
 with scenarios
-
-const frittata = "Spinach and feta frittata"
-
-fn ann_with_sample() -> TestClient {
-  signed_in("admin").send(Server.sample.load())
-  joined("ann")
-}
 
 fn open_new_list(shopper: TestClient, titles: [Str]) -> BrowserTab {
   shopper.open_tab("/saved/{save_dinners(shopper, titles)}")
@@ -40,15 +34,13 @@ fn suggested(tab: BrowserTab, name: Str) -> List<Text> {
   texts
 }
 
-fn tick(tab: BrowserTab, name: Str) { tab.click(css(".line .name", text: name)) }
-
 const two_sixes =
   "Pack of 12 sold out: Buy 2 × pack of 6 for £3.30, which is £0.45 more and leaves 4."
 
 test "she's told what to buy instead, and nothing is ticked or recorded" with test_tabs {
   play(() => {
-    ann = ann_with_sample()
-    tab = open_new_list(ann, [frittata])
+    (_, ann) = with_sample()
+    tab = open_new_list(ann, [frittata_title])
     (rows, lines) = (stored_rows(), shown_lines(tab))
     expect shown(tab).is_empty() and tab.count(css(".sold-out")) == lines.size
     for name in ["Eggs", "Potatoes", "Feta"] { tab.click("Sold out? {name}") }
@@ -69,17 +61,17 @@ test "she's told what to buy instead, and nothing is ticked or recorded" with te
 test "a tick on either device hides them, and an untick brings back just the button"
     with test_tabs {
   play(() => {
-    ann = ann_with_sample()
-    tab = open_new_list(ann, [frittata])
+    (_, ann) = with_sample()
+    tab = open_new_list(ann, [frittata_title])
     ticking = if each(true, false) { tab } else { ann.open_tab(tab.address(), browser: "phone") }
     tab.click("Sold out? Eggs")
-    tick(ticking, "Feta")
+    press_item(ticking, "Feta")
     wait(15s)
     expect shown(tab) == [two_sixes] and tab.attribute("Sold out? Eggs", "aria-expanded") == "true"
 
-    tick(ticking, "Eggs")
+    press_item(ticking, "Eggs")
     expect becomes_true(15s, () => not tab.is_visible("Sold out? Eggs")) and shown(tab).is_empty()
-    tick(ticking, "Eggs")
+    press_item(ticking, "Eggs")
     expect becomes_true(15s, () => tab.is_visible("Sold out? Eggs")) and shown(tab).is_empty()
     expect suggested(tab, "Eggs") == [two_sixes]
   })
@@ -88,8 +80,8 @@ test "a tick on either device hides them, and an untick brings back just the but
 test "the stock that she confirmed counts, and what's from her cupboard has no button"
     with test_tabs {
   play(() => {
-    ann = ann_with_sample()
-    choose_dinners(ann, [frittata])
+    (_, ann) = with_sample()
+    choose_dinners(ann, [frittata_title])
     ann.send(confirming(ann, [("eggs", 3), ("olive oil", 100)]))
     tab = ann.open_tab("/saved/{ann.send(saving(ann))}")
     expect shown_lines(tab).has("Eggs | Need 8, have 3 | 1 × pack of 6 | £1.65")
@@ -101,7 +93,8 @@ test "the stock that she confirmed counts, and what's from her cupboard has no b
 
 test "an item that buys two sizes has a suggestion for each" with test_tabs {
   play(() => {
-    tab = open_new_list(ann_with_sample(), [frittata, "Egg fried rice", "Spaghetti carbonara"])
+    (_, ann) = with_sample()
+    tab = open_new_list(ann, [frittata_title, fried_rice_title, carbonara_title])
     expect shown_lines(tab).has("Eggs | Need 18 | 1 × pack of 6 + 1 × pack of 12 | £4.50")
     expect suggested(tab, "Eggs") == [
       "Pack of 6 sold out: Buy 2 × pack of 12 for £5.70, which is £1.20 more and leaves 6.",
@@ -112,7 +105,7 @@ test "an item that buys two sizes has a suggestion for each" with test_tabs {
 
 // An editor adds an ingredient, and a dinner that needs `need` of it, which Ann saves.
 fn open_list_of(name: Name, packs: Packs, need: Int) -> BrowserTab {
-  (ann, editor) = (ann_with_sample(), signed_in("admin"))
+  (editor, ann) = with_sample()
   id = editor.send(Server.ingredients.add(Ingredient {
     label: Label { name, unit: :items },
     packs,
@@ -146,7 +139,8 @@ test "she's told if it costs the same" with test_tabs {
 
 test "it needs no signal, even after she leaves the list and goes Back" with test_tabs {
   play(() => {
-    tab = open_new_list(ann_with_sample(), ["Chicken fajitas"])
+    (_, ann) = with_sample()
+    tab = open_new_list(ann, ["Chicken fajitas"])
     tab.set_network(:offline)
     if each(false, true) {
       tab.click("Dinners")
@@ -165,8 +159,8 @@ test "it needs no signal, even after she leaves the list and goes Back" with tes
 
 test "an editor's later changes don't alter a suggestion" with test_tabs {
   play(() => {
-    (ann, editor) = (ann_with_sample(), signed_in("admin"))
-    tab = open_new_list(ann, [frittata])
+    (editor, ann) = with_sample()
+    tab = open_new_list(ann, [frittata_title])
     change_ingredient(editor, "eggs", it => { it.packs = [Pack { size: 8, price: 0.10 }] })
     rename(editor, "eggs", "quail eggs")
     tab.reload()
@@ -176,10 +170,11 @@ test "an editor's later changes don't alter a suggestion" with test_tabs {
 
 test "it fits a phone, moves no row when she ticks, and isn't printed" with test_tabs {
   play(() => {
-    tab = open_new_list(ann_with_sample(), [frittata, "Egg fried rice", "Spaghetti carbonara"])
+    (_, ann) = with_sample()
+    tab = open_new_list(ann, [frittata_title, fried_rice_title, carbonara_title])
     tab.resize(each(320, 390), 800)
     heights = tab.bounding_boxes(css(".aisle li")).map(it => it.height)
-    tick(tab, "Potatoes")
+    press_item(tab, "Potatoes")
     expect tab.bounding_boxes(css(".aisle li")).map(it => it.height) == heights
 
     button = tab.bounding_box("Sold out? Eggs")

@@ -5,11 +5,11 @@ import ./answers { Reply }
 import ./basket
 import ./helpers/accounts { joined, signed_in }
 import ./helpers/kitchen { Kitchen, change_ingredient, rename, stocked }
+import ./helpers/shopping { confirming, entering, reply, saving, server_time }
 import ./main { play }
-import ./remembered { entering, server_time }
-import ./saved_lists { saving }
-import ./sheet { confirming }
-import ./shopping_list { reply }
+import ./remembered
+import ./saved_lists
+import ./sheet
 
 with scenarios
 

@@ -2,9 +2,9 @@
 import test_tabs { BrowserTab, css }
 import server/scenarios { wait }
 import ./helpers/kitchen { Kitchen, eggs_on_offer, stocked }
+import ./helpers/screens { add_to_recipe }
 import ./ingredients
 import ./main { play }
-import ./recipes { add_ingredient }
 
 with scenarios
 
@@ -29,7 +29,7 @@ fn Form.fill_in(self, tab: BrowserTab) -> List<Text> {
   if self is :new_recipe | :old_recipe {
     tab.type("Title", "Lemon rice")
     tab.type("Picture", "curry")
-    add_ingredient(tab, "rice", "150")
+    add_to_recipe(tab, "rice", "150")
     return ["Title", "Picture", "Amount of rice"]
   }
 

@@ -5,15 +5,15 @@ import server/scenarios {
   Checkpoint, TestClient, becomes_true, checkpoint, kill, move_clock, set_disk_fault, start, wait,
 }
 import ../share/packs { Pounds }
-import ./basket { with_two_dinners }
 import ./helpers/accounts { id_of, joined, sign_in_by_form, signed_in }
-import ./helpers/kitchen { stocked }
+import ./helpers/kitchen { stocked, with_two_dinners }
+import ./helpers/sample_dinners { fried_rice_title, frittata_title, save_dinners, with_sample }
+import ./helpers/screens { press_item, ticked }
+import ./helpers/shopping { saving }
 import ./main { play }
-import ./remembered { frittata, with_sample }
-import ./roles { Role }
-import ./sample { save_dinners }
-import ./saved_lists { saving }
 import ./people
+import ./roles { Role }
+import ./saved_lists
 
 with scenarios
 
@@ -23,24 +23,19 @@ const still_to_send = "There are ticks still to be sent."
 data Trip { ann: TestClient, id: Text, phone: BrowserTab, laptop: BrowserTab }
 
 fn Trip.new() -> Trip {
-  signed_in("admin").send(Server.sample.load())
-  ann = joined("ann")
+  (_, ann) = with_sample()
   id = save_dinners(ann, ["Chicken fajitas", "Chickpea and spinach curry", "Chilli con carne"])
   phone = signed_in("ann").open_tab("/saved/{id}", browser: "phone")
   Trip { ann, id, phone, laptop: ann.open_tab("/saved/{id}") }
 }
-
-fn press(tab: BrowserTab, name: Str) { tab.click(css(".line .name", text: name)) }
-
-fn ticked(tab: BrowserTab) -> List<Text> { tab.texts(css(".is-ticked .name")) }
 
 test "ticks outlast 20 minutes with no signal, and then reach her laptop" with test_tabs {
   play(() => {
     Trip { phone, laptop, .. } = Trip()
     expect phone.is_visible("15 of 15 left to find, for £25.71")
     phone.set_network(:offline)
-    press(phone, "Onions")
-    press(phone, "Peppers")
+    press_item(phone, "Onions")
+    press_item(phone, "Peppers")
     wait(20m)
     expect ticked(phone) == ["Onions", "Peppers"]
     expect phone.is_visible("13 of 15 left to find, for £22.81") and phone.is_visible(still_to_send)
@@ -58,8 +53,8 @@ test "only what she pressed is sent, even after a reload" with test_tabs {
   play(() => {
     Trip { phone, laptop, .. } = Trip()
     phone.set_network(:offline)
-    for name in ["Onions", "Peppers", "Onions"] { press(phone, name) }
-    press(laptop, "Spinach")
+    for name in ["Onions", "Peppers", "Onions"] { press_item(phone, name) }
+    press_item(laptop, "Spinach")
     phone.reload()
     phone.set_network(:ok)
     for tab in [phone, laptop] {
@@ -76,9 +71,9 @@ test "presses keep their order through a reload, even if her phone's clock goes 
     Trip { phone, laptop, .. } = Trip()
     phone.set_network(:offline)
     names = ["Garlic cloves", "Onions", "Peppers", "Spinach", "Cheddar"]
-    for name in names { press(phone, name) }
+    for name in names { press_item(phone, name) }
     move_clock(each(0s, -1h))
-    for name in names[1..] { press(phone, name) }
+    for name in names[1..] { press_item(phone, name) }
     phone.reload()
     phone.set_network(:ok)
     wait(15s)
@@ -90,7 +85,7 @@ test "ticks are sent from whichever screen she opens next" with test_tabs {
   play(() => {
     Trip { ann, phone, laptop, .. } = Trip()
     phone.set_network(:offline)
-    press(phone, "Onions")
+    press_item(phone, "Onions")
     wait(10s)
     phone.close()
     again = ann.open_tab("/", browser: "phone")
@@ -108,10 +103,10 @@ fn arrivals(since: Checkpoint) -> Int {
 test "ticks for a deleted list are dropped, and hold up no others" with test_tabs {
   play(() => {
     Trip { ann, phone, laptop, .. } = Trip()
-    other = "/saved/{save_dinners(ann, ["Egg fried rice"])}"
+    other = "/saved/{save_dinners(ann, [fried_rice_title])}"
     phone.set_network(:offline)
-    press(phone, "Onions")
-    press(phone, "Peppers")
+    press_item(phone, "Onions")
+    press_item(phone, "Peppers")
     laptop.click("Delete list")
     laptop.click("Delete")
     laptop.visit(other)
@@ -119,7 +114,7 @@ test "ticks for a deleted list are dropped, and hold up no others" with test_tab
     since = checkpoint()
     phone.set_network(:ok)
     phone.visit(other)
-    press(phone, "Eggs")
+    press_item(phone, "Eggs")
     expect becomes_true(15s, () => ticked(laptop) == ["Eggs"])
     expect arrivals(since) == 3 and not phone.is_visible(still_to_send)
     expect_no_notice(phone)
@@ -134,7 +129,7 @@ test "the next person to sign in on her phone sees and sends none of her ticks" 
   play(() => {
     (Trip { ann, id, phone, .. }, _) = (Trip(), joined("bo"))
     set_signal(phone, each(:gone, :one_way))
-    press(phone, "Onions")
+    press_item(phone, "Onions")
     since = checkpoint()
     phone.click("Account menu")
     phone.click("Sign out")
@@ -155,7 +150,7 @@ test "signing out leaves none of her ticks on a phone that she may share" with t
   play(() => {
     Trip { id, phone, .. } = Trip()
     set_signal(phone, :one_way)
-    press(phone, "Onions")
+    press_item(phone, "Onions")
     phone.click("Account menu")
     phone.click("Sign out")
     phone.set_network(:ok)
@@ -172,7 +167,7 @@ test "if her session ends, her ticks wait for her, and for nobody else" with tes
   play(() => {
     (Trip { id, phone, .. }, _) = (Trip(), joined("bo"))
     phone.set_network(:offline)
-    press(phone, "Onions")
+    press_item(phone, "Onions")
     move_clock(31 * 24h)
     phone.set_network(:ok)
     expect becomes_true(15s, () => phone.is_visible("Your session has ended."))
@@ -189,10 +184,10 @@ test "a tick whose reply was lost doesn't undo a later untick when it's sent aga
   play(() => {
     Trip { phone, laptop, .. } = Trip()
     phone.set_network(:lost_reply(test_server.every_time))
-    press(phone, "Onions")
+    press_item(phone, "Onions")
     expect becomes_true(15s, () => ticked(laptop) == ["Onions"])
     wait(1s)
-    press(laptop, "Onions")
+    press_item(laptop, "Onions")
     wait(1m)
     if each(false, true) { phone.reload() }
     phone.set_network(:ok)
@@ -206,10 +201,10 @@ test "a press that's slow or repeated on its way doesn't undo her next one" with
   play(() => {
     Trip { phone, laptop, .. } = Trip()
     phone.set_network(each(:late_request(40s), :late_reply(40s), :repeat(40s)))
-    press(phone, "Onions")
+    press_item(phone, "Onions")
     if each(false, true) { phone.reload() }
-    press(phone, "Onions")
-    press(phone, "Peppers")
+    press_item(phone, "Onions")
+    press_item(phone, "Peppers")
     wait(1m)
     expect ticked(phone) == ["Peppers"] and ticked(laptop) == ["Peppers"]
     expect_no_notice(phone)
@@ -220,14 +215,14 @@ test "a tick stays if it's sent, but the screen then hears nothing more" with te
   play(() => {
     Trip { phone, laptop, .. } = Trip()
     phone.set_network(:offline)
-    press(phone, "Onions")
+    press_item(phone, "Onions")
     wait(10s)
     phone.set_network(:lost_request(test_server.every_time), only: "saved_lists/one")
     wait(1m)
     expect ticked(laptop) == ["Onions"] and phone.has_text(css("body"), "brought up to date")
     expect ticked(phone) == ["Onions"] and not phone.is_visible(still_to_send)
 
-    press(laptop, "Onions")
+    press_item(laptop, "Onions")
     phone.set_network(:ok)
     expect becomes_true(30s, () => ticked(phone).is_empty())
   })
@@ -238,8 +233,8 @@ test "two tabs on her phone share their unsent ticks, and each press counts once
     Trip { ann, id, phone, laptop } = Trip()
     second = ann.open_tab("/saved/{id}", browser: "phone")
     phone.set_network(:offline)
-    for name in ["Onions", "Peppers"] { press(phone, name) }
-    for name in ["Onions", "Spinach"] { press(second, name) }
+    for name in ["Onions", "Peppers"] { press_item(phone, name) }
+    for name in ["Onions", "Spinach"] { press_item(second, name) }
     phone.set_network(:ok)
     wait(15s)
     for tab in [phone, second, laptop] { expect ticked(tab) == ["Peppers", "Spinach"] }
@@ -250,12 +245,12 @@ test "two tabs on her phone share their unsent ticks, and each press counts once
 test "a press stays on her list when another tab has sent it" with test_tabs {
   play(() => {
     (_, ann) = with_sample()
-    list = ann.open_tab("/saved/{save_dinners(ann, [frittata])}", browser: "phone")
+    list = ann.open_tab("/saved/{save_dinners(ann, [frittata_title])}", browser: "phone")
     was_ticked = each(false, true)
-    if was_ticked { press(list, "Eggs") }
+    if was_ticked { press_item(list, "Eggs") }
     wait(10s)
     list.set_network(:offline)
-    press(list, "Eggs")
+    press_item(list, "Eggs")
     wait(10s)
     _ = ann.open_tab("/", browser: "phone")
     list.hide()
@@ -280,7 +275,7 @@ test "a tick outlasts a server that's down or full" with test_tabs {
     Trip { phone, laptop, .. } = Trip()
     is_down = each(true, false)
     if is_down { kill() } else { set_disk_fault(:full) }
-    press(phone, "Onions")
+    press_item(phone, "Onions")
     wait(1m)
     expect ticked(phone) == ["Onions"] and phone.is_visible(still_to_send)
     if is_down { start([]) } else { set_disk_fault(:ok) }
@@ -293,7 +288,7 @@ test "if her phone has no room to keep a tick, it's still shown and sent" with t
     Trip { phone, laptop, .. } = Trip()
     phone.set_storage_full(true)
     phone.set_network(:offline)
-    press(phone, "Onions")
+    press_item(phone, "Onions")
     wait(1m)
     expect ticked(phone) == ["Onions"] and phone.is_visible(still_to_send)
     phone.set_network(:ok)
@@ -306,7 +301,7 @@ test "her list is still there when she comes back to it with no signal" with tes
   play(() => {
     Trip { phone, laptop, .. } = Trip()
     phone.set_network(:offline)
-    press(phone, "Onions")
+    press_item(phone, "Onions")
     wait(1m)
     phone.click("Saved")
     expect becomes_true(
@@ -316,8 +311,8 @@ test "her list is still there when she comes back to it with no signal" with tes
     wait(6m)
     phone.back()
     expect becomes_true(15s, () => ticked(phone) == ["Onions"])
-    press(phone, "Peppers")
-    press(laptop, "Spinach")
+    press_item(phone, "Peppers")
+    press_item(laptop, "Spinach")
     phone.set_network(:ok)
     for tab in [phone, laptop] {
       expect becomes_true(15s, () => ticked(tab) == ["Onions", "Peppers", "Spinach"])
@@ -332,8 +327,8 @@ test "a tick whose reply the server no longer gives out holds up no others" with
     ann_id = id_of(admin, "ann")
     admin.send(Server.people.set_role(ann_id, :editor))
     phone.set_network(:lost_reply(test_server.every_time))
-    press(phone, "Onions")
-    press(phone, "Peppers")
+    press_item(phone, "Onions")
+    press_item(phone, "Peppers")
     admin.send(Server.people.set_role(ann_id, :shopper))
     phone.set_network(:ok)
     expect becomes_true(30s, () => ticked(laptop) == ["Onions", "Peppers"])
@@ -343,12 +338,12 @@ test "a tick whose reply the server no longer gives out holds up no others" with
 test "nor does one whose list has then been deleted" with test_tabs {
   play(() => {
     Trip { ann, id, phone, .. } = Trip()
-    (admin, other) = (signed_in("admin"), save_dinners(ann, ["Egg fried rice"]))
+    (admin, other) = (signed_in("admin"), save_dinners(ann, [fried_rice_title]))
     admin.send(Server.people.set_role(id_of(admin, "ann"), :editor))
     phone.set_network(:lost_reply(test_server.every_time))
-    press(phone, "Onions")
+    press_item(phone, "Onions")
     phone.visit("/saved/{other}")
-    press(phone, "Eggs")
+    press_item(phone, "Eggs")
     admin.send(Server.people.set_role(id_of(admin, "ann"), :shopper))
     ann.send(Server.saved_lists.delete(id))
     phone.set_network(:ok)
@@ -363,7 +358,7 @@ test "such a tick stays too, if the screen then hears nothing more" with test_ta
     ann_id = id_of(admin, "ann")
     admin.send(Server.people.set_role(ann_id, :editor))
     set_signal(phone, :one_way)
-    press(phone, "Onions")
+    press_item(phone, "Onions")
 
     // A hidden tab doesn't follow the server's changes.
     phone.hide()
@@ -383,7 +378,7 @@ test "such a tick stays too, if the screen then hears nothing more" with test_ta
     phone.show()
     expect ticked(phone) == ["Onions"] and ticked(laptop) == ["Onions"]
 
-    press(laptop, "Onions")
+    press_item(laptop, "Onions")
     phone.set_network(:ok)
     expect becomes_true(30s, () => ticked(phone).is_empty() and not phone.is_visible(still_to_send))
   })
@@ -404,7 +399,7 @@ test "a press that an earlier release kept is sent, and leaves her phone after 3
     days = each(29, 31)
     move_clock(days * 24h)
     again = signed_in("ann").open_tab("/saved/{id}", browser: "phone")
-    press(again, "Peppers")
+    press_item(again, "Peppers")
     wait(15s)
     expect ticked(again) == ["Onions", "Peppers"]
     expect (again.stored_file("unsent-ticks/{key}") is none) == (days == 31)
@@ -494,11 +489,11 @@ test "each device shows what she has pressed, and the last press to reach the se
       match step {
         :on_phone(_) | :reload | :detour if not model.has_page => {}
         :on_phone(item) => {
-          press(phone, item.title)
+          press_item(phone, item.title)
           model.unsent.push((item, not model.on_phone().has(item)))
         }
         :on_laptop(item) => {
-          press(laptop, item.title)
+          press_item(laptop, item.title)
           model.on_server = after_presses(model.on_server, [(item, not model.on_server.has(item))])
         }
         :signal(signal) => {
@@ -555,7 +550,7 @@ test "whichever tab she looks at with no signal, it shows her last press on each
       tab = copy tabs[front]
       match move {
         :press(item) => {
-          press(tab, item.title)
+          press_item(tab, item.title)
           pressed = after_presses(pressed, [(item, not pressed.has(item))])
         }
         :switch_to(position) => {

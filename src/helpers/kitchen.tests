@@ -4,10 +4,11 @@ import server/scenarios { TestClient }
 import ../../share/labels { Label, Name }
 import ../../share/measures { Measure }
 import ../../share/packs { Pack }
+import ../basket
 import ../catalog { Ingredient, Recipe, Use }
 import ../ingredients
 import ../recipes
-import ./accounts { signed_in }
+import ./accounts { joined, signed_in }
 
 pub fn eggs() -> Ingredient {
   Ingredient {
@@ -81,6 +82,14 @@ pub fn stocked() -> Kitchen {
     fried_rice: editor.send(Server.recipes.add(fried_rice(eggs_id, rice_id))),
     omelette: editor.send(Server.recipes.add(omelette(eggs_id, cheese_id))),
   }
+}
+
+// She needs 13 eggs (£4.10), 120 g of cheese (£3.00) and 600 g of rice (£2.00).
+pub fn with_two_dinners(kitchen: Kitchen, name: Str = "ann") -> TestClient {
+  shopper = joined(name)
+  shopper.send(Server.basket.choose(kitchen.fried_rice, 4))
+  shopper.send(Server.basket.choose(kitchen.omelette, 4))
+  shopper
 }
 
 // A box of 6 drops to £1.00, so 13 eggs are cheapest as three of those.
