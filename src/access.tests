@@ -46,10 +46,10 @@ test "not even an admin can tell what's in a shopper's basket, cupboard or saved
     kitchen = stocked()
     (ann, bo) = (joined("ann"), with_two_dinners(kitchen, "bo"))
     _ = worlds.secretly(owner: ann, outsiders: [bo, kitchen.editor, anonymous()], () => {
-      ann.send(Server.basket.choose(kitchen.fried_rice, 3))
+      ann.send(Server.basket.choose(kitchen.fried_rice_id, 3))
       id = ann.send(saving(ann))
-      _ = ann.send(Server.saved_lists.set_ticked(kitchen.eggs, id, true))
-      ann.send(Server.basket.choose(kitchen.omelette, 5))
+      _ = ann.send(Server.saved_lists.set_ticked(kitchen.eggs_id, id, true))
+      ann.send(Server.basket.choose(kitchen.omelette_id, 5))
       reply(ann, :exactly(2))
       ann.send(confirming(ann, [("cheese", 35)]))
       ann.send(entering(ann, "cheese", 70))
@@ -61,7 +61,7 @@ test "not even an admin can tell what's in a shopper's basket, cupboard or saved
     bo.send(confirming(bo, [("cheese", 20)]))
     _ = bo.send(saving(bo))
     kitchen.put_eggs_on_offer()
-    kitchen.remove_recipe(kitchen.omelette)
+    kitchen.remove_recipe(kitchen.omelette_id)
     _ = invited("cy")  // so that reset.set_password is tried with a code that works
   })
 }
@@ -71,14 +71,14 @@ test "nor that she has cooked a list again, taken an answer back or deleted a li
   two_worlds.run(play, worlds => {
     kitchen = stocked()
     (ann, bo) = (with_two_dinners(kitchen), with_two_dinners(kitchen, "bo"))
-    (deleted, kept) = (ann.send(saving(ann)), save_again(ann, kitchen.omelette))
+    (deleted, kept) = (ann.send(saving(ann)), save_again(ann, kitchen.omelette_id))
     _ = worlds.secretly(owner: ann, outsiders: [bo, kitchen.editor, anonymous()], () => {
-      _ = ann.send(Server.saved_lists.set_ticked(kitchen.eggs, deleted, true))
+      _ = ann.send(Server.saved_lists.set_ticked(kitchen.eggs_id, deleted, true))
       ann.send(Server.saved_lists.cook_again(deleted))
       reply(ann, :yes)
       reply(ann, :no)
-      ann.send(Server.answers.forget(kitchen.eggs))
-      ann.send(Server.basket.take_out(kitchen.fried_rice))
+      ann.send(Server.answers.forget(kitchen.eggs_id))
+      ann.send(Server.basket.take_out(kitchen.fried_rice_id))
       ann.send(entering(ann, "cheese", 6))
       ann.post_call(Server.saved_lists.delete(deleted, was_unused: true))
     })
@@ -87,7 +87,7 @@ test "nor that she has cooked a list again, taken an answer back or deleted a li
     for outsider in [copy bo, copy kitchen.editor] {
       for id in [copy deleted, copy kept] {
         _ = outsider.post_call(Server.saved_lists.one(id))
-        _ = outsider.post_call(Server.saved_lists.set_ticked(kitchen.eggs, id, true))
+        _ = outsider.post_call(Server.saved_lists.set_ticked(kitchen.eggs_id, id, true))
         _ = outsider.post_call(Server.saved_lists.cook_again(id))
         _ = outsider.post_call(Server.saved_lists.delete(id))
         _ = outsider.post_call(Server.saved_lists.delete(id, was_unused: true))
@@ -100,8 +100,8 @@ test "nor that she has cooked a list again, taken an answer back or deleted a li
 
     // Only her basket still has the omelette, and only her cupboard has an answer about cheese,
     // or any that was entered.
-    kitchen.remove_recipe(kitchen.omelette)
-    cheese = kitchen.editor.send(Server.ingredients.one(kitchen.cheese))
+    kitchen.remove_recipe(kitchen.omelette_id)
+    cheese = kitchen.editor.send(Server.ingredients.one(kitchen.cheese_id))
     kitchen.editor.send(Server.ingredients.remove(Seen.of(cheese)))
     _ = invited("cy")  // so that reset.set_password is tried with a code that works
   })
@@ -115,8 +115,10 @@ test "a shopper's open page is sent the same bytes whether or not another is bus
     tab = bo.open_tab(each("/", "/cupboard", "/cupboard/all", "/list", "/saved"))
     wait(5s)
     while_idle = received_in_a_minute(tab, () => {})
-    expect while_idle == received_in_a_minute(tab, () => shop(ann, kitchen.omelette, kitchen.eggs))
-    expect while_idle != received_in_a_minute(tab, () => shop(bo, kitchen.omelette, kitchen.eggs))
+    expect while_idle
+      == received_in_a_minute(tab, () => shop(ann, kitchen.omelette_id, kitchen.eggs_id))
+    expect while_idle
+      != received_in_a_minute(tab, () => shop(bo, kitchen.omelette_id, kitchen.eggs_id))
   })
 }
 

@@ -57,12 +57,12 @@ test "a yes isn't stretched to cover servings that are added later" with test_ta
   play(() => {
     kitchen = stocked()
     ann = joined("ann")
-    ann.send(Server.basket.choose(kitchen.fried_rice, 4))
+    ann.send(Server.basket.choose(kitchen.fried_rice_id, 4))
     tab = ann.open_tab("/cupboard")
     tab.click("Yes")  // 600 g of rice
     tab.click("Yes")  // 3 eggs
     expect shown_total(tab) == "£0.00"
-    ann.send(Server.basket.choose(kitchen.fried_rice, 8))
+    ann.send(Server.basket.choose(kitchen.fried_rice_id, 8))
     expect becomes_true(15s, () => shown_total(tab) == "£3.50")
     expect asked(tab) == "A yes saves £2.00: Do you have at least 1.2 kg of rice?"
   })
@@ -72,7 +72,7 @@ test "a yes from over a week ago is no longer counted on" {
   play(() => {
     kitchen = stocked()
     ann = with_two_dinners(kitchen)
-    about_eggs = Asked { ingredient_id: kitchen.eggs, name: "eggs", amount: 13 }
+    about_eggs = Asked { ingredient_id: kitchen.eggs_id, name: "eggs", amount: 13 }
     ann.send(Server.answers.give(Seen.of(about_eggs), :yes))
     wait(167h)
     expect basket_total(ann) == 5.00
@@ -85,7 +85,7 @@ test "a yes isn't counted for a question that came while she was at the cupboard
   play(() => {
     kitchen = stocked()
     tab = with_two_dinners(kitchen).open_tab("/cupboard")
-    kitchen.remove_recipe(kitchen.omelette)
+    kitchen.remove_recipe(kitchen.omelette_id)
     expect becomes_true(15s, () => asked(tab).ends_with("600 g of rice?"))
     tab.click("Yes")
     expect tab.has_text(css("body"), "has changed since") and shown_total(tab) == "£3.50"
@@ -138,8 +138,8 @@ test "an answer to a question that her basket isn't asking is refused" {
   play(() => {
     kitchen = stocked()
     ann = with_two_dinners(kitchen)
-    ann.send(Server.basket.take_out(kitchen.omelette))
-    ids: List<Text> = [kitchen.eggs, kitchen.cheese, "gone"]
+    ann.send(Server.basket.take_out(kitchen.omelette_id))
+    ids: List<Text> = [kitchen.eggs_id, kitchen.cheese_id, "gone"]
     for i, name in ["eggs", "cheese", "caviar"] {
       expect ann.send(
         Server.answers.give(Seen.of(Asked { ingredient_id: ids[i], name, amount: 13 }), :yes)

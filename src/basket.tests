@@ -44,7 +44,7 @@ test "a dinner says when it would use something that's left over" with test_tabs
 test "a recipe's screen has the amounts for her own servings" with test_tabs {
   play(() => {
     kitchen = stocked()
-    tab = joined("ann").open_tab("/dinners/{kitchen.omelette}")
+    tab = joined("ann").open_tab("/dinners/{kitchen.omelette_id}")
     tab.click("Add Omelette")
     tab.click("Fewer servings of Omelette")
     expect tab.texts(css(".amounts li")) == ["2½ eggs", "30 g cheese"]
@@ -72,7 +72,7 @@ test "an open basket follows a new price, and says if a recipe is removed" with 
     kitchen.put_eggs_on_offer()
     expect becomes_true(15s, () => shown_total(tab) == "£8.00")
 
-    kitchen.remove_recipe(kitchen.omelette)
+    kitchen.remove_recipe(kitchen.omelette_id)
     expect becomes_true(15s, () => tab.has_text(css(".alert"), "Omelette is no longer on the menu"))
     expect shown_total(tab) == "£3.00"
     tab.click("Take out Omelette")
@@ -83,7 +83,7 @@ test "an open basket follows a new price, and says if a recipe is removed" with 
 test "dinners that are added at once from many devices all count, up to the limit" {
   play(() => {
     (kitchen, ann) = (stocked(), joined("ann"))
-    recipe = omelette(kitchen.eggs, kitchen.cheese)
+    recipe = omelette(kitchen.eggs_id, kitchen.cheese_id)
     ids = List.filled_by(max_dinners + 2, _ => kitchen.editor.send(Server.recipes.add(recipe)))
     replies = tasks.map_index(ids.size, i => ann.post_call(Server.basket.choose(ids[i], 2)))
     expect replies.count(it => it.contains("A basket holds 14 dinners.")) == 2
@@ -98,12 +98,12 @@ test "a dinner that's chosen or cooked again is bought for once, even after a re
     kitchen = stocked()
     ann = with_two_dinners(kitchen)
     id = ann.send(saving(ann))
-    ann.send(Server.basket.choose(kitchen.omelette, 1))
+    ann.send(Server.basket.choose(kitchen.omelette_id, 1))
     for _ in 0..2 { ann.send(Server.saved_lists.cook_again(id)) }
     reply(ann, :yes)  // 13 eggs
     kill()
     start([])
-    ann.send(Server.basket.choose(kitchen.fried_rice, 4))
+    ann.send(Server.basket.choose(kitchen.fried_rice_id, 4))
     list = ann.send(Server.basket.current()).list
     expect list.dinners.map(it => "{it.title} for {it.servings}")
       == ["Omelette for 4", "Egg fried rice for 4"]
@@ -116,7 +116,7 @@ test "cooking a list again adds all of its dinners, or none if they don't all fi
     kitchen = stocked()
     ann = with_two_dinners(kitchen)
     cooking_again = Server.saved_lists.cook_again(ann.send(saving(ann)))
-    recipe = omelette(kitchen.eggs, kitchen.cheese)
+    recipe = omelette(kitchen.eggs_id, kitchen.cheese_id)
     others = List.filled_by(13, _ => kitchen.editor.send(Server.recipes.add(recipe)))
     for id in others { ann.send(Server.basket.choose(id, 1)) }
     expect ann.send(cooking_again) fails e and e.message.starts_with("A basket holds 14 dinners.")

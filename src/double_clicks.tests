@@ -20,7 +20,7 @@ fn rows_removed(tab: BrowserTab, verb: Str, row: Str) -> Int {
 test "a double click removes one pack, in each form and from each row" with test_tabs {
   play(() => {
     kitchen = stocked()
-    address = each("/ingredients/new", "/ingredients/{kitchen.eggs}", "/recipes/new")
+    address = each("/ingredients/new", "/ingredients/{kitchen.eggs_id}", "/recipes/new")
     tab = kitchen.editor.open_tab(address)
     if address == "/recipes/new" { tab.click("New ingredient") }
     for _ in 0..3 { tab.click("Add a pack size") }
@@ -31,7 +31,7 @@ test "a double click removes one pack, in each form and from each row" with test
 test "a double click takes one ingredient out of a recipe" with test_tabs {
   play(() => {
     kitchen = stocked()
-    tab = kitchen.editor.open_tab("/recipes/{kitchen.omelette}")
+    tab = kitchen.editor.open_tab("/recipes/{kitchen.omelette_id}")
     expect rows_removed(tab, "Take out", "eggs") == 1
   })
 }
@@ -41,8 +41,8 @@ test "a double click takes out one dinner, whether or not its recipe has gone" w
     kitchen = stocked()
     ann = with_two_dinners(kitchen)
     if each(true, false) {
-      kitchen.remove_recipe(kitchen.fried_rice)
-      kitchen.remove_recipe(kitchen.omelette)
+      kitchen.remove_recipe(kitchen.fried_rice_id)
+      kitchen.remove_recipe(kitchen.omelette_id)
     }
 
     expect rows_removed(ann.open_tab("/"), "Take out", "Egg fried rice") == 1

@@ -73,7 +73,7 @@ fn Scene.new() -> Scene {
     scene.lists.push(ann.send(Server.basket.current()).list)
   }
 
-  ann.send(Server.answers.forget(kitchen.eggs))
+  ann.send(Server.answers.forget(kitchen.eggs_id))
   expect scene.send(:set_offer(false)) is :done
   scene
 }
@@ -102,7 +102,7 @@ fn Scene.try_to_send(self, step: Step) -> Told {
     :say_yes_to_eggs(lists) => @ann.send(
       Server.answers.give(
         Seen.of(Asked {
-          ingredient_id: @kitchen.eggs,
+          ingredient_id: @kitchen.eggs_id,
           name: "eggs",
           amount: 13,
           recent_need: 13 * lists,
@@ -117,7 +117,7 @@ fn Scene.try_to_send(self, step: Step) -> Told {
         Edit.of(eggs_on_offer(), eggs())
       }
 
-      _ = @kitchen.editor.send(Server.ingredients.update(@kitchen.eggs, change))
+      _ = @kitchen.editor.send(Server.ingredients.update(@kitchen.eggs_id, change))
     }
     :cook_again => @ann.send(Server.saved_lists.cook_again(@old_list))
     :look => return :total(@ann.send(Server.basket.current()).list.total)

@@ -132,16 +132,16 @@ test "every question says what her recent lists need of it, and only if they nee
       match step {
         :save(has_omelette, owns_first_item) => {
           if has_omelette {
-            ann.send(Server.basket.choose(kitchen.omelette, 2))
+            ann.send(Server.basket.choose(kitchen.omelette_id, 2))
           } else {
-            ann.send(Server.basket.choose(kitchen.fried_rice, 4))
+            ann.send(Server.basket.choose(kitchen.fried_rice_id, 4))
           }
 
           if owns_first_item { reply(ann, :yes) }
           lists.push(Kept { id: ann.send(saving(ann)), has_omelette })
         }
         :another_saves => {
-          bo.send(Server.basket.choose(kitchen.omelette, 2))
+          bo.send(Server.basket.choose(kitchen.omelette_id, 2))
           _ = bo.send(saving(bo))
         }
         :delete(_) if lists.is_empty() => {}
@@ -166,7 +166,7 @@ test "every question says what her recent lists need of it, and only if they nee
       }
     }
 
-    for id in [copy kitchen.omelette, copy kitchen.fried_rice] {
+    for id in [copy kitchen.omelette_id, copy kitchen.fried_rice_id] {
       ann.send(Server.basket.choose(id, 4))
     }
 

@@ -78,13 +78,13 @@ test "Enter on an ingredient that the kitchen doesn't have doesn't save the reci
     with test_tabs {
   play(() => {
     kitchen = stocked()
-    tab = kitchen.editor.open_tab("/recipes/{kitchen.omelette}")
+    tab = kitchen.editor.open_tab("/recipes/{kitchen.omelette_id}")
     tab.type("Method", "Beat the eggs with the saffron.")
     pick(tab, recipe_field, "saffron")
-    expect tab.address() == "/recipes/{kitchen.omelette}"
+    expect tab.address() == "/recipes/{kitchen.omelette_id}"
     expect tab.has_text(css(".field-error"), "This isn't added yet.")
-    expect kitchen.editor.send(Server.recipes.one(kitchen.omelette)).recipe
-      == omelette(kitchen.eggs, kitchen.cheese)
+    expect kitchen.editor.send(Server.recipes.one(kitchen.omelette_id)).recipe
+      == omelette(kitchen.eggs_id, kitchen.cheese_id)
   })
 }
 
@@ -95,7 +95,7 @@ test "however a recipe is sent, it's only saved with every ingredient that its f
     kitchen = stocked()
     before = kitchen.editor.send(Server.menu.cards())
     is_new = each(true, false)
-    tab = kitchen.editor.open_tab("/recipes/{if is_new { "new" } else { kitchen.omelette }}")
+    tab = kitchen.editor.open_tab("/recipes/{if is_new { "new" } else { kitchen.omelette_id }}")
     tab.type("Title", "Supper")
     if is_new { add_to_recipe(tab, "eggs", "5") }
 
@@ -125,14 +125,15 @@ test "an ingredient can't be removed until no recipe uses it" {
   play(() => {
     kitchen = stocked()
     editor = kitchen.editor
-    removing = Server.ingredients.remove(Seen.of(editor.send(Server.ingredients.one(kitchen.eggs))))
+    removing =
+      Server.ingredients.remove(Seen.of(editor.send(Server.ingredients.one(kitchen.eggs_id))))
     expect editor.send(removing) fails e
       and e.message == "It's used in Egg fried rice and 1 more. Take it out of every recipe first."
 
-    kitchen.remove_recipe(kitchen.omelette)
-    kitchen.remove_recipe(kitchen.fried_rice)
+    kitchen.remove_recipe(kitchen.omelette_id)
+    kitchen.remove_recipe(kitchen.fried_rice_id)
     editor.send(removing)
-    expect editor.send(Server.recipes.add(omelette(kitchen.eggs, kitchen.cheese))) fails e
+    expect editor.send(Server.recipes.add(omelette(kitchen.eggs_id, kitchen.cheese_id))) fails e
       and e.message.starts_with("One of these ingredients has just been removed.")
   })
 }
@@ -140,7 +141,7 @@ test "an ingredient can't be removed until no recipe uses it" {
 test "an editor whose screen is behind can't overwrite or remove another's recipe" {
   play(() => {
     (kitchen, (bo, _)) = (stocked(), invited("bo", :editor))
-    seen = bo.send(Server.recipes.one(kitchen.omelette))
+    seen = bo.send(Server.recipes.one(kitchen.omelette_id))
     serving_three = Edit.of(seen.recipe, Recipe { ..seen.recipe, serves: 3 })
     _ = kitchen.editor.send(Server.recipes.update(seen.id, serving_three))
 
@@ -154,7 +155,7 @@ test "an editor whose screen is behind can't overwrite or remove another's recip
 test "a shopper can't add, change or remove a recipe" {
   play(() => {
     (kitchen, ann) = (stocked(), joined("ann"))
-    seen = kitchen.editor.send(Server.recipes.one(kitchen.omelette))
+    seen = kitchen.editor.send(Server.recipes.one(kitchen.omelette_id))
     expect ann.send(Server.recipes.add(seen.recipe)) fails e and e.kind is :forbidden
     expect ann.send(Server.recipes.update(seen.id, Edit.of(seen.recipe, seen.recipe))) fails e
       and e.kind is :forbidden

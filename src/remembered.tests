@@ -70,8 +70,8 @@ test "an amount goes with its ingredient, and doesn't come back with a new one o
     (kitchen, ann) = (stocked(), joined("ann"))
     late = entering(ann, "cheese", 50)
     ann.send(late)
-    kitchen.remove_recipe(kitchen.omelette)
-    cheese = kitchen.editor.send(Server.ingredients.one(kitchen.cheese))
+    kitchen.remove_recipe(kitchen.omelette_id)
+    cheese = kitchen.editor.send(Server.ingredients.one(kitchen.cheese_id))
     kitchen.editor.send(Server.ingredients.remove(Seen.of(cheese)))
     _ = kitchen.editor.send(Server.ingredients.add(cheese.ingredient))
     expect ann.send(late) fails e and e.message == out_of_date

@@ -27,7 +27,7 @@ test "saving keeps the list that she saw, and empties the basket and its answers
     id = ann.send(saving(ann))
     expect ann.send(Server.saved_lists.one(id)).list == seen and seen.total == 5.00
     expect ann.send(Server.basket.current()).list.dinners.is_empty()
-    ann.send(Server.basket.choose(kitchen.omelette, 2))
+    ann.send(Server.basket.choose(kitchen.omelette_id, 2))
     expect basket_total(ann) == 4.50
   })
 }
@@ -40,12 +40,12 @@ test "nothing that an editor does alters a saved list, even after a restart" {
     (was, summaries) = (ann.send(Server.saved_lists.one(id)), ann.send(Server.saved_lists.all()))
 
     kitchen.put_eggs_on_offer()
-    recipe = editor.send(Server.recipes.one(kitchen.fried_rice)).recipe
+    recipe = editor.send(Server.recipes.one(kitchen.fried_rice_id)).recipe
     changed = Recipe { ..recipe, title: "Special rice", serves: 1 }
-    _ = editor.send(Server.recipes.update(kitchen.fried_rice, Edit.of(recipe, changed)))
-    kitchen.remove_recipe(kitchen.omelette)
+    _ = editor.send(Server.recipes.update(kitchen.fried_rice_id, Edit.of(recipe, changed)))
+    kitchen.remove_recipe(kitchen.omelette_id)
     editor.send(
-      Server.ingredients.remove(Seen.of(editor.send(Server.ingredients.one(kitchen.cheese))))
+      Server.ingredients.remove(Seen.of(editor.send(Server.ingredients.one(kitchen.cheese_id))))
     )
     kill()
     start([])
@@ -65,8 +65,8 @@ test "a list keeps the packs that were on sale as it was saved, even those that 
     id = ann.send(save)
     kitchen.put_eggs_on_offer()
     packs = ann.send(Server.saved_lists.one(id)).packs
-    expect packs.size == 3 and packs.get(kitchen.eggs) == eggs().packs
-    expect packs.get(kitchen.rice)?.map(it => "{it.size} for {it.price}")
+    expect packs.size == 3 and packs.get(kitchen.eggs_id) == eggs().packs
+    expect packs.get(kitchen.rice_id)?.map(it => "{it.size} for {it.price}")
       == ["500 for 1.25", "1000 for 2.00"]
   })
 }
@@ -118,7 +118,7 @@ test "a list isn't saved if it leaves out a dinner, or counts on an answer that 
     last_week = saving(ann)
     wait(169h)
     expect ann.send(last_week) fails e and e.message == has_changed
-    kitchen.remove_recipe(kitchen.omelette)
+    kitchen.remove_recipe(kitchen.omelette_id)
     expect ann.send(saving(ann)) fails e
       and e.message == "Omelette is no longer on the menu. Take it out first."
   })
@@ -163,7 +163,7 @@ test "only its shopper can open, use or delete a list, whatever another's role" 
       expect other.send(Server.saved_lists.all()).is_empty()
       expect other.send(Server.saved_lists.one(id)) fails e and e.kind is :not_found
       expect other.send(Server.saved_lists.cook_again(id)) fails e and e.kind is :not_found
-      expect other.send(Server.saved_lists.set_ticked(kitchen.eggs, id, true)) fails e
+      expect other.send(Server.saved_lists.set_ticked(kitchen.eggs_id, id, true)) fails e
         and e.kind is :not_found
       expect other.send(Server.saved_lists.delete(id)) fails e and e.kind is :not_found
     }
@@ -177,7 +177,7 @@ test "a shopper who has too many lists has to delete one" {
   set_time_limit(2m)
   play(() => {
     (kitchen, ann) = (stocked(), joined("ann"))
-    choosing = Server.basket.choose(kitchen.omelette, 2)
+    choosing = Server.basket.choose(kitchen.omelette_id, 2)
     ann.send(choosing)
     save = saving(ann)
     for _ in 0..max_saved_lists {
@@ -197,11 +197,11 @@ test "each press on a list is counted once, however often it's sent, even after 
     ann = with_two_dinners(kitchen)
     id = ann.send(saving(ann))
     (ticking, first) = (
-      Server.saved_lists.set_ticked(kitchen.eggs, id, true),
+      Server.saved_lists.set_ticked(kitchen.eggs_id, id, true),
       ann.with_header("idempotency-key", "first-press"),
     )
     expect first.send(ticking) == 1
-    expect ann.send(Server.saved_lists.set_ticked(kitchen.eggs, id, false)) == 2
+    expect ann.send(Server.saved_lists.set_ticked(kitchen.eggs_id, id, false)) == 2
     kill()
     start([])
     wait(23h)
@@ -225,7 +225,7 @@ test "she saves a list, cooks from it after its recipe has gone, and deletes it"
     expect becomes_true(30s, () => tab.address().starts_with("/saved/"))
 
     kitchen.put_eggs_on_offer()
-    kitchen.remove_recipe(kitchen.omelette)
+    kitchen.remove_recipe(kitchen.omelette_id)
     tab.reload()
     expect shown_lines(tab) == lines and shown_total(tab) == "£9.10"
     expect tab.texts(css(".leftovers li")) == ["80 g of cheese", "5 eggs", "400 g of rice"]
@@ -244,7 +244,7 @@ test "her lists are shown newest first, with their dinners and totals" with test
     ann = with_two_dinners(kitchen)
     _ = ann.send(saving(ann))
     wait(24h)
-    ann.send(Server.basket.choose(kitchen.omelette, 2))
+    ann.send(Server.basket.choose(kitchen.omelette_id, 2))
     _ = ann.send(saving(ann))
     tab = ann.open_tab("/saved")
     expect tab.texts(css(".saved-lists :is(small, strong)"))
@@ -350,7 +350,7 @@ test "cooking a list again uses today's prices, and asks about the cupboard afre
     reply(ann, :yes)
     tab = ann.open_tab("/saved/{ann.send(saving(ann))}")
     kitchen.put_eggs_on_offer()
-    kitchen.remove_recipe(kitchen.fried_rice)
+    kitchen.remove_recipe(kitchen.fried_rice_id)
     tab.click("Cook these again")
     expect shown_total(tab) == "£5.00"  // 10 eggs, and cheese
     expect tab.has_text(css(".alert"), "Egg fried rice is no longer on the menu")

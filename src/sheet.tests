@@ -28,7 +28,7 @@ test "a row's best guess is what's remembered if her answers allow it, or else w
     reply(ann, :no)   // 13 eggs
     reply(ann, :no)   // cheese
     reply(ann, :yes)  // 7 eggs
-    ann.send(Server.basket.choose(kitchen.omelette, 2))
+    ann.send(Server.basket.choose(kitchen.omelette_id, 2))
     expect ann.send(Server.sheet.rows())
         .map(it => (Text(it.label.name), Int(it.need), Int(it.best_guess)))
       == [("cheese", 60, 0), ("rice", 600, 0), ("eggs", 8, guess)]
@@ -60,11 +60,11 @@ test "nothing is recorded if one of the rows has changed, unless it isn't to be 
     match each(Change.all) {
       :renamed => rename(kitchen.editor, "eggs", "duck eggs")
       :answered => reply(ann, :yes)
-      :taken_out => ann.send(Server.basket.take_out(kitchen.omelette))
+      :taken_out => ann.send(Server.basket.take_out(kitchen.omelette_id))
       :list_saved => {
-        ann.send(Server.basket.take_out(kitchen.fried_rice))
+        ann.send(Server.basket.take_out(kitchen.fried_rice_id))
         ann.send(Server.saved_lists.cook_again(ann.send(saving(ann))))
-        ann.send(Server.basket.choose(kitchen.fried_rice, 4))
+        ann.send(Server.basket.choose(kitchen.fried_rice_id, 4))
       }
     }
 
@@ -80,12 +80,12 @@ test "a new price or more servings don't stop her amounts, but a row that she wa
   play(() => {
     kitchen = stocked()
     ann = with_two_dinners(kitchen)
-    unseen = Server.sheet.confirm(Seen.of([]), Map.of([kitchen.eggs], id => (id, Amount(13))))
+    unseen = Server.sheet.confirm(Seen.of([]), Map.of([kitchen.eggs_id], id => (id, Amount(13))))
     expect ann.send(unseen) fails e and e.message == out_of_date().message
 
     counted = confirming(ann, [("eggs", 10)])
     kitchen.put_eggs_on_offer()
-    ann.send(Server.basket.choose(kitchen.fried_rice, 8))
+    ann.send(Server.basket.choose(kitchen.fried_rice_id, 8))
     ann.send(counted)
     expect basket_total(ann) == 7.20  // 6 more eggs, cheese, and 1.5 kg of rice
   })

@@ -89,7 +89,8 @@ fn Model.counted_on(self) -> Int {
 }
 
 fn eggs_line(ann: TestClient, kitchen: Kitchen) -> Line {
-  ann.send(Server.basket.current()).list.lines.first_where(it => it.ingredient_id == kitchen.eggs)
+  ann.send(Server.basket.current()).list.lines
+      .first_where(it => it.ingredient_id == kitchen.eggs_id)
     else panic("both dinners have eggs")
 }
 
@@ -114,15 +115,15 @@ test "the eggs that are remembered, their deadline and her answer are what the r
   play(() => {
     var kitchen = stocked(), ann = joined("ann"), model = Model {}
     began = server_time()
-    ann.send(Server.basket.choose(kitchen.fried_rice, 4))
+    ann.send(Server.basket.choose(kitchen.fried_rice_id, 4))
     for step in steps {
       match step {
         :save(has_omelette, answering) => {
-          ann.send(Server.basket.take_out(kitchen.fried_rice))
-          ann.send(Server.answers.forget(kitchen.eggs))
+          ann.send(Server.basket.take_out(kitchen.fried_rice_id))
+          ann.send(Server.answers.forget(kitchen.eggs_id))
           ann.send(
             Server.basket.choose(
-              if has_omelette { kitchen.omelette } else { kitchen.fried_rice },
+              if has_omelette { kitchen.omelette_id } else { kitchen.fried_rice_id },
               4,
             )
           )
@@ -138,10 +139,10 @@ test "the eggs that are remembered, their deadline and her answer are what the r
           model.set(model.holding(guess + bought - line.need, is_renewed: bought > 0))
           model.lists.insert(0, kept)
           model.confirmed = none
-          ann.send(Server.basket.choose(kitchen.fried_rice, 4))
+          ann.send(Server.basket.choose(kitchen.fried_rice_id, 4))
         }
         :confirm(count) => {
-          ann.send(Server.answers.forget(kitchen.eggs))
+          ann.send(Server.answers.forget(kitchen.eggs_id))
           ann.send(confirming(ann, [(model.name, count)]))
           model.confirmed = Confirmed { name: model.name, amount: count, until: model.hour + 168 }
         }
@@ -177,7 +178,8 @@ test "the eggs that are remembered, their deadline and her answer are what the r
         }
       }
 
-      eggs = ann.send(Server.remembered.all()).first_where(it => it.ingredient_id == kitchen.eggs)
+      eggs =
+        ann.send(Server.remembered.all()).first_where(it => it.ingredient_id == kitchen.eggs_id)
       expect eggs.map(it => (Int(it.spare.amount), (it.spare.deadline - began).ms() / 1h.ms()))
         == model.remembered().map(amount => (amount, model.held.until))
       expect eggs_line(ann, kitchen).stock.at_least == model.counted_on()

@@ -14,9 +14,9 @@ type Detour = reload | link_and_back | close_and_reopen
 fn Form.address(self, kitchen: Kitchen) -> Text {
   match self {
     :new_recipe | :ingredient_for_recipe => "/recipes/new"
-    :old_recipe => "/recipes/{kitchen.omelette}"
+    :old_recipe => "/recipes/{kitchen.omelette_id}"
     :new_ingredient => "/ingredients/new"
-    :old_ingredient => "/ingredients/{kitchen.eggs}"
+    :old_ingredient => "/ingredients/{kitchen.eggs_id}"
   }
 }
 
@@ -91,17 +91,17 @@ test "a draft that comes back doesn't undo another editor's change, and goes onc
     with test_tabs {
   play(() => {
     kitchen = stocked()
-    tab = kitchen.editor.open_tab("/ingredients/{kitchen.eggs}")
+    tab = kitchen.editor.open_tab("/ingredients/{kitchen.eggs_id}")
     tab.type("Aisle", "other")
     tab.click("Dinners")
     kitchen.put_eggs_on_offer()
-    tab.visit("/ingredients/{kitchen.eggs}")
+    tab.visit("/ingredients/{kitchen.eggs_id}")
     expect tab.value("Aisle") == "other" and tab.value("Price of pack 1") == "1.00"
     tab.click("Save")
-    saved = kitchen.editor.send(Server.ingredients.one(kitchen.eggs)).ingredient
+    saved = kitchen.editor.send(Server.ingredients.one(kitchen.eggs_id)).ingredient
     expect saved.aisle is :other and saved.packs == eggs_on_offer().packs
 
-    tab.visit("/ingredients/{kitchen.eggs}")
+    tab.visit("/ingredients/{kitchen.eggs_id}")
     expect not tab.has_text(css("body"), "saved")
   })
 }
@@ -109,9 +109,9 @@ test "a draft that comes back doesn't undo another editor's change, and goes onc
 test "what she was writing can still be read if another editor removes the recipe" with test_tabs {
   play(() => {
     kitchen = stocked()
-    tab = kitchen.editor.open_tab("/recipes/{kitchen.omelette}")
+    tab = kitchen.editor.open_tab("/recipes/{kitchen.omelette_id}")
     tab.type("Method", "Whisk until foamy.")
-    kitchen.remove_recipe(kitchen.omelette)
+    kitchen.remove_recipe(kitchen.omelette_id)
     wait(15s)
     if each(false, true) { tab.reload() }
     expect tab.is_visible("That recipe has been removed.")

@@ -62,11 +62,11 @@ pub fn fried_rice(eggs_id: Str = "eggs", rice_id: Str = "rice") -> Recipe {
 // An editor, and the ids of what they've entered.
 pub data Kitchen {
   editor: TestClient,
-  eggs: Text,
-  rice: Text,
-  cheese: Text,
-  fried_rice: Text,
-  omelette: Text,
+  eggs_id: Text,
+  rice_id: Text,
+  cheese_id: Text,
+  fried_rice_id: Text,
+  omelette_id: Text,
 }
 
 pub fn stocked() -> Kitchen {
@@ -76,19 +76,19 @@ pub fn stocked() -> Kitchen {
   cheese_id = editor.send(Server.ingredients.add(cheese()))
   Kitchen {
     editor,
-    eggs: eggs_id,
-    rice: rice_id,
-    cheese: cheese_id,
-    fried_rice: editor.send(Server.recipes.add(fried_rice(eggs_id, rice_id))),
-    omelette: editor.send(Server.recipes.add(omelette(eggs_id, cheese_id))),
+    eggs_id,
+    rice_id,
+    cheese_id,
+    fried_rice_id: editor.send(Server.recipes.add(fried_rice(eggs_id, rice_id))),
+    omelette_id: editor.send(Server.recipes.add(omelette(eggs_id, cheese_id))),
   }
 }
 
 // She needs 13 eggs (£4.10), 120 g of cheese (£3.00) and 600 g of rice (£2.00).
 pub fn with_two_dinners(kitchen: Kitchen, name: Str = "ann") -> TestClient {
   shopper = joined(name)
-  shopper.send(Server.basket.choose(kitchen.fried_rice, 4))
-  shopper.send(Server.basket.choose(kitchen.omelette, 4))
+  shopper.send(Server.basket.choose(kitchen.fried_rice_id, 4))
+  shopper.send(Server.basket.choose(kitchen.omelette_id, 4))
   shopper
 }
 
@@ -100,7 +100,7 @@ pub fn eggs_on_offer() -> Ingredient {
 }
 
 pub fn Kitchen.put_eggs_on_offer(self) {
-  _ = @editor.send(Server.ingredients.update(@eggs, Edit.of(eggs(), eggs_on_offer())))
+  _ = @editor.send(Server.ingredients.update(@eggs_id, Edit.of(eggs(), eggs_on_offer())))
 }
 
 pub fn Kitchen.remove_recipe(self, id: Text) {
