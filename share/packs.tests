@@ -39,7 +39,7 @@ pub fn by_trying_everything(packs: [Pack], amount: Int) -> (Int, Int) {
   outcomes.min() else panic("buying none is always tried")
 }
 
-test "it agrees with trying everything" (
+test "the cheapest packs are those that trying everything finds" (
   sizes: [Small; 3],
   pence: [Small; 3],
   amount: Small,

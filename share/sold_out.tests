@@ -19,7 +19,7 @@ test "each size that's bought gets a suggestion, smallest first, however the pac
     == ["no 6: 2 × 12 for 5.70, 1.20 more, 6 over", "no 12: 3 × 6 for 4.95, 0.45 more, 0 over"]
 }
 
-test "her stock counts toward the need, and toward the leftover" {
+test "her stock counts toward a suggestion's need, and toward its leftover" {
   packs: Packs = [pack(6, 1.65), pack(12, 2.85)]
   expect for_item(packs, 8, stock: 3).map(in_short) == ["no 6: 1 × 12 for 2.85, 1.20 more, 7 over"]
   expect for_item(packs, 8, stock: each(8, 9)).is_empty()
@@ -36,7 +36,7 @@ test "a size is sold out at every price" {
 
 type Small = Int where 1 <= it <= 9
 
-test "it agrees with trying everything" (
+test "each suggestion is the one that trying everything finds" (
   sizes: [Small; 4],
   pence: [Small; 4],
   count: Small,

@@ -66,7 +66,7 @@ test "not even an admin can tell what's in a shopper's basket, cupboard or saved
   })
 }
 
-test "nor that she has cooked a list again, taken an answer back or deleted a list" {
+test "nobody can tell that she has cooked a list again, taken an answer back or deleted a list" {
   set_time_limit(5m)
   two_worlds.run(play, worlds => {
     kitchen = stocked()

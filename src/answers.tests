@@ -108,7 +108,7 @@ test "a yes about eggs isn't counted once an editor has made them duck eggs" wit
   })
 }
 
-test "nor is one that she gives as they're renamed, whether or not her screen has caught up"
+test "a yes that she gives as eggs are renamed isn't counted, even if her screen has caught up"
     with test_tabs {
   play(() => {
     kitchen = stocked()

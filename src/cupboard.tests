@@ -6,7 +6,7 @@ fn ask_about_eggs(need: Amount, stock: Stock) -> (Int, Int)? {
     .map(it => (Int(it.amount), it.pence_saved))
 }
 
-test "each no leads to the next amount that would save something" {
+test "each no to a question leads to the next amount that would save something" {
   expect ask_about_eggs(15, Stock {}) == some((15, 410))
   expect ask_about_eggs(15, Stock { at_most: 14 }) == some((9, 260))
   expect ask_about_eggs(15, Stock { at_most: 8 }) == some((3, 150))

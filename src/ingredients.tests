@@ -10,7 +10,7 @@ import ./main { play }
 
 with scenarios
 
-test "the table has each ingredient's aisle and packs, by name" with test_tabs {
+test "the Ingredients table has each one's aisle and packs, by name" with test_tabs {
   play(() => {
     editor = signed_in("admin")
     tab = editor.open_tab("/ingredients")
@@ -37,7 +37,8 @@ test "no two ingredients have the same name" {
 
 fn named(name: Str) -> Ingredient { Ingredient { ..rice(), label: Label { name: Name(name) } } }
 
-test "nor a name that differs only in its spaces, or in what can't be seen" with test_tabs {
+test "a name is refused if it differs from another only in spaces, or in what can't be seen"
+    with test_tabs {
   play(() => {
     (editor, _) = with_sample()
     (name, refusal) = each(
@@ -60,7 +61,7 @@ test "nor a name that differs only in its spaces, or in what can't be seen" with
   })
 }
 
-test "a name for one can't be invisible either" {
+test "an ingredient's name for one can't be invisible" {
   play(() => {
     var ingredient = eggs()
     ingredient.label.singular = "\u{200B}"
@@ -157,7 +158,7 @@ test "an editor says that an ingredient keeps for 1 to 365 whole days, or leaves
   })
 }
 
-test "left empty, that goes by its aisle" {
+test "if the editor doesn't say how long an ingredient keeps, that goes by its aisle" {
   expect Aisle.all.map(aisle => Ingredient { ..eggs(), aisle }.shelf_life())
     == [10, 3, 10, 10, 180, 180, 180, 180, 180].map(days => 24h * days)
 }

@@ -19,7 +19,7 @@ test "each recipe is scaled to its own servings" {
   expect total(meals, "saffron") == 0
 }
 
-test "only the total is rounded, and always up" {
+test "only an ingredient's total need is rounded, and always up" {
   third = lemon_meal("1", 3, 1)
   expect total([third, third, third], "lemons") == 1
   expect total([third, third, third, lemon_meal("0.01", 11, 1)], "lemons") == 2

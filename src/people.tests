@@ -181,7 +181,7 @@ test "an admin can't get into a shopper's account by inviting her again" with sc
   })
 }
 
-test "an invitation that's itself disabled goes too, and so does its name" with scenarios {
+test "a disabled invitation and its name go when its sender is demoted" with scenarios {
   play(() => {
     (admin, (bo, bo_id)) = (signed_in("admin"), invited("bo", :admin))
     bo.send(Server.people.invite("Cy Whitlock", "cy@example.com", :admin))
@@ -226,8 +226,9 @@ type Step =
 type Steps = [Step; 14]
 data Open { sender: Sender, code: Text }
 
-test "a link works just while its last sender has been an admin ever since" (steps: Steps)
-    with scenarios {
+test "an invitation's link works just while its last sender has been an admin ever since" (
+  steps: Steps,
+) with scenarios {
   set_time_limit(2m)
   play(() => {
     admin = signed_in("admin")

@@ -27,7 +27,8 @@ test "Milk is milk on the Cupboard screen, unless she moves to another" with tes
   })
 }
 
-test "and in a recipe, where part of a name still picks the first that has it" with test_tabs {
+test "milk is milk in a recipe's form, and part of a name picks the first that has it"
+    with test_tabs {
   play(() => {
     tab = with_sample().0.open_tab("/recipes/new")
     for typed in ["milk", "coco"] { pick(tab, recipe_field, typed) }

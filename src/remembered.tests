@@ -371,7 +371,8 @@ test "with an empty basket, she enters, corrects and removes amounts" with test_
   })
 }
 
-test "a bad entry is marked, and a good one answers no question" with test_tabs {
+test "a bad entry on the Cupboard screen is marked, and a good one answers no question"
+    with test_tabs {
   set_time_limit(2m)
   play(() => {
     tab = with_two_dinners(stocked()).open_tab("/cupboard")

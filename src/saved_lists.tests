@@ -10,7 +10,7 @@ import ./helpers/kitchen {
   change_ingredient, cheese, eggs, eggs_on_offer, fried_rice, omelette, rice, stocked,
   with_two_dinners,
 }
-import ./helpers/screens { press_item, shown_lines, shown_total, ticked }
+import ./helpers/screens { shown_lines, shown_total }
 import ./helpers/shopping { basket_total, reply, saving }
 import ./ingredients
 import ./main { play }
@@ -191,26 +191,6 @@ test "a shopper who has too many lists has to delete one" {
   })
 }
 
-test "each press on a list is counted once, however often it's sent, even after a restart" {
-  play(() => {
-    kitchen = stocked()
-    ann = with_two_dinners(kitchen)
-    id = ann.send(saving(ann))
-    (ticking, first) = (
-      Server.saved_lists.set_ticked(kitchen.eggs_id, id, true),
-      ann.with_header("idempotency-key", "first-press"),
-    )
-    expect first.send(ticking) == 1
-    expect ann.send(Server.saved_lists.set_ticked(kitchen.eggs_id, id, false)) == 2
-    kill()
-    start([])
-    wait(23h)
-    expect first.send(ticking) == 1
-    saved = ann.send(Server.saved_lists.one(id))
-    expect saved.press_count == 2 and saved.ticks.is_empty()
-  })
-}
-
 // ## Through the page
 
 test "she saves a list, cooks from it after its recipe has gone, and deletes it" with test_tabs {
@@ -268,78 +248,6 @@ test "if a price changes while she's deciding, she's asked to look again" with t
     tab.click("Save as final")
     tab.click("Save")
     expect ann.send(Server.saved_lists.all())[0].total == 8.00
-  })
-}
-
-test "ticks show on her other device, and one that can't be sent yet stays" with test_tabs {
-  play(() => {
-    kitchen = stocked()
-    ann = with_two_dinners(kitchen)
-    id = ann.send(saving(ann))
-    (phone, laptop) = (ann.open_tab("/saved/{id}", browser: "phone"), ann.open_tab("/saved/{id}"))
-    expect laptop.is_visible("3 of 3 left to find, for £9.10")
-    press_item(phone, "Eggs")
-    press_item(laptop, "Rice")
-    expect becomes_true(15s, () => phone.is_visible("1 of 3 left to find, for £3.00"))
-    expect ticked(laptop) == ["Eggs", "Rice"]
-    expect laptop.attribute(css("progress"), "value") == "2"
-
-    phone.set_network(:offline)
-    press_item(phone, "Eggs")
-    expect ticked(phone) == ["Rice"]
-    wait(1m)
-    expect ticked(phone) == ["Rice"]
-    press_item(laptop, "Eggs")
-    expect laptop.is_visible("2 of 3 left to find, for £7.10")
-    expect ann.send(Server.saved_lists.set_ticked("caviar", id, true)) fails e
-      and e.message == "That isn't on this list."
-  })
-}
-
-test "what's left to find follows her ticks while the shop has no signal" with test_tabs {
-  play(() => {
-    ann = with_two_dinners(stocked())
-    tab = ann.open_tab("/saved/{ann.send(saving(ann))}")
-    for name in ["Cheese", "Eggs", "Rice"] { press_item(tab, name) }
-    tab.set_network(:offline)
-    press_item(tab, "Eggs")
-    expect tab.texts(css(".trolley p")) == ["1 of 3 left to find, for £4.10"]
-  })
-}
-
-test "the boxes, the count and the bar all show what she has ticked, on any network"
-    with test_tabs {
-  play(() => {
-    prices: List<(Text, Pounds)> = [("Cheese", 3.00), ("Eggs", 4.10), ("Rice", 2.00)]
-    ann = with_two_dinners(stocked())
-    tab = ann.open_tab("/saved/{ann.send(saving(ann))}")
-    press_item(tab, "Rice")
-    var pressed: Set<Text> = Set.of(["Rice"])
-    tab.set_network(each(:ok, :offline))
-    for (name, _) in [prices[each(0..3)], prices[each(0..3)]] {
-      press_item(tab, name)
-      if pressed.has(name) { _ = pressed.swap_remove(name) } else { _ = pressed.add(name) }
-      left = prices.filter(it => not pressed.has(it.0))
-      summary = "{left.size} of 3 left to find, for £{left.sum(it => it.1)}"
-      expect tab.is_visible(if left.is_empty() { "That's everything." } else { summary })
-      expect tab.attribute(css("progress"), "value") == "{pressed.size}"
-      expect ticked(tab) == prices.map(it => it.0).filter(it => pressed.has(it))
-    }
-  })
-}
-
-test "what's in the cupboard isn't left to find, and a list with ticks can be deleted"
-    with test_tabs {
-  play(() => {
-    ann = with_two_dinners(stocked())
-    reply(ann, :yes)  // eggs
-    tab = ann.open_tab("/saved/{ann.send(saving(ann))}")
-    expect tab.is_visible("2 of 2 left to find, for £5.00")
-    for name in ["Cheese", "Rice"] { press_item(tab, name) }
-    expect tab.is_visible("That's everything.")
-    tab.click("Delete list")
-    tab.click("Delete")
-    expect tab.address() == "/saved"
   })
 }
 

@@ -35,7 +35,7 @@ test "a row's best guess is what's remembered if her answers allow it, or else w
   })
 }
 
-test "each row has what her own recent lists need of it" {
+test "each row of the sheet has what her own recent lists need of it" {
   play(() => {
     (editor, ann) = with_sample()
     _ = save_dinners(ann, [frittata_title])
@@ -51,7 +51,7 @@ test "each row has what her own recent lists need of it" {
 
 type Change = renamed | answered | taken_out | list_saved
 
-test "nothing is recorded if one of the rows has changed, unless it isn't to be recorded" {
+test "a sheet records nothing if one of its rows has changed, unless that isn't to be recorded" {
   play(() => {
     kitchen = stocked()
     ann = with_two_dinners(kitchen)
@@ -76,7 +76,7 @@ test "nothing is recorded if one of the rows has changed, unless it isn't to be 
   })
 }
 
-test "a new price or more servings don't stop her amounts, but a row that she wasn't shown does" {
+test "a new price or more servings don't stop a sheet, but a row that she wasn't shown does" {
   play(() => {
     kitchen = stocked()
     ann = with_two_dinners(kitchen)

@@ -37,7 +37,8 @@ fn suggested(tab: BrowserTab, name: Str) -> List<Text> {
 const two_sixes =
   "Pack of 12 sold out: Buy 2 × pack of 6 for £3.30, which is £0.45 more and leaves 4."
 
-test "she's told what to buy instead, and nothing is ticked or recorded" with test_tabs {
+test "she's told what to buy instead of a sold-out pack, and nothing is ticked or recorded"
+    with test_tabs {
   play(() => {
     (_, ann) = with_sample()
     tab = open_new_list(ann, [frittata_title])
@@ -58,7 +59,7 @@ test "she's told what to buy instead, and nothing is ticked or recorded" with te
   })
 }
 
-test "a tick on either device hides them, and an untick brings back just the button"
+test "a tick on either device hides the suggestions, and an untick brings back just the button"
     with test_tabs {
   play(() => {
     (_, ann) = with_sample()
@@ -77,7 +78,7 @@ test "a tick on either device hides them, and an untick brings back just the but
   })
 }
 
-test "the stock that she confirmed counts, and what's from her cupboard has no button"
+test "a suggestion counts her confirmed stock, and what's from her cupboard has no button"
     with test_tabs {
   play(() => {
     (_, ann) = with_sample()
@@ -129,7 +130,7 @@ test "no pack of the sold-out size is suggested, and a tie goes to the smaller l
   })
 }
 
-test "she's told if it costs the same" with test_tabs {
+test "she's told if a suggestion costs the same as the sold-out pack" with test_tabs {
   play(() => {
     tab = open_list_of("limes", [Pack { size: 2, price: 0.60 }, Pack { size: 3, price: 0.60 }], 2)
     expect suggested(tab, "Limes")
@@ -137,7 +138,7 @@ test "she's told if it costs the same" with test_tabs {
   })
 }
 
-test "it needs no signal, even after she leaves the list and goes Back" with test_tabs {
+test "a suggestion needs no signal, even after she leaves the list and goes Back" with test_tabs {
   play(() => {
     (_, ann) = with_sample()
     tab = open_new_list(ann, ["Chicken fajitas"])
@@ -168,7 +169,8 @@ test "an editor's later changes don't alter a suggestion" with test_tabs {
   })
 }
 
-test "it fits a phone, moves no row when she ticks, and isn't printed" with test_tabs {
+test "a suggestion and its button fit a phone, move no row when she ticks, and aren't printed"
+    with test_tabs {
   play(() => {
     (_, ann) = with_sample()
     tab = open_new_list(ann, [frittata_title, fried_rice_title, carbonara_title])

@@ -34,7 +34,7 @@ WithOldList is Server {
   }
 }
 
-test "an old list says that it goes by today's packs, or that it doesn't know them"
+test "an old list's suggestions say that they go by today's packs, or that those aren't known"
     with test_tabs, Server = WithOldList {} {
   tab = open_tab("/saved/1")
   tab.click("Sold out? Eggs")
