@@ -3,8 +3,11 @@ import test_tabs { BrowserTab, css }
 import server/scenarios { becomes_true, wait }
 import ./helpers/accounts { joined }
 import ./helpers/kitchen { rename, stocked, with_two_dinners }
+import ./helpers/sample_dinners {
+  carbonara_title, choose_dinners, frittata_title, swap_dinner, with_sample,
+}
 import ./helpers/screens { shown_total }
-import ./helpers/shopping { basket_total }
+import ./helpers/shopping { basket_total, confirming }
 import ./main { play }
 
 with scenarios
@@ -65,6 +68,22 @@ test "a yes isn't stretched to cover servings that are added later" with test_ta
     ann.send(Server.basket.choose(kitchen.fried_rice_id, 8))
     expect becomes_true(15s, () => shown_total(tab) == "£3.50")
     expect asked(tab) == "A yes saves £2.00: Do you have at least 1.2 kg of rice?"
+  })
+}
+
+test "her answers outlast an emptied basket, until she presses Ask again" with test_tabs {
+  play(() => {
+    (_, ann) = with_sample()
+    choose_dinners(ann, [frittata_title])
+    ann.send(confirming(ann, [("eggs", 8)]))
+    expect basket_total(ann) == 7.25
+    swap_dinner(ann, frittata_title, carbonara_title)
+    expect not ann.send(Server.basket.current()).to_ask.any(it => it.label.name == "eggs")
+
+    tab = ann.open_tab("/cupboard")
+    expect shown_total(tab) == "£5.35"
+    tab.click("Ask again about eggs")
+    expect shown_total(tab) == "£7.00"
   })
 }
 

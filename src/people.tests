@@ -172,6 +172,25 @@ test "an admin's open invitations go for good when they're disabled or demoted"
   })
 }
 
+test "changing an invited person's role doesn't count as sending the invitation"
+    with scenarios, test_tabs {
+  play(() => {
+    (admin, bo) = (signed_in("admin"), joined("bo"))
+    admin.send(Server.people.set_role(id_of(admin, "bo"), :admin))
+    cy_code = send_invitation(admin, "cy", :shopper)
+    di_id = invitation(bo, "di")
+    bo.send(Server.people.set_role(id_of(bo, "cy"), :editor))
+    admin.send(Server.people.set_role(di_id, :editor))
+
+    office = admin.open_tab("/people")
+    office.click("Disable bo@example.com")
+    expect not office.has_text(css("main"), "di@") and office.has_text(css("main"), "cy@")
+    expect gets_in("cy", cy_code)
+    expect signed_in("cy").send(Server.account.me())
+      == Me { name: "cy", is_editor: true, is_admin: false }
+  })
+}
+
 test "an admin can't get into a shopper's account by inviting her again" with scenarios {
   play(() => {
     (ann, admin) = (joined("ann"), signed_in("admin"))

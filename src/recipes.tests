@@ -2,7 +2,8 @@ import test_tabs { BrowserTab, css }
 import server/scenarios
 import ./helpers/accounts { invited, joined }
 import ./helpers/kitchen { omelette, stocked }
-import ./helpers/screens { add_to_recipe, pick, recipe_field }
+import ./helpers/sample_dinners { carbonara_title, with_sample }
+import ./helpers/screens { add_to_recipe, pick, recipe_field, shown_total }
 import ./ingredients
 import ./main { play }
 import ./menu
@@ -49,6 +50,36 @@ test "an editor changes a recipe, and then removes it" with test_tabs {
     tab.click("Remove recipe")
     tab.click("Remove")
     expect tab.texts(css("tbody .name")) == ["Egg fried rice"]
+  })
+}
+
+test "a change to a recipe outlasts canceling a new ingredient, and then adding one"
+    with test_tabs {
+  play(() => {
+    (editor, ann) = with_sample()
+    tab = editor.open_tab("/recipes")
+    tab.click(carbonara_title)
+    tab.type("Minutes", "25")
+    tab.click("New ingredient")
+    tab.type("Name", "parsley")
+    tab.click(css("dialog button", text: "Cancel"))
+    expect tab.count(css(".row-name")) == 5
+
+    tab.click("New ingredient")
+    expect tab.value("Name") == ""
+    tab.type("Name", "parsley")
+    tab.type("Unit", "grams")
+    tab.type("Size of pack 1", "30")
+    tab.type("Price of pack 1", "0.60")
+    tab.click(css("dialog button", text: "Save"))
+    expect tab.value("Minutes") == "25"
+    tab.type("Amount of parsley", "10")
+    tab.click("Save")
+    expect tab.is_visible("Recipe saved") and tab.address() == "/recipes"
+
+    dinners = ann.open_tab("/", browser: "ann's")
+    dinners.click("Add {carbonara_title}")
+    expect dinners.texts(css(".is-chosen .badge")) == ["25 min"] and shown_total(dinners) == "£7.60"
   })
 }
 

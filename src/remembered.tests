@@ -4,7 +4,8 @@ import ./answers { Reply }
 import ./helpers/accounts { joined }
 import ./helpers/kitchen { change_ingredient, rename, stocked, with_two_dinners }
 import ./helpers/sample_dinners {
-  carbonara_title, choose_dinners, fried_rice_title, frittata_title, save_dinners, with_sample,
+  carbonara_title, choose_dinners, fried_rice_title, frittata_title, save_dinners, swap_dinner,
+  with_sample,
 }
 import ./helpers/screens { enter_amount, shown_total }
 import ./helpers/shopping {
@@ -134,6 +135,24 @@ test "a save starts from the remembered amount, unless her answers rule it out" 
   })
 }
 
+test "saying that she has no eggs only changes their amount if she saves a list that has eggs"
+    with test_tabs {
+  play(() => {
+    (_, ann) = with_sample()
+    _ = save_dinners(ann, [frittata_title])
+    expect amounts(ann).has("4 eggs")
+    choose_dinners(ann, [carbonara_title])
+    ann.send(confirming(ann, [("eggs", 0)]))
+    (is_swapped, eggs) = each((true, "4"), (false, "2"))
+    if is_swapped { swap_dinner(ann, carbonara_title, "Red lentil soup") }
+    _ = ann.send(saving(ann))
+    expect amounts(ann).has("{eggs} eggs")
+
+    choose_dinners(ann, [fried_rice_title])
+    expect ann.open_tab("/cupboard/all").value("Eggs to spare") == eggs
+  })
+}
+
 test "no more than 1,000,000 is remembered" {
   play(() => {
     ann = with_two_dinners(stocked())
@@ -247,6 +266,19 @@ test "what a later list used up, or she removed, doesn't come back with an earli
   })
 }
 
+test "if she used neither of two lists, the eggs that they share go back only to the later save" {
+  play(() => {
+    (_, ann) = with_sample()
+    ids = [save_dinners(ann, [frittata_title]), save_dinners(ann, [carbonara_title])]
+    expect amounts(ann).has("6 eggs")
+    for i in each([0, 1], [1, 0]) {
+      ann.send(Server.saved_lists.delete(ids[i], was_unused: true))
+    }
+
+    expect amounts(ann) == ["4 eggs"]
+  })
+}
+
 // ## Correcting an amount that she has confirmed
 
 // She has saved the frittata, whose id is returned, and confirmed its 4 eggs for the carbonara.
@@ -297,6 +329,25 @@ test "her list stops counting on the eggs of a list that she didn't use" {
     ann.send(Server.saved_lists.delete(counting_on_four_eggs(ann), was_unused))
     expect amounts(ann).has("4 eggs") != was_unused
     expect basket_total(ann) == if was_unused { 7.00 } else { 5.35 }
+  })
+}
+
+test "her answers stay if a list that she didn't use puts back enough, or never set the amount" {
+  play(() => {
+    (_, ann) = with_sample()
+    ann.send(entering(ann, "eggs", 9))
+    choose_dinners(ann, [frittata_title])
+    ann.send(confirming(ann, [("eggs", 2)]))
+    id = ann.send(saving(ann))
+    expect ann.send(Server.saved_lists.one(id)).list.total == 8.90
+    expect not amounts(ann).any(it => it.contains("egg"))
+
+    choose_dinners(ann, [carbonara_title])
+    ann.send(confirming(ann, [("eggs", 2), ("spaghetti", 400)]))
+    answered = ann.send(Server.basket.current())
+    ann.send(Server.saved_lists.delete(id, was_unused: true))
+    expect amounts(ann) == ["2 eggs"]
+    expect ann.send(Server.basket.current()) == answered and answered.list.total == 6.25
   })
 }
 

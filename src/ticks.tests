@@ -414,6 +414,26 @@ test "her list is still there when she comes back to it with no signal" with tes
   })
 }
 
+test "a list that she goes Back to with no signal has its recipes too, and keeps its tick"
+    with test_tabs {
+  play(() => {
+    (_, ann) = with_sample()
+    phone = ann.open_tab("/saved/{save_dinners(ann, [frittata_title])}")
+    phone.set_network(:offline)
+    press_item(phone, "Eggs")
+    phone.click("Saved")
+    wait(10m)
+    phone.back()
+    expect becomes_true(15s, () => phone.is_visible("5 of 6 left to find, for £7.25"))
+
+    phone.click("Cooking")
+    amounts = phone.texts(css(".amounts li"))
+    expect amounts.size == 6 and amounts[0] == "8 eggs"
+    phone.click("Shopping")
+    expect ticked(phone) == ["Eggs"] and phone.is_visible(still_to_send)
+  })
+}
+
 // Once her role has been lowered, the server no longer gives out its earlier replies to her.
 test "a tick whose reply is lost for good holds up no others" with test_tabs {
   play(() => {

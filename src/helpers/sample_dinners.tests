@@ -17,13 +17,20 @@ pub fn with_sample() -> (TestClient, TestClient) {
   (editor, joined("ann"))
 }
 
+fn recipe_id(shopper: TestClient, title: Str) -> Text {
+  shopper.send(Server.menu.cards()).first_where(it => it.title == title)?.id
+    else panic("that isn't in the sample")
+}
+
 // Puts the sample's dinners that have these titles in her basket, each for 4.
 pub fn choose_dinners(shopper: TestClient, titles: [Str]) {
-  cards = shopper.send(Server.menu.cards())
-  for title in titles {
-    card = cards.first_where(it => it.title == title) else panic("that isn't in the sample")
-    shopper.send(Server.basket.choose(card.id, 4))
-  }
+  for title in titles { shopper.send(Server.basket.choose(recipe_id(shopper, title), 4)) }
+}
+
+// Takes one dinner out of her basket without saving it, and then chooses another.
+pub fn swap_dinner(shopper: TestClient, title: Str, new_title: Str) {
+  shopper.send(Server.basket.take_out(recipe_id(shopper, title)))
+  choose_dinners(shopper, [new_title])
 }
 
 // Returns the list's id.
