@@ -57,29 +57,42 @@ pub fn spares(db: State, user: User) -> Spares {
   own(user, stored) else panic("spares are saved under their owner's id")
 }
 
-pub fn save_spares(edit db: State, user: User, take changed: Spares) {
-  // Whatever sets an amount has to leave her basket counting on no more than that.
-  proved require every id, entry in changed.entries {
+// Whatever sets an amount has to leave her basket counting on no more than that, so the two are
+// saved together. If `basket` is none, hers is emptied, along with its answers.
+pub fn save_spares_with_basket(
+  edit db: State,
+  user: User,
+  take amounts: Spares,
+  take basket: Choices?,
+) {
+  proved require every id, entry in amounts.entries {
     spares(db, user).entries.get(id) == some(entry) or every now: Moment {
-      choices(db, user).stock(id, entry.name, now).at_least <= entry.spare.amount
+      if basket is some(hers) {
+        hers.stock(id, entry.name, now).at_least <= entry.spare.amount
+      }
     }
   }
 
-  claim identical(spares(db, user), changed) and only_spares_differ(old db, db, user)
-  claim identical(db.spares.row(user.id), some(Private(user.id, changed)))
+  claim identical(spares(db, user), amounts) and only_cupboard_differs(old db, db, user)
+  claim identical(db.spares.row(user.id), some(Private(user.id, amounts)))
+  claim if basket is some(hers) {
+    identical(db.baskets.row(user.id), some(Private(user.id, hers)))
+  } else {
+    db.baskets.row(user.id) is none
+  }
 
-  db.spares.put(user.id, Private(user.id, changed))
-}
-
-pub spec fn only_spares_differ(was: State, db: State, user: User) -> Bool {
-  identical(db, State { ..was, spares: db.spares })
-    and db.spares.differs_only_at(was.spares, user.id)
+  db.spares.put(user.id, Private(user.id, amounts))
+  match take basket {
+    some(hers) => save_choices(edit db, user, hers)
+    none => db.baskets.remove(user.id)
+  }
 }
 
 // That's her answers, which are in her basket, and what's remembered.
 pub spec fn only_cupboard_differs(was: State, db: State, user: User) -> Bool {
-  only_spares_differ(State { ..was, baskets: db.baskets }, db, user)
+  identical(db, State { ..was, baskets: db.baskets, spares: db.spares })
     and db.baskets.differs_only_at(was.baskets, user.id)
+    and db.spares.differs_only_at(was.spares, user.id)
 }
 
 // The newest comes first. Open one list at a time, since all of them may not fit in memory.

@@ -155,27 +155,13 @@ pub fn Choices.record(edit self, ingredient_id: Str, name: Str, answer: Answer, 
 
 pub fn Choices.forget(edit self, ingredient_id: Str) {
   claim not @cupboard.has(ingredient_id)
-  claim every now: Moment { keeps_all_but_stock_of(ingredient_id, old self, self, now) }
-
-  @cupboard.retain((id, _) => id != ingredient_id)
-}
-
-// Takes back her answers about each ingredient that she has confirmed more of than she has `left`.
-// That's given its id and the name that she answered for, and returns none if she hasn't said.
-pub fn Choices.correct(edit self, left: pure fn(Str, Str) -> Amount?) {
-  claim @dinners == old @dinners and every id: Text {
-    if (old @cupboard).get(id) is some(answered)
-        and left(id, answered.name) is some(amount)
-        and amount < answered.stock.at_least {
-      not @cupboard.has(id)
-    } else {
-      @cupboard.get(id) == (old @cupboard).get(id)
-    }
+  claim every id: Text {
+    id == ingredient_id or @cupboard.get(id) == (old @cupboard).get(id)
   }
 
-  @cupboard.retain((id, answered) => {
-    left(id, answered.name) is not some(amount) or answered.stock.at_least <= amount
-  })
+  claim every now: Moment { keeps_all_but_stock_of(ingredient_id, old self, self, now) }
+
+  _ = @cupboard.swap_remove(ingredient_id)
 }
 
 test "the answers about an ingredient lapse a week after the first" {

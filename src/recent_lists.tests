@@ -5,7 +5,9 @@ import ../share/labels { Unit }
 import ./basket
 import ./helpers/accounts { joined, signed_in }
 import ./helpers/kitchen { rename, stocked, with_two_dinners }
-import ./helpers/sample_dinners { carbonara_title, choose_dinners, fried_rice_title, frittata_title, save_dinners, with_sample }
+import ./helpers/sample_dinners {
+  carbonara_title, choose_dinners, fried_rice_title, frittata_title, save_dinners, with_sample,
+}
 import ./helpers/screens { shown_lines, shown_total }
 import ./helpers/shopping { reply, saving, server_time }
 import ./main { play }

@@ -5,8 +5,9 @@ import ../share/labels { Label }
 import ./access
 import ./basket
 import ./catalog { Aisle }
+import ./corrections
 import ./cupboard { Amount }
-import ./spares { Entry, Spare, leaves_alone }
+import ./spares { Entry, Spare, Spares, leaves_alone }
 import ./state { State }
 
 pub data Remembered { key ingredient_id: Text, label: Label, aisle: Aisle, spare: Spare }
@@ -85,15 +86,7 @@ export mutation enter(user: User, edit db: State, now: Now, seen: Seen<Named>, a
   // It touches no other amount.
   claim if succeeds {
     access.only_cupboard_differs(old db, db, user) and every other: Text {
-      other == named.ingredient_id
-        or leaves_alone(
-          access.spares(old db, user),
-          access.spares(db, user),
-          db.ingredients,
-          access.saved_list_ids(old db, user),
-          other,
-          now,
-        )
+      other == named.ingredient_id or is_kept(old db, user, access.spares(db, user), other, now)
     }
   } else {
     identical(db, old db)
@@ -104,18 +97,24 @@ export mutation enter(user: User, edit db: State, now: Now, seen: Seen<Named>, a
   name = ingredient.label.name
   seen.check_unchanged(Named { ingredient_id: id, name }, message: out_of_date)
 
-  var hers = access.spares(db, user)
-  hers.tidy(db.ingredients, access.saved_list_ids(db, user), now)
-  hers.set(id, Entry { name, spare: Spare { amount, deadline: now + ingredient.shelf_life() } })
-
-  // An answer under an earlier name goes too, or it would count again if that name came back.
-  var choices = access.choices(db, user)
-  choices.correct((answered_id, _) => if answered_id == id { amount } else { none })
-  access.save_choices(edit db, user, choices)
-  access.save_spares(edit db, user, hers)
+  entry = Entry { name, spare: Spare { amount, deadline: now + ingredient.shelf_life() } }
+  corrections.apply(edit db, user, :entered(id, entry), now)
 }
 
 const out_of_date = "That ingredient has changed since you saw it. Please look again."
+
+// Her amounts, less those that can never matter again. A save or an entry starts from these.
+pub fn tidied(db: State, user: User, now: Moment) -> Spares {
+  var hers = access.spares(db, user)
+  hers.tidy(db.ingredients, access.saved_list_ids(db, user), now)
+  hers
+}
+
+// In `after`, an ingredient's amount is as it was, or has been tidied away.
+pub spec fn is_kept(was: State, user: User, after: Spares, id: Str, now: Moment) -> Bool {
+  list_ids = access.saved_list_ids(was, user)
+  leaves_alone(access.spares(was, user), after, was.ingredients, list_ids, id, now)
+}
 
 // Whatever is remembered, she's sent the same list and asked the same questions.
 pub proof fn changes_no_list(a: State, b: State, user: User, now: Now) {

@@ -7,10 +7,12 @@ import ../share/packs { Packs, Pounds }
 import ./access
 import ./basket
 import ./choices { Dinner }
+import ./corrections
 import ./needs { Meal }
 import ./plan { Line }
+import ./remembered
 import ./shopping_list { ListedDinner, ShoppingList }
-import ./spares { has_added_list, has_undone }
+import ./spares { has_leftovers, has_undone }
 import ./state { IngredientTable, SavedList, State }
 
 pub data Summary { key id: Text, saved_at: Moment, dinners: List<ListedDinner>, total: Pounds }
@@ -58,24 +60,20 @@ export mutation save(user: User, edit db: State, edit tx: Tx, seen: Seen<Shoppin
     }
   }
 
-  // What it leaves is remembered.
+  // What it leaves is remembered, and her other amounts are kept.
   claim if succeeds {
-    has_added_list(
-      access.spares(was, user),
-      access.spares(db, user),
-      was.ingredients,
-      access.saved_list_ids(was, user),
-      result,
-      seen.value.lines,
-      tx.now,
-    )
+    (before, after) = (access.spares(was, user), access.spares(db, user))
+    has_leftovers(before, after, was.ingredients, result, seen.value.lines, tx.now)
+      and every id: Text {
+        seen.value.lines.any(line => line.ingredient_id == id)
+          or remembered.is_kept(was, user, after, id, tx.now)
+      }
   }
 
   // That's worked out from nothing of anyone else's, which privacy.stet needs to know.
   claim if succeeds {
-    earlier_ids = access.saved_list_ids(was, user)
-    after = access.spares(was, user)
-      .after_list(was.ingredients, earlier_ids, result, seen.value.lines, tx.now)
+    after = remembered.tidied(was, user, tx.now)
+      .after_list(was.ingredients, result, seen.value.lines, tx.now)
     identical(db.spares.row(user.id), some(Private(user.id, after)))
   }
 
@@ -119,10 +117,8 @@ export mutation save(user: User, edit db: State, edit tx: Tx, seen: Seen<Shoppin
   }
 
   id = tx.new_id()
-  earlier_ids = access.saved_list_ids(db, user)
-  left = access.spares(db, user).after_list(db.ingredients, earlier_ids, id, lines, tx.now)
-  db.baskets.remove(user.id)
-  access.save_spares(edit db, user, left)
+  left = remembered.tidied(db, user, tx.now).after_list(db.ingredients, id, lines, tx.now)
+  access.save_spares_with_basket(edit db, user, left, none)
   db.saved_lists.insert((user.id, id), Private(user.id, SavedList {
     saved_at: tx.now,
     meals,
@@ -329,8 +325,11 @@ export mutation delete(user: User, edit db: State, now: Now, id: Text, was_unuse
     (was, after) = (access.choices(old db, user), access.choices(db, user))
     after.dinners == was.dinners and every ingredient_id: Text {
       if was.cupboard.get(ingredient_id) is some(it)
-          and access.spares(old db, user).put_back(id, ingredient_id, it.name, now) is some(amount)
-          and it.stock.at_least > amount {
+          and access.spares(old db, user).entries.get(ingredient_id) is some(entry)
+          and entry.name == it.name
+          and entry.undo is some(undo)
+          and undo.list_id == id
+          and it.stock.at_least > (if now < undo.spare.deadline { undo.spare.amount } else { 0 }) {
         not after.cupboard.has(ingredient_id)
       } else {
         after.cupboard.get(ingredient_id) == was.cupboard.get(ingredient_id)
@@ -342,11 +341,5 @@ export mutation delete(user: User, edit db: State, now: Now, id: Text, was_unuse
   db.saved_lists.remove((user.id, id))
   db.ticks.remove((user.id, id))
   db.press_counts.remove((user.id, id))
-  if was_unused {
-    hers = access.spares(db, user)
-    var choices = access.choices(db, user)
-    choices.correct((ingredient_id, name) => hers.put_back(id, ingredient_id, name, now))
-    access.save_choices(edit db, user, choices)
-    access.save_spares(edit db, user, hers.without_list(id))
-  }
+  if was_unused { corrections.apply(edit db, user, :didnt_use(id), now) }
 }

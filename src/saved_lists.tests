@@ -6,7 +6,10 @@ import server/scenarios { TestClient, becomes_true, kill, start, wait }
 import ./catalog { Recipe }
 import ./choices { Choices }
 import ./helpers/accounts { joined }
-import ./helpers/kitchen { change_ingredient, cheese, eggs, eggs_on_offer, fried_rice, omelette, rice, stocked, with_two_dinners }
+import ./helpers/kitchen {
+  change_ingredient, cheese, eggs, eggs_on_offer, fried_rice, omelette, rice, stocked,
+  with_two_dinners,
+}
 import ./helpers/screens { shown_lines, shown_total }
 import ./helpers/shopping { basket_total, reply, saving }
 import ./ingredients

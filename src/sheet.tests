@@ -6,7 +6,9 @@ import ../share/limits { max_dinners, max_uses }
 import ./catalog { Recipe, Uses }
 import ./helpers/accounts { joined, signed_in }
 import ./helpers/kitchen { change_ingredient, rename, rice, stocked, use, with_two_dinners }
-import ./helpers/sample_dinners { carbonara_title, choose_dinners, fried_rice_title, frittata_title, save_dinners, with_sample }
+import ./helpers/sample_dinners {
+  carbonara_title, choose_dinners, fried_rice_title, frittata_title, save_dinners, with_sample,
+}
 import ./helpers/screens { shown_total }
 import ./helpers/shopping { amounts, basket_total, confirming, entering, reply, saving }
 import ./ingredients

@@ -7,7 +7,9 @@ import ./basket
 import ./catalog { Ingredient, Recipe, Title }
 import ./helpers/accounts { joined, signed_in }
 import ./helpers/kitchen { change_ingredient, rename, use }
-import ./helpers/sample_dinners { carbonara_title, choose_dinners, fried_rice_title, frittata_title, save_dinners, with_sample }
+import ./helpers/sample_dinners {
+  carbonara_title, choose_dinners, fried_rice_title, frittata_title, save_dinners, with_sample,
+}
 import ./helpers/screens { press_item, shown_lines, shown_total }
 import ./helpers/shopping { confirming, saving }
 import ./ingredients

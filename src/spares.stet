@@ -120,11 +120,10 @@ pub fn Spares.set(edit self, ingredient_id: Str, take entry: Entry) {
   @entries[ingredient_id] = entry
 }
 
-// What's remembered once a list has been saved, beside the `earlier_ids`.
+// What's remembered once a list has been saved.
 pub fn Spares.after_list(
   self,
   ingredients: IngredientTable,
-  earlier_ids: [Text],
   list_id: Str,
   lines: [Line],
   now: Moment,
@@ -133,12 +132,13 @@ pub fn Spares.after_list(
     every j in 0..i { lines[j].ingredient_id != line.ingredient_id }
   }
 
-  claim has_added_list(self, result, ingredients, earlier_ids, list_id, lines, now)
+  claim has_leftovers(self, result, ingredients, list_id, lines, now)
+  claim keeps_all_but(lines, self, result)
 
   var after = copy self
-  after.tidy(ingredients, earlier_ids, now)
   for done, line in lines {
-    invariant has_added_list(self, after, ingredients, earlier_ids, list_id, lines[..done], now)
+    invariant has_leftovers(self, after, ingredients, list_id, lines[..done], now)
+    invariant keeps_all_but(lines[..done], self, after)
 
     ingredient = ingredients.get(line.ingredient_id) else panic("it has just been planned")
     after.set(line.ingredient_id, @entry_after(list_id, line, ingredient.shelf_life(), now))
@@ -147,58 +147,49 @@ pub fn Spares.after_list(
   after
 }
 
-// `after` has what each line leaves, and her other amounts are as they were.
-pub spec fn has_added_list(
+// `after` has what each line leaves.
+pub spec fn has_leftovers(
   before: Spares,
   after: Spares,
   ingredients: IngredientTable,
-  earlier_ids: [Text],
   list_id: Str,
   lines: [Line],
   now: Moment,
 ) -> Bool {
-  (every line in lines {
+  every line in lines {
     ingredients.row(line.ingredient_id) is some(ingredient)
       and after.entries.get(line.ingredient_id) is some(entry)
       and is_left_by(line, entry, before, list_id, ingredient.shelf_life(), now)
-  })
-    and every id: Text {
-      lines.any(line => line.ingredient_id == id)
-        or leaves_alone(before, after, ingredients, earlier_ids, id, now)
-    }
+  }
 }
 
-// Takes back what a list set, wherever nothing has been set since.
-pub fn Spares.without_list(self, list_id: Str) -> Spares {
-  claim has_undone(self, result, list_id)
+spec fn keeps_all_but(lines: [Line], before: Spares, after: Spares) -> Bool {
+  every id: Text {
+    lines.any(line => line.ingredient_id == id) or after.entries.get(id) == before.entries.get(id)
+  }
+}
 
-  var entries = copy @entries
-  for _, edit entry in entries {
+// What each amount goes back to if she didn't use a list, for those that it was the last to set.
+pub fn Spares.put_back_by(self, list_id: Str) -> Map<Text, Entry> {
+  claim every id: Text {
+    if @entries.get(id) is some(entry) and entry.undo is some(undo) and undo.list_id == list_id {
+      result.get(id) == some(Entry { name: entry.name, spare: undo.spare, undo: none })
+    } else {
+      not result.has(id)
+    }
+  }
+
+  var earlier = Map<Text, Entry>()
+  for id, entry in @entries {
     if entry.undo is some(undo) and undo.list_id == list_id {
-      entry = Entry { name: entry.name, spare: undo.spare }
+      earlier[id] = Entry { name: entry.name, spare: undo.spare }
     }
   }
 
-  Spares { entries }
+  earlier
 }
 
-// How much `without_list` leaves of an ingredient, or none if it doesn't set it under this name.
-pub fn Spares.put_back(self, list_id: Str, ingredient_id: Str, name: Str, now: Moment) -> Amount? {
-  claim if @entries.get(ingredient_id) is some(entry)
-      and entry.name == name
-      and entry.undo is some(undo)
-      and undo.list_id == list_id {
-    result == some(if now < undo.spare.deadline { undo.spare.amount } else { 0 })
-  } else {
-    result is none
-  }
-
-  entry = try @entries.get(ingredient_id)
-  undo = try entry.undo
-  if entry.name != name or undo.list_id != list_id { return none }
-  if undo.spare.counts(now) { undo.spare.amount } else { 0 }
-}
-
+// What a list set has been taken back, wherever nothing has been set since.
 pub spec fn has_undone(before: Spares, after: Spares, list_id: Str) -> Bool {
   every id: Text {
     if before.entries.get(id) is some(entry)
@@ -217,20 +208,21 @@ pub proof fn used_up_stays_gone(
   before: Spares,
   saved: Spares,
   ingredients: IngredientTable,
-  earlier_ids: [Text],
   list_id: Str,
   lines: [Line],
   now: Moment,
   other_id: Str,
+  undone: Spares,
 ) {
-  require has_added_list(before, saved, ingredients, earlier_ids, list_id, lines, now)
+  require has_leftovers(before, saved, ingredients, list_id, lines, now)
     and other_id != list_id
+    and has_undone(saved, undone, other_id)
   claim every line in lines {
     if before.best_guess(line, now) + amount_in(line.purchases) <= line.need {
       every name: Text {
         every later: Moment {
           saved.recall(line.ingredient_id, name, later) is none
-            and saved.without_list(other_id).recall(line.ingredient_id, name, later) is none
+            and undone.recall(line.ingredient_id, name, later) is none
         }
       }
     }

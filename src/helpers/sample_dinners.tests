@@ -24,7 +24,9 @@ fn recipe_id(shopper: TestClient, title: Str) -> Text {
 
 // Puts the sample's dinners that have these titles in her basket, each for 4.
 pub fn choose_dinners(shopper: TestClient, titles: [Str]) {
-  for title in titles { shopper.send(Server.basket.choose(recipe_id(shopper, title), 4)) }
+  for title in titles {
+    shopper.send(Server.basket.choose(recipe_id(shopper, title), 4))
+  }
 }
 
 // Takes one dinner out of her basket without saving it, and then chooses another.
