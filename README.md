@@ -83,7 +83,7 @@ test/largest_basket.py runs the largest allowed basket through the built server,
 
 ## Finding your way
 - src/plan.stet makes a list, from needs.stet (adding up), cupboard.stet (the questions) and share/packs.stet (the cheapest packs). share/sold_out.stet does without one size. src/recent_lists.stet adds up what she should leave out of an answer.
-- src/spares.stet has the rules for what's remembered, which src/remembered.stet shows and lets her correct. src/sheet.stet asks all the questions at once.
+- src/remembered_amounts.stet has the rules for what's remembered, which src/remembered.stet shows and lets her correct. src/sheet.stet asks all the questions at once.
 - src/state.stet has what's saved and its rules, and src/access.stet says who may see it. src/privacy.stet has the proof that no reply gives it away, and a script fails if a new export is left out of that. src/routes.stet lists the files that the page calls.
 - site/src/ has the screens, and unsent_ticks.stet there keeps and sends her ticks. share/ has what both sides use.
 

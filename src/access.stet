@@ -4,8 +4,8 @@ import calls
 import server/backend { Staff, User }
 import server/private_rows { Private }
 import ./choices { Choices }
+import ./remembered_amounts { RememberedAmounts }
 import ./roles { Role }
-import ./spares { Spares }
 import ./state { SavedList, State }
 
 pub fn is_editor(user: User) -> Bool { user.role >= Role.editor.rank() }
@@ -28,7 +28,7 @@ pub fn choices(db: State, user: User) -> Choices {
   claim if db.baskets.row(user.id) is some(stored) {
     own(user, stored) is some(hers) and identical(result, hers)
   } else {
-    result.dinners.is_empty() and result.cupboard.is_empty()
+    result.dinners.is_empty() and result.answers.is_empty()
   }
 
   stored = db.baskets.get(user.id) else return Choices()
@@ -46,53 +46,53 @@ pub spec fn only_basket_differs(was: State, db: State, user: User) -> Bool {
     and db.baskets.differs_only_at(was.baskets, user.id)
 }
 
-pub fn spares(db: State, user: User) -> Spares {
-  claim if db.spares.row(user.id) is some(stored) {
+pub fn remembered(db: State, user: User) -> RememberedAmounts {
+  claim if db.remembered.row(user.id) is some(stored) {
     own(user, stored) is some(hers) and identical(result, hers)
   } else {
     result.entries.is_empty()
   }
 
-  stored = db.spares.get(user.id) else return Spares()
-  own(user, stored) else panic("spares are saved under their owner's id")
+  stored = db.remembered.get(user.id) else return RememberedAmounts()
+  own(user, stored) else panic("amounts are saved under their owner's id")
 }
 
 // Whatever sets an amount has to leave her basket counting on no more than that, so the two are
 // saved together. If `basket` is none, hers is emptied, along with its answers.
-pub fn save_spares_with_basket(
+pub fn save_remembered_and_basket(
   edit db: State,
   user: User,
-  take amounts: Spares,
+  take amounts: RememberedAmounts,
   take basket: Choices?,
 ) {
   proved require every id, entry in amounts.entries {
-    spares(db, user).entries.get(id) == some(entry) or every now: Moment {
+    remembered(db, user).entries.get(id) == some(entry) or every now: Moment {
       if basket is some(hers) {
-        hers.stock(id, entry.name, now).at_least <= entry.spare.amount
+        hers.stock(id, entry.name, now).at_least <= entry.remembered.amount
       }
     }
   }
 
-  claim identical(spares(db, user), amounts) and only_cupboard_differs(old db, db, user)
-  claim identical(db.spares.row(user.id), some(Private(user.id, amounts)))
+  claim identical(remembered(db, user), amounts)
+    and only_basket_and_remembered_differ(old db, db, user)
+  claim identical(db.remembered.row(user.id), some(Private(user.id, amounts)))
   claim if basket is some(hers) {
     identical(db.baskets.row(user.id), some(Private(user.id, hers)))
   } else {
     db.baskets.row(user.id) is none
   }
 
-  db.spares.put(user.id, Private(user.id, amounts))
+  db.remembered.put(user.id, Private(user.id, amounts))
   match take basket {
     some(hers) => save_choices(edit db, user, hers)
     none => db.baskets.remove(user.id)
   }
 }
 
-// That's her answers, which are in her basket, and what's remembered.
-pub spec fn only_cupboard_differs(was: State, db: State, user: User) -> Bool {
-  identical(db, State { ..was, baskets: db.baskets, spares: db.spares })
+pub spec fn only_basket_and_remembered_differ(was: State, db: State, user: User) -> Bool {
+  identical(db, State { ..was, baskets: db.baskets, remembered: db.remembered })
     and db.baskets.differs_only_at(was.baskets, user.id)
-    and db.spares.differs_only_at(was.spares, user.id)
+    and db.remembered.differs_only_at(was.remembered, user.id)
 }
 
 // The newest comes first. Open one list at a time, since all of them may not fit in memory.

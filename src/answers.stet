@@ -21,7 +21,7 @@ export query asking(user: User, db: State, now: Now) -> Asking {
   claim succeeds and basket.current(user, db, now) returns hers and result.basket == hers
   claim if succeeds and result.basket.to_ask.first() is some(line) {
     result.recent_need == recent_lists.need(db, user, now, line.ingredient_id)
-      and result.expected == access.spares(db, user).expected(line, now)
+      and result.expected == access.remembered(db, user).expected(line, now)
   }
 
   current = basket.current(user, db, now)
@@ -30,7 +30,7 @@ export query asking(user: User, db: State, now: Now) -> Asking {
   Asking {
     basket: current,
     recent_need: recent_lists.need(db, user, now, line.ingredient_id),
-    expected: access.spares(db, user).expected(line, now),
+    expected: access.remembered(db, user).expected(line, now),
   }
 }
 
@@ -81,8 +81,8 @@ export mutation give(user: User, edit db: State, now: Now, seen: Seen<Asked>, re
 
   // The week runs from her first answer about it that still counts, so no reply prolongs another.
   claim if succeeds {
-    since = access.choices(db, user).cupboard.get(asked.ingredient_id)?.since
-    if before.answers(asked.ingredient_id, asked.name, now) is some(earlier) {
+    since = access.choices(db, user).answers.get(asked.ingredient_id)?.since
+    if before.answers_about(asked.ingredient_id, asked.name, now) is some(earlier) {
       since == some(earlier.since)
     } else {
       since == some(now)

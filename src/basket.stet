@@ -59,7 +59,7 @@ export mutation choose(user: User, edit db: State, recipe_id: Text, servings: Se
       and (every other: Dinner {
         other.recipe_id == recipe_id or after.dinners.has(other) == before.dinners.has(other)
       })
-      and identical(after.cupboard, before.cupboard)
+      and identical(after.answers, before.answers)
       and access.only_basket_differs(old db, db, user)
   }
 
@@ -87,7 +87,7 @@ pub fn add_dinners(edit db: State, user: User, dinners: [Dinner]) {
 export mutation take_out(user: User, edit db: State, recipe_id: Text) {
   spec before = access.choices(old db, user)
   claim access.choices(db, user).dinners == before.dinners.filter(it => it.recipe_id != recipe_id)
-  claim identical(access.choices(db, user).cupboard, before.cupboard)
+  claim identical(access.choices(db, user).answers, before.answers)
   claim access.only_basket_differs(old db, db, user)
 
   var choices = access.choices(db, user)

@@ -12,20 +12,20 @@ pub data Dinner { key recipe_id: Text, title: Text, servings: Servings }
 // No ingredient's name is empty, so answers that were saved without one don't count.
 pub data Answered { stock: Stock, since: Moment, name: Text = "" }
 
-// `cupboard` is by ingredient id. Only this file's methods can change either field.
+// `answers` is by ingredient id. Only this file's methods can change either field.
 pub type Choices {
   pub readonly dinners: List<Dinner> = [],
-  pub readonly cupboard: Map<Text, Answered> = Map(),
+  pub readonly answers: Map<Text, Answered> = Map(),
 } where dinners.size <= max_dinners
   // A recipe that was here twice would be bought for twice.
   claim every i, dinner in @dinners {
     every j in 0..i { @dinners[j].recipe_id != dinner.recipe_id }
   }
 
-pub Choices is store.Row
+pub Choices is store.Row { answers as "cupboard" }  // Saved rows have the field under that name.
 
 pub fn Choices.new() -> Choices {
-  claim result.dinners.is_empty() and result.cupboard.is_empty()
+  claim result.dinners.is_empty() and result.answers.is_empty()
 
   Choices {}
 }
@@ -44,7 +44,7 @@ pub fn Choices.choose(edit self, dinner: Dinner) -> Bool {
     if other.recipe_id != dinner.recipe_id { @dinners.has(other) == (old @dinners).has(other) }
   }
 
-  claim identical(@cupboard, old @cupboard)
+  claim identical(@answers, old @answers)
 
   if @dinners.find_where(it => it.recipe_id == dinner.recipe_id) is some(at) {
     @dinners[at] = dinner
@@ -74,7 +74,7 @@ pub fn Choices.choose_all(edit self, dinners: [Dinner]) -> Bool {
 // Each of these recipes is now in the basket, as one of `dinners` has it, and the rest is as it
 // was.
 pub spec fn has_added(before: Choices, after: Choices, dinners: [Dinner]) -> Bool {
-  identical(after.cupboard, before.cupboard)
+  identical(after.answers, before.answers)
     and (every dinner in dinners {
       any kept in after.dinners { kept.recipe_id == dinner.recipe_id and dinners.has(kept) }
     })
@@ -86,7 +86,7 @@ pub spec fn has_added(before: Choices, after: Choices, dinners: [Dinner]) -> Boo
 
 pub fn Choices.take_out(edit self, recipe_id: Str) {
   claim @dinners == (old @dinners).filter(it => it.recipe_id != recipe_id)
-  claim identical(@cupboard, old @cupboard)
+  claim identical(@answers, old @answers)
 
   @dinners.retain(it => it.recipe_id != recipe_id)
 }
@@ -98,8 +98,8 @@ fn Answered.is_fresh(self, now: Moment) -> Bool { now - @since < answers_last }
 
 // Her answers about an ingredient, if they still count. `name` is what it's called now, which an
 // editor may have changed to another food.
-pub fn Choices.answers(self, ingredient_id: Str, name: Str, now: Moment) -> Answered? {
-  claim if @cupboard.get(ingredient_id) is some(answered)
+pub fn Choices.answers_about(self, ingredient_id: Str, name: Str, now: Moment) -> Answered? {
+  claim if @answers.get(ingredient_id) is some(answered)
       and answered.name == name
       and now - answered.since < 168h {
     result == some(answered)
@@ -107,12 +107,12 @@ pub fn Choices.answers(self, ingredient_id: Str, name: Str, now: Moment) -> Answ
     result is none
   }
 
-  answered = try @cupboard.get(ingredient_id)
+  answered = try @answers.get(ingredient_id)
   if answered.name == name and answered.is_fresh(now) { answered } else { none }
 }
 
 pub fn Choices.stock(self, ingredient_id: Str, name: Str, now: Moment) -> Stock {
-  @answers(ingredient_id, name, now)?.stock else Stock {}
+  @answers_about(ingredient_id, name, now)?.stock else Stock {}
 }
 
 // The dinners are the same, and from `now` on, so is the stock of every other ingredient.
@@ -135,33 +135,35 @@ pub spec fn keeps_all_but_stock_of(
 
 pub fn Choices.record(edit self, ingredient_id: Str, name: Str, answer: Answer, now: Moment) {
   claim @stock(ingredient_id, name, now) == (old self).stock(ingredient_id, name, now).after(answer)
-  claim @cupboard.get(ingredient_id) is some(answered) and answered.name == name
+  claim @answers.get(ingredient_id) is some(answered) and answered.name == name
 
   // A further answer doesn't give the earlier ones another week.
-  claim @cupboard.get(ingredient_id)?.since
-    == some((old self).answers(ingredient_id, name, now)?.since else now)
+  claim @answers.get(ingredient_id)?.since
+    == some((old self).answers_about(ingredient_id, name, now)?.since else now)
 
   claim keeps_all_but_stock_of(ingredient_id, old self, self, now)
   claim every id: Text {
     every called: Text {
-      id == ingredient_id or @answers(id, called, now) == (old self).answers(id, called, now)
+      id == ingredient_id
+        or @answers_about(id, called, now) == (old self).answers_about(id, called, now)
     }
   }
 
-  earlier = @answers(ingredient_id, name, now) else Answered { stock: Stock {}, since: now, name }
-  @cupboard.retain((_, answered) => answered.is_fresh(now))
-  @cupboard[ingredient_id] = Answered { ..earlier, stock: earlier.stock.after(answer) }
+  earlier = @answers_about(ingredient_id, name, now)
+    else Answered { stock: Stock {}, since: now, name }
+  @answers.retain((_, answered) => answered.is_fresh(now))
+  @answers[ingredient_id] = Answered { ..earlier, stock: earlier.stock.after(answer) }
 }
 
 pub fn Choices.forget(edit self, ingredient_id: Str) {
-  claim not @cupboard.has(ingredient_id)
+  claim not @answers.has(ingredient_id)
   claim every id: Text {
-    id == ingredient_id or @cupboard.get(id) == (old @cupboard).get(id)
+    id == ingredient_id or @answers.get(id) == (old @answers).get(id)
   }
 
   claim every now: Moment { keeps_all_but_stock_of(ingredient_id, old self, self, now) }
 
-  _ = @cupboard.swap_remove(ingredient_id)
+  _ = @answers.swap_remove(ingredient_id)
 }
 
 test "the answers about an ingredient lapse a week after the first" {

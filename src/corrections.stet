@@ -4,7 +4,7 @@ import server/backend { User }
 import ./access
 import ./choices { Answered, Choices }
 import ./remembered
-import ./spares { Entry, Spares }
+import ./remembered_amounts { Entry, RememberedAmounts }
 import ./state { State }
 
 // She has entered an amount, which is zero if she removed it, or said that she didn't use a list.
@@ -14,23 +14,23 @@ pub fn apply(edit db: State, user: User, correction: Correction, now: Moment) {
   // A list that she didn't use has just been deleted, so tidying could drop what it puts back.
   before = match correction {
     :entered(_, _) => remembered.tidied(db, user, now)
-    :didnt_use(_) => access.spares(db, user)
+    :didnt_use(_) => access.remembered(db, user)
   }
 
   (amounts, choices) = corrected(before, access.choices(db, user), correction, now)
-  access.save_spares_with_basket(edit db, user, amounts, choices)
+  access.save_remembered_and_basket(edit db, user, amounts, choices)
 }
 
 fn corrected(
-  take amounts: Spares,
+  take amounts: RememberedAmounts,
   take choices: Choices,
   correction: Correction,
   now: Moment,
-) -> (Spares, Choices) {
+) -> (RememberedAmounts, Choices) {
   entries = correction.entries(amounts)
   for id, entry in entries {
     invariant choices.dinners == (old choices).dinners and every other: Text {
-      (was, answers) = ((old choices).cupboard.get(other), choices.cupboard.get(other))
+      (was, answers) = ((old choices).answers.get(other), choices.answers.get(other))
       if entries.get(other) is some(set) and not _rest.has(other) {
         amounts.entries.get(other) == some(set)
           and if was is some(it) and correction.overrules(it, set, now) {
@@ -43,7 +43,7 @@ fn corrected(
       }
     }
 
-    if choices.cupboard.get(id) is some(answered) and correction.overrules(answered, entry, now) {
+    if choices.answers.get(id) is some(answered) and correction.overrules(answered, entry, now) {
       choices.forget(id)
     }
 
@@ -54,7 +54,7 @@ fn corrected(
 }
 
 // What it sets, by ingredient id.
-fn Correction.entries(self, amounts: Spares) -> Map<Text, Entry> {
+fn Correction.entries(self, amounts: RememberedAmounts) -> Map<Text, Entry> {
   match self {
     :entered(id, entry) => Map.of([id], it => (it, copy entry))
     :didnt_use(list_id) => amounts.put_back_by(list_id)
@@ -66,10 +66,10 @@ fn Correction.overrules(self, answered: Answered, entry: Entry, now: Moment) -> 
   confirmed = answered.stock.at_least
   match self {
     // An answer under an earlier name goes too, or it would count again if that name came back.
-    :entered(_, _) => confirmed > entry.spare.amount
+    :entered(_, _) => confirmed > entry.remembered.amount
 
     // An amount that's put back after its deadline is none.
     :didnt_use(_) => answered.name == entry.name
-      and confirmed > if now < entry.spare.deadline { entry.spare.amount } else { 0 }
+      and confirmed > if now < entry.remembered.deadline { entry.remembered.amount } else { 0 }
   }
 }

@@ -40,11 +40,11 @@ fn outcome<T, E>(edit db: State, call: fn(edit State) -> T fails E) -> Outcome<T
   :replied(call(edit db) catch failure { return :refused(failure) })
 }
 
-// The two stores differ only in other people's baskets, spares, lists and ticks.
+// The two stores differ only in other people's baskets, remembered amounts, lists and ticks.
 spec fn look_alike(a: State, b: State, user_id: Str) -> Bool {
   has_same_shared_rows(a, b)
     and identical(a.baskets.row(user_id), b.baskets.row(user_id))
-    and identical(a.spares.row(user_id), b.spares.row(user_id))
+    and identical(a.remembered.row(user_id), b.remembered.row(user_id))
     and a.saved_lists.count_in(:under(user_id)) == b.saved_lists.count_in(:under(user_id))
     and every id: Text {
       identical(a.saved_lists.row((user_id, id)), b.saved_lists.row((user_id, id)))
@@ -58,7 +58,7 @@ spec fn has_same_shared_rows(a: State, b: State) -> Bool {
   identical(a, State {
     ..b,
     baskets: a.baskets,
-    spares: a.spares,
+    remembered: a.remembered,
     saved_lists: a.saved_lists,
     ticks: a.ticks,
     press_counts: a.press_counts,
@@ -212,8 +212,8 @@ pub fn save(
   prove if look_alike(a, b, user.id) and replies.0 is :replied(_) {
     look_alike(worlds.a, worlds.b, user.id)
   } by {
-    prove identical(access.spares(a, user), access.spares(b, user))
-    prove identical(worlds.a.spares.row(user.id), worlds.b.spares.row(user.id))
+    prove identical(access.remembered(a, user), access.remembered(b, user))
+    prove identical(worlds.a.remembered.row(user.id), worlds.b.remembered.row(user.id))
   }
 
   proof_only(keeps_secrets(old worlds, worlds, user.id, replies))
@@ -261,7 +261,7 @@ pub fn delete(edit worlds: Worlds, user: User, now: Now, id: Text, was_unused: B
   prove if look_alike(old worlds.a, old worlds.b, user.id) {
     identical(replies.0, replies.1)
       and identical(worlds.a.baskets.row(user.id), worlds.b.baskets.row(user.id))
-      and identical(worlds.a.spares.row(user.id), worlds.b.spares.row(user.id))
+      and identical(worlds.a.remembered.row(user.id), worlds.b.remembered.row(user.id))
   }
 
   proof_only(keeps_secrets(old worlds, worlds, user.id, replies))

@@ -7,33 +7,34 @@ import ./basket
 import ./catalog { Aisle }
 import ./corrections
 import ./cupboard { Amount }
-import ./spares { Entry, Spare, Spares, leaves_alone }
+import ./remembered_amounts { Entry, Remembered, RememberedAmounts, leaves_alone }
 import ./state { State }
 
-pub data Remembered { key ingredient_id: Text, label: Label, aisle: Aisle, spare: Spare }
+// `spare` keeps its name, since pages that are already open read it from the reply.
+pub data ListedAmount { key ingredient_id: Text, label: Label, aisle: Aisle, spare: Remembered }
 
-export query all(user: User, db: State, now: Now) -> List<Remembered> {
+export query all(user: User, db: State, now: Now) -> List<ListedAmount> {
   // She's sent every amount that counts, under its ingredient's present name, and nothing else.
   claim succeeds and every item in result {
     db.ingredients.row(item.ingredient_id) is some(ingredient)
       and item.label == ingredient.label
       and item.aisle == ingredient.aisle
-      and access.spares(db, user).recall(item.ingredient_id, item.label.name, now)
+      and access.remembered(db, user).recall(item.ingredient_id, item.label.name, now)
         == some(item.spare)
   }
 
   claim succeeds and every id: Text {
     if db.ingredients.row(id) is some(ingredient)
-        and access.spares(db, user).recall(id, ingredient.label.name, now) is not none {
+        and access.remembered(db, user).recall(id, ingredient.label.name, now) is not none {
       any item in result { item.ingredient_id == id }
     }
   }
 
-  hers = access.spares(db, user)
+  hers = access.remembered(db, user)
   hers.entries.keys().filter_map(id => {
     // An editor's change can't touch her row, so a removed ingredient is left out here.
     ingredient = try db.ingredients.get(id)
-    Remembered {
+    ListedAmount {
       ingredient_id: id,
       label: ingredient.label,
       aisle: ingredient.aisle,
@@ -53,9 +54,9 @@ export mutation enter(user: User, edit db: State, now: Now, seen: Seen<Named>, a
 
   // It has a new deadline, and no list can take it back.
   claim if succeeds and ingredient_now is some(it) {
-    access.spares(db, user).entries.get(named.ingredient_id) == some(Entry {
+    access.remembered(db, user).entries.get(named.ingredient_id) == some(Entry {
       name: named.name,
-      spare: Spare { amount, deadline: now + it.shelf_life() },
+      remembered: Remembered { amount, deadline: now + it.shelf_life() },
       undo: none,
     })
   }
@@ -74,19 +75,19 @@ export mutation enter(user: User, edit db: State, now: Now, seen: Seen<Named>, a
     (was, after) = (access.choices(old db, user), access.choices(db, user))
     after.dinners == was.dinners and every id: Text {
       if id == named.ingredient_id
-          and was.cupboard.get(id) is some(it)
+          and was.answers.get(id) is some(it)
           and it.stock.at_least > amount {
-        not after.cupboard.has(id)
+        not after.answers.has(id)
       } else {
-        after.cupboard.get(id) == was.cupboard.get(id)
+        after.answers.get(id) == was.answers.get(id)
       }
     }
   }
 
   // It touches no other amount.
   claim if succeeds {
-    access.only_cupboard_differs(old db, db, user) and every other: Text {
-      other == named.ingredient_id or is_kept(old db, user, access.spares(db, user), other, now)
+    access.only_basket_and_remembered_differ(old db, db, user) and every other: Text {
+      other == named.ingredient_id or is_kept(old db, user, access.remembered(db, user), other, now)
     }
   } else {
     identical(db, old db)
@@ -97,28 +98,34 @@ export mutation enter(user: User, edit db: State, now: Now, seen: Seen<Named>, a
   name = ingredient.label.name
   seen.check_unchanged(Named { ingredient_id: id, name }, message: out_of_date)
 
-  entry = Entry { name, spare: Spare { amount, deadline: now + ingredient.shelf_life() } }
+  entry = Entry { name, remembered: Remembered { amount, deadline: now + ingredient.shelf_life() } }
   corrections.apply(edit db, user, :entered(id, entry), now)
 }
 
 const out_of_date = "That ingredient has changed since you saw it. Please look again."
 
 // Her amounts, less those that can never matter again. A save or an entry starts from these.
-pub fn tidied(db: State, user: User, now: Moment) -> Spares {
-  var hers = access.spares(db, user)
+pub fn tidied(db: State, user: User, now: Moment) -> RememberedAmounts {
+  var hers = access.remembered(db, user)
   hers.tidy(db.ingredients, access.saved_list_ids(db, user), now)
   hers
 }
 
 // In `after`, an ingredient's amount is as it was, or has been tidied away.
-pub spec fn is_kept(was: State, user: User, after: Spares, id: Str, now: Moment) -> Bool {
+pub spec fn is_kept(
+  was: State,
+  user: User,
+  after: RememberedAmounts,
+  id: Str,
+  now: Moment,
+) -> Bool {
   list_ids = access.saved_list_ids(was, user)
-  leaves_alone(access.spares(was, user), after, was.ingredients, list_ids, id, now)
+  leaves_alone(access.remembered(was, user), after, was.ingredients, list_ids, id, now)
 }
 
 // Whatever is remembered, she's sent the same list and asked the same questions.
 pub proof fn changes_no_list(a: State, b: State, user: User, now: Now) {
-  claim if identical(a, State { ..b, spares: a.spares })
+  claim if identical(a, State { ..b, remembered: a.remembered })
       and basket.current(user, a, now) returns with_a
       and basket.current(user, b, now) returns with_b {
     with_a == with_b

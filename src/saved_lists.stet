@@ -11,8 +11,8 @@ import ./corrections
 import ./needs { Meal }
 import ./plan { Line }
 import ./remembered
+import ./remembered_amounts { has_leftovers, has_undone }
 import ./shopping_list { ListedDinner, ShoppingList }
-import ./spares { has_leftovers, has_undone }
 import ./state { IngredientTable, SavedList, State }
 
 pub data Summary { key id: Text, saved_at: Moment, dinners: List<ListedDinner>, total: Pounds }
@@ -62,7 +62,7 @@ export mutation save(user: User, edit db: State, edit tx: Tx, seen: Seen<Shoppin
 
   // What it leaves is remembered, and her other amounts are kept.
   claim if succeeds {
-    (before, after) = (access.spares(was, user), access.spares(db, user))
+    (before, after) = (access.remembered(was, user), access.remembered(db, user))
     has_leftovers(before, after, was.ingredients, result, seen.value.lines, tx.now)
       and every id: Text {
         seen.value.lines.any(line => line.ingredient_id == id)
@@ -74,7 +74,7 @@ export mutation save(user: User, edit db: State, edit tx: Tx, seen: Seen<Shoppin
   claim if succeeds {
     after = remembered.tidied(was, user, tx.now)
       .after_list(was.ingredients, result, seen.value.lines, tx.now)
-    identical(db.spares.row(user.id), some(Private(user.id, after)))
+    identical(db.remembered.row(user.id), some(Private(user.id, after)))
   }
 
   // It takes no other list's place, and her answers go with the basket, so they aren't used twice.
@@ -83,11 +83,11 @@ export mutation save(user: User, edit db: State, edit tx: Tx, seen: Seen<Shoppin
       and db.saved_lists.differs_only_at(was.saved_lists, (user.id, result))
       and db.baskets.row(user.id) is none
       and access.only_basket_differs(
-        State { ..was, saved_lists: db.saved_lists, spares: db.spares },
+        State { ..was, saved_lists: db.saved_lists, remembered: db.remembered },
         db,
         user,
       )
-      and db.spares.differs_only_at(was.spares, user.id)
+      and db.remembered.differs_only_at(was.remembered, user.id)
   } else {
     identical(db, was)
   }
@@ -118,7 +118,7 @@ export mutation save(user: User, edit db: State, edit tx: Tx, seen: Seen<Shoppin
 
   id = tx.new_id()
   left = remembered.tidied(db, user, tx.now).after_list(db.ingredients, id, lines, tx.now)
-  access.save_spares_with_basket(edit db, user, left, none)
+  access.save_remembered_and_basket(edit db, user, left, none)
   db.saved_lists.insert((user.id, id), Private(user.id, SavedList {
     saved_at: tx.now,
     meals,
@@ -279,9 +279,9 @@ export mutation cook_again(user: User, edit db: State, id: Text) {
     }
   }
 
-  // Last time's cupboard isn't counted on again.
+  // Last time's answers aren't counted on again.
   claim if succeeds {
-    identical(access.choices(db, user).cupboard, access.choices(old db, user).cupboard)
+    identical(access.choices(db, user).answers, access.choices(old db, user).answers)
       and access.only_basket_differs(old db, db, user)
   }
 
@@ -306,33 +306,34 @@ export mutation delete(user: User, edit db: State, now: Now, id: Text, was_unuse
       saved_lists: db.saved_lists,
       ticks: db.ticks,
       press_counts: db.press_counts,
-      spares: if was_unused { db.spares } else { old db.spares },
+      remembered: if was_unused { db.remembered } else { old db.remembered },
       baskets: if was_unused { db.baskets } else { old db.baskets },
     })
       and db.baskets.differs_only_at(old db.baskets, user.id)
-      and db.spares.differs_only_at(old db.spares, user.id)
+      and db.remembered.differs_only_at(old db.remembered, user.id)
       and db.saved_lists.differs_only_at(old db.saved_lists, (user.id, id))
       and db.ticks.differs_only_at(old db.ticks, (user.id, id))
       and db.press_counts.differs_only_at(old db.press_counts, (user.id, id))
   }
 
   claim if succeeds and was_unused {
-    has_undone(access.spares(old db, user), access.spares(db, user), id)
+    has_undone(access.remembered(old db, user), access.remembered(db, user), id)
   }
 
   // Her basket counts on no more than each amount that's put back, and her other answers stay.
   claim if succeeds and was_unused {
     (was, after) = (access.choices(old db, user), access.choices(db, user))
     after.dinners == was.dinners and every ingredient_id: Text {
-      if was.cupboard.get(ingredient_id) is some(it)
-          and access.spares(old db, user).entries.get(ingredient_id) is some(entry)
+      if was.answers.get(ingredient_id) is some(it)
+          and access.remembered(old db, user).entries.get(ingredient_id) is some(entry)
           and entry.name == it.name
           and entry.undo is some(undo)
           and undo.list_id == id
-          and it.stock.at_least > (if now < undo.spare.deadline { undo.spare.amount } else { 0 }) {
-        not after.cupboard.has(ingredient_id)
+          and it.stock.at_least
+            > (if now < undo.remembered.deadline { undo.remembered.amount } else { 0 }) {
+        not after.answers.has(ingredient_id)
       } else {
-        after.cupboard.get(ingredient_id) == was.cupboard.get(ingredient_id)
+        after.answers.get(ingredient_id) == was.answers.get(ingredient_id)
       }
     }
   }

@@ -31,19 +31,19 @@ export query rows(user: User, db: State, now: Now) -> List<Row> {
         and result[i].need == line.need
         and result[i].pence_saved == (line.question?.pence_saved else 0)
         and result[i].recent_need == recent_lists.total_need(db, user, now, line.ingredient_id)
-        and result[i].best_guess == access.spares(db, user).best_guess(line, now)
+        and result[i].best_guess == access.remembered(db, user).best_guess(line, now)
     }
 
   lines = basket.current(user, db, now).to_ask
   recent_needs = recent_lists.needs(db, user, now)
-  spares = access.spares(db, user)
+  remembered = access.remembered(db, user)
   lines.map(line => Row {
     ingredient_id: line.ingredient_id,
     label: line.label,
     need: line.need,
     pence_saved: line.pence_to_save(),
     recent_need: recent_needs.get(line.ingredient_id) else 0,
-    best_guess: spares.best_guess(line, now),
+    best_guess: remembered.best_guess(line, now),
   })
 }
 
@@ -116,7 +116,7 @@ fn with_amounts(
     invariant every other, given in amounts {
       if _rest.has(other) {
         every name: Text {
-          choices.answers(other, name, now) == before.answers(other, name, now)
+          choices.answers_about(other, name, now) == before.answers_about(other, name, now)
         }
       } else {
         is_as_seen(asked, seen, other) and any row in asked {
@@ -151,9 +151,9 @@ spec fn has_exactly(
   amount: Amount,
   now: Moment,
 ) -> Bool {
-  after.answers(id, name, now) == some(Answered {
+  after.answers_about(id, name, now) == some(Answered {
     stock: Stock { at_least: amount, at_most: amount },
-    since: before.answers(id, name, now)?.since else now,
+    since: before.answers_about(id, name, now)?.since else now,
     name,
   })
 }
@@ -166,7 +166,7 @@ spec fn keeps_all_but(
 ) -> Bool {
   after.dinners == before.dinners and every id: Text {
     every name: Text {
-      amounts.has(id) or after.answers(id, name, now) == before.answers(id, name, now)
+      amounts.has(id) or after.answers_about(id, name, now) == before.answers_about(id, name, now)
     }
   }
 }

@@ -9,8 +9,8 @@ import ./catalog { Ingredient, Recipe, Use, name_key }
 import ./choices { Choices }
 import ./needs { Meal }
 import ./plan { Line }
+import ./remembered_amounts { RememberedAmounts }
 import ./roles { Role }
-import ./spares { Spares }
 
 // A form shows the message that follows each `where`.
 pub type UserName = Text
@@ -72,14 +72,14 @@ pub type State {
   // How many ticks and unticks each list has had, by which a page tells if it's showing one yet.
   pub press_counts: store.Table<(Text, Text), Private<Int>> = store.Table(),
 
-  pub spares: store.Table<Text, Private<Spares>> = store.Table(),  // by user id
+  pub remembered: store.Table<Text, Private<RememberedAmounts>> = store.Table(),  // by user id
 
   // The id of whoever last sent each open invitation, by the invited person's id. Those that were
   // sent before this was kept have none.
   pub inviters: store.Table<Text, Text> = store.Table(),
 }
 
-pub State is store.Tables
+pub State is store.Tables { remembered as "spares" }  // Saved data has the table under that name.
 
 pub fn State.ingredient_for(self, use: Use) -> Ingredient {
   @ingredients.get(use.ingredient_id) else panic("an invariant keeps a recipe's ingredients")
@@ -125,7 +125,7 @@ pub State is saved_state.Stored {
       saved_lists,
       ticks,
       press_counts,
-      spares,
+      remembered,
       inviters,
     } = after
 
@@ -177,12 +177,12 @@ pub State is saved_state.Stored {
     kept_own_basket = tx.keeps_rule("only its shopper changes a basket", only_own_basket)
     proved require kept_own_basket
 
-    only_own_spares = spares.all_changes(before.spares, (user_id, _, hers) => {
+    only_own_amounts = remembered.all_changes(before.remembered, (user_id, _, hers) => {
       user_id == tx.user_id and (hers?.owner else user_id) == user_id
     })
 
-    kept_own_spares = tx.keeps_rule("only its shopper changes what's remembered", only_own_spares)
-    proved require kept_own_spares
+    kept_own_amounts = tx.keeps_rule("only its shopper changes what's remembered", only_own_amounts)
+    proved require kept_own_amounts
 
     only_own_lists = saved_lists.all_changes(before.saved_lists, (key, _, list) => {
       key.0 == tx.user_id and (list?.owner else key.0) == key.0

@@ -14,7 +14,7 @@ fn sample_state() -> State {
   sample.ingredients.insert("rice", rice())
   sample.recipes.insert("omelette", omelette())
   sample.baskets.insert("ann", Private("ann", Choices()))
-  sample.spares.insert("ann", Private("ann", Spares()))
+  sample.remembered.insert("ann", Private("ann", RememberedAmounts()))
   sample.saved_lists.insert(("ann", "1"), list_of("ann"))
   sample
 }
@@ -86,14 +86,22 @@ test "only its shopper changes a basket" {
 }
 
 test "only its shopper changes what's remembered" {
-  expect is_allowed("ann", :shopper, db => db.spares.remove("ann"))
-  expect is_allowed("bo", :shopper, db => db.spares.put("bo", Private("bo", Spares())))
-  expect not is_allowed("bo", :admin, db => db.spares.remove("ann"))
-  expect not is_allowed("bo", :admin, db => db.spares.put("ann", Private("bo", Spares())))
+  expect is_allowed("ann", :shopper, db => db.remembered.remove("ann"))
+  expect is_allowed(
+    "bo",
+    :shopper,
+    db => db.remembered.put("bo", Private("bo", RememberedAmounts())),
+  )
+  expect not is_allowed("bo", :admin, db => db.remembered.remove("ann"))
   expect not is_allowed(
     "bo",
     :admin,
-    db => db.spares.put(each("bo", "cy"), Private("cy", Spares())),
+    db => db.remembered.put("ann", Private("bo", RememberedAmounts())),
+  )
+  expect not is_allowed(
+    "bo",
+    :admin,
+    db => db.remembered.put(each("bo", "cy"), Private("cy", RememberedAmounts())),
   )
 }
 

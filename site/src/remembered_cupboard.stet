@@ -7,10 +7,10 @@ import ../../share/labels { capitalized }
 import ../../src/catalog { Aisle }
 import ../../src/cupboard { Amount }
 import ../../src/menu { LabeledIngredient }
-import ../../src/remembered { Named, Remembered }
+import ../../src/remembered { Named, ListedAmount }
 import ./suggestions { suggestions }
 
-pub view RememberedCupboard(amounts: [Remembered], known: [LabeledIngredient]) {
+pub view RememberedCupboard(amounts: [ListedAmount], known: [LabeledIngredient]) {
   live sorted = in_name_order(amounts)
 
   <div class="remembered stack" tabindex="-1">
@@ -35,8 +35,8 @@ pub view RememberedCupboard(amounts: [Remembered], known: [LabeledIngredient]) {
   </div>
 }
 
-fn in_name_order(amounts: [Remembered]) -> List<Remembered> {
-  var sorted: List<Remembered> = amounts
+fn in_name_order(amounts: [ListedAmount]) -> List<ListedAmount> {
+  var sorted: List<ListedAmount> = amounts
   locale.sort_by(edit sorted, it => it.label.name)
   sorted
 }
@@ -46,7 +46,7 @@ fn enter(ingredient_id: Str, name: Str, amount: Amount) {
   await Server.remembered.enter(Seen.of(Named { ingredient_id, name }), amount)
 }
 
-view RememberedRow(item: Remembered) {
+view RememberedRow(item: ListedAmount) {
   <li class="line">
     <span class="item">
       <span class="name">{item.label.phrase(item.spare.amount)}</span>
