@@ -85,7 +85,7 @@ test/largest_basket.py runs the largest allowed basket through the built server,
 - src/plan.stet makes a list, from needs.stet (adding up), cupboard.stet (the questions) and share/packs.stet (the cheapest packs). share/sold_out.stet does without one size. src/recent_lists.stet adds up what she should leave out of an answer.
 - src/remembered_amounts.stet has the rules for what's remembered, which src/remembered.stet shows and lets her correct. src/sheet.stet asks all the questions at once.
 - src/state.stet has what's saved and its rules, and src/access.stet says who may see it. src/privacy.stet has the proof that no reply gives it away, and a script fails if a new export is left out of that. src/routes.stet lists the files that the page calls.
-- site/src/ has the screens, and unsent_ticks.stet there keeps and sends her ticks. share/ has what both sides use.
+- site/src/ has the screens, and presses.stet there keeps and sends her ticks. share/ has what both sides use.
 
 The page uses Stet's look, data tables, combobox, dialogs, sheet, menus, tabs, toasts, saved drafts, stored records, avatar and icons. A shopping list isn't a data table, since it's a checklist in a fixed order of aisles, with nothing to sort or filter. Nor are the remembered amounts, which follow the same aisles, the sheet, which is a form in the questions' order, the saved lists, which are cards, or People, which is the starter's list. Recipes and Ingredients are links and not tabs, since each is a screen with its own address. extra/sortable is left out because a recipe's ingredients just stay in the order they were added, and shortcuts because a stray key shouldn't confirm stock.
 

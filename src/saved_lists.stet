@@ -177,7 +177,7 @@ fn summary(id: Str, saved: SavedList) -> Summary {
 }
 
 // This reads nothing that an editor can change, apart from the packs for a list that has none kept.
-// site/src/unsent_ticks.stet also calls it by its address.
+// site/src/presses.stet also calls it by its address.
 export query one(user: User, db: State, id: Text) -> Final {
   claim succeeds == (db.saved_lists.row((user.id, id)) is not none)
   claim if succeeds {
@@ -211,7 +211,7 @@ export query one(user: User, db: State, id: Text) -> Final {
 }
 
 // Returns the `press_count` from which `one` has this press. The page calls it by its address, in
-// site/src/unsent_ticks.stet.
+// site/src/presses.stet.
 export mutation set_ticked(
   user: User,
   edit db: State,

@@ -13,7 +13,7 @@ import ./recipe_form
 import ./recipe_screen
 import ./recipes_screen
 import ./reset_screens
-import ./saved_list_screen { RememberedList }
+import ./saved_list_screen { LastOpenedList }
 import ./saved_lists_screen
 import ./sheet_screen
 import ./sign_in { Welcome }
@@ -26,8 +26,9 @@ view ErrorPage(error: CallError) at else in Layout {
   // If a session has just ended, the layout is already offering a sign-in.
   if error.kind is :signed_out and not Server.session_ended {
     <Welcome/>
-  } else if error.kind is :unreachable and saved_list_screen.opened_here is some(opened) {
-    <RememberedList opened={opened}/>
+  } else if error.kind is :unreachable and saved_list_screen.last_opened_here is some(opened) {
+    // She has come Back to her list with no signal, and still has to shop from it.
+    <LastOpenedList opened={opened}/>
   } else {
     <main class="flow narrow">
       <h1>{error.message}</h1>

@@ -65,7 +65,7 @@ fn matches(card: Card, search: Str) -> Bool {
 
 view RecipeCard(card: Card, basket: Basket) {
   live is_chosen = chosen_servings(basket, card.id) is not none
-  live spare = card.ingredients.filter(name => {
+  live leftovers = card.ingredients.filter(name => {
     basket.list.lines.any(line => line.label.name == name and line.leftover > 0)
   })
 
@@ -74,8 +74,8 @@ view RecipeCard(card: Card, basket: Basket) {
     <div class="about">
       <h2><a href="/dinners/{card.id}">{card.title}</a></h2>
       <p class="muted">{card.summary}</p>
-      if not @is_chosen and not @spare.is_empty() {
-        <p class="spare"><Icon name={icons.recycle}/>"Uses your leftover {in_brief(@spare)}"</p>
+      if not @is_chosen and not @leftovers.is_empty() {
+        <p class="spare"><Icon name={icons.recycle}/>"Uses your leftover {in_brief(@leftovers)}"</p>
       }
       <Facts minutes={card.minutes} is_vegetarian={card.is_vegetarian}/>
       <DinnerControls basket={basket} recipe_id={card.id} title={card.title} serves={card.serves}/>

@@ -75,7 +75,7 @@ pub view Remainders(lines: [Line]) {
   live sorted = by_name(lines)
   live owned =
     @sorted.filter(line => line.purchases.is_empty()).map(line => line.label.phrase(line.need))
-  live spare =
+  live leftovers =
     @sorted.filter(line => line.leftover > 0).map(line => line.label.phrase(line.leftover))
 
   if not @owned.is_empty() {
@@ -85,11 +85,11 @@ pub view Remainders(lines: [Line]) {
     </ul>
   }
   <h2 class="list-heading">"Expected leftovers"</h2>
-  if @spare.is_empty() {
+  if @leftovers.is_empty() {
     <p class="muted">"None. These dinners use up everything."</p>
   } else {
     <ul class="tags leftovers">
-      for text in @spare { <li>{text}</li> }
+      for text in @leftovers { <li>{text}</li> }
     </ul>
   }
 }

@@ -8,7 +8,7 @@ import ../../src/catalog { Aisle }
 import ../../src/cupboard { Amount }
 import ../../src/menu { LabeledIngredient }
 import ../../src/remembered { Named, ListedAmount }
-import ./suggestions { suggestions }
+import ./name_search { offered_for }
 
 pub view RememberedCupboard(amounts: [ListedAmount], known: [LabeledIngredient]) {
   live sorted = in_name_order(amounts)
@@ -65,7 +65,7 @@ view RememberedRow(item: ListedAmount) {
 
 view EntryForm(known: [LabeledIngredient]) {
   var search = ""
-  live offered = suggestions(known, @search, it => it.label.name)
+  live offered = offered_for(@search, known, it => it.label.name)
 
   // This goes by the words in the field, so an ingredient that's renamed is no longer the one
   // meant.

@@ -10,9 +10,9 @@ import ./basket_panel { BasketPanel }
 import ./layout { Shell }
 import ./list_parts { Aisles, LineText, Remainders, to_buy }
 import ./money { money }
+import ./presses
 import ./recipe_text { RecipeText }
 import ./sold_out_advice { SoldOut }
-import ./unsent_ticks
 
 table Part | title: Str {
   shopping | "Shopping"
@@ -24,7 +24,8 @@ pub data Opened { id: Text, saved: Final }
 // If she leaves her list in a dead spot and comes back to it, it's drawn from this.
 var last_opened: Opened? = none
 
-pub live opened_here = if @last_opened is some(it) and router.segments() == ["saved", it.id] {
+// That list, while the address is its own.
+pub live last_opened_here = if @last_opened is some(it) and router.segments() == ["saved", it.id] {
   some(it)
 } else {
   none
@@ -33,7 +34,7 @@ pub live opened_here = if @last_opened is some(it) and router.segments() == ["sa
 view SavedListScreen(id: Text, edit part: Part = :shopping) at "/saved/{id}" in Shell {
   live saved = await Server.saved_lists.one(id)
 
-  task remember {
+  task keep_for_no_signal {
     restart on @saved
 
     @last_opened = Opened { id, saved: @saved }
@@ -42,7 +43,7 @@ view SavedListScreen(id: Text, edit part: Part = :shopping) at "/saved/{id}" in 
   <SavedList id={id} saved={@saved} part={edit @part}/>
 }
 
-pub view RememberedList(opened: Opened) {
+pub view LastOpenedList(opened: Opened) {
   var part = Part.shopping
 
   <SavedList id={opened.id} saved={opened.saved} part={edit @part}/>
@@ -124,7 +125,7 @@ view Shopping(id: Text, saved: Final) {
   live buying = to_buy(saved.list.lines)
 
   // A tick shows at once, and stays however long it takes to send.
-  live pressed = unsent_ticks.since(id, saved.press_count)
+  live pressed = presses.newer_than(id, saved.press_count)
   live ticks = @buying
     .map(line => line.ingredient_id)
     .filter(it => { @pressed.get(it) else saved.ticks.has(it) })
@@ -146,7 +147,7 @@ view Shopping(id: Text, saved: Final) {
         }
       </p>
       <small class="unsent">
-        if unsent_ticks.has_any(id) { <span>"There are ticks still to be sent."</span> }
+        if presses.has_unsent(id) { <span>"There are ticks still to be sent."</span> }
       </small>
     </div>
   }
@@ -171,7 +172,7 @@ view TickableLine(id: Text, line: Line, is_ticked: Bool, children: view()) {
       <input
         type="checkbox"
         checked={is_ticked}
-        on.change={unsent_ticks.keep(id, line.ingredient_id, checked)}
+        on.change={presses.keep_and_send(id, line.ingredient_id, checked)}
       />
       <LineText line={line}/>
     </label>

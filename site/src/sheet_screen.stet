@@ -77,7 +77,7 @@ view SheetForm(rows: [Row]) {
   }
 
   // Nothing is stored, since this week's typing mustn't come back in next week's boxes.
-  // allow(unchecked-edit): the boxes only start as suggestions, and each row is checked as seen.
+  // allow(unchecked-edit): the boxes only start as guesses, and each row is checked as seen.
   <form data-never-store="" on.submit={await confirm(form)}>
     <p class="muted">"Leave out what you still need for dinners that you haven't cooked yet."</p>
     <ul>

@@ -6,7 +6,7 @@ import widgets/combobox { Combobox }
 import ../../share/labels { Label }
 import ../../src/catalog { Uses }
 import ../../src/ingredients { ListedIngredient }
-import ./suggestions { suggestions }
+import ./name_search { offered_for }
 
 // A name that has only been typed isn't in the recipe, so no shopper would buy it. A form that has
 // UseFields calls this before it saves.
@@ -31,7 +31,7 @@ pub view UseFields(
   on.invent,
 ) {
   live unused = known.filter(it => not @uses.any(use => use.ingredient_id.value() == it.id))
-  live offered = suggestions(@unused, @search, it => it.ingredient.label.name)
+  live offered = offered_for(@search, @unused, it => it.ingredient.label.name)
 
   <fieldset class="rows" form-part={edit @uses}>
     <legend>"Ingredients"</legend>

@@ -1,4 +1,5 @@
-// Keeps her ticks and unticks on the device, and sends them in order whenever there's a signal.
+// A press is a tick or an untick. Each is kept on the device, both before and after it's sent, and
+// they're sent in order whenever there's a signal.
 import calls { CallError, RefusalBody }
 import json { Json }
 import page
@@ -37,24 +38,24 @@ port Ticks at "/_calls/saved_lists" {
 }
 
 // Records outlast a killed browser, and a sign-out erases them. There's one for each press, so that
-// no tab writes over another's.
+// no tab writes over another's. The name has to stay, since phones have presses stored under it.
 live kept = storage.records<Press>("unsent-ticks")
-live presses = @kept.all.values().sorted_by(press => press.at)
-live unsent = @presses.filter(press => press.sent is none)
+live in_order = @kept.all.values().sorted_by(press => press.at)
+live unsent = @in_order.filter(press => press.sent is none)
 
-pub fn keep(list_id: Text, ingredient_id: Text, is_ticked: Bool) {
+pub fn keep_and_send(list_id: Text, ingredient_id: Text, is_ticked: Bool) {
   // It follows the others even if the clock has been put back.
-  at = max(Clock.now(), (@presses.last()?.at else Moment.epoch()) + 1ms)
+  at = max(Clock.now(), (@in_order.last()?.at else Moment.epoch()) + 1ms)
   id = page.uuid()
   @kept.set(id, Press { id, at, list_id, ingredient_id, is_ticked })
 }
 
-pub fn has_any(list_id: Str) -> Bool { @unsent.any(press => press.list_id == list_id) }
+pub fn has_unsent(list_id: Str) -> Bool { @unsent.any(press => press.list_id == list_id) }
 
 // Whether her latest press on each item ticked it, by ingredient id, for the presses that a screen
 // with this `press_count` doesn't have yet.
-pub fn since(list_id: Str, press_count: Int) -> Map<Text, Bool> {
-  latest = Map.of(@presses.filter(it => it.list_id == list_id), it => (it.ingredient_id, copy it))
+pub fn newer_than(list_id: Str, press_count: Int) -> Map<Text, Bool> {
+  latest = Map.of(@in_order.filter(it => it.list_id == list_id), it => (it.ingredient_id, copy it))
   unheard = latest.values().filter(it => it.sent is not some(sent) or sent.count > press_count)
   Map.of(unheard, it => (it.ingredient_id, it.is_ticked))
 }
@@ -89,7 +90,7 @@ fn send(press: Press) -> Int {
 fn mark_sent(id: Text, count: Int) {
   now = Clock.now()
   @kept.change(id, press => { press.sent = Sent { at: now, count } })
-  for old_press in @presses.filter(it => it.sent is some(sent) and now - sent.at > keep_sent_for) {
+  for old_press in @in_order.filter(it => it.sent is some(sent) and now - sent.at > keep_sent_for) {
     @kept.remove(old_press.id)
   }
 }

@@ -2,10 +2,10 @@
 import text_search
 import unicode
 
-const max_suggestions = 50
+const max_offered = 50
 
 // Enter picks the first, so one whose whole name has been typed goes before those that contain it.
-pub fn suggestions<T: Copy + Owned>(known: [T], typed: Str, name_of: fn(T) -> Text) -> List<T> {
+pub fn offered_for<T: Copy + Owned>(typed: Str, known: [T], name_of: fn(T) -> Text) -> List<T> {
   var offered = List<T>()
   for ingredient in known {
     name = name_of(ingredient)
@@ -18,6 +18,6 @@ pub fn suggestions<T: Copy + Owned>(known: [T], typed: Str, name_of: fn(T) -> Te
     }
   }
 
-  offered.truncate(max_suggestions)
+  offered.truncate(max_offered)
   offered
 }
