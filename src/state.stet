@@ -6,6 +6,7 @@ import server/saved_state
 import server/store
 import ../share/packs { Packs }
 import ./catalog { Ingredient, Recipe, Use, name_key }
+import ./changes { touches_only_own }
 import ./choices { Choices }
 import ./needs { Meal }
 import ./plan { Line }
@@ -116,96 +117,62 @@ pub State is saved_state.Stored {
 
   // This runs after every change, whichever mutation made it. If a rule is broken, nothing is
   // saved. Each `proved require` has `stet prove` show that no mutation can break that rule.
+  // It only works here, directly under its rule, so this stays one list and changes.stet has the
+  // conditions.
   fn rules(before: State, after: State, edit tx: saved_state.Tx) {
+    // A new table won't compile until it's listed here.
     State {
-      names,
-      ingredients,
-      recipes,
       baskets,
+      remembered,
       saved_lists,
       ticks,
       press_counts,
-      remembered,
-      inviters,
+      names: _,
+      inviters: _,
+      ingredients: _,
+      recipes: _,
     } = after
 
-    only_own_name = names.all_changes(before.names, (member_id, _, _) => member_id == tx.user_id)
+    // People
     tx.guard_rule(
       "only an admin can set someone else's name",
-      only_own_name or tx.role >= Role.admin.rank(),
+      changes.sets_only_own_name(before, after, tx.user_id) or tx.role >= Role.admin.rank(),
     )
 
-    // Only an admin can demote or disable one, so other people's changes needn't look at every row.
-    are_inviters_admins = if tx.role >= Role.admin.rank() {
-      inviters.all().values().all(id => {
-        tx.members.get(id) is some(it) and it.role >= Role.admin.rank() and not it.disabled
-      })
-    } else {
-      inviters.all_changes(before.inviters, (_, _, inviter) => inviter is none)
-    }
-
+    are_inviters_admins = changes.leaves_inviters_admins(before, after, tx)
     tx.guard_rule("an open invitation's sender is still an admin", are_inviters_admins)
 
-    is_same_catalog = ingredients.all_changes(before.ingredients, (_, _, _) => false)
-      and recipes.all_changes(before.recipes, (_, _, _) => false)
-    kept_editors_only = tx.keeps_rule(
-      "only editors change recipes and ingredients",
-      is_same_catalog or tx.role >= Role.editor.rank(),
-    )
+    // The catalog
+    only_editors = changes.keeps_catalog(before, after) or tx.role >= Role.editor.rank()
+    kept_editors_only = tx.keeps_rule("only editors change recipes and ingredients", only_editors)
     proved require kept_editors_only
 
-    same_units = ingredients.all_changes(before.ingredients, (_, was, now) => {
-      was is none or now is none or was?.label.unit == now?.label.unit
-    })
-
-    kept_units = tx.keeps_rule("an ingredient keeps its unit", same_units)
+    kept_units = tx.keeps_rule("an ingredient keeps its unit", changes.keeps_units(before, after))
     proved require kept_units
 
-    are_new_names_free = ingredients.all_new_values(
-      before.ingredients,
-      ingredient => ingredient.label.name,
-      name => not name_key(name).is_empty()
-        and ingredients.count_by(it => it.name, name_key(name)) == 1,
-    )
+    are_names_free = changes.gives_only_free_names(before, after)
+    tx.guard_rule("no ingredient is given an empty name, or another's", are_names_free)
 
-    tx.guard_rule("no ingredient is given an empty name, or another's", are_new_names_free)
-
-    only_own_basket = baskets.all_changes(before.baskets, (user_id, _, basket) => {
-      user_id == tx.user_id and (basket?.owner else user_id) == user_id
-    })
-
-    kept_own_basket = tx.keeps_rule("only its shopper changes a basket", only_own_basket)
+    // Shopping
+    own_basket = touches_only_own(before.baskets, baskets, tx.user_id, id => id)
+    kept_own_basket = tx.keeps_rule("only its shopper changes a basket", own_basket)
     proved require kept_own_basket
 
-    only_own_amounts = remembered.all_changes(before.remembered, (user_id, _, hers) => {
-      user_id == tx.user_id and (hers?.owner else user_id) == user_id
-    })
-
-    kept_own_amounts = tx.keeps_rule("only its shopper changes what's remembered", only_own_amounts)
+    own_amounts = touches_only_own(before.remembered, remembered, tx.user_id, id => id)
+    kept_own_amounts = tx.keeps_rule("only its shopper changes what's remembered", own_amounts)
     proved require kept_own_amounts
 
-    only_own_lists = saved_lists.all_changes(before.saved_lists, (key, _, list) => {
-      key.0 == tx.user_id and (list?.owner else key.0) == key.0
-    })
-
-    kept_own_lists = tx.keeps_rule("only its shopper saves or deletes a list", only_own_lists)
+    own_lists = touches_only_own(before.saved_lists, saved_lists, tx.user_id, key => key.0)
+    kept_own_lists = tx.keeps_rule("only its shopper saves or deletes a list", own_lists)
     proved require kept_own_lists
 
-    only_own_ticks = ticks.all_changes(before.ticks, (key, _, ticked) => {
-      key.0 == tx.user_id and (ticked?.owner else key.0) == key.0
-    })
-
-    only_own_counts = press_counts.all_changes(before.press_counts, (key, _, count) => {
-      key.0 == tx.user_id and (count?.owner else key.0) == key.0
-    })
-
-    kept_own_ticks =
-      tx.keeps_rule("only its shopper ticks a list off", only_own_ticks and only_own_counts)
+    own_ticks = touches_only_own(before.ticks, ticks, tx.user_id, key => key.0)
+      and touches_only_own(before.press_counts, press_counts, tx.user_id, key => key.0)
+    kept_own_ticks = tx.keeps_rule("only its shopper ticks a list off", own_ticks)
     proved require kept_own_ticks
 
-    none_edited =
-      saved_lists.all_changes(before.saved_lists, (_, was, now) => was is none or now is none)
-    kept_lists_final = tx.keeps_rule("a saved list never changes", none_edited)
+    kept_lists_final =
+      tx.keeps_rule("a saved list never changes", changes.edits_no_list(before, after))
     proved require kept_lists_final
   }
 
