@@ -1,5 +1,6 @@
 // Who may see and do what. Every test of who the user is goes here, apart from the one that the
-// server makes itself: an export that takes `Staff` is only for editors and admins.
+// server makes itself: an export that takes `Staff` is only for editors and admins. A shopper's
+// private rows are only opened and written here.
 import calls
 import server/backend { Staff, User }
 import server/private_rows { Private }
@@ -121,6 +122,26 @@ pub fn saved_list(db: State, user: User, id: Str) -> SavedList {
   own(user, stored) else panic("a list is saved under its owner's id")
 }
 
+// Looks at a list where it is, since a copy of the largest is most of a megabyte. `id` is one of
+// her `saved_list_ids`.
+pub fn read_saved_list<R: Owned>(db: State, user: User, id: Str, look: fn(SavedList) -> R) -> R {
+  found = db.saved_lists.read((user.id, id), stored => {
+    look(own(user, stored) else panic("a list is saved under its owner's id"))
+  })
+
+  found else panic("its key was just found")
+}
+
+pub fn add_saved_list(edit db: State, user: User, id: Str, take list: SavedList) {
+  db.saved_lists.insert((user.id, id), Private(user.id, list))
+}
+
+pub fn remove_saved_list(edit db: State, user: User, id: Str) {
+  db.saved_lists.remove((user.id, id))
+  db.ticks.remove((user.id, id))
+  db.press_counts.remove((user.id, id))
+}
+
 pub fn ticks(db: State, user: User, list_id: Str) -> List<Text> {
   claim if db.ticks.row((user.id, list_id)) is some(stored) {
     own(user, stored) is some(hers) and result == hers
@@ -141,4 +162,10 @@ pub fn press_count(db: State, user: User, list_id: Str) -> Int {
 
   stored = db.press_counts.get((user.id, list_id)) else return 0
   own(user, stored) else panic("a count is saved under its owner's id")
+}
+
+// `ticked` is what her first `count` presses have left ticked.
+pub fn save_ticks(edit db: State, user: User, list_id: Str, take ticked: List<Text>, count: Int) {
+  db.ticks.put((user.id, list_id), Private(user.id, ticked))
+  db.press_counts.put((user.id, list_id), Private(user.id, count))
 }

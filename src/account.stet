@@ -3,9 +3,7 @@ import calls
 import server/backend { Password, Session, User }
 import ./access
 import ./account_mail
-import ./state { database, State }
-
-pub type UserName = state.UserName
+import ./state { database, State, UserName }
 
 pub fn name_of(db: State, user_id: Str) -> Text { db.names.get(user_id) else "" }
 

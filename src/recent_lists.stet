@@ -20,13 +20,7 @@ pub fn need(db: State, user: User, now: Moment, ingredient_id: Str) -> Int {
   }
 
   access.saved_list_ids(db, user).sum(id => {
-    // This looks at each list where it is, since a copy of the largest is most of a megabyte.
-    found = db.saved_lists.read((user.id, id), stored => {
-      list = access.own(user, stored) else panic("a list is saved under its owner's id")
-      if now - list.saved_at < recent_for { need_of(list, ingredient_id) } else { 0 }
-    })
-
-    found else panic("its key was just found")
+    read_if_recent(db, user, id, now, list => need_of(list, ingredient_id)) else 0
   })
 }
 
@@ -41,15 +35,23 @@ pub fn needs(db: State, user: User, now: Moment) -> Map<Text, Int> {
       (totals.get(item) else 0) == ids[..done].sum(it => need_if_recent(db, user, it, now, item))
     }
 
-    found = db.saved_lists.read((user.id, id), stored => {
-      list = access.own(user, stored) else panic("a list is saved under its owner's id")
-      if now - list.saved_at < recent_for { add_needs(edit totals, list) }
-    })
-
-    if found is none { panic("its key was just found") }
+    _ = read_if_recent(db, user, id, now, list => add_needs(edit totals, list))
   }
 
   totals
+}
+
+// Returns none, without calling `look`, if the list isn't recent.
+fn read_if_recent<R: Owned>(
+  db: State,
+  user: User,
+  id: Str,
+  now: Moment,
+  look: fn(SavedList) -> R,
+) -> R? {
+  access.read_saved_list(db, user, id, list => {
+    if now - list.saved_at < recent_for { some(look(list)) } else { none }
+  })
 }
 
 fn add_needs(edit totals: Map<Text, Int>, list: SavedList) {

@@ -119,13 +119,9 @@ export mutation save(user: User, edit db: State, edit tx: Tx, seen: Seen<Shoppin
   id = tx.new_id()
   left = remembered.tidied(db, user, tx.now).after_list(db.ingredients, id, lines, tx.now)
   access.save_remembered_and_basket(edit db, user, left, none)
-  db.saved_lists.insert((user.id, id), Private(user.id, SavedList {
-    saved_at: tx.now,
-    meals,
-    lines,
-    packs,
-  }))
 
+  // allow(slow-guard): each save checks on purpose that the list covers its dinners.
+  access.add_saved_list(edit db, user, id, SavedList { saved_at: tx.now, meals, lines, packs })
   id
 }
 
@@ -248,10 +244,8 @@ export mutation set_ticked(
 
   var ticks = access.ticks(db, user, id).filter(it => it != ingredient_id)
   if is_ticked { ticks.push(ingredient_id) }
-  db.ticks.put((user.id, id), Private(user.id, ticks))
-
   count = access.press_count(db, user, id) + 1
-  db.press_counts.put((user.id, id), Private(user.id, count))
+  access.save_ticks(edit db, user, id, ticks, count)
   count
 }
 
@@ -339,8 +333,6 @@ export mutation delete(user: User, edit db: State, now: Now, id: Text, was_unuse
   }
 
   _ = access.saved_list(db, user, id)
-  db.saved_lists.remove((user.id, id))
-  db.ticks.remove((user.id, id))
-  db.press_counts.remove((user.id, id))
+  access.remove_saved_list(edit db, user, id)
   if was_unused { corrections.apply(edit db, user, :didnt_use(id), now) }
 }

@@ -3,6 +3,7 @@ import calls
 import icons { Icon }
 import ../../src/account
 import ../../src/catalog { Dish }
+import ../../src/state { UserName }
 import ./dish_picture { DishPicture }
 import ./layout { Field }
 
@@ -59,7 +60,7 @@ view SignInForm() {
 view JoinForm() {
   var needs_code = false
 
-  action join(name: account.UserName, email: Text, password: Text, code: Text?) {
+  action join(name: UserName, email: Text, password: Text, code: Text?) {
     skip if running
 
     await Server.account.join(name, email, password, code) catch error {
