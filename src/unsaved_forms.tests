@@ -1,10 +1,13 @@
 // What an editor has entered stays in its form until it's saved or canceled.
+import calls { Edit }
 import test_tabs { BrowserTab, css }
 import server/scenarios { wait }
-import ./helpers/kitchen { Kitchen, eggs_on_offer, stocked }
+import ./catalog { Recipe }
+import ./helpers/kitchen { Kitchen, change_ingredient, eggs_on_offer, stocked }
 import ./helpers/screens { add_to_recipe }
 import ./ingredients
 import ./main { play }
+import ./recipes
 
 with scenarios
 
@@ -116,5 +119,35 @@ test "what she was writing can still be read if another editor removes the recip
     if each(false, true) { tab.reload() }
     expect tab.is_visible("That recipe has been removed.")
     expect tab.screen().contains("Whisk until foamy.")
+  })
+}
+
+test "Remove is stopped once, in either form, if another editor has just made a change"
+    with test_tabs {
+  play(() => {
+    kitchen = stocked()
+    (editor, is_recipe) = (copy kitchen.editor, each(true, false))
+    kitchen.remove_recipe(kitchen.fried_rice_id)
+    (table, id, button, done) = if is_recipe {
+      ("/recipes", copy kitchen.omelette_id, "Remove recipe", "Recipe removed")
+    } else {
+      ("/ingredients", copy kitchen.rice_id, "Remove ingredient", "Ingredient removed")
+    }
+
+    tab = editor.open_tab("{table}/{id}")
+    tab.click(button)
+    if is_recipe {
+      was = editor.send(Server.recipes.one(id)).recipe
+      _ = editor.send(Server.recipes.update(id, Edit.of(was, Recipe { ..was, minutes: 12 })))
+    } else {
+      change_ingredient(editor, "rice", it => { it.aisle = :other })
+    }
+
+    wait(15s)
+    tab.click("Remove")
+    expect tab.has_text(css("body"), "has changed since") and tab.address() == "{table}/{id}"
+    tab.click(button)
+    tab.click("Remove")
+    expect tab.is_visible(done) and tab.address() == table
   })
 }

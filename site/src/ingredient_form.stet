@@ -4,19 +4,21 @@ import drafts
 import editing { Draft }
 import icons { Icon }
 import router
-import widgets/dialog
-import widgets/toasts
 import ../../share/labels { Unit }
 import ../../share/limits { max_packs }
 import ../../share/packs { Packs }
 import ../../src/catalog { Aisle, Ingredient }
 import ../../src/ingredients { ListedIngredient }
-import ./layout { Field, SaveAndCancel, Shell }
+import ./editor_parts { EditorFooter, RemoveButton, finish }
+import ./layout { Field, Shell }
 
 view NewIngredient() at "/ingredients/new" in Shell {
   <title>"New ingredient"</title>
   <h1>"New ingredient"</h1>
-  <NewIngredientForm on.add={finish("Ingredient added")} on.cancel={router.push("/ingredients")}/>
+  <NewIngredientForm
+    on.add={finish("Ingredient added", "/ingredients")}
+    on.cancel={router.push("/ingredients")}
+  />
 }
 
 // `on.add` is given the new ingredient's id.
@@ -34,15 +36,7 @@ pub view NewIngredientForm(on.add: Text, on.cancel) {
     }
   >
     <drafts.Autosave name="ingredient"/>
-    <IngredientFields draft={edit @draft} is_new={true}/>
-    <footer>
-      <SaveAndCancel
-        on.click={
-          form.reset()
-          on.cancel()
-        }
-      />
-    </footer>
+    <IngredientFormBody draft={edit @draft} is_new={true} on.cancel={on.cancel()}/>
   </form>
 }
 
@@ -58,47 +52,27 @@ view EditIngredient(id: Text) at "/ingredients/{id}" in Shell {
     key={id}
     on.submit={
       await Server.ingredients.update(id, form)
-      finish("Ingredient saved")
+      finish("Ingredient saved", "/ingredients")
     }
   >
     <drafts.Autosave name="ingredient"/>
-    <IngredientFields draft={edit @draft} is_new={false}/>
-    <footer>
-      <SaveAndCancel
-        on.click={
-          form.reset()
-          router.push("/ingredients")
+    <IngredientFormBody draft={edit @draft} is_new={false} on.cancel={router.push("/ingredients")}>
+      <RemoveButton
+        listed={@listed}
+        name={@listed.ingredient.label.name}
+        on.remove={
+          await Server.ingredients.remove(value)
+          finish("Ingredient removed", "/ingredients")
         }
-      />
-      <RemoveButton listed={@listed}/>
-    </footer>
+      >
+        "Remove ingredient"
+      </RemoveButton>
+    </IngredientFormBody>
   </form>
 }
 
-fn finish(message: Str) {
-  toasts.show(message, kind: :success)
-  router.push("/ingredients")
-}
-
-view RemoveButton(listed: ListedIngredient) {
-  live decision = calls.deciding_on(listed)
-
-  <button
-    type="button"
-    class="ghost danger end"
-    on.click={
-      question = "Remove {listed.ingredient.label.name}?"
-      if await dialog.confirm(question, accept: "Remove", is_destructive: true) {
-        await Server.ingredients.remove(@decision.seen)
-        finish("Ingredient removed")
-      }
-    }
-  >
-    "Remove ingredient"
-  </button>
-}
-
-view IngredientFields(edit draft: Draft<Ingredient>, is_new: Bool) {
+// `children` are more buttons for its footer.
+view IngredientFormBody(edit draft: Draft<Ingredient>, is_new: Bool, on.cancel, children: view()) {
   live unit = @draft.label.unit.value() else Unit.grams
 
   <div class="columns">
@@ -143,6 +117,7 @@ view IngredientFields(edit draft: Draft<Ingredient>, is_new: Bool) {
     <div></div>
   </div>
   <PackFields packs={edit @draft.packs} unit={@unit}/>
+  <EditorFooter on.cancel={on.cancel()}>children()</EditorFooter>
 }
 
 view PackFields(edit packs: Draft<Packs>, unit: Unit) {

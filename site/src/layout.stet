@@ -96,9 +96,3 @@ pub view Field(label: Str, hint: Str = "", ...input) {
     if not hint.is_empty() { <small class="hint">{hint}</small> }
   </div>
 }
-
-// `on.click` is for Cancel. It should reset the form, or its draft is back the next time.
-pub view SaveAndCancel(...button) {
-  <button class="primary">"Save"</button>
-  <button type="button" ...>"Cancel"</button>
-}

@@ -3,22 +3,19 @@ import calls
 import drafts
 import editing { Draft }
 import router
-import widgets/dialog
-import widgets/toasts
 import ../../share/labels { capitalized }
 import ../../src/catalog { Dish, Recipe }
 import ../../src/ingredients { ListedIngredient }
 import ../../src/recipes { ListedRecipe }
 import ./dish_picture { DishPicture }
-import ./ingredient_form { NewIngredientForm }
-import ./layout { Field, SaveAndCancel, Shell }
-import ./use_fields { UseFields, add_use, check_all_added }
+import ./editor_parts { EditorFooter, RemoveButton, finish }
+import ./layout { Field, Shell }
+import ./use_fields { Adding, IngredientDialog, UseFields }
 
 view NewRecipe() at "/recipes/new" in Shell {
   live known = await Server.ingredients.list()
   var draft = Draft<Recipe>.blank()
-  var search = ""
-  var is_inventing = false
+  var adding = Adding {}
 
   <title>"New recipe"</title>
   <h1>"New recipe"</h1>
@@ -27,39 +24,23 @@ view NewRecipe() at "/recipes/new" in Shell {
     edits={edit @draft}
     key={1}
     on.submit={
-      check_all_added(@search)
+      @adding.check_is_done()
       _ = await Server.recipes.add(form)
       form.reset()
-      finish("Recipe added")
+      finish("Recipe added", "/recipes")
     }
   >
     <drafts.Autosave name="recipe"/>
-    <RecipeFields
-      draft={edit @draft}
-      search={edit @search}
-      known={@known}
-      on.invent={@is_inventing = true}
-    />
-    <footer>
-      <SaveAndCancel
-        on.click={
-          form.reset()
-          router.push("/recipes")
-        }
-      />
-    </footer>
+    <RecipeFormBody draft={edit @draft} adding={edit @adding} known={@known}/>
   </form>
-  if @is_inventing {
-    <IngredientDialog on.add={add_use(edit @draft.uses, value)} on.close={@is_inventing = false}/>
-  }
+  <IngredientDialog uses={edit @draft.uses} adding={edit @adding}/>
 }
 
 view EditRecipe(id: Text) at "/recipes/{id}" in Shell {
   live listed = await Server.recipes.one(id)
   live known = await Server.ingredients.list()
   var draft = Draft.of(@listed.recipe)
-  var search = ""
-  var is_inventing = false
+  var adding = Adding {}
 
   <title>{@listed.recipe.title}</title>
   <h1>{@listed.recipe.title}</h1>
@@ -68,43 +49,35 @@ view EditRecipe(id: Text) at "/recipes/{id}" in Shell {
     edits={edit @draft}
     key={id}
     on.submit={
-      check_all_added(@search)
+      @adding.check_is_done()
       await Server.recipes.update(id, form)
-      finish("Recipe saved")
+      finish("Recipe saved", "/recipes")
     }
   >
     <drafts.Autosave name="recipe"/>
-    <RecipeFields
-      draft={edit @draft}
-      search={edit @search}
-      known={@known}
-      on.invent={@is_inventing = true}
-    />
-    <footer>
-      <SaveAndCancel
-        on.click={
-          form.reset()
-          router.push("/recipes")
+    <RecipeFormBody draft={edit @draft} adding={edit @adding} known={@known}>
+      <RemoveButton
+        listed={@listed}
+        name={@listed.recipe.title}
+        detail="Shoppers who have picked it will be told. Saved lists keep their copy."
+        on.remove={
+          await Server.recipes.remove(value)
+          finish("Recipe removed", "/recipes")
         }
-      />
-      <RemoveButton listed={@listed}/>
-    </footer>
+      >
+        "Remove recipe"
+      </RemoveButton>
+    </RecipeFormBody>
   </form>
-  if @is_inventing {
-    <IngredientDialog on.add={add_use(edit @draft.uses, value)} on.close={@is_inventing = false}/>
-  }
+  <IngredientDialog uses={edit @draft.uses} adding={edit @adding}/>
 }
 
-fn finish(message: Str) {
-  toasts.show(message, kind: :success)
-  router.push("/recipes")
-}
-
-view RecipeFields(
+// `children` are more buttons for its footer.
+view RecipeFormBody(
   edit draft: Draft<Recipe>,
-  edit search: Text,
+  edit adding: Adding,
   known: [ListedIngredient],
-  on.invent,
+  children: view(),
 ) {
   <Field label="Title" value={edit @draft.title} required/>
   <Field label="Summary" hint="A sentence for the menu." value={edit @draft.summary}/>
@@ -124,45 +97,10 @@ view RecipeFields(
     <Field label="Minutes" inputmode="numeric" value={edit @draft.minutes} required/>
   </div>
   <label><input type="checkbox" checked={edit @draft.is_vegetarian}/>"Vegetarian"</label>
-  <UseFields uses={edit @draft.uses} search={edit @search} known={known} on.invent={on.invent()}/>
+  <UseFields uses={edit @draft.uses} adding={edit @adding} known={known}/>
   <div>
     <label>"Method" <textarea rows="5" value={edit @draft.method}></textarea></label>
     <small class="hint">"Put each step on a line of its own."</small>
   </div>
-}
-
-// Adds an ingredient without leaving the recipe. `on.add` is given its id.
-view IngredientDialog(on.add: Text, on.close) {
-  <dialog.Dialog class="roomy" aria-label="New ingredient" on.close={on.close()}>
-    <h2>"New ingredient"</h2>
-    <NewIngredientForm
-      on.add={
-        on.add(value)
-        on.close()
-      }
-      on.cancel={on.close()}
-    />
-  </dialog.Dialog>
-}
-
-view RemoveButton(listed: ListedRecipe) {
-  live decision = calls.deciding_on(listed)
-
-  <button
-    type="button"
-    class="ghost danger end"
-    on.click={
-      if await dialog.confirm(
-        "Remove {listed.recipe.title}?",
-        detail: "Shoppers who have picked it will be told. Saved lists keep their copy.",
-        accept: "Remove",
-        is_destructive: true,
-      ) {
-        await Server.recipes.remove(@decision.seen)
-        finish("Recipe removed")
-      }
-    }
-  >
-    "Remove recipe"
-  </button>
+  <EditorFooter on.cancel={router.push("/recipes")}>children()</EditorFooter>
 }
