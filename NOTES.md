@@ -29,6 +29,7 @@
 
 ### Her basket
 - A shopper has one basket at a time, and saving it as final empties it. She can save with questions unanswered, and the list then buys what she hasn't confirmed.
+- If her list changes just as she saves it, nothing is saved, and she's asked to look again. If an editor has removed one of its recipes, she can't save until she has taken that dinner out.
 - Choosing a dinner that's in her basket replaces its servings. So does "Cook these again", which adds a saved list's dinners with today's recipes and prices, or adds none if they don't all fit.
 - An ingredient's amounts are scaled to her servings and added up exactly. Only the total is rounded up, to a whole gram, millilitre or item.
 - A leftover is what she has confirmed, plus what she buys, less what the dinners need.
@@ -68,8 +69,3 @@
 ### People
 - An admin can withdraw an invitation until it's accepted. Its link then stops working, and its address is free to join with, as a shopper.
 - When an admin is demoted or disabled, each unaccepted invitation that they were the last to send is withdrawn, for good. Changing an invited person's role doesn't count as sending it, and nor does "Forgot your password?".
-
-### Sizes
-- A basket holds up to 14 different dinners, each for 1 to 12 people. A recipe has up to 30 ingredients, each from 0.01 to 5,000 of its unit, and an ingredient has up to 6 pack sizes. A shopper keeps up to 500 saved lists.
-- A shopper has no quota, and only those limits hold her. Her 500 lists take about 15 MB of memory with the sample's recipes, and 400 MB with the largest.
-- **The largest baskets can slow everyone down.** Planning a basket takes about a millisecond with the sample. With 14 recipes of 5 kg a head for every ingredient it takes up to 0.8 seconds, again every 2 seconds for each open page, twice over while its sheet is open, and a save or a sheet's confirmation, even a refused one, holds up everyone's changes for that long. Others could notice the delay, and infer that someone has such a basket. Smaller limits on recipes, or joining by invitation, would narrow all of that.
