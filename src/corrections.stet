@@ -11,7 +11,7 @@ import ./state { State }
 pub type Correction = entered(ingredient_id: Text, entry: Entry) | didnt_use(list_id: Text)
 
 pub fn apply(edit db: State, user: User, correction: Correction, now: Moment) {
-  // A list that she didn't use has just been deleted, so tidying could drop what it puts back.
+  // Only an entry tidies first, since just after a deletion that could drop what's to be put back.
   before = match correction {
     :entered(_, _) => remembered.tidied(db, user, now)
     :didnt_use(_) => access.remembered(db, user)
